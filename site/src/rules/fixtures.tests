@@ -1,0 +1,32 @@
+// Small ledgers for the rules' tests.
+import ./agreement { Category }
+import ./dates { Quarter, day }
+import ./expenses { Item, Mark }
+import ./ledger { Ledger }
+import ./sides { Pair, Side }
+
+pub const autumn = Quarter { year: 2026, number: 4 }
+pub const health = 1
+pub const school = 2
+
+// Ann, on the left, bears 60% of health costs and half of school costs.
+pub fn ann_and_bo() -> Ledger {
+  var ledger = Ledger { names: Pair { left: "Ann", right: "Bo" } }
+  ledger.save_category(Category { id: 0, name: "Health", left_share: 6000 })
+  ledger.save_category(Category { id: 0, name: "School" })
+  ledger
+}
+
+// Adds a payment, or a refund if `cents` is negative.
+pub fn enter(
+  edit ledger: Ledger,
+  side: Side,
+  date: Str,
+  title: Str,
+  cents: Int,
+  mark: Mark = :unreviewed,
+  category: Int = health,
+) -> ignorable Int {
+  item = Item { id: 0, side, day: day(date), title, amount: cents.abs(), mark }
+  ledger.add(Item { ..item, kind: if cents < 0 { :refund } else { :payment } }, category)
+}

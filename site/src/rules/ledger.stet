@@ -1,0 +1,177 @@
+// All that the parents have entered, and the ways in which it can be changed. A change that names
+// an item which has gone, as it may have in another tab, does nothing.
+import json { Json }
+import ./agreement { Category }
+import ./dates { Day, Quarter }
+import ./expenses { Expense, Item, Mark }
+import ./money { Cents }
+import ./sides { Pair, Side }
+
+// Money that one parent has paid the other. It counts toward the statement for `quarter`, though
+// it's usually paid after that has ended.
+pub data Transfer { key id: Int, payer: Side, amount: Cents, day: Day, quarter: Quarter }
+
+pub data Ledger {
+  names: Pair<Text>,
+  currency: Text = "USD",
+  categories: List<Category> = [],
+  expenses: List<Expense> = [],
+  transfers: List<Transfer> = [],
+  next_id: Int = 1,
+}
+
+pub Ledger is Json
+
+// The same ledger, as it would be if the parents had been entered the other way round.
+pub fn Ledger.swapped(self) -> Ledger {
+  Ledger {
+    ..self,
+    names: @names.swapped(),
+    categories: @categories.map(category => category.swapped()),
+    expenses: @expenses.map(expense => expense.swapped()),
+    transfers: @transfers.map(transfer => Transfer { ..transfer, payer: transfer.payer.other() }),
+  }
+}
+
+pub fn Ledger.items(self) -> List<Item> { @expenses.flat_map(expense => expense.items) }
+
+pub fn Ledger.expense_of(self, id: Int) -> Expense? { @expenses.first_where(it => it.has(id)) }
+
+pub fn Ledger.item(self, id: Int) -> Item? {
+  (at, index) = try @locate(id)
+  @expenses[at].items[index]
+}
+
+pub fn Ledger.terms_of(self, expense: Expense) -> Category {
+  @categories.first_where(it => it.id == expense.category) else panic("a category has gone")
+}
+
+// The position of an item's expense, and the item's position in that.
+fn Ledger.locate(self, id: Int) -> (Size, Size)? {
+  at = try @expenses.find_where(expense => expense.has(id))
+  (at, try @expenses[at].items.find_where(item => item.id == id))
+}
+
+fn Ledger.take_id(edit self) -> Int {
+  @next_id += 1
+  @next_id - 1
+}
+
+// Adds an item as an expense of its own, and returns the id that it's given.
+pub fn Ledger.add(edit self, item: Item, category: Int) -> ignorable Int {
+  id = @take_id()
+  @expenses.push(Expense { category, items: [Item { ..item, id }] })
+  id
+}
+
+pub fn Ledger.mark(edit self, id: Int, mark: Mark, question: Str = "") {
+  (at, index) = @locate(id) else return
+  item = @expenses[at].items[index]
+  if not item.is_copy() { @expenses[at].items[index] = Item { ..item, mark, question } }
+}
+
+pub fn Ledger.set_consent(edit self, id: Int, has_consent: Bool) {
+  (at, _) = @locate(id) else return
+  @expenses[at].has_consent = has_consent
+}
+
+// Corrects an item. What was agreed was the old figure, so a new one has to be agreed again.
+pub fn Ledger.correct(edit self, corrected: Item, category: Int) {
+  (at, index) = @locate(corrected.id) else return
+  expense = copy @expenses[at]
+  was = expense.items[index]
+  var items = expense.items
+  items[index] = Item { ..corrected, mark: was.mark, question: was.question }
+
+  is_new_figure = Item { ..items[index], title: was.title } != was
+  has_new_terms = category != expense.category or (index == 0 and corrected.day != was.day)
+  for edit item in items {
+    is_affected = has_new_terms or (is_new_figure and item.id == was.id)
+    if is_affected and item.mark == :agreed { item.mark = :unreviewed }
+  }
+
+  @expenses[at] = Expense { ..expense, category, items: in_order(items) }
+}
+
+// Puts the earliest payment first. A copy whose twin isn't among the items stands by itself again.
+fn in_order(items: [Item]) -> List<Item> {
+  var ordered = items.map(item => {
+    is_orphan = item.mark is :copy_of(twin) and not items.any(other => other.id == twin)
+    Item { ..item, mark: if is_orphan { :unreviewed } else { item.mark } }
+  })
+
+  ordered.sort_by(item => (item.is_copy(), Int(item.kind), item.sequence()))
+  ordered
+}
+
+// Makes an item, with all that's linked to it, part of the expense that has the item `target`.
+pub fn Ledger.link(edit self, id: Int, target: Int) {
+  (source_at, _) = @locate(id) else return
+  (target_at, _) = @locate(target) else return
+  if source_at == target_at { return }
+
+  (source, kept) = (@expenses[source_at], @expenses[target_at])
+  @expenses[target_at] = Expense {
+    category: kept.category,
+    has_consent: kept.has_consent or source.has_consent,
+    items: in_order(kept.items + source.items),
+  }
+
+  _ = @expenses.remove(source_at)
+}
+
+// Records that two items are the same bill, of which only `kept` is to count.
+pub fn Ledger.pair(edit self, id: Int, kept: Int) {
+  twin = @item(kept) else return
+  if id == kept or twin.is_copy() { return }
+  @mark(id, :copy_of(kept))
+  @link(id, kept)
+}
+
+// Takes an item out of its expense, along with any copies of it, to be an expense of its own.
+pub fn Ledger.unlink(edit self, id: Int) {
+  (at, _) = @locate(id) else return
+  expense = copy @expenses[at]
+  leaving = expense.items.filter(item => item.id == id or item.mark == :copy_of(id))
+  staying = expense.items.filter(item => not leaving.has(item))
+  if staying.is_empty() { return }
+
+  @expenses[at].items = in_order(staying)
+  @expenses.push(Expense { category: expense.category, items: in_order(leaving) })
+}
+
+pub fn Ledger.remove(edit self, id: Int) {
+  (at, _) = @locate(id) else return
+  staying = @expenses[at].items.filter(item => item.id != id)
+  if staying.is_empty() {
+    _ = @expenses.remove(at)
+  } else {
+    @expenses[at].items = in_order(staying)
+  }
+}
+
+// Replaces the category that has this one's id, or else adds it under a new id, which it returns.
+pub fn Ledger.save_category(edit self, category: Category) -> ignorable Int {
+  if @categories.find_where(it => it.id == category.id) is some(at) {
+    @categories[at] = category
+    return category.id
+  }
+
+  id = @take_id()
+  @categories.push(Category { ..category, id })
+  id
+}
+
+// Every expense needs its terms, and a new one needs some to choose from.
+pub fn Ledger.can_remove_category(self, id: Int) -> Bool {
+  @categories.size > 1 and not @expenses.any(expense => expense.category == id)
+}
+
+pub fn Ledger.remove_category(edit self, id: Int) {
+  if @can_remove_category(id) { @categories.retain(category => category.id != id) }
+}
+
+pub fn Ledger.add_transfer(edit self, transfer: Transfer) {
+  id = @take_id()
+  @transfers.push(Transfer { ..transfer, id })
+}

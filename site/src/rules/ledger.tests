@@ -1,0 +1,69 @@
+import ./dates { day }
+import ./fixtures { ann_and_bo, enter, health, school }
+
+fn marks(ledger: Ledger) -> List<Mark> { ledger.items().map(item => item.mark) }
+
+fn outline(ledger: Ledger) -> Text {
+  ledger.expenses.map(expense => expense.items.map(item => item.title).join("+")).join(" ")
+}
+
+fn braces() -> Ledger {
+  var ledger = ann_and_bo()
+  refund = enter(edit ledger, :right, "2026-09-01", "refund", -500, mark: :agreed)
+  second = enter(edit ledger, :left, "2026-11-01", "second", 1000, mark: :agreed)
+  first = enter(edit ledger, :left, "2026-10-01", "first", 1000, mark: :agreed)
+  ledger.link(refund, second)
+  ledger.link(first, refund)
+  ledger
+}
+
+test "the earliest payment is the original, however the links were made" {
+  expect outline(braces()) == "first+second+refund"
+}
+
+test "a corrected figure has to be agreed again, but a corrected title doesn't" {
+  var ledger = braces()
+  second = ledger.items()[1]
+  ledger.correct(Item { ..second, title: "2nd" }, health)
+  expect marks(ledger) == [:agreed, :agreed, :agreed]
+  ledger.correct(Item { ..second, amount: 1001 }, health)
+  expect marks(ledger) == [:agreed, :unreviewed, :agreed]
+}
+
+test "a correction that may change the shares reopens the whole expense" {
+  var moved = braces(), redated = braces()
+  first = moved.items()[0]
+  moved.correct(first, school)
+  redated.correct(Item { ..first, day: day("2025-10-01") }, health)
+  expect (marks(moved) + marks(redated)).all(mark => mark == :unreviewed)
+}
+
+test "a copy can't be agreed, and stands again once it's unlinked or its twin has gone" {
+  var ledger = ann_and_bo()
+  kept = enter(edit ledger, :left, "2026-10-01", "a", 1000)
+  twin = enter(edit ledger, :right, "2026-10-01", "b", 1000, mark: :agreed)
+  ledger.pair(twin, kept)
+  ledger.mark(twin, :agreed)
+  ledger.pair(kept, twin)
+  expect marks(ledger) == [:unreviewed, :copy_of(kept)]
+
+  var unlinked = copy ledger
+  unlinked.unlink(twin)
+  expect outline(unlinked) == "a b" and marks(unlinked) == [:unreviewed, :unreviewed]
+  ledger.remove(kept)
+  expect outline(ledger) == "b" and marks(ledger) == [:unreviewed]
+}
+
+test "a category stays while it's in use, or is the last one" {
+  var ledger = braces()
+  ledger.remove_category(health)
+  expect ledger.categories.size == 2
+  for item in ledger.items() { ledger.remove(item.id) }
+  ledger.remove_category(health)
+  ledger.remove_category(school)
+  expect ledger.categories.map(it => it.name) == ["School"]
+}
+
+test "swapping twice changes nothing" (ledger: Ledger) {
+  expect ledger.swapped().swapped() == ledger
+}
