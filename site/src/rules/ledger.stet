@@ -11,6 +11,11 @@ import ./sides { Pair, Side }
 // it's usually paid after that has ended.
 pub data Transfer { key id: Int, payer: Side, amount: Cents, day: Day, quarter: Quarter }
 
+// What it takes off a parent's debt, up to the end of a quarter.
+pub fn Transfer.paid_by(self, side: Side, through: Quarter) -> Cents {
+  if @payer == side and @quarter <= through { @amount } else { 0 }
+}
+
 pub data Ledger {
   names: Pair<Text>,
   currency: Text = "USD",
@@ -110,7 +115,7 @@ pub fn Ledger.link(edit self, id: Int, target: Int) {
   (target_at, _) = @locate(target) else return
   if source_at == target_at { return }
 
-  (source, kept) = (@expenses[source_at], @expenses[target_at])
+  (source, kept) = (copy @expenses[source_at], copy @expenses[target_at])
   @expenses[target_at] = Expense {
     category: kept.category,
     has_consent: kept.has_consent or source.has_consent,

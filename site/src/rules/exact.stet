@@ -1,0 +1,95 @@
+// The settlement as a formula, in numbers that can't overflow. Only proofs use it.
+import ./agreement { Category }
+import ./dates { first_year, last_year }
+import ./expenses { Counting, Expense }
+import ./ledger { Ledger }
+import ./sides { Side }
+
+pub spec fn net(expense: Expense, side: Side, counting: Counting) -> Int {
+  expense.items.sum(item => counting.amount(item, side))
+}
+
+pub spec fn share(expense: Expense, terms: Category, side: Side) -> Int {
+  left = terms.left_share_on(expense.items[0].day)
+  if side == :left { left } else { 10_000 - left }
+}
+
+// What the other parent has laid out, if this one has spent `own` and that one `other`.
+pub spec fn laid_out(own: Int, other: Int) -> Int { max(0, min(other, own + other)) }
+
+pub spec fn rounded(amount: Int, part: Int) -> Int { (amount * part + 4999) / 10_000 }
+
+pub spec fn charge_on(
+  expense: Expense,
+  terms: Category,
+  year: Int,
+  side: Side,
+  counting: Counting,
+) -> Int {
+  if expense.category != terms.id or expense.items[0].day.year != year { return 0 }
+  outlay = laid_out(net(expense, side, counting), net(expense, side.other(), counting))
+  rounded(outlay, share(expense, terms, side))
+}
+
+pub spec fn held_on(
+  expense: Expense,
+  terms: Category,
+  year: Int,
+  side: Side,
+  counting: Counting,
+) -> Int {
+  if expense.category != terms.id or expense.items[0].day.year != year { return 0 }
+  other = net(expense, side.other(), counting)
+  max(0, other) - laid_out(net(expense, side, counting), other)
+}
+
+pub spec fn charged(
+  expenses: [Expense],
+  terms: Category,
+  year: Int,
+  side: Side,
+  counting: Counting,
+) -> Int {
+  expenses.sum(expense => charge_on(expense, terms, year, side, counting))
+}
+
+pub spec fn held(
+  expenses: [Expense],
+  terms: Category,
+  year: Int,
+  side: Side,
+  counting: Counting,
+) -> Int {
+  expenses.sum(expense => held_on(expense, terms, year, side, counting))
+}
+
+pub spec fn capped(terms: Category, year: Int, side: Side, amount: Int) -> Int {
+  cap = terms.caps.on(side) else return amount
+  min(amount, max(0, cap.limit - if cap.used_in == year { cap.used } else { 0 }))
+}
+
+pub spec fn owed_for_year(
+  expenses: [Expense],
+  terms: Category,
+  year: Int,
+  side: Side,
+  counting: Counting,
+) -> Int {
+  capped(terms, year, side, charged(expenses, terms, year, side, counting))
+    + held(expenses, terms, year, side, counting)
+}
+
+pub spec fn years() -> [Int] { range_list(first_year, last_year + 1) }
+
+pub spec fn owed_in(expenses: [Expense], terms: Category, side: Side, counting: Counting) -> Int {
+  years().sum(year => owed_for_year(expenses, terms, year, side, counting))
+}
+
+pub spec fn owed(ledger: Ledger, side: Side, counting: Counting) -> Int {
+  ledger.categories.sum(terms => owed_in(ledger.expenses, terms, side, counting))
+    - ledger.transfers.sum(transfer => transfer.paid_by(side, counting.through))
+}
+
+pub spec fn balance(ledger: Ledger, counting: Counting) -> Int {
+  owed(ledger, :right, counting) - owed(ledger, :left, counting)
+}

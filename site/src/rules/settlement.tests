@@ -1,0 +1,73 @@
+import ./agreement { Cap, ShareChange }
+import ./dates { day }
+import ./fixtures { ann_and_bo, autumn, enter, school }
+import ./ledger { Transfer }
+
+fn agreed(ledger: Ledger) -> Int { standing(ledger, autumn).agreed }
+
+test "nothing is owed on empty lists" {
+  expect standing(ann_and_bo(), autumn) == Standing { agreed: 0, low: 0, high: 0 }
+}
+
+test "agreed items are set against each other, and open ones only widen the range" {
+  var ledger = ann_and_bo()
+  enter(edit ledger, :left, "2026-10-01", "Dentist", 10_000, mark: :agreed)
+  enter(edit ledger, :right, "2026-10-02", "Books", 3000, mark: :agreed, category: school)
+  enter(edit ledger, :left, "2026-10-03", "Glasses", 20_000, mark: :questioned)
+  enter(edit ledger, :right, "2026-10-04", "Drops", 1000)
+  enter(edit ledger, :right, "2026-10-05", "Candy", 700, mark: :withdrawn)
+  enter(edit ledger, :left, "2027-01-01", "Next quarter's", 900, mark: :agreed)
+  expect standing(ledger, autumn) == Standing { agreed: 2500, low: 1900, high: 10_500 }
+}
+
+test "a refund and an installment keep the original shares after those have changed" {
+  var ledger = ann_and_bo()
+  ledger.categories[0].changes.push(ShareChange { since: day("2026-10-01"), left_share: 1000 })
+  braces = enter(edit ledger, :left, "2026-09-30", "Braces", 10_000, mark: :agreed)
+  second = enter(edit ledger, :left, "2026-10-30", "Braces", 10_000, mark: :agreed)
+  ledger.link(second, braces)
+  expect agreed(ledger) == 8000
+
+  // Bo is sent $50, of which Ann's 60% is hers.
+  refund = enter(edit ledger, :right, "2026-11-01", "Insurer", -5000, mark: :agreed)
+  ledger.link(refund, braces)
+  expect agreed(ledger) == 11_000
+}
+
+test "an agreed refund waits for the cost that's questioned" {
+  var ledger = ann_and_bo()
+  camp = enter(edit ledger, :left, "2026-10-01", "Camp", 10_000, mark: :questioned)
+  refund = enter(edit ledger, :left, "2026-10-09", "Camp", -2500, mark: :agreed)
+  ledger.link(refund, camp)
+  expect standing(ledger, autumn) == Standing { agreed: 0, low: 0, high: 3000 }
+}
+
+test "a cap limits each year by itself, and a refund frees it again" {
+  var ledger = ann_and_bo()
+  ledger.categories[0].caps.right = Cap { limit: 5000, used: 2000, used_in: 2026 }
+  enter(edit ledger, :left, "2025-12-31", "Last year's", 20_000, mark: :agreed)
+  expect agreed(ledger) == 5000
+  glasses = enter(edit ledger, :left, "2026-01-01", "Glasses", 10_000, mark: :agreed)
+  enter(edit ledger, :left, "2026-10-01", "Dentist", 5000, mark: :agreed)
+  expect agreed(ledger) == 8000
+  refund = enter(edit ledger, :left, "2026-10-02", "Glasses", -10_000, mark: :agreed)
+  ledger.link(refund, glasses)
+  expect agreed(ledger) == 7000
+}
+
+test "a questioned item takes none of the cap from an agreed one" {
+  var ledger = ann_and_bo()
+  ledger.categories[0].caps.right = Cap { limit: 5000 }
+  enter(edit ledger, :left, "2026-10-01", "Glasses", 90_000, mark: :questioned)
+  enter(edit ledger, :left, "2026-10-02", "Dentist", 10_000, mark: :agreed)
+  expect standing(ledger, autumn) == Standing { agreed: 4000, low: 4000, high: 5000 }
+}
+
+test "a payment counts from the quarter that it's for" {
+  var ledger = ann_and_bo()
+  enter(edit ledger, :left, "2026-09-01", "Dentist", 10_000, mark: :agreed)
+  paid = Transfer { id: 0, payer: :right, amount: 4500, day: day("2027-01-08"), quarter: autumn }
+  ledger.add_transfer(paid)
+  expect standing(ledger, Quarter { year: 2026, number: 3 }).agreed == 4000
+  expect agreed(ledger) == -500
+}
