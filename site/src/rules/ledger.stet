@@ -22,6 +22,7 @@ pub data Ledger {
   categories: List<Category> = [],
   expenses: List<Expense> = [],
   transfers: List<Transfer> = [],
+  unrelated: List<(Int, Int)> = [],  // Items that look alike but aren't, with the lower id first.
   next_id: Int = 1,
 }
 
@@ -143,6 +144,13 @@ pub fn Ledger.unlink(edit self, id: Int) {
 
   @expenses[at].items = in_order(staying)
   @expenses.push(Expense { category: expense.category, items: in_order(leaving) })
+  for item in staying { @keep_apart(id, item.id) }
+}
+
+pub fn Ledger.are_unrelated(self, a: Int, b: Int) -> Bool { @unrelated.has((min(a, b), max(a, b))) }
+
+pub fn Ledger.keep_apart(edit self, a: Int, b: Int) {
+  if not @are_unrelated(a, b) { @unrelated.push((min(a, b), max(a, b))) }
 }
 
 pub fn Ledger.remove(edit self, id: Int) {

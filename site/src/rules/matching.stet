@@ -1,0 +1,140 @@
+// Spots items that seem to belong together. It only suggests, and the parents decide.
+import ./expenses { Item }
+import ./ledger { Ledger }
+import ./wording { Wording }
+
+pub type Relation = same_bill | installment | refund
+
+// `item` seems to be the same bill as `earlier`, or an installment or a refund of it.
+pub data Suggestion { relation: Relation, item: Item, earlier: Item }
+
+// An item, with what's needed to compare it. `unrefunded` is of its whole expense.
+data Clue {
+  item: Item,
+  wording: Wording,
+  day: Int,
+  expense: Int,
+  category: Int,
+  is_original: Bool,
+  unrefunded: Int,
+}
+
+pub fn suggestions(ledger: Ledger) -> List<Suggestion> {
+  clues = clues_by_day(ledger)
+  var found = List<Suggestion>()
+  for at, clue in clues {
+    if twin_of(ledger, clue, clues[..at]) is some(earlier) {
+      found.push(Suggestion { relation: :same_bill, item: clue.item, earlier })
+    } else if first_part_of(ledger, clue, clues[..at]) is some(earlier) {
+      found.push(Suggestion { relation: :installment, item: clue.item, earlier })
+    } else if cost_refunded_by(ledger, clue, clues[..at]) is some(earlier) {
+      found.push(Suggestion { relation: :refund, item: clue.item, earlier })
+    }
+  }
+
+  found
+}
+
+fn clues_by_day(ledger: Ledger) -> List<Clue> {
+  var clues = List<Clue>()
+  for at, expense in ledger.expenses {
+    unrefunded = expense.total(:payment) - expense.total(:refund)
+    for index, item in expense.items {
+      if not item.is_live() { continue }
+      clues.push(Clue {
+        item,
+        wording: Wording(item.title),
+        day: item.day.day_number(),
+        expense: at,
+        category: expense.category,
+        is_original: index == 0,
+        unrefunded,
+      })
+    }
+  }
+
+  clues.sorted_by(clue => clue.item.sequence())
+}
+
+// One parent may write down the day of a visit, and the other that of its bill.
+const max_days_between_twins = 14
+
+fn twin_of(ledger: Ledger, clue: Clue, earlier: [Clue]) -> Item? {
+  recent = earlier[earlier.partition_point(it => it.day < clue.day - max_days_between_twins)..]
+  twin = try recent.last_where(other => {
+    is_same_bill(clue, other) and not ledger.are_unrelated(clue.item.id, other.item.id)
+  })
+
+  twin.item
+}
+
+fn is_same_bill(a: Clue, b: Clue) -> Bool {
+  if a.expense == b.expense or a.item.kind != b.item.kind { return false }
+  if a.wording.is_another_part(b.wording) { return false }
+
+  difference = (Int(a.item.amount) - b.item.amount).abs()
+  amounts: Closeness = if difference == 0 {
+    :equal
+  } else if difference <= 100 or difference * 50 <= min(a.item.amount, b.item.amount) {
+    :rounded
+  } else {
+    :apart
+  }
+
+  is_alike = a.wording.likeness(b.wording) >= 50
+  days = days_allowed(a.item.side == b.item.side, amounts, is_alike, a.category == b.category)
+    else return false
+  (a.day - b.day).abs() <= days
+}
+
+type Closeness = equal | rounded | apart
+
+// How far apart two listings of one bill may be. The weaker the other signs, the closer they have
+// to be. On one list, the same thing a week later is most likely a weekly lesson.
+table days_allowed(
+  on_one_list: Bool,
+  amounts: Closeness,
+  is_alike: Bool,
+  in_one_category: Bool,
+) -> Int? {
+  true  | :equal   | true  | _     => 1
+  false | :equal   | true  | _     => max_days_between_twins
+  false | :equal   | false | true  => 3
+  false | :equal   | false | false => 0
+  false | :rounded | true  | _     => 3
+  _     | _        | _     | _     => none
+}
+
+// Once the best guess has been turned down, the item is taken to be a cost of its own.
+fn first_part_of(ledger: Ledger, clue: Clue, earlier: [Clue]) -> Item? {
+  if not clue.is_original or clue.item.kind != :payment { return none }
+  first = try earlier.first_where(other => {
+    is_in_parts = clue.wording.names_a_part or other.wording.names_a_part
+    is_in_parts
+      and other.item.kind == :payment
+      and clue.day - other.day <= max_days_between_parts
+      and clue.wording.likeness(other.wording) > 50
+  })
+
+  if ledger.are_unrelated(clue.item.id, first.item.id) { none } else { first.item }
+}
+
+// Less than a year, so that this summer's camp isn't taken for a part of last summer's.
+const max_days_between_parts = 270
+
+fn cost_refunded_by(ledger: Ledger, clue: Clue, earlier: [Clue]) -> Item? {
+  if not clue.is_original or clue.item.kind != :refund { return none }
+  costs = earlier.filter(cost => {
+    is_whole = cost.category == clue.category and cost.unrefunded == clue.item.amount
+    cost.is_original
+      and cost.unrefunded >= clue.item.amount
+      and (is_whole or clue.wording.likeness(cost.wording) > 0)
+      and not ledger.are_unrelated(clue.item.id, cost.item.id)
+  })
+
+  best = try costs.max_by(cost => {
+    (clue.wording.likeness(cost.wording), cost.category == clue.category, cost.day)
+  })
+
+  best.item
+}

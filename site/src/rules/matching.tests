@@ -1,0 +1,65 @@
+import ./fixtures { ann_and_bo, enter, school }
+import ./sides { Side }
+
+fn spotted(ledger: Ledger) -> List<Text> {
+  suggestions(ledger).map(it => "{it.item.title}: {it.relation.name} of {it.earlier.title}")
+}
+
+// What's made of one more item, after Ann's $180 for "Mia's dentist" on October 10.
+fn after_dentist(side: Side, date: Str, title: Str, cents: Int) -> Relation? {
+  var ledger = ann_and_bo()
+  enter(edit ledger, :left, "2026-10-10", "Mia's dentist", 18_000)
+  enter(edit ledger, side, date, title, cents)
+  suggestions(ledger).first()?.relation
+}
+
+test "a bill on both lists is spotted, though it's named, dated or rounded differently" {
+  expect after_dentist(:right, "2026-10-24", "Dentist bill", 18_000) == :same_bill
+  expect after_dentist(:right, "2026-10-07", "Dr. Okafor", 18_000) == :same_bill
+  expect after_dentist(:right, "2026-10-11", "dentist", 17_950) == :same_bill
+}
+
+test "bills that only look a little alike are left alone" {
+  expect after_dentist(:right, "2026-10-25", "Dentist bill", 18_000) is none
+  expect after_dentist(:right, "2026-10-14", "Dr. Okafor", 18_000) is none
+  expect after_dentist(:right, "2026-10-10", "Dentist", 9000) is none
+}
+
+test "a bill typed twice on one list is spotted, but a weekly one isn't" {
+  expect after_dentist(:left, "2026-10-10", "Dentist", 18_000) == :same_bill
+  expect after_dentist(:left, "2026-10-17", "Mia's dentist", 18_000) is none
+}
+
+test "installments are traced to the first payment, whoever made them" {
+  var ledger = ann_and_bo()
+  enter(edit ledger, :right, "2026-10-03", "Braces 2/3", 5000)
+  enter(edit ledger, :left, "2026-10-01", "Mia braces 1/3", 5000)
+  enter(edit ledger, :left, "2026-10-20", "Mia glasses", 7000)
+  enter(edit ledger, :left, "2025-06-01", "Camp deposit", 900)
+  enter(edit ledger, :left, "2026-06-01", "Camp deposit", 900)
+  expect spotted(ledger) == ["Braces 2/3: installment of Mia braces 1/3"]
+}
+
+test "a refund goes to the likeliest earlier cost that's large enough, and then to the next" {
+  var ledger = ann_and_bo()
+  enter(edit ledger, :left, "2026-08-01", "Rain boots", 6000, category: school)
+  boots = enter(edit ledger, :left, "2026-07-01", "Ski boots", 9000)
+  enter(edit ledger, :left, "2026-09-01", "Ski boots laces", 500)
+  enter(edit ledger, :left, "2026-12-01", "Ski boots again", 9000)
+  refund = enter(edit ledger, :right, "2026-10-01", "Ski boots returned", -4000)
+  expect spotted(ledger) == ["Ski boots returned: refund of Ski boots"]
+  ledger.keep_apart(boots, refund)
+  expect spotted(ledger) == ["Ski boots returned: refund of Rain boots"]
+  ledger.link(refund, boots)
+  expect spotted(ledger).is_empty()
+}
+
+test "a pair that has been answered, or taken apart, isn't suggested again" {
+  var ledger = ann_and_bo()
+  first = enter(edit ledger, :left, "2026-10-10", "Dentist", 18_000)
+  second = enter(edit ledger, :right, "2026-10-10", "Dentist", 18_000)
+  ledger.pair(first, second)
+  expect spotted(ledger).is_empty()
+  ledger.unlink(first)
+  expect spotted(ledger).is_empty()
+}
