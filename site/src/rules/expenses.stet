@@ -108,11 +108,6 @@ pub fn Expense.tally_before(self, terms: Category, item: Item) -> Tally {
   }
 }
 
-// Each parent's share of one of its items, before any cap.
-pub fn Expense.shares_of(self, terms: Category, item: Item) -> Pair<Int> {
-  @tally_before(terms, item).split_of_next(item.side, item.signed_amount())
-}
-
 pub fn Expense.swapped(self) -> Expense {
   Expense { ..self, items: @items.map(item => item.swapped()) }
 }

@@ -36,6 +36,17 @@ pub fn Tally.charge(self, side: Side) -> Int { portion(@outlay(side.other()), @s
 // The refunds of the other parent's payments that this one has had, and has to pass on.
 pub fn Tally.held(self, side: Side) -> Int { max(0, @net.on(side.other())) - @outlay(side.other()) }
 
+// What the right parent owes the left one on it, before any cap.
+pub fn Tally.balance(self) -> Int {
+  @charge(:right) + @held(:right) - @charge(:left) - @held(:left)
+}
+
+pub fn Tally.plus(self, side: Side, amount: Int) -> Tally {
+  var next = copy self
+  if side == :left { next.net.left += amount } else { next.net.right += amount }
+  next
+}
+
 // What each parent bears once they've settled up.
 pub fn Tally.split(self) -> Pair<Int> {
   claim result.left + result.right == max(0, @net.left + @net.right)
@@ -66,8 +77,6 @@ pub fn Tally.split_of_next(self, side: Side, amount: Int) -> Pair<Int> {
     result.left == -@split().left and result.right == -@split().right
   }
 
-  var next = copy self
-  if side == :left { next.net.left += amount } else { next.net.right += amount }
-  (before, after) = (@split(), next.split())
+  (before, after) = (@split(), @plus(side, amount).split())
   Pair { left: after.left - before.left, right: after.right - before.right }
 }

@@ -1,0 +1,112 @@
+// Each item as the parents see it, with its shares and anything that needs a second look.
+import ./agreement { Category }
+import ./dates { Quarter }
+import ./expenses { Expense, Item }
+import ./ledger { Ledger }
+import ./matching { Suggestion }
+import ./shares { Share }
+import ./sides { Pair }
+
+pub table Concern    | label: Str {
+  may_be_twice       | "May be listed twice"
+  may_be_installment | "May be an installment"
+  no_consent         | "No prior consent noted"
+  no_cost            | "Not counted until it's linked to a cost"
+  over_refunded      | "Refunds are more than was paid"
+  waits_for_cost     | "Counts only as far as its cost is agreed"
+  after_refund       | "Shared after an earlier refund"
+}
+
+// `effect` is what the item adds to the right parent's debt to the left one, before any cap.
+pub data Entry {
+  item: Item,
+  original: Item,
+  category: Text,
+  left_share: Share,
+  shares: Pair<Int>,
+  effect: Int,
+  concerns: List<Concern>,
+}
+
+pub fn Entry.is_original(self) -> Bool { @item.id == @original.id }
+
+// Every item, in order of date.
+pub fn entries(ledger: Ledger, suggestions: [Suggestion]) -> List<Entry> {
+  var all = List<Entry>()
+  for expense in ledger.expenses {
+    terms = ledger.terms_of(expense)
+    for item in expense.items { all.push(entry_for(expense, terms, item, suggestions)) }
+  }
+
+  all.sorted_by(entry => entry.item.sequence())
+}
+
+fn entry_for(expense: Expense, terms: Category, item: Item, suggestions: [Suggestion]) -> Entry {
+  before = expense.tally_before(terms, item)
+  shares = before.split_of_next(item.side, item.signed_amount())
+  var concerns = List<Concern>()
+  if item.is_live() {
+    if is_suspected(item, :same_bill, suggestions) { concerns.push(:may_be_twice) }
+    if is_suspected(item, :installment, suggestions) { concerns.push(:may_be_installment) }
+    if item.kind == :payment and lacks_consent(expense, terms) { concerns.push(:no_consent) }
+    if shares.left + shares.right != item.signed_amount() {
+      concerns.push(why_not_shared_in_full(expense, item))
+    }
+  }
+
+  Entry {
+    item,
+    original: expense.original(),
+    category: terms.name,
+    left_share: before.left_share,
+    shares,
+    effect: before.plus(item.side, item.signed_amount()).balance() - before.balance(),
+    concerns,
+  }
+}
+
+fn is_suspected(item: Item, relation: matching.Relation, suggestions: [Suggestion]) -> Bool {
+  suggestions.any(
+    it => it.relation == relation and (it.item.id == item.id or it.earlier.id == item.id)
+  )
+}
+
+// The threshold is for the whole cost, so paying it in small installments doesn't get round it.
+fn lacks_consent(expense: Expense, terms: Category) -> Bool {
+  terms.needs_consent(expense.total(:payment)) and not expense.has_consent
+}
+
+fn why_not_shared_in_full(expense: Expense, item: Item) -> Concern {
+  if item.kind == :payment { return :after_refund }
+  if expense.original().kind == :refund { return :no_cost }
+  so_far = expense.items.filter(it => it.is_live() and it.sequence() <= item.sequence())
+  if so_far.sum(it => it.signed_amount()) < 0 { :over_refunded } else { :waits_for_cost }
+}
+
+// The ids of a quarter's unreviewed items that raise no concern, and so can be agreed all at once.
+pub fn plain_items(entries: [Entry], quarter: Quarter) -> List<Int> {
+  entries
+    .filter(
+      it => it.item.mark == :unreviewed and it.item.quarter() == quarter and it.concerns.is_empty()
+    )
+    .map(it => it.item.id)
+}
+
+// One expense on a quarter's lists. It has the expense's earlier items too, so that an installment
+// or a refund is seen with what it belongs to.
+pub data Thread { key id: Int, entries: List<Entry> }
+
+// They're in order of their first item in the quarter.
+pub fn threads(entries: [Entry], quarter: Quarter) -> List<Thread> {
+  var found = Map<Int, List<Entry>>()
+  for entry in entries {
+    if entry.item.quarter() == quarter { found[entry.original.id] = [] }
+  }
+
+  for entry in entries {
+    is_shown = entry.item.quarter() <= quarter or entry.is_original()
+    if is_shown and edit found.get(entry.original.id) is some(thread) { thread.push(entry) }
+  }
+
+  found.map((id, members) => Thread { id, entries: members })
+}

@@ -1,0 +1,58 @@
+import ./fixtures { ann_and_bo, autumn, enter }
+
+fn entries_of(ledger: Ledger) -> List<Entry> { entries(ledger, matching.suggestions(ledger)) }
+
+fn concerns(ledger: Ledger) -> List<Text> {
+  entries_of(ledger).map(entry => entry.concerns.map(it => it.name).join(" "))
+}
+
+test "installments that pass the threshold together need consent" {
+  var ledger = ann_and_bo()
+  ledger.categories[0].consent_over = 15_000
+  first = enter(edit ledger, :left, "2026-10-01", "Braces 1/2", 10_000)
+  second = enter(edit ledger, :left, "2026-11-01", "Braces 2/2", 10_000)
+  expect concerns(ledger) == ["may_be_installment", "may_be_installment"]
+  ledger.link(second, first)
+  expect concerns(ledger) == ["no_consent", "no_consent"]
+  ledger.set_consent(second, true)
+  expect concerns(ledger) == ["", ""]
+}
+
+test "a refund that can't be shared in full says why" {
+  var ledger = ann_and_bo()
+  cost = enter(edit ledger, :left, "2026-10-01", "Glasses", 10_000)
+  refund = enter(edit ledger, :right, "2026-10-05", "Insurer", -4000, mark: :agreed)
+  expect concerns(ledger) == ["", "no_cost"]
+  ledger.link(refund, cost)
+  expect concerns(ledger) == ["", "waits_for_cost"]
+  ledger.mark(cost, :withdrawn)
+  expect concerns(ledger) == ["", "over_refunded"]
+  ledger.mark(cost, :agreed)
+  expect concerns(ledger) == ["", ""]
+  expect entries_of(ledger).map(it => (it.shares.left, it.shares.right, it.effect))
+    == [(6000, 4000, 4000), (-2400, -1600, 2400)]
+}
+
+test "only this quarter's unreviewed items with no concern are plain" {
+  var ledger = ann_and_bo()
+  enter(edit ledger, :left, "2026-09-30", "Drops", 100)
+  enter(edit ledger, :left, "2026-10-01", "Cream", 200, mark: :questioned)
+  enter(edit ledger, :left, "2026-10-02", "Dentist", 300)
+  enter(edit ledger, :right, "2026-10-02", "Dentist", 300)
+  plain = enter(edit ledger, :right, "2026-10-03", "Vitamins", 400)
+  expect plain_items(entries_of(ledger), autumn) == [plain]
+}
+
+test "a thread shows an expense's earlier items, but not its later ones" {
+  var ledger = ann_and_bo()
+  first = enter(edit ledger, :left, "2026-09-01", "a", 100)
+  for (date, title) in [("2026-11-01", "b"), ("2027-01-01", "c")] {
+    part = enter(edit ledger, :left, date, title, 100)
+    ledger.link(part, first)
+  }
+
+  enter(edit ledger, :left, "2026-10-01", "d", 100)
+  enter(edit ledger, :left, "2026-09-02", "e", 100)
+  shown = threads(entries_of(ledger), autumn)
+  expect shown.map(it => it.entries.map(entry => entry.item.title).join("")) == ["d", "ab"]
+}
