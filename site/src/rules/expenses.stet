@@ -41,6 +41,10 @@ pub fn Item.favors(self) -> Side {
   if @kind == :refund { @side.other() } else { @side }
 }
 
+pub fn Item.reopened(self) -> Item {
+  Item { ..self, mark: if @mark == :agreed { :unreviewed } else { @mark } }
+}
+
 pub fn Item.swapped(self) -> Item { Item { ..self, side: @side.other() } }
 
 // Which items a sum counts. It has the agreed ones up to the end of a quarter, and to find one end

@@ -30,3 +30,9 @@ pub fn enter(
   item = Item { id: 0, side, day: day(date), title, amount: cents.abs(), mark }
   ledger.add(Item { ..item, kind: if cents < 0 { :refund } else { :payment } }, category)
 }
+
+// Links an item to an earlier cost, and agrees it under that cost's terms.
+pub fn link_and_agree(edit ledger: Ledger, id: Int, target: Int) {
+  ledger.link(id, target)
+  ledger.mark(id, :agreed)
+}

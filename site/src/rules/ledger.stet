@@ -3,7 +3,7 @@
 import json { Json }
 import ./agreement { Category }
 import ./dates { Day, Quarter }
-import ./expenses { Expense, Item, Mark }
+import ./expenses { Expense, Item, Kind, Mark }
 import ./money { Cents }
 import ./sides { Pair, Side }
 
@@ -84,19 +84,34 @@ pub fn Ledger.set_consent(edit self, id: Int, has_consent: Bool) {
 // Corrects an item. What was agreed was the old figure, so a new one has to be agreed again.
 pub fn Ledger.correct(edit self, corrected: Item, category: Int) {
   (at, index) = @locate(corrected.id) else return
-  expense = copy @expenses[at]
-  was = expense.items[index]
-  var items = expense.items
-  items[index] = Item { ..corrected, mark: was.mark, question: was.question }
+  var expense = copy @expenses[at]
+  was = copy expense.items[index]
+  item = Item { ..corrected, mark: was.mark, question: was.question }
+  is_same_figure = Item { ..item, title: was.title } == was
+  expense.items[index] = if is_same_figure { item } else { item.reopened() }
+  expense.category = category
+  @expenses[at] = @regrouped(expense)
+}
 
-  is_new_figure = Item { ..items[index], title: was.title } != was
-  has_new_terms = category != expense.category or (index == 0 and corrected.day != was.day)
-  for edit item in items {
-    is_affected = has_new_terms or (is_new_figure and item.id == was.id)
-    if is_affected and item.mark == :agreed { item.mark = :unreviewed }
+// Tidies an expense that's about to be stored. An item that it puts under other terms than it has
+// now has to be agreed again.
+fn Ledger.regrouped(self, changed: Expense) -> Expense {
+  var expense = Expense { ..changed, items: in_order(changed.items) }
+  basis = @basis_of(expense)
+  for edit item in expense.items {
+    if @expense_of(item.id) is some(former) and @basis_of(former) != basis {
+      item = item.reopened()
+    }
   }
 
-  @expenses[at] = Expense { ..expense, category, items: in_order(items) }
+  expense
+}
+
+// What decides how an expense's items are shared.
+fn Ledger.basis_of(self, expense: Expense) -> (Int, Int, Int, Kind) {
+  original = expense.original()
+  left_share = @terms_of(expense).left_share_on(original.day)
+  (expense.category, left_share, original.day.year, original.kind)
 }
 
 // Puts the earliest payment first. A copy whose twin isn't among the items stands by itself again.
@@ -117,11 +132,11 @@ pub fn Ledger.link(edit self, id: Int, target: Int) {
   if source_at == target_at { return }
 
   (source, kept) = (copy @expenses[source_at], copy @expenses[target_at])
-  @expenses[target_at] = Expense {
+  @expenses[target_at] = @regrouped(Expense {
     category: kept.category,
     has_consent: kept.has_consent or source.has_consent,
-    items: in_order(kept.items + source.items),
-  }
+    items: kept.items + source.items,
+  })
 
   _ = @expenses.remove(source_at)
 }
@@ -142,8 +157,9 @@ pub fn Ledger.unlink(edit self, id: Int) {
   staying = expense.items.filter(item => not leaving.has(item))
   if staying.is_empty() { return }
 
-  @expenses[at].items = in_order(staying)
-  @expenses.push(Expense { category: expense.category, items: in_order(leaving) })
+  separate = @regrouped(Expense { category: expense.category, items: leaving })
+  @expenses[at] = @regrouped(Expense { ..expense, items: staying })
+  @expenses.push(separate)
   for item in staying { @keep_apart(id, item.id) }
 }
 
@@ -159,7 +175,7 @@ pub fn Ledger.remove(edit self, id: Int) {
   if staying.is_empty() {
     _ = @expenses.remove(at)
   } else {
-    @expenses[at].items = in_order(staying)
+    @expenses[at] = @regrouped(Expense { ..@expenses[at], items: staying })
   }
 }
 

@@ -1,5 +1,5 @@
 import ./dates { day }
-import ./fixtures { ann_and_bo, enter, health, school }
+import ./fixtures { ann_and_bo, enter, health, link_and_agree, school }
 
 fn marks(ledger: Ledger) -> List<Mark> { ledger.items().map(item => item.mark) }
 
@@ -12,7 +12,7 @@ fn braces() -> Ledger {
   refund = enter(edit ledger, :right, "2026-09-01", "refund", -500, mark: :agreed)
   second = enter(edit ledger, :left, "2026-11-01", "second", 1000, mark: :agreed)
   first = enter(edit ledger, :left, "2026-10-01", "first", 1000, mark: :agreed)
-  ledger.link(refund, second)
+  link_and_agree(edit ledger, refund, second)
   ledger.link(first, refund)
   ledger
 }
@@ -36,6 +36,19 @@ test "a correction that may change the shares reopens the whole expense" {
   moved.correct(first, school)
   redated.correct(Item { ..first, day: day("2025-10-01") }, health)
   expect (marks(moved) + marks(redated)).all(mark => mark == :unreviewed)
+}
+
+test "a link reopens just the items that it puts under other terms" {
+  var ledger = braces()
+  third = enter(edit ledger, :left, "2026-12-01", "third", 1000, mark: :agreed, category: school)
+  ledger.link(third, ledger.items()[0].id)
+  expect marks(ledger) == [:agreed, :agreed, :unreviewed, :agreed]
+}
+
+test "a refund that loses its cost is reopened" {
+  var ledger = braces()
+  ledger.unlink(ledger.items()[2].id)
+  expect marks(ledger) == [:agreed, :agreed, :unreviewed]
 }
 
 test "a copy can't be agreed, and stands again once it's unlinked or its twin has gone" {

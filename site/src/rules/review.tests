@@ -1,4 +1,4 @@
-import ./fixtures { ann_and_bo, autumn, enter }
+import ./fixtures { ann_and_bo, autumn, enter, link_and_agree }
 
 fn entries_of(ledger: Ledger) -> List<Entry> { entries(ledger, matching.suggestions(ledger)) }
 
@@ -23,7 +23,7 @@ test "a refund that can't be shared in full says why" {
   cost = enter(edit ledger, :left, "2026-10-01", "Glasses", 10_000)
   refund = enter(edit ledger, :right, "2026-10-05", "Insurer", -4000, mark: :agreed)
   expect concerns(ledger) == ["", "no_cost"]
-  ledger.link(refund, cost)
+  link_and_agree(edit ledger, refund, cost)
   expect concerns(ledger) == ["", "waits_for_cost"]
   ledger.mark(cost, :withdrawn)
   expect concerns(ledger) == ["", "over_refunded"]

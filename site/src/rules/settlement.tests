@@ -1,6 +1,6 @@
 import ./agreement { Cap, ShareChange }
 import ./dates { day }
-import ./fixtures { ann_and_bo, autumn, enter, school }
+import ./fixtures { ann_and_bo, autumn, enter, link_and_agree, school }
 import ./ledger { Transfer }
 
 fn agreed(ledger: Ledger) -> Int { standing(ledger, autumn).agreed }
@@ -25,12 +25,12 @@ test "a refund and an installment keep the original shares after those have chan
   ledger.categories[0].changes.push(ShareChange { since: day("2026-10-01"), left_share: 1000 })
   braces = enter(edit ledger, :left, "2026-09-30", "Braces", 10_000, mark: :agreed)
   second = enter(edit ledger, :left, "2026-10-30", "Braces", 10_000, mark: :agreed)
-  ledger.link(second, braces)
+  link_and_agree(edit ledger, second, braces)
   expect agreed(ledger) == 8000
 
   // Bo is sent $50, of which Ann's 60% is hers.
   refund = enter(edit ledger, :right, "2026-11-01", "Insurer", -5000, mark: :agreed)
-  ledger.link(refund, braces)
+  link_and_agree(edit ledger, refund, braces)
   expect agreed(ledger) == 11_000
 }
 
@@ -38,7 +38,7 @@ test "an agreed refund waits for the cost that's questioned" {
   var ledger = ann_and_bo()
   camp = enter(edit ledger, :left, "2026-10-01", "Camp", 10_000, mark: :questioned)
   refund = enter(edit ledger, :left, "2026-10-09", "Camp", -2500, mark: :agreed)
-  ledger.link(refund, camp)
+  link_and_agree(edit ledger, refund, camp)
   expect standing(ledger, autumn) == Standing { agreed: 0, low: 0, high: 3000 }
 }
 
@@ -51,7 +51,7 @@ test "a cap limits each year by itself, and a refund frees it again" {
   enter(edit ledger, :left, "2026-10-01", "Dentist", 5000, mark: :agreed)
   expect agreed(ledger) == 8000
   refund = enter(edit ledger, :left, "2026-10-02", "Glasses", -10_000, mark: :agreed)
-  ledger.link(refund, glasses)
+  link_and_agree(edit ledger, refund, glasses)
   expect agreed(ledger) == 7000
 }
 
