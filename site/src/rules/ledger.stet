@@ -1,6 +1,7 @@
 // All that the parents have entered, and the ways in which it can be changed. A change that names
 // an item which has gone, as it may have in another tab, does nothing.
 import json { Json }
+import text_search
 import ./agreement { Category }
 import ./dates { Day, Quarter }
 import ./expenses { Expense, Item, Kind, Mark }
@@ -37,6 +38,12 @@ pub fn Ledger.swapped(self) -> Ledger {
     expenses: @expenses.map(expense => expense.swapped()),
     transfers: @transfers.map(transfer => Transfer { ..transfer, payer: transfer.payer.other() }),
   }
+}
+
+// A statement names the parents in alphabetical order, so it reads the same from either side.
+pub fn Ledger.sides_by_name(self) -> [Side; 2] {
+  is_in_order = text_search.fold(@names.left) <= text_search.fold(@names.right)
+  if is_in_order { [:left, :right] } else { [:right, :left] }
 }
 
 pub fn Ledger.items(self) -> List<Item> { @expenses.flat_map(expense => expense.items) }
