@@ -25,6 +25,7 @@ pub data Ledger {
   transfers: List<Transfer> = [],
   unrelated: List<(Int, Int)> = [],  // Items that look alike but aren't, with the lower id first.
   next_id: Int = 1,
+  is_example: Bool = false,
 }
 
 pub Ledger is Json

@@ -1,0 +1,72 @@
+// The page's state: the saved ledger, the quarter that's shown, and what follows from them.
+import locale
+import storage
+import extra/undo
+import ./rules/dates { Day, Quarter }
+import ./rules/ledger { Ledger }
+import ./rules/matching
+import ./rules/review
+import ./rules/settlement
+import ./rules/sides { Pair }
+
+live store = storage.slot("ledger", blank(), area: :unsent, on.outside_change: @history.clear())
+
+var history = undo.History<Ledger>.new(max_steps: 100)
+var chosen_quarter: Quarter? = none
+var opened_on = today()
+
+pub live current = @store.value
+pub live is_started = not @current.categories.is_empty()
+pub live is_unreadable = @store.is_unreadable
+pub live can_undo = @history.can_undo()
+pub live can_redo = @history.can_redo()
+
+// Until one is chosen, it's the latest quarter that has any items.
+pub live quarter = @chosen_quarter
+  else @current.items().map(item => item.quarter()).max()
+  else Quarter.containing(@opened_on)
+
+live all_suggestions = matching.suggestions(@current)
+pub live suggestions = @all_suggestions.filter(it => it.item.quarter() <= @quarter)
+pub live entries = review.entries(@current, @all_suggestions)
+pub live open_entries = @entries.filter(it => it.item.is_open() and it.item.quarter() <= @quarter)
+pub live standing = settlement.standing(@current, @quarter)
+
+fn blank() -> Ledger { Ledger { names: Pair { left: "", right: "" } } }
+
+// A device whose clock is far out still needs some date to start its forms from.
+pub fn today() -> Day {
+  date = locale.local_date(Clock.now()) else return dates.day("2000-01-01")
+  Day.of(date) else dates.day("2000-01-01")
+}
+
+pub fn show(shown: Quarter) { @chosen_quarter = shown }
+
+// Saves a change as one step that can be undone. The quarter stays, even if its last item goes.
+pub fn change(make_change: pure fn(edit Ledger)) {
+  @chosen_quarter = @quarter
+  before = @store.change(saved => {
+    was = copy saved
+    make_change(edit saved)
+    was
+  })
+
+  if before != @store.value { @history.record(before) }
+}
+
+pub fn open(opened: Ledger) {
+  change(saved => saved = opened)
+  @chosen_quarter = none
+}
+
+pub fn start_over() { open(blank()) }
+
+pub fn step_back() {
+  var restored = copy @current
+  if @history.undo(edit restored) { @store.set(restored) }
+}
+
+pub fn step_forward() {
+  var restored = copy @current
+  if @history.redo(edit restored) { @store.set(restored) }
+}

@@ -1,0 +1,52 @@
+// How amounts and balances are put in words. Nothing here says "you", or takes a side.
+import locale
+import ./books
+import ./rules/settlement { Standing }
+import ./rules/shares { Share, whole_share }
+import ./rules/sides { Side }
+
+type Hundredths = Decimal(2)
+
+pub fn name(side: Side) -> Text { books.current.names.on(side) }
+
+pub fn money(cents: Int) -> Text {
+  size = locale.money(Hundredths.units(cents.abs()), books.current.currency, decimals: 2)
+  if cents < 0 { "−{size}" } else { size }
+}
+
+pub fn percent(left_share: Share, side: Side) -> Text {
+  share = if side == :left { left_share } else { whole_share - left_share }
+  "{locale.number(Hundredths.units(share))}%"
+}
+
+// A balance is what the parent on the right owes the one on the left.
+pub fn debtor(balance: Int) -> Side {
+  if balance == 0 { return books.current.sides_by_name()[0] }
+  if balance > 0 { :right } else { :left }
+}
+
+pub fn owes(side: Side) -> Text { "{name(side)} owes {name(side.other())}" }
+
+pub fn debt(balance: Int) -> Text {
+  if balance == 0 { "Nothing is owed" } else { "{owes(debtor(balance))} {money(balance.abs())}" }
+}
+
+pub fn range(standing: Standing) -> Text {
+  (low, high) = (standing.low, standing.high)
+  if low == high { return "{debt(low)} either way" }
+  if low < 0 and high > 0 {
+    ends = books.current.sides_by_name().map(side => {
+      "{name(side)} owing {money(if side == :right { high } else { -low })}"
+    })
+
+    return "From {ends.join(" to ")}"
+  }
+
+  (least, most) = (min(low.abs(), high.abs()), max(low.abs(), high.abs()))
+  "{owes(debtor(low + high))} between {money(least)} and {money(most)}"
+}
+
+// A parent keeps their color when the sides are swapped.
+pub fn color(side: Side) -> Literal {
+  if side == books.current.sides_by_name()[0] { "first-parent" } else { "second-parent" }
+}

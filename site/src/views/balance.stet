@@ -1,0 +1,59 @@
+// The agreed amount and the open range, in words and on a line.
+import ../books
+import ../phrases
+import ../rules/settlement { Standing }
+import ../rules/sides { Side }
+
+// `first` is the parent whose end of the line is on the left.
+pub view Balance(first: Side) {
+  open_count = books.open_entries.size
+
+  <section class="balance" aria-label="Balance">
+    <dl>
+      <div>
+        <dt><span class="key-agreed"></span>"Agreed"</dt>
+        <dd id="agreed">{phrases.debt(books.standing.agreed)}</dd>
+      </div>
+      <div>
+        <dt>
+          <span class="key-open"></span>
+          if open_count == 0 {
+            "Still open"
+          } else {
+            "With {open_count.with_noun("item", "items")} still open"
+          }
+        </dt>
+        <dd id="range">
+          if open_count == 0 { "Nothing to discuss" } else { {phrases.range(books.standing)} }
+        </dd>
+      </div>
+    </dl>
+    <RangeLine standing={books.standing} first={first}/>
+  </section>
+}
+
+// It repeats the words above it, so screen readers skip it.
+view RangeLine(standing: Standing, first: Side) {
+  // How far along the line a balance is, in percent. The line always takes in zero.
+  fn place(balance: Int) -> Int {
+    (least, most) = (min(0, standing.low), max(0, standing.high))
+    if least == most { return 50 }
+    distance = if first == :left { most - balance } else { balance - least }
+    20 + distance * 60 / (most - least)
+  }
+
+  (low, high) = (place(standing.low), place(standing.high))
+
+  <div class="range-line" aria-hidden="true">
+    <div class="axis"></div>
+    if standing.low != standing.high {
+      <div class="band" style.left="{min(low, high)}%" style.width="{(high - low).abs()}%"></div>
+    }
+    <div class="zero" style.left="{place(0)}%"><span>"even"</span></div>
+    <div class="marker" style.left="{place(standing.agreed)}%"></div>
+    <span class="toward {phrases.color(first)}">"← {phrases.name(first)} is owed"</span>
+    <span class="toward {phrases.color(first.other())}">
+      "{phrases.name(first.other())} is owed →"
+    </span>
+  </div>
+}
