@@ -18,9 +18,17 @@
 .second-parent { --parent: var(--second-parent) }
 .first-parent, .second-parent { --parent-wash: color-mix(in srgb, var(--parent) 8%, var(--card)) }
 
+h2 { font-family: var(--font-heading); font-size: 1.3rem }
+
 .page { max-width: 68rem; margin-inline: auto; padding: 0 1rem 5rem; overflow-wrap: anywhere }
 .roomy { gap: 1.5rem }
 .two-up { display: grid; grid-template-columns: repeat(2, minmax(0, 1fr)); align-items: start; gap: 1rem }
+
+.notice { display: flex; flex-wrap: wrap; align-items: center; justify-content: center; gap: .5rem .75rem; margin: 0; color: var(--muted-foreground) }
+
+.share-bar { display: flex; gap: 2px; width: 100%; height: .3rem; border-radius: 1rem; overflow: hidden }
+.share-bar span { background: var(--parent); opacity: .6 }
+.share-bar span:last-child { flex: 1 }
 
 @media screen {
   :root { background: light-dark(#f8f5ef, #161513) }

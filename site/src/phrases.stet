@@ -1,6 +1,8 @@
 // How amounts and balances are put in words. Nothing here says "you", or takes a side.
 import locale
 import ./books
+import ./rules/expenses { Mark }
+import ./rules/review { Entry }
 import ./rules/settlement { Standing }
 import ./rules/shares { Share, whole_share }
 import ./rules/sides { Side }
@@ -44,6 +46,25 @@ pub fn range(standing: Standing) -> Text {
 
   (least, most) = (min(low.abs(), high.abs()), max(low.abs(), high.abs()))
   "{owes(debtor(low + high))} between {money(least)} and {money(most)}"
+}
+
+pub table mark(given: Mark) -> Str {
+  :unreviewed => "Not reviewed yet"
+  :agreed     => "Agreed"
+  :questioned => "Questioned"
+  :withdrawn  => "Withdrawn"
+  :copy_of(_) => "Listed twice, and counted once"
+}
+
+// An item's category, and what it belongs to.
+pub fn role(entry: Entry) -> Text {
+  if entry.item.is_copy() { return mark(entry.item.mark) }
+  is_refund = entry.item.kind == :refund
+  if entry.is_original() {
+    return if is_refund { "{entry.category} · Refund" } else { entry.category }
+  }
+
+  "{entry.category} · {if is_refund { "Refund" } else { "Installment" }} of “{entry.original.title}”"
 }
 
 // A parent keeps their color when the sides are swapped.

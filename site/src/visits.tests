@@ -21,3 +21,14 @@ pub fn text_of(tab: BrowserTab, selector: Str) -> Text { tab.texts(css(selector)
 pub fn agreed(tab: BrowserTab) -> Text { text_of(tab, "#agreed") }
 
 pub fn open_range(tab: BrowserTab) -> Text { text_of(tab, "#range") }
+
+// What's in one part of an item's row.
+pub fn row_text(tab: BrowserTab, title: Str, selector: Str) -> Text {
+  text_of(tab, "[data-title=\"{title}\"] {selector}")
+}
+
+// Picks from an item's menu.
+pub fn choose(tab: BrowserTab, title: Str, choice: Str) {
+  tab.click("More: {title}")
+  tab.click(choice)
+}

@@ -24,6 +24,7 @@ pub data Entry {
   category: Text,
   left_share: Share,
   shares: Pair<Int>,
+  has_cap: Bool,
   effect: Int,
   concerns: List<Concern>,
 }
@@ -47,7 +48,10 @@ fn entry_for(expense: Expense, terms: Category, item: Item, suggestions: [Sugges
   var concerns = List<Concern>()
   if item.is_live() {
     if is_suspected(item, :same_bill, suggestions) { concerns.push(:may_be_twice) }
-    if is_suspected(item, :installment, suggestions) { concerns.push(:may_be_installment) }
+    if item.is_open() and is_suspected(item, :installment, suggestions) {
+      concerns.push(:may_be_installment)
+    }
+
     if item.kind == :payment and lacks_consent(expense, terms) { concerns.push(:no_consent) }
     if shares.left + shares.right != item.signed_amount() {
       concerns.push(why_not_shared_in_full(expense, item))
@@ -60,6 +64,7 @@ fn entry_for(expense: Expense, terms: Category, item: Item, suggestions: [Sugges
     category: terms.name,
     left_share: before.left_share,
     shares,
+    has_cap: terms.caps.left is not none or terms.caps.right is not none,
     effect: before.plus(item.side, item.signed_amount()).balance() - before.balance(),
     concerns,
   }

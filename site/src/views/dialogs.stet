@@ -1,0 +1,44 @@
+// Which dialog is open, and the frame that they share.
+import widgets/dialog
+import ../books
+import ../rules/expenses { Item }
+import ./question_form { QuestionForm }
+
+pub type Purpose = question(Item)
+
+var shown: Purpose? = none
+
+pub fn open(purpose: Purpose) { @shown = purpose }
+
+pub fn close() { @shown = none }
+
+// A form knows the parents by their sides. If another tab swaps those, or opens other lists, it
+// would save to the wrong person.
+task close_when_parents_change {
+  restart on books.current.names
+
+  close()
+}
+
+pub view OpenDialog() {
+  purpose = @shown else return
+
+  match purpose {
+    :question(item) => <QuestionForm key={item.id} item={item}/>
+  }
+}
+
+// A click outside doesn't close it, since that would lose what's been typed.
+pub view FormDialog(title: Str, problem: Str = "", on.save, children: view(), buttons: view()) {
+  <dialog.AlertDialog aria-label={title} on.close={close()}>
+    <form on.submit={on.save()}>
+      <h2>{title}</h2>
+      children()
+      if problem != "" { <p class="alert danger" role="alert">{problem}</p> }
+      <footer>
+        <button type="button" class="ghost" on.click={close()}>"Cancel"</button>
+        buttons()
+      </footer>
+    </form>
+  </dialog.AlertDialog>
+}

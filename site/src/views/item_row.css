@@ -1,0 +1,38 @@
+.item-row { display: grid; grid-template: "slip day shares" / minmax(0, 1fr) var(--spine) minmax(0, 1fr); align-items: center }
+.item-row.right { grid-template-areas: "shares day slip" }
+p { margin: 0 }
+
+.day { grid-area: day; padding-block: .25rem; background: var(--card); color: var(--muted-foreground); font-size: .8rem; text-align: center }
+
+.slip { grid-area: slip; display: grid; gap: .4rem; padding: .65rem .85rem; border: 1px solid transparent; border-radius: .6rem; background: var(--parent-wash) }
+.doubted { border: 1px dashed var(--open); background: var(--open-wash) }
+.faded { gap: 0; border: 1px solid var(--border); background: none; color: var(--muted-foreground) }
+.struck .headline { text-decoration: line-through }
+.headline { display: flex; justify-content: space-between; gap: 1rem; font-weight: 600 }
+.faded .headline { font-weight: 400 }
+.amount { font-variant-numeric: tabular-nums; white-space: nowrap }
+.about { flex: 1 1 auto; color: var(--muted-foreground); font-size: .82rem }
+.flags, .foot { display: flex; flex-wrap: wrap; align-items: center; gap: .35rem }
+.flags .badge { border: 1px solid color-mix(in srgb, var(--open) 35%, transparent); height: auto; white-space: normal }
+.foot { justify-content: end }
+.buttons { display: flex; gap: .35rem }
+.question { font: italic 1rem var(--font-heading) }
+
+.mark { border: 1px solid var(--border); background: var(--card) }
+.agree[aria-pressed=true] { border-color: transparent; background: var(--agreed); color: var(--card) }
+.doubt[aria-pressed=true] { border-color: var(--open); color: var(--foreground) }
+
+.shares { grid-area: shares; display: flex; flex-wrap: wrap; justify-content: space-between; gap: .3rem 1rem; width: min(100%, 18rem); color: var(--muted-foreground); font-size: .8rem }
+.right .shares { justify-self: end }
+.shares small { width: 100%; font-size: inherit; font-style: italic; text-align: center }
+.shares b { color: var(--foreground); font-weight: 500; white-space: nowrap }
+
+/* On a phone the lists share one column, and each item leans to its parent's side. */
+@media (max-width: 46rem) {
+  .item-row, .item-row.right { grid-template: "day" "slip" "shares" / minmax(0, 1fr); gap: .35rem }
+  .left { margin-right: 1.5rem }
+  .right { margin-left: 1.5rem }
+  .day { padding: 0; text-align: start }
+  .right .day { text-align: end }
+  .shares { width: 100%; padding-inline: .5rem }
+}
