@@ -7,12 +7,14 @@ import ../rules/expenses { Kind }
 import ../rules/review
 import ../rules/sides { Side }
 import ./item_row { ItemRow }
+import ./suggestions { Suggestions }
 
 pub view Lists() {
   live threads = review.threads(books.entries, books.quarter)
 
   <div class="stack roomy">
     <EarlierOpenItems/>
+    <Suggestions/>
     <section class="lists" aria-label="The two lists">
       <header>
         <ListHead side={:left}/>

@@ -1,0 +1,68 @@
+// The items that seem to belong together, each put to the parents as a question.
+import icons { Icon }
+import locale
+import ../books
+import ../phrases
+import ../rules/expenses { Item }
+import ../rules/matching { Suggestion }
+
+pub view Suggestions() {
+  if books.suggestions.is_empty() { return }
+
+  <section class="suggestions" aria-label="Items that may belong together" tabindex="-1">
+    for suggestion in books.suggestions key (suggestion.item.id, suggestion.earlier.id) {
+      <Question suggestion={suggestion}/>
+    }
+  </section>
+}
+
+view Question(suggestion: Suggestion) {
+  (item, earlier) = (suggestion.item, suggestion.earlier)
+
+  <article class="suggestion {suggestion.relation.name}">
+    <h2>
+      match suggestion.relation {
+        :same_bill => {
+          <Icon name={icons.files}/> "Is this one bill, listed twice?"
+        }
+        :installment => { <Icon name={icons.layers}/> "Are these parts of one cost?" }
+        :refund => {
+          <Icon name={icons.corner_up_left}/> "Is the refund for this cost?"
+        }
+      }
+    </h2>
+    <Mention item={earlier}/>
+    <Mention item={item}/>
+    <div class="answers">
+      if suggestion.relation != :same_bill {
+        <button class="small" on.click={books.change(ledger => ledger.link(item.id, earlier.id))}>
+          "Yes, link the {suggestion.relation.name}"
+        </button>
+      } else if item.side == earlier.side {
+        <button class="small" on.click={keep(earlier, item)}>"Yes, count it once"</button>
+      } else {
+        <button class="small" on.click={keep(earlier, item)}>
+          "Count {phrases.name(earlier.side)}'s"
+        </button>
+        <button class="small" on.click={keep(item, earlier)}>
+          "Count {phrases.name(item.side)}'s"
+        </button>
+      }
+      <button
+        class="small ghost"
+        on.click={books.change(ledger => ledger.keep_apart(item.id, earlier.id))}
+      >
+        if suggestion.relation == :same_bill { "Count both" } else { "No" }
+      </button>
+    </div>
+  </article>
+}
+
+fn keep(kept: Item, twin: Item) { books.change(ledger => ledger.pair(twin.id, kept.id)) }
+
+view Mention(item: Item) {
+  <p class="mention {phrases.color(item.side)}">
+    <span>{item.title}<small>"{phrases.name(item.side)} · {locale.date(item.day)}"</small></span>
+    <span class="amount">{phrases.money(item.signed_amount())}</span>
+  </p>
+}

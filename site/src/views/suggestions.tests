@@ -1,0 +1,40 @@
+import test_tabs { css }
+import ../visits { agreed, choose, open_example, open_range, row_text, text_of }
+
+with test_tabs
+
+test "a bill that's on both lists is counted once, for the parent who's chosen" {
+  tab = open_example()
+  expect text_of(tab, ".same_bill small") == "Alex · Oct 6, 2026 | Sam · Oct 8, 2026"
+  tab.click("Count Sam's")
+  expect row_text(tab, "Leo's dentist checkup", ".about") == "Listed twice, and counted once"
+  expect open_range(tab) == "From Alex owing $21.43 to Sam owing $457.01"
+  choose(tab, "Leo's dentist checkup", "It isn't the same bill")
+  expect open_range(tab) == "From Alex owing $21.43 to Sam owing $531.01"
+}
+
+test "two bills that only look alike both count, and aren't asked about again" {
+  tab = open_example()
+  tab.click("Count both")
+  tab.reload()
+  expect tab.count(css(".suggestion")) == 2 and tab.is_visible("Agree 3 unflagged items")
+}
+
+test "a linked installment has the consent that was given for its cost" {
+  tab = open_example()
+  tab.click("Yes, link the installment")
+  expect row_text(tab, "Mia's braces 3/3", ".about") == "Health · Installment of “Mia's braces 1/3”"
+  tab.click("Agree: Mia's braces 3/3")
+  expect agreed(tab) == "Sam owes Alex $397.01"
+}
+
+// Childcare has been 60/40 since October, but the club was paid for in September.
+test "a linked refund is split by the shares that its cost had" {
+  tab = open_example()
+  refund = "After-school club, week closed"
+  expect tab.is_disabled("Agree: {refund}")
+  tab.click("Yes, link the refund")
+  tab.click("Agree: {refund}")
+  expect row_text(tab, refund, ".shares p") == "Alex 50% −$40.00 | Sam 50% −$40.00"
+  expect agreed(tab) == "Sam owes Alex $257.01"
+}
