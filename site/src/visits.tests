@@ -32,3 +32,11 @@ pub fn choose(tab: BrowserTab, title: Str, choice: Str) {
   tab.click("More: {title}")
   tab.click(choice)
 }
+
+pub fn add_item(tab: BrowserTab, parent: Str, title: Str, amount: Str, date: Str) {
+  tab.click("Add to {parent}'s list")
+  tab.type("What it was for", title)
+  tab.type("Amount", amount)
+  tab.type("Date", date)
+  tab.click("Save")
+}

@@ -187,6 +187,31 @@ pub fn Ledger.remove(edit self, id: Int) {
   }
 }
 
+// The id of something that isn't in a ledger yet.
+pub const unsaved = 0
+
+// An item as its form has it. `belongs_to` is the id of an earlier cost.
+pub data ItemDraft { item: Item, category: Int, belongs_to: Int? = none, has_consent: Bool = false }
+
+pub fn Ledger.draft_of(self, id: Int) -> ItemDraft? {
+  expense = try @expense_of(id)
+  ItemDraft {
+    item: try @item(id),
+    category: expense.category,
+    belongs_to: if expense.original().id == id { none } else { expense.original().id },
+    has_consent: expense.has_consent,
+  }
+}
+
+pub fn Ledger.save_item(edit self, draft: ItemDraft) {
+  id = if draft.item.id == unsaved { @add(draft.item, draft.category) } else { draft.item.id }
+  was = @draft_of(id) else return
+  if was.belongs_to is not none and was.belongs_to != draft.belongs_to { @unlink(id) }
+  @correct(Item { ..draft.item, id }, draft.category)
+  if draft.belongs_to is some(cost) { @link(id, cost) }
+  @set_consent(id, draft.has_consent)
+}
+
 // Replaces the category that has this one's id, or else adds it under a new id, which it returns.
 pub fn Ledger.save_category(edit self, category: Category) -> ignorable Int {
   if @categories.find_where(it => it.id == category.id) is some(at) {

@@ -2,7 +2,7 @@
 import ./agreement { Cap, Category, ShareChange }
 import ./dates { Quarter, day }
 import ./expenses { Item, Mark }
-import ./ledger { Ledger, Transfer }
+import ./ledger { Ledger, Transfer, unsaved }
 import ./money { Cents }
 import ./sides { Pair, Side }
 
@@ -10,7 +10,7 @@ import ./sides { Pair, Side }
 pub fn fresh(names: Pair<Text>) -> Ledger {
   var ledger = Ledger { names }
   for name in ["Health", "School", "Activities", "Childcare", "Other"] {
-    ledger.save_category(Category { id: 0, name })
+    ledger.save_category(Category { id: unsaved, name })
   }
 
   ledger
@@ -19,11 +19,16 @@ pub fn fresh(names: Pair<Text>) -> Ledger {
 // A made-up family, partway through settling a quarter.
 pub fn example() -> Ledger {
   var ledger = Ledger { names: Pair { left: "Alex", right: "Sam" }, is_example: true }
-  health =
-    ledger.save_category(Category { id: 0, name: "Health", left_share: 6000, consent_over: 30_000 })
-  school = ledger.save_category(Category { id: 0, name: "School", consent_over: 15_000 })
+  health = ledger.save_category(Category {
+    id: unsaved,
+    name: "Health",
+    left_share: 6000,
+    consent_over: 30_000,
+  })
+
+  school = ledger.save_category(Category { id: unsaved, name: "School", consent_over: 15_000 })
   activities = ledger.save_category(Category {
-    id: 0,
+    id: unsaved,
     name: "Activities",
     caps: Pair {
       left: Cap { limit: 40_000 },
@@ -33,7 +38,7 @@ pub fn example() -> Ledger {
   })
 
   childcare = ledger.save_category(Category {
-    id: 0,
+    id: unsaved,
     name: "Childcare",
     changes: [ShareChange { since: day("2026-10-01"), left_share: 6000 }],
   })
@@ -43,7 +48,7 @@ pub fn example() -> Ledger {
   ledger.add(paid(:right, "09-02", "After-school club, fall term", 64_000, :agreed), childcare)
   summer = Quarter { year: 2026, number: 3 }
   ledger.add_transfer(Transfer {
-    id: 0,
+    id: unsaved,
     payer: :left,
     amount: 14_000,
     day: day("2026-10-04"),
@@ -67,5 +72,5 @@ pub fn example() -> Ledger {
 }
 
 fn paid(side: Side, month_and_day: Str, title: Str, amount: Cents, mark: Mark) -> Item {
-  Item { id: 0, side, day: day("2026-{month_and_day}"), title, amount, mark }
+  Item { id: unsaved, side, day: day("2026-{month_and_day}"), title, amount, mark }
 }

@@ -2,9 +2,11 @@
 import widgets/dialog
 import ../books
 import ../rules/expenses { Item }
+import ../rules/ledger { ItemDraft }
+import ./item_form { ItemForm }
 import ./question_form { QuestionForm }
 
-pub type Purpose = question(Item)
+pub type Purpose = item(ItemDraft) | question(Item)
 
 var shown: Purpose? = none
 
@@ -12,10 +14,10 @@ pub fn open(purpose: Purpose) { @shown = purpose }
 
 pub fn close() { @shown = none }
 
-// A form knows the parents by their sides. If another tab swaps those, or opens other lists, it
-// would save to the wrong person.
-task close_when_parents_change {
-  restart on books.current.names
+// A form knows the parents by their sides, and a category by its id. If another tab swaps the sides
+// or removes a category, it would save to the wrong person, or under terms that have gone.
+task close_when_outdated {
+  restart on books.current.names, books.current.categories
 
   close()
 }
@@ -24,6 +26,7 @@ pub view OpenDialog() {
   purpose = @shown else return
 
   match purpose {
+    :item(draft) => <ItemForm key={draft.item.id} start={draft}/>
     :question(item) => <QuestionForm key={item.id} item={item}/>
   }
 }

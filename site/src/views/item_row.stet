@@ -97,6 +97,9 @@ view More(entry: Entry) {
 
   <menus.Menu class="ghost icon small" aria-label="More: {item.title}">
     view label() { <Icon name={icons.ellipsis}/> }
+    <menus.MenuItem on.click={dialogs.open(:item(books.current.draft_of(id) else return))}>
+      if entry.concerns.has(:no_cost) { "Edit, or link to a cost" } else { "Edit" }
+    </menus.MenuItem>
     if entry.concerns.has(:no_consent) {
       <menus.MenuItem on.click={books.change(ledger => ledger.set_consent(id, true))}>
         "Consent was given beforehand"

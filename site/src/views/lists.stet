@@ -6,6 +6,8 @@ import ../phrases
 import ../rules/expenses { Kind }
 import ../rules/review
 import ../rules/sides { Side }
+import ./dialogs
+import ./item_form
 import ./item_row { ItemRow }
 import ./suggestions { Suggestions }
 
@@ -62,6 +64,14 @@ view ListHead(side: Side) {
         if total(:refund) > 0 { ", {phrases.money(total(:refund))} refunded" }
       </p>
     </hgroup>
+    <div class="row">
+      <button
+        aria-label="Add to {phrases.name(side)}'s list"
+        on.click={dialogs.open(:item(item_form.blank_draft(side)))}
+      >
+        <Icon name={icons.plus}/>"Add"
+      </button>
+    </div>
   </div>
 }
 

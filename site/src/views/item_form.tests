@@ -1,0 +1,90 @@
+import test_tabs { css, open_tab }
+import ../visits {
+  add_item, agreed, choose, open_example, open_fresh, open_range, row_text, text_of,
+}
+
+with test_tabs
+
+test "a new item is open until it's agreed" {
+  tab = open_fresh()
+  add_item(tab, "Bo", "Shoes", "$1,000.01", "2026-11-02")
+  expect text_of(tab, "h1") == "Oct–Dec 2026"
+  expect agreed(tab) == "Nothing is owed"
+  expect open_range(tab) == "Ann owes Bo between $0.00 and $500.00"
+  tab.click("Agree: Shoes")
+  expect agreed(tab) == "Ann owes Bo $500.00" and open_range(tab) == "Nothing to discuss"
+}
+
+test "a half-filled form says what's missing, and leaves nothing behind" {
+  tab = open_fresh()
+  tab.click("Add to Ann's list")
+  tab.click("Save")
+  expect tab.is_visible("Say what it was for.")
+  tab.type("What it was for", "Shoes")
+  for amount in ["", "0", "-5", "1.234"] {
+    tab.type("Amount", amount)
+    tab.click("Save")
+    expect tab.is_visible("Give an amount above zero, such as 42.50.")
+  }
+
+  tab.type("Amount", "5")
+  tab.type("Date", "")
+  tab.click("Save")
+  expect tab.is_visible("Give its date.")
+  tab.press("escape")
+  tab.click("Add to Ann's list")
+  expect tab.value("What it was for") == "" and tab.count(css(".item-row")) == 0
+}
+
+test "Save and add another, pressed twice, adds one item" {
+  tab = open_fresh()
+  tab.click("Add to Ann's list")
+  tab.type("What it was for", "Shoes")
+  tab.type("Amount", "20")
+  tab.double_click("Save and add another")
+  tab.click("Cancel")
+  expect text_of(tab, ".headline") == "Shoes $20.00"
+}
+
+test "an insurer's refund to the parent who didn't pay goes back in the original shares" {
+  tab = open_example()
+  tab.click("Add to Sam's list")
+  tab.type("What it was for", "Insurer")
+  tab.type("Amount", "600")
+  tab.type("Date", "2026-12-01")
+  tab.type("Kind", "A refund")
+  tab.type("Refund of", "Mia's braces 1/3, $450.00, Aug 20, 2026")
+  expect tab.is_disabled("Category")
+  tab.click("Save")
+  tab.click("Agree: Insurer")
+  expect row_text(tab, "Insurer", ".shares p") == "Alex 60% −$360.00 | Sam 40% −$240.00"
+  expect agreed(tab) == "Sam owes Alex $577.01"
+}
+
+test "an agreed item stays agreed if it's renamed, but not if its amount changes" {
+  tab = open_example()
+  choose(tab, "Mia's braces 2/3", "Edit")
+  tab.type("What it was for", "Braces")
+  tab.click("Save")
+  expect agreed(tab) == "Sam owes Alex $217.01" and row_text(tab, "Braces", ".badge") == ""
+  choose(tab, "Braces", "Edit")
+  tab.type("Amount", "4500")
+  tab.click("Save")
+  expect agreed(tab) == "Sam owes Alex $37.01"
+}
+
+test "consent can be noted in the form" {
+  tab = open_example()
+  choose(tab, "Ski weekend", "Edit")
+  tab.click("Both consented beforehand (needed over $250.00 in all)")
+  tab.click("Save")
+  expect tab.is_visible("Agree: Ski weekend") and tab.is_visible("Questioned: Ski weekend")
+}
+
+test "a form closes if another tab swaps the sides under it" {
+  first = open_fresh()
+  first.click("Add to Ann's list")
+  expect first.count(css("dialog")) == 1
+  open_tab("/").click("Swap sides")
+  expect first.count(css("dialog")) == 0
+}
