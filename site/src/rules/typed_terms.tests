@@ -1,0 +1,32 @@
+import ./dates { day }
+import ./starting
+
+fn camp() -> TypedTerms { TypedTerms(Category { id: 9, name: "Camp" }, 2026) }
+
+test "a form that's saved untouched in a later year keeps its terms" {
+  categories = starting.example().categories
+  for category in categories {
+    saved = TypedTerms(category, 2027).read(categories, ",")
+    expect Category { ..saved, caps: category.caps } == category
+    expect saved.caps.left?.room(2026) == category.caps.left?.room(2026)
+    expect saved.caps.right == category.caps.right
+  }
+}
+
+test "changes of shares are put in order, and can't share a date" {
+  june = TypedChange { since: day("2026-06-01"), left_share: "33.33%" }
+  march = TypedChange { since: day("2026-03-01"), left_share: "100" }
+  saved = TypedTerms { ..camp(), changes: [june, march] }.read([], ".")
+  expect saved.changes.map(it => it.left_share) == [10_000, 3333]
+  expect TypedTerms { ..camp(), changes: [june, june] }.read([], ".") fails Mistake.bad_date
+}
+
+test "a mistyped term is refused, and not dropped" {
+  expect TypedTerms { ..camp(), name: " " }.read([], ".") fails Mistake.no_name
+  expect camp().read([Category { id: 1, name: "CAMP" }], ".") fails Mistake.name_taken
+  expect TypedTerms { ..camp(), left_share: "100.01" }.read([], ".") fails Mistake.bad_share
+  expect TypedTerms { ..camp(), consent_over: "2oo" }.read([], ".") fails Mistake.bad_amount
+  var uncapped = camp()
+  uncapped.caps.left.used = "50"
+  expect uncapped.read([], ".") fails Mistake.no_cap
+}
