@@ -5,6 +5,8 @@
 :root {
   --font-heading: Charter, "Bitstream Charter", "Iowan Old Style", Georgia, serif;
   --font-size: 15px;
+  --paper: light-dark(#f8f5ef, #161513);
+  scroll-padding-top: 6rem;
 
   /* Neither parent gets a color that means right or wrong. Green and amber are kept for marks. */
   --first-parent: light-dark(#2c5f9b, #93bdf0);
@@ -26,12 +28,8 @@ h2 { font-family: var(--font-heading); font-size: 1.3rem }
 
 .notice { display: flex; flex-wrap: wrap; align-items: center; justify-content: center; gap: .5rem .75rem; margin: 0; color: var(--muted-foreground) }
 
-.share-bar { display: flex; gap: 2px; width: 100%; height: .3rem; border-radius: 1rem; overflow: hidden }
-.share-bar span { background: var(--parent); opacity: .6 }
-.share-bar span:last-child { flex: 1 }
-
 @media screen {
-  :root { background: light-dark(#f8f5ef, #161513) }
+  :root { background: var(--paper) }
 }
 
 @media print {

@@ -3,11 +3,10 @@ import widgets/shortcuts
 import widgets/toasts
 import widgets/tooltips
 import ./books
-import ./views/balance { Balance }
 import ./views/dialogs { OpenDialog }
-import ./views/lists { Lists }
 import ./views/top_bar { TopBar }
 import ./views/welcome { Welcome }
+import ./views/workspace { Workspace }
 
 type Shortcut = undo | redo
 
@@ -31,11 +30,4 @@ view Page() {
     <toasts.ToastList/>
     <tooltips.Tooltips/>
   </div>
-}
-
-view Workspace() {
-  <main class="stack roomy">
-    <Balance first={:left}/>
-    <Lists/>
-  </main>
 }

@@ -27,6 +27,8 @@ pub fn Category.left_share_on(self, day: Day) -> Share {
   @changes[at].left_share
 }
 
+pub fn Category.has_cap(self) -> Bool { @caps.left is not none or @caps.right is not none }
+
 pub fn Cap.used_before(self, year: Int) -> Cents {
   if year == @used_in { @used } else { 0 }
 }

@@ -64,7 +64,7 @@ fn entry_for(expense: Expense, terms: Category, item: Item, suggestions: [Sugges
     category: terms.name,
     left_share: before.left_share,
     shares,
-    has_cap: terms.caps.left is not none or terms.caps.right is not none,
+    has_cap: terms.has_cap(),
     effect: before.plus(item.side, item.signed_amount()).balance() - before.balance(),
     concerns,
   }

@@ -1,12 +1,14 @@
 // Which dialog is open, and the frame that they share.
 import widgets/dialog
 import ../books
+import ../rules/agreement { Category }
 import ../rules/expenses { Item }
 import ../rules/ledger { ItemDraft }
+import ./category_form { CategoryForm }
 import ./item_form { ItemForm }
 import ./question_form { QuestionForm }
 
-pub type Purpose = item(ItemDraft) | question(Item)
+pub type Purpose = item(ItemDraft) | question(Item) | category(Category)
 
 var shown: Purpose? = none
 
@@ -27,6 +29,7 @@ pub view OpenDialog() {
 
   match purpose {
     :item(draft) => <ItemForm key={draft.item.id} start={draft}/>
+    :category(category) => <CategoryForm key={category.id} category={category}/>
     :question(item) => <QuestionForm key={item.id} item={item}/>
   }
 }

@@ -9,6 +9,7 @@ import ../rules/expenses { Item, Mark }
 import ../rules/review { Entry }
 import ../rules/sides { Side }
 import ./dialogs
+import ./share_bar { ShareBar }
 
 pub view ItemRow(entry: Entry) {
   item = entry.item
@@ -128,10 +129,7 @@ fn delete(item: Item) {
 
 view Shares(entry: Entry) {
   <div class="shares">
-    <div class="share-bar" aria-hidden="true">
-      <span class={phrases.color(:left)} style.width="{entry.left_share / 100}%"></span>
-      <span class={phrases.color(:right)}></span>
-    </div>
+    <ShareBar left_share={entry.left_share}/>
     for side in Side.all {
       <p>
         "{phrases.name(side)} {phrases.percent(entry.left_share, side)} "

@@ -1,0 +1,75 @@
+import test_tabs { css }
+import ../visits { add_item, agreed, open_example, open_fresh, row_text }
+
+with test_tabs
+
+test "the cards show the terms, for the same parents after a swap" {
+  tab = open_example()
+  tab.click("Swap sides")
+  tab.click("Agreement")
+  expect row_text(tab, "Childcare", ".percents span") == "Sam 50% | Alex 50% | Sam 40% | Alex 60%"
+  expect tab.attribute(css("[data-title=Health] .share-bar .second-parent"), "style")
+    == "width: 40%;"
+  expect tab.texts(css("[data-title=Activities] li")) == [
+    "Prior consent over $250.00",
+    "Sam repays up to $400.00 a year, with $220.00 already used in 2026",
+    "Alex repays up to $400.00 a year",
+  ]
+}
+
+test "a share, a cap and a threshold each take effect" {
+  tab = open_fresh()
+  add_item(tab, "Ann", "Braces", "1000", "2026-11-02")
+  tab.click("Agree: Braces")
+  tab.click("Agreement")
+  tab.click("Edit Health")
+  tab.type("Ann's share, in %", "66.67")
+  expect tab.is_visible("That leaves 33.33% for Bo.")
+  tab.click("Save")
+  expect agreed(tab) == "Bo owes Ann $333.30"
+
+  tab.click("Edit Health")
+  tab.type("Ann's yearly cap", "10")
+  tab.type("Bo's yearly cap", "300")
+  tab.type("Already used in 2026 by Bo", "50")
+  tab.type("Prior consent is needed for a cost over", "999.99")
+  tab.click("Save")
+  expect agreed(tab) == "Bo owes Ann $250.00"
+  tab.click("Lists")
+  expect row_text(tab, "Braces", ".badge") == "No prior consent noted"
+}
+
+test "a dated change leaves earlier costs and their installments alone" {
+  tab = open_example()
+  tab.click("Agreement")
+  tab.click("Edit Health")
+  tab.click("Shares change on a date")
+  tab.type("Alex's new share, in %", "10")
+  tab.click("Save")
+  expect tab.is_visible("Give each change of shares a date of its own.")
+  tab.type("For costs from", "2026-10-01")
+  tab.click("Save")
+  expect agreed(tab) == "Sam owes Alex $217.01"
+  tab.click("Lists")
+  expect row_text(tab, "Mia's glasses", ".shares p") == "Alex 10% $21.24 | Sam 90% $191.16"
+}
+
+test "a category can be added, and removed only while it's unused" {
+  tab = open_example()
+  tab.click("Agreement")
+  tab.click("Add a category")
+  tab.type("Name", "Travel")
+  tab.click("Save")
+  expect not tab.is_visible("Remove Health")
+  tab.click("Remove Travel")
+  expect tab.count(css(".category")) == 4
+}
+
+test "the names and the currency can be changed" {
+  tab = open_example()
+  tab.click("Agreement")
+  tab.type("One parent", "Zoë")
+  tab.click("Save the names")
+  tab.type("Currency", "EUR")
+  expect agreed(tab) == "Sam owes Zoë €217.01"
+}
