@@ -4,11 +4,13 @@ import ../books
 import ../phrases
 import ./balance { Balance }
 import ./lists { Lists }
+import ./statement { Statement }
 import ./terms { Terms }
 
 table Section | label: Str {
   lists       | "Lists"
   agreement   | "Agreement"
+  statement   | "Statement"
 }
 
 pub view Workspace() {
@@ -31,6 +33,7 @@ pub view Workspace() {
       match @section {
         :lists => { <Balance first={:left}/> <Lists/> }
         :agreement => { <Balance first={:left}/> <Terms/> }
+        :statement => <Statement/>
       }
     </tabs.Panel>
   </main>

@@ -1,0 +1,95 @@
+import test_tabs { css }
+import ../visits { open_example, open_fresh, text_of }
+
+with test_tabs
+
+test "the working, the caps and the tables are as worked out by hand" {
+  tab = open_example()
+  tab.click("Count Alex's")
+  tab.click("Yes, link the refund")
+  tab.click("Agree: After-school club, week closed")
+  tab.click("Agree anyway: Ski weekend")
+  tab.click("Statement")
+  expect tab.texts(css(".working div")) == [
+    "Sam's share of what Alex paid $490.00",
+    "Adjustment for Sam's yearly caps −$130.00",
+    "Alex's share of what Sam paid −$82.99",
+    "Alex's share of refunds to Sam $40.00",
+    "Sam owes Alex $317.01",
+  ]
+  expect tab.texts(css(".cap"))
+    == ["Activities, Alex $0.00 of $400.00", "Activities, Sam $400.00 of $400.00, and $130.00 over"]
+  expect text_of(tab, ".part-agreed th")
+    == "Item | Date | Listed by | Amount | Alex's share | Sam's share"
+  expect text_of(tab, ".part-agreed td:nth-child(5)")
+    == "$22.99 | $270.00 | $120.00 | $60.00 | $190.00 | −$40.00"
+  expect text_of(tab, ".part-agreed td:nth-child(6)")
+    == "$23.00 | $180.00 | $120.00 | $60.00 | $190.00 | −$40.00"
+  expect text_of(tab, ".part-open b") == "Leo's dentist checkup | Mia's glasses | Mia's braces 3/3"
+  expect text_of(tab, ".part-left_out b") == "Dentist, Leo"
+}
+
+test "a cap's gauge is filled as far as it's used" {
+  tab = open_example()
+  tab.click("Statement")
+  expect tab.attribute(css(".cap.second-parent .gauge div"), "style") == "width: 85%;"
+}
+
+test "the statement is word for word the same after a swap" {
+  tab = open_example()
+  tab.click("Statement")
+  before = text_of(tab, ".statement")
+  tab.click("Lists")
+  tab.click("Swap sides")
+  tab.click("Statement")
+  expect before.contains("$217.01") and text_of(tab, ".statement") == before
+}
+
+test "the next quarter brings forward the debt and the open items" {
+  tab = open_example()
+  tab.click("Next quarter")
+  expect tab.is_visible("Go to Oct–Dec 2026")
+  tab.click("Statement")
+  expect text_of(tab, ".working div")
+    == "Brought forward from earlier quarters $217.01 | Sam owes Alex $217.01"
+  expect tab.count(css(".part-agreed")) == 0 and tab.count(css(".part-open b")) == 5
+}
+
+test "an empty statement has no tables" {
+  tab = open_fresh()
+  tab.click("Statement")
+  expect text_of(tab, ".working div") == "Nothing is owed $0.00" and tab.count(css("table")) == 0
+}
+
+test "the statement can be copied as text" {
+  tab = open_example()
+  tab.click("Statement")
+  tab.click("Copy as text")
+  expect tab.copied() == """
+    Children's costs, Oct–Dec 2026
+    Between Alex and Sam
+
+    Agreed: Sam owes Alex $217.01
+    - Sam's share of what Alex paid: $300.00
+    - Alex's share of what Sam paid: −$82.99
+
+    Once the open items are decided: From Alex owing $21.43 to Sam owing $531.01
+
+    Agreed this quarter
+    - Oct 12, 2026, School photos: $45.99 on Sam's list (Alex $22.99, Sam $23.00)
+    - Oct 20, 2026, Mia's braces 2/3: $450.00 on Alex's list (Alex $270.00, Sam $180.00)
+    - Nov 3, 2026, Piano lessons: $240.00 on Alex's list (Alex $120.00, Sam $120.00)
+    - Nov 14, 2026, Class trip to the coast: $120.00 on Sam's list (Alex $60.00, Sam $60.00)
+
+    Still to discuss
+    - Oct 6, 2026, Leo's dentist checkup: $185.00 on Alex's list (Alex $111.00, Sam $74.00). Not reviewed yet · May be listed twice
+    - Oct 8, 2026, Dentist, Leo: $185.00 on Sam's list (Alex $111.00, Sam $74.00). Not reviewed yet · May be listed twice
+    - Nov 21, 2026, Ski weekend: $380.00 on Alex's list (Alex $190.00, Sam $190.00). Questioned · “This wasn't discussed beforehand.” · No prior consent noted
+    - Dec 9, 2026, Mia's glasses: $212.40 on Sam's list (Alex $127.44, Sam $84.96). Not reviewed yet
+    - Dec 18, 2026, Mia's braces 3/3: $450.00 on Alex's list (Alex $270.00, Sam $180.00). Not reviewed yet · May be an installment · No prior consent noted
+
+    Not counted
+    - Dec 2, 2026, After-school club, week closed: −$80.00 on Sam's list. Not reviewed yet · Not counted until it's linked to a cost
+
+    """
+}
