@@ -7,8 +7,9 @@ import ../rules/ledger { ItemDraft }
 import ./category_form { CategoryForm }
 import ./item_form { ItemForm }
 import ./question_form { QuestionForm }
+import ./transfers { TransferForm }
 
-pub type Purpose = item(ItemDraft) | question(Item) | category(Category)
+pub type Purpose = item(ItemDraft) | question(Item) | category(Category) | transfer
 
 var shown: Purpose? = none
 
@@ -31,6 +32,7 @@ pub view OpenDialog() {
     :item(draft) => <ItemForm key={draft.item.id} start={draft}/>
     :category(category) => <CategoryForm key={category.id} category={category}/>
     :question(item) => <QuestionForm key={item.id} item={item}/>
+    :transfer => <TransferForm/>
   }
 }
 

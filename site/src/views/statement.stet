@@ -6,6 +6,7 @@ import ../books
 import ../phrases
 import ../report { Part }
 import ./balance { Balance }
+import ./transfers { Transfers }
 
 action copy_statement() {
   skip if running
@@ -50,6 +51,7 @@ view Working() {
         <dd>{phrases.money(agreed.abs())}</dd>
       </div>
     </dl>
+    <Transfers/>
   </section>
 }
 

@@ -1,0 +1,35 @@
+import test_tabs
+import ../visits { agreed, open_example, open_fresh, open_range, text_of }
+
+with test_tabs
+
+test "paying the agreed amount leaves only what's open" {
+  tab = open_example()
+  tab.click("Statement")
+  tab.click("Record a payment")
+  tab.type("Date", "2027-01-08")
+  tab.click("Save")
+  expect text_of(tab, ".transfers p") == "Sam paid Alex $217.01 on Jan 8, 2027."
+  expect agreed(tab) == "Nothing is owed"
+  expect open_range(tab) == "From Alex owing $238.44 to Sam owing $314.00"
+  tab.click("Remove the payment of $217.01")
+  expect agreed(tab) == "Sam owes Alex $217.01"
+}
+
+test "paying too much turns the debt round" {
+  tab = open_example()
+  tab.click("Statement")
+  tab.click("Record a payment")
+  tab.type("Amount", "300")
+  tab.click("Save")
+  expect text_of(tab, ".working dd") == "−$300.00 | $82.99 | $300.00 | $82.99"
+  expect agreed(tab) == "Alex owes Sam $82.99"
+}
+
+test "a payment of nothing is refused" {
+  tab = open_fresh()
+  tab.click("Statement")
+  tab.click("Record a payment")
+  tab.click("Save")
+  expect tab.is_visible("Give an amount above zero, and the date when it was paid.")
+}
