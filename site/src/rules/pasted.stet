@@ -1,0 +1,118 @@
+// Reads a list that was kept elsewhere, in a spreadsheet or a note. Each line has a date, a title,
+// an amount and perhaps a category.
+import csv
+import time
+import unicode
+import ./dates { Day, Quarter }
+import ./expenses { Kind }
+import ./money { Cents }
+
+// How the writer puts dates and amounts. A date with no year is taken to be `near` this quarter.
+pub data Habits { is_month_first: Bool, decimal_mark: Text, near: Quarter }
+
+pub data Row { day: Day, title: Text, kind: Kind, amount: Cents, category: Text }
+
+pub table Fault | message: Str {
+  no_date       | "It doesn't start with a date and a comma."
+  no_title      | "It doesn't say what it was for."
+  no_amount     | "It has no amount after what it was for."
+  two_amounts   | "It has more than one amount."
+}
+
+pub type Reading = read(Row) | unread(Fault)
+
+pub data Line { text: Text, reading: Reading }
+
+// Blank lines are skipped, and so is a first line with no digits, which is a heading.
+pub fn read_list(text: Str, habits: Habits) -> List<Line> {
+  var lines = List<Line>()
+  for i, line in text.trim().lines() {
+    is_heading = i == 0 and not line.bytes.any(byte => byte.is_digit())
+    if line.is_blank() or is_heading { continue }
+    reading = Reading.read(read_row(cells_of(line), habits)) catch fault { :unread(fault) }
+    lines.push(Line { text: line, reading })
+  }
+
+  lines
+}
+
+// People who type a list put a space after each comma, but not after one inside an amount.
+fn cells_of(line: Str) -> List<Text> {
+  separator: csv.Separator = if line.has('\t') { '\t' } else if line.has(';') { ';' } else { ',' }
+  if separator == ',' and line.contains(", ") and not line.contains(",\"") {
+    return line.split_text(", ").list().map(cell => unicode.trim(cell).text())
+  }
+
+  repaired = csv.repair(line, separator, leniency: csv.Leniency { quotes: :allow_bare })
+  rows = csv.rows(repaired, separator) catch _ { return [line] }
+  rows.flat_map(row => row.map(cell => unicode.trim(cell).text()))
+}
+
+fn read_row(cells: [Text], habits: Habits) -> Row fails Fault {
+  // A date such as "Oct 3, 2026" has been cut in two at its comma.
+  has_year_cell = cells.size > 3 and cells[1].to_int() is some(dates.first_year..=dates.last_year)
+  date_size = min(cells.size, if has_year_cell { 2 } else { 1 })
+  day = read_day(cells[..date_size].join(" "), habits) else fail Fault.no_date
+
+  rest = cells[date_size..]
+  amounts = rest.filter_map(cell => money.read_signed(cell, habits.decimal_mark))
+  if amounts.size > 1 { fail Fault.two_amounts }
+  at = rest.find_where(cell => money.read_signed(cell, habits.decimal_mark) is not none)
+    else fail Fault.no_amount
+  if amounts[0] == 0 { fail Fault.no_amount }
+  title = rest[..at].filter(cell => cell != "").join(", ")
+  if title == "" { fail Fault.no_title }
+
+  kind: Kind = if amounts[0] < 0 { :refund } else { :payment }
+  Row { day, title, kind, amount: amounts[0].abs(), category: rest.get(at + 1) else "" }
+}
+
+const months: List<Text> = [
+  "january", "february", "march", "april", "may", "june", "july", "august", "september", "october",
+  "november", "december",
+]
+
+fn read_day(text: Str, habits: Habits) -> Day? {
+  var spaced = text.lower_ascii(), numbers = List<Int>(), named_month: Int? = none
+  for mark in ["/", "-", ".", ","] { spaced = spaced.replace(mark, " ") }
+  for word in spaced.words() {
+    if word.parse_digits(10) is some(number) {
+      numbers.push(number)
+    } else if word.size >= 3 and named_month is none {
+      named_month = try months.find_where(month => month.starts_with(word)) + 1
+    } else {
+      return none
+    }
+  }
+
+  if named_month is some(month) {
+    return if numbers.size > 2 {
+      none
+    } else {
+      day_of(numbers.get(1), month, try numbers.first(), habits)
+    }
+  }
+
+  if numbers.size is not 2..=3 { return none }
+  if numbers.size == 3 and numbers[0] > 31 {
+    return day_of(numbers[0], numbers[1], numbers[2], habits)
+  }
+
+  (month, day) = if habits.is_month_first {
+    (numbers[0], numbers[1])
+  } else {
+    (numbers[1], numbers[0])
+  }
+
+  day_of(numbers.get(2), month, day, habits)
+}
+
+fn day_of(year: Int?, month: Int, day: Int, habits: Habits) -> Day? {
+  if year is some(given) {
+    return Day.of(try time.Date.of(if given < 100 { 2000 + given } else { given }, month, day))
+  }
+
+  middle = habits.near.first_day().day_number() + 45
+  nearby = [-1, 0, 1].filter_map(offset => time.Date.of(habits.near.year + offset, month, day))
+  Day.of(try nearby.min_by(date => (date.day_number() - middle).abs()))
+}

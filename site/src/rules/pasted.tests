@@ -1,0 +1,42 @@
+const american = Habits {
+  is_month_first: true,
+  decimal_mark: ".",
+  near: Quarter { year: 2027, number: 1 },
+}
+
+fn summary(text: Str, habits: Habits = american) -> Text {
+  summaries = read_list(text, habits).map(line => match line.reading {
+    :read(row) => "{row.day}|{row.title}|{row.kind.name} {row.amount}|{row.category}"
+    :unread(fault) => fault.name.text()
+  })
+
+  summaries.join("\n")
+}
+
+test "a row reads the same from a spreadsheet, a CSV file or a note" {
+  for line in [
+    "Date\tWhat\tAmount\n\n10/3/2026\tBraces, Mia\t$1,200.50\tHealth\r\n",
+    "2026-10-03,\"Braces, Mia\",\"1,200.50\",Health",
+    "3 October 26;Braces, Mia;1.200,50;Health",
+    "Oct 3, 2026, Braces, Mia, 1,200.50, Health",
+    "oct. 3, Braces, Mia, 1200.5, Health",
+  ] {
+    expect summary(line) == "2026-10-03|Braces, Mia|payment 120050|Health"
+  }
+}
+
+test "a day may come before its month, and a minus sign makes a refund" {
+  european = Habits { ..american, is_month_first: false, decimal_mark: "," }
+  expect summary("10.3., Boots, -12,50", habits: european) == "2027-03-10|Boots|refund 1250|"
+}
+
+test "a line that can't be read for sure says why" {
+  expect summary("2/30/2026, Boots, 5\nTotal, 500") == "no_date\nno_date"
+  expect summary("Oct 3, 5") == "no_title"
+  expect summary("Oct 3, Boots\nOct 3, Boots, 0") == "no_amount\nno_amount"
+  expect summary("Oct 3,Boots,1,200.00") == "two_amounts"
+}
+
+test "no text makes it panic" (text: Text, a: u64, b: u64, c: u64) {
+  _ = summary("{text}\n{a}/{b}/{c}, {text}, {a}\n{a}/{b};{text}")
+}
