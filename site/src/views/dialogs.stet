@@ -4,12 +4,14 @@ import ../books
 import ../rules/agreement { Category }
 import ../rules/expenses { Item }
 import ../rules/ledger { ItemDraft }
+import ../rules/sides { Side }
 import ./category_form { CategoryForm }
 import ./item_form { ItemForm }
+import ./paste_form { PasteForm }
 import ./question_form { QuestionForm }
 import ./transfers { TransferForm }
 
-pub type Purpose = item(ItemDraft) | question(Item) | category(Category) | transfer
+pub type Purpose = item(ItemDraft) | question(Item) | category(Category) | transfer | paste(Side)
 
 var shown: Purpose? = none
 
@@ -33,6 +35,7 @@ pub view OpenDialog() {
     :category(category) => <CategoryForm key={category.id} category={category}/>
     :question(item) => <QuestionForm key={item.id} item={item}/>
     :transfer => <TransferForm/>
+    :paste(side) => <PasteForm side={side}/>
   }
 }
 

@@ -66,6 +66,13 @@ view ListHead(side: Side) {
     </hgroup>
     <div class="row">
       <button
+        class="ghost"
+        aria-label="Paste {phrases.name(side)}'s list"
+        on.click={dialogs.open(:paste(side))}
+      >
+        <Icon name={icons.clipboard_paste}/>"Paste"
+      </button>
+      <button
         aria-label="Add to {phrases.name(side)}'s list"
         on.click={dialogs.open(:item(item_form.blank_draft(side)))}
       >

@@ -1,0 +1,50 @@
+import test_tabs { css }
+import ../visits { open_fresh, row_text, text_of }
+
+with test_tabs
+
+test "a pasted list is previewed, and what can't be read is kept to be mended" {
+  tab = open_fresh()
+  tab.click("Paste Bo's list")
+  expect tab.is_disabled("Add 0 items")
+  tab.type("One item to a line", "10/11/2026, Dentist, 185, health\n11/11/2026, Camp, 40\nBoots, 9")
+  tab.click("Read 10/3 as October 3")
+  expect tab.texts(css(".preview small")) == [
+    "$185.00 on Nov 10, 2026",
+    "$40.00 on Nov 11, 2026",
+    "It doesn't start with a date and a comma.",
+  ]
+  tab.type("Category of Camp", "Activities")
+  tab.click("Add 2 items")
+  expect tab.value("One item to a line") == "Boots, 9"
+
+  tab.type("One item to a line", "Dec 1, Boots, 9")
+  tab.click("Add 1 item")
+  expect text_of(tab, ".right .headline") == "Dentist $185.00 | Camp $40.00 | Boots $9.00"
+  expect text_of(tab, ".about") == "Health | Activities | Other"
+}
+
+// Bo's halves are 92.50 and 150. Ann's is 30, less 10 for the boots that went back.
+test "two pasted lists are paired and settled" {
+  tab = open_fresh()
+  tab.click("Paste Ann's list")
+  tab.type(
+    "One item to a line",
+    "2026-10-03, Dentist, 185\n2026-10-05, Camp deposit, 100\n2026-11-05, Camp balance, 200",
+  )
+  tab.click("Add 3 items")
+  tab.click("Paste Bo's list")
+  tab.type(
+    "One item to a line",
+    "Oct 9, Dentist bill, 185\nNov 1, Boots, 60\nNov 8, Boots returned, -20",
+  )
+  tab.click("Add 3 items")
+
+  tab.click("Count Ann's")
+  tab.click("Yes, link the installment")
+  tab.click("Yes, link the refund")
+  tab.click("Agree 5 unflagged items")
+  expect row_text(tab, "Boots returned", ".about") == "Other · Refund of “Boots”"
+  expect visits.agreed(tab) == "Bo owes Ann $222.50"
+  expect visits.open_range(tab) == "Nothing to discuss"
+}
