@@ -1,4 +1,5 @@
 // Two parents' lists of their children's costs, paired and settled under their own agreement.
+import widgets/dialog
 import widgets/shortcuts
 import widgets/toasts
 import widgets/tooltips
@@ -27,6 +28,7 @@ view Page() {
     <TopBar/>
     if books.is_started { <Workspace/> } else { <Welcome/> }
     <OpenDialog/>
+    <dialog.ConfirmDialog/>
     <toasts.ToastList/>
     <tooltips.Tooltips/>
   </div>

@@ -6,10 +6,16 @@ import ./rules/dates { Day, Quarter }
 import ./rules/ledger { Ledger }
 import ./rules/matching
 import ./rules/review
+import ./rules/saved
 import ./rules/settlement
-import ./rules/sides { Pair }
 
-live store = storage.slot("ledger", blank(), area: :unsent, on.outside_change: @history.clear())
+live store = storage.slot(
+  "ledger",
+  ledger.blank(),
+  from_text: saved.read,
+  area: :unsent,
+  on.outside_change: @history.clear(),
+)
 
 var history = undo.History<Ledger>.new(max_steps: 100)
 var chosen_quarter: Quarter? = none
@@ -32,8 +38,6 @@ pub live entries = review.entries(@current, @all_suggestions)
 pub live open_entries = @entries.filter(it => it.item.is_open() and it.item.quarter() <= @quarter)
 pub live standing = settlement.standing(@current, @quarter)
 
-fn blank() -> Ledger { Ledger { names: Pair { left: "", right: "" } } }
-
 // A device whose clock is far out still needs some date to start its forms from.
 pub fn today() -> Day {
   date = locale.local_date(Clock.now()) else return dates.day("2000-01-01")
@@ -45,9 +49,9 @@ pub fn show(shown: Quarter) { @chosen_quarter = shown }
 // Saves a change as one step that can be undone. The quarter stays, even if its last item goes.
 pub fn change(make_change: pure fn(edit Ledger)) {
   @chosen_quarter = @quarter
-  before = @store.change(saved => {
-    was = copy saved
-    make_change(edit saved)
+  before = @store.change(stored => {
+    was = copy stored
+    make_change(edit stored)
     was
   })
 
@@ -55,11 +59,11 @@ pub fn change(make_change: pure fn(edit Ledger)) {
 }
 
 pub fn open(opened: Ledger) {
-  change(saved => saved = opened)
+  change(stored => stored = opened)
   @chosen_quarter = none
 }
 
-pub fn start_over() { open(blank()) }
+pub fn start_over() { open(ledger.blank()) }
 
 pub fn step_back() {
   var restored = copy @current

@@ -30,6 +30,9 @@ pub data Ledger {
 
 pub Ledger is Json
 
+// What there is before the parents have been named.
+pub fn blank() -> Ledger { Ledger { names: Pair { left: "", right: "" } } }
+
 // The same ledger, as it would be if the parents had been entered the other way round.
 pub fn Ledger.swapped(self) -> Ledger {
   Ledger {
@@ -123,7 +126,7 @@ fn Ledger.basis_of(self, expense: Expense) -> (Int, Int, Int, Kind) {
 }
 
 // Puts the earliest payment first. A copy whose twin isn't among the items stands by itself again.
-fn in_order(items: [Item]) -> List<Item> {
+pub fn in_order(items: [Item]) -> List<Item> {
   var ordered = items.map(item => {
     is_orphan = item.mark is :copy_of(twin) and not items.any(other => other.id == twin)
     Item { ..item, mark: if is_orphan { :unreviewed } else { item.mark } }
@@ -155,6 +158,10 @@ pub fn Ledger.pair(edit self, id: Int, kept: Int) {
   if id == kept or twin.is_copy() { return }
   @mark(id, :copy_of(kept))
   @link(id, kept)
+
+  // If they were in one expense already, linking hasn't reordered it.
+  (at, _) = @locate(kept) else return
+  @expenses[at] = @regrouped(copy @expenses[at])
 }
 
 // Takes an item out of its expense, along with any copies of it, to be an expense of its own.

@@ -67,6 +67,12 @@ test "a copy can't be agreed, and stands again once it's unlinked or its twin ha
   expect outline(ledger) == "b" and marks(ledger) == [:unreviewed]
 }
 
+test "an original that's found to be a copy gives up its place" {
+  var ledger = braces()
+  ledger.pair(ledger.items()[0].id, ledger.items()[1].id)
+  expect outline(ledger) == "second+refund+first"
+}
+
 test "a category stays while it's in use, or is the last one" {
   var ledger = braces()
   ledger.remove_category(health)

@@ -4,6 +4,7 @@ import ./expenses { Item }
 import ./fixtures { ann_and_bo, autumn, enter, link_and_agree }
 import ./ledger { Transfer }
 import ./matching
+import ./saved
 import ./sides { Pair }
 
 test "the steps show what was brought forward, shared, refunded, capped and paid" {
@@ -92,6 +93,10 @@ test "the steps always add up to the agreed amount" (draws: [Draw; 6], edits: Li
 test "no edit loses or repeats an item" (draws: [Draw; 6], edits: List<Edit>) {
   kept = [3, 4, 5, 6, 7, 8].filter(id => not edits.any(it => it is :remove(gone) and gone == id))
   expect edited(draws, edits).items().map(item => item.id).sorted() == kept
+}
+
+test "no edit leaves a ledger that can't be opened again" (draws: [Draw; 6], edits: List<Edit>) {
+  expect saved.is_sound(edited(draws, edits))
 }
 
 test "swapping sides changes no share or suggestion" (draws: [Draw; 6], edits: List<Edit>) {

@@ -1,6 +1,7 @@
 .welcome { display: grid; grid-template-columns: 1.15fr 1fr; gap: 2rem 4rem; align-items: center; padding-block: 8vh }
 .stack { --gap: 1.25rem }
 h1 { font-size: clamp(1.8rem, 4vw, 2.6rem); line-height: 1.15 }
+.welcome :global(form footer) { justify-content: start; padding-top: 0; border: 0 }
 .lead { color: var(--muted-foreground); font-size: 1.1rem }
 
 .sketch {

@@ -2,6 +2,7 @@
 import icons { Icon }
 import ../books
 import ../rules/starting
+import ./file_actions { OpenButton }
 import ./names { NamesForm }
 
 pub view Welcome() {
@@ -21,6 +22,7 @@ pub view Welcome() {
         <button type="button" on.click={books.open(starting.example())}>
           "Look at an example"
         </button>
+        <OpenButton/>
       </NamesForm>
       <p class="muted row">
         <Icon name={icons.lock}/>"Everything stays in this browser. There's no account."

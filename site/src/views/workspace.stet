@@ -3,6 +3,7 @@ import widgets/tabs
 import ../books
 import ../phrases
 import ./balance { Balance }
+import ./file_actions { FileActions }
 import ./lists { Lists }
 import ./statement { Statement }
 import ./terms { Terms }
@@ -29,6 +30,12 @@ pub view Workspace() {
       </tabs.Tabs>
       <p class="running" role="status">"Agreed: " <b>{phrases.debt(books.standing.agreed)}</b></p>
     </div>
+    if books.current.is_example {
+      <p class="notice screen-only">
+        "This is a made-up family, so try anything."
+        <button class="small" on.click={file_actions.start_over()}>"Start your own lists"</button>
+      </p>
+    }
     <tabs.Panel id="sections" class="stack roomy">
       match @section {
         :lists => { <Balance first={:left}/> <Lists/> }
@@ -36,5 +43,6 @@ pub view Workspace() {
         :statement => <Statement/>
       }
     </tabs.Panel>
+    <FileActions/>
   </main>
 }

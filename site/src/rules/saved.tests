@@ -1,0 +1,23 @@
+import ./starting
+
+fn reads_after(damage: fn(edit Ledger)) -> Bool {
+  var damaged = starting.example()
+  damage(edit damaged)
+  read(json.encode(damaged)) is not none
+}
+
+test "a ledger reads back as it was" {
+  for each_ledger in [starting.example(), ledger.blank()] {
+    expect read(json.encode(each_ledger)) == each_ledger
+  }
+}
+
+test "a damaged ledger is refused" {
+  expect not reads_after(it => it.expenses[0].category = 99)
+  expect not reads_after(it => it.categories.push(copy it.categories[0]))
+  expect not reads_after(it => it.next_id = 2)
+  expect not reads_after(it => it.names.right = "ALEX")
+  expect not reads_after(it => it.expenses[0].items.reverse())
+  expect not reads_after(it => it.expenses[1].items[0].mark = :copy_of(99))
+  expect read(json.encode(starting.example()).replace("45000", "-45000")) is none
+}
