@@ -26,7 +26,8 @@ test "the example's balance is as worked out by hand" {
   tab = open_example()
   expect agreed(tab) == "Sam owes Alex $217.01"
   expect open_range(tab) == "From Alex owing $21.43 to Sam owing $531.01"
-  expect tab.is_visible("With 6 items still open")
+  expect tab.is_visible("With 5 items still open")
+  expect tab.is_visible("These figures leave out 1 refund that isn't linked to a cost yet.")
 }
 
 test "the line draws the agreed amount and zero at their places in the range" {

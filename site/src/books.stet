@@ -35,7 +35,9 @@ pub live quarter = @chosen_quarter
 live all_suggestions = matching.suggestions(@current)
 pub live suggestions = @all_suggestions.filter(it => it.item.quarter() <= @quarter)
 pub live entries = review.entries(@current, @all_suggestions)
-pub live open_entries = @entries.filter(it => it.item.is_open() and it.item.quarter() <= @quarter)
+live entries_so_far = @entries.filter(it => it.item.quarter() <= @quarter)
+pub live stray_refunds = @entries_so_far.filter(it => it.is_stray_refund())
+pub live open_entries = @entries_so_far.filter(it => it.item.is_open() and not it.is_stray_refund())
 pub live standing = settlement.standing(@current, @quarter)
 
 // A device whose clock is far out still needs some date to start its forms from.

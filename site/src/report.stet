@@ -61,7 +61,7 @@ pub fn lines(part: Part) -> List<Line> {
 fn part_for(entry: Entry) -> Part? {
   item = entry.item
   if item.quarter() > books.quarter { return none }
-  if entry.concerns.has(:no_cost) { return :left_out }
+  if entry.is_stray_refund() { return :left_out }
   if item.is_open() { return :open }
   if item.quarter() < books.quarter { return none }
   if item.mark == :agreed { :agreed } else { :left_out }

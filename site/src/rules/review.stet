@@ -31,6 +31,10 @@ pub data Entry {
 
 pub fn Entry.is_original(self) -> Bool { @item.id == @original.id }
 
+// A refund with no cost has no shares to follow, so it's in neither the agreed amount nor the
+// range.
+pub fn Entry.is_stray_refund(self) -> Bool { @concerns.has(:no_cost) }
+
 // Every item, in order of date.
 pub fn entries(ledger: Ledger, suggestions: [Suggestion]) -> List<Entry> {
   var all = List<Entry>()

@@ -27,6 +27,7 @@ dd { margin: .15rem 0 0; font: 1.15rem/2.2rem var(--font-heading) }
 .zero { width: 2px; height: 1.5rem; translate: -50% -50%; background: var(--muted-foreground) }
 .zero span { position: absolute; bottom: 100%; translate: -50%; color: var(--muted-foreground); white-space: nowrap }
 .marker { width: 1.15rem; translate: -50% -50%; box-shadow: 0 0 0 3px var(--card) }
+.caveat { margin: .25rem 0 0; color: var(--muted-foreground); font-size: .8rem; text-align: center }
 .toward { color: var(--parent); font-weight: 600 }
 
 @media (prefers-reduced-motion: no-preference) {

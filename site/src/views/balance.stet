@@ -29,6 +29,11 @@ pub view Balance(first: Side) {
       </div>
     </dl>
     <RangeLine standing={books.standing} first={first}/>
+    if not books.stray_refunds.is_empty() {
+      <p class="caveat">
+        "These figures leave out {books.stray_refunds.size.with_noun("refund that isn't", "refunds that aren't")} linked to a cost yet."
+      </p>
+    }
   </section>
 }
 

@@ -33,7 +33,7 @@ pub view ItemRow(entry: Entry) {
         <p class="about">"Listed in {item.quarter().label()} · {phrases.mark(item.mark)}"</p>
       }
     </div>
-    if is_in_quarter and item.is_live() and not entry.concerns.has(:no_cost) {
+    if is_in_quarter and item.is_live() and not entry.is_stray_refund() {
       <Shares entry={entry}/>
     }
   </li>
@@ -77,7 +77,7 @@ view Marks(entry: Entry) {
     class="small mark agree"
     aria-label="{agree}: {item.title}"
     aria-pressed={is_agreed}
-    disabled={entry.concerns.has(:no_cost) and not is_agreed}
+    disabled={entry.is_stray_refund() and not is_agreed}
     on.click={set_mark(item.id, if is_agreed { :unreviewed } else { :agreed })}
   >
     <Icon name={icons.check}/>{agree}
@@ -99,7 +99,7 @@ view More(entry: Entry) {
   <menus.Menu class="ghost icon small" aria-label="More: {item.title}">
     view label() { <Icon name={icons.ellipsis}/> }
     <menus.MenuItem on.click={dialogs.open(:item(books.current.draft_of(id) else return))}>
-      if entry.concerns.has(:no_cost) { "Edit, or link to a cost" } else { "Edit" }
+      if entry.is_stray_refund() { "Edit, or link to a cost" } else { "Edit" }
     </menus.MenuItem>
     if entry.concerns.has(:no_consent) {
       <menus.MenuItem on.click={books.change(ledger => ledger.set_consent(id, true))}>

@@ -63,7 +63,7 @@ test "an item with no consent can be agreed anyway, up to the cap" {
 test "agreeing the rest leaves out whatever is flagged or questioned" {
   tab = open_example()
   tab.click("Agree 1 unflagged item")
-  expect agreed(tab) == "Sam owes Alex $89.57" and tab.is_visible("With 5 items still open")
+  expect agreed(tab) == "Sam owes Alex $89.57" and tab.is_visible("With 4 items still open")
 }
 
 test "swapping sides moves the lists, and not the debt" {

@@ -34,6 +34,7 @@ test "a linked refund is split by the shares that its cost had" {
   refund = "After-school club, week closed"
   expect tab.is_disabled("Agree: {refund}")
   tab.click("Yes, link the refund")
+  expect tab.is_visible("With 6 items still open") and tab.count(css(".caveat")) == 0
   tab.click("Agree: {refund}")
   expect row_text(tab, refund, ".shares p") == "Alex 50% −$40.00 | Sam 50% −$40.00"
   expect agreed(tab) == "Sam owes Alex $257.01"
