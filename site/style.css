@@ -22,6 +22,9 @@
 
 h2 { font-family: var(--font-heading); font-size: 1.3rem }
 
+dialog:has(form) { width: 34rem }
+dialog form { gap: 1rem }
+
 .page { max-width: 68rem; margin-inline: auto; padding: 0 1rem 5rem; overflow-wrap: anywhere }
 .roomy { gap: 1.5rem }
 .two-up { display: grid; grid-template-columns: repeat(2, minmax(0, 1fr)); align-items: start; gap: 1rem }
@@ -33,6 +36,6 @@ h2 { font-family: var(--font-heading); font-size: 1.3rem }
 }
 
 @media print {
-  .page { padding: 0 }
+  .page { padding-bottom: 0 }
   .screen-only { display: none !important }
 }

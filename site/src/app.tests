@@ -45,3 +45,23 @@ test "an earlier quarter that was paid shows nothing owed, and a later one carri
   tab.click("Next quarter")
   expect text_of(tab, "h1") == "Jan–Mar 2027" and agreed(tab) == "Sam owes Alex $217.01"
 }
+
+test "every screen fits a phone, even with a long name" {
+  set_time_limit(120s)
+  tab = open_tab("/")
+  tab.resize(360, 740)
+  expect not tab.overflows_horizontally(css("html"))
+  tab.click("Look at an example")
+  tab.click("Agreement")
+  tab.type("One parent", "Maximiliana-Wolfeschlegelstein")
+  tab.click("Save the names")
+  for section in ["Agreement", "Lists", "Statement"] {
+    tab.click(section)
+    expect not tab.overflows_horizontally(css("html"))
+  }
+}
+
+test "clicking and typing at random never breaks the page" {
+  set_time_limit(120s)
+  open_example().run_random_steps(120)
+}

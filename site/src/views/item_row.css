@@ -2,7 +2,19 @@
 .item-row.right { grid-template-areas: "shares day slip" }
 p { margin: 0 }
 
-.day { grid-area: day; padding-block: .25rem; background: var(--card); color: var(--muted-foreground); font-size: .8rem; text-align: center }
+/* A line down the middle ties the dates of an expense's items together. */
+.item-row { position: relative }
+.item-row::before { content: ""; position: absolute; inset: -.25rem auto -.25rem 50%; border-left: 1px solid var(--input) }
+.item-row:first-child::before { top: 50% }
+.item-row:last-child::before { bottom: 50% }
+
+/* The columns show whose item it is, so its name is there just for screen readers. */
+@media not (max-width: 46rem) {
+  .whose { position: absolute; width: 1px; height: 1px; overflow: hidden; clip-path: inset(50%) }
+}
+
+.whose { color: var(--parent); font-weight: 600 }
+.day { position: relative; grid-area: day; padding-block: .25rem; background: var(--card); color: var(--muted-foreground); font-size: .8rem; text-align: center }
 
 .slip { grid-area: slip; display: grid; gap: .4rem; padding: .65rem .85rem; border: 1px solid transparent; border-radius: .6rem; background: var(--parent-wash) }
 .doubted { border: 1px dashed var(--open); background: var(--open-wash) }
@@ -30,6 +42,7 @@ p { margin: 0 }
 /* On a phone the lists share one column, and each item leans to its parent's side. */
 @media (max-width: 46rem) {
   .item-row, .item-row.right { grid-template: "day" "slip" "shares" / minmax(0, 1fr); gap: .35rem }
+  .item-row::before { content: none }
   .left { margin-right: 1.5rem }
   .right { margin-left: 1.5rem }
   .day { padding: 0; text-align: start }

@@ -16,7 +16,10 @@ pub view ItemRow(entry: Entry) {
   is_in_quarter = item.quarter() == books.quarter
 
   <li class="item-row {item.side.name}" data-title={item.title}>
-    <span class="day">{locale.date(item.day, :month_and_day)}</span>
+    <span class="day">
+      <span class="whose {phrases.color(item.side)}">"{phrases.name(item.side)} · "</span>
+      {locale.date(item.day, :month_and_day)}
+    </span>
     <div
       class="slip {phrases.color(item.side)}"
       class.faded={not is_in_quarter or not item.is_live()}

@@ -32,12 +32,12 @@ pub view Lists() {
       </header>
       if @threads.is_empty() {
         <p class="nothing">
-          "Nothing is listed for {books.quarter.label()} yet. Add each parent's costs above, and set your shares under Agreement."
+          "Nothing is listed for {books.quarter.label()} yet. Add each parent's costs above, or paste a whole list. Shares, caps and thresholds are under Agreement."
         </p>
       }
       <div tabindex="-1">
         for thread in @threads {
-          <ul class="thread" class.linked={thread.entries.size > 1}>
+          <ul class="thread">
             for entry in thread.entries key entry.item.id { <ItemRow entry={entry}/> }
           </ul>
         }

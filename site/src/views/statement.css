@@ -1,4 +1,4 @@
-.statement { display: grid; grid-template-columns: minmax(0, 1fr); gap: 2rem }
+.statement { --background: var(--card); display: grid; grid-template-columns: minmax(0, 1fr); gap: 2rem }
 header { display: flex; flex-wrap: wrap; align-items: center; justify-content: space-between; gap: 1rem }
 h2 { font-size: 1.7rem }
 h3 { margin: 0 0 .75rem; font: 600 1.15rem var(--font-heading); break-after: avoid }
@@ -20,4 +20,12 @@ h3 { margin: 0 0 .75rem; font: 600 1.15rem var(--font-heading); break-after: avo
 
 @media screen {
   .statement { padding: clamp(1rem, 4vw, 2.5rem); border: 1px solid var(--border); border-radius: 1rem; background: var(--card) }
+}
+
+/* Paper is narrow, so the item gets whatever the other columns don't need. */
+@media print {
+  .statement { gap: 1.25rem }
+  .statement :global(table) { min-width: 0 !important; table-layout: auto }
+  .statement :global(:is(th, td, small)) { font-size: .8rem }
+  .statement :global(:is(col, th, td):not(:first-child)) { width: 13% !important; min-width: 0 !important }
 }

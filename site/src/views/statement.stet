@@ -39,7 +39,7 @@ pub view Statement() {
 }
 
 view Working() {
-  <section class="wide">
+  <section>
     <h3>"How the agreed amount is reached"</h3>
     <dl class="working">
       for (label, amount) in report.steps key label { <div><dt>{label}</dt><dd>{amount}</dd></div> }

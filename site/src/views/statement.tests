@@ -93,3 +93,26 @@ test "the statement can be copied as text" {
 
     """
 }
+
+test "a long statement has every row" {
+  tab = open_fresh()
+  tab.click("Paste Ann's list")
+  tab.paste(
+    "One item to a line",
+    List.filled_by(120, i => "2026-10-01, Lunch, {2 * (i + 1)}").join("\n"),
+  )
+  tab.click("Add 120 items")
+  tab.click("Agree 120 unflagged items")
+  tab.click("Statement")
+  expect tab.count(css(".part-agreed b")) == 120
+  expect text_of(tab, ".working .total") == "Bo owes Ann $7,260.00"
+}
+
+test "a printout fits the paper, and has no buttons" {
+  tab = open_example()
+  tab.click("Statement")
+  tab.resize(700, 1000)
+  expect tab.is_visible("Record a payment")
+  tab.set_printing(true)
+  expect not tab.overflows_horizontally(css("html")) and not tab.is_visible("Record a payment")
+}
