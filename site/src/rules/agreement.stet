@@ -23,6 +23,13 @@ pub data Category {
 pub Category is Json
 
 pub fn Category.left_share_on(self, day: Day) -> Share {
+  // A change of shares never reaches back to a cost from before it.
+  claim if every change in @changes { day < change.since } { result == @left_share }
+  claim every i in 0..@changes.size {
+    spec is_latest = every later in i + 1..@changes.size { day < @changes[later].since }
+    if @changes[i].since <= day and is_latest { result == @changes[i].left_share }
+  }
+
   at = @changes.find_last_where(change => change.since <= day) else return @left_share
   @changes[at].left_share
 }

@@ -53,6 +53,14 @@ pub data Counting { through: Quarter, favoring: Side? = none }
 
 // What an item adds to a parent's spending.
 pub fn Counting.amount(self, item: Item, side: Side) -> Int {
+  claim if item.mark != :agreed and @favoring is none { result == 0 }
+  claim if item.mark is :withdrawn | :copy_of(_) or item.side != side { result == 0 }
+  claim if item.mark == :agreed and item.side == side {
+    spec is_due = (item.day.year, item.day.month) <= (@through.year, @through.number * 3)
+    result
+      == if not is_due { 0 } else if item.kind == :payment { item.amount } else { -item.amount }
+  }
+
   is_counted = item.mark == :agreed or (item.is_open() and @favoring == item.favors())
   if is_counted and item.side == side and item.quarter() <= @through {
     item.signed_amount()
@@ -98,6 +106,8 @@ pub fn Item.sequence(self) -> (Int, Int, Int) { (@day.day_number(), Int(@kind), 
 // Where the expense stood just before one of its items. An agreed item follows only agreed ones,
 // and an open one is shown as it would be if the open ones before it were agreed too.
 pub fn Expense.tally_before(self, terms: Category, item: Item) -> Tally {
+  claim result.left_share == terms.left_share_on(@items[0].day)
+
   earlier = @items.filter(other => {
     is_counted = other.mark == :agreed or (other.is_open() and item.is_open())
     is_counted and other.sequence() < item.sequence()

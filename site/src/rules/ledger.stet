@@ -36,7 +36,7 @@ pub fn blank() -> Ledger { Ledger { names: Pair { left: "", right: "" } } }
 // The same ledger, as it would be if the parents had been entered the other way round.
 pub fn Ledger.swapped(self) -> Ledger {
   Ledger {
-    ..self,
+    ..copy self,
     names: @names.swapped(),
     categories: @categories.map(category => category.swapped()),
     expenses: @expenses.map(expense => expense.swapped()),

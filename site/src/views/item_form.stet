@@ -141,7 +141,7 @@ view Belonging(edit draft: ItemDraft) {
     </label>
   </div>
 
-  terms = books.current.categories.first_where(it => it.id == @draft.category)
+  terms = copy books.current.categories.first_where(it => it.id == @draft.category)
 
   if @draft.item.kind == :payment and terms?.consent_over is some(threshold) {
     <label>
