@@ -1,3 +1,5 @@
+// The steps behind promises.stet. There are two chains, each from one expense up to the balance.
+// The first shows that a swap mirrors it, and the second that it moves the same way as its items.
 part of promises
 
 spec fn mirrored(counting: Counting) -> Counting {
@@ -63,7 +65,7 @@ proof fn balance_is_mirrored(ledger: Ledger, counting: Counting) {
   claim exact.balance(ledger.swapped(), mirrored(counting)) == -exact.balance(ledger, counting)
 
   debt_is_mirrored(ledger, :left, counting)
-  debt_is_mirrored(ledger, :right, counting)
+  debt_is_mirrored(ledger, :right, counting)  // The balance is the difference of the two debts.
 }
 
 // On each expense, `side` has spent no more in b than in a, and the other parent no less.
@@ -173,12 +175,6 @@ spec fn items_lean_left(a: Expense, in_a: Counting, b: Expense, in_b: Counting) 
   }
 }
 
-proof fn nets_follow(a: Expense, in_a: Counting, b: Expense, in_b: Counting) {
-  require items_lean_left(a, in_a, b, in_b)
-  claim exact.net(a, :left, in_a) <= exact.net(b, :left, in_b)
-  claim exact.net(a, :right, in_a) >= exact.net(b, :right, in_b)
-}
-
 // If no item moves in the right parent's favor, then nor does the balance.
 proof fn balance_follows_items(a: Ledger, in_a: Counting, b: Ledger, in_b: Counting) {
   require are_alike(a, b) and in_a.through == in_b.through
@@ -187,13 +183,6 @@ proof fn balance_follows_items(a: Ledger, in_a: Counting, b: Ledger, in_b: Count
   }
 
   claim exact.balance(a, in_a) <= exact.balance(b, in_b)
-
-  prove every e in 0..a.expenses.size {
-    exact.net(a.expenses[e], :left, in_a) <= exact.net(b.expenses[e], :left, in_b)
-      and exact.net(a.expenses[e], :right, in_a) >= exact.net(b.expenses[e], :right, in_b)
-  } by {
-    nets_follow(a.expenses[e], in_a, b.expenses[e], in_b)
-  }
 
   debt_follows(a, in_a, b, in_b, :right)
   debt_follows(b, in_b, a, in_a, :left)
