@@ -86,3 +86,11 @@ test "a category stays while it's in use, or is the last one" {
 test "swapping twice changes nothing" (ledger: Ledger) {
   expect ledger.swapped().swapped() == ledger
 }
+
+test "consent that was noted on an installment covers the cost that it joins" {
+  var ledger = braces()
+  third = enter(edit ledger, :left, "2026-12-01", "third", 1000)
+  ledger.set_consent(third, true)
+  ledger.link(third, ledger.items()[0].id)
+  expect ledger.expenses.map(it => it.has_consent) == [true]
+}

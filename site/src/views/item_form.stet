@@ -141,6 +141,12 @@ view Belonging(edit draft: ItemDraft) {
     </label>
   </div>
 
+  if @draft.item.kind == :refund and @draft.belongs_to is none {
+    <small class="muted">
+      "A refund counts once it's linked to its cost. If that was settled before these lists began, add it under its own date, and record the payment on that quarter's statement."
+    </small>
+  }
+
   terms = copy books.current.categories.first_where(it => it.id == @draft.category)
 
   if @draft.item.kind == :payment and terms?.consent_over is some(threshold) {

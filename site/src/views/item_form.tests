@@ -11,6 +11,8 @@ test "a new item is open until it's agreed" {
   expect text_of(tab, "h1") == "Oct–Dec 2026"
   expect agreed(tab) == "Nothing is owed"
   expect open_range(tab) == "Ann owes Bo between $0.00 and $500.00"
+  tab.click("Swap sides")
+  expect open_range(tab) == "Ann owes Bo between $0.00 and $500.00"
   tab.click("Agree: Shoes")
   expect agreed(tab) == "Ann owes Bo $500.00" and open_range(tab) == "Nothing to discuss"
 }
@@ -87,4 +89,20 @@ test "a form closes if another tab swaps the sides under it" {
   expect first.count(css("dialog")) == 1
   open_tab("/").click("Swap sides")
   expect first.count(css("dialog")) == 0
+}
+
+test "an installment that's moved to another cost leaves its first one behind" {
+  tab = open_example()
+  choose(tab, "Mia's braces 2/3", "Edit")
+  tab.type("Installment of", "School photos, $45.99, Oct 12, 2026")
+  tab.click("Save")
+  expect row_text(tab, "Mia's braces 2/3", ".about") == "School · Installment of “School photos”"
+  expect agreed(tab) == "Sam owes Alex $37.01"
+}
+
+test "a refund whose cost isn't listed is told how to add it" {
+  tab = open_fresh()
+  tab.click("Add to Bo's list")
+  tab.type("Kind", "A refund")
+  expect tab.has_text(css("dialog"), "A refund counts once it's linked to its cost.")
 }

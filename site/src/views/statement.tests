@@ -116,3 +116,19 @@ test "a printout fits the paper, and has no buttons" {
   tab.set_printing(true)
   expect not tab.overflows_horizontally(css("html")) and not tab.is_visible("Record a payment")
 }
+
+test "an earlier quarter shows nothing from a later one" {
+  tab = open_example()
+  tab.click("Previous quarter")
+  expect tab.count(css(".suggestion")) == 0
+  tab.click("Statement")
+  expect text_of(tab, ".what b") == "Mia's braces 1/3 | After-school club, fall term"
+  expect text_of(tab, ".working dd") == "−$180.00 | $320.00 | −$140.00 | $0.00"
+}
+
+test "the caps start afresh in a new year" {
+  tab = open_example()
+  tab.click("Next quarter")
+  tab.click("Statement")
+  expect text_of(tab, ".cap .muted") == "$0.00 of $400.00 | $0.00 of $400.00"
+}

@@ -1,5 +1,7 @@
 import test_tabs { css }
-import ../visits { agreed, choose, open_example, open_range, row_text, text_of }
+import ../visits {
+  add_item, agreed, choose, open_example, open_fresh, open_range, row_text, text_of,
+}
 
 with test_tabs
 
@@ -38,4 +40,13 @@ test "a linked refund is split by the shares that its cost had" {
   tab.click("Agree: {refund}")
   expect row_text(tab, refund, ".shares p") == "Alex 50% −$40.00 | Sam 50% −$40.00"
   expect agreed(tab) == "Sam owes Alex $257.01"
+}
+
+test "a bill that's typed twice on one list is counted once" {
+  tab = open_fresh()
+  tab.click("Swap sides")
+  for _ in 0..2 { add_item(tab, "Ann", "Shoes", "50", "2026-11-02") }
+  expect open_range(tab) == "Bo owes Ann between $0.00 and $50.00"
+  tab.click("Yes, count it once")
+  expect open_range(tab) == "Bo owes Ann between $0.00 and $25.00"
 }
