@@ -27,9 +27,23 @@ dialog form { gap: 1rem }
 
 .page { max-width: 68rem; margin-inline: auto; padding: 0 1rem 5rem; overflow-wrap: anywhere }
 .roomy { gap: 1.5rem }
-.two-up { display: grid; grid-template-columns: repeat(2, minmax(0, 1fr)); align-items: start; gap: 1rem }
 
-.notice { display: flex; flex-wrap: wrap; align-items: center; justify-content: center; gap: .5rem .75rem; margin: 0; color: var(--muted-foreground) }
+.two-up {
+  display: grid;
+  grid-template-columns: repeat(2, minmax(0, 1fr));
+  align-items: start;
+  gap: 1rem;
+}
+
+.notice {
+  display: flex;
+  flex-wrap: wrap;
+  align-items: center;
+  justify-content: center;
+  gap: .5rem .75rem;
+  margin: 0;
+  color: var(--muted-foreground);
+}
 
 @media screen {
   :root { background: var(--paper) }

@@ -1,17 +1,53 @@
-.statement { --background: var(--card); display: grid; grid-template-columns: minmax(0, 1fr); gap: 2rem }
-header { display: flex; flex-wrap: wrap; align-items: center; justify-content: space-between; gap: 1rem }
+.statement {
+  --background: var(--card);
+  display: grid;
+  grid-template-columns: minmax(0, 1fr);
+  gap: 2rem;
+}
+
+header {
+  display: flex;
+  flex-wrap: wrap;
+  align-items: center;
+  justify-content: space-between;
+  gap: 1rem;
+}
+
 h2 { font-size: 1.7rem }
 h3 { margin: 0 0 .75rem; font: 600 1.15rem var(--font-heading); break-after: avoid }
 .columns { gap: 2rem 3rem }
 
 .working { margin: 0 }
-.working div { display: flex; justify-content: space-between; gap: 1rem; padding-block: .45rem; border-top: 1px solid var(--border) }
+
+.working div {
+  display: flex;
+  justify-content: space-between;
+  gap: 1rem;
+  padding-block: .45rem;
+  border-top: 1px solid var(--border);
+}
+
 .working dt { color: inherit; font: inherit }
 .working dd { margin: 0; font-variant-numeric: tabular-nums; white-space: nowrap }
 .working .total { border-top-color: currentColor; border-bottom: 3px double; font-weight: 600 }
 
-.cap { display: flex; flex-wrap: wrap; justify-content: space-between; gap: .3rem .75rem; margin-bottom: 1rem; font-size: .9rem }
-.gauge { width: 100%; border-radius: 1rem; background: var(--border); overflow: hidden; print-color-adjust: exact }
+.cap {
+  display: flex;
+  flex-wrap: wrap;
+  justify-content: space-between;
+  gap: .3rem .75rem;
+  margin-bottom: 1rem;
+  font-size: .9rem;
+}
+
+.gauge {
+  width: 100%;
+  border-radius: 1rem;
+  background: var(--border);
+  overflow: hidden;
+  print-color-adjust: exact;
+}
+
 .gauge div { height: .4rem; background: var(--parent) }
 
 .what { display: grid; white-space: normal }
@@ -19,7 +55,12 @@ h3 { margin: 0 0 .75rem; font: 600 1.15rem var(--font-heading); break-after: avo
 .remarks { font-style: italic }
 
 @media screen {
-  .statement { padding: clamp(1rem, 4vw, 2.5rem); border: 1px solid var(--border); border-radius: 1rem; background: var(--card) }
+  .statement {
+    padding: clamp(1rem, 4vw, 2.5rem);
+    border: 1px solid var(--border);
+    border-radius: 1rem;
+    background: var(--card);
+  }
 }
 
 /* Paper is narrow, so the item gets whatever the other columns don't need. */
@@ -27,5 +68,9 @@ h3 { margin: 0 0 .75rem; font: 600 1.15rem var(--font-heading); break-after: avo
   .statement { gap: 1.25rem }
   .statement :global(table) { min-width: 0 !important; table-layout: auto }
   .statement :global(:is(th, td, small)) { font-size: .8rem }
-  .statement :global(:is(col, th, td):not(:first-child)) { width: 13% !important; min-width: 0 !important }
+
+  .statement :global(:is(col, th, td):not(:first-child)) {
+    width: 13% !important;
+    min-width: 0 !important;
+  }
 }

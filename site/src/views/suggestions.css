@@ -1,7 +1,32 @@
-.suggestions { display: grid; grid-template-columns: repeat(auto-fill, minmax(min(100%, 19rem), 1fr)); gap: 1rem }
-.suggestion { display: flex; flex-direction: column; gap: .4rem; padding: 1rem; border: 1px solid var(--border); border-radius: 1rem; background: var(--card) }
+.suggestions {
+  display: grid;
+  grid-template-columns: repeat(auto-fill, minmax(min(100%, 19rem), 1fr));
+  gap: 1rem;
+}
+
+.suggestion {
+  display: flex;
+  flex-direction: column;
+  gap: .4rem;
+  padding: 1rem;
+  border: 1px solid var(--border);
+  border-radius: 1rem;
+  background: var(--card);
+}
+
 h2 { display: flex; align-items: center; gap: .5rem; margin: 0 0 .25rem; font-size: 1.05rem }
-.mention { display: flex; justify-content: space-between; gap: .75rem; margin: 0; padding: .35rem .65rem; border-radius: .5rem; background: var(--parent-wash); font-size: .875rem }
+
+.mention {
+  display: flex;
+  justify-content: space-between;
+  gap: .75rem;
+  margin: 0;
+  padding: .35rem .65rem;
+  border-radius: .5rem;
+  background: var(--parent-wash);
+  font-size: .875rem;
+}
+
 .mention small { display: block; color: var(--parent) }
 .amount { white-space: nowrap }
 .answers button { padding-inline: .55rem }
