@@ -19,12 +19,12 @@ Give the parents' names, or look at the example.
 4. Mark each item agreed or questioned, or withdraw it.
 5. Under **Statement**, print or copy the result, and record what's been paid. What's unpaid or open carries into the next quarter.
 
-Changes can be undone until the page is closed. "Save a file" makes a backup that the other parent can open, in place of whatever lists they have.
+Recent changes can be undone, until the page is reloaded or another tab changes the lists. "Save a file" makes a backup that the other parent can open, in place of whatever lists they have.
 
 ## Choices that the brief left open
 
 - **What does a cap limit?** Here it's the most that a parent has to repay the other for one category's costs in a calendar year, and the rest stays with whoever paid. So the order of the items never matters. A cap on the total that's shared can be entered as each parent's share of it, which gives the same answer only if one parent pays all those bills.
-- **What if there was no prior consent?** A cost that's over the threshold, with its installments, is flagged and left out of "Agree the unflagged items". The parents can still agree it, and the statement keeps the flag.
+- **What if there was no prior consent?** A cost that's over the threshold, with its installments, is flagged and left out when items are agreed all at once. The parents can still agree it, and the statement keeps the flag.
 - An item that hasn't been reviewed is open, as a questioned one is. An agreed item is reopened if its figures are edited, or if a link puts it under other terms. Editing the agreement reopens nothing, and applies to every quarter.
 - Installments and refunds take the category, the shares and the cap's year of the expense's earliest payment, even if that's questioned or withdrawn.
 - Shares are rounded on the expense's running total, and an exact half cent stays with whoever paid.
