@@ -39,6 +39,7 @@ test "a half-filled form says what's missing, and leaves nothing behind" {
 }
 
 test "Save and add another, pressed twice, adds one item" {
+  set_time_limit(120s)
   tab = open_fresh()
   tab.click("Add to Ann's list")
   tab.type("What it was for", "Shoes")

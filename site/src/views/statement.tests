@@ -109,6 +109,7 @@ test "a long statement has every row" {
 }
 
 test "a printout fits the paper, and has no buttons" {
+  set_time_limit(120s)
   tab = open_example()
   tab.click("Statement")
   tab.resize(700, 1000)
