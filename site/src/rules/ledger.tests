@@ -94,3 +94,38 @@ test "consent that was noted on an installment covers the cost that it joins" {
   ledger.link(third, ledger.items()[0].id)
   expect ledger.expenses.map(it => it.has_consent) == [true]
 }
+
+test "a questioned item keeps its question when it's corrected, linked or unlinked" {
+  var ledger = braces()
+  id = enter(edit ledger, :left, "2026-12-01", "third", 1000, category: school)
+  ledger.mark(id, :questioned, question: "Why?")
+  ledger.correct(Item { ..ledger.items()[3], amount: 900, mark: :agreed, question: "" }, school)
+  expect ledger.item(id)?.mark == :questioned and ledger.item(id)?.amount == 900
+  ledger.link(id, ledger.items()[0].id)
+  expect ledger.item(id)?.mark == :questioned
+  ledger.unlink(id)
+  expect ledger.item(id)?.mark == :questioned and ledger.item(id)?.question == "Why?"
+}
+
+test "an item has to be agreed again if its payer, its kind or its date is corrected" {
+  second = braces().items()[1]
+  for corrected in [
+    Item { ..second, side: :right },
+    Item { ..second, kind: :refund },
+    Item { ..second, day: day("2026-11-02") },
+  ] {
+    var ledger = braces()
+    ledger.correct(corrected, health)
+    expect ledger.item(second.id) == Item { ..corrected, mark: :unreviewed }
+    expect marks(ledger).count(mark => mark == :agreed) == 2
+  }
+}
+
+test "consent stays with the cost when an installment leaves it" {
+  var ledger = braces()
+  second = ledger.items()[1].id
+  ledger.set_consent(second, true)
+  ledger.unlink(second)
+  expect outline(ledger) == "first+refund second"
+  expect ledger.expenses.map(it => it.has_consent) == [true, false]
+}

@@ -1,3 +1,4 @@
+import ./expenses { Mark }
 import ./fixtures { ann_and_bo, autumn, enter, link_and_agree }
 
 fn entries_of(ledger: Ledger) -> List<Entry> { entries(ledger, matching.suggestions(ledger)) }
@@ -55,4 +56,15 @@ test "a thread shows an expense's earlier items, but not its later ones" {
   enter(edit ledger, :left, "2026-09-02", "e", 100)
   shown = threads(entries_of(ledger), autumn)
   expect shown.map(it => it.entries.map(entry => entry.item.title).join("")) == ["d", "ab"]
+}
+
+test "an open refund is shown as if the open cost before it were agreed" {
+  var ledger = ann_and_bo()
+  cost = enter(edit ledger, :left, "2026-10-01", "Glasses", 10_000)
+  refund = enter(edit ledger, :right, "2026-10-05", "Insurer", -4000)
+  ledger.link(refund, cost)
+  ledger.mark(cost, each(Mark.unreviewed, Mark.questioned))
+  ledger.mark(refund, each(Mark.unreviewed, Mark.questioned))
+  expect concerns(ledger) == ["", ""]
+  expect entries_of(ledger)[1].shares == Pair { left: -2400, right: -1600 }
 }

@@ -30,6 +30,22 @@ test "the steps show what was brought forward, shared, refunded, capped and paid
     == [CapUse { category: "Health", side: :right, limit: 10_000, used: 10_000, over: 1000 }]
 }
 
+// Bo's 40% of the glasses is $80, which the cap cuts to $50. After the refund it's $40.
+test "a refund that frees a cap takes back an earlier quarter's adjustment" {
+  var ledger = ann_and_bo()
+  ledger.categories[0].caps.right = Cap { limit: 5000 }
+  glasses = enter(edit ledger, :left, "2026-09-01", "Glasses", 20_000, mark: :agreed)
+  refund = enter(edit ledger, :left, "2026-10-09", "Insurer", -10_000)
+  link_and_agree(edit ledger, refund, glasses)
+
+  expect steps(ledger, review.entries(ledger, []), autumn) == [
+    Step { source: :brought_forward, amount: 5000 },
+    Step { source: :refunds(:left), amount: -4000 },
+    Step { source: :over_cap(:right), amount: 3000 },
+  ]
+  expect settlement.standing(ledger, autumn).agreed == 4000
+}
+
 fn pay(edit ledger: Ledger, payer: Side, amount: Amount) {
   ledger.add_transfer(Transfer { id: 0, payer, amount, day: day("2027-01-08"), quarter: autumn })
 }
