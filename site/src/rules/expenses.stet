@@ -21,6 +21,7 @@ pub data Item {
   amount: Cents,
   mark: Mark = :unreviewed,
   question: Text = "",
+  was_questioned: Bool = false,  // Whether a copy was questioned when it became one.
 }
 
 pub fn Item.is_open(self) -> Bool { @mark is :unreviewed | :questioned }
@@ -43,6 +44,15 @@ pub fn Item.favors(self) -> Side {
 
 pub fn Item.reopened(self) -> Item {
   Item { ..self, mark: if @mark == :agreed { :unreviewed } else { @mark } }
+}
+
+// A copy that counts by itself again, and has any question that it had before.
+pub fn Item.reinstated(self) -> Item {
+  Item {
+    ..self,
+    mark: if @was_questioned { :questioned } else { :unreviewed },
+    was_questioned: false,
+  }
 }
 
 pub fn Item.swapped(self) -> Item { Item { ..self, side: @side.other() } }

@@ -97,7 +97,13 @@ pub fn Ledger.correct(edit self, corrected: Item, category: Int) {
   (at, index) = @locate(corrected.id) else return
   var expense = copy @expenses[at]
   was = copy expense.items[index]
-  item = Item { ..corrected, mark: was.mark, question: was.question }
+  item = Item {
+    ..corrected,
+    mark: was.mark,
+    question: was.question,
+    was_questioned: was.was_questioned,
+  }
+
   is_same_figure = Item { ..item, title: was.title } == was
   expense.items[index] = if is_same_figure { item } else { item.reopened() }
   expense.category = category
@@ -129,7 +135,7 @@ fn Ledger.basis_of(self, expense: Expense) -> (Int, Int, Int, Kind) {
 pub fn in_order(items: [Item]) -> List<Item> {
   var ordered = items.map(item => {
     is_orphan = item.mark is :copy_of(twin) and not items.any(other => other.id == twin)
-    Item { ..item, mark: if is_orphan { :unreviewed } else { item.mark } }
+    if is_orphan { item.reinstated() } else { item }
   })
 
   ordered.sort_by(item => (item.is_copy(), Int(item.kind), item.sequence()))
@@ -156,12 +162,23 @@ pub fn Ledger.link(edit self, id: Int, target: Int) {
 pub fn Ledger.pair(edit self, id: Int, kept: Int) {
   twin = @item(kept) else return
   if id == kept or twin.is_copy() { return }
-  @mark(id, :copy_of(kept))
+  @mark_as_copy(id, kept)
   @link(id, kept)
 
   // If they were in one expense already, linking hasn't reordered it.
   (at, _) = @locate(kept) else return
   @expenses[at] = @regrouped(copy @expenses[at])
+}
+
+fn Ledger.mark_as_copy(edit self, id: Int, kept: Int) {
+  (at, index) = @locate(id) else return
+  item = @expenses[at].items[index]
+  if item.is_copy() { return }
+  @expenses[at].items[index] = Item {
+    ..item,
+    mark: :copy_of(kept),
+    was_questioned: item.mark == :questioned,
+  }
 }
 
 // Takes an item out of its expense, along with any copies of it, to be an expense of its own.

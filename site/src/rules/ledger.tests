@@ -129,3 +129,17 @@ test "consent stays with the cost when an installment leaves it" {
   expect outline(ledger) == "first+refund second"
   expect ledger.expenses.map(it => it.has_consent) == [true, false]
 }
+
+test "a questioned item that was taken for a copy is still questioned when it stands again" {
+  var ledger = ann_and_bo()
+  kept = enter(edit ledger, :left, "2026-10-01", "a", 1000)
+  twin = enter(edit ledger, :right, "2026-10-01", "b", 1000)
+  ledger.mark(twin, :questioned, question: each("", "Why?"))
+  before = copy ledger.items()[1]
+  ledger.pair(twin, kept)
+  ledger.correct(before, health)
+  expect marks(ledger) == [:unreviewed, :copy_of(kept)]
+
+  if each(true, false) { ledger.unlink(twin) } else { ledger.remove(kept) }
+  expect ledger.item(twin) == before
+}

@@ -21,3 +21,8 @@ test "a damaged ledger is refused" {
   expect not reads_after(it => it.expenses[1].items[0].mark = :copy_of(99))
   expect read(json.encode(starting.example()).replace("45000", "-45000")) is none
 }
+
+test "a file from before copies remembered their questions still opens" {
+  older = json.encode(starting.example()).replace(`,"was_questioned":false`, "")
+  expect not older.contains("was_questioned") and read(older) == starting.example()
+}

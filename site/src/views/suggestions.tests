@@ -50,3 +50,17 @@ test "a bill that's typed twice on one list is counted once" {
   tab.click("Yes, count it once")
   expect open_range(tab) == "Bo owes Ann between $0.00 and $25.00"
 }
+
+test "a questioned bill isn't agreed with the rest after it's been paired and taken apart" {
+  tab = open_example()
+  tab.click("Question: Dentist, Leo")
+  tab.click("A receipt would help.")
+  tab.click("Mark as questioned")
+  tab.click("Count Alex's")
+  tab.reload()
+  choose(tab, "Dentist, Leo", "It isn't the same bill")
+  tab.click("Agree 2 unflagged items")
+  expect tab.is_visible("Questioned: Dentist, Leo")
+  expect row_text(tab, "Dentist, Leo", ".question") == "“A receipt would help.”"
+  expect agreed(tab) == "Sam owes Alex $163.57"
+}
