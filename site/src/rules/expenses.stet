@@ -46,6 +46,10 @@ pub fn Item.reopened(self) -> Item {
   Item { ..self, mark: if @mark == :agreed { :unreviewed } else { @mark } }
 }
 
+pub fn Item.as_copy_of(self, twin: Int) -> Item {
+  Item { ..self, mark: :copy_of(twin), was_questioned: @mark == :questioned }
+}
+
 // A copy that counts by itself again, and has any question that it had before.
 pub fn Item.reinstated(self) -> Item {
   Item {
@@ -89,6 +93,17 @@ pub Expense is Json
 pub fn Expense.original(self) -> read Item { @items[0] }
 
 pub fn Expense.has(self, id: Int) -> Bool { @items.any(item => item.id == id) }
+
+// An item's id, with those of its copies, and of any copies of those.
+pub fn Expense.with_copies(self, id: Int) -> List<Int> {
+  var ids: List<Int> = [id]
+  while @items.first_where(it => it.mark is :copy_of(twin) and ids.has(twin) and not ids.has(it.id))
+      is some(next) {
+    ids.push(next.id)
+  }
+
+  ids
+}
 
 // Whether it's under this category's cap for this year.
 pub fn Expense.is_in(self, category: Int, year: Int) -> Bool {

@@ -161,32 +161,24 @@ pub fn Ledger.link(edit self, id: Int, target: Int) {
 // Records that two items are the same bill, of which only `kept` is to count.
 pub fn Ledger.pair(edit self, id: Int, kept: Int) {
   twin = @item(kept) else return
-  if id == kept or twin.is_copy() { return }
-  @mark_as_copy(id, kept)
+  (at, index) = @locate(id) else return
+  item = @expenses[at].items[index]
+  if id == kept or item.is_copy() or twin.is_copy() { return }
+  @expenses[at].items[index] = item.as_copy_of(kept)
   @link(id, kept)
 
   // If they were in one expense already, linking hasn't reordered it.
-  (at, _) = @locate(kept) else return
-  @expenses[at] = @regrouped(copy @expenses[at])
-}
-
-fn Ledger.mark_as_copy(edit self, id: Int, kept: Int) {
-  (at, index) = @locate(id) else return
-  item = @expenses[at].items[index]
-  if item.is_copy() { return }
-  @expenses[at].items[index] = Item {
-    ..item,
-    mark: :copy_of(kept),
-    was_questioned: item.mark == :questioned,
-  }
+  (joined_at, _) = @locate(kept) else return
+  @expenses[joined_at] = @regrouped(copy @expenses[joined_at])
 }
 
 // Takes an item out of its expense, along with any copies of it, to be an expense of its own.
 pub fn Ledger.unlink(edit self, id: Int) {
   (at, _) = @locate(id) else return
   expense = copy @expenses[at]
-  leaving = expense.items.filter(item => item.id == id or item.mark == :copy_of(id))
-  staying = expense.items.filter(item => not leaving.has(item))
+  ids = expense.with_copies(id)
+  leaving = expense.items.filter(item => ids.has(item.id))
+  staying = expense.items.filter(item => not ids.has(item.id))
   if staying.is_empty() { return }
 
   separate = @regrouped(Expense { category: expense.category, items: leaving })
@@ -202,13 +194,24 @@ pub fn Ledger.keep_apart(edit self, a: Int, b: Int) {
 }
 
 pub fn Ledger.remove(edit self, id: Int) {
-  (at, _) = @locate(id) else return
-  staying = @expenses[at].items.filter(item => item.id != id)
+  (at, index) = @locate(id) else return
+  staying = without(@expenses[at].items, @expenses[at].items[index])
   if staying.is_empty() {
     _ = @expenses.remove(at)
   } else {
     @expenses[at] = @regrouped(Expense { ..@expenses[at], items: staying })
   }
+}
+
+// The items that outlast one that's deleted. Its copies pass to its own twin, or else to the first
+// of them, so that a bill which was listed three times still counts once.
+fn without(items: [Item], gone: Item) -> List<Item> {
+  first_copy = items.first_where(item => item.mark == :copy_of(gone.id))
+  heir = if gone.mark is :copy_of(twin) { twin } else { first_copy?.id else gone.id }
+  items.filter(item => item.id != gone.id).map(item => {
+    is_passed_on = item.mark == :copy_of(gone.id) and item.id != heir
+    if is_passed_on { Item { ..item, mark: :copy_of(heir) } } else { item }
+  })
 }
 
 // The id of something that isn't in a ledger yet.

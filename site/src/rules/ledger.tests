@@ -143,3 +143,40 @@ test "a questioned item that was taken for a copy is still questioned when it st
   if each(true, false) { ledger.unlink(twin) } else { ledger.remove(kept) }
   expect ledger.item(twin) == before
 }
+
+// One installment of the braces, listed as a, b and c. It's a that counts, and b is its copy.
+fn listed_three_times(is_chained: Bool) -> (Ledger, Int, Int) {
+  var ledger = ann_and_bo()
+  first = enter(edit ledger, :left, "2026-09-01", "first", 1000, mark: :agreed)
+  a = enter(edit ledger, :left, "2026-10-01", "a", 1000)
+  b = enter(edit ledger, :right, "2026-10-01", "b", 1000)
+  c = enter(edit ledger, :right, "2026-10-01", "c", 1000)
+  ledger.pair(c, if is_chained { b } else { a })
+  ledger.pair(b, a)
+  ledger.link(a, first)
+  (ledger, a, b)
+}
+
+test "a bill that's listed three times still counts once if a listing is deleted" {
+  (ledger, a, b) = listed_three_times(each(true, false))
+  var without_a = copy ledger, without_b = copy ledger
+  without_a.remove(a)
+  expect marks(without_a) == [:agreed, :unreviewed, :copy_of(b)]
+  without_b.remove(b)
+  expect marks(without_b) == [:agreed, :unreviewed, :copy_of(a)]
+}
+
+test "an installment that's unlinked takes the copies of its copies too" {
+  (linked, a, _) = listed_three_times(each(true, false))
+  var ledger = copy linked
+  ledger.unlink(a)
+  expect outline(ledger) == "first a+b+c" and marks(ledger) == marks(linked)
+}
+
+test "an item that another tab has made a copy isn't paired again" {
+  (paired, _, b) = listed_three_times(false)
+  var ledger = copy paired
+  other = enter(edit ledger, :left, "2026-10-01", "other", 1000)
+  ledger.pair(b, other)
+  expect outline(ledger) == "first+a+b+c other"
+}
