@@ -90,6 +90,15 @@ pub data Expense { category: Int, has_consent: Bool = false, items: List<Item> }
 
 pub Expense is Json
 
+// Leaving copies aside, the first item is the earliest payment, if there's any payment at all.
+pub spec fn starts_with_its_cost(items: [Item]) -> Bool {
+  every item in items {
+    if item.kind == :payment and item.mark is not :copy_of(_) {
+      items[0].kind == :payment and items[0].mark is not :copy_of(_) and items[0].day <= item.day
+    }
+  }
+}
+
 pub fn Expense.original(self) -> read Item { @items[0] }
 
 pub fn Expense.has(self, id: Int) -> Bool { @items.any(item => item.id == id) }

@@ -11,10 +11,17 @@ pub const school = 2
 
 // Ann, on the left, bears 60% of health costs and half of school costs.
 pub fn ann_and_bo() -> Ledger {
-  var ledger = Ledger { names: Pair { left: "Ann", right: "Bo" } }
+  var ledger = Ledger(Pair { left: "Ann", right: "Bo" })
   ledger.save_category(Category { id: 0, name: "Health", left_share: 6000 })
   ledger.save_category(Category { id: 0, name: "School" })
   ledger
+}
+
+// Changes the terms for health costs.
+pub fn amend(edit ledger: Ledger, change: fn(edit Category)) {
+  var terms = copy ledger.categories[0]
+  change(edit terms)
+  ledger.save_category(terms)
 }
 
 // Adds a payment, or a refund if `cents` is negative.

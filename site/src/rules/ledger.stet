@@ -4,7 +4,7 @@ import json { Json }
 import text_search
 import ./agreement { Category }
 import ./dates { Day, Quarter }
-import ./expenses { Expense, Item, Kind, Mark }
+import ./expenses { Expense, Item, Kind, Mark, starts_with_its_cost }
 import ./money { Cents }
 import ./sides { Pair, Side }
 
@@ -17,18 +17,27 @@ pub fn Transfer.paid_by(self, side: Side, through: Quarter) -> Cents {
   if @payer == side and @quarter <= through { @amount } else { 0 }
 }
 
-pub data Ledger {
-  names: Pair<Text>,
-  currency: Text = "USD",
-  categories: List<Category> = [],
-  expenses: List<Expense> = [],
-  transfers: List<Transfer> = [],
+pub type Ledger {
+  pub names: Pair<Text>,
+  pub currency: Text = "USD",
+  pub readonly categories: List<Category> = [],
+  pub readonly expenses: List<Expense> = [],
+  pub transfers: List<Transfer> = [],
   unrelated: List<(Int, Int)> = [],  // Items that look alike but aren't, with the lower id first.
-  next_id: Int = 1,
-  is_example: Bool = false,
+  pub readonly next_id: Int = 1,
+  pub is_example: Bool = false,
 }
+  // The shares that an expense's refunds follow are those of its earliest payment.
+  claim every expense in @expenses { starts_with_its_cost(expense.items) }
+  // The balance is summed by category, so an expense that had none would drop out of it.
+  // allow(slow-guard): a family has few categories.
+  claim every expense in @expenses {
+    any terms in @categories { terms.id == expense.category }
+  }
 
 pub Ledger is Json
+
+pub fn Ledger.new(names: Pair<Text>) -> Ledger { Ledger { names } }
 
 // What there is before the parents have been named.
 pub fn blank() -> Ledger { Ledger { names: Pair { left: "", right: "" } } }
@@ -59,6 +68,8 @@ pub fn Ledger.item(self, id: Int) -> Item? {
   @expenses[at].items[index]
 }
 
+fn Ledger.has_category(self, id: Int) -> Bool { @categories.any(it => it.id == id) }
+
 pub fn Ledger.terms_of(self, expense: Expense) -> Category {
   @categories.first_where(it => it.id == expense.category) else panic("a category has gone")
 }
@@ -75,13 +86,19 @@ fn Ledger.take_id(edit self) -> Int {
 }
 
 // Adds an item as an expense of its own, and returns the id that it's given.
+// allow(slow-guard): a family has few categories.
 pub fn Ledger.add(edit self, item: Item, category: Int) -> ignorable Int {
+  require @has_category(category)
+
   id = @take_id()
   @expenses.push(Expense { category, items: [Item { ..item, id }] })
   id
 }
 
+// Only `pair` makes a copy, and a copy can't be marked.
 pub fn Ledger.mark(edit self, id: Int, mark: Mark, question: Str = "") {
+  require mark is not :copy_of(_)
+
   (at, index) = @locate(id) else return
   item = @expenses[at].items[index]
   if not item.is_copy() { @expenses[at].items[index] = Item { ..item, mark, question } }
@@ -94,6 +111,8 @@ pub fn Ledger.set_consent(edit self, id: Int, has_consent: Bool) {
 
 // Corrects an item. What was agreed was the old figure, so a new one has to be agreed again.
 pub fn Ledger.correct(edit self, corrected: Item, category: Int) {
+  require @has_category(category)
+
   (at, index) = @locate(corrected.id) else return
   var expense = copy @expenses[at]
   was = copy expense.items[index]
@@ -110,18 +129,17 @@ pub fn Ledger.correct(edit self, corrected: Item, category: Int) {
   @expenses[at] = @regrouped(expense)
 }
 
-// Tidies an expense that's about to be stored. An item that it puts under other terms than it has
+// Makes an expense that's about to be stored. An item that it puts under other terms than it has
 // now has to be agreed again.
 fn Ledger.regrouped(self, changed: Expense) -> Expense {
-  var expense = Expense { ..changed, items: in_order(changed.items) }
+  expense = Expense { ..changed, items: in_order(changed.items) }
   basis = @basis_of(expense)
-  for edit item in expense.items {
-    if @expense_of(item.id) is some(former) and @basis_of(former) != basis {
-      item = item.reopened()
-    }
-  }
+  checked = expense.items.map(item => {
+    is_moved = @expenses.any(former => former.has(item.id) and @basis_of(former) != basis)
+    if is_moved { item.reopened() } else { item }
+  })
 
-  expense
+  Expense { ..expense, items: checked }
 }
 
 // What decides how an expense's items are shared.
@@ -133,6 +151,8 @@ fn Ledger.basis_of(self, expense: Expense) -> (Int, Int, Int, Kind) {
 
 // Puts the earliest payment first. A copy whose twin isn't among the items stands by itself again.
 pub fn in_order(items: [Item]) -> List<Item> {
+  claim starts_with_its_cost(result)
+
   var ordered = items.map(item => {
     is_orphan = item.mark is :copy_of(twin) and not items.any(other => other.id == twin)
     if is_orphan { item.reinstated() } else { item }
@@ -146,9 +166,12 @@ pub fn in_order(items: [Item]) -> List<Item> {
 pub fn Ledger.link(edit self, id: Int, target: Int) {
   (source_at, _) = @locate(id) else return
   (target_at, _) = @locate(target) else return
-  if source_at == target_at { return }
+  if source_at != target_at { @join(source_at, copy @expenses[source_at], target_at) }
+}
 
-  (source, kept) = (copy @expenses[source_at], copy @expenses[target_at])
+// Merges `source` into the expense at `target_at`, and removes the one that it was made from.
+fn Ledger.join(edit self, source_at: Size, source: Expense, target_at: Size) {
+  kept = copy @expenses[target_at]
   @expenses[target_at] = @regrouped(Expense {
     category: kept.category,
     has_consent: kept.has_consent or source.has_consent,
@@ -160,16 +183,14 @@ pub fn Ledger.link(edit self, id: Int, target: Int) {
 
 // Records that two items are the same bill, of which only `kept` is to count.
 pub fn Ledger.pair(edit self, id: Int, kept: Int) {
-  twin = @item(kept) else return
   (at, index) = @locate(id) else return
-  item = @expenses[at].items[index]
-  if id == kept or item.is_copy() or twin.is_copy() { return }
-  @expenses[at].items[index] = item.as_copy_of(kept)
-  @link(id, kept)
+  (kept_at, kept_index) = @locate(kept) else return
+  var expense = copy @expenses[at]
+  twin = copy @expenses[kept_at].items[kept_index]
+  if id == kept or expense.items[index].is_copy() or twin.is_copy() { return }
 
-  // If they were in one expense already, linking hasn't reordered it.
-  (joined_at, _) = @locate(kept) else return
-  @expenses[joined_at] = @regrouped(copy @expenses[joined_at])
+  expense.items[index] = expense.items[index].as_copy_of(kept)
+  if at == kept_at { @expenses[at] = @regrouped(expense) } else { @join(at, expense, kept_at) }
 }
 
 // Takes an item out of its expense, along with any copies of it, to be an expense of its own.
@@ -195,11 +216,12 @@ pub fn Ledger.keep_apart(edit self, a: Int, b: Int) {
 
 pub fn Ledger.remove(edit self, id: Int) {
   (at, index) = @locate(id) else return
-  staying = without(@expenses[at].items, @expenses[at].items[index])
+  expense = copy @expenses[at]
+  staying = without(expense.items, expense.items[index])
   if staying.is_empty() {
     _ = @expenses.remove(at)
   } else {
-    @expenses[at] = @regrouped(Expense { ..@expenses[at], items: staying })
+    @expenses[at] = @regrouped(Expense { ..expense, items: staying })
   }
 }
 

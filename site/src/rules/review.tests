@@ -1,5 +1,5 @@
 import ./expenses { Mark }
-import ./fixtures { ann_and_bo, autumn, enter, link_and_agree }
+import ./fixtures { amend, ann_and_bo, autumn, enter, link_and_agree }
 
 fn entries_of(ledger: Ledger) -> List<Entry> { entries(ledger, matching.suggestions(ledger)) }
 
@@ -9,7 +9,7 @@ fn concerns(ledger: Ledger) -> List<Text> {
 
 test "installments that pass the threshold together need consent" {
   var ledger = ann_and_bo()
-  ledger.categories[0].consent_over = 15_000
+  amend(edit ledger, it => it.consent_over = 15_000)
   first = enter(edit ledger, :left, "2026-10-01", "Braces 1/2", 10_000)
   second = enter(edit ledger, :left, "2026-11-01", "Braces 2/2", 10_000)
   expect concerns(ledger) == ["may_be_installment", "may_be_installment"]

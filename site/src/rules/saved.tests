@@ -1,7 +1,19 @@
+import ./sides { Pair }
 import ./starting
 
-fn reads_after(damage: fn(edit Ledger)) -> Bool {
-  var damaged = starting.example()
+// A ledger's file, without the rules that a Ledger keeps.
+data Contents {
+  names: Pair<Text>,
+  categories: List<Category>,
+  expenses: List<Expense>,
+  transfers: List<ledger.Transfer>,
+  next_id: Int,
+}
+
+Contents is json.Json
+
+fn reads_after(damage: fn(edit Contents)) -> Bool {
+  var damaged = json.decode<Contents>(json.encode(starting.example()))
   damage(edit damaged)
   read(json.encode(damaged)) is not none
 }
@@ -13,6 +25,7 @@ test "a ledger reads back as it was" {
 }
 
 test "a damaged ledger is refused" {
+  expect reads_after(it => it.names.right = "Kim")
   expect not reads_after(it => it.expenses[0].category = 99)
   expect not reads_after(it => it.categories.push(copy it.categories[0]))
   expect not reads_after(it => it.next_id = 2)

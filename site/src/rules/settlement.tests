@@ -1,6 +1,6 @@
 import ./agreement { Cap, ShareChange }
 import ./dates { day }
-import ./fixtures { ann_and_bo, autumn, enter, link_and_agree, school }
+import ./fixtures { amend, ann_and_bo, autumn, enter, link_and_agree, school }
 import ./ledger { Transfer }
 
 fn agreed(ledger: Ledger) -> Int { standing(ledger, autumn).agreed }
@@ -22,7 +22,11 @@ test "agreed items are set against each other, and open ones only widen the rang
 
 test "a refund and an installment keep the original shares after those have changed" {
   var ledger = ann_and_bo()
-  ledger.categories[0].changes.push(ShareChange { since: day("2026-10-01"), left_share: 1000 })
+  amend(edit ledger, it => it.changes.push(ShareChange {
+    since: day("2026-10-01"),
+    left_share: 1000,
+  }))
+
   braces = enter(edit ledger, :left, "2026-09-30", "Braces", 10_000, mark: :agreed)
   second = enter(edit ledger, :left, "2026-10-30", "Braces", 10_000, mark: :agreed)
   link_and_agree(edit ledger, second, braces)
@@ -44,7 +48,7 @@ test "an agreed refund waits for the cost that's questioned" {
 
 test "a cap limits each year by itself, and a refund frees it again" {
   var ledger = ann_and_bo()
-  ledger.categories[0].caps.right = Cap { limit: 5000, used: 2000, used_in: 2026 }
+  amend(edit ledger, it => it.caps.right = Cap { limit: 5000, used: 2000, used_in: 2026 })
   enter(edit ledger, :left, "2025-12-31", "Last year's", 20_000, mark: :agreed)
   expect agreed(ledger) == 5000
   glasses = enter(edit ledger, :left, "2026-01-01", "Glasses", 10_000, mark: :agreed)
@@ -57,7 +61,7 @@ test "a cap limits each year by itself, and a refund frees it again" {
 
 test "a questioned item takes none of the cap from an agreed one" {
   var ledger = ann_and_bo()
-  ledger.categories[0].caps.right = Cap { limit: 5000 }
+  amend(edit ledger, it => it.caps.right = Cap { limit: 5000 })
   enter(edit ledger, :left, "2026-10-01", "Glasses", 90_000, mark: :questioned)
   enter(edit ledger, :left, "2026-10-02", "Dentist", 10_000, mark: :agreed)
   expect standing(ledger, autumn) == Standing { agreed: 4000, low: 4000, high: 5000 }

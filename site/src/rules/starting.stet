@@ -8,7 +8,7 @@ import ./sides { Pair, Side }
 
 // Empty lists, with the usual categories shared equally.
 pub fn fresh(names: Pair<Text>) -> Ledger {
-  var ledger = Ledger { names }
+  var ledger = Ledger(names)
   for name in ["Health", "School", "Activities", "Childcare", "Other"] {
     ledger.save_category(Category { id: unsaved, name })
   }
@@ -18,7 +18,8 @@ pub fn fresh(names: Pair<Text>) -> Ledger {
 
 // A made-up family, partway through settling a quarter.
 pub fn example() -> Ledger {
-  var ledger = Ledger { names: Pair { left: "Alex", right: "Sam" }, is_example: true }
+  var ledger = Ledger(Pair { left: "Alex", right: "Sam" })
+  ledger.is_example = true
   health = ledger.save_category(Category {
     id: unsaved,
     name: "Health",

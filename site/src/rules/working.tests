@@ -1,7 +1,7 @@
 import ./agreement { Cap, ShareChange }
 import ./dates { day }
 import ./expenses { Item }
-import ./fixtures { ann_and_bo, autumn, enter, link_and_agree }
+import ./fixtures { amend, ann_and_bo, autumn, enter, link_and_agree }
 import ./ledger { Transfer }
 import ./matching
 import ./saved
@@ -9,7 +9,7 @@ import ./sides { Pair }
 
 test "the steps show what was brought forward, shared, refunded, capped and paid" {
   var ledger = ann_and_bo()
-  ledger.categories[0].caps.right = Cap { limit: 10_000, used: 1000, used_in: 2026 }
+  amend(edit ledger, it => it.caps.right = Cap { limit: 10_000, used: 1000, used_in: 2026 })
   enter(edit ledger, :left, "2026-09-01", "Dentist", 10_000, mark: :agreed)
   glasses = enter(edit ledger, :left, "2026-10-01", "Glasses", 20_000, mark: :agreed)
   refund = enter(edit ledger, :right, "2026-10-09", "Insurer", -5000)
@@ -33,7 +33,7 @@ test "the steps show what was brought forward, shared, refunded, capped and paid
 // Bo's 40% of the glasses is $80, which the cap cuts to $50. After the refund it's $40.
 test "a refund that frees a cap takes back an earlier quarter's adjustment" {
   var ledger = ann_and_bo()
-  ledger.categories[0].caps.right = Cap { limit: 5000 }
+  amend(edit ledger, it => it.caps.right = Cap { limit: 5000 })
   glasses = enter(edit ledger, :left, "2026-09-01", "Glasses", 20_000, mark: :agreed)
   refund = enter(edit ledger, :left, "2026-10-09", "Insurer", -10_000)
   link_and_agree(edit ledger, refund, glasses)
@@ -77,8 +77,12 @@ fn Draw.item(self, id: Int) -> Item {
 
 fn edited(draws: [Draw], edits: [Edit]) -> Ledger {
   var ledger = ann_and_bo()
-  ledger.categories[0].caps = Pair { left: Cap { limit: 700 }, right: Cap { limit: 300 } }
-  ledger.categories[0].changes.push(ShareChange { since: day("2026-10-01"), left_share: 3333 })
+  amend(edit ledger, it => it.caps = Pair { left: Cap { limit: 700 }, right: Cap { limit: 300 } })
+  amend(edit ledger, it => it.changes.push(ShareChange {
+    since: day("2026-10-01"),
+    left_share: 3333,
+  }))
+
   for draw in draws {
     ledger.add(Item { ..draw.item(0), mark: :agreed }, draw.category)
   }
