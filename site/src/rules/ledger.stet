@@ -4,6 +4,10 @@ import json { Json }
 import text_search
 import ./agreement { Category }
 import ./dates { Day, Quarter }
+import ./edits {
+  are_on_same_terms, carries_over, has_same_ids, is_listed_in, keeps_its_mark, keeps_marks,
+  listings, marks_just_one,
+}
 import ./expenses { Expense, Item, Kind, Mark, starts_with_its_cost }
 import ./money { Cents }
 import ./sides { Pair, Side }
@@ -33,6 +37,23 @@ pub type Ledger {
   // allow(slow-guard): a family has few categories.
   claim every expense in @expenses {
     any terms in @categories { terms.id == expense.category }
+  }
+  // A new item's id is never one that's in use.
+  claim every expense in @expenses {
+    every item in expense.items { item.id < @next_id }
+  }
+  // Only marking an item agrees it or ends its question. It has to be agreed again if its figures
+  // or its terms change.
+  claim every pub method except [mark] {
+    keeps_marks(old @expenses, @expenses, old @next_id, old @categories)
+  }
+  // No edit loses or repeats an item. Those that add or delete one say so in their own claims.
+  claim every pub method except [add, save_item, remove] {
+    every id: Int { listings(@expenses, id) == listings(old @expenses, id) }
+  }
+  // Consent for one cost never becomes consent for two.
+  claim every pub method except [set_consent, save_item] {
+    @expenses.count(it => it.has_consent) <= (old @expenses).count(it => it.has_consent)
   }
 
 pub Ledger is Json
@@ -89,6 +110,8 @@ fn Ledger.take_id(edit self) -> Int {
 // allow(slow-guard): a family has few categories.
 pub fn Ledger.add(edit self, item: Item, category: Int) -> ignorable Int {
   require @has_category(category)
+  claim result == old @next_id
+  claim @expenses == old @expenses + [Expense { category, items: [Item { ..item, id: result }] }]
 
   id = @take_id()
   @expenses.push(Expense { category, items: [Item { ..item, id }] })
@@ -98,6 +121,14 @@ pub fn Ledger.add(edit self, item: Item, category: Int) -> ignorable Int {
 // Only `pair` makes a copy, and a copy can't be marked.
 pub fn Ledger.mark(edit self, id: Int, mark: Mark, question: Str = "") {
   require mark is not :copy_of(_)
+  claim marks_just_one(old @expenses, @expenses, id, mark)
+  claim if any expense in old @expenses { is_listed_in(expense, id) } {
+    any expense in @expenses {
+      any item in expense.items {
+        item.id == id and (item.mark == mark or item.mark is :copy_of(_))
+      }
+    }
+  }
 
   (at, index) = @locate(id) else return
   item = @expenses[at].items[index]
@@ -110,6 +141,7 @@ pub fn Ledger.set_consent(edit self, id: Int, has_consent: Bool) {
 }
 
 // Corrects an item. What was agreed was the old figure, so a new one has to be agreed again.
+// allow(slow-guard): a family has few categories.
 pub fn Ledger.correct(edit self, corrected: Item, category: Int) {
   require @has_category(category)
 
@@ -126,12 +158,26 @@ pub fn Ledger.correct(edit self, corrected: Item, category: Int) {
   is_same_figure = Item { ..item, title: was.title } == was
   expense.items[index] = if is_same_figure { item } else { item.reopened() }
   expense.category = category
+  prove carries_over(@expenses[at].items, expense.items)
+  prove has_same_ids(@expenses[at].items, expense.items)
   @expenses[at] = @regrouped(expense)
 }
 
 // Makes an expense that's about to be stored. An item that it puts under other terms than it has
 // now has to be agreed again.
 fn Ledger.regrouped(self, changed: Expense) -> Expense {
+  claim result.category == changed.category and result.has_consent == changed.has_consent
+  claim starts_with_its_cost(result.items)
+  claim has_same_ids(changed.items, result.items)
+  claim carries_over(changed.items, result.items)
+  claim every item in result.items {
+    every former in @expenses {
+      if item.mark == :agreed and is_listed_in(former, item.id) {
+        are_on_same_terms(@categories, former, result)
+      }
+    }
+  }
+
   expense = Expense { ..changed, items: in_order(changed.items) }
   basis = @basis_of(expense)
   checked = expense.items.map(item => {
@@ -152,6 +198,7 @@ fn Ledger.basis_of(self, expense: Expense) -> (Int, Int, Int, Kind) {
 // Puts the earliest payment first. A copy whose twin isn't among the items stands by itself again.
 pub fn in_order(items: [Item]) -> List<Item> {
   claim starts_with_its_cost(result)
+  claim has_same_ids(items, result) and carries_over(items, result)
 
   var ordered = items.map(item => {
     is_orphan = item.mark is :copy_of(twin) and not items.any(other => other.id == twin)
@@ -171,6 +218,12 @@ pub fn Ledger.link(edit self, id: Int, target: Int) {
 
 // Merges `source` into the expense at `target_at`, and removes the one that it was made from.
 fn Ledger.join(edit self, source_at: Size, source: Expense, target_at: Size) {
+  proved require source_at != target_at and source_at < @expenses.size
+  proved require has_same_ids(@expenses[source_at].items, source.items)
+  proved require carries_over(@expenses[source_at].items, source.items)
+  claim keeps_marks(old @expenses, @expenses, old @next_id, old @categories)
+  claim every id: Int { listings(@expenses, id) == listings(old @expenses, id) }
+
   kept = copy @expenses[target_at]
   @expenses[target_at] = @regrouped(Expense {
     category: kept.category,
@@ -187,14 +240,21 @@ pub fn Ledger.pair(edit self, id: Int, kept: Int) {
   (kept_at, kept_index) = @locate(kept) else return
   var expense = copy @expenses[at]
   twin = copy @expenses[kept_at].items[kept_index]
-  if id == kept or expense.items[index].is_copy() or twin.is_copy() { return }
+  if id == kept or not expense.items[index].is_live() or twin.is_copy() { return }
 
   expense.items[index] = expense.items[index].as_copy_of(kept)
+  prove carries_over(@expenses[at].items, expense.items)
+  prove has_same_ids(@expenses[at].items, expense.items)
   if at == kept_at { @expenses[at] = @regrouped(expense) } else { @join(at, expense, kept_at) }
 }
 
 // Takes an item out of its expense, along with any copies of it, to be an expense of its own.
 pub fn Ledger.unlink(edit self, id: Int) {
+  // The cost keeps its consent, and what leaves it has none.
+  claim every at in 0..@expenses.size {
+    @expenses[at].has_consent == (at < old @expenses.size and (old @expenses)[at].has_consent)
+  }
+
   (at, _) = @locate(id) else return
   expense = copy @expenses[at]
   ids = expense.with_copies(id)
@@ -215,6 +275,12 @@ pub fn Ledger.keep_apart(edit self, a: Int, b: Int) {
 }
 
 pub fn Ledger.remove(edit self, id: Int) {
+  claim every other: Int {
+    other == id or listings(@expenses, other) == listings(old @expenses, other)
+  }
+
+  claim if listings(old @expenses, id) <= 1 { listings(@expenses, id) == 0 }
+
   (at, index) = @locate(id) else return
   expense = copy @expenses[at]
   staying = without(expense.items, expense.items[index])
@@ -228,6 +294,12 @@ pub fn Ledger.remove(edit self, id: Int) {
 // The items that outlast one that's deleted. Its copies pass to its own twin, or else to the first
 // of them, so that a bill which was listed three times still counts once.
 fn without(items: [Item], gone: Item) -> List<Item> {
+  claim carries_over(items, result)
+  claim every id: Int {
+    result.count(item => item.id == id)
+      == if id == gone.id { 0 } else { items.count(item => item.id == id) }
+  }
+
   first_copy = items.first_where(item => item.mark == :copy_of(gone.id))
   heir = if gone.mark is :copy_of(twin) { twin } else { first_copy?.id else gone.id }
   items.filter(item => item.id != gone.id).map(item => {
@@ -253,6 +325,11 @@ pub fn Ledger.draft_of(self, id: Int) -> ItemDraft? {
 }
 
 pub fn Ledger.save_item(edit self, draft: ItemDraft) {
+  claim every other: Int {
+    spec is_added = draft.item.id == unsaved and other == old @next_id
+    listings(@expenses, other) == listings(old @expenses, other) + if is_added { 1 } else { 0 }
+  }
+
   id = if draft.item.id == unsaved { @add(draft.item, draft.category) } else { draft.item.id }
   was = @draft_of(id) else return
   if was.belongs_to is not none and was.belongs_to != draft.belongs_to { @unlink(id) }

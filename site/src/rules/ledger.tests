@@ -180,3 +180,11 @@ test "an item that another tab has made a copy isn't paired again" {
   ledger.pair(b, other)
   expect outline(ledger) == "first+a+b+c other"
 }
+
+test "an item that another tab has withdrawn doesn't come back as a copy" {
+  var ledger = ann_and_bo()
+  kept = enter(edit ledger, :left, "2026-10-01", "a", 1000)
+  twin = enter(edit ledger, :right, "2026-10-01", "b", 1000, mark: :withdrawn)
+  ledger.pair(twin, kept)
+  expect outline(ledger) == "a b" and marks(ledger) == [:unreviewed, :withdrawn]
+}

@@ -1,0 +1,102 @@
+// What an edit may do to the items. Only proofs use it, in the claims of ledger.stet. It reads the
+// items' fields itself, so a slip in one of the edits' helpers can't be in these rules too.
+import ./agreement { Category }
+import ./expenses { Expense, Item, Mark }
+
+// How many times an id is on the lists.
+pub spec fn listings(expenses: [Expense], id: Int) -> Int {
+  expenses.sum(expense => expense.items.count(item => item.id == id))
+}
+
+pub spec fn is_listed_in(expense: Expense, id: Int) -> Bool {
+  any item in expense.items { item.id == id }
+}
+
+// Whether it's questioned, or will be if it stops being a copy.
+pub spec fn is_in_question(item: Item) -> Bool {
+  item.mark == :questioned or (item.mark is :copy_of(_) and item.was_questioned)
+}
+
+pub spec fn has_same_figures(a: Item, b: Item) -> Bool {
+  a.side == b.side and a.kind == b.kind and a.day == b.day and a.amount == b.amount
+}
+
+// What an item may become if no parent marks it. It keeps its question, or stays withdrawn. And
+// it's agreed only if it already was, with the same figures.
+pub spec fn keeps_its_mark(was: Item, now: Item) -> Bool {
+  now.id == was.id
+    and is_in_question(now) == is_in_question(was)
+    and now.question == was.question
+    and (now.mark == :withdrawn) == (was.mark == :withdrawn)
+    and (now.mark != :agreed or (was.mark == :agreed and has_same_figures(was, now)))
+}
+
+// Each item of `after` is one of `before`, and has kept its mark.
+pub spec fn carries_over(before: [Item], after: [Item]) -> Bool {
+  every now in after {
+    any was in before { keeps_its_mark(was, now) }
+  }
+}
+
+pub spec fn has_same_ids(before: [Item], after: [Item]) -> Bool {
+  every id: Int {
+    after.count(item => item.id == id) == before.count(item => item.id == id)
+  }
+}
+
+// Whether two expenses are shared alike: in one category and one cap's year, by the same shares,
+// and both with a cost or both without.
+pub spec fn are_on_same_terms(categories: [Category], a: Expense, b: Expense) -> Bool {
+  a.category == b.category
+    and a.items[0].day.year == b.items[0].day.year
+    and a.items[0].kind == b.items[0].kind
+    and categories.first_where(it => it.id == a.category) is some(terms)
+    and terms.left_share_on(a.items[0].day) == terms.left_share_on(b.items[0].day)
+}
+
+// Each item that isn't new has kept its mark, and if it's still agreed, its terms too.
+pub spec fn keeps_marks(
+  before: [Expense],
+  after: [Expense],
+  first_new_id: Int,
+  categories: [Category],
+) -> Bool {
+  every expense in after {
+    every now in expense.items {
+      now.id >= first_new_id or any former in before {
+        (now.mark != :agreed or are_on_same_terms(categories, former, expense))
+          and any was in former.items { keeps_its_mark(was, now) }
+      }
+    }
+  }
+}
+
+// Nothing has changed but the mark and the question of the item with this id.
+pub spec fn marks_just_one(before: [Expense], after: [Expense], id: Int, mark: Mark) -> Bool {
+  after.size == before.size and every e in 0..before.size {
+    after[e].category == before[e].category
+      and after[e].has_consent == before[e].has_consent
+      and after[e].items.size == before[e].items.size
+      and every i, was in before[e].items {
+        spec now = after[e].items[i]
+        now == was or (was.id == id and now == Item { ..was, mark, question: now.question })
+      }
+  }
+}
+
+// Two edits in a row keep the marks if each of them does.
+proof fn marks_are_kept_in_turn(
+  first: [Expense],
+  second: [Expense],
+  third: [Expense],
+  id: Int,
+  later_id: Int,
+  categories: [Category],
+) {
+  require id <= later_id
+  require keeps_marks(first, second, id, categories)
+  require keeps_marks(second, third, later_id, categories)
+
+  about keeps_marks(first, second, id, categories), keeps_marks(second, third, later_id, categories)
+  claim keeps_marks(first, third, id, categories)
+}
