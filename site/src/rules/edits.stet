@@ -71,16 +71,32 @@ pub spec fn keeps_marks(
   }
 }
 
-// Nothing has changed but the mark and the question of the item with this id.
-pub spec fn marks_just_one(before: [Expense], after: [Expense], id: Int, mark: Mark) -> Bool {
+// The expenses are in the same places, with the same categories, consent and numbers of items.
+spec fn line_up(before: [Expense], after: [Expense]) -> Bool {
   after.size == before.size and every e in 0..before.size {
     after[e].category == before[e].category
       and after[e].has_consent == before[e].has_consent
       and after[e].items.size == before[e].items.size
-      and every i, was in before[e].items {
-        spec now = after[e].items[i]
-        now == was or (was.id == id and now == Item { ..was, mark, question: now.question })
-      }
+  }
+}
+
+// Nothing has changed but the mark and the question of the item with this id.
+pub spec fn marks_just_one(before: [Expense], after: [Expense], id: Int, mark: Mark) -> Bool {
+  line_up(before, after) and every e in 0..before.size {
+    every i, was in before[e].items {
+      spec now = after[e].items[i]
+      now == was or (was.id == id and now == Item { ..was, mark, question: now.question })
+    }
+  }
+}
+
+// Nothing has changed, except that the unreviewed items with these ids are agreed.
+pub spec fn agrees_just_the_unreviewed(before: [Expense], after: [Expense], ids: [Int]) -> Bool {
+  line_up(before, after) and every e in 0..before.size {
+    every i, was in before[e].items {
+      spec is_picked = was.mark == :unreviewed and ids.has(was.id)
+      after[e].items[i] == if is_picked { Item { ..was, mark: :agreed } } else { was }
+    }
   }
 }
 

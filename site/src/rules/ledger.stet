@@ -5,8 +5,8 @@ import text_search
 import ./agreement { Category }
 import ./dates { Day, Quarter }
 import ./edits {
-  are_on_same_terms, carries_over, has_same_ids, is_listed_in, keeps_its_mark, keeps_marks,
-  listings, marks_just_one,
+  agrees_just_the_unreviewed, are_on_same_terms, carries_over, has_same_ids, is_listed_in,
+  keeps_its_mark, keeps_marks, listings, marks_just_one,
 }
 import ./expenses { Expense, Item, Kind, Mark, starts_with_its_cost }
 import ./money { Cents }
@@ -44,7 +44,7 @@ pub type Ledger {
   }
   // Only marking an item agrees it or ends its question. It has to be agreed again if its figures
   // or its terms change.
-  claim every pub method except [mark] {
+  claim every pub method except [mark, agree_unreviewed] {
     keeps_marks(old @expenses, @expenses, old @next_id, old @categories)
   }
   // No edit loses or repeats an item. Those that add or delete one say so in their own claims.
@@ -133,6 +133,22 @@ pub fn Ledger.mark(edit self, id: Int, mark: Mark, question: Str = "") {
   (at, index) = @locate(id) else return
   item = @expenses[at].items[index]
   if not item.is_copy() { @expenses[at].items[index] = Item { ..item, mark, question } }
+}
+
+// Agrees several items at once. Another tab may have questioned one since they were picked.
+pub fn Ledger.agree_unreviewed(edit self, ids: [Int]) {
+  claim agrees_just_the_unreviewed(old @expenses, @expenses, ids)
+
+  @expenses = @expenses.map(expense => Expense {
+    ..expense,
+    items: expense.items.map(item => {
+      if item.mark == :unreviewed and ids.has(item.id) {
+        Item { ..item, mark: :agreed }
+      } else {
+        item
+      }
+    }),
+  })
 }
 
 pub fn Ledger.set_consent(edit self, id: Int, has_consent: Bool) {

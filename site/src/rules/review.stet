@@ -94,6 +94,12 @@ fn why_not_shared_in_full(expense: Expense, item: Item) -> Concern {
 
 // The ids of a quarter's unreviewed items that raise no concern, and so can be agreed all at once.
 pub fn plain_items(entries: [Entry], quarter: Quarter) -> List<Int> {
+  claim every id in result {
+    any entry in entries {
+      entry.item.id == id and entry.item.mark == :unreviewed and entry.concerns.size == 0
+    }
+  }
+
   entries
     .filter(
       it => it.item.mark == :unreviewed and it.item.quarter() == quarter and it.concerns.is_empty()

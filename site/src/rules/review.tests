@@ -68,3 +68,15 @@ test "an open refund is shown as if the open cost before it were agreed" {
   expect concerns(ledger) == ["", ""]
   expect entries_of(ledger)[1].shares == Pair { left: -2400, right: -1600 }
 }
+
+test "an item that's questioned after the plain ones were picked isn't agreed with them" {
+  var ledger = ann_and_bo()
+  cream = enter(edit ledger, :left, "2026-10-01", "Cream", 200)
+  enter(edit ledger, :right, "2026-10-03", "Vitamins", 400)
+  picked = plain_items(entries_of(ledger), autumn)
+  ledger.mark(cream, :questioned)
+  enter(edit ledger, :right, "2026-10-04", "Drops", 100)
+  ledger.agree_unreviewed(picked)
+  expect picked.has(cream)
+  expect ledger.items().map(item => item.mark) == [:questioned, :agreed, :unreviewed]
+}

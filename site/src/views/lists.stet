@@ -99,7 +99,7 @@ view AgreeTheRest() {
 
   fn agree() {
     ids = copy @plain
-    books.change(ledger => for id in ids { ledger.mark(id, :agreed) })
+    books.change(ledger => ledger.agree_unreviewed(ids))
     toasts.show("Agreed {ids.size.with_noun("item", "items")}.")
   }
 
