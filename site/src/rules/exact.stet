@@ -1,7 +1,7 @@
 // The settlement as a formula, in numbers that can't overflow. Only proofs use it.
 import ./agreement { Category }
 import ./dates { first_year, last_year }
-import ./expenses { Counting, Expense }
+import ./expenses { Counting, Expense, Item }
 import ./ledger { Ledger }
 import ./sides { Side }
 
@@ -92,4 +92,30 @@ pub spec fn owed(ledger: Ledger, side: Side, counting: Counting) -> Int {
 
 pub spec fn balance(ledger: Ledger, counting: Counting) -> Int {
   owed(ledger, :right, counting) - owed(ledger, :left, counting)
+}
+
+// The rest is for an item's own row.
+
+pub spec fn signed(item: Item) -> Int {
+  if item.kind == :payment { item.amount } else { -item.amount }
+}
+
+// Items go by date. On one day payments come first, and then they go in the order of entry.
+pub spec fn comes_before(a: Item, b: Item) -> Bool {
+  if a.day != b.day { return a.day < b.day }
+  if a.kind != b.kind { a.kind == :payment } else { a.id < b.id }
+}
+
+// Whether a row's shares are worked out as if `other` had been paid.
+pub spec fn is_behind(other: Item, row: Item) -> Bool {
+  are_both_open = other.mark is :unreviewed | :questioned and row.mark is :unreviewed | :questioned
+  (other.mark == :agreed or are_both_open) and comes_before(other, row)
+}
+
+pub spec fn net_behind(expense: Expense, row: Item, side: Side) -> Int {
+  expense.items.sum(other => if other.side == side and is_behind(other, row) {
+    signed(other)
+  } else {
+    0
+  })
 }

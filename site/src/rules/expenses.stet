@@ -2,6 +2,7 @@
 import json { Json }
 import ./agreement { Category }
 import ./dates { Day, Quarter }
+import ./exact
 import ./money { Cents }
 import ./shares { Tally }
 import ./sides { Pair, Side }
@@ -141,6 +142,8 @@ pub fn Item.sequence(self) -> (Int, Int, Int) { (@day.day_number(), Int(@kind), 
 // and an open one is shown as it would be if the open ones before it were agreed too.
 pub fn Expense.tally_before(self, terms: Category, item: Item) -> Tally {
   claim result.left_share == terms.left_share_on(@items[0].day)
+  claim result.net.left == exact.net_behind(self, item, :left)
+  claim result.net.right == exact.net_behind(self, item, :right)
 
   earlier = @items.filter(other => {
     is_counted = other.mark == :agreed or (other.is_open() and item.is_open())

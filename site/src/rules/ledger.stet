@@ -92,6 +92,8 @@ pub fn Ledger.item(self, id: Int) -> Item? {
 fn Ledger.has_category(self, id: Int) -> Bool { @categories.any(it => it.id == id) }
 
 pub fn Ledger.terms_of(self, expense: Expense) -> Category {
+  claim result.id == expense.category and @categories.has(result)
+
   @categories.first_where(it => it.id == expense.category) else panic("a category has gone")
 }
 

@@ -35,6 +35,21 @@ pub proof fn settling_leaves_each_their_share(tally: Tally, side: Side) {
   claim 0 <= gets <= max(0, tally.net.on(side))
 }
 
+// A refund that isn't linked to a cost adds nothing to the agreed amount, or to either end of the
+// range.
+pub proof fn stray_refunds_count_for_nothing(
+  ledger: Ledger,
+  at: Size,
+  terms: Category,
+  year: Int,
+  side: Side,
+  counting: Counting,
+) {
+  require at < ledger.expenses.size and ledger.expenses[at].items[0].kind == :refund
+  claim exact.charge_on(ledger.expenses[at], terms, year, side, counting) == 0
+  claim exact.held_on(ledger.expenses[at], terms, year, side, counting) == 0
+}
+
 // Two ledgers are alike if they have the same terms and payments, and their expenses line up.
 pub spec fn are_alike(a: Ledger, b: Ledger) -> Bool {
   identical(a.categories, b.categories)

@@ -1,6 +1,7 @@
 // Each item as the parents see it, with its shares and anything that needs a second look.
 import ./agreement { Category }
 import ./dates { Quarter }
+import ./exact
 import ./expenses { Expense, Item }
 import ./ledger { Ledger }
 import ./matching { Suggestion }
@@ -47,6 +48,24 @@ pub fn entries(ledger: Ledger, suggestions: [Suggestion]) -> List<Entry> {
 }
 
 fn entry_for(expense: Expense, terms: Category, item: Item, suggestions: [Suggestion]) -> Entry {
+  claim result.item == item and result.left_share == terms.left_share_on(expense.items[0].day)
+
+  // A row's two shares add up to its amount, if no refund so far is more than was paid. Where they
+  // don't, the row is flagged.
+  spec paid = exact.net_behind(expense, item, :left) + exact.net_behind(expense, item, :right)
+  spec adds_up = result.shares.left + result.shares.right == exact.signed(item)
+  spec may_count = item.mark is :unreviewed | :questioned | :agreed
+  claim if paid >= 0 and paid + exact.signed(item) >= 0 { adds_up }
+  claim if may_count and not adds_up { result.concerns.size > 0 }
+
+  spec cost = expense.items.sum(it => {
+    if it.kind == :refund or it.mark is :withdrawn | :copy_of(_) { 0 } else { it.amount }
+  })
+
+  spec is_over = terms.consent_over is some(threshold) and cost > threshold
+  claim result.concerns.has(:no_consent)
+    == (may_count and item.kind == :payment and is_over and not expense.has_consent)
+
   before = expense.tally_before(terms, item)
   shares = before.split_of_next(item.side, item.signed_amount())
   var concerns = List<Concern>()
