@@ -21,6 +21,13 @@ pub fn Quarter.first_day(self) -> Day { time.Date { year: @year, month: @number 
 
 // The quarter that's `count` later, or earlier if that's negative.
 pub fn Quarter.plus(self, count: Int) -> Quarter? {
+  spec place = @year * 4 + @number + count
+  claim if result is some(found) {
+    found.year * 4 + found.number == place
+  } else {
+    place <= first_year * 4 or place > last_year * 4 + 4
+  }
+
   Quarter.containing(try Day.of(try @first_day().plus_months(3 * count)))
 }
 

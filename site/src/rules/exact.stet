@@ -1,6 +1,6 @@
 // The settlement as a formula, in numbers that can't overflow. Only proofs use it.
 import ./agreement { Category }
-import ./dates { first_year, last_year }
+import ./dates { Quarter, first_year, last_year }
 import ./expenses { Counting, Expense, Item }
 import ./ledger { Ledger }
 import ./sides { Side }
@@ -118,4 +118,57 @@ pub spec fn net_behind(expense: Expense, row: Item, side: Side) -> Int {
   } else {
     0
   })
+}
+
+// What a parent owes on an expense before any cap, if they've spent `own` and bear `part` of it.
+pub spec fn owed_on(own: Int, other: Int, part: Int) -> Int {
+  rounded(laid_out(own, other), part) + max(0, other) - laid_out(own, other)
+}
+
+// The balance on an expense before any cap, if the parents have spent `left` and `right` on it.
+pub spec fn balance_on(expense: Expense, terms: Category, left: Int, right: Int) -> Int {
+  owed_on(right, left, share(expense, terms, :right))
+    - owed_on(left, right, share(expense, terms, :left))
+}
+
+// How far a row moves that balance.
+pub spec fn effect(expense: Expense, terms: Category, row: Item) -> Int {
+  (left, right) = (net_behind(expense, row, :left), net_behind(expense, row, :right))
+  after = if row.side == :left {
+    balance_on(expense, terms, left + signed(row), right)
+  } else {
+    balance_on(expense, terms, left, right + signed(row))
+  }
+
+  after - balance_on(expense, terms, left, right)
+}
+
+pub spec fn is_agreed_by(item: Item, through: Quarter) -> Bool {
+  item.mark == :agreed and (item.day.year, item.day.month) <= (through.year, through.number * 3)
+}
+
+pub spec fn effect_by(expense: Expense, terms: Category, row: Item, through: Quarter) -> Int {
+  if is_agreed_by(row, through) { effect(expense, terms, row) } else { 0 }
+}
+
+// The effects of an expense's agreed rows, up to the end of a quarter.
+pub spec fn effects(ledger: Ledger, expense: Expense, through: Quarter) -> Int {
+  terms = ledger.categories.first_where(it => it.id == expense.category) else return 0
+  expense.items.sum(row => effect_by(expense, terms, row, through))
+}
+
+// What a parent's caps have let them off.
+pub spec fn let_off_in(expenses: [Expense], terms: Category, side: Side, through: Quarter) -> Int {
+  years().sum(year => {
+    amount = charged(expenses, terms, year, side, Counting { through })
+    amount - capped(terms, year, side, amount)
+  })
+}
+
+pub spec fn let_off(ledger: Ledger, side: Side, through: Quarter) -> Int {
+  ledger.categories.sum(terms => let_off_in(ledger.expenses, terms, side, through))
+}
+
+pub spec fn paid(ledger: Ledger, side: Side, through: Quarter) -> Int {
+  ledger.transfers.sum(it => if it.payer == side and it.quarter <= through { it.amount } else { 0 })
 }

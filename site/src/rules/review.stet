@@ -36,12 +36,40 @@ pub fn Entry.is_original(self) -> Bool { @item.id == @original.id }
 // range.
 pub fn Entry.is_stray_refund(self) -> Bool { @concerns.has(:no_cost) }
 
+// The agreed rows' effects, up to the end of a quarter.
+pub spec fn effects_by(rows: [Entry], through: Quarter) -> Int {
+  rows.sum(row => if exact.is_agreed_by(row.item, through) { row.effect } else { 0 })
+}
+
+pub spec fn are_rows_of(ledger: Ledger, rows: [Entry]) -> Bool {
+  every through: Quarter {
+    effects_by(rows, through)
+      == ledger.expenses.sum(expense => exact.effects(ledger, expense, through))
+  }
+}
+
 // Every item, in order of date.
 pub fn entries(ledger: Ledger, suggestions: [Suggestion]) -> List<Entry> {
+  claim are_rows_of(ledger, result)
+
   var all = List<Entry>()
-  for expense in ledger.expenses {
+  for at, expense in ledger.expenses {
+    invariant every through: Quarter {
+      effects_by(all, through)
+        == ledger.expenses[..at].sum(it => exact.effects(ledger, it, through))
+    }
+
+    spec earlier = all
     terms = ledger.terms_of(expense)
-    for item in expense.items { all.push(entry_for(expense, terms, item, suggestions)) }
+    for index, item in expense.items {
+      invariant every through: Quarter {
+        effects_by(all, through)
+          == effects_by(earlier, through)
+            + expense.items[..index].sum(row => exact.effect_by(expense, terms, row, through))
+      }
+
+      all.push(entry_for(expense, terms, item, suggestions))
+    }
   }
 
   all.sorted_by(entry => entry.item.sequence())
@@ -49,6 +77,7 @@ pub fn entries(ledger: Ledger, suggestions: [Suggestion]) -> List<Entry> {
 
 fn entry_for(expense: Expense, terms: Category, item: Item, suggestions: [Suggestion]) -> Entry {
   claim result.item == item and result.left_share == terms.left_share_on(expense.items[0].day)
+  claim result.effect == exact.effect(expense, terms, item)
 
   // A row's two shares add up to its amount, if no refund so far is more than was paid. Where they
   // don't, the row is flagged.

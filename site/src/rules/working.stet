@@ -1,11 +1,14 @@
 // The steps from a quarter's items to its agreed amount, so that a parent can check it by hand.
 import ./agreement { Category }
 import ./dates { Quarter, first_year, last_year }
-import ./expenses { Counting, Kind }
+import ./exact
+import ./expenses { Counting, Expense, Item, Kind }
 import ./ledger { Ledger }
 import ./review { Entry }
 import ./settlement
 import ./sides { Side }
+
+part working_lemmas
 
 // Each side is that of the parent who paid, was refunded, has the cap or made the transfer.
 pub type Source = brought_forward | costs(Side) | refunds(Side) | over_cap(Side) | transfers(Side)
@@ -13,21 +16,93 @@ pub type Source = brought_forward | costs(Side) | refunds(Side) | over_cap(Side)
 // `amount` is what it adds to the right parent's debt to the left one.
 pub data Step { source: Source, amount: Int }
 
+spec fn has_distinct_items(expense: Expense) -> Bool {
+  every i, a in expense.items {
+    every j, b in expense.items { i == j or a.id != b.id }
+  }
+}
+
+// No two categories have one id, and nor do two items of an expense. `saved.read` checks that.
+spec fn has_distinct_ids(ledger: Ledger) -> Bool {
+  (every expense in ledger.expenses { has_distinct_items(expense) })
+    and every i, a in ledger.categories {
+      every j, b in ledger.categories { i == j or a.id != b.id }
+    }
+}
+
 pub fn steps(ledger: Ledger, entries: [Entry], quarter: Quarter) -> List<Step> {
-  sides = ledger.sides_by_name()
-  var sources: List<Source> = [:brought_forward]
-  for side in sides {
-    sources.extend([:costs(side), :refunds(side), :over_cap(side.other())])
+  claim if has_distinct_ids(ledger) and review.are_rows_of(ledger, entries) {
+    result.sum(step => step.amount) == exact.balance(ledger, Counting { through: quarter })
+  } by {
+    sources_add_up(ledger, entries, quarter)
   }
 
-  for side in sides { sources.push(:transfers(side)) }
+  [first, second] = ledger.sides_by_name()
+  sources: List<Source> = [
+    :brought_forward,
+    :costs(first), :refunds(first), :over_cap(second),
+    :costs(second), :refunds(second), :over_cap(first),
+    :transfers(first), :transfers(second),
+  ]
 
-  sources
-    .map(source => Step { source, amount: amount_from(source, ledger, entries, quarter) })
-    .filter(step => step.amount != 0)
+  all = sources.map(source => Step {
+    source,
+    amount: amount_from(source, ledger, entries, quarter),
+  })
+
+  prove first != second
+  prove every i in 0..9 {
+    all[i].amount == exact_amount(sources[i], ledger, entries, quarter)
+  }
+
+  prove all.sum(step => step.amount)
+    == sources.sum(source => exact_amount(source, ledger, entries, quarter))
+  prove all.sum(step => step.amount)
+    == exact_amount(:brought_forward, ledger, entries, quarter)
+      + amounts_of(first, ledger, entries, quarter)
+      + amounts_of(second, ledger, entries, quarter)
+  prove all.filter(step => step.amount != 0).sum(step => step.amount)
+    == all.sum(step => step.amount)
+  all.filter(step => step.amount != 0)
+}
+
+// All that has come from a source, up to the end of a quarter.
+spec fn total_from(source: Source, ledger: Ledger, entries: [Entry], through: Quarter) -> Int {
+  match source {
+    :brought_forward => 0
+    :costs(side) => total_of_rows(entries, through, side, :payment)
+    :refunds(side) => total_of_rows(entries, through, side, :refund)
+    :over_cap(:left) => exact.let_off(ledger, :left, through)
+    :over_cap(:right) => -exact.let_off(ledger, :right, through)
+    :transfers(:left) => exact.paid(ledger, :left, through)
+    :transfers(:right) => -exact.paid(ledger, :right, through)
+  }
+}
+
+spec fn total_of_rows(entries: [Entry], through: Quarter, side: Side, kind: Kind) -> Int {
+  entries.sum(it => {
+    is_counted =
+      exact.is_agreed_by(it.item, through) and it.item.side == side and it.item.kind == kind
+    if is_counted { it.effect } else { 0 }
+  })
+}
+
+spec fn quarter_before(quarter: Quarter) -> Quarter? {
+  if quarter.number > 1 { return Quarter { ..quarter, number: quarter.number - 1 } }
+  if quarter.year > first_year { Quarter { year: quarter.year - 1, number: 4 } } else { none }
+}
+
+// A step is the last quarter's balance, or else how far a source's total has moved since then.
+spec fn exact_amount(source: Source, ledger: Ledger, entries: [Entry], quarter: Quarter) -> Int {
+  total = total_from(source, ledger, entries, quarter)
+  previous = quarter_before(quarter) else return total
+  if source == :brought_forward { return exact.balance(ledger, Counting { through: previous }) }
+  total - total_from(source, ledger, entries, previous)
 }
 
 fn amount_from(source: Source, ledger: Ledger, entries: [Entry], quarter: Quarter) -> Int {
+  claim result == exact_amount(source, ledger, entries, quarter)
+
   previous = quarter.plus(-1)
   match source {
     :brought_forward => previous.map(it => settlement.standing(ledger, it).agreed) else 0
@@ -57,9 +132,11 @@ fn effect_of(entries: [Entry], quarter: Quarter, side: Side, kind: Kind) -> Int 
 }
 
 fn over_caps(ledger: Ledger, side: Side, through: Quarter) -> Int {
+  claim result == exact.let_off(ledger, side, through)
+
   var total = 0
   for terms in ledger.categories {
-    for year in first_year..=last_year {
+    for year in first_year..last_year + 1 {
       total += (cap_use(ledger, terms, side, year, through)?.over else 0)
     }
   }
