@@ -2,7 +2,8 @@
 import ./agreement { Category }
 import ./dates { Quarter, day }
 import ./expenses { Item, Mark }
-import ./ledger { Ledger }
+import ./ledger { Ledger, Transfer }
+import ./money { Cents }
 import ./sides { Pair, Side }
 
 pub const autumn = Quarter { year: 2026, number: 4 }
@@ -42,4 +43,8 @@ pub fn enter(
 pub fn link_and_agree(edit ledger: Ledger, id: Int, target: Int) {
   ledger.link(id, target)
   ledger.mark(id, :agreed)
+}
+
+pub fn pay(edit ledger: Ledger, payer: Side, amount: Cents) {
+  ledger.add_transfer(Transfer { id: 0, payer, amount, day: day("2027-01-08"), quarter: autumn })
 }

@@ -1,11 +1,7 @@
-import ./agreement { Cap, ShareChange }
+import ./agreement { Cap }
 import ./dates { day }
-import ./expenses { Item }
-import ./fixtures { amend, ann_and_bo, autumn, enter, link_and_agree }
-import ./ledger { Transfer }
-import ./matching
-import ./saved
-import ./sides { Pair }
+import ./fixtures { amend, ann_and_bo, autumn, enter, link_and_agree, pay }
+import ./random_edits { Draw, Edit, edited, some_dates }
 
 test "the steps show what was brought forward, shared, refunded, capped and paid" {
   var ledger = ann_and_bo()
@@ -46,84 +42,10 @@ test "a refund that frees a cap takes back an earlier quarter's adjustment" {
   expect settlement.standing(ledger, autumn).agreed == 4000
 }
 
-fn pay(edit ledger: Ledger, payer: Side, amount: Amount) {
-  ledger.add_transfer(Transfer { id: 0, payer, amount, day: day("2027-01-08"), quarter: autumn })
-}
-
-// The rest is tried on ledgers that are built by random edits. There are few ids and dates, so that
-// edits often meet.
-type Id = Int where 3 <= it <= 8
-type Amount = Int where 1 <= it <= 3000
-type DateIndex = Int where 0 <= it <= 3
-type CategoryId = Int where 1 <= it <= 2
-data Draw { side: Side, date: DateIndex, amount: Amount, kind: Kind, category: CategoryId }
-
-type Edit =
-  | question(Id)
-  | withdraw(Id)
-  | link(Id, Id)
-  | pair(Id, Id)
-  | unlink(Id)
-  | remove(Id)
-  | correct(Id, Draw)
-  | agree_all
-  | pay(Side, Amount)
-
-const some_dates: List<Text> = ["2025-12-31", "2026-09-30", "2026-10-01", "2027-01-01"]
-
-fn Draw.item(self, id: Int) -> Item {
-  Item { id, side: @side, kind: @kind, day: day(some_dates[@date]), title: "x", amount: @amount }
-}
-
-fn edited(draws: [Draw], edits: [Edit]) -> Ledger {
-  var ledger = ann_and_bo()
-  amend(edit ledger, it => it.caps = Pair { left: Cap { limit: 700 }, right: Cap { limit: 300 } })
-  amend(edit ledger, it => it.changes.push(ShareChange {
-    since: day("2026-10-01"),
-    left_share: 3333,
-  }))
-
-  for draw in draws {
-    ledger.add(Item { ..draw.item(0), mark: :agreed }, draw.category)
-  }
-
-  for change in edits {
-    match change {
-      :question(id) => ledger.mark(id, :questioned)
-      :withdraw(id) => ledger.mark(id, :withdrawn)
-      :link(id, target) => ledger.link(id, target)
-      :pair(id, kept) => ledger.pair(id, kept)
-      :unlink(id) => ledger.unlink(id)
-      :remove(id) => ledger.remove(id)
-      :correct(id, draw) => ledger.correct(draw.item(id), draw.category)
-      :agree_all => for item in ledger.items() { ledger.mark(item.id, :agreed) }
-      :pay(side, amount) => pay(edit ledger, side, amount)
-    }
-  }
-
-  ledger
-}
-
 test "the steps always add up to the agreed amount" (draws: [Draw; 6], edits: List<Edit>) {
   ledger = edited(draws, edits)
-  total = steps(ledger, review.entries(ledger, []), autumn).sum(step => step.amount)
-  expect total == settlement.standing(ledger, autumn).agreed
-}
-
-test "no edit loses or repeats an item" (draws: [Draw; 6], edits: List<Edit>) {
-  kept = [3, 4, 5, 6, 7, 8].filter(id => not edits.any(it => it is :remove(gone) and gone == id))
-  expect edited(draws, edits).items().map(item => item.id).sorted() == kept
-}
-
-test "no edit leaves a ledger that can't be opened again" (draws: [Draw; 6], edits: List<Edit>) {
-  expect saved.is_sound(edited(draws, edits))
-}
-
-test "swapping sides changes no share or suggestion" (draws: [Draw; 6], edits: List<Edit>) {
-  ledger = edited(draws, edits)
-  swapped = ledger.swapped()
-  before = review.entries(ledger, matching.suggestions(ledger))
-  after = review.entries(swapped, matching.suggestions(swapped))
-  expect before.map(it => (it.shares, it.effect, it.concerns))
-    == after.map(it => (it.shares.swapped(), -it.effect, it.concerns))
+  for quarter in [autumn] + some_dates.map(date => Quarter.containing(day(date))) {
+    total = steps(ledger, review.entries(ledger, []), quarter).sum(step => step.amount)
+    expect total == settlement.standing(ledger, quarter).agreed
+  }
 }

@@ -1,0 +1,107 @@
+// Ledgers that are built by random edits. There are few ids and dates, so that edits often meet.
+import json
+import ./agreement { Cap, ShareChange }
+import ./dates { day }
+import ./expenses { Item, Kind }
+import ./fixtures { amend, ann_and_bo, pay }
+import ./ledger { ItemDraft, Ledger }
+import ./matching
+import ./review
+import ./saved
+import ./sides { Pair, Side }
+
+pub type Id = Int where 3 <= it <= 8
+pub type Amount = Int where 1 <= it <= 3000
+pub type DateIndex = Int where 0 <= it <= 3
+pub type CategoryId = Int where 1 <= it <= 2
+pub data Draw { side: Side, date: DateIndex, amount: Amount, kind: Kind, category: CategoryId }
+
+pub type Edit =
+  | question(Id)
+  | withdraw(Id)
+  | link(Id, Id)
+  | pair(Id, Id)
+  | unlink(Id)
+  | remove(Id)
+  | correct(Id, Draw)
+  | consent(Id, Bool)
+  | save(id: Id, draw: Draw, belongs_to: Id?, has_consent: Bool)
+  | agree_all
+  | agree_unreviewed(Id, Id)
+  | pay(Side, Amount)
+
+pub const some_dates: List<Text> = ["2025-12-31", "2026-09-30", "2026-10-01", "2027-01-01"]
+
+pub fn Draw.item(self, id: Int) -> Item {
+  Item { id, side: @side, kind: @kind, day: day(some_dates[@date]), title: "x", amount: @amount }
+}
+
+// Health has caps, and its shares change on 2026-10-01. Each item starts out agreed.
+pub fn edited(draws: [Draw], edits: [Edit]) -> Ledger {
+  var ledger = ann_and_bo()
+  amend(edit ledger, health => {
+    health.caps = Pair { left: Cap { limit: 700 }, right: Cap { limit: 300 } }
+    health.changes.push(ShareChange { since: day("2026-10-01"), left_share: 3333 })
+  })
+
+  for draw in draws {
+    ledger.add(Item { ..draw.item(0), mark: :agreed }, draw.category)
+  }
+
+  for change in edits { apply(edit ledger, change) }
+
+  ledger
+}
+
+pub fn apply(edit ledger: Ledger, change: Edit) {
+  match change {
+    :question(id) => ledger.mark(id, :questioned)
+    :withdraw(id) => ledger.mark(id, :withdrawn)
+    :link(id, target) => ledger.link(id, target)
+    :pair(id, kept) => ledger.pair(id, kept)
+    :unlink(id) => ledger.unlink(id)
+    :remove(id) => ledger.remove(id)
+    :correct(id, draw) => ledger.correct(draw.item(id), draw.category)
+    :consent(id, has_consent) => ledger.set_consent(id, has_consent)
+    :save(id, draw, belongs_to, has_consent) => {
+      ledger.save_item(ItemDraft {
+        item: draw.item(id),
+        category: draw.category,
+        belongs_to,
+        has_consent,
+      })
+    }
+    :agree_all => for item in ledger.items() { ledger.mark(item.id, :agreed) }
+    :agree_unreviewed(one, other) => ledger.agree_unreviewed([one, other])
+    :pay(side, amount) => pay(edit ledger, side, amount)
+  }
+}
+
+test "no edit loses or repeats an item" (draws: [Draw; 6], edits: List<Edit>) {
+  kept = [3, 4, 5, 6, 7, 8].filter(id => not edits.any(it => it is :remove(gone) and gone == id))
+  expect edited(draws, edits).items().map(item => item.id).sorted() == kept
+}
+
+test "no edit leaves a ledger that can't be opened again" (draws: [Draw; 6], edits: List<Edit>) {
+  ledger = edited(draws, edits)
+  expect saved.is_sound(ledger) and saved.read(json.encode(ledger)) == ledger
+}
+
+test "swapping sides changes no share or suggestion" (draws: [Draw; 6], edits: List<Edit>) {
+  ledger = edited(draws, edits)
+  swapped = ledger.swapped()
+  expect swapped.swapped() == ledger
+  before = review.entries(ledger, matching.suggestions(ledger))
+  after = review.entries(swapped, matching.suggestions(swapped))
+  expect before.map(it => (it.shares, it.effect, it.concerns))
+    == after.map(it => (it.shares.swapped(), -it.effect, it.concerns))
+}
+
+test "a form that's saved untouched changes nothing" (draws: [Draw; 6], edits: List<Edit>) {
+  before = edited(draws, edits)
+  for item in before.items() {
+    var ledger = copy before
+    ledger.save_item(before.draft_of(item.id) else panic("the item has gone"))
+    expect ledger == before
+  }
+}
