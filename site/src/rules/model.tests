@@ -101,7 +101,7 @@ fn Model.unlink(edit self, id: Int) {
   own = before.row(id) else return
   if before.rows.all(it => it.group != own.group or before.leads_to(it.item.id, id)) { return }
 
-  unused_group = before.rows.sum(it => it.group) + 1
+  unused_group = (before.rows.map(it => it.group).max() else 0) + 1
   @change(row => {
     if before.leads_to(row.item.id, id) { (row.group, row.has_consent) = (unused_group, false) }
     if row.item.id == id and row.item.mark is :copy_of(_) { stand_again(edit row.item) }
