@@ -63,3 +63,31 @@ test "a pair that has been answered, or taken apart, isn't suggested again" {
   ledger.unlink(first)
   expect spotted(ledger).is_empty()
 }
+
+test "a large bill may be rounded by up to 2%" {
+  expect after_dentist(:right, "2026-10-11", "Dentist", 18_360) == :same_bill
+  expect after_dentist(:right, "2026-10-11", "Dentist", 18_361) is none
+}
+
+test "one amount on one day is spotted on both lists, under any name or category" {
+  var ledger = ann_and_bo()
+  enter(edit ledger, :left, "2026-10-10", "Eye test", 18_000)
+  enter(edit ledger, :right, "2026-10-10", "Nurse", 18_000, category: school)
+  expect spotted(ledger) == ["Nurse: same_bill of Eye test"]
+}
+
+test "a refund that names no cost is matched to what's left of one" {
+  var ledger = ann_and_bo()
+  dentist = enter(edit ledger, :left, "2026-10-10", "Dentist", 18_000)
+  first = enter(edit ledger, :left, "2026-10-20", "Discount", -3000)
+  ledger.link(first, dentist)
+  enter(edit ledger, :left, "2026-11-01", "Insurer", -15_000)
+  expect spotted(ledger) == ["Insurer: refund of Dentist"]
+}
+
+test "a payment isn't taken for an installment of a refund" {
+  var ledger = ann_and_bo()
+  enter(edit ledger, :left, "2026-10-01", "Camp deposit returned", -900)
+  enter(edit ledger, :left, "2026-11-01", "Camp deposit", 900)
+  expect spotted(ledger).is_empty()
+}

@@ -40,3 +40,8 @@ test "a line that can't be read for sure says why" {
 test "no text makes it panic" (text: Text, a: u64, b: u64, c: u64) {
   _ = summary("{text}\n{a}/{b}/{c}, {text}, {a}\n{a}/{b};{text}")
 }
+
+test "only the first line can be a heading, so no other is dropped unseen" {
+  expect summary("Date, What\nOct 3, Boots, 5\nSocks, to follow")
+    == "2026-10-03|Boots|payment 500|\nno_date"
+}

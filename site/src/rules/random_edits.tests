@@ -105,3 +105,21 @@ test "a form that's saved untouched changes nothing" (draws: [Draw; 6], edits: L
     expect ledger == before
   }
 }
+
+test "each item has one row, in order of date" (draws: [Draw; 6], edits: List<Edit>) {
+  ledger = edited(draws, edits)
+  expect review.entries(ledger, []).map(it => it.item)
+    == ledger.items().sorted_by(it => ("{it.day}", it.kind == :refund, it.id))
+}
+
+test "a suggestion is about items that may count, in two expenses" (
+  draws: [Draw; 6],
+  edits: List<Edit>,
+) {
+  ledger = edited(draws.map(draw => Draw { ..draw, amount: 1000 }), edits)
+  for found in matching.suggestions(ledger) {
+    expect found.item.is_live() and found.earlier.is_live()
+    expect ledger.expense_of(found.item.id) != ledger.expense_of(found.earlier.id)
+    expect (found.item.kind == found.earlier.kind) == (found.relation != :refund)
+  }
+}

@@ -1,3 +1,4 @@
+import ./agreement { Cap }
 import ./expenses { Mark }
 import ./fixtures { amend, ann_and_bo, autumn, enter, link_and_agree }
 
@@ -79,4 +80,39 @@ test "an item that's questioned after the plain ones were picked isn't agreed wi
   ledger.agree_unreviewed(picked)
   expect picked.has(cream)
   expect ledger.items().map(item => item.mark) == [:questioned, :agreed, :unreviewed]
+}
+
+test "a full refund waits for its cost, and isn't taken to be too large" {
+  var ledger = ann_and_bo()
+  cost = enter(edit ledger, :left, "2026-10-01", "Glasses", 10_000, mark: :questioned)
+  refund = enter(edit ledger, :left, "2026-10-05", "Shop", -10_000)
+  link_and_agree(edit ledger, refund, cost)
+  expect concerns(ledger) == ["", "waits_for_cost"]
+}
+
+test "a refund that's dated before its cost is shown with it, and both are flagged" {
+  var ledger = ann_and_bo()
+  cost = enter(edit ledger, :left, "2027-01-05", "Glasses", 10_000, mark: :agreed)
+  refund = enter(edit ledger, :left, "2026-12-20", "Insurer", -4000)
+  link_and_agree(edit ledger, refund, cost)
+  expect concerns(ledger) == ["over_refunded", "after_refund"]
+  expect entries_of(ledger).map(it => (it.shares.left, it.shares.right)) == [(0, 0), (3600, 2400)]
+  expect threads(entries_of(ledger), autumn).map(it => it.entries.size) == [2]
+}
+
+test "an agreed payment isn't flagged for what may be a later installment of it" {
+  var ledger = ann_and_bo()
+  enter(edit ledger, :left, "2026-10-01", "Braces 1/2", 10_000, mark: :agreed)
+  enter(edit ledger, :left, "2026-11-01", "Braces 2/2", 10_000)
+  expect concerns(ledger) == ["", "may_be_installment"]
+}
+
+test "a row says that its shares are before a cap if either parent has one" (
+  left: Cap?,
+  right: Cap?,
+) {
+  var ledger = ann_and_bo()
+  amend(edit ledger, it => it.caps = Pair { left, right })
+  enter(edit ledger, :left, "2026-10-01", "Glasses", 10_000)
+  expect entries_of(ledger)[0].has_cap == (left is not none or right is not none)
 }

@@ -1,3 +1,4 @@
+import ./dates { day }
 import ./sides { Pair }
 import ./starting
 
@@ -38,4 +39,22 @@ test "a damaged ledger is refused" {
 test "a file from before copies remembered their questions still opens" {
   older = json.encode(starting.example()).replace(`,"was_questioned":false`, "")
   expect not older.contains("was_questioned") and read(older) == starting.example()
+}
+
+test "a file is refused if an id is used twice, or could be given to something new" {
+  expect not reads_after(it => it.expenses[0].items[1].id = it.expenses[0].items[0].id)
+  expect not reads_after(it => it.expenses[1].items[0].id = it.expenses[0].items[0].id)
+  expect not reads_after(it => it.transfers.push(copy it.transfers[0]))
+  expect not reads_after(it => it.expenses[1].items[0].id = ledger.unsaved)
+  expect not reads_after(it => it.transfers[0].id = it.next_id)
+}
+
+test "a file is refused if it has no terms, or its changes of shares are out of order" {
+  expect not reads_after(it => {
+    it.expenses.clear()
+    it.categories.clear()
+  })
+
+  earlier = agreement.ShareChange { since: day("2026-01-01"), left_share: 1000 }
+  expect not reads_after(it => it.categories[3].changes.push(earlier))
 }

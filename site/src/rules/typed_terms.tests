@@ -30,3 +30,13 @@ test "a mistyped term is refused, and not dropped" {
   uncapped.caps.left.used = "50"
   expect uncapped.read([], ".") fails Mistake.no_cap
 }
+
+test "a cap and a threshold are read with the reader's own decimal mark" {
+  cap = TypedCap { limit: "2.000", used: "1.000", used_in: 2026 }
+  saved = TypedTerms { ..camp(), caps: Pair { left: cap, right: cap }, consent_over: "3.000" }.read(
+    [],
+    ",",
+  )
+  expect saved.caps.left == Cap { limit: 200_000, used: 100_000, used_in: 2026 }
+  expect saved.caps.right == saved.caps.left and saved.consent_over == 300_000
+}

@@ -49,3 +49,12 @@ test "the steps always add up to the agreed amount" (draws: [Draw; 6], edits: Li
     expect total == settlement.standing(ledger, quarter).agreed
   }
 }
+
+test "a cap's use leaves out the year's later quarters" {
+  var ledger = ann_and_bo()
+  amend(edit ledger, it => it.caps.right = Cap { limit: 5000 })
+  enter(edit ledger, :left, "2026-09-30", "Dentist", 10_000, mark: :agreed)
+  enter(edit ledger, :left, "2026-10-01", "Glasses", 20_000, mark: :agreed)
+  expect cap_uses(ledger, Quarter { year: 2026, number: 3 }).map(it => (it.used, it.over))
+    == [(4000, 0)]
+}
