@@ -107,3 +107,42 @@ test "a refund whose cost isn't listed is told how to add it" {
   tab.type("Kind", "A refund")
   expect tab.has_text(css("dialog"), "A refund counts once it's linked to its cost.")
 }
+
+test "an installment that's added in the form has its cost's consent, and the next item doesn't" {
+  tab = open_example()
+  tab.click("Add to Sam's list")
+  tab.type("What it was for", "Retainer")
+  tab.type("Amount", "90")
+  tab.type("Installment of", "Mia's braces 1/3, $450.00, Aug 20, 2026")
+  tab.click("Save and add another")
+  tab.type("What it was for", "Surgery")
+  tab.type("Amount", "900")
+  tab.click("Save")
+  expect row_text(tab, "Retainer", ".about") == "Health · Installment of “Mia's braces 1/3”"
+  expect row_text(tab, "Retainer", ".badge") == ""
+  expect row_text(tab, "Surgery", ".about") == "Health"
+  expect row_text(tab, "Surgery", ".badge") == "No prior consent noted"
+}
+
+test "an installment that's made a cost of its own leaves the consent behind" {
+  tab = open_example()
+  if each(true, false) {
+    choose(tab, "Mia's braces 2/3", "Unlink from its cost")
+  } else {
+    choose(tab, "Mia's braces 2/3", "Edit")
+    tab.type("Installment of", "No earlier cost")
+    tab.click("Save")
+  }
+
+  expect row_text(tab, "Mia's braces 2/3", ".badge") == "No prior consent noted"
+}
+
+test "a form closes if another tab removes its category" {
+  first = open_fresh()
+  first.click("Add to Ann's list")
+  second = open_tab("/")
+  second.click("Agreement")
+  expect first.count(css("dialog")) == 1
+  second.click("Remove Health")
+  expect first.count(css("dialog")) == 0
+}

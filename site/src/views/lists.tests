@@ -1,5 +1,7 @@
 import test_tabs { css, open_tab }
-import ../visits { agreed, choose, open_example, open_fresh, open_range, row_text, text_of }
+import ../visits {
+  add_item, agreed, choose, open_example, open_fresh, open_range, row_text, text_of,
+}
 
 with test_tabs
 
@@ -94,4 +96,28 @@ test "two tabs keep each other's changes, and neither can undo the other's" {
   first.click("Mark as questioned")
   expect agreed(first) == "Alex owes Sam $30.43" and agreed(second) == "Alex owes Sam $30.43"
   expect second.is_disabled("Undo")
+}
+
+test "a list's total leaves out what's withdrawn or listed twice" {
+  tab = open_example()
+  choose(tab, "Piano lessons", "Withdraw")
+  tab.click("Count Alex's")
+  expect text_of(tab, ".list-head p") == "$1,465.00 paid | $378.39 paid, $80.00 refunded"
+}
+
+test "a range that starts at zero names the parent who would owe, on either side" {
+  tab = open_fresh()
+  add_item(tab, "Ann", "Shoes", "50", "2026-11-02")
+  if each(true, false) { tab.click("Swap sides") }
+  expect open_range(tab) == "Bo owes Ann between $0.00 and $25.00"
+}
+
+// Half of a cent stays with whoever paid it.
+test "an open item that can't move the balance says so" {
+  tab = open_fresh()
+  add_item(tab, "Ann", "Shoes", "50", "2026-11-02")
+  add_item(tab, "Ann", "Sticker", "0.01", "2026-11-03")
+  tab.click("Agree: Shoes")
+  if each(true, false) { tab.click("Swap sides") }
+  expect open_range(tab) == "Bo owes Ann $25.00 either way"
 }

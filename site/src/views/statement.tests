@@ -1,5 +1,5 @@
 import test_tabs { css }
-import ../visits { open_example, open_fresh, text_of }
+import ../visits { choose, open_example, open_fresh, text_of }
 
 with test_tabs
 
@@ -132,4 +132,27 @@ test "the caps start afresh in a new year" {
   tab.click("Next quarter")
   tab.click("Statement")
   expect text_of(tab, ".cap .muted") == "$0.00 of $400.00 | $0.00 of $400.00"
+}
+
+test "a withdrawn item is listed as not counted" {
+  tab = open_example()
+  choose(tab, "Piano lessons", "Withdraw")
+  tab.click("Statement")
+  expect text_of(tab, ".part-agreed b")
+    == "School photos | Mia's braces 2/3 | Class trip to the coast"
+  expect text_of(tab, ".part-left_out b") == "Piano lessons | After-school club, week closed"
+  expect tab.texts(css(".part-left_out .remarks"))[0] == "Withdrawn"
+}
+
+test "the copied text is the same after a swap, even if nothing is owed" {
+  tab = open_example()
+  if each(true, false) { tab.click("Previous quarter") }
+  tab.click("Statement")
+  tab.click("Copy as text")
+  before = tab.copied()
+  tab.click("Lists")
+  tab.click("Swap sides")
+  tab.click("Statement")
+  tab.click("Copy as text")
+  expect tab.copied() == before
 }

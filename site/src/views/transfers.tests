@@ -33,3 +33,15 @@ test "a payment of nothing is refused" {
   tab.click("Save")
   expect tab.is_visible("Give an amount above zero, and the date when it was paid.")
 }
+
+test "a payment can go either way, and is shown only on its own quarter's statement" {
+  tab = open_example()
+  tab.click("Statement")
+  tab.click("Record a payment")
+  tab.type("Who paid", "Alex paid Sam")
+  tab.type("Amount", "10")
+  tab.click("Save")
+  expect agreed(tab) == "Sam owes Alex $227.01"
+  tab.click("Previous quarter")
+  expect text_of(tab, ".transfers p") == "Alex paid Sam $140.00 on Oct 4, 2026."
+}
