@@ -109,7 +109,6 @@ proof fn expense_is_in_one_category(ledger: Ledger, expense: Expense, through: Q
 
   at = ledger.categories.find_where(it => it.id == expense.category) else return
   rows_add_up(expense, ledger.categories[at], through)
-  sum_differs_at(ledger.categories, at, terms => uncapped(expense, terms, through), _ => 0)
 }
 
 spec fn uncapped_in(expense: Expense, terms: Category, year: Int, through: Quarter) -> Int {
@@ -237,7 +236,7 @@ proof fn sources_add_up(ledger: Ledger, entries: [Entry], quarter: Quarter) {
       + amounts_of(:right, ledger, entries, quarter)
 
   balance_adds_up(ledger, quarter)
-  totals_add_up(entries, quarter)
+  totals_add_up(entries, quarter)  // Each agreed row is in just one of the four totals.
   if quarter_before(quarter) is some(previous) {
     balance_adds_up(ledger, previous)
     totals_add_up(entries, previous)
