@@ -100,6 +100,15 @@ pub spec fn agrees_just_the_unreviewed(before: [Expense], after: [Expense], ids:
   }
 }
 
+// Nothing has changed, except that each item is on the other side.
+pub spec fn swaps_just_the_sides(before: [Expense], after: [Expense]) -> Bool {
+  line_up(before, after) and every e in 0..before.size {
+    every i, was in before[e].items {
+      after[e].items[i] == Item { ..was, side: if was.side == :left { :right } else { :left } }
+    }
+  }
+}
+
 // Two edits in a row keep the marks if each of them does.
 proof fn marks_are_kept_in_turn(
   first: [Expense],

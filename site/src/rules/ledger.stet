@@ -6,7 +6,7 @@ import ./agreement { Category }
 import ./dates { Day, Quarter }
 import ./edits {
   agrees_just_the_unreviewed, are_on_same_terms, carries_over, has_same_ids, is_listed_in,
-  keeps_its_mark, keeps_marks, listings, marks_just_one,
+  keeps_marks, listings, marks_just_one, swaps_just_the_sides,
 }
 import ./expenses { Expense, Item, Kind, Mark, starts_with_its_cost }
 import ./money { Cents }
@@ -65,6 +65,8 @@ pub fn blank() -> Ledger { Ledger { names: Pair { left: "", right: "" } } }
 
 // The same ledger, as it would be if the parents had been entered the other way round.
 pub fn Ledger.swapped(self) -> Ledger {
+  claim swaps_just_the_sides(@expenses, result.expenses)
+
   Ledger {
     ..copy self,
     names: @names.swapped(),
