@@ -91,3 +91,14 @@ test "a payment isn't taken for an installment of a refund" {
   enter(edit ledger, :left, "2026-11-01", "Camp deposit", 900)
   expect spotted(ledger).is_empty()
 }
+
+test "a copy that's taken apart from an installment isn't suggested again" {
+  var ledger = ann_and_bo()
+  deposit = enter(edit ledger, :left, "2026-09-01", "Braces", 5000)
+  first = enter(edit ledger, :left, "2026-10-10", "Dentist", 18_000)
+  second = enter(edit ledger, :right, "2026-10-10", "Dentist", 18_000)
+  ledger.link(first, deposit)
+  ledger.pair(second, first)
+  ledger.unlink(second)
+  expect spotted(ledger).is_empty()
+}
