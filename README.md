@@ -26,7 +26,9 @@ Recent changes can be undone, until the page is reloaded or another tab changes 
 - **What does a cap limit?** Here it's the most that a parent has to repay the other for one category's costs in a calendar year, and the rest stays with whoever paid. So the order of the items never matters. A cap on the total that's shared can be entered as each parent's share of it, which gives the same answer only if one parent pays all those bills.
 - **What if there was no prior consent?** A cost that's over the threshold, with its installments, is flagged and left out when items are agreed all at once. The parents can still agree it, and the statement keeps the flag.
 - An item that hasn't been reviewed is open, as a questioned one is. An agreed item is reopened if its figures are edited, or if a link puts it under other terms. Editing the agreement reopens nothing, and applies to every quarter.
-- Installments and refunds take the category, the shares and the cap's year of the expense's earliest payment, even if that's questioned or withdrawn.
+- Installments and refunds take the category, the shares and the cap's year of the expense's earliest payment, even if that's questioned or withdrawn, but not if it's a second listing of a bill.
+- A second listing counts again if it's taken apart from its twin, or if that's deleted. It comes back questioned if it was questioned, and otherwise unreviewed. If the deleted one had several, just one comes back.
+- Consent is noted for a whole expense. Linked items have it if either had it, and an item that's unlinked leaves it behind.
 - Shares are rounded on the expense's running total, and an exact half cent stays with whoever paid.
 - A refund lowers the cost before the cap is applied, and counts only as far as that cost's payments do. One that isn't linked to a cost is in neither the agreed amount nor the range, and the page says so.
 - The page doesn't know who marked an item. A statement is a worksheet, and not a signed record.
@@ -37,16 +39,24 @@ These are proved, in site/src/rules. They hold unless a sum overflows, which tak
 
 - **Swapping sides never changes who owes what,** in the agreed amount or at either end of the range.
 - **The two shares of an expense add up to the cent,** and each is within a cent of its exact percentage. So long as refunds don't exceed payments, settling up before caps leaves each parent out of pocket by just their share. Nobody is repaid more on an expense than they've spent on it.
-- **Refunds follow the original shares,** which are those on the date of the expense's first item, whoever is sent the money. If payments cover a refund, its parts add up to it, and each is within two cents of its exact percentage. A full refund returns just what each bore.
+- **A row's two shares add up to its amount** if the refunds so far don't exceed the payments, and an agreed or open row is flagged if they don't add up. "So far" means the expense's earlier agreed items, and for an open row its earlier open ones too. That each item gets one row is only tested.
+- **Refunds follow the original shares,** which are those on the date of the expense's earliest payment, whoever is sent the money. That holds after any edit, and in any file that opens. If payments cover a refund, its parts add up to it, and each is within two cents of its exact percentage. A full refund returns just what each bore, and one with no cost counts for nothing.
 - **Questioned items never enter the agreed amount.** It's the same whatever their amounts are, whoever paid them, and if they're withdrawn.
+- **Only marking an item agrees it, ends its question or puts it back.** Correcting, linking, pairing, unlinking, deleting another item and swapping sides never do. Marking one item changes no other, and agreeing several at once changes only unreviewed ones. That a new item starts unreviewed is only tested.
+- **An item stays agreed through an edit only if it's still what was agreed:** the same amount, date, kind and payer, in the same category, shares and cap's year. Editing the agreement itself is the exception.
+- **No edit loses or repeats an item,** apart from the one that it adds or deletes. Every expense has a category. That the one chosen for an item still exists is checked each time that it's added or corrected.
+- **A payment is flagged for consent** just when it's agreed or open, the expense's agreed and open payments are over the threshold, and no consent is noted. Unlinking leaves the consent with the cost. How links and the item form carry consent is only tested.
 - **The range is exact.** However the open items are agreed or withdrawn, the balance lands inside it, and each end is reached if they all go one parent's way. Editing or linking items can move it.
 - **A parent's share of the other's payments is charged up to their cap, and never past it.**
+- **The statement's working adds up to the agreed amount,** in every quarter, if no two items or categories share an id. That's checked whenever saved lists are read. The words and signs that the steps are shown with are only tested.
 
-The rest is only tested. That includes spotting matches, which is guesswork that can miss some; keeping the earliest payment first as items are linked and edited; the consent flag; picking the earlier items behind each row's shares; that the statement's working adds up and reads the same after a swap; reading amounts, pasted lists and files; saving and undo; and everything that's drawn.
+The proofs about edits mostly say what an edit can't do. That it does what was asked, reopens no more than it has to, and leaves a bill with several listings counted once, is tested against a plain model on random edits.
+
+The rest is only tested. That includes spotting matches, which is guesswork that can miss some; the other flags; that each button makes the right edit; that the statement reads the same after a swap; the caps' gauges; reading amounts, pasted lists and files; saving, undo and two tabs at once; and everything that's drawn.
 
 ## The code
 
-- site/src/rules has the rules, with no vars or views. Start with shares.stet, settlement.stet and promises.stet.
+- site/src/rules has the rules, with no vars or views. Start with shares.stet, settlement.stet and promises.stet. The rules for edits are the claims on `Ledger` in ledger.stet, which also cover any method that's added later, and their model is in model.tests.
 - site/src/books.stet has the page's state, and phrases.stet and report.stet put it in words.
 - site/src/views has the screens and forms, with their styles and page tests.
 
