@@ -64,3 +64,35 @@ test "a questioned bill isn't agreed with the rest after it's been paired and ta
   expect row_text(tab, "Dentist, Leo", ".question") == "“A receipt would help.”"
   expect agreed(tab) == "Sam owes Alex $163.57"
 }
+
+// The camp cost $400, of which $100 came back. Ann paid, so Bo owes half of $300.
+test "a refund that both parents listed is still asked about once its cost is paired" {
+  tab = open_fresh()
+  for parent in ["Ann", "Bo"] {
+    add_item(tab, parent, "Camp, {parent}", "400", "2026-10-01")
+    tab.click("Add to {parent}'s list")
+    tab.type("What it was for", "Camp refund")
+    tab.type("Amount", "100")
+    tab.type("Date", "2026-11-01")
+    tab.type("Kind", "A refund")
+    tab.type("Refund of", "Camp, {parent}, $400.00, Oct 1, 2026")
+    tab.click("Save")
+  }
+
+  tab.click(css(".suggestion:first-child button", text: "Count Ann's"))
+  expect text_of(tab, ".same_bill .amount") == "−$100.00 | −$100.00"
+  tab.click("Count Ann's")
+  tab.click("Agree 2 unflagged items")
+  expect agreed(tab) == "Bo owes Ann $150.00"
+}
+
+test "every line of a list that's pasted twice is asked about, however short its title" {
+  tab = open_fresh()
+  for _ in 0..2 {
+    tab.click("Paste Ann's list")
+    tab.paste("One item to a line", "2026-10-03, Bus, 60\n2026-10-09, GP, 45\n2026-10-20, Fees, 90")
+    tab.click("Add 3 items")
+  }
+
+  expect tab.count(css(".same_bill")) == 3
+}
