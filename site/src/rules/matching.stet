@@ -13,7 +13,6 @@ data Clue {
   item: Item,
   wording: Wording,
   day: Int,
-  expense: Int,
   category: Int,
   is_original: Bool,
   unrefunded: Int,
@@ -37,7 +36,7 @@ pub fn suggestions(ledger: Ledger) -> List<Suggestion> {
 
 fn clues_by_day(ledger: Ledger) -> List<Clue> {
   var clues = List<Clue>()
-  for at, expense in ledger.expenses {
+  for expense in ledger.expenses {
     unrefunded = expense.total(:payment) - expense.total(:refund)
     for index, item in expense.items {
       if not item.is_live() { continue }
@@ -45,7 +44,6 @@ fn clues_by_day(ledger: Ledger) -> List<Clue> {
         item,
         wording: Wording(item.title),
         day: item.day.day_number(),
-        expense: at,
         category: expense.category,
         is_original: index == 0,
         unrefunded,
@@ -68,8 +66,9 @@ fn twin_of(ledger: Ledger, clue: Clue, earlier: [Clue]) -> Item? {
   twin.item
 }
 
+// They may be in one expense, since both parents can list the same installment or refund.
 fn is_same_bill(a: Clue, b: Clue) -> Bool {
-  if a.expense == b.expense or a.item.kind != b.item.kind { return false }
+  if a.item.kind != b.item.kind { return false }
   if a.wording.is_another_part(b.wording) { return false }
 
   difference = (Int(a.item.amount) - b.item.amount).abs()
@@ -81,7 +80,8 @@ fn is_same_bill(a: Clue, b: Clue) -> Bool {
     :apart
   }
 
-  is_alike = a.wording.likeness(b.wording) >= 50
+  // A title such as "GP" or "Fees" has no topics to compare.
+  is_alike = a.wording.words == b.wording.words or a.wording.likeness(b.wording) >= 50
   days = days_allowed(a.item.side == b.item.side, amounts, is_alike, a.category == b.category)
     else return false
   (a.day - b.day).abs() <= days

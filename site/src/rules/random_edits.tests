@@ -112,14 +112,16 @@ test "each item has one row, in order of date" (draws: [Draw; 6], edits: List<Ed
     == ledger.items().sorted_by(it => ("{it.day}", it.kind == :refund, it.id))
 }
 
-test "a suggestion is about items that may count, in two expenses" (
+test "a suggestion is about two items that may count, and never links what's linked" (
   draws: [Draw; 6],
   edits: List<Edit>,
 ) {
   ledger = edited(draws.map(draw => Draw { ..draw, amount: 1000 }), edits)
   for found in matching.suggestions(ledger) {
     expect found.item.is_live() and found.earlier.is_live()
-    expect ledger.expense_of(found.item.id) != ledger.expense_of(found.earlier.id)
+    expect found.item.id != found.earlier.id
+    expect found.relation == :same_bill
+      or ledger.expense_of(found.item.id) != ledger.expense_of(found.earlier.id)
     expect (found.item.kind == found.earlier.kind) == (found.relation != :refund)
   }
 }

@@ -12,11 +12,12 @@ const part_words: List<Text> = [
 
 // `topics` are the words that say what was bought. `names_a_part` is true of a title such as "Camp
 // deposit" or "Braces 2 of 6".
-pub data Wording { topics: Set<Text>, numbers: List<Int>, names_a_part: Bool }
+pub data Wording { words: List<Text>, topics: Set<Text>, numbers: List<Int>, names_a_part: Bool }
 
 pub fn Wording.new(title: Str) -> Wording {
   words = words_of(title)
   Wording {
+    words,
     topics: Set.of(words.filter(word => is_topic(word))),
     numbers: words.filter_map(word => word.to_int()),
     names_a_part: words.any(word => part_words.has(word)) or has_count(words),
