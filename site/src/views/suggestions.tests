@@ -96,3 +96,16 @@ test "every line of a list that's pasted twice is asked about, however short its
 
   expect tab.count(css(".same_bill")) == 3
 }
+
+test "a listing that isn't the same bill after all goes back to its own category" {
+  tab = open_example()
+  choose(tab, "Dentist, Leo", "Edit")
+  tab.type("Category", "School")
+  tab.click("Save")
+  tab.click("Count Alex's")
+  tab.reload()
+  choose(tab, "Dentist, Leo", "It isn't the same bill")
+  expect row_text(tab, "Dentist, Leo", ".about") == "School"
+  expect row_text(tab, "Dentist, Leo", ".shares p") == "Alex 50% $92.50 | Sam 50% $92.50"
+  expect row_text(tab, "Dentist, Leo", ".badge") == "No prior consent noted"
+}
