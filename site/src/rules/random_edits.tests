@@ -150,3 +150,18 @@ test "an entry that's made twice is asked about until it's answered, whatever it
     }
   }
 }
+
+test "pairing two bills and taking them apart leaves every expense as it was" (
+  draws: [Draw; 6],
+  edits: List<Edit>,
+  kept: Id,
+  draw: Draw,
+) {
+  var before = edited(draws, edits)
+  id = before.add(draw.item(0), draw.category)
+
+  var after = copy before
+  after.pair(id, kept)
+  after.unlink(id)
+  expect after.expenses == before.expenses
+}
