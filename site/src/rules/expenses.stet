@@ -23,6 +23,7 @@ pub data Item {
   mark: Mark = :unreviewed,
   question: Text = "",
   was_questioned: Bool = false,  // Whether a copy was questioned when it became one.
+  former_category: Int? = none,  // The category that a copy had until then.
 }
 
 pub fn Item.is_open(self) -> Bool { @mark is :unreviewed | :questioned }
@@ -47,8 +48,8 @@ pub fn Item.reopened(self) -> Item {
   Item { ..self, mark: if @mark == :agreed { :unreviewed } else { @mark } }
 }
 
-pub fn Item.as_copy_of(self, twin: Int) -> Item {
-  Item { ..self, mark: :copy_of(twin), was_questioned: @mark == :questioned }
+pub fn Item.as_copy_of(self, twin: Int, former_category: Int) -> Item {
+  Item { ..self, mark: :copy_of(twin), was_questioned: @mark == :questioned, former_category }
 }
 
 // A copy that counts by itself again, and has any question that it had before.
@@ -57,6 +58,7 @@ pub fn Item.reinstated(self) -> Item {
     ..self,
     mark: if @was_questioned { :questioned } else { :unreviewed },
     was_questioned: false,
+    former_category: none,
   }
 }
 

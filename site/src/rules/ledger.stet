@@ -173,6 +173,7 @@ pub fn Ledger.correct(edit self, corrected: Item, category: Int) {
     mark: was.mark,
     question: was.question,
     was_questioned: was.was_questioned,
+    former_category: was.former_category,
   }
 
   is_same_figure = Item { ..item, title: was.title } == was
@@ -262,10 +263,16 @@ pub fn Ledger.pair(edit self, id: Int, kept: Int) {
   twin = copy @expenses[kept_at].items[kept_index]
   if id == kept or not expense.items[index].is_live() or twin.is_copy() { return }
 
-  expense.items[index] = expense.items[index].as_copy_of(kept)
+  expense.items[index] = expense.items[index].as_copy_of(kept, expense.category)
   prove carries_over(@expenses[at].items, expense.items)
   prove has_same_ids(@expenses[at].items, expense.items)
   if at == kept_at { @expenses[at] = @regrouped(expense) } else { @join(at, expense, kept_at) }
+}
+
+// The category that an item has if it's unlinked. A copy goes back to its own, unless that has
+// gone.
+pub fn Ledger.category_apart(self, item: Item, linked_category: Int) -> Int {
+  if item.former_category is some(own) and @has_category(own) { own } else { linked_category }
 }
 
 // Takes an item out of its expense, along with any copies of it, to be an expense of its own.
@@ -275,14 +282,15 @@ pub fn Ledger.unlink(edit self, id: Int) {
     @expenses[at].has_consent == (at < old @expenses.size and (old @expenses)[at].has_consent)
   }
 
-  (at, _) = @locate(id) else return
+  (at, index) = @locate(id) else return
   expense = copy @expenses[at]
   ids = expense.with_copies(id)
   leaving = expense.items.filter(item => ids.has(item.id))
   staying = expense.items.filter(item => not ids.has(item.id))
   if staying.is_empty() { return }
 
-  separate = @regrouped(Expense { category: expense.category, items: leaving })
+  category = @category_apart(expense.items[index], expense.category)
+  separate = @regrouped(Expense { category, items: leaving })
   @expenses[at] = @regrouped(Expense { ..expense, items: staying })
   @expenses.push(separate)
   for item in staying { @keep_apart(id, item.id) }

@@ -188,3 +188,13 @@ test "an item that another tab has withdrawn doesn't come back as a copy" {
   ledger.pair(twin, kept)
   expect outline(ledger) == "a b" and marks(ledger) == [:unreviewed, :withdrawn]
 }
+
+test "a copy whose own category has been removed keeps its twin's" {
+  var ledger = ann_and_bo()
+  kept = enter(edit ledger, :left, "2026-10-01", "a", 1000)
+  twin = enter(edit ledger, :right, "2026-10-01", "b", 1000, category: school)
+  ledger.pair(twin, kept)
+  ledger.remove_category(school)
+  ledger.unlink(twin)
+  expect outline(ledger) == "a b" and ledger.expenses.map(it => it.category) == [health, health]
+}

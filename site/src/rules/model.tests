@@ -59,7 +59,15 @@ fn Model.set_consent(edit self, id: Int, has_consent: Bool) {
 
 fn Model.correct(edit self, id: Int, draw: Draw) {
   own = copy @row(id) else return
-  corrected = Item { ..draw.item(id), mark: own.item.mark, was_questioned: own.item.was_questioned }
+  typed = draw.item(id)
+  corrected = Item {
+    ..own.item,
+    side: typed.side,
+    kind: typed.kind,
+    day: typed.day,
+    amount: typed.amount,
+  }
+
   @change(row => {
     if row.group == own.group { row.category = draw.category }
     if row.item.id == id { row.item = corrected }
@@ -81,6 +89,7 @@ fn Model.link(edit self, id: Int, target: Int, as_copy: Bool = false) {
 
     if as_copy and row.item.id == id {
       row.item.was_questioned = row.item.mark == :questioned
+      row.item.former_category = own.category
       row.item.mark = :copy_of(target)
     }
   })
@@ -88,7 +97,7 @@ fn Model.link(edit self, id: Int, target: Int, as_copy: Bool = false) {
 
 fn stand_again(edit item: Item) {
   item.mark = if item.was_questioned { :questioned } else { :unreviewed }
-  item.was_questioned = false
+  (item.was_questioned, item.former_category) = (false, none)
 }
 
 // Whether following twins from the item `id` comes to the item `goal`.
@@ -103,7 +112,11 @@ fn Model.unlink(edit self, id: Int) {
 
   unused_group = (before.rows.map(it => it.group).max() else 0) + 1
   @change(row => {
-    if before.leads_to(row.item.id, id) { (row.group, row.has_consent) = (unused_group, false) }
+    if before.leads_to(row.item.id, id) {
+      (row.group, row.has_consent) = (unused_group, false)
+      row.category = own.item.former_category else own.category
+    }
+
     if row.item.id == id and row.item.mark is :copy_of(_) { stand_again(edit row.item) }
   })
 }
