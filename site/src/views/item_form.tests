@@ -146,3 +146,13 @@ test "a form closes if another tab removes its category" {
   second.click("Remove Health")
   expect first.count(css("dialog")) == 0
 }
+
+test "a cost keeps its consent when it's linked in the form to one that has none" {
+  tab = open_example()
+  choose(tab, "Mia's braces 3/3", "Consent was given beforehand")
+  choose(tab, "Mia's braces 3/3", "Edit")
+  tab.type("Installment of", "Mia's glasses, $212.40, Dec 9, 2026")
+  tab.click("Save")
+  expect row_text(tab, "Mia's braces 3/3", ".about") == "Health · Installment of “Mia's glasses”"
+  expect row_text(tab, "Mia's braces 3/3", ".badge") == ""
+}
