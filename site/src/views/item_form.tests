@@ -156,3 +156,28 @@ test "a cost keeps its consent when it's linked in the form to one that has none
   expect row_text(tab, "Mia's braces 3/3", ".about") == "Health · Installment of “Mia's glasses”"
   expect row_text(tab, "Mia's braces 3/3", ".badge") == ""
 }
+
+// The trip is a School cost that's over its threshold, as the ski weekend is in Activities.
+test "a link has either item's consent, and a cost that's only tried leaves no trace" {
+  (trip_has_consent, ski_has_consent) = (each(true, false), each(true, false))
+  is_linked = each(true, false)
+  tab = open_example()
+  if ski_has_consent { choose(tab, "Ski weekend", "Consent was given beforehand") }
+  choose(tab, "Class trip to the coast", "Edit")
+  tab.type("Amount", "200")
+  if trip_has_consent {
+    tab.click("Both consented beforehand (needed over $150.00 in all)")
+  }
+
+  // The arrow keys choose each cost that they pass, as this does the braces, which have consent.
+  tab.type("Installment of", "Mia's braces 1/3, $450.00, Aug 20, 2026")
+  tab.type("Installment of", "Ski weekend, $380.00, Nov 21, 2026")
+  if not is_linked { tab.type("Installment of", "No earlier cost") }
+  tab.click("Save")
+
+  has_consent = trip_has_consent or (is_linked and ski_has_consent)
+  expect row_text(tab, "Class trip to the coast", ".badge")
+    == if has_consent { "" } else { "No prior consent noted" }
+  expect row_text(tab, "Class trip to the coast", ".about")
+    == if is_linked { "Activities" } else { "School" }
+}
