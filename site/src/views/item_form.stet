@@ -113,10 +113,20 @@ view Belonging(edit draft: ItemDraft) {
     .sorted_by(cost => cost.sequence())
     .reversed()
 
-  fn take_on_terms() {
-    expense = books.current.expense_of(@draft.belongs_to else ledger.unsaved)
-    @draft.category = expense?.category else @draft.category
-    @draft.has_consent = expense?.has_consent else false
+  // What the item has by itself, which choosing a cost mustn't lose. One that's already linked
+  // leaves its consent behind.
+  var own_category = books.current.category_apart(@draft.item, @draft.category)
+  var has_own_consent = false
+
+  fn belong_to(cost: Int?) {
+    if @draft.belongs_to is none {
+      (@own_category, @has_own_consent) = (@draft.category, @draft.has_consent)
+    }
+
+    expense = books.current.expense_of(cost else ledger.unsaved)
+    @draft.belongs_to = cost
+    @draft.category = expense?.category else @own_category
+    @draft.has_consent = @has_own_consent or (expense?.has_consent else false)
   }
 
   <div class="two-up">
@@ -130,7 +140,7 @@ view Belonging(edit draft: ItemDraft) {
     </label>
     <label>
       if @draft.item.kind == :refund { "Refund of" } else { "Installment of" }
-      <select value={edit @draft.belongs_to} on.change={take_on_terms()}>
+      <select value={@draft.belongs_to} on.change={belong_to(value)}>
         <option value="">"No earlier cost"</option>
         for cost in @costs {
           <option value={cost.id}>
