@@ -181,3 +181,26 @@ test "a link has either item's consent, and a cost that's only tried leaves no t
   expect row_text(tab, "Class trip to the coast", ".about")
     == if is_linked { "Activities" } else { "School" }
 }
+
+test "a form that was left open doesn't undo another tab's correction" {
+  first = open_example()
+  second = open_tab("/")
+  choose(first, "Piano lessons", "Edit")
+  choose(second, "Piano lessons", "Edit")
+  second.type("Amount", "140")
+  second.click("Save")
+  first.type("What it was for", "Piano")
+  first.click("Save")
+  expect text_of(second, "[data-title^=Piano] .amount") == "$140.00"
+}
+
+test "a form that was left open doesn't replace an item that has been given its id" {
+  first = open_example()
+  second = open_tab("/")
+  add_item(second, "Alex", "Shoes", "50", "2026-11-02")
+  choose(first, "Shoes", "Edit")
+  second.click("Undo")
+  add_item(second, "Sam", "Camp", "500", "2026-11-03")
+  first.click("Save")
+  expect row_text(second, "Camp", ".amount") == "$500.00"
+}
