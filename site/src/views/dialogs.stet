@@ -2,7 +2,6 @@
 import widgets/dialog
 import ../books
 import ../rules/agreement { Category }
-import ../rules/expenses { Item }
 import ../rules/ledger { ItemDraft }
 import ../rules/sides { Side }
 import ./category_form { CategoryForm }
@@ -11,7 +10,12 @@ import ./paste_form { PasteForm }
 import ./question_form { QuestionForm }
 import ./transfers { TransferForm }
 
-pub type Purpose = item(ItemDraft) | question(Item) | category(Category) | transfer | paste(Side)
+pub type Purpose =
+  | item(ItemDraft)
+  | question(ItemDraft)
+  | category(Category)
+  | transfer
+  | paste(Side)
 
 var shown: Purpose? = none
 
@@ -27,13 +31,20 @@ task close_when_outdated {
   close()
 }
 
+// A form has its item as it was when it opened, so saving would undo what's been done to it since.
+live has_item_changed = match @shown {
+  some(:item(draft)) | some(:question(draft)) =>
+    draft.item.id != ledger.unsaved and books.current.draft_of(draft.item.id) != draft
+  else => false
+}
+
 pub view OpenDialog() {
   purpose = @shown else return
 
   match purpose {
     :item(draft) => <ItemForm key={draft.item.id} start={draft}/>
     :category(category) => <CategoryForm key={category.id} category={category}/>
-    :question(item) => <QuestionForm key={item.id} item={item}/>
+    :question(draft) => <QuestionForm key={draft.item.id} item={draft.item}/>
     :transfer => <TransferForm/>
     :paste(side) => <PasteForm side={side}/>
   }
@@ -42,10 +53,16 @@ pub view OpenDialog() {
 // A click outside doesn't close it, since that would lose what's been typed.
 pub view FormDialog(title: Str, problem: Str = "", on.save, children: view(), buttons: view()) {
   <dialog.AlertDialog aria-label={title} on.close={close()}>
-    <form on.submit={on.save()}>
+    <form on.submit={if not @has_item_changed { on.save() }}>
       <h2>{title}</h2>
       children()
-      if problem != "" { <p class="alert danger" role="alert">{problem}</p> }
+      if @has_item_changed {
+        <p class="alert danger" role="alert">
+          "This item has been changed in another tab, so it can't be saved from here. Cancel, and open it again."
+        </p>
+      } else if problem != "" {
+        <p class="alert danger" role="alert">{problem}</p>
+      }
       <footer>
         <button type="button" class="ghost" on.click={close()}>"Cancel"</button>
         buttons()

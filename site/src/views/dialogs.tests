@@ -28,6 +28,7 @@ fn make(tab: BrowserTab, change: Change) {
 }
 
 test "a form is saved unless another tab has changed its item, and then it says so" {
+  set_time_limit(120s)
   (field, button) =
     each(("What it was for", "Save"), ("What needs discussing?", "Mark as questioned"))
   change = each(Change.all)

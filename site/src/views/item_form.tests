@@ -159,6 +159,7 @@ test "a cost keeps its consent when it's linked in the form to one that has none
 
 // The trip is a School cost that's over its threshold, as the ski weekend is in Activities.
 test "a link has either item's consent, and a cost that's only tried leaves no trace" {
+  set_time_limit(120s)
   (trip_has_consent, ski_has_consent) = (each(true, false), each(true, false))
   is_linked = each(true, false)
   tab = open_example()

@@ -89,7 +89,7 @@ view Marks(entry: Entry) {
     class="small mark doubt"
     aria-label="{question}: {item.title}"
     aria-pressed={item.mark == :questioned}
-    on.click={dialogs.open(:question(item))}
+    on.click={dialogs.open(:question(books.current.draft_of(item.id) else return))}
   >
     <Icon name={icons.message_circle}/>{question}
   </button>
