@@ -36,3 +36,7 @@ test "an amount reads back from its field" (cents: Cents) {
 }
 
 test "no text makes it panic" (text: Text) { _ = read_signed(text, ".") }
+
+test "figures aren't run together across a sign, or taken for thousands after a zero" {
+  for text in ["12€50", "12\u{a0}50", "0,500"] { expect read_signed(text, ".") is none }
+}

@@ -40,3 +40,8 @@ test "a cap and a threshold are read with the reader's own decimal mark" {
   expect saved.caps.left == Cap { limit: 200_000, used: 100_000, used_in: 2026 }
   expect saved.caps.right == saved.caps.left and saved.consent_over == 300_000
 }
+
+test "a share's figures aren't run together across its percent sign" {
+  expect read_share("7%5") is none
+  expect read_share("75 %") == 7500 and read_share("%75") == 7500
+}
