@@ -40,3 +40,18 @@ test "no text makes it panic" (text: Text) { _ = read_signed(text, ".") }
 test "figures aren't run together across a sign, or taken for thousands after a zero" {
   for text in ["12€50", "12\u{a0}50", "0,500"] { expect read_signed(text, ".") is none }
 }
+
+type UnderThousand = Int where 0 <= it <= 999
+
+test "whatever parts two runs of figures, they're only joined as thousands" (
+  whole: u8,
+  rest: UnderThousand,
+) {
+  between = each("$", "€", "£", "%", " ", "\u{a0}", "\u{202f}", "'", ".", ",", " € ", "-", "−")
+  figures = rest.zero_pad(each(1, 2, 3))
+  cents = read_signed("{whole}{between}{figures}", each(".", ",")) else return
+  if cents / 100 != whole {
+    expect whole > 0 and figures.size == 3 and cents == (Int(whole) * 1000 + rest) * 100
+    expect between is " " | "\u{a0}" | "\u{202f}" | "'" | "." | ","
+  }
+}
