@@ -1,9 +1,19 @@
 test "amounts are read as people write them" {
-  for text in ["1234.5", "$1,234.50", " 1.234,50 € ", "1 234,5", "1'234.50"] {
+  for text in [
+    "1234.5",
+    "$1,234.50",
+    " 1.234,50 € ",
+    "1 234,5",
+    "1'234.50",
+    "1\u{202f}234,50\u{a0}€",
+  ] {
     expect read_signed(text, ".") == 123_450
   }
 
-  for text in ["-12", "−$12.00", "$-12", "(12.00)"] { expect read_signed(text, ".") == -1200 }
+  for text in ["-12", "−$12.00", "$-12", "(12.00)", "($12)", "$ (12.00)", "-12 €"] {
+    expect read_signed(text, ".") == -1200
+  }
+
   expect read_signed(".05", ".") == 5 and read_signed("7.", ".") == 700
 }
 

@@ -76,7 +76,7 @@ pub fn TypedTerms.read(self, categories: [Category], decimal_mark: Str) -> Categ
 
 // A percentage has two decimals, as an amount does.
 pub fn read_share(text: Str) -> Share? {
-  Share.of(try money.read_cents(text.replace("%", ""), "."))
+  Share.of(try money.read_cents(money.without_sign(text, ["%"]), "."))
 }
 
 fn read_changes(typed: [TypedChange]) -> List<ShareChange> {
