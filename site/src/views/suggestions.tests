@@ -109,3 +109,12 @@ test "a listing that isn't the same bill after all goes back to its own category
   expect row_text(tab, "Dentist, Leo", ".shares p") == "Alex 50% $92.50 | Sam 50% $92.50"
   expect row_text(tab, "Dentist, Leo", ".badge") == "No prior consent noted"
 }
+
+test "the statement doesn't say that a bill is counted once if its other listing is withdrawn" {
+  tab = open_example()
+  tab.click("Count Alex's")
+  choose(tab, "Leo's dentist checkup", "Withdraw")
+  tab.click("Statement")
+  expect tab.texts(css(".part-left_out .remarks"))[..2]
+    == ["Withdrawn", "Listed twice, and the other listing is withdrawn"]
+}
