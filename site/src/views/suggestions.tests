@@ -118,3 +118,32 @@ test "the statement doesn't say that a bill is counted once if its other listing
   expect tab.texts(css(".part-left_out .remarks"))[..2]
     == ["Withdrawn", "Listed twice, and the other listing is withdrawn"]
 }
+
+test "a bill is said to be counted once just when it's in the agreed amount or the range" {
+  set_time_limit(120s)
+  tab = open_fresh()
+  tab.click("Paste Ann's list")
+  tab.paste(
+    "One item to a line",
+    "2026-09-29, Shoes a, 50\n2026-09-30, Shoes b, 50\n2026-10-01, Shoes c, 50",
+  )
+  tab.click("Add 3 items")
+
+  // The third becomes a copy of the second, and that becomes a copy of the first.
+  tab.click(css(".suggestion:last-child button", text: "Yes, count it once"))
+  tab.click("Yes, count it once")
+  tab.click("Previous quarter")
+  choice = each("Agree", "Question", "Withdraw", "Put back")
+  if choice is "Withdraw" | "Put back" { choose(tab, "Shoes a", "Withdraw") }
+  if choice == "Put back" { choose(tab, "Shoes a", "Put back") }
+  if choice is "Agree" | "Question" { tab.click("{choice}: Shoes a") }
+  if choice == "Question" { tab.click("Mark as questioned") }
+
+  is_counted = "{agreed(tab)} {open_range(tab)}".contains("$25.00")
+  expect is_counted == (choice != "Withdraw")
+  for step in ["Lists", "Statement", "Next quarter", "Lists"] {
+    tab.click(step)
+    expect tab.has_text(css("main"), "Listed twice")
+    expect tab.has_text(css("main"), "counted once") == is_counted
+  }
+}
