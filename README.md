@@ -27,7 +27,7 @@ Recent changes can be undone, until the page is reloaded or another tab changes 
 - **What if there was no prior consent?** A cost that's over the threshold, with its installments, is flagged and left out when items are agreed all at once. The parents can still agree it, and the statement keeps the flag.
 - An item that hasn't been reviewed is open, as a questioned one is. An agreed item is reopened if its figures are edited, or if a link puts it under other terms. Editing the agreement reopens nothing, and applies to every quarter.
 - Installments and refunds take the category, the shares and the cap's year of the expense's earliest payment, even if that's questioned or withdrawn, but not if it's a second listing of a bill.
-- A second listing counts again if it's taken apart from its twin, which returns it to its own category, or if the twin is deleted. It comes back questioned if it was questioned, and otherwise unreviewed. If the deleted one had several, just one comes back.
+- A second listing counts again if it's taken apart from its twin, which returns it to its own category, or if the twin is deleted. It comes back questioned if it was questioned, and otherwise unreviewed. If the deleted one had several, just one comes back. If the twin is withdrawn, neither counts, and the page says so.
 - Consent is noted for a whole expense. Linked items have it if either had it, and an item that's unlinked leaves it behind.
 - Shares are rounded on the expense's running total, and an exact half cent stays with whoever paid.
 - A refund lowers the cost before the cap is applied, and counts only as far as that cost's payments do. One that isn't linked to a cost is in neither the agreed amount nor the range, and the page says so.

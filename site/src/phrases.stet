@@ -1,7 +1,6 @@
 // How amounts and balances are put in words. Nothing here says "you", or takes a side.
 import locale
 import ./books
-import ./rules/expenses { Mark }
 import ./rules/review { Entry }
 import ./rules/settlement { Standing }
 import ./rules/shares { Share, whole_share }
@@ -48,17 +47,20 @@ pub fn range(standing: Standing) -> Text {
   "{owes(debtor(low + high))} between {money(least)} and {money(most)}"
 }
 
-pub table mark(given: Mark) -> Str {
-  :unreviewed => "Not reviewed yet"
-  :agreed     => "Agreed"
-  :questioned => "Questioned"
-  :withdrawn  => "Withdrawn"
-  :copy_of(_) => "Listed twice, and counted once"
+pub fn mark(entry: Entry) -> Text {
+  match entry.item.mark {
+    :unreviewed => "Not reviewed yet"
+    :agreed => "Agreed"
+    :questioned => "Questioned"
+    :withdrawn => "Withdrawn"
+    :copy_of(_) if entry.is_bill_withdrawn => "Listed twice, and the other listing is withdrawn"
+    :copy_of(_) => "Listed twice, and counted once"
+  }
 }
 
 // An item's category, and what it belongs to.
 pub fn role(entry: Entry) -> Text {
-  if entry.item.is_copy() { return mark(entry.item.mark) }
+  if entry.item.is_copy() { return mark(entry) }
   is_refund = entry.item.kind == :refund
   if entry.is_original() {
     return if is_refund { "{entry.category} · Refund" } else { entry.category }

@@ -70,7 +70,7 @@ fn part_for(entry: Entry) -> Part? {
 fn line_for(entry: Entry) -> Line {
   item = entry.item
   var remarks = List<Text>()
-  if item.mark != :agreed { remarks.push(phrases.mark(item.mark)) }
+  if item.mark != :agreed { remarks.push(phrases.mark(entry)) }
   if item.question != "" { remarks.push("“{item.question}”") }
   for concern in entry.concerns { remarks.push(concern.label) }
 

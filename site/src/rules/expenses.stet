@@ -117,6 +117,11 @@ pub fn Expense.with_copies(self, id: Int) -> List<Int> {
   ids
 }
 
+// Whether the item is withdrawn, or is a copy of one that is.
+pub fn Expense.is_bill_withdrawn(self, id: Int) -> Bool {
+  @items.any(item => item.mark == :withdrawn and @with_copies(item.id).has(id))
+}
+
 // Whether it's under this category's cap for this year.
 pub fn Expense.is_in(self, category: Int, year: Int) -> Bool {
   @category == category and @original().day.year == year

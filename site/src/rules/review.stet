@@ -26,6 +26,7 @@ pub data Entry {
   left_share: Share,
   shares: Pair<Int>,
   has_cap: Bool,
+  is_bill_withdrawn: Bool,
   effect: Int,
   concerns: List<Concern>,
 }
@@ -117,6 +118,7 @@ fn entry_for(expense: Expense, terms: Category, item: Item, suggestions: [Sugges
     left_share: before.left_share,
     shares,
     has_cap: terms.has_cap(),
+    is_bill_withdrawn: expense.is_bill_withdrawn(item.id),
     effect: before.plus(item.side, item.signed_amount()).balance() - before.balance(),
     concerns,
   }

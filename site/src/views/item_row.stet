@@ -33,7 +33,7 @@ pub view ItemRow(entry: Entry) {
       if is_in_quarter {
         <Details entry={entry}/>
       } else {
-        <p class="about">"Listed in {item.quarter().label()} · {phrases.mark(item.mark)}"</p>
+        <p class="about">"Listed in {item.quarter().label()} · {phrases.mark(entry)}"</p>
       }
     </div>
     if is_in_quarter and item.is_live() and not entry.is_stray_refund() {
