@@ -45,3 +45,13 @@ test "a payment can go either way, and is shown only on its own quarter's statem
   tab.click("Previous quarter")
   expect text_of(tab, ".transfers p") == "Alex paid Sam $140.00 on Oct 4, 2026."
 }
+
+test "a debt that was paid on the next quarter's statement isn't asked for again after a reload" {
+  tab = open_example()
+  tab.click("Next quarter")
+  tab.click("Statement")
+  tab.click("Record a payment")
+  tab.click("Save")
+  tab.reload()
+  expect agreed(tab) == "Nothing is owed"
+}
