@@ -1,5 +1,5 @@
 import test_tabs
-import ../visits { agreed, open_example, open_fresh, open_range, text_of }
+import ../visits { add_item, agreed, open_example, open_fresh, open_range, text_of }
 
 with test_tabs
 
@@ -54,4 +54,25 @@ test "a debt that was paid on the next quarter's statement isn't asked for again
   tab.click("Save")
   tab.reload()
   expect agreed(tab) == "Nothing is owed"
+}
+
+// Sam owes $217.01 to begin with.
+test "the page opens on a balance that takes in an item or a payment from any quarter" {
+  set_time_limit(120s)
+  (step, date) = each(("Previous quarter", "2026-05-01"), ("Next quarter", "2027-05-01"))
+  tab = open_example()
+  if each(true, false) {
+    for _ in 0..2 { tab.click(step) }
+    tab.click("Statement")
+    tab.click("Record a payment")
+    tab.type("Who paid", "Sam paid Alex")
+    tab.type("Amount", "60")
+    tab.click("Save")
+  } else {
+    add_item(tab, "Sam", "Drops", "100", date)
+    tab.click("Agree: Drops")
+  }
+
+  tab.reload()
+  expect agreed(tab) == "Sam owes Alex $157.01"
 }
