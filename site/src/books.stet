@@ -27,9 +27,9 @@ pub live is_unreadable = @store.is_unreadable
 pub live can_undo = @history.can_undo()
 pub live can_redo = @history.can_redo()
 
-// Until one is chosen, it's the latest quarter that has any items.
+// Until one is chosen, it's the latest quarter that has any items or payments between the parents.
 pub live quarter = @chosen_quarter
-  else @current.items().map(item => item.quarter()).max()
+  else (@current.items().map(it => it.quarter()) + @current.transfers.map(it => it.quarter)).max()
   else Quarter.containing(@opened_on)
 
 live all_suggestions = matching.suggestions(@current)
