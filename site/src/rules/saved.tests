@@ -58,3 +58,16 @@ test "a file is refused if it has no terms, or its changes of shares are out of 
   earlier = agreement.ShareChange { since: day("2026-01-01"), left_share: 1000 }
   expect not reads_after(it => it.categories[3].changes.push(earlier))
 }
+
+test "a file is refused if it has what no form would have let through" {
+  text = json.encode(starting.example())
+  change = `{"since":"2026-10-01","left_share":6000}`
+  (good, bad) = each(
+    (`"Alex"`, `" "`),
+    (`"USD"`, `""`),
+    (change, change + `,{"since":"2026-10-01","left_share":100}`),
+    (`24000,"mark":"agreed"`, `24000,"mark":{"copy_of":12}`),
+  )
+
+  expect text.contains(good) and read(text.replace(good, bad)) is none
+}
