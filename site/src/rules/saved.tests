@@ -1,6 +1,7 @@
 import ./dates { day }
 import ./sides { Pair }
 import ./starting
+import ./typed_terms
 
 // A ledger's file, without the rules that a Ledger keeps.
 data Contents {
@@ -70,4 +71,41 @@ test "a file is refused if it has what no form would have let through" {
   )
 
   expect text.contains(good) and read(text.replace(good, bad)) is none
+}
+
+type Place = Int where 0 <= it <= 3
+
+test "a file opens just when each second listing leads to one that can count" (twins: [Place?; 4]) {
+  var items = List.filled_by(4, i => expenses.Item {
+    id: 100 + i,
+    side: :left,
+    day: day("2026-10-01"),
+    title: "x",
+    amount: 1000,
+    mark: if twins[i] is some(twin) { :copy_of(100 + twin) } else { :agreed },
+  })
+
+  items.sort_by(item => item.is_copy())
+  ends = List.filled_by(4, i => {
+    var at: Int? = i
+    for _ in 0..4 { at = at.map(it => twins[it]) else none }
+    at
+  })
+
+  opens = reads_after(it => {
+    it.expenses.push(Expense { category: 1, items })
+    it.next_id = 200
+  })
+
+  expect opens == ends.all(end => end is none)
+}
+
+test "a file opens just when its changes of shares are as their form would save them" (
+  months: List<Place>,
+) {
+  changes =
+    months.map(it => agreement.ShareChange { since: day("2026-0{it + 1}-01"), left_share: 1000 })
+  terms = Category { id: 1, name: "Health", changes }
+  is_as_typed = (typed_terms.TypedTerms(terms, 2026).read([], ".") == terms) catch _ { false }
+  expect reads_after(it => it.categories[0] = terms) == is_as_typed
 }
