@@ -5,6 +5,12 @@ pub const max_cents = 999_999_999
 
 pub type Cents = Int where 0 <= it <= max_cents
 
+// Each of these is counted in hundredths.
+pub const currencies: List<Text> = [
+  "AUD", "BRL", "CAD", "CHF", "DKK", "EUR", "GBP", "INR", "MXN", "NOK", "NZD", "PLN", "SEK", "USD",
+  "ZAR",
+]
+
 // Reads an amount as people write it, such as "$1,234.50" or "12,5 €". It's negative if it has a
 // minus sign or is in parentheses. `decimal_mark` is the reader's own, which settles "1.234".
 pub fn read_signed(text: Str, decimal_mark: Str) -> Int? {

@@ -1,9 +1,11 @@
 // Reads a ledger from the browser's storage, or from a file that the other parent has sent.
 import json
 import text_search
+import unicode
 import ./agreement { Category }
 import ./expenses { Expense }
 import ./ledger { Ledger }
+import ./money
 
 // It may have been changed by hand, so this checks what the types can't.
 pub fn read(text: Str) -> Ledger? {
@@ -17,17 +19,26 @@ pub fn is_sound(found: Ledger) -> Bool {
     + found.transfers.map(it => it.id)
   Set.of(ids).size == ids.size
     and ids.all(id => ledger.unsaved < id < found.next_id)
+    and [found.names.left, found.names.right].all(name => unicode.trim(name) != "")
     and text_search.fold(found.names.left) != text_search.fold(found.names.right)
+    and money.currencies.has(found.currency)
     and not found.categories.is_empty()
     and found.categories.all(category => has_changes_in_order(category))
     and found.expenses.all(expense => is_sound_in(found, expense))
 }
 
 fn has_changes_in_order(category: Category) -> Bool {
-  category.changes == category.changes.sorted_by(change => change.since)
+  for i in 1..category.changes.size {
+    if category.changes[i].since <= category.changes[i - 1].since { return false }
+  }
+
+  true
 }
 
 fn is_sound_in(found: Ledger, expense: Expense) -> Bool {
+  // Copies that only lead to each other would hide a bill, and say that it's counted once.
+  bills = expense.items.filter(item => not item.is_copy())
   found.categories.any(it => it.id == expense.category)
     and expense.items == ledger.in_order(expense.items)
+    and bills.sum(bill => expense.with_copies(bill.id).size) == expense.items.size
 }

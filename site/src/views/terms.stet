@@ -6,17 +6,12 @@ import ../books
 import ../phrases
 import ../rules/agreement { Category }
 import ../rules/ledger
+import ../rules/money { currencies }
 import ../rules/shares { Share }
 import ../rules/sides { Pair, Side }
 import ./dialogs
 import ./names { NamesForm }
 import ./share_bar { ShareBar }
-
-// Each of these is counted in hundredths.
-const currencies: List<Text> = [
-  "AUD", "BRL", "CAD", "CHF", "DKK", "EUR", "GBP", "INR", "MXN", "NOK", "NZD", "PLN", "SEK", "USD",
-  "ZAR",
-]
 
 pub view Terms() {
   <div class="stack roomy">
