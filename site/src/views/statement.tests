@@ -1,4 +1,6 @@
-import test_tabs { css }
+import json
+import test_tabs { css, open_tab }
+import ../rules/starting
 import ../visits { choose, open_example, open_fresh, text_of }
 
 with test_tabs
@@ -155,4 +157,16 @@ test "the copied text is the same after a swap, even if nothing is owed" {
   tab.click("Statement")
   tab.click("Copy as text")
   expect tab.copied() == before
+}
+
+// The page doesn't offer to agree such a refund, but a file can have one.
+test "an agreed refund that has no cost is listed as not counted" {
+  var ledger = starting.example()
+  ledger.agree_unreviewed(ledger.items().filter(it => it.kind == :refund).map(it => it.id))
+  tab = open_tab("/")
+  tab.store(:unsent, "ledger", json.encode(ledger))
+  tab.click("Statement")
+  expect text_of(tab, ".part-left_out b") == "After-school club, week closed"
+  expect text_of(tab, ".part-left_out .remarks") == "Not counted until it's linked to a cost"
+  expect text_of(tab, ".working .total") == "Sam owes Alex $217.01"
 }
