@@ -9,6 +9,16 @@ It's written in Stet, whose pages are experimental. It has been tried only in Ch
     stet prove          # proves the claims
     stet release        # writes the site to site/dist
 
+## Questions for the owner
+
+The brief doesn't settle these, and each can move money. Each says what the page does today.
+
+1. **Should a questioned or withdrawn first payment set its installments' terms?** It does. If shares go from 50/50 to 60/40 in October, a November installment stays at 50/50 after September's deposit is withdrawn. The alternative is the earliest agreed payment, but then marking one item would change the shares of others.
+2. **Should "It isn't the same bill" also give back consent, installments and refunds?** They stay with the listing that was kept, even if they came from the other one. So the kept bill can lose its flag for consent, and gain the other's refund. Undo puts everything back.
+3. **Should a second listing count again if its twin is withdrawn, or if its own figures are edited?** It doesn't, until it's taken apart.
+4. **Should a cap be able to differ from year to year?** There's one figure, so lowering it for this year changes last year's settled statement too. "Already used" is kept for one year, which is that of the quarter on show when it's first entered.
+5. **Should a pasted date with no year always be in the past?** It's the one nearest to the quarter on show, so "Jul 10" is next July if it's pasted under Jan–Mar. The preview shows the year.
+
 ## Using it
 
 Give the parents' names, or look at the example.
@@ -19,11 +29,11 @@ Give the parents' names, or look at the example.
 4. Mark each item agreed or questioned, or withdraw it.
 5. Under **Statement**, print or copy the result, and record what's been paid. What's unpaid or open carries into the next quarter.
 
-Recent changes can be undone, until the page is reloaded or another tab changes the lists. "Save a file" makes a backup that the other parent can open, in place of whatever lists they have.
+Recent changes can be undone, until the page is reloaded or another tab changes the lists. A form can't be saved if another tab has changed its item. "Save a file" makes a backup that the other parent can open, in place of whatever lists they have.
 
 ## Choices that the brief left open
 
-- **What does a cap limit?** Here it's the most that a parent has to repay the other for one category's costs in a calendar year, and the rest stays with whoever paid. So the order of the items never matters. A cap on the total that's shared can be entered as each parent's share of it, which gives the same answer only if one parent pays all those bills.
+- **What does a cap limit?** Here it's the most that a parent has to repay the other for one category's costs in a calendar year, and the rest stays with whoever paid. So the order of the items never matters. A refund that a parent has to pass on to the one who paid isn't capped. A cap on the total that's shared can be entered as each parent's share of it, which gives the same answer only if one parent pays all those bills.
 - **What if there was no prior consent?** A cost that's over the threshold, with its installments, is flagged and left out when items are agreed all at once. The parents can still agree it, and the statement keeps the flag.
 - An item that hasn't been reviewed is open, as a questioned one is. An agreed item is reopened if its figures are edited, or if a link puts it under other terms. Editing the agreement reopens nothing, and applies to every quarter.
 - Installments and refunds take the category, the shares and the cap's year of the expense's earliest payment, even if that's questioned or withdrawn, but not if it's a second listing of a bill.
@@ -40,19 +50,19 @@ These are proved, in site/src/rules. They hold unless a sum overflows, which tak
 - **Swapping sides never changes who owes what,** in the agreed amount or at either end of the range.
 - **The two shares of an expense add up to the cent,** and each is within a cent of its exact percentage. So long as refunds don't exceed payments, settling up before caps leaves each parent out of pocket by just their share. Nobody is repaid more on an expense than they've spent on it.
 - **A row's two shares add up to its amount** if the refunds so far don't exceed the payments, and an agreed or open row is flagged if they don't add up. "So far" means the expense's earlier agreed items, and for an open row its earlier open ones too. That each item gets one row is only tested.
-- **Refunds follow the original shares,** which are those on the date of the expense's earliest payment, whoever is sent the money. That holds after any edit, and in any file that opens. If payments cover a refund, its parts add up to it, and each is within two cents of its exact percentage. A full refund returns just what each bore, and one with no cost counts for nothing.
-- **Questioned items never enter the agreed amount.** It's the same whatever their amounts are, whoever paid them, and if they're withdrawn.
+- **Refunds follow the original shares,** which are those on the date of the expense's earliest payment, whoever is sent the money. That holds after any edit, and in any file that opens. That changes of shares are kept in order of date is only tested. If payments cover a refund, its parts add up to it, and each is within two cents of its exact percentage. A full refund returns just what each bore, and one with no cost counts for nothing.
+- **Questioned items never enter the agreed amount.** It's the same whatever their amounts are, whoever paid them, and if they're withdrawn. But the date of a questioned first payment still sets the shares and the cap's year for its agreed installments.
 - **Only marking an item agrees it, ends its question or puts it back.** Correcting, linking, pairing, unlinking, deleting another item and swapping sides never do. Marking one item changes no other, and agreeing several at once changes only unreviewed ones. That a new item starts unreviewed is only tested.
 - **An item stays agreed through an edit only if it's still what was agreed:** the same amount, date, kind and payer, in the same category, shares and cap's year. Editing the agreement itself is the exception.
 - **No edit loses or repeats an item,** apart from the one that it adds or deletes. Every expense has a category. That the one chosen for an item still exists is checked each time that it's added or corrected.
 - **A payment is flagged for consent** just when it's agreed or open, the expense's agreed and open payments are over the threshold, and no consent is noted. Unlinking leaves the consent with the cost. How links and the item form carry consent is only tested.
 - **The range is exact.** However the open items are agreed or withdrawn, the balance lands inside it, and each end is reached if they all go one parent's way. Editing or linking items can move it.
-- **A parent's share of the other's payments is charged up to their cap, and never past it.**
+- **A parent's share of the other's payments is charged up to their cap, and never past it.** Refunds that they have to pass on come on top of that.
 - **The statement's working adds up to the agreed amount,** in every quarter, if no two items or categories share an id. That's checked whenever saved lists are read. The words and signs that the steps are shown with are only tested.
 
 The proofs about edits mostly say what an edit can't do. That it does what was asked, reopens no more than it has to, and leaves a bill with several listings counted once, is tested against a plain model on random edits.
 
-The rest is only tested. That includes spotting matches, which is guesswork that can miss some; the other flags; that each button makes the right edit; that the statement reads the same after a swap; the caps' gauges; reading amounts, pasted lists and files; saving, undo and two tabs at once; and everything that's drawn.
+The rest is only tested. That includes spotting matches, which is guesswork that can miss some, though not two entries with the same title, date and amount; the other flags; that each button makes the right edit; that the statement reads the same after a swap; the caps' gauges; reading amounts, pasted lists and files; saving, undo and two tabs at once; and everything that's drawn.
 
 ## The code
 
