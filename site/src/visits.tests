@@ -1,5 +1,7 @@
 // Steps and readings that the page tests share.
+import json
 import test_tabs { BrowserTab, css, open_tab }
+import ./rules/ledger { Ledger }
 
 pub fn open_example() -> BrowserTab {
   tab = open_tab("/")
@@ -13,6 +15,14 @@ pub fn open_fresh() -> BrowserTab {
   tab.type("One parent", "Ann")
   tab.type("The other parent", "Bo")
   tab.click("Start our lists")
+  tab
+}
+
+// Lists that were saved in this browser.
+pub fn open_saved(ledger: Ledger) -> BrowserTab {
+  tab = open_tab("/")
+  tab.store(:unsent, "ledger", json.encode(ledger))
+  tab.reload()
   tab
 }
 

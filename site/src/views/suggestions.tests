@@ -1,6 +1,8 @@
 import test_tabs { css }
+import ../rules/agreement { Category }
+import ../rules/fixtures { amend, ann_and_bo, enter, link_and_agree, school }
 import ../visits {
-  add_item, agreed, choose, open_example, open_fresh, open_range, row_text, text_of,
+  add_item, agreed, choose, open_example, open_fresh, open_range, open_saved, row_text, text_of,
 }
 
 with test_tabs
@@ -146,4 +148,41 @@ test "a bill is said to be counted once just when it's in the agreed amount or t
     expect tab.has_text(css("main"), "Listed twice")
     expect tab.has_text(css("main"), "counted once") == is_counted
   }
+}
+
+test "each bill has its own consent again once a pair is taken apart" {
+  (ski_has_consent, camp_has_consent) = (each(false, true), each(true, false))
+  var ledger = ann_and_bo()
+  activities = ledger.save_category(Category { id: 0, name: "Activities", consent_over: 25_000 })
+  ski = enter(edit ledger, :left, "2026-11-21", "Ski weekend", 38_000, category: activities)
+  camp = enter(edit ledger, :right, "2026-11-22", "Soccer camp", 38_000, category: activities)
+  ledger.set_consent(ski, ski_has_consent)
+  ledger.set_consent(camp, camp_has_consent)
+
+  tab = open_saved(ledger)
+  tab.click("Count Ann's")
+  tab.reload()
+  choose(tab, "Soccer camp", "It isn't the same bill")
+  flag = "No prior consent noted"
+  expect row_text(tab, "Ski weekend", ".badge") == if ski_has_consent { "" } else { flag }
+  expect row_text(tab, "Soccer camp", ".badge") == if camp_has_consent { "" } else { flag }
+}
+
+// Bo owes 20% of the glasses, and Ann owes half of the $100 that the trip came to.
+test "a refund goes back to its own bill when a pair is taken apart" {
+  var ledger = ann_and_bo()
+  amend(edit ledger, health => health.left_share = 8000)
+  enter(edit ledger, :left, "2026-10-05", "Glasses", 20_000, mark: :agreed)
+  trip =
+    enter(edit ledger, :right, "2026-10-05", "Class trip", 20_000, mark: :agreed, category: school)
+  refund = enter(edit ledger, :right, "2026-11-10", "Trip refund", -10_000)
+  link_and_agree(edit ledger, refund, trip)
+
+  tab = open_saved(ledger)
+  expect agreed(tab) == "Ann owes Bo $10.00"
+  tab.click("Count Ann's")
+  choose(tab, "Class trip", "It isn't the same bill")
+  tab.click("Agree 2 unflagged items")
+  expect row_text(tab, "Trip refund", ".about") == "School · Refund of “Class trip”"
+  expect agreed(tab) == "Ann owes Bo $10.00"
 }
