@@ -165,3 +165,70 @@ test "pairing two bills and taking them apart leaves every expense as it was" (
   after.unlink(id)
   expect after.expenses == before.expenses
 }
+
+// Each expense's items, category and consent.
+fn costs(ledger: Ledger) -> List<(List<Int>, Int, Bool)> {
+  ledger.expenses.map(it => (it.items.map(item => item.id), it.category, it.has_consent)).sorted()
+}
+
+fn is_copy(ledger: Ledger, id: Int) -> Bool { ledger.item(id)?.is_copy() else false }
+
+fn reloaded(ledger: Ledger) -> Ledger {
+  saved.read(json.encode(ledger)) else panic("the lists didn't open")
+}
+
+// Random edits seldom leave an expense with both consent and linked items, so this starts with
+// some.
+fn with_links(draws: [Draw], links: [(Id, Id)], consents: [Id], edits: [Edit]) -> Ledger {
+  edited(
+    draws,
+    links.map(((part, cost)) => Edit.link(part, cost))
+      + consents.map(id => Edit.consent(id, true))
+      + edits,
+  )
+}
+
+test "however pairs are made, and in whatever order they're taken apart, each cost is as it was" (
+  draws: [Draw; 6],
+  links: [(Id, Id); 2],
+  consents: [Id; 2],
+  edits: List<Edit>,
+  pairs: [(Id, Id, u8); 4],
+) {
+  before = with_links(draws, links, consents, edits)
+  var ledger = copy before
+  for (id, kept, _) in pairs { ledger.pair(id, kept) }
+  for (id, _, _) in pairs.sorted_by(pair => pair.2) {
+    ledger = reloaded(ledger)
+    if is_copy(ledger, id) and not is_copy(before, id) { ledger.unlink(id) }
+  }
+
+  expect costs(ledger) == costs(before)
+}
+
+test "what's linked or noted while two bills are paired stays with the one that was kept" (
+  draws: [Draw; 6],
+  links: [(Id, Id); 2],
+  consents: [Id; 2],
+  id: Id,
+  kept: Id,
+  added: Draw,
+  has_consent: Bool,
+) {
+  var apart = with_links(draws, links, consents, [])
+  if apart.expense_of(id) == apart.expense_of(kept) { return }
+  var paired = copy apart
+  paired.pair(id, kept)
+
+  add_to_cost(edit apart, kept, added, has_consent)
+  add_to_cost(edit paired, kept, added, has_consent)
+  paired.unlink(id)
+  expect costs(paired) == costs(apart)
+}
+
+// Links a new item to a cost, and then notes its consent afresh.
+fn add_to_cost(edit ledger: Ledger, cost: Id, added: Draw, has_consent: Bool) {
+  part = ledger.add(added.item(0), added.category)
+  ledger.link(part, cost)
+  for tick in [not has_consent, has_consent] { ledger.set_consent(cost, tick) }
+}
