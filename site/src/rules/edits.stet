@@ -71,6 +71,32 @@ pub spec fn keeps_marks(
   }
 }
 
+// No expense has gained consent, and none has lost it unless it was only lent by copies.
+pub spec fn keeps_own_consent(before: [Expense], after: [Expense]) -> Bool {
+  before.size <= after.size and every e in 0..before.size {
+    if before[e].consent_lenders.size == 0 {
+      after[e].has_consent == before[e].has_consent and after[e].consent_lenders.size == 0
+    } else {
+      before[e].has_consent or not after[e].has_consent
+    }
+  }
+}
+
+// The expenses that have been added at the end have no consent.
+pub spec fn adds_no_consent(before: [Expense], after: [Expense]) -> Bool {
+  every e in before.size..after.size { not after[e].has_consent }
+}
+
+pub spec fn had_consent(item: Item) -> Bool {
+  item.origin is some(:own_cost(_, consent)) and consent.is_noted
+}
+
+pub spec fn has_copy_with_consent(expenses: [Expense]) -> Bool {
+  any expense in expenses {
+    any item in expense.items { had_consent(item) }
+  }
+}
+
 // The expenses are in the same places, with the same categories, consent and numbers of items.
 spec fn line_up(before: [Expense], after: [Expense]) -> Bool {
   after.size == before.size and every e in 0..before.size {

@@ -1,6 +1,7 @@
 // The items on the parents' lists, and the expenses that they make up.
 import json { Json }
 import ./agreement { Category }
+import ./consent { Consent }
 import ./dates { Day, Quarter }
 import ./exact
 import ./money { Cents }
@@ -11,6 +12,10 @@ pub type Kind = payment | refund
 
 // An item that's a `copy_of` another, by its id, is the same bill listed a second time.
 pub type Mark = unreviewed | agreed | questioned | withdrawn | copy_of(Int)
+
+// Where a copy was until it was paired: in its twin's expense, or in another, which had the items
+// with these ids, its own among them.
+pub type Origin = twins_cost | own_cost(ids: List<Int>, consent: Consent)
 
 // One line of a parent's list. `side` is the parent who paid, or who was sent the refund.
 pub data Item {
@@ -24,6 +29,7 @@ pub data Item {
   question: Text = "",
   was_questioned: Bool = false,  // Whether a copy was questioned when it became one.
   former_category: Int? = none,  // The category that a copy had until then.
+  origin: Origin? = none,        // A copy has none if it was made before these were recorded.
 }
 
 pub fn Item.is_open(self) -> Bool { @mark is :unreviewed | :questioned }
@@ -48,8 +54,25 @@ pub fn Item.reopened(self) -> Item {
   Item { ..self, mark: if @mark == :agreed { :unreviewed } else { @mark } }
 }
 
-pub fn Item.as_copy_of(self, twin: Int, former_category: Int) -> Item {
-  Item { ..self, mark: :copy_of(twin), was_questioned: @mark == :questioned, former_category }
+pub fn Item.as_copy_of(self, twin: Int, former_category: Int, origin: Origin) -> Item {
+  was_questioned = @mark == :questioned
+  Item { ..self, mark: :copy_of(twin), was_questioned, former_category, origin }
+}
+
+// The ids of the items that a copy brought into its twin's expense, with its own.
+pub fn Item.brought(self) -> List<Int> {
+  if @origin is some(:own_cost(ids, _)) { ids } else { [] }
+}
+
+// The lenders of the consent that a copy would take back.
+pub fn Item.lenders(self) -> List<Int> {
+  if @origin is some(:own_cost(_, consent)) { consent.lent_by(@id).lenders } else { [] }
+}
+
+// Items that have left a copy's expense are no longer part of what it would go back to.
+pub fn Item.forgetting(self, gone: [Int], lenders: [Int]) -> Item {
+  some(:own_cost(ids, consent)) = @origin else return self
+  Item { ..self, origin: :own_cost(ids.filter(id => not gone.has(id)), consent.without(lenders)) }
 }
 
 // A copy that counts by itself again, and has any question that it had before.
@@ -59,6 +82,7 @@ pub fn Item.reinstated(self) -> Item {
     mark: if @was_questioned { :questioned } else { :unreviewed },
     was_questioned: false,
     former_category: none,
+    origin: none,
   }
 }
 
@@ -88,8 +112,12 @@ pub fn Counting.amount(self, item: Item, side: Side) -> Int {
 
 // A cost, with its installments, its refunds and any second listing of them. The first item is the
 // original cost, whose date fixes the shares and the cap's year for all the others.
-pub data Expense { category: Int, has_consent: Bool = false, items: List<Item> }
-  where items.size >= 1
+pub data Expense {
+  category: Int,
+  has_consent: Bool = false,
+  consent_lenders: List<Int> = [],
+  items: List<Item>,
+} where items.size >= 1
 
 pub Expense is Json
 
@@ -106,6 +134,16 @@ pub fn Expense.original(self) -> read Item { @items[0] }
 
 pub fn Expense.has(self, id: Int) -> Bool { @items.any(item => item.id == id) }
 
+pub fn Expense.consent(self) -> Consent {
+  Consent { is_noted: @has_consent, lenders: @consent_lenders }
+}
+
+pub fn Expense.new(category: Int, consent: Consent, items: List<Item>) -> Expense {
+  require items.size >= 1
+
+  Expense { category, has_consent: consent.is_noted, consent_lenders: consent.lenders, items }
+}
+
 // An item's id, with those of its copies, and of any copies of those.
 pub fn Expense.with_copies(self, id: Int) -> List<Int> {
   var ids: List<Int> = [id]
@@ -115,6 +153,37 @@ pub fn Expense.with_copies(self, id: Int) -> List<Int> {
   }
 
   ids
+}
+
+// These ids, with all that came into the expense through them: what the copies among them brought,
+// and the copies of those that came from other expenses.
+pub fn Expense.with_all_brought(self, ids: [Int]) -> List<Int> {
+  var found = Set.of(ids), size = 0
+  while size < found.size {
+    size = found.size
+    for item in @items {
+      is_following = item.mark is :copy_of(twin) and found.has(twin) and item.origin != :twins_cost
+      if not (is_following or found.has(item.id)) { continue }
+      for id in [item.id] + item.brought() { found.add(id) }
+    }
+  }
+
+  found.keys()
+}
+
+// The copies that would be parted from their twins if the items with these ids left.
+pub fn Expense.copies_parted_by(self, ids: [Int]) -> List<Item> {
+  @items.filter(item => item.mark is :copy_of(twin) and ids.has(item.id) != ids.has(twin))
+}
+
+// The copy that leaves first when this one is taken apart. That's itself, unless something that it
+// brought has since been paired with another cost. None leaves if it came from its twin's cost.
+pub fn Expense.first_to_leave(self, item: Item) -> Item? {
+  if item.origin == :twins_cost { return none }
+  ids = @with_all_brought([item.id])
+  @copies_parted_by(ids)
+    .filter(it => ids.has(it.id) and it.origin is some(:own_cost(_, _)))
+    .min_by(it => it.id == item.id)
 }
 
 // Whether the item is withdrawn, or is a copy of one that is.

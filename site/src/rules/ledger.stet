@@ -3,12 +3,14 @@
 import json { Json }
 import text_search
 import ./agreement { Category }
+import ./consent { Consent }
 import ./dates { Day, Quarter }
 import ./edits {
-  agrees_just_the_unreviewed, are_on_same_terms, carries_over, has_same_ids, is_listed_in,
-  keeps_marks, listings, marks_just_one, swaps_just_the_sides,
+  adds_no_consent, has_copy_with_consent, keeps_own_consent, agrees_just_the_unreviewed,
+  are_on_same_terms, carries_over, has_same_ids, is_listed_in, keeps_marks, listings,
+  marks_just_one, swaps_just_the_sides,
 }
-import ./expenses { Expense, Item, Kind, Mark, starts_with_its_cost }
+import ./expenses { Expense, Item, Kind, Mark, Origin, starts_with_its_cost }
 import ./money { Cents }
 import ./sides { Pair, Side }
 
@@ -51,8 +53,9 @@ pub type Ledger {
   claim every pub method except [add, save_item, remove] {
     every id: Int { listings(@expenses, id) == listings(old @expenses, id) }
   }
-  // Consent for one cost never becomes consent for two.
-  claim every pub method except [set_consent, save_item] {
+  // Consent for one cost never becomes consent for two. A copy that's taken apart may get back what
+  // it had before it was paired, as the claims of `unlink` say.
+  claim every pub method except [set_consent, save_item, unlink] {
     @expenses.count(it => it.has_consent) <= (old @expenses).count(it => it.has_consent)
   }
 
@@ -135,8 +138,8 @@ pub fn Ledger.mark(edit self, id: Int, mark: Mark, question: Str = "") {
   }
 
   (at, index) = @locate(id) else return
-  item = @expenses[at].items[index]
-  if not item.is_copy() { @expenses[at].items[index] = Item { ..item, mark, question } }
+  edit item = @expenses[at].items[index]
+  if not item.is_copy() { (item.mark, item.question) = (mark, question) }
 }
 
 // Agrees several items at once. Another tab may have questioned one since they were picked.
@@ -155,9 +158,12 @@ pub fn Ledger.agree_unreviewed(edit self, ids: [Int]) {
   })
 }
 
+// Consent that's noted here is the cost's own. A form that leaves its box as it was notes nothing.
 pub fn Ledger.set_consent(edit self, id: Int, has_consent: Bool) {
   (at, _) = @locate(id) else return
+  if @expenses[at].has_consent == has_consent { return }
   @expenses[at].has_consent = has_consent
+  @expenses[at].consent_lenders.clear()
 }
 
 // Corrects an item. What was agreed was the old figure, so a new one has to be agreed again.
@@ -174,6 +180,7 @@ pub fn Ledger.correct(edit self, corrected: Item, category: Int) {
     question: was.question,
     was_questioned: was.was_questioned,
     former_category: was.former_category,
+    origin: was.origin,
   }
 
   is_same_figure = Item { ..item, title: was.title } == was
@@ -206,7 +213,13 @@ fn Ledger.regrouped(self, changed: Expense) -> Expense {
     if is_moved { item.reopened() } else { item }
   })
 
-  Expense { ..expense, items: checked }
+  // Consent becomes the cost's own once there's no pair to take apart that would give it back.
+  is_lent = expense.consent_lenders.all(id => checked.any(item => item.lenders().has(id)))
+  Expense {
+    ..expense,
+    consent_lenders: if is_lent { expense.consent_lenders } else { [] },
+    items: checked,
+  }
 }
 
 // What decides how an expense's items are shared.
@@ -246,12 +259,8 @@ fn Ledger.join(edit self, source_at: Size, source: Expense, target_at: Size) {
   claim every id: Int { listings(@expenses, id) == listings(old @expenses, id) }
 
   kept = copy @expenses[target_at]
-  @expenses[target_at] = @regrouped(Expense {
-    category: kept.category,
-    has_consent: kept.has_consent or source.has_consent,
-    items: kept.items + source.items,
-  })
-
+  consent = kept.consent().plus(source.consent())
+  @expenses[target_at] = @regrouped(Expense(kept.category, consent, kept.items + source.items))
   _ = @expenses.remove(source_at)
 }
 
@@ -263,37 +272,92 @@ pub fn Ledger.pair(edit self, id: Int, kept: Int) {
   twin = copy @expenses[kept_at].items[kept_index]
   if id == kept or not expense.items[index].is_live() or twin.is_copy() { return }
 
-  expense.items[index] = expense.items[index].as_copy_of(kept, expense.category)
+  origin: Origin = if at == kept_at {
+    :twins_cost
+  } else {
+    :own_cost(expense.items.map(item => item.id), expense.consent())
+  }
+
+  expense.items[index] = expense.items[index].as_copy_of(kept, expense.category, origin)
   prove carries_over(@expenses[at].items, expense.items)
   prove has_same_ids(@expenses[at].items, expense.items)
-  if at == kept_at { @expenses[at] = @regrouped(expense) } else { @join(at, expense, kept_at) }
+  if at == kept_at {
+    @expenses[at] = @regrouped(expense)
+  } else {
+    @join(at, Expense(expense.category, expense.consent().lent_by(id), expense.items), kept_at)
+  }
 }
 
-// The category that an item has if it's unlinked. A copy goes back to its own, unless that has
-// gone.
-pub fn Ledger.category_apart(self, item: Item, linked_category: Int) -> Int {
-  if item.former_category is some(own) and @has_category(own) { own } else { linked_category }
-}
-
-// Takes an item out of its expense, along with any copies of it, to be an expense of its own.
+// Takes a copy apart from its twin, or any other item out of its expense.
 pub fn Ledger.unlink(edit self, id: Int) {
-  // The cost keeps its consent, and what leaves it has none.
-  claim every at in 0..@expenses.size {
-    @expenses[at].has_consent == (at < old @expenses.size and (old @expenses)[at].has_consent)
+  // The cost keeps its own consent. What leaves it has none, unless it's a copy that had some.
+  claim keeps_own_consent(old @expenses, @expenses)
+  claim if (old self).item(id)?.origin is none or not has_copy_with_consent(old @expenses) {
+    adds_no_consent(old @expenses, @expenses)
   }
 
   (at, index) = @locate(id) else return
   expense = copy @expenses[at]
-  ids = expense.with_copies(id)
-  leaving = expense.items.filter(item => ids.has(item.id))
-  staying = expense.items.filter(item => not ids.has(item.id))
-  if staying.is_empty() { return }
+  item = expense.items[index]
+  if item.origin is none { @detach(id) } else { @take_apart(id) }
+  own = expense.with_copies(id) + item.brought()
+  for other in expense.items {
+    if not own.has(other.id) { @keep_apart(id, other.id) }
+  }
+}
 
-  category = @category_apart(expense.items[index], expense.category)
-  separate = @regrouped(Expense { category, items: leaving })
-  @expenses[at] = @regrouped(Expense { ..expense, items: staying })
+// Makes an item an expense of its own, with any copies of it and all that they brought.
+fn Ledger.detach(edit self, id: Int) {
+  (at, index) = @locate(id) else return
+  var expense = copy @expenses[at]
+  copies = expense.with_copies(id)
+  var ids = expense.with_all_brought(copies)
+  cost = expense.original().id
+
+  // If they brought the very cost that it's leaving, or half of another pair, that stays for good.
+  if ids.has(cost) != copies.has(cost) or expense.copies_parted_by(ids).any(it => it.id != id) {
+    ids = copies
+    expense.items =
+      expense.items.map(it => if ids.has(it.id) { Item { ..it, origin: none } } else { it })
+  }
+
+  @split(at, expense, ids, expense.items[index].former_category, Consent {})
+}
+
+// Puts a copy back in the cost that it came from.
+fn Ledger.take_apart(edit self, id: Int) {
+  while @locate(id) is some((at, index)) and @expenses[at].items[index].is_copy() {
+    var expense = copy @expenses[at]
+    if expense.first_to_leave(expense.items[index]) is some(first)
+        and first.origin is some(:own_cost(_, consent)) {
+      @split(at, expense, expense.with_all_brought([first.id]), first.former_category, consent)
+    } else {
+      expense.items[index] = expense.items[index].reinstated()
+      @expenses[at] = @regrouped(expense)
+    }
+  }
+}
+
+// Replaces the expense at `at` with two, of which the new one has the items with these ids. It has
+// their `own_category`, unless that has gone.
+fn Ledger.split(
+  edit self,
+  at: Size,
+  whole: Expense,
+  ids: [Int],
+  own_category: Int?,
+  consent: Consent,
+) {
+  leaving = whole.items.filter(item => ids.has(item.id))
+  lenders = leaving.flat_map(item => item.lenders())
+  staying =
+    whole.items.filter(item => not ids.has(item.id)).map(item => item.forgetting(ids, lenders))
+  if leaving.is_empty() or staying.is_empty() { return }
+
+  category = if own_category is some(own) and @has_category(own) { own } else { whole.category }
+  separate = @regrouped(Expense(category, consent, leaving))
+  @expenses[at] = @regrouped(Expense(whole.category, whole.consent().without(lenders), staying))
   @expenses.push(separate)
-  for item in staying { @keep_apart(id, item.id) }
 }
 
 pub fn Ledger.are_unrelated(self, a: Int, b: Int) -> Bool { @unrelated.has((min(a, b), max(a, b))) }
@@ -328,7 +392,7 @@ fn without(items: [Item], gone: Item) -> List<Item> {
       == if id == gone.id { 0 } else { items.count(item => item.id == id) }
   }
 
-  first_copy = items.first_where(item => item.mark == :copy_of(gone.id))
+  first_copy = copy items.first_where(item => item.mark == :copy_of(gone.id))
   heir = if gone.mark is :copy_of(twin) { twin } else { first_copy?.id else gone.id }
   items.filter(item => item.id != gone.id).map(item => {
     is_passed_on = item.mark == :copy_of(gone.id) and item.id != heir
@@ -352,6 +416,19 @@ pub fn Ledger.draft_of(self, id: Int) -> ItemDraft? {
   }
 }
 
+// What an item's form has if the item belongs to no earlier cost.
+pub fn Ledger.draft_apart(self, id: Int) -> ItemDraft? {
+  var apart = copy self
+  apart.move_out(id, none)
+  apart.draft_of(id)
+}
+
+// Unlinks an item until it belongs to no cost, or to this one. Once a copy is taken apart, it may
+// be an installment of the cost that it came from.
+fn Ledger.move_out(edit self, id: Int, cost: Int?) {
+  while @draft_of(id)?.belongs_to is some(former) and former != cost { @unlink(id) }
+}
+
 pub fn Ledger.save_item(edit self, draft: ItemDraft) {
   claim every other: Int {
     spec is_added = draft.item.id == unsaved and other == old @next_id
@@ -359,8 +436,8 @@ pub fn Ledger.save_item(edit self, draft: ItemDraft) {
   }
 
   id = if draft.item.id == unsaved { @add(draft.item, draft.category) } else { draft.item.id }
-  was = @draft_of(id) else return
-  if was.belongs_to is not none and was.belongs_to != draft.belongs_to { @unlink(id) }
+  if @locate(id) is none { return }
+  @move_out(id, draft.belongs_to)
   @correct(Item { ..draft.item, id }, draft.category)
   if draft.belongs_to is some(cost) { @link(id, cost) }
   @set_consent(id, draft.has_consent)

@@ -1,5 +1,7 @@
+import json
 import ./dates { day }
 import ./fixtures { ann_and_bo, enter, health, link_and_agree, school }
+import ./saved
 
 fn marks(ledger: Ledger) -> List<Mark> { ledger.items().map(item => item.mark) }
 
@@ -197,4 +199,90 @@ test "a copy whose own category has been removed keeps its twin's" {
   ledger.remove_category(school)
   ledger.unlink(twin)
   expect outline(ledger) == "a b" and ledger.expenses.map(it => it.category) == [health, health]
+}
+
+// Ann's a and Bo's b, each with a refund. Only b, which is a school cost, has consent.
+fn two_refunded_bills() -> (Ledger, [Int; 4]) {
+  var ledger = ann_and_bo()
+  a = enter(edit ledger, :left, "2026-10-01", "a", 1000)
+  b = enter(edit ledger, :right, "2026-10-01", "b", 1000, category: school)
+  a_back = enter(edit ledger, :left, "2026-11-01", "a's", -100)
+  b_back = enter(edit ledger, :right, "2026-11-01", "b's", -100)
+  ledger.link(a_back, a)
+  ledger.link(b_back, b)
+  ledger.set_consent(b, true)
+  (ledger, [a, b, a_back, b_back])
+}
+
+test "bills whose refunds were paired too each get their own refund back" {
+  (before, [a, b, a_back, b_back]) = two_refunded_bills()
+  var ledger = copy before
+  ledger.pair(b, a)
+  if each(true, false) { ledger.pair(b_back, a_back) } else { ledger.pair(a_back, b_back) }
+  ledger.unlink(b)
+  expect ledger.expenses == before.expenses
+  expect not ledger.are_unrelated(a_back, b_back)
+}
+
+test "a refund that's linked anew while its bill is paired stays with the kept bill" {
+  (before, [a, b, _, b_back]) = two_refunded_bills()
+  var ledger = copy before
+  ledger.pair(b, a)
+  ledger.unlink(b_back)
+  ledger.link(b_back, a)
+  ledger.unlink(b)
+  expect outline(ledger) == "a+a's+b's b"
+}
+
+test "a kept installment that's unlinked takes along what its copy brought" {
+  (before, [a, b, _, _]) = two_refunded_bills()
+  var ledger = copy before
+  deposit = enter(edit ledger, :left, "2026-09-01", "deposit", 1000)
+  ledger.link(a, deposit)
+  ledger.pair(b, a)
+  ledger.unlink(a)
+  ledger.unlink(b)
+  expect outline(ledger) == "deposit+a's a b+b's"
+  expect ledger.expenses.map(it => it.has_consent) == [false, false, true]
+}
+
+test "a deleted copy leaves its consent for good, whatever is taken apart later" {
+  (before, [a, b, _, _]) = two_refunded_bills()
+  var ledger = copy before
+  c = enter(edit ledger, :right, "2026-10-01", "c", 1000)
+  ledger.set_consent(c, true)
+  for id in [b, c] { ledger.pair(id, a) }
+  ledger.remove(b)
+  ledger.unlink(c)
+  expect outline(ledger) == "a+a's+b's c" and ledger.expenses.all(it => it.has_consent)
+}
+
+test "a pair that was saved before origins were recorded gets back only its category" {
+  older = json.decode<Ledger>("""
+    \{"names": \{"left": "Ann", "right": "Bo"}, "next_id": 6,
+     "categories": [\{"id": 1, "name": "Health"}, \{"id": 2, "name": "School"}],
+     "expenses": [\{"category": 1, "has_consent": true, "items": [
+       \{"id": 3, "side": "left", "day": "2026-10-01", "title": "a", "amount": 1000},
+       \{"id": 5, "side": "right", "day": "2026-11-01", "title": "b's", "amount": 100, "kind": "refund"},
+       \{"id": 4, "side": "right", "day": "2026-10-01", "title": "b", "amount": 1000,
+        "mark": \{"copy_of": 3}, "former_category": 2}]}]}
+    """)
+  var ledger = copy older
+  ledger.unlink(4)
+  expect saved.is_sound(older) and outline(ledger) == "a+b's b"
+  expect ledger.expenses.map(it => (it.category, it.has_consent))
+    == [(health, true), (school, false)]
+}
+
+test "a pair that was made within one cost comes apart within it, and leaves earlier pairs alone" {
+  (unpaired, [a, b, a_back, b_back]) = two_refunded_bills()
+  var before = copy unpaired
+  stray = enter(edit before, :left, "2026-11-01", "stray", -100)
+  before.pair(b, a)
+  before.pair(b_back, stray)
+
+  var ledger = copy before
+  ledger.pair(a, a_back)
+  ledger.unlink(a)
+  expect ledger.expenses == before.expenses
 }

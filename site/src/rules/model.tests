@@ -5,8 +5,13 @@ import ./fixtures { health }
 import ./ledger { Ledger }
 import ./random_edits { Draw, Edit, Id, apply, edited }
 
-// The rows of one expense have the same `group`.
-data Row { item: Item, group: Int, category: Int, has_consent: Bool = false }
+// The rows of one expense have the same `group`, and the same `consents`. Those are the ids of the
+// copies that brought one, or 0 for a consent that's the expense's own.
+data Row { item: Item, group: Int, category: Int, consents: List<Int> = [], before: Before? = none }
+
+// A copy's expense when it was paired. It has no ids if the twin was in it too.
+data Before { ids: List<Int> = [], consents: List<Int> = [] }
+
 data Model { rows: List<Row> }
 
 fn Model.row(self, id: Int) -> Row? { @rows.first_where(it => it.item.id == id) }
@@ -40,6 +45,11 @@ fn Model.change(edit self, change_row: fn(edit Row)) {
 fn Model.reopen_since(edit self, before: Model) {
   after = copy self
   for edit row in @rows {
+    // A consent that no copy could take back is the expense's own.
+    row.consents = row.consents.map(id => {
+      if after.rows.any(it => it.group == row.group and it.lent().has(id)) { id } else { 0 }
+    })
+
     id = row.item.id
     is_same = before.row(id)?.item == row.item and before.terms(id) == after.terms(id)
     if row.item.mark == :agreed and not is_same { row.item.mark = :unreviewed }
@@ -54,7 +64,10 @@ fn Model.mark(edit self, mark: Mark, is_picked: fn(Item) -> Bool) {
 
 fn Model.set_consent(edit self, id: Int, has_consent: Bool) {
   own = copy @row(id) else return
-  @change(row => if row.group == own.group { row.has_consent = has_consent })
+  if own.consents.is_empty() != has_consent { return }
+  @change(row => if row.group == own.group {
+    row.consents = if has_consent { [0] } else { [] }
+  })
 }
 
 fn Model.correct(edit self, id: Int, draw: Draw) {
@@ -82,22 +95,44 @@ fn Model.link(edit self, id: Int, target: Int, as_copy: Bool = false) {
     and other.item.mark is not :copy_of(_)
   if as_copy and not can_pair { return }
 
+  before = if own.group == other.group {
+    Before {}
+  } else {
+    Before { ids: @ids_in(own.group), consents: own.consents }
+  }
+
+  lends = as_copy and own.group != other.group and own.consents.has(0)
+  consents = Set.of(other.consents + if lends { [id] } else { own.consents }).keys()
   @change(row => {
     if row.group == own.group or row.group == other.group {
-      row = Row { ..other, item: copy row.item, has_consent: own.has_consent or other.has_consent }
+      (row.group, row.category, row.consents) = (other.group, other.category, consents)
     }
 
     if as_copy and row.item.id == id {
       row.item.was_questioned = row.item.mark == :questioned
       row.item.former_category = own.category
       row.item.mark = :copy_of(target)
+      row.before = before
     }
   })
 }
 
-fn stand_again(edit item: Item) {
-  item.mark = if item.was_questioned { :questioned } else { :unreviewed }
-  (item.was_questioned, item.former_category) = (false, none)
+fn Model.ids_in(self, group: Int) -> List<Int> {
+  @rows.filter(it => it.group == group).map(it => it.item.id)
+}
+
+fn Row.brought(self) -> List<Int> {
+  if @before is some(before) { before.ids } else { [] }
+}
+
+fn Row.lent(self) -> List<Int> {
+  before = @before else return []
+  if before.consents.has(0) { [@item.id] } else { before.consents }
+}
+
+fn stand_again(edit row: Row) {
+  row.item.mark = if row.item.was_questioned { :questioned } else { :unreviewed }
+  (row.item.was_questioned, row.item.former_category, row.before) = (false, none, none)
 }
 
 // Whether following twins from the item `id` comes to the item `goal`.
@@ -105,20 +140,75 @@ fn Model.leads_to(self, id: Int, goal: Int) -> Bool {
   id == goal or (@row(id)?.item.mark is some(:copy_of(twin)) and @leads_to(twin, goal))
 }
 
-fn Model.unlink(edit self, id: Int) {
-  before = copy self
-  own = before.row(id) else return
-  if before.rows.all(it => it.group != own.group or before.leads_to(it.item.id, id)) { return }
-
-  unused_group = (before.rows.map(it => it.group).max() else 0) + 1
-  @change(row => {
-    if before.leads_to(row.item.id, id) {
-      (row.group, row.has_consent) = (unused_group, false)
-      row.category = own.item.former_category else own.category
-    }
-
-    if row.item.id == id and row.item.mark is :copy_of(_) { stand_again(edit row.item) }
+// These items, what any of them brought, and whatever was paired with those from another expense.
+fn Model.dependents(self, ids: List<Int>) -> List<Int> {
+  next = @rows.first_where(row => {
+    is_brought = @rows.any(it => ids.has(it.item.id) and it.brought().has(row.item.id))
+    is_paired_in = row.item.mark is :copy_of(twin) and ids.has(twin) and row.before != Before {}
+    not ids.has(row.item.id) and (is_brought or is_paired_in)
   })
+
+  if next is some(row) { @dependents(ids + [row.item.id]) } else { ids }
+}
+
+fn is_parted(row: Row, leaving: [Int]) -> Bool {
+  row.item.mark is :copy_of(twin) and leaving.has(twin) != leaving.has(row.item.id)
+}
+
+// Makes an expense of these items, in the category that `first` had.
+fn Model.move(edit self, leaving: [Int], first: Row, consents: List<Int>) {
+  lenders = @rows.filter(it => leaving.has(it.item.id)).flat_map(it => it.lent())
+  unused_group = (@rows.map(it => it.group).max() else 0) + 1
+  @change(row => {
+    if is_parted(row, leaving) { stand_again(edit row) }
+    if leaving.has(row.item.id) {
+      (row.group, row.consents) = (unused_group, consents)
+      row.category = first.item.former_category else first.category
+    } else if row.group == first.group {
+      row.consents.retain(id => not lenders.has(id))
+      if edit row.before is some(before) {
+        before.ids.retain(id => not leaving.has(id))
+        before.consents.retain(id => not lenders.has(id))
+      }
+    }
+  })
+}
+
+fn Model.take_apart(edit self, id: Int) {
+  own = copy @row(id) else return
+  before = own.before else return
+  leaving = @dependents([id])
+  later = copy @rows.first_where(it => {
+    it.item.id != id
+      and leaving.has(it.item.id)
+      and is_parted(it, leaving)
+      and it.brought().size > 0
+  })
+
+  if before.ids.is_empty() or (later is none and not is_parted(own, leaving)) {
+    @change(row => if row.item.id == id { stand_again(edit row) })
+  } else if later is some(pair) and pair.before is some(its) {
+    @move(@dependents([pair.item.id]), pair, its.consents)
+    @take_apart(id)
+  } else {
+    @move(leaving, own, before.consents)
+  }
+}
+
+fn Model.unlink(edit self, id: Int) {
+  own = copy @row(id) else return
+  if own.before is not none { return @take_apart(id) }
+
+  copies = @ids_in(own.group).filter(it => @leads_to(it, id))
+  var leaving = @dependents(copies)
+  cost = @cost(own.group).id
+  if (cost != id and leaving.has(cost))
+      or @rows.any(it => it.item.id != id and is_parted(it, leaving)) {
+    leaving = copies
+    @change(row => if copies.has(row.item.id) { row.before = none })
+  }
+
+  if leaving.size < @ids_in(own.group).size { @move(leaving, own, []) }
 }
 
 fn Model.remove(edit self, id: Int) {
@@ -133,7 +223,7 @@ fn Model.remove(edit self, id: Int) {
     } else if first_copy is some(heir) and heir.id != row.item.id {
       row.item.mark = :copy_of(heir.id)
     } else {
-      stand_again(edit row.item)
+      stand_again(edit row)
     }
   }
 
@@ -151,8 +241,12 @@ fn Model.apply(edit self, change: Edit) {
     :correct(id, draw) => @correct(id, draw)
     :consent(id, has_consent) => @set_consent(id, has_consent)
     :save(id, draw, belongs_to, has_consent) => {
-      cost = @cost(@row(id)?.group else return).id
-      if cost != id and belongs_to != cost { @unlink(id) }
+      loop {
+        cost = @cost(@row(id)?.group else return).id
+        if cost == id or belongs_to == cost { break }
+        @unlink(id)
+      }
+
       @correct(id, draw)
       if belongs_to is some(target) { @link(id, target) }
       @set_consent(id, has_consent)
@@ -167,12 +261,16 @@ fn Model.apply(edit self, change: Edit) {
 
 // Each item in order of id, with the id of its cost, its category and its consent.
 fn Model.outline(self) -> List<(Item, Int, Int, Bool)> {
-  @rows.map(row => (row.item, @cost(row.group).id, row.category, row.has_consent))
+  @rows.map(row => (row.item, @cost(row.group).id, row.category, not row.consents.is_empty()))
 }
 
 fn outline(ledger: Ledger) -> List<(Item, Int, Int, Bool)> {
   ledger.expenses
-    .flat_map(it => it.items.map(item => (item, it.items[0].id, it.category, it.has_consent)))
+    .flat_map(
+      it => it.items.map(
+        item => (Item { ..item, origin: none }, it.items[0].id, it.category, it.has_consent)
+      )
+    )
     .sorted_by(row => row.0.id)
 }
 

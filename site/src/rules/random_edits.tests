@@ -232,3 +232,21 @@ fn add_to_cost(edit ledger: Ledger, cost: Id, added: Draw, has_consent: Bool) {
   ledger.link(part, cost)
   for tick in [not has_consent, has_consent] { ledger.set_consent(cost, tick) }
 }
+
+test "pairs never turn one consent into two, whatever is done before they're taken apart" (
+  draws: [Draw; 6],
+  links: [(Id, Id); 2],
+  consents: [Id; 2],
+  pairs: [(Id, Id); 4],
+  edits: List<Edit>,
+) {
+  before = with_links(draws, links, consents, [])
+  var ledger = copy before
+  for (id, kept) in pairs { ledger.pair(id, kept) }
+  for change in edits {
+    if change is not :consent(_, true) | :save(_, _, _, true) { apply(edit ledger, change) }
+  }
+
+  while ledger.items().first_where(it => it.is_copy()) is some(item) { ledger.unlink(item.id) }
+  expect ledger.expenses.count(it => it.has_consent) <= before.expenses.count(it => it.has_consent)
+}

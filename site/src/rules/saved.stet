@@ -40,5 +40,6 @@ fn is_sound_in(found: Ledger, expense: Expense) -> Bool {
   bills = expense.items.filter(item => not item.is_copy())
   found.categories.any(it => it.id == expense.category)
     and expense.items == ledger.in_order(expense.items)
+    and bills.all(bill => bill.origin is none)
     and bills.sum(bill => expense.with_copies(bill.id).size) == expense.items.size
 }

@@ -34,6 +34,7 @@ test "a damaged ledger is refused" {
   expect not reads_after(it => it.names.right = "ALEX")
   expect not reads_after(it => it.expenses[0].items.reverse())
   expect not reads_after(it => it.expenses[1].items[0].mark = :copy_of(99))
+  expect not reads_after(it => it.expenses[0].items[1].origin = :twins_cost)
   expect read(json.encode(starting.example()).replace("45000", "-45000")) is none
 }
 

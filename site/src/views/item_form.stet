@@ -114,19 +114,15 @@ view Belonging(edit draft: ItemDraft) {
     .reversed()
 
   // What the item has by itself, which choosing a cost mustn't lose. One that's already linked
-  // leaves its consent behind.
-  var own_category = books.current.category_apart(@draft.item, @draft.category)
-  var has_own_consent = false
+  // leaves its cost's consent behind, and a copy gets its own back.
+  var own = books.current.draft_apart(@draft.item.id) else @draft
 
   fn belong_to(cost: Int?) {
-    if @draft.belongs_to is none {
-      (@own_category, @has_own_consent) = (@draft.category, @draft.has_consent)
-    }
-
+    if @draft.belongs_to is none { @own = @draft }
     expense = books.current.expense_of(cost else ledger.unsaved)
     @draft.belongs_to = cost
-    @draft.category = expense?.category else @own_category
-    @draft.has_consent = @has_own_consent or (expense?.has_consent else false)
+    @draft.category = expense?.category else @own.category
+    @draft.has_consent = @own.has_consent or (expense?.has_consent else false)
   }
 
   <div class="two-up">

@@ -205,3 +205,17 @@ test "a form that was left open doesn't replace an item that has been given its 
   first.click("Save")
   expect row_text(second, "Camp", ".amount") == "$500.00"
 }
+
+test "a copy that's made a cost of its own in the form gets its consent back" {
+  tab = open_example()
+  choose(tab, "Dentist, Leo", "Edit")
+  tab.type("Category", "School")
+  tab.click("Both consented beforehand (needed over $150.00 in all)")
+  tab.click("Save")
+  tab.click("Count Alex's")
+  choose(tab, "Dentist, Leo", "Edit")
+  tab.type("Installment of", "No earlier cost")
+  tab.click("Save")
+  expect row_text(tab, "Dentist, Leo", ".about") == "School"
+  expect row_text(tab, "Dentist, Leo", ".badge") == ""
+}
