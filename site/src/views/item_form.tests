@@ -1,6 +1,7 @@
-import test_tabs { css, open_tab }
+import test_tabs { BrowserTab, css, open_tab }
+import ../rules/fixtures { ann_and_bo, enter, school }
 import ../visits {
-  add_item, agreed, choose, open_example, open_fresh, open_range, row_text, text_of,
+  add_item, agreed, choose, open_example, open_fresh, open_range, open_saved, row_text, text_of,
 }
 
 with test_tabs
@@ -218,4 +219,45 @@ test "a copy that's made a cost of its own in the form gets its consent back" {
   tab.click("Save")
   expect row_text(tab, "Dentist, Leo", ".about") == "School"
   expect row_text(tab, "Dentist, Leo", ".badge") == ""
+}
+
+// Ann's bill is agreed, and the form of Bo's copy of it is open.
+fn edit_a_copy() -> BrowserTab {
+  var ledger = ann_and_bo()
+  enter(edit ledger, :left, "2026-10-06", "Dentist", 18_500, mark: :agreed, category: school)
+  enter(edit ledger, :right, "2026-10-08", "Dentist, Leo", 18_500, category: school)
+  tab = open_saved(ledger)
+  tab.click("Count Ann's")
+  choose(tab, "Dentist, Leo", "Edit")
+  tab
+}
+
+test "a copy whose figures are changed counts again, as its form says beforehand" {
+  tab = edit_a_copy()
+  is_warned = tab.has_text(css("dialog"), "it will be taken apart from the other listing")
+  tab.type("Amount", "815")
+  tab.type("Date", "2026-12-08")
+  tab.click("Save")
+  expect row_text(tab, "Dentist, Leo", ".about") == "School"
+  expect tab.is_visible("Agree: Dentist, Leo") and agreed(tab) == "Bo owes Ann $92.50"
+  expect open_range(tab) == "From Ann owing $315.00 to Bo owing $92.50"
+  expect is_warned
+}
+
+test "a copy that's changed only a little is asked about again" {
+  tab = edit_a_copy()
+  tab.type("Amount", "185.40")
+  tab.click("Save")
+  expect text_of(tab, ".suggestion h2") == "Is this one bill, listed twice?"
+}
+
+test "a pair outlasts a new title for the copy, and new figures for the listing that was kept" {
+  tab = edit_a_copy()
+  tab.type("What it was for", "Checkup")
+  tab.click("Save")
+  choose(tab, "Dentist", "Edit")
+  expect not tab.has_text(css("dialog"), "taken apart")
+  tab.type("Amount", "815")
+  tab.click("Save")
+  expect row_text(tab, "Checkup", ".about") == "Listed twice, and counted once"
 }
