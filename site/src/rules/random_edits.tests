@@ -250,3 +250,46 @@ test "pairs never turn one consent into two, whatever is done before they're tak
   while ledger.items().first_where(it => it.is_copy()) is some(item) { ledger.unlink(item.id) }
   expect ledger.expenses.count(it => it.has_consent) <= before.expenses.count(it => it.has_consent)
 }
+
+fn figures(item: Item) -> (Side, Kind, Text, Int) {
+  (item.side, item.kind, "{item.day}", item.amount)
+}
+
+test "after any edit, each copy has the figures that it had" (
+  draws: [Draw; 6],
+  pairs: [(Id, Id); 3],
+  edits: List<Edit>,
+) {
+  var ledger = edited(draws, pairs.map(((id, kept)) => Edit.pair(id, kept)))
+  for change in edits {
+    before = copy ledger
+    apply(edit ledger, change)
+    for item in ledger.items().filter(it => it.is_copy()) {
+      expect before.item(item.id).map(was => figures(was)) == figures(item)
+    }
+  }
+}
+
+test "saving a copy with other figures is the same as taking it apart first" (
+  draws: [Draw; 6],
+  links: [(Id, Id); 2],
+  consents: [Id; 2],
+  pairs: [(Id, Id); 3],
+  typed: Draw,
+) {
+  paired = with_links(draws, links, consents, pairs.map(((id, kept)) => Edit.pair(id, kept)))
+  for item in paired.items().filter(it => it.is_copy()) {
+    if figures(typed.item(0)) == figures(item) { continue }
+    var at_once = copy paired, in_turn = copy paired
+    retype(edit at_once, typed.item(item.id))
+    in_turn.unlink(item.id)
+    retype(edit in_turn, typed.item(item.id))
+    expect at_once.expenses == in_turn.expenses
+  }
+}
+
+// Saves an item's form, with nothing changed but the item's own fields.
+fn retype(edit ledger: Ledger, item: Item) {
+  draft = ledger.draft_of(item.id) else panic("the item has gone")
+  ledger.save_item(ItemDraft { ..draft, item })
+}
