@@ -14,9 +14,8 @@ It's written in Stet, whose pages are experimental. It has been tried only in Ch
 The brief doesn't settle these, and each can move money. Each says what the page does today.
 
 1. **Should a questioned or withdrawn first payment set its installments' terms?** It does. If shares go from 50/50 to 60/40 in October, a November installment stays at 50/50 after September's deposit is withdrawn. The alternative is the earliest agreed payment, but then marking one item would change the shares of others.
-2. **Should a second listing count again if its twin is withdrawn, or if its own figures are edited?** It doesn't, until it's taken apart.
-3. **Should a cap be able to differ from year to year?** There's one figure, so lowering it for this year changes last year's settled statement too. "Already used" is kept for one year, which is that of the quarter on show when it's first entered.
-4. **Should a pasted date with no year always be in the past?** It's the one nearest to the quarter on show, so "Jul 10" is next July if it's pasted under Jan–Mar. The preview shows the year.
+2. **Should a cap be able to differ from year to year?** There's one figure, so lowering it for this year changes last year's settled statement too. "Already used" is kept for one year, which is that of the quarter on show when it's first entered.
+3. **Should a pasted date with no year always be in the past?** It's the one nearest to the quarter on show, so "Jul 10" is next July if it's pasted under Jan–Mar. The preview shows the year.
 
 ## Using it
 
@@ -36,7 +35,7 @@ Recent changes can be undone, until the page is reloaded or another tab changes 
 - **What if there was no prior consent?** A cost that's over the threshold, with its installments, is flagged and left out when items are agreed all at once. The parents can still agree it, and the statement keeps the flag.
 - An item that hasn't been reviewed is open, as a questioned one is. An agreed item is reopened if its figures are edited, or if a link puts it under other terms. Editing the agreement reopens nothing, and applies to every quarter.
 - Installments and refunds take the category, the shares and the cap's year of the expense's earliest payment, even if that's questioned or withdrawn, but not if it's a second listing of a bill.
-- A second listing counts again if it's taken apart from its twin, or if the twin is deleted. It comes back questioned if it was questioned, and otherwise unreviewed. If the deleted one had several, just one comes back. If the twin is withdrawn, neither counts, and the page says so.
+- A second listing counts again if it's taken apart from its twin, or if the twin is deleted. Changing its amount, date, kind or payer takes it apart, as its form says, and the page may then ask again. Changing its title, or editing the twin, doesn't. It comes back questioned if it was questioned, and otherwise unreviewed. If the deleted one had several, just one comes back. If the twin is withdrawn, neither counts, and the page says so.
 - Taking a pair apart gives each listing back the category, consent, installments and refunds that it had before the pairing. What was linked or noted in the meantime stays with the kept bill. If its own category has been removed, it keeps its twin's. A pair that was saved by an earlier version of the page gets back at most its category.
 - If an installment or refund that goes back has itself been paired since, and can't take that pair along, the pair comes apart too and the page asks again. Deleting either listing of a pair leaves the two costs joined for good.
 - Consent is noted for a whole expense. Linked or paired items have it if either had it, and an item that's unlinked leaves it behind. An unlinked item takes along its second listings, with the installments, refunds and consent that they'll get back. If those include the very cost that it's leaving, or half of another pair, they stay for good.

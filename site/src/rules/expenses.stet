@@ -50,6 +50,15 @@ pub fn Item.favors(self) -> Side {
   if @kind == :refund { @side.other() } else { @side }
 }
 
+pub fn Item.has_figures_of(self, other: Item) -> Bool {
+  @side == other.side and @kind == other.kind and @day == other.day and @amount == other.amount
+}
+
+// Whether it's a copy that this correction would make a different bill.
+pub fn Item.is_parted_by(self, corrected: Item) -> Bool {
+  @is_copy() and not @has_figures_of(corrected)
+}
+
 pub fn Item.reopened(self) -> Item {
   Item { ..self, mark: if @mark == :agreed { :unreviewed } else { @mark } }
 }

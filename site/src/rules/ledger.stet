@@ -54,8 +54,8 @@ pub type Ledger {
     every id: Int { listings(@expenses, id) == listings(old @expenses, id) }
   }
   // Consent for one cost never becomes consent for two. A copy that's taken apart may get back what
-  // it had before it was paired, as the claims of `unlink` say.
-  claim every pub method except [set_consent, save_item, unlink] {
+  // it had before it was paired, as the claims of `unlink` and `correct` say.
+  claim every pub method except [set_consent, save_item, unlink, correct] {
     @expenses.count(it => it.has_consent) <= (old @expenses).count(it => it.has_consent)
   }
 
@@ -166,10 +166,16 @@ pub fn Ledger.set_consent(edit self, id: Int, has_consent: Bool) {
   @expenses[at].consent_lenders.clear()
 }
 
-// Corrects an item. What was agreed was the old figure, so a new one has to be agreed again.
+// Corrects an item. What was agreed was the old figure, so a new one has to be agreed again. A copy
+// with new figures is taken apart first, and has its own category back unless another is chosen.
 // allow(slow-guard): a family has few categories.
 pub fn Ledger.correct(edit self, corrected: Item, category: Int) {
   require @has_category(category)
+  claim keeps_own_consent(old @expenses, @expenses)
+  claim has_copy_with_consent(old @expenses) or adds_no_consent(old @expenses, @expenses)
+
+  shown = copy @draft_of(corrected.id) else return
+  if shown.item.is_parted_by(corrected) { @stand_apart(corrected.id) }
 
   (at, index) = @locate(corrected.id) else return
   var expense = copy @expenses[at]
@@ -183,9 +189,8 @@ pub fn Ledger.correct(edit self, corrected: Item, category: Int) {
     origin: was.origin,
   }
 
-  is_same_figure = Item { ..item, title: was.title } == was
-  expense.items[index] = if is_same_figure { item } else { item.reopened() }
-  expense.category = category
+  expense.items[index] = if item.has_figures_of(was) { item } else { item.reopened() }
+  if category != shown.category { expense.category = category }
   prove carries_over(@expenses[at].items, expense.items)
   prove has_same_ids(@expenses[at].items, expense.items)
   @expenses[at] = @regrouped(expense)
@@ -288,7 +293,8 @@ pub fn Ledger.pair(edit self, id: Int, kept: Int) {
   }
 }
 
-// Takes a copy apart from its twin, or any other item out of its expense.
+// Takes a copy apart from its twin, or any other item out of its expense, and records that it
+// doesn't belong with what it leaves.
 pub fn Ledger.unlink(edit self, id: Int) {
   // The cost keeps its own consent. What leaves it has none, unless it's a copy that had some.
   claim keeps_own_consent(old @expenses, @expenses)
@@ -298,12 +304,15 @@ pub fn Ledger.unlink(edit self, id: Int) {
 
   (at, index) = @locate(id) else return
   expense = copy @expenses[at]
-  item = expense.items[index]
-  if item.origin is none { @detach(id) } else { @take_apart(id) }
-  own = expense.with_copies(id) + item.brought()
+  @stand_apart(id)
+  own = expense.with_copies(id) + expense.items[index].brought()
   for other in expense.items {
     if not own.has(other.id) { @keep_apart(id, other.id) }
   }
+}
+
+fn Ledger.stand_apart(edit self, id: Int) {
+  if @item(id)?.origin is none { @detach(id) } else { @take_apart(id) }
 }
 
 // Makes an item an expense of its own, with any copies of it and all that they brought.
@@ -436,11 +445,14 @@ pub fn Ledger.save_item(edit self, draft: ItemDraft) {
   }
 
   id = if draft.item.id == unsaved { @add(draft.item, draft.category) } else { draft.item.id }
-  if @locate(id) is none { return }
+  was = copy @draft_of(id) else return
   @move_out(id, draft.belongs_to)
   @correct(Item { ..draft.item, id }, draft.category)
-  if draft.belongs_to is some(cost) { @link(id, cost) }
-  @set_consent(id, draft.has_consent)
+
+  // The form of a copy shows its twin's cost and consent, which it mustn't be given again.
+  is_twins = was.item.is_parted_by(draft.item) and draft.belongs_to == was.belongs_to
+  if not is_twins and draft.belongs_to is some(cost) { @link(id, cost) }
+  if not is_twins or draft.has_consent != was.has_consent { @set_consent(id, draft.has_consent) }
 }
 
 // Replaces the category that has this one's id, or else adds it under a new id, which it returns.

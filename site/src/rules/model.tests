@@ -70,20 +70,23 @@ fn Model.set_consent(edit self, id: Int, has_consent: Bool) {
   })
 }
 
-fn Model.correct(edit self, id: Int, draw: Draw) {
-  own = copy @row(id) else return
-  typed = draw.item(id)
-  corrected = Item {
-    ..own.item,
-    side: typed.side,
-    kind: typed.kind,
-    day: typed.day,
-    amount: typed.amount,
-  }
+fn Model.is_parted_by(self, id: Int, draw: Draw) -> Bool {
+  was = @row(id)?.item else return false
+  was.mark is :copy_of(_) and retyped(was, draw) != was
+}
 
+fn retyped(item: Item, draw: Draw) -> Item {
+  typed = draw.item(item.id)
+  Item { ..item, side: typed.side, kind: typed.kind, day: typed.day, amount: typed.amount }
+}
+
+fn Model.correct(edit self, id: Int, draw: Draw) {
+  shown = copy @row(id) else return
+  if @is_parted_by(id, draw) { @unlink(id) }
+  own = copy @row(id) else return
   @change(row => {
-    if row.group == own.group { row.category = draw.category }
-    if row.item.id == id { row.item = corrected }
+    if row.group == own.group and draw.category != shown.category { row.category = draw.category }
+    if row.item.id == id { row.item = retyped(own.item, draw) }
   })
 }
 
@@ -241,6 +244,13 @@ fn Model.apply(edit self, change: Edit) {
     :correct(id, draw) => @correct(id, draw)
     :consent(id, has_consent) => @set_consent(id, has_consent)
     :save(id, draw, belongs_to, has_consent) => {
+      shown = copy @row(id) else return
+      if @is_parted_by(id, draw) and belongs_to == @cost(shown.group).id {
+        @correct(id, draw)
+        if has_consent == shown.consents.is_empty() { @set_consent(id, has_consent) }
+        return
+      }
+
       loop {
         cost = @cost(@row(id)?.group else return).id
         if cost == id or belongs_to == cost { break }
