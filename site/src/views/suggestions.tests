@@ -1,4 +1,4 @@
-import test_tabs { css }
+import test_tabs { BrowserTab, css }
 import ../rules/agreement { Category }
 import ../rules/fixtures { amend, ann_and_bo, enter, link_and_agree, school }
 import ../visits {
@@ -185,4 +185,31 @@ test "a refund goes back to its own bill when a pair is taken apart" {
   tab.click("Agree 2 unflagged items")
   expect row_text(tab, "Trip refund", ".about") == "School · Refund of “Class trip”"
   expect agreed(tab) == "Ann owes Bo $10.00"
+}
+
+// Each is under the threshold for consent, and together they're over it.
+fn open_deposit_and_balance() -> BrowserTab {
+  var ledger = ann_and_bo()
+  activities = ledger.save_category(Category { id: 0, name: "Activities", consent_over: 25_000 })
+  enter(edit ledger, :left, "2026-10-06", "Camp deposit", 20_000, category: activities)
+  enter(edit ledger, :right, "2026-10-08", "Camp balance", 20_000, category: activities)
+  open_saved(ledger)
+}
+
+test "two bills that both count are still asked about as parts of one cost" {
+  tab = open_deposit_and_balance()
+  if each(true, false) {
+    tab.click("Count both")
+  } else {
+    tab.click("Count Ann's")
+    choose(tab, "Camp balance", "It isn't the same bill")
+  }
+
+  tab.reload()
+  expect text_of(tab, ".suggestion h2") == "Are these parts of one cost?"
+  is_one_cost = each(true, false)
+  tab.click(if is_one_cost { "Yes, link the installment" } else { "No" })
+  expect tab.texts(css(".badge"))
+    == List.filled(if is_one_cost { 2 } else { 0 }, "No prior consent noted".text())
+  expect tab.count(css(".suggestion")) == 0
 }
