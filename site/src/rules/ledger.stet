@@ -375,6 +375,8 @@ pub fn Ledger.keep_apart(edit self, a: Int, b: Int) {
   if not @are_unrelated(a, b) { @unrelated.push((min(a, b), max(a, b))) }
 }
 
+pub fn Ledger.count_both(edit self, a: Int, b: Int) { @keep_apart(a, b) }
+
 pub fn Ledger.remove(edit self, id: Int) {
   claim every other: Int {
     other == id or listings(@expenses, other) == listings(old @expenses, other)

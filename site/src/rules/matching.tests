@@ -102,3 +102,34 @@ test "a copy that's taken apart from an installment isn't suggested again" {
   ledger.unlink(second)
   expect spotted(ledger).is_empty()
 }
+
+const titles: List<Text> = ["Camp deposit", "Camp balance", "Camp", "Braces 1/2", "Braces 2/2"]
+
+data Payment { side: Side, title: Int where 0 <= it <= 4, day: Int where 1 <= it <= 3 }
+
+// Each payment is `step` cents more than the one before.
+fn with_payments(payments: [Payment], step: Int) -> Ledger {
+  var ledger = ann_and_bo()
+  for i, it in payments {
+    enter(edit ledger, it.side, "2026-10-0{it.day}", titles[it.title], 1000 + i * step)
+  }
+
+  ledger
+}
+
+test "bills that aren't the same are asked about just as if their amounts had never matched" (
+  payments: [Payment; 4],
+  is_paired_first: Bool,
+) {
+  var ledger = with_payments(payments, 0)
+  while suggestions(ledger).first_where(it => it.relation == :same_bill) is some(asked) {
+    if is_paired_first {
+      ledger.pair(asked.item.id, asked.earlier.id)
+      ledger.unlink(asked.item.id)
+    } else {
+      ledger.count_both(asked.item.id, asked.earlier.id)
+    }
+  }
+
+  expect spotted(ledger) == spotted(with_payments(payments, 5000))
+}

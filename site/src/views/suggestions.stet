@@ -48,10 +48,7 @@ view Question(suggestion: Suggestion) {
           "Count {phrases.name(item.side)}'s"
         </button>
       }
-      <button
-        class="small ghost"
-        on.click={books.change(ledger => ledger.keep_apart(item.id, earlier.id))}
-      >
+      <button class="small ghost" on.click={turn_down(suggestion)}>
         if suggestion.relation == :same_bill { "Count both" } else { "No" }
       </button>
     </div>
@@ -59,6 +56,13 @@ view Question(suggestion: Suggestion) {
 }
 
 fn keep(kept: Item, twin: Item) { books.change(ledger => ledger.pair(twin.id, kept.id)) }
+
+fn turn_down(suggestion: Suggestion) {
+  (a, b) = (suggestion.item.id, suggestion.earlier.id)
+  books.change(ledger => {
+    if suggestion.relation == :same_bill { ledger.count_both(a, b) } else { ledger.keep_apart(a, b) }
+  })
+}
 
 view Mention(item: Item) {
   <p class="mention {phrases.color(item.side)}">
