@@ -38,6 +38,7 @@ Recent changes can be undone, until the page is reloaded or another tab changes 
 - A second listing counts again if it's taken apart from its twin, or if the twin is deleted. Changing its amount, date, kind or payer takes it apart, as its form says, and the page may then ask again. Changing its title, or editing the twin, doesn't. It comes back questioned if it was questioned, and otherwise unreviewed. If the deleted one had several, just one comes back. If the twin is withdrawn, neither counts, and the page says so.
 - Taking a pair apart gives each listing back the category, consent, installments and refunds that it had before the pairing. What was linked or noted in the meantime stays with the kept bill. If its own category has been removed, it keeps its twin's. A pair that was saved by an earlier version of the page gets back at most its category.
 - If an installment or refund that goes back has itself been paired since, and can't take that pair along, the pair comes apart too and the page asks again. Deleting either listing of a pair leaves the two costs joined for good.
+- "Count both" and "It isn't the same bill" answer only whether two items are one bill, so the page may go on to ask whether they're parts of one cost. Answers and pairs that an earlier version saved still settle both questions.
 - Consent is noted for a whole expense. Linked or paired items have it if either had it, and an item that's unlinked leaves it behind. An unlinked item takes along its second listings, with the installments, refunds and consent that they'll get back. If those include the very cost that it's leaving, or half of another pair, they stay for good.
 - Shares are rounded on the expense's running total, and an exact half cent stays with whoever paid.
 - A refund lowers the cost before the cap is applied, and counts only as far as that cost's payments do. One that isn't linked to a cost is in neither the agreed amount nor the range, and the page says so.

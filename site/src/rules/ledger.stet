@@ -30,6 +30,7 @@ pub type Ledger {
   pub readonly expenses: List<Expense> = [],
   pub transfers: List<Transfer> = [],
   unrelated: List<(Int, Int)> = [],  // Items that look alike but aren't, with the lower id first.
+  separate_bills: List<(Int, Int)> = [],  // The same, for those that only aren't one bill.
   pub readonly next_id: Int = 1,
   pub is_example: Bool = false,
 }
@@ -305,9 +306,11 @@ pub fn Ledger.unlink(edit self, id: Int) {
   (at, index) = @locate(id) else return
   expense = copy @expenses[at]
   @stand_apart(id)
-  own = expense.with_copies(id) + expense.items[index].brought()
+  item = expense.items[index]
+  own = expense.with_copies(id) + item.brought()
   for other in expense.items {
-    if not own.has(other.id) { @keep_apart(id, other.id) }
+    if own.has(other.id) { continue }
+    if item.origin is none { @keep_apart(id, other.id) } else { @count_both(id, other.id) }
   }
 }
 
@@ -375,7 +378,14 @@ pub fn Ledger.keep_apart(edit self, a: Int, b: Int) {
   if not @are_unrelated(a, b) { @unrelated.push((min(a, b), max(a, b))) }
 }
 
-pub fn Ledger.count_both(edit self, a: Int, b: Int) { @keep_apart(a, b) }
+pub fn Ledger.are_separate_bills(self, a: Int, b: Int) -> Bool {
+  @separate_bills.has((min(a, b), max(a, b))) or @are_unrelated(a, b)
+}
+
+// Records that two items aren't one bill. They may still be parts of one cost.
+pub fn Ledger.count_both(edit self, a: Int, b: Int) {
+  if not @are_separate_bills(a, b) { @separate_bills.push((min(a, b), max(a, b))) }
+}
 
 pub fn Ledger.remove(edit self, id: Int) {
   claim every other: Int {

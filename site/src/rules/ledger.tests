@@ -221,7 +221,7 @@ test "bills whose refunds were paired too each get their own refund back" {
   if each(true, false) { ledger.pair(b_back, a_back) } else { ledger.pair(a_back, b_back) }
   ledger.unlink(b)
   expect ledger.expenses == before.expenses
-  expect not ledger.are_unrelated(a_back, b_back)
+  expect not ledger.are_separate_bills(a_back, b_back)
 }
 
 test "a refund that's linked anew while its bill is paired stays with the kept bill" {

@@ -60,7 +60,7 @@ const max_days_between_twins = 14
 fn twin_of(ledger: Ledger, clue: Clue, earlier: [Clue]) -> Item? {
   recent = earlier[earlier.partition_point(it => it.day < clue.day - max_days_between_twins)..]
   twin = try recent.last_where(other => {
-    is_same_bill(clue, other) and not ledger.are_unrelated(clue.item.id, other.item.id)
+    is_same_bill(clue, other) and not ledger.are_separate_bills(clue.item.id, other.item.id)
   })
 
   twin.item

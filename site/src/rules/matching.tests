@@ -1,3 +1,4 @@
+import json
 import ./fixtures { ann_and_bo, enter, school }
 import ./sides { Side }
 
@@ -132,4 +133,11 @@ test "bills that aren't the same are asked about just as if their amounts had ne
   }
 
   expect spotted(ledger) == spotted(with_payments(payments, 5000))
+}
+
+test "an answer that an earlier version saved still ends both questions" {
+  text = json.encode(with_payments([0, 1].map(title => Payment { side: :left, title, day: 1 }), 0))
+  older = text.replace(`"unrelated":[],"separate_bills":[]`, `"unrelated":[[3,4]]`)
+  expect spotted(json.decode<Ledger>(text)).size == 1
+  expect spotted(json.decode<Ledger>(older)).is_empty()
 }

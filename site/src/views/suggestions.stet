@@ -60,7 +60,11 @@ fn keep(kept: Item, twin: Item) { books.change(ledger => ledger.pair(twin.id, ke
 fn turn_down(suggestion: Suggestion) {
   (a, b) = (suggestion.item.id, suggestion.earlier.id)
   books.change(ledger => {
-    if suggestion.relation == :same_bill { ledger.count_both(a, b) } else { ledger.keep_apart(a, b) }
+    if suggestion.relation == :same_bill {
+      ledger.count_both(a, b)
+    } else {
+      ledger.keep_apart(a, b)
+    }
   })
 }
 
