@@ -6,9 +6,9 @@ import ./agreement { Category }
 import ./consent { Consent }
 import ./dates { Day, Quarter }
 import ./edits {
-  adds_no_consent, has_copy_with_consent, keeps_own_consent, agrees_just_the_unreviewed,
-  are_on_same_terms, carries_over, has_same_ids, is_listed_in, keeps_marks, listings,
-  marks_just_one, swaps_just_the_sides,
+  adds_no_consent, had_consent, has_copy_with_consent, keeps_own_consent,
+  agrees_just_the_unreviewed, are_on_same_terms, carries_over, has_same_ids, is_listed_in,
+  keeps_marks, listings, marks_just_one, swaps_just_the_sides,
 }
 import ./expenses { Expense, Item, Kind, Mark, Origin, starts_with_its_cost }
 import ./money { Cents }
@@ -201,6 +201,11 @@ pub fn Ledger.correct(edit self, corrected: Item, category: Int) {
 // now has to be agreed again.
 fn Ledger.regrouped(self, changed: Expense) -> Expense {
   claim result.category == changed.category and result.has_consent == changed.has_consent
+  claim changed.consent_lenders.size > 0 or result.consent_lenders.size == 0
+  claim if any item in result.items { had_consent(item) } {
+    any item in changed.items { had_consent(item) }
+  }
+
   claim starts_with_its_cost(result.items)
   claim has_same_ids(changed.items, result.items)
   claim carries_over(changed.items, result.items)
@@ -239,6 +244,9 @@ fn Ledger.basis_of(self, expense: Expense) -> (Int, Int, Int, Kind) {
 pub fn in_order(items: [Item]) -> List<Item> {
   claim starts_with_its_cost(result)
   claim has_same_ids(items, result) and carries_over(items, result)
+  claim if any item in result { had_consent(item) } {
+    any item in items { had_consent(item) }
+  }
 
   var ordered = items.map(item => {
     is_orphan = item.mark is :copy_of(twin) and not items.any(other => other.id == twin)
@@ -298,7 +306,7 @@ pub fn Ledger.pair(edit self, id: Int, kept: Int) {
 // doesn't belong with what it leaves.
 pub fn Ledger.unlink(edit self, id: Int) {
   // The cost keeps its own consent. What leaves it has none, unless it's a copy that had some.
-  claim keeps_own_consent(old @expenses, @expenses)
+  claim only_parts(old self, self)
   claim if (old self).item(id)?.origin is none or not has_copy_with_consent(old @expenses) {
     adds_no_consent(old @expenses, @expenses)
   }
@@ -320,8 +328,10 @@ fn Ledger.stand_apart(edit self, id: Int) {
 
 // Makes an item an expense of its own, with any copies of it and all that they brought.
 fn Ledger.detach(edit self, id: Int) {
+  claim only_parts(old self, self) and adds_no_consent(old @expenses, @expenses)
+
   (at, index) = @locate(id) else return
-  var expense = copy @expenses[at]
+  expense = copy @expenses[at]
   copies = expense.with_copies(id)
   var ids = expense.with_all_brought(copies)
   cost = expense.original().id
@@ -329,47 +339,96 @@ fn Ledger.detach(edit self, id: Int) {
   // If they brought the very cost that it's leaving, or half of another pair, that stays for good.
   if ids.has(cost) != copies.has(cost) or expense.copies_parted_by(ids).any(it => it.id != id) {
     ids = copies
-    expense.items =
-      expense.items.map(it => if ids.has(it.id) { Item { ..it, origin: none } } else { it })
+    @forget_origins(at, ids)
   }
 
-  @split(at, expense, ids, expense.items[index].former_category, Consent {})
+  @split(at, ids, expense.items[index].former_category, Consent {})
+}
+
+fn Ledger.forget_origins(edit self, at: Size, ids: [Int]) {
+  proved require at < @expenses.size
+  claim only_parts(old self, self) and @expenses.size == (old @expenses).size
+
+  var expense = copy @expenses[at]
+  expense.items =
+    expense.items.map(it => if ids.has(it.id) { Item { ..it, origin: none } } else { it })
+  prove carries_over(@expenses[at].items, expense.items)
+  prove has_same_ids(@expenses[at].items, expense.items)
+  @expenses[at] = expense
 }
 
 // Puts a copy back in the cost that it came from.
 fn Ledger.take_apart(edit self, id: Int) {
+  claim only_parts(old self, self)
+  claim has_copy_with_consent(old @expenses) or adds_no_consent(old @expenses, @expenses)
+
   while @locate(id) is some((at, index)) and @expenses[at].items[index].is_copy() {
-    var expense = copy @expenses[at]
+    invariant only_parts(old self, self)
+    invariant has_copy_with_consent(old @expenses) or adds_no_consent(old @expenses, @expenses)
+
+    expense = copy @expenses[at]
     if expense.first_to_leave(expense.items[index]) is some(first)
         and first.origin is some(:own_cost(_, consent)) {
-      @split(at, expense, expense.with_all_brought([first.id]), first.former_category, consent)
+      @split(at, expense.with_all_brought([first.id]), first.former_category, consent)
     } else {
-      expense.items[index] = expense.items[index].reinstated()
-      @expenses[at] = @regrouped(expense)
+      @reinstate(at, index)
     }
   }
 }
 
-// Replaces the expense at `at` with two, of which the new one has the items with these ids. It has
-// their `own_category`, unless that has gone.
-fn Ledger.split(
-  edit self,
-  at: Size,
-  whole: Expense,
-  ids: [Int],
-  own_category: Int?,
-  consent: Consent,
-) {
+fn Ledger.reinstate(edit self, at: Size, index: Size) {
+  proved require at < @expenses.size and index < @expenses[at].items.size
+  proved require @expenses[at].items[index].is_copy()
+  claim only_parts(old self, self) and @expenses.size == (old @expenses).size
+
+  var expense = copy @expenses[at]
+  expense.items[index] = expense.items[index].reinstated()
+  prove carries_over(@expenses[at].items, expense.items)
+  prove has_same_ids(@expenses[at].items, expense.items)
+  @expenses[at] = @regrouped(expense)
+}
+
+// Moves the items with these ids to a new expense, in their `own_category` unless that has gone.
+fn Ledger.split(edit self, at: Size, ids: [Int], own_category: Int?, consent: Consent) {
+  proved require at < @expenses.size
+  claim only_parts(old self, self)
+  claim consent.is_noted or adds_no_consent(old @expenses, @expenses)
+
+  whole = copy @expenses[at]
   leaving = whole.items.filter(item => ids.has(item.id))
   lenders = leaving.flat_map(item => item.lenders())
-  staying =
-    whole.items.filter(item => not ids.has(item.id)).map(item => item.forgetting(ids, lenders))
+  others = whole.items.filter(item => not ids.has(item.id))
+  staying = others.map(item => item.forgetting(ids, lenders))
+  prove has_same_ids(others, staying)
   if leaving.is_empty() or staying.is_empty() { return }
 
   category = if own_category is some(own) and @has_category(own) { own } else { whole.category }
   separate = @regrouped(Expense(category, consent, leaving))
-  @expenses[at] = @regrouped(Expense(whole.category, whole.consent().without(lenders), staying))
+  rest = @regrouped(Expense(whole.category, whole.consent().without(lenders), staying))
+  prove every id: Int {
+    leaving.count(it => it.id == id) + others.count(it => it.id == id)
+      == whole.items.count(it => it.id == id)
+  }
+
+  prove every id: Int {
+    separate.items.count(it => it.id == id) + rest.items.count(it => it.id == id)
+      == whole.items.count(it => it.id == id)
+  }
+
+  @expenses[at] = rest
   @expenses.push(separate)
+}
+
+// What each step of taking items apart leaves alone.
+spec fn only_parts(before: Ledger, after: Ledger) -> Bool {
+  after.next_id == before.next_id
+    and identical(after.categories, before.categories)
+    and keeps_marks(before.expenses, after.expenses, before.next_id, before.categories)
+    and every id: Int {
+      listings(after.expenses, id) == listings(before.expenses, id)
+    }
+    and keeps_own_consent(before.expenses, after.expenses)
+    and (has_copy_with_consent(before.expenses) or not has_copy_with_consent(after.expenses))
 }
 
 pub fn Ledger.are_unrelated(self, a: Int, b: Int) -> Bool { @unrelated.has((min(a, b), max(a, b))) }
@@ -447,7 +506,13 @@ pub fn Ledger.draft_apart(self, id: Int) -> ItemDraft? {
 // Unlinks an item until it belongs to no cost, or to this one. Once a copy is taken apart, it may
 // be an installment of the cost that it came from.
 fn Ledger.move_out(edit self, id: Int, cost: Int?) {
-  while @draft_of(id)?.belongs_to is some(former) and former != cost { @unlink(id) }
+  claim only_parts(old self, self)
+
+  while @draft_of(id)?.belongs_to is some(former) and former != cost {
+    invariant only_parts(old self, self)
+
+    @unlink(id)
+  }
 }
 
 pub fn Ledger.save_item(edit self, draft: ItemDraft) {
