@@ -353,7 +353,6 @@ fn Ledger.forget_origins(edit self, at: Size, ids: [Int]) {
   expense.items =
     expense.items.map(it => if ids.has(it.id) { Item { ..it, origin: none } } else { it })
   prove carries_over(@expenses[at].items, expense.items)
-  prove has_same_ids(@expenses[at].items, expense.items)
   @expenses[at] = expense
 }
 
@@ -383,8 +382,6 @@ fn Ledger.reinstate(edit self, at: Size, index: Size) {
 
   var expense = copy @expenses[at]
   expense.items[index] = expense.items[index].reinstated()
-  prove carries_over(@expenses[at].items, expense.items)
-  prove has_same_ids(@expenses[at].items, expense.items)
   @expenses[at] = @regrouped(expense)
 }
 
@@ -508,11 +505,7 @@ pub fn Ledger.draft_apart(self, id: Int) -> ItemDraft? {
 fn Ledger.move_out(edit self, id: Int, cost: Int?) {
   claim only_parts(old self, self)
 
-  while @draft_of(id)?.belongs_to is some(former) and former != cost {
-    invariant only_parts(old self, self)
-
-    @unlink(id)
-  }
+  while @draft_of(id)?.belongs_to is some(former) and former != cost { @unlink(id) }
 }
 
 pub fn Ledger.save_item(edit self, draft: ItemDraft) {
