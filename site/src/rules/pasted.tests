@@ -45,3 +45,7 @@ test "only the first line can be a heading, so no other is dropped unseen" {
   expect summary("Date, What\nOct 3, Boots, 5\nSocks, to follow")
     == "2026-10-03|Boots|payment 500|\nno_date"
 }
+
+test "a count isn't taken for the amount when the real one can't be read" {
+  expect summary("Oct 3, Lessons, 4, CHF 120") == "two_amounts"
+}
