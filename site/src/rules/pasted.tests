@@ -49,3 +49,18 @@ test "only the first line can be a heading, so no other is dropped unseen" {
 test "a count isn't taken for the amount when the real one can't be read" {
   expect summary("Oct 3, Lessons, 4, CHF 120") == "two_amounts"
 }
+
+type Divider = comma_and_space | comma | semicolon | tab
+
+table divider_text(divider: Divider) -> Str {
+  :comma_and_space => ", "
+  :comma           => ","
+  :semicolon       => ";"
+  :tab             => "\t"
+}
+
+test "figures just after the amount are never dropped" (divider: Divider, count: u8, figures: u16) {
+  (before, after) = (each("", "CHF ", "USD", "x", "~"), each("", " kr", "/h", "€50", ".-"))
+  cells: List<Text> = ["Oct 3", "Lessons", "{Int(count) + 1}", "{before}{figures}{after}"]
+  expect summary(cells.join(divider_text(divider))) == "two_amounts"
+}
