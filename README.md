@@ -29,6 +29,12 @@ Give the parents' names, or look at the example.
 
 Recent changes can be undone, until the page is reloaded or another tab changes the lists. A form can't be saved if another tab has changed its item. "Save a file" makes a backup that the other parent can open, in place of whatever lists they have.
 
+### What can be pasted
+
+Each line has a date, a title, an amount and perhaps a category. A line that can't be read says why, and stays in the field to be mended.
+
+- An amount may have $, € or £ at one end, but no code such as CHF. A line is refused as having more than one amount if two of its cells are amounts, or if the cell just after the amount has a digit and isn't a category's name. Any later cells are ignored.
+
 ## Choices that the brief left open
 
 - **What does a cap limit?** Here it's the most that a parent has to repay the other for one category's costs in a calendar year, and the rest stays with whoever paid. So the order of the items never matters. A refund that a parent has to pass on to the one who paid isn't capped. A cap on the total that's shared can be entered as each parent's share of it, which gives the same answer only if one parent pays all those bills.

@@ -1,14 +1,21 @@
 // Reads a list that was kept elsewhere, in a spreadsheet or a note. Each line has a date, a title,
 // an amount and perhaps a category.
 import csv
+import text_search
 import time
 import unicode
 import ./dates { Day, Quarter }
 import ./expenses { Kind }
 import ./money { Cents }
 
-// How the writer puts dates and amounts. A date with no year is taken to be `near` this quarter.
-pub data Habits { is_month_first: Bool, decimal_mark: Text, near: Quarter }
+// How the writer puts dates and amounts, and what their categories are called. A date with no year
+// is taken to be `near` this quarter.
+pub data Habits {
+  is_month_first: Bool,
+  decimal_mark: Text,
+  near: Quarter,
+  categories: List<Text> = [],
+}
 
 pub data Row { day: Day, title: Text, kind: Kind, amount: Cents, category: Text }
 
@@ -27,7 +34,7 @@ pub data Line { text: Text, reading: Reading }
 pub fn read_list(text: Str, habits: Habits) -> List<Line> {
   var lines = List<Line>()
   for i, line in text.trim().lines() {
-    is_heading = i == 0 and not line.bytes.any(byte => byte.is_digit())
+    is_heading = i == 0 and not has_digit(line)
     if line.is_blank() or is_heading { continue }
     reading = Reading.read(read_row(cells_of(line), habits)) catch fault { :unread(fault) }
     lines.push(Line { text: line, reading })
@@ -35,6 +42,8 @@ pub fn read_list(text: Str, habits: Habits) -> List<Line> {
 
   lines
 }
+
+fn has_digit(text: Str) -> Bool { text.bytes.any(byte => byte.is_digit()) }
 
 // People who type a list put a space after each comma, but not after one inside an amount.
 fn cells_of(line: Str) -> List<Text> {
@@ -59,12 +68,17 @@ fn read_row(cells: [Text], habits: Habits) -> Row fails Fault {
   if amounts.size > 1 { fail Fault.two_amounts }
   at = rest.find_where(cell => money.read_signed(cell, habits.decimal_mark) is not none)
     else fail Fault.no_amount
+
+  // What follows may be the real amount, in a form that can't be read, such as "CHF 120".
+  category: Text = rest.get(at + 1) else ""
+  is_category = habits.categories.any(name => text_search.equals_no_case(name, category))
+  if has_digit(category) and not is_category { fail Fault.two_amounts }
   if amounts[0] == 0 { fail Fault.no_amount }
   title = rest[..at].filter(cell => cell != "").join(", ")
   if title == "" { fail Fault.no_title }
 
   kind: Kind = if amounts[0] < 0 { :refund } else { :payment }
-  Row { day, title, kind, amount: amounts[0].abs(), category: rest.get(at + 1) else "" }
+  Row { day, title, kind, amount: amounts[0].abs(), category }
 }
 
 const months: List<Text> = [

@@ -20,6 +20,7 @@ pub view PasteForm(side: Side) {
     is_month_first: @is_month_first,
     decimal_mark: locale.decimal_mark(),
     near: books.quarter,
+    categories: books.current.categories.map(it => it.name),
   })
 
   live rows = @lines.filter_map(line => if line.reading is :read(row) { some(row) } else { none })

@@ -1,5 +1,6 @@
 import test_tabs { css }
-import ../visits { open_fresh, row_text, text_of }
+import ../rules/fixtures { amend, ann_and_bo }
+import ../visits { open_fresh, open_saved, row_text, text_of }
 
 with test_tabs
 
@@ -47,4 +48,15 @@ test "two pasted lists are paired and settled" {
   expect row_text(tab, "Boots returned", ".about") == "Other · Refund of “Boots”"
   expect visits.agreed(tab) == "Bo owes Ann $222.50"
   expect visits.open_range(tab) == "Nothing to discuss"
+}
+
+test "figures after the amount are refused, unless they're in a category's name" {
+  var ledger = ann_and_bo()
+  amend(edit ledger, category => category.name = "Year 4")
+  tab = open_saved(ledger)
+  tab.click("Paste Bo's list")
+  tab.paste("One item to a line", "Oct 3, Lessons, 4, CHF 120\nOct 3, Books, 12, year 4")
+  expect text_of(tab, ".preview .danger") == "It has more than one amount."
+  tab.click("Add 1 item")
+  expect row_text(tab, "Books", ".about") == "Year 4"
 }
