@@ -64,3 +64,14 @@ test "figures just after the amount are never dropped" (divider: Divider, count:
   cells: List<Text> = ["Oct 3", "Lessons", "{Int(count) + 1}", "{before}{figures}{after}"]
   expect summary(cells.join(divider_text(divider))) == "two_amounts"
 }
+
+test "a date is found if it's quoted or ordinal, or if the title has a semicolon" {
+  for (line, expected) in [
+    (`"Oct 3, 2026",Dentist,185`, "2026-10-03|Dentist|payment 18500|"),
+    ("Oct 28th, Field trip, 22", "2026-10-28|Field trip|payment 2200|"),
+    ("Oct 3, Shoes; socks, 30", "2026-10-03|Shoes; socks|payment 3000|"),
+    ("Oct 3; Shoes, socks; 30", "2026-10-03|Shoes, socks|payment 3000|"),
+  ] {
+    expect summary(line) == expected
+  }
+}
