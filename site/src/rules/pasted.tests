@@ -75,3 +75,40 @@ test "a date is found if it's quoted or ordinal, or if the title has a semicolon
     expect summary(line) == expected
   }
 }
+
+type DayOfMonth = Int where 1 <= it <= 31
+
+table ordinal_suffix(day: DayOfMonth) -> Str {
+  1 or 21 or 31 => "st"
+  2 or 22       => "nd"
+  3 or 23       => "rd"
+  else          => "th"
+}
+
+test "any way of writing a date goes with any title, and any way of dividing the line" (
+  day: DayOfMonth,
+  divider: Divider,
+  is_date_quoted: Bool,
+) {
+  nth = "{day}{ordinal_suffix(day)}"
+  dates_written: List<Text> = [
+    "Oct {day}", "Oct {day}, 2026", "October {nth}", "Oct {nth}, 2026", "{nth} Oct 2026",
+    "10/{day}/26", "2026-10-{day.zero_pad(2)}",
+  ]
+
+  for date in dates_written {
+    for title in [
+      "Dentist", "Shoes; socks", "Shoes, socks", "Hat; scarf; gloves", "Bus 4th grade",
+    ] {
+      cells = [cell(date, divider, is_date_quoted), cell(title, divider), cell("1,200.50", divider)]
+      expect summary(cells.join(divider_text(divider)))
+        == "2026-10-{day.zero_pad(2)}|{title}|payment 120050|"
+    }
+  }
+}
+
+// A spreadsheet quotes a cell that has its divider in it, and someone who types a note doesn't.
+fn cell(text: Str, divider: Divider, is_quoted: Bool = false) -> Text {
+  needs_quotes = divider != :comma_and_space and text.contains(divider_text(divider))
+  if is_quoted or needs_quotes { "\"{text}\"" } else { text }
+}
