@@ -36,7 +36,7 @@ pub fn read_list(text: Str, habits: Habits) -> List<Line> {
   for i, line in text.trim().lines() {
     is_heading = i == 0 and not has_digit(line)
     if line.is_blank() or is_heading { continue }
-    reading = Reading.read(read_row(cells_of(line), habits)) catch fault { :unread(fault) }
+    reading = Reading.read(read_line(line, habits)) catch fault { :unread(fault) }
     lines.push(Line { text: line, reading })
   }
 
@@ -45,13 +45,26 @@ pub fn read_list(text: Str, habits: Habits) -> List<Line> {
 
 fn has_digit(text: Str) -> Bool { text.bytes.any(byte => byte.is_digit()) }
 
-// People who type a list put a space after each comma, but not after one inside an amount.
-fn cells_of(line: Str) -> List<Text> {
-  separator: csv.Separator = if line.has('\t') { '\t' } else if line.has(';') { ';' } else { ',' }
-  if separator == ',' and line.contains(", ") and not line.contains(",\"") {
-    return line.split_text(", ").list().map(cell => unicode.trim(cell).text())
+// A semicolon divides the cells only if what's before it is a date. Otherwise it's in the title.
+fn read_line(line: Str, habits: Habits) -> Row fails Fault {
+  if line.has('\t') { return read_row(cells_of(line, '\t'), habits) }
+  if not line.has(';') { return read_row(cells_at_commas(line), habits) }
+  read_row(cells_of(line, ';'), habits) catch :no_date { read_row(cells_at_commas(line), habits) }
+}
+
+// People who type a list put a space after each comma, but not after one inside an amount. A comma
+// in a quoted date says nothing about that.
+fn cells_at_commas(written: Str) -> List<Text> {
+  var line: Text = written
+  if written.trim().strip_prefix("\"")?.cut('"') is some((date, some(rest))) {
+    line = date.replace(",", " ") + rest
   }
 
+  if not line.contains(", ") or line.contains(",\"") { return cells_of(line, ',') }
+  line.split_text(", ").list().map(cell => unicode.trim(cell).text())
+}
+
+fn cells_of(line: Str, separator: csv.Separator) -> List<Text> {
   repaired = csv.repair(line, separator, leniency: csv.Leniency { quotes: :allow_bare })
   rows = csv.rows(repaired, separator) catch _ { return [line] }
   rows.flat_map(row => row.map(cell => unicode.trim(cell).text()))
@@ -88,10 +101,14 @@ const months: List<Text> = [
 
 fn read_day(text: Str, habits: Habits) -> Day? {
   var spaced = text.lower_ascii(), numbers = List<Int>(), named_month: Int? = none
+  var has_ordinal = false
   for mark in ["/", "-", ".", ","] { spaced = spaced.replace(mark, " ") }
   for word in spaced.words() {
     if word.parse_digits(10) is some(number) {
       numbers.push(number)
+    } else if numbers.is_empty() and read_ordinal(word) is some(day) {
+      numbers.push(day)
+      has_ordinal = true
     } else if word.size >= 3 and named_month is none {
       named_month = try months.find_where(month => month.starts_with(word)) + 1
     } else {
@@ -107,7 +124,7 @@ fn read_day(text: Str, habits: Habits) -> Day? {
     }
   }
 
-  if numbers.size is not 2..=3 { return none }
+  if has_ordinal or numbers.size is not 2..=3 { return none }
   if numbers.size == 3 and numbers[0] > 31 {
     return day_of(numbers[0], numbers[1], numbers[2], habits)
   }
@@ -119,6 +136,11 @@ fn read_day(text: Str, habits: Habits) -> Day? {
   }
 
   day_of(numbers.get(2), month, day, habits)
+}
+
+fn read_ordinal(word: Str) -> Int? {
+  suffix = try ["st", "nd", "rd", "th"].first_where(it => word.ends_with(it))
+  word[..word.size - suffix.size].parse_digits(10)
 }
 
 fn day_of(year: Int?, month: Int, day: Int, habits: Habits) -> Day? {
