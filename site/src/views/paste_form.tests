@@ -60,3 +60,16 @@ test "figures after the amount are refused, unless they're in a category's name"
   tab.click("Add 1 item")
   expect row_text(tab, "Books", ".about") == "Year 4"
 }
+
+test "the preview says that a category is unknown, until one is chosen" {
+  tab = open_fresh()
+  tab.click("Paste Ann's list")
+  tab.paste("One item to a line", "Oct 5, Copay, 35, Medical\nOct 6, Bus, 9, Travel")
+  expect tab.value("Category of Copay") == tab.value("Category of Bus")
+  expect text_of(tab, ".preview .warning")
+    == "There's no category “Medical”. | There's no category “Travel”."
+  tab.type("Category of Bus", "School")
+  expect text_of(tab, ".preview .warning") == "There's no category “Medical”."
+  tab.click("Add 2 items")
+  expect text_of(tab, ".about") == "Other | School"
+}
