@@ -73,3 +73,14 @@ test "the preview says that a category is unknown, until one is chosen" {
   tab.click("Add 2 items")
   expect text_of(tab, ".about") == "Other | School"
 }
+
+test "a pasted item is in the category that its line names, or else the preview says so" {
+  named = each("", "Health", "SCHOOL", "other", "Medical", "Heal", "Health care")
+  tab = if each(true, false) { open_fresh() } else { open_saved(ann_and_bo()) }
+  tab.click("Paste Ann's list")
+  tab.paste("One item to a line", "Oct 5\tCopay\t35\t{named}")
+  is_warned = tab.has_text(css(".preview"), "no category")
+  tab.click("Add 1 item")
+  is_as_named = named == "" or text_of(tab, ".about").lower_ascii() == named.lower_ascii()
+  expect is_warned == not is_as_named
+}
