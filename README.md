@@ -36,6 +36,7 @@ Each line has a date, a title, an amount and perhaps a category. A line that can
 - Cells are divided by tabs if the line has any, by semicolons if what's before the first one is a date, and otherwise by commas. So a title can have a semicolon in a line that commas divide, and a comma in one that semicolons divide.
 - A date can be written as 2026-10-28, 10/28, "Oct 28th" or "28 October 2026", in straight quotes or without. Months' names are in English, and "28th" needs one.
 - An amount may have $, € or £ at one end, but no code such as CHF. A line is refused as having more than one amount if two of its cells are amounts, or if the cell just after the amount has a digit and isn't a category's name. Any later cells are ignored.
+- A line with no category, or an unknown one, goes in Other, or in the first category if there's no Other. The preview names an unknown one until another is chosen. A choice applies to every line with that title.
 
 ## Choices that the brief left open
 

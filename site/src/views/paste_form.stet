@@ -33,6 +33,12 @@ pub view PasteForm(side: Side) {
       else books.current.categories[0].id
   }
 
+  // A name that the row gives and no category has, for as long as none is chosen in its place.
+  fn unknown_category(row: Row) -> Text? {
+    is_settled = row.category == "" or @chosen_categories.has(row.title)
+    if is_settled or category_named(row.category) is not none { none } else { row.category }
+  }
+
   fn item_of(row: Row) -> Item {
     Item {
       id: ledger.unsaved,
@@ -87,6 +93,7 @@ pub view PasteForm(side: Side) {
               :read(row) => <Preview
                 item={item_of(row)}
                 category={category_of(row)}
+                unknown_category={unknown_category(row)}
                 on.choose={@chosen_categories[row.title] = value}
               />
             }
@@ -101,10 +108,13 @@ fn category_named(name: Str) -> Int? {
   books.current.categories.first_where(it => text_search.equals_no_case(it.name, name))?.id
 }
 
-view Preview(item: Item, category: Int, on.choose: Int) {
+view Preview(item: Item, category: Int, unknown_category: Text?, on.choose: Int) {
   <div>
     {item.title}
     <small>"{phrases.money(item.signed_amount())} on {locale.date(item.day)}"</small>
+    if unknown_category is some(name) {
+      <small class="warning">"There's no category “{name}”."</small>
+    }
     if item.kind == :payment and text_search.contains(item.title, "refund") {
       <small class="warning">"If this is a refund, give it a minus sign."</small>
     }
