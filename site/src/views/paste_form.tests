@@ -84,3 +84,19 @@ test "a pasted item is in the category that its line names, or else the preview 
   is_as_named = named == "" or text_of(tab, ".about").lower_ascii() == named.lower_ascii()
   expect is_warned == not is_as_named
 }
+
+// The page's clock is at March 1, 2027.
+test "a date with no year is after today only if the quarter on show is" {
+  tab = open_fresh()
+  tab.click("Paste Ann's list")
+  tab.paste("One item to a line", "Jul 10, Camp, 1\nMar 20, Bus, 2\nDec 30, Skates, 3")
+  expect text_of(tab, ".preview small")
+    == "$1.00 on Jul 10, 2026 | $2.00 on Mar 20, 2027 | $3.00 on Dec 30, 2026"
+  tab.click("Cancel")
+
+  for _ in 0..2 { tab.click("Previous quarter") }
+  tab.click("Paste Ann's list")
+  tab.paste("One item to a line", "Nov 3, Piano, 4")
+  expect text_of(tab, "h1") == "Jul–Sep 2026"
+  expect text_of(tab, ".preview small") == "$4.00 on Nov 3, 2026"
+}
