@@ -14,6 +14,7 @@ pub data Habits {
   is_month_first: Bool,
   decimal_mark: Text,
   near: Quarter,
+  today: Day,
   categories: List<Text> = [],
 }
 

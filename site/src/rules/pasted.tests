@@ -2,6 +2,7 @@ const american = Habits {
   is_month_first: true,
   decimal_mark: ".",
   near: Quarter { year: 2027, number: 1 },
+  today: dates.day("2027-01-08"),
 }
 
 fn summary(text: Str, habits: Habits = american) -> Text {
@@ -113,4 +114,43 @@ test "any way of writing a date goes with any title, and any way of dividing the
 fn cell(text: Str, divider: Divider, is_quoted: Bool = false) -> Text {
   needs_quotes = divider != :comma_and_space and text.contains(divider_text(divider))
   if is_quoted or needs_quotes { "\"{text}\"" } else { text }
+}
+
+test "on January 8, July is last year's, but the rest of the quarter on show is this year's" {
+  expect summary("Jul 10, a, 1\nMar 20, a, 1\nDec 30, a, 1\nMar 31, a, 1\nApr 1, a, 1")
+      .lines()
+      .map(line => line.first_bytes(10).text())
+    == ["2026-07-10", "2027-03-20", "2026-12-30", "2027-03-31", "2026-04-01"]
+  summer = Habits { ..american, near: Quarter { year: 2026, number: 3 } }
+  expect summary("Nov 3, a, 1", habits: summer) == "2026-11-03|a|payment 100|"
+}
+
+data Date {
+  year: Int where 2026 <= it <= 2028,
+  month: Int where 1 <= it <= 12,
+  day: Int where 1 <= it <= 28,
+}
+
+fn Date.in_year(self, year: Int) -> Day {
+  dates.day("{year}-{@month.zero_pad(2)}-{@day.zero_pad(2)}")
+}
+
+test "a date with no year is as near to the quarter as it can be without lying ahead" (
+  written: Date,
+  shown: Date,
+  now: Date,
+) {
+  (near, today) = (Quarter.containing(shown.in_year(shown.year)), now.in_year(now.year))
+  lines = read_list("{written.month}/{written.day}, a, 1", Habits { ..american, near, today })
+  :read(row) = lines[0].reading else panic("it wasn't read")
+  middle = near.first_day().day_number() + 45
+
+  expect (row.day.month, row.day.day) == (written.month, written.day)
+  expect row.day <= today or Quarter.containing(row.day) <= near
+  for year in 2024..=2030 {
+    other = written.in_year(year)
+    if other <= today or Quarter.containing(other) <= near {
+      expect (row.day.day_number() - middle).abs() <= (other.day_number() - middle).abs()
+    }
+  }
 }

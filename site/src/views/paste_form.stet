@@ -15,11 +15,13 @@ pub view PasteForm(side: Side) {
   var is_month_first = locale.is_month_first()
   var chosen_categories = Map<Text, Int>()
   var problem = ""
+  var today = books.today()
 
   live lines = pasted.read_list(@text, Habits {
     is_month_first: @is_month_first,
     decimal_mark: locale.decimal_mark(),
     near: books.quarter,
+    today: @today,
     categories: books.current.categories.map(it => it.name),
   })
 
