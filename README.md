@@ -15,7 +15,6 @@ The brief doesn't settle these, and each can move money. Each says what the page
 
 1. **Should a questioned or withdrawn first payment set its installments' terms?** It does. If shares go from 50/50 to 60/40 in October, a November installment stays at 50/50 after September's deposit is withdrawn. The alternative is the earliest agreed payment, but then marking one item would change the shares of others.
 2. **Should a cap be able to differ from year to year?** There's one figure, so lowering it for this year changes last year's settled statement too. "Already used" is kept for one year, which is that of the quarter on show when it's first entered.
-3. **Should a pasted date with no year always be in the past?** It's the one nearest to the quarter on show, so "Jul 10" is next July if it's pasted under Jan–Mar. The preview shows the year.
 
 ## Using it
 
@@ -35,6 +34,7 @@ Each line has a date, a title, an amount and perhaps a category. A line that can
 
 - Cells are divided by tabs if the line has any, by semicolons if what's before the first one is a date, and otherwise by commas. So a title can have a semicolon in a line that commas divide, and a comma in one that semicolons divide.
 - A date can be written as 2026-10-28, 10/28, "Oct 28th" or "28 October 2026", in straight quotes or without. Months' names are in English, and "28th" needs one.
+- A date with no year is the one nearest to the quarter on show, or a year earlier if that's after both today and the end of that quarter. The preview shows the year.
 - An amount may have $, € or £ at one end, but no code such as CHF. A line is refused as having more than one amount if two of its cells are amounts, or if the cell just after the amount has a digit and isn't a category's name. Any later cells are ignored.
 - A line with no category, or an unknown one, goes in Other, or in the first category if there's no Other. The preview names an unknown one until another is chosen. A choice applies to every line with that title.
 

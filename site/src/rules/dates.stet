@@ -19,6 +19,10 @@ pub fn Quarter.containing(day: Day) -> Quarter {
 
 pub fn Quarter.first_day(self) -> Day { time.Date { year: @year, month: @number * 3 - 2, day: 1 } }
 
+pub fn Quarter.ends_before(self, date: time.Date) -> Bool {
+  date.year > @year or (date.year == @year and date.month > @number * 3)
+}
+
 // The quarter that's `count` later, or earlier if that's negative.
 pub fn Quarter.plus(self, count: Int) -> Quarter? {
   spec place = @year * 4 + @number + count

@@ -9,7 +9,7 @@ import ./expenses { Kind }
 import ./money { Cents }
 
 // How the writer puts dates and amounts, and what their categories are called. A date with no year
-// is taken to be `near` this quarter.
+// is taken to be `near` this quarter, but never after both its end and `today`.
 pub data Habits {
   is_month_first: Bool,
   decimal_mark: Text,
@@ -151,5 +151,6 @@ fn day_of(year: Int?, month: Int, day: Int, habits: Habits) -> Day? {
 
   middle = habits.near.first_day().day_number() + 45
   nearby = [-1, 0, 1].filter_map(offset => time.Date.of(habits.near.year + offset, month, day))
-  Day.of(try nearby.min_by(date => (date.day_number() - middle).abs()))
+  due = nearby.filter(date => date <= habits.today or not habits.near.ends_before(date))
+  Day.of(try due.min_by(date => (date.day_number() - middle).abs()))
 }

@@ -33,6 +33,7 @@ test "a day may come before its month, and a minus sign makes a refund" {
 
 test "a line that can't be read for sure says why" {
   expect summary("2/30/2026, Boots, 5\nTotal, 500") == "no_date\nno_date"
+  expect summary("Feb 29, Boots, 5") == "no_date"
   expect summary("3rd/10, Boots, 5\nOct 3 4th, Boots, 5") == "no_date\nno_date"
   expect summary("Oct 3; Boots, 5") == "no_amount"
   expect summary("Oct 3, 5") == "no_title"
