@@ -1,7 +1,7 @@
 import json
 import test_tabs { css, open_tab }
 import ../rules/starting
-import ../visits { choose, open_example, open_fresh, text_of }
+import ../visits { add_item, agreed, choose, open_example, open_fresh, open_range, text_of }
 
 with test_tabs
 
@@ -169,4 +169,26 @@ test "an agreed refund that has no cost is listed as not counted" {
   expect text_of(tab, ".part-left_out b") == "After-school club, week closed"
   expect text_of(tab, ".part-left_out .remarks") == "Not counted until it's linked to a cost"
   expect text_of(tab, ".working .total") == "Sam owes Alex $217.01"
+}
+
+test "there's nothing to discuss only once each question is answered and each refund is linked" {
+  tab = open_fresh()
+  for _ in 0..2 {
+    add_item(tab, "Ann", "Dentist", "185", "2026-10-06")
+    tab.click("Agree: Dentist")
+  }
+
+  expect agreed(tab) == "Bo owes Ann $185.00" and open_range(tab) == "1 question is unanswered"
+  tab.click("Statement")
+  tab.click("Copy as text")
+  expect open_range(tab) == "1 question is unanswered"
+  expect (tab.copied() else "").lines().has("1 question is unanswered.")
+
+  tab.click("Lists")
+  tab.click("Yes, count it once")
+  expect agreed(tab) == "Bo owes Ann $92.50" and open_range(tab) == "Nothing to discuss"
+  tab.click("Paste Ann's list")
+  tab.paste("One item to a line", "2026-12-06, Aetna, -80")
+  tab.click("Add 1 item")
+  expect open_range(tab) == "1 refund isn't linked to a cost"
 }
