@@ -51,6 +51,7 @@ Each line has a date, a title, an amount and perhaps a category. A line that can
 - Consent is noted for a whole expense. Linked or paired items have it if either had it, and an item that's unlinked leaves it behind. An unlinked item takes along its second listings, with the installments, refunds and consent that they'll get back. If those include the very cost that it's leaving, or half of another pair, they stay for good.
 - Shares are rounded on the expense's running total, and an exact half cent stays with whoever paid.
 - A refund lowers the cost before the cap is applied, and counts only as far as that cost's payments do. One that isn't linked to a cost is in neither the agreed amount nor the range, and the page says so.
+- The page says "Nothing to discuss" only if no item is open, no question is unanswered and no refund is unlinked, in this quarter or an earlier one. The lists and the statement, printed and copied too, say how many are waiting. A bill that seems to be listed in two quarters is asked about from the first of them.
 - The page doesn't know who marked an item. A statement is a worksheet, and not a signed record.
 
 ## The rules that it keeps

@@ -33,7 +33,7 @@ pub live quarter = @chosen_quarter
   else Quarter.containing(@opened_on)
 
 live all_suggestions = matching.suggestions(@current)
-pub live suggestions = @all_suggestions.filter(it => it.item.quarter() <= @quarter)
+pub live suggestions = @all_suggestions.filter(it => it.first_quarter() <= @quarter)
 pub live entries = review.entries(@current, @all_suggestions)
 live entries_so_far = @entries.filter(it => it.item.quarter() <= @quarter)
 pub live stray_refunds = @entries_so_far.filter(it => it.is_stray_refund())

@@ -98,6 +98,7 @@ pub fn as_text() -> Text {
     text.add("\nOnce the open items are decided: {phrases.range(books.standing)}\n")
   }
 
+  if phrases.waiting() is some(waiting) { text.add("\n{waiting}.\n") }
   for part in Part.all {
     for i, line in lines(part) {
       if i == 0 { text.add("\n{part.heading}\n") }

@@ -1,4 +1,5 @@
 // Spots items that seem to belong together. It only suggests, and the parents decide.
+import ./dates { Quarter }
 import ./expenses { Item }
 import ./ledger { Ledger }
 import ./wording { Wording }
@@ -7,6 +8,12 @@ pub type Relation = same_bill | installment | refund
 
 // `item` seems to be the same bill as `earlier`, or an installment or a refund of it.
 pub data Suggestion { relation: Relation, item: Item, earlier: Item }
+
+// The first quarter whose figures hang on the answer. Either listing of a bill may be the one that
+// stops counting, but a link leaves the earlier item's quarter as it was.
+pub fn Suggestion.first_quarter(self) -> Quarter {
+  if @relation == :same_bill { @earlier.quarter() } else { @item.quarter() }
+}
 
 // An item, with what's needed to compare it. `unrefunded` is of its whole expense.
 data Clue {

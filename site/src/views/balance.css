@@ -57,7 +57,14 @@ dd { margin: .15rem 0 0; font: 1.15rem/2.2rem var(--font-heading) }
 }
 
 .marker { width: 1.15rem; translate: -50% -50%; box-shadow: 0 0 0 3px var(--card) }
-.caveat { margin: .25rem 0 0; color: var(--muted-foreground); font-size: .8rem; text-align: center }
+
+.caveat, .waiting {
+  margin: .25rem 0 0;
+  color: var(--muted-foreground);
+  font-size: .8rem;
+  text-align: center;
+}
+
 .toward { color: var(--parent); font-weight: 600 }
 
 @media (prefers-reduced-motion: no-preference) {

@@ -24,11 +24,18 @@ pub view Balance(first: Side) {
           }
         </dt>
         <dd id="range">
-          if open_count == 0 { "Nothing to discuss" } else { {phrases.range(books.standing)} }
+          if open_count == 0 {
+            {phrases.waiting() else "Nothing to discuss"}
+          } else {
+            {phrases.range(books.standing)}
+          }
         </dd>
       </div>
     </dl>
     <RangeLine standing={books.standing} first={first}/>
+    if open_count > 0 and phrases.unanswered() is some(questions) {
+      <p class="waiting">"{questions}, so these figures may change."</p>
+    }
     if not books.stray_refunds.is_empty() {
       <p class="caveat">
         "These figures leave out {books.stray_refunds.size.with_noun("refund that isn't", "refunds that aren't")} linked to a cost yet."

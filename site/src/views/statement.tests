@@ -77,6 +77,8 @@ test "the statement can be copied as text" {
 
     Once the open items are decided: From Alex owing $21.43 to Sam owing $531.01
 
+    3 questions are unanswered, and 1 refund isn't linked to a cost.
+
     Agreed this quarter
     - Oct 12, 2026, School photos: $45.99 on Sam's list (Alex $22.99, Sam $23.00)
     - Oct 20, 2026, Mia's braces 2/3: $450.00 on Alex's list (Alex $270.00, Sam $180.00)
@@ -118,6 +120,7 @@ test "a printout fits the paper, and has no buttons" {
   expect tab.is_visible("Record a payment")
   tab.set_printing(true)
   expect not tab.overflows_horizontally(css("html")) and not tab.is_visible("Record a payment")
+  expect tab.is_visible("3 questions are unanswered, so these figures may change.")
 }
 
 test "an earlier quarter shows nothing from a later one" {
