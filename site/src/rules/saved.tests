@@ -110,3 +110,7 @@ test "a file opens just when its changes of shares are as their form would save 
   is_as_typed = (typed_terms.TypedTerms(terms, 2026).read([], ".") == terms) catch _ { false }
   expect reads_after(it => it.categories[0] = terms) == is_as_typed
 }
+
+test "a file whose next id is the largest whole number is refused" {
+  expect not reads_after(it => it.next_id = Int.max_value())
+}
