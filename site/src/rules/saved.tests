@@ -114,3 +114,12 @@ test "a file opens just when its changes of shares are as their form would save 
 test "a file whose next id is the largest whole number is refused" {
   expect not reads_after(it => it.next_id = Int.max_value())
 }
+
+test "a file opens just when its next id is above those in use, and at most a billion" (
+  drawn: Int,
+) {
+  for next_id in [drawn, 1_000_000_000, 1_000_000_001] {
+    expect reads_after(it => it.next_id = next_id)
+      == (starting.example().next_id <= next_id <= 1_000_000_000)
+  }
+}

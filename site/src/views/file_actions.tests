@@ -1,5 +1,7 @@
+import json
 import test_tabs { css, open_tab }
-import ../visits { agreed, open_example, open_fresh, text_of }
+import ../rules/starting
+import ../visits { add_item, agreed, open_example, open_fresh, text_of }
 
 with test_tabs
 
@@ -54,4 +56,24 @@ test "saved lists that can't be read are reported" {
   tab.store(:unsent, "ledger", "broken")
   tab.reload()
   expect text_of(tab, ".alert") == "The lists that were saved in this browser couldn't be read."
+}
+
+test "lists that open, from a file or from the browser, can be added to and opened again" {
+  next_id = each(1_000_000_000, Int.max_value() - 1, Int.max_value())
+  example = starting.example()
+  text = json.encode(example).replace("\"next_id\":{example.next_id}", "\"next_id\":{next_id}")
+  tab = open_tab("/")
+  if each(true, false) {
+    tab.add_file("lists.json", "application/json", text.bytes)
+    tab.type(css(chooser), "lists.json")
+  } else {
+    tab.store(:unsent, "ledger", text)
+    tab.reload()
+  }
+
+  expect tab.is_visible("Start our lists") == (next_id > 1_000_000_000)
+  if next_id > 1_000_000_000 { return }
+  add_item(tab, "Sam", "Shoes", "50", "2026-11-02")
+  tab.reload()
+  expect tab.is_visible("Agree: Shoes")
 }
