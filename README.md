@@ -26,7 +26,7 @@ Give the parents' names, or look at the example.
 4. Mark each item agreed or questioned, or withdraw it.
 5. Under **Statement**, print or copy the result, and record what's been paid. What's unpaid or open carries into the next quarter.
 
-Recent changes can be undone, until the page is reloaded or another tab changes the lists. A form can't be saved if another tab has changed its item. "Save a file" makes a backup that the other parent can open, in place of whatever lists they have.
+Recent changes can be undone, until the page is reloaded or another tab changes the lists. A form can't be saved if another tab has changed its item. "Save a file" makes a backup that the other parent can open, in place of whatever lists they have. A file is refused if it's damaged, or if its `next_id` is over a billion. The lists in the browser may go to twice that, so that a file which opens can always be added to.
 
 ### What can be pasted
 

@@ -12,7 +12,7 @@ import ./rules/settlement
 live store = storage.slot(
   "ledger",
   ledger.blank(),
-  from_text: saved.read,
+  from_text: saved.read_stored,
   area: :unsent,
   on.outside_change: @history.clear(),
 )

@@ -7,10 +7,23 @@ import ./expenses { Expense }
 import ./ledger { Ledger }
 import ./money
 
+// Only a file that was changed by hand gets near this. One far past it would run out of ids.
+const max_next_id = 1_000_000_000
+
+pub fn read(text: Str) -> Ledger? { read_up_to(text, max_next_id) }
+
+// A file that was opened at the limit goes past it with the next item, and mustn't be lost for
+// that.
+pub fn read_stored(text: Str) -> Ledger? { read_up_to(text, 2 * max_next_id) }
+
 // It may have been changed by hand, so this checks what the types can't.
-pub fn read(text: Str) -> Ledger? {
+fn read_up_to(text: Str, last_id: Int) -> Ledger? {
   found = try json.try_decode<Ledger>(text)
-  if found == ledger.blank() or is_sound(found) { found } else { none }
+  if found == ledger.blank() or (is_sound(found) and found.next_id <= last_id) {
+    found
+  } else {
+    none
+  }
 }
 
 pub fn is_sound(found: Ledger) -> Bool {
