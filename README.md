@@ -9,13 +9,6 @@ It's written in Stet, whose pages are experimental. It has been tried only in Ch
     stet prove          # proves the claims
     stet release        # writes the site to site/dist
 
-## Questions for the owner
-
-The brief doesn't settle these, and each can move money. Each says what the page does today.
-
-1. **Should a questioned or withdrawn first payment set its installments' terms?** It does. If shares go from 50/50 to 60/40 in October, a November installment stays at 50/50 after September's deposit is withdrawn. The alternative is the earliest agreed payment, but then marking one item would change the shares of others.
-2. **Should a cap be able to differ from year to year?** There's one figure, so lowering it for this year changes last year's settled statement too. "Already used" is kept for one year, which is that of the quarter on show when it's first entered.
-
 ## Using it
 
 Give the parents' names, or look at the example.
@@ -38,12 +31,13 @@ Each line has a date, a title, an amount and perhaps a category. A line that can
 - An amount may have $, € or £ at one end, but no code such as CHF. A line is refused as having more than one amount if two of its cells are amounts, or if the cell just after the amount has a digit and isn't a category's name. Any later cells are ignored.
 - A line with no category, or an unknown one, goes in Other, or in the first category if there's no Other. The preview names an unknown one until another is chosen. A choice applies to every line with that title.
 
-## Choices that the brief left open
+## Rules that the brief left open
 
 - **What does a cap limit?** Here it's the most that a parent has to repay the other for one category's costs in a calendar year, and the rest stays with whoever paid. So the order of the items never matters. A refund that a parent has to pass on to the one who paid isn't capped. A cap on the total that's shared can be entered as each parent's share of it, which gives the same answer only if one parent pays all those bills.
+- **Can a cap differ from year to year?** For now it has one figure for all years, so changing it changes earlier statements too. "Already used" is kept for one year, which is that of the quarter on show when it's first entered.
 - **What if there was no prior consent?** A cost that's over the threshold, with its installments, is flagged and left out when items are agreed all at once. The parents can still agree it, and the statement keeps the flag.
 - An item that hasn't been reviewed is open, as a questioned one is. An agreed item is reopened if its figures are edited, or if a link puts it under other terms. Editing the agreement reopens nothing, and applies to every quarter.
-- Installments and refunds take the category, the shares and the cap's year of the expense's earliest payment, even if that's questioned or withdrawn, but not if it's a second listing of a bill.
+- Installments and refunds take the category, the shares and the cap's year of the expense's earliest payment, even if that's questioned or withdrawn, but not if it's a second listing of a bill. If a questioned or withdrawn payment gives an agreed or open item other shares than its own date would, or another year in a category with a cap, the item's row and the statement say so, and give that payment's date.
 - A second listing counts again if it's taken apart from its twin, or if the twin is deleted. Changing its amount, date, kind or payer takes it apart, as its form says, and the page may then ask again. Changing its title, or editing the twin, doesn't. It comes back questioned if it was questioned, and otherwise unreviewed. If the deleted one had several, just one comes back. If the twin is withdrawn, neither counts, and the page says so.
 - Taking a pair apart gives each listing back the category, consent, installments and refunds that it had before the pairing. What was linked or noted in the meantime stays with the kept bill. If its own category has been removed, it keeps its twin's. A pair that was saved by an earlier version of the page gets back at most its category.
 - If an installment or refund that goes back has itself been paired since, and can't take that pair along, the pair comes apart too and the page asks again. Deleting either listing of a pair leaves the two costs joined for good.
