@@ -81,6 +81,17 @@ pub fn role(entry: Entry) -> Text {
   "{entry.category} · {if is_refund { "Refund" } else { "Installment" }} of “{entry.original.title}”"
 }
 
+// Says where an item's terms come from, if that's a payment that doesn't count.
+pub fn terms_remark(entry: Entry) -> Text? {
+  if not entry.has_terms_in_doubt() { return none }
+  first = entry.original
+  is_same_year = first.day.year == entry.item.day.year
+  date = if is_same_year { locale.date(first.day, :month_and_day) } else { locale.date(first.day) }
+  state = if first.mark == :withdrawn { "withdrawn" } else { "questioned" }
+  cap = if entry.has_other_cap_year() { ", and under the cap for {first.day.year}" } else { "" }
+  "Shared as on {date}, the date of a {state} payment{cap}"
+}
+
 // A parent keeps their color when the sides are swapped.
 pub fn color(side: Side) -> Literal {
   if side == books.current.sides_by_name()[0] { "first-parent" } else { "second-parent" }

@@ -73,6 +73,7 @@ fn line_for(entry: Entry) -> Line {
   if item.mark != :agreed { remarks.push(phrases.mark(entry)) }
   if item.question != "" { remarks.push("“{item.question}”") }
   for concern in entry.concerns { remarks.push(concern.label) }
+  if phrases.terms_remark(entry) is some(remark) { remarks.push(remark) }
 
   Line {
     id: item.id,

@@ -293,3 +293,25 @@ fn retype(edit ledger: Ledger, item: Item) {
   draft = ledger.draft_of(item.id) else panic("the item has gone")
   ledger.save_item(ItemDraft { ..draft, item })
 }
+
+// Only health has caps, and a change of shares.
+test "an item's terms are in doubt just when a doubted payment gives it others than its date" (
+  draws: [Draw; 6],
+  links: [(Id, Id); 4],
+  edits: List<Edit>,
+  doubted: Id,
+  is_withdrawn: Bool,
+) {
+  last = if is_withdrawn { Edit.withdraw(doubted) } else { Edit.question(doubted) }
+  ledger = with_links(draws, links, [], edits + [last])
+  for entry in review.entries(ledger, []) {
+    expense = ledger.expense_of(entry.item.id) else panic("the item has gone")
+    (first, item) = (expense.items[0], entry.item)
+    are_dates_apart = first.day.year != item.day.year
+      or (first.day < day("2026-10-01")) != (item.day < day("2026-10-01"))
+    is_in_doubt = first.kind == :payment and first.mark is not :agreed | :unreviewed
+    may_count = item.mark is not :withdrawn | :copy_of(_)
+    expect entry.has_terms_in_doubt()
+      == (expense.category == fixtures.health and are_dates_apart and is_in_doubt and may_count)
+  }
+}

@@ -19,11 +19,13 @@ pub table Concern    | label: Str {
 }
 
 // `effect` is what the item adds to the right parent's debt to the left one, before any cap.
+// `own_left_share` is the share on the item's own date, which may not be the one that it has.
 pub data Entry {
   item: Item,
   original: Item,
   category: Text,
   left_share: Share,
+  own_left_share: Share,
   shares: Pair<Int>,
   has_cap: Bool,
   is_bill_withdrawn: Bool,
@@ -36,6 +38,18 @@ pub fn Entry.is_original(self) -> Bool { @item.id == @original.id }
 // A refund with no cost has no shares to follow, so it's in neither the agreed amount nor the
 // range.
 pub fn Entry.is_stray_refund(self) -> Bool { @concerns.has(:no_cost) }
+
+// Whether its first payment puts it under another year's cap than its own date would.
+pub fn Entry.has_other_cap_year(self) -> Bool { @has_cap and @original.day.year != @item.day.year }
+
+// Whether it has other terms than its own date would give it, from a payment that's questioned or
+// withdrawn. It isn't a concern, so the item can still be agreed with the rest.
+pub fn Entry.has_terms_in_doubt(self) -> Bool {
+  @item.is_live()
+    and @original.kind == :payment
+    and @original.mark is :questioned | :withdrawn
+    and (@left_share != @own_left_share or @has_other_cap_year())
+}
 
 // The agreed rows' effects, up to the end of a quarter.
 pub spec fn effects_by(rows: [Entry], through: Quarter) -> Int {
@@ -116,6 +130,7 @@ fn entry_for(expense: Expense, terms: Category, item: Item, suggestions: [Sugges
     original: expense.original(),
     category: terms.name,
     left_share: before.left_share,
+    own_left_share: terms.left_share_on(item.day),
     shares,
     has_cap: terms.has_cap(),
     is_bill_withdrawn: expense.is_bill_withdrawn(item.id),

@@ -54,6 +54,7 @@ p { margin: 0 }
 .faded .headline { font-weight: 400 }
 .amount { font-variant-numeric: tabular-nums; white-space: nowrap }
 .about { flex: 1 1 auto; color: var(--muted-foreground); font-size: .82rem }
+.terms-remark { font-size: .82rem; font-style: italic }
 .flags, .foot { display: flex; flex-wrap: wrap; align-items: center; gap: .35rem }
 
 .flags .badge {

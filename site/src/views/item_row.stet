@@ -51,6 +51,7 @@ view Details(entry: Entry) {
     </p>
   }
   if item.question != "" { <p class="question">"“{item.question}”"</p> }
+  if phrases.terms_remark(entry) is some(remark) { <p class="terms-remark">{remark}</p> }
   <div class="foot">
     <p class="about">
       {phrases.role(entry)}

@@ -1,7 +1,13 @@
 import json
 import test_tabs { css, open_tab }
+import ../rules/agreement { Cap, ShareChange }
+import ../rules/dates { day }
+import ../rules/expenses { Mark }
+import ../rules/fixtures { amend, ann_and_bo, enter, link_and_agree }
 import ../rules/starting
-import ../visits { add_item, agreed, choose, open_example, open_fresh, open_range, text_of }
+import ../visits {
+  add_item, agreed, choose, open_example, open_fresh, open_range, open_saved, row_text, text_of,
+}
 
 with test_tabs
 
@@ -194,4 +200,47 @@ test "there's nothing to discuss only once each question is answered and each re
   tab.paste("One item to a line", "2026-12-06, Aetna, -80")
   tab.click("Add 1 item")
   expect open_range(tab) == "1 refund isn't linked to a cost"
+}
+
+test "an installment says so if its shares come from a questioned or withdrawn payment" {
+  mark = each(Mark.withdrawn, Mark.questioned, Mark.agreed)
+  do_shares_change = each(true, false)
+  var ledger = ann_and_bo()
+  amend(edit ledger, health => {
+    health.left_share = 5000
+    if do_shares_change {
+      health.changes = [ShareChange { since: day("2026-11-01"), left_share: 8000 }]
+    }
+  })
+
+  deposit = enter(edit ledger, :left, "2026-10-20", "Braces deposit", 100, mark: mark)
+  balance = enter(edit ledger, :left, "2026-11-20", "Braces balance", 100_000)
+  link_and_agree(edit ledger, balance, deposit)
+  remark: Text = match mark {
+    :withdrawn if do_shares_change => "Shared as on Oct 20, the date of a withdrawn payment"
+    :questioned if do_shares_change => "Shared as on Oct 20, the date of a questioned payment"
+    else => ""
+  }
+
+  tab = open_saved(ledger)
+  expect agreed(tab) == if mark == :agreed { "Bo owes Ann $500.50" } else { "Bo owes Ann $500.00" }
+  expect row_text(tab, "Braces balance", ".terms-remark") == remark
+  tab.click("Statement")
+  expect text_of(tab, ".part-agreed .remarks") == remark
+  tab.click("Copy as text")
+  line = "- Nov 20, 2026, Braces balance: $1,000.00 on Ann's list (Ann $500.00, Bo $500.00)"
+  expect (tab.copied() else "").lines().has(if remark == "" { line } else { "{line}. {remark}" })
+}
+
+test "so does one that it puts under another year's cap, which can still be agreed with the rest" {
+  var ledger = ann_and_bo()
+  amend(edit ledger, health => health.caps.right = Cap { limit: 10_000 })
+  deposit = enter(edit ledger, :left, "2026-12-20", "Braces deposit", 100, mark: :withdrawn)
+  balance = enter(edit ledger, :left, "2027-01-05", "Braces balance", 100_000)
+  ledger.link(balance, deposit)
+
+  tab = open_saved(ledger)
+  tab.click("Agree 1 unflagged item")
+  expect row_text(tab, "Braces balance", ".terms-remark")
+    == "Shared as on Dec 20, 2026, the date of a withdrawn payment, and under the cap for 2026"
 }
