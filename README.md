@@ -28,7 +28,7 @@ Each line has a date, a title, an amount and perhaps a category. A line that can
 - Cells are divided by tabs if the line has any, by semicolons if what's before the first one is a date, and otherwise by commas. So a title can have a semicolon in a line that commas divide, and a comma in one that semicolons divide.
 - A date can be written as 2026-10-28, 10/28, "Oct 28th" or "28 October 2026", in straight quotes or without. Months' names are in English, and "28th" needs one.
 - A date with no year is the one nearest to the quarter on show, or a year earlier if that's after both today and the end of that quarter. The preview shows the year.
-- An amount may have $, € or £ at one end, but no code such as CHF. A line is refused as having more than one amount if two of its cells are amounts, or if the cell just after the amount has a digit and isn't a category's name. Any later cells are ignored.
+- An amount may have $, € or £ at one end, but no code such as CHF. A line is refused as having more than one amount if two of its cells are amounts, or if the cell just after the amount has a digit and isn't a category's name. Other cells after the category are ignored.
 - A line with no category, or an unknown one, goes in Other, or in the first category if there's no Other. The preview names an unknown one until another is chosen. A choice applies to every line with that title.
 
 ## Rules that the brief left open
@@ -60,14 +60,19 @@ These are proved, in site/src/rules. They hold unless a sum overflows, which tak
 - **Only marking an item agrees it, ends its question or puts it back.** Correcting, linking, pairing, unlinking, deleting another item and swapping sides never do. Marking one item changes no other, and agreeing several at once changes only unreviewed ones. That a new item starts unreviewed is only tested.
 - **An item stays agreed through an edit only if it's still what was agreed:** the same amount, date, kind and payer, in the same category, shares and cap's year. Editing the agreement itself is the exception.
 - **No edit loses or repeats an item,** apart from the one that it adds or deletes. Every expense has a category. That the one chosen for an item still exists is checked each time that it's added or corrected.
-- **A payment is flagged for consent** just when it's agreed or open, the expense's agreed and open payments are over the threshold, and no consent is noted. Unlinking leaves the consent with the cost. How links and the item form carry consent is only tested.
+- **A payment is flagged for consent** just when it's agreed or open, the expense's agreed and open payments are over the threshold, and no consent is noted. Unlinking or taking a pair apart leaves a cost the consent that's its own, and an unlinked item leaves with none. No new consent appears unless it's noted, or some second listing on the lists had it before it was paired. Which consent is a cost's own, that it goes back to the right listing, and how links and the item form carry it, are only tested.
 - **The range is exact.** However the open items are agreed or withdrawn, the balance lands inside it, and each end is reached if they all go one parent's way. Editing or linking items can move it.
 - **A parent's share of the other's payments is charged up to their cap, and never past it.** Refunds that they have to pass on come on top of that.
 - **The statement's working adds up to the agreed amount,** in every quarter, if no two items or categories share an id. That's checked whenever saved lists are read. The words and signs that the steps are shown with are only tested.
 
 The proofs about edits mostly say what an edit can't do. That it does what was asked, reopens no more than it has to, and leaves a bill with several listings counted once, is tested against a plain model on random edits.
 
-The rest is only tested. That includes spotting matches, which is guesswork that can miss some, though not two entries with the same title, date and amount; the other flags; that each button makes the right edit; that the statement reads the same after a swap; the caps' gauges; reading amounts, pasted lists and files; saving, undo and two tabs at once; and everything that's drawn.
+Two more rules must always hold, and are only tested, on random lists and edits:
+
+- **Pairing two bills and taking them apart leaves every cost with the category, consent, installments and refunds that it had.** The test makes several pairs, and takes them apart in any order, with a reload before each.
+- **A copy whose figures change counts again,** until it's paired anew.
+
+The rest is only tested too. That includes spotting matches, which is guesswork that can miss some, though not two entries with the same title, date and amount; the other flags and remarks; the count of what's waiting; that each button makes the right edit; that the statement reads the same after a swap; the caps' gauges; reading amounts, pasted lists and files; saving, undo and two tabs at once; and everything that's drawn.
 
 ## The code
 

@@ -49,13 +49,18 @@ pub fn range(standing: Standing) -> Text {
 
 pub fn unanswered() -> Text? {
   count = books.suggestions.size
-  if count == 0 { none } else { "{count.with_noun("question is", "questions are")} unanswered" }
+  if count == 0 {
+    none
+  } else {
+    "{count.with_noun("question is", "questions are")} unanswered"
+  }
 }
 
 // What could still move the figures, apart from the open items.
 pub fn waiting() -> Text? {
   if books.stray_refunds.is_empty() { return unanswered() }
-  refunds = "{books.stray_refunds.size.with_noun("refund isn't", "refunds aren't")} linked to a cost"
+  refunds =
+    "{books.stray_refunds.size.with_noun("refund isn't", "refunds aren't")} linked to a cost"
   if unanswered() is some(questions) { "{questions}, and {refunds}" } else { refunds }
 }
 

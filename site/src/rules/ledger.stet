@@ -322,6 +322,7 @@ pub fn Ledger.unlink(edit self, id: Int) {
   }
 }
 
+// Only a copy that knows where it came from can go back there.
 fn Ledger.stand_apart(edit self, id: Int) {
   if @item(id)?.origin is none { @detach(id) } else { @take_apart(id) }
 }
@@ -520,9 +521,11 @@ pub fn Ledger.save_item(edit self, draft: ItemDraft) {
   @correct(Item { ..draft.item, id }, draft.category)
 
   // The form of a copy shows its twin's cost and consent, which it mustn't be given again.
-  is_twins = was.item.is_parted_by(draft.item) and draft.belongs_to == was.belongs_to
-  if not is_twins and draft.belongs_to is some(cost) { @link(id, cost) }
-  if not is_twins or draft.has_consent != was.has_consent { @set_consent(id, draft.has_consent) }
+  is_leaving_pair = was.item.is_parted_by(draft.item) and draft.belongs_to == was.belongs_to
+  if not is_leaving_pair and draft.belongs_to is some(cost) { @link(id, cost) }
+  if not is_leaving_pair or draft.has_consent != was.has_consent {
+    @set_consent(id, draft.has_consent)
+  }
 }
 
 // Replaces the category that has this one's id, or else adds it under a new id, which it returns.
