@@ -13,11 +13,12 @@ It's written in Stet, whose pages are experimental. It has been tried only in Ch
 
 Give the parents' names, or look at the example.
 
-1. Under **Agreement**, set each category's shares, yearly caps and threshold for prior consent. Shares can change on a date.
+1. Under **Agreement**, set each category's shares, yearly caps and threshold for prior consent. Shares can change on a date, and a cap from a year on.
 2. Under **Lists**, add each parent's payments and refunds, or paste them from a spreadsheet or a note.
 3. Answer the page's questions about bills that seem to be listed twice, installments and refunds. It links nothing by itself.
 4. Mark each item agreed or questioned, or withdraw it.
 5. Under **Statement**, print or copy the result, and record what's been paid. What's unpaid or open carries into the next quarter.
+6. Close the quarter, so that its statement is kept as it is.
 
 Recent changes can be undone, until the page is reloaded or another tab changes the lists. A form can't be saved if another tab has changed its item. "Save a file" makes a backup that the other parent can open, in place of whatever lists they have. A file is refused if it's damaged, or if its `next_id` is over a billion. The lists in the browser may go to twice that, so that a file which opens can always be added to.
 
@@ -31,13 +32,31 @@ Each line has a date, a title, an amount and perhaps a category. A line that can
 - An amount may have $, € or £ at one end, but no code such as CHF. A line is refused as having more than one amount if two of its cells are amounts, or if the cell just after the amount has a digit and isn't a category's name. Other cells after the category are ignored.
 - A line with no category, or an unknown one, goes in Other, or in the first category if there's no Other. The preview names an unknown one until another is chosen. A choice applies to every line with that title.
 
+### Closing a quarter
+
+- Any quarter that has begun can be closed, whatever is open or waiting. That closes every earlier one too, even an empty one, each as it stands. Only the latest closed quarter can be reopened, which discards its kept statement. Both ask first and can be undone. Neither goes ahead if the lists change while it's asking.
+- A closed statement is kept word for word, with its dates and amounts written as they were then, in the browser and in a saved file. Printing or copying it gives that statement alone.
+- Beneath it on screen are the payments for that quarter that have been recorded or removed since, and today's figure if that differs.
+- A closed quarter's lists can still be edited, and show today's figures. The first statement that isn't closed starts with the amount as closed, even if that's nothing, and lists what has moved it since: payments, then items by date, then caps. If it ends with nothing owed, its working is told as the debt of whoever owed as closed.
+
+An item has a line if its part in the agreed amount, before caps, is different. The line has its latest title and date, or for a deleted item those that it had at the latest closing. It says the first of these that applies:
+
+| It says | If the item |
+|-|-|
+| deleted | is no longer on the lists |
+| no longer agreed | is now unreviewed, questioned, withdrawn or a second listing |
+| added | was entered after the latest closing |
+| agreed | was in a closed quarter at that closing, but wasn't agreed |
+| corrected | has another amount, date, kind or payer, which includes moving into or out of the closed quarters |
+| shares changed | is shared differently for any other reason: the agreement, its category, or the other items of its cost, as when a refund's cost is questioned |
+
 ## Rules that the brief left open
 
 - **What does a cap limit?** Here it's the most that a parent has to repay the other for one category's costs in a calendar year, and the rest stays with whoever paid. So the order of the items never matters. A refund that a parent has to pass on to the one who paid isn't capped. A cap on the total that's shared can be entered as each parent's share of it, which gives the same answer only if one parent pays all those bills.
-- **Can a cap differ from year to year?** For now it has one figure for all years, so changing it changes earlier statements too. "Already used" is kept for one year, which is that of the quarter on show when it's first entered.
+- **Can a cap differ from year to year?** Yes. It can take another figure, or none, from a year on, any number of times, but has only one for each year. A cost comes under the figure for the year of its earliest payment. "Already used" is kept for one year, which is that of the quarter on show when it's first entered, and which has to have a cap.
 - **What if there was no prior consent?** A cost that's over the threshold, with its installments, is flagged and left out when items are agreed all at once. The parents can still agree it, and the statement keeps the flag.
-- An item that hasn't been reviewed is open, as a questioned one is. An agreed item is reopened if its figures are edited, or if a link puts it under other terms. Editing the agreement reopens nothing, and applies to every quarter.
-- Installments and refunds take the category, the shares and the cap's year of the expense's earliest payment, even if that's questioned or withdrawn, but not if it's a second listing of a bill. If a questioned or withdrawn payment gives an agreed or open item other shares than its own date would, or another year in a category with a cap, the item's row and the statement say so, and give that payment's date.
+- An item that hasn't been reviewed is open, as a questioned one is. An agreed item is reopened if its figures are edited, or if a link puts it under other terms. Editing the agreement reopens nothing, and applies to every quarter, though a closed statement stays as it was.
+- Installments and refunds take the category, the shares and the cap's year of the expense's earliest payment, even if that's questioned or withdrawn, but not if it's a second listing of a bill. If a questioned or withdrawn payment gives an agreed or open item other shares than its own date would, or another year when either year has a cap, the item's row and the statement say so, and give that payment's date.
 - A second listing counts again if it's taken apart from its twin, or if the twin is deleted. Changing its amount, date, kind or payer takes it apart, as its form says, and the page may then ask again. Changing its title, or editing the twin, doesn't. It comes back questioned if it was questioned, and otherwise unreviewed. If the deleted one had several, just one comes back. If the twin is withdrawn, neither counts, and the page says so.
 - Taking a pair apart gives each listing back the category, consent, installments and refunds that it had before the pairing. What was linked or noted in the meantime stays with the kept bill. If its own category has been removed, it keeps its twin's. A pair that was saved by an earlier version of the page gets back at most its category.
 - If an installment or refund that goes back has itself been paired since, and can't take that pair along, the pair comes apart too and the page asks again. Deleting either listing of a pair leaves the two costs joined for good.
@@ -46,6 +65,7 @@ Each line has a date, a title, an amount and perhaps a category. A line that can
 - Shares are rounded on the expense's running total, and an exact half cent stays with whoever paid.
 - A refund lowers the cost before the cap is applied, and counts only as far as that cost's payments do. One that isn't linked to a cost is in neither the agreed amount nor the range, and the page says so.
 - The page says "Nothing to discuss" only if no item is open, no question is unanswered and no refund is unlinked, in this quarter or an earlier one. The lists and the statement, printed and copied too, say how many are waiting. A bill that seems to be listed in two quarters is asked about from the first of them.
+- Figures in a title that give the item's own month and day, in either order, aren't an installment's number, and nor is its year beside them. So "Piano 10/14" on Oct 14 raises no question. The limit of this is that "Braces 1/3" or "Braces 1 of 3" is read as a date too on Jan 3 or Mar 1, and may have to be linked by hand.
 - The page doesn't know who marked an item. A statement is a worksheet, and not a signed record.
 
 ## The rules that it keeps
@@ -71,6 +91,12 @@ Two more rules must always hold, and are only tested, on random lists and edits:
 
 - **Pairing two bills and taking them apart leaves every cost with the category, consent, installments and refunds that it had.** The test makes several pairs, and takes them apart in any order, with a reload before each.
 - **A copy whose figures change counts again,** until it's paired anew.
+
+Three rules about closing and caps must always hold:
+
+- **A closed statement never changes until it's reopened,** whatever is edited or swapped.
+- **Closing and reopening never change what's owed today.** The amount as closed and the listed changes add up to it, to the cent.
+- **A cap's figure from one year on never changes what's owed for an earlier year's costs.**
 
 The rest is only tested too. That includes spotting matches, which is guesswork that can miss some, though not two entries with the same title, date and amount; the other flags and remarks; the count of what's waiting; that each button makes the right edit; that the statement reads the same after a swap; the caps' gauges; reading amounts, pasted lists and files; saving, undo and two tabs at once; and everything that's drawn.
 
