@@ -49,7 +49,7 @@ fn clues_by_day(ledger: Ledger) -> List<Clue> {
       if not item.is_live() { continue }
       clues.push(Clue {
         item,
-        wording: Wording(item.title),
+        wording: Wording(item.title, day: item.day),
         day: item.day.day_number(),
         category: expense.category,
         is_original: index == 0,

@@ -141,3 +141,49 @@ test "an answer that an earlier version saved still ends both questions" {
   expect spotted(json.decode<Ledger>(text)).size == 1
   expect spotted(json.decode<Ledger>(older)).is_empty()
 }
+
+// What's made of two payments of Ann's, each given as its date and its title.
+fn spotted_in(first: (Str, Str), second: (Str, Str)) -> List<Text> {
+  var ledger = ann_and_bo()
+  for (date, title) in [first, second] { enter(edit ledger, :left, date, title, 4000) }
+  spotted(ledger)
+}
+
+test "weekly lessons with their dates in their titles aren't taken for installments" {
+  (first, second) = each(
+    ("Piano 10/7", "Piano 10/14"),
+    ("Piano 7/10", "Piano 14/10"),
+    ("Piano 07/10", "Piano 14/10"),
+    ("Piano 10/7/26", "Piano 10/14/2026"),
+    ("Piano 2026/10/07", "Piano 2026/10/14"),
+    ("Piano payment 10/7", "Piano payment 14.10."),
+  )
+
+  expect spotted_in(("2026-10-07", first), ("2026-10-14", second)).is_empty()
+}
+
+test "figures that aren't the item's own date are still an installment's number" {
+  (first, second) = each(
+    ("Braces 1/3", "Braces 2/3"),
+    ("Braces 10/21", "Braces 11/21"),
+    ("Braces 10/20 1/3", "Braces 2/3 20/11"),
+  )
+
+  expect spotted_in(("2026-10-20", first), ("2026-11-20", second))
+    == ["{second}: installment of {first}"]
+}
+
+type Figure = Int where 1 <= it <= 12
+
+test "a title's figures name a part just when they count up and aren't its date" (
+  a: Figure,
+  b: Figure,
+) {
+  for month in 1..=12 {
+    for number in 1..=12 {
+      own = dates.day("2026-{month.zero_pad(2)}-{number.zero_pad(2)}")
+      is_date = (a, b) == (month, number) or (b, a) == (month, number)
+      expect Wording("Piano {a}/{b}", day: own).names_a_part == (a <= b and not is_date)
+    }
+  }
+}

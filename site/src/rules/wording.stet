@@ -1,5 +1,6 @@
 // What an item's title says, so that two parents' names for one bill can be compared.
 import text_search
+import ./dates { Day }
 
 const filler: List<Text> = [
   "and", "back", "bill", "credit", "fee", "for", "from", "invoice", "new", "paid", "payment",
@@ -14,13 +15,15 @@ const part_words: List<Text> = [
 // deposit" or "Braces 2 of 6".
 pub data Wording { words: List<Text>, topics: Set<Text>, numbers: List<Int>, names_a_part: Bool }
 
-pub fn Wording.new(title: Str) -> Wording {
+// `day` is the item's own date, which its title may repeat.
+pub fn Wording.new(title: Str, day: Day? = none) -> Wording {
   words = words_of(title)
+  undated = if day is some(own) { without_date(words, own) } else { words }
   Wording {
     words,
     topics: Set.of(words.filter(word => is_topic(word))),
-    numbers: words.filter_map(word => word.to_int()),
-    names_a_part: words.any(word => part_words.has(word)) or has_count(words),
+    numbers: undated.filter_map(word => word.to_int()),
+    names_a_part: words.any(word => part_words.has(word)) or has_count(undated),
   }
 }
 
@@ -35,6 +38,26 @@ fn words_of(title: Str) -> List<Text> {
   var words = List<Text>()
   for word in spaced.words() { words.push(word.strip_suffix("s") else word) }
   words
+}
+
+// Puts a dash for the figures that give this month and day, in either order, with any year beside
+// them. Otherwise "Piano 10/14" would be the tenth of fourteen installments.
+fn without_date(words: [Text], own: Day) -> List<Text> {
+  if not words.any(word => word.to_int() == own.day) { return words }
+
+  plain = words.map(word => word.to_int().map(number => "{number}") else word)
+  var text = " {plain.join(" ")} "
+  for joint in [" of ", " "] {
+    for date in ["{own.month}{joint}{own.day}", "{own.day}{joint}{own.month}"] {
+      for year in [own.year, own.year % 100] {
+        text = text.replace(" {date}{joint}{year} ", " - ").replace(" {year}{joint}{date} ", " - ")
+      }
+
+      text = text.replace(" {date} ", " - ")
+    }
+  }
+
+  text.words().list().map(word => Text(word))
 }
 
 fn is_topic(word: Text) -> Bool {
