@@ -93,8 +93,9 @@ pub fn terms_remark(entry: Entry) -> Text? {
   is_same_year = first.day.year == entry.item.day.year
   date = if is_same_year { locale.date(first.day, :month_and_day) } else { locale.date(first.day) }
   state = if first.mark == :withdrawn { "withdrawn" } else { "questioned" }
-  cap = if entry.has_other_cap_year() { ", and under the cap for {first.day.year}" } else { "" }
-  "Shared as on {date}, the date of a {state} payment{cap}"
+  remark = "Shared as on {date}, the date of a {state} payment"
+  if not entry.has_other_cap_year() { return remark }
+  "{remark}, and under {if entry.has_cap { "the cap for" } else { "no cap, as in" }} {first.day.year}"
 }
 
 // A parent keeps their color when the sides are swapped.

@@ -23,3 +23,14 @@ test "a cost that only reaches the threshold needs no consent" {
   expect not school.needs_consent(20_000) and school.needs_consent(20_001)
   expect not Category { id: 2, name: "Other" }.needs_consent(9_000_000)
 }
+
+test "a cap has each figure from its year until the next, less what was used in that year" {
+  changes: List<CapChange> = [
+    CapChange { since: 2026, limit: 500 },
+    CapChange { since: 2028, limit: none },
+    CapChange { since: 2029, limit: 0 },
+  ]
+  cap = Cap { limit: none, used: 200, used_in: 2027, changes }
+  expect [2025, 2026, 2027, 2028, 2029, 2099].map(year => cap.room(year))
+    == [none, some(500), some(300), none, some(0), some(0)]
+}

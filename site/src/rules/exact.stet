@@ -65,7 +65,8 @@ pub spec fn held(
 
 pub spec fn capped(terms: Category, year: Int, side: Side, amount: Int) -> Int {
   cap = terms.caps.on(side) else return amount
-  min(amount, max(0, cap.limit - if cap.used_in == year { cap.used } else { 0 }))
+  limit = cap.limit_in(year) else return amount
+  min(amount, max(0, limit - if cap.used_in == year { cap.used } else { 0 }))
 }
 
 pub spec fn owed_for_year(

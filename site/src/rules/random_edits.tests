@@ -1,6 +1,6 @@
 // Ledgers that are built by random edits. There are few ids and dates, so that edits often meet.
 import json
-import ./agreement { Cap, ShareChange }
+import ./agreement { Cap, CapChange, ShareChange }
 import ./dates { day }
 import ./expenses { Item, Kind }
 import ./fixtures { amend, ann_and_bo, pay }
@@ -36,11 +36,16 @@ pub fn Draw.item(self, id: Int) -> Item {
   Item { id, side: @side, kind: @kind, day: day(some_dates[@date]), title: "x", amount: @amount }
 }
 
-// Health has caps, and its shares change on 2026-10-01. Each item starts out agreed.
+// Health has caps, one of which changes in 2027, and its shares change on 2026-10-01. Each item
+// starts out agreed.
 pub fn edited(draws: [Draw], edits: [Edit]) -> Ledger {
   var ledger = ann_and_bo()
   amend(edit ledger, health => {
-    health.caps = Pair { left: Cap { limit: 700 }, right: Cap { limit: 300 } }
+    health.caps = Pair {
+      left: Cap { limit: 700 },
+      right: Cap { limit: 300, changes: [CapChange { since: 2027, limit: 450 }] },
+    }
+
     health.changes.push(ShareChange { since: day("2026-10-01"), left_share: 3333 })
   })
 

@@ -20,6 +20,7 @@ pub table Concern    | label: Str {
 
 // `effect` is what the item adds to the right parent's debt to the left one, before any cap.
 // `own_left_share` is the share on the item's own date, which may not be the one that it has.
+// `has_cap` is of its cost's year, and `has_own_cap` of its own.
 pub data Entry {
   item: Item,
   original: Item,
@@ -28,6 +29,7 @@ pub data Entry {
   own_left_share: Share,
   shares: Pair<Int>,
   has_cap: Bool,
+  has_own_cap: Bool,
   is_bill_withdrawn: Bool,
   effect: Int,
   concerns: List<Concern>,
@@ -40,7 +42,9 @@ pub fn Entry.is_original(self) -> Bool { @item.id == @original.id }
 pub fn Entry.is_stray_refund(self) -> Bool { @concerns.has(:no_cost) }
 
 // Whether its first payment puts it under another year's cap than its own date would.
-pub fn Entry.has_other_cap_year(self) -> Bool { @has_cap and @original.day.year != @item.day.year }
+pub fn Entry.has_other_cap_year(self) -> Bool {
+  (@has_cap or @has_own_cap) and @original.day.year != @item.day.year
+}
 
 // Whether it has other terms than its own date would give it, from a payment that's questioned or
 // withdrawn. It isn't a concern, so the item can still be agreed with the rest.
@@ -132,7 +136,8 @@ fn entry_for(expense: Expense, terms: Category, item: Item, suggestions: [Sugges
     left_share: before.left_share,
     own_left_share: terms.left_share_on(item.day),
     shares,
-    has_cap: terms.has_cap(),
+    has_cap: terms.has_cap_in(expense.original().day.year),
+    has_own_cap: terms.has_cap_in(item.day.year),
     is_bill_withdrawn: expense.is_bill_withdrawn(item.id),
     effect: before.plus(item.side, item.signed_amount()).balance() - before.balance(),
     concerns,

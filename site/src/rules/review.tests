@@ -107,12 +107,20 @@ test "an agreed payment isn't flagged for what may be a later installment of it"
   expect concerns(ledger) == ["", "may_be_installment"]
 }
 
-test "a row says that its shares are before a cap if either parent has one" (
+test "a row says that its shares are before a cap if either parent has one that year" (
   left: Cap?,
   right: Cap?,
 ) {
   var ledger = ann_and_bo()
   amend(edit ledger, it => it.caps = Pair { left, right })
   enter(edit ledger, :left, "2026-10-01", "Glasses", 10_000)
-  expect entries_of(ledger)[0].has_cap == (left is not none or right is not none)
+  limits = [left, right].filter_map(cap => cap).map(cap => {
+    if cap.changes.last_where(it => it.since <= 2026) is some(change) {
+      change.limit
+    } else {
+      cap.limit
+    }
+  })
+
+  expect entries_of(ledger)[0].has_cap == limits.any(limit => limit is not none)
 }

@@ -41,8 +41,14 @@ pub fn is_sound(found: Ledger) -> Bool {
 }
 
 fn has_changes_in_order(category: Category) -> Bool {
-  for i in 1..category.changes.size {
-    if category.changes[i].since <= category.changes[i - 1].since { return false }
+  caps = [category.caps.left, category.caps.right].filter_map(cap => cap)
+  is_rising(category.changes.map(it => it.since.day_number()))
+    and caps.all(cap => is_rising(cap.changes.map(it => Int(it.since))))
+}
+
+fn is_rising(numbers: [Int]) -> Bool {
+  for i in 1..numbers.size {
+    if numbers[i] <= numbers[i - 1] { return false }
   }
 
   true

@@ -123,3 +123,24 @@ test "a file opens just when its next id is above those in use, and at most a bi
       == (starting.example().next_id <= next_id <= 1_000_000_000)
   }
 }
+
+test "a file opens just when its caps' changes are in order, with one for a year" (
+  years: List<Place>,
+  is_left: Bool,
+) {
+  changes = years.map(it => agreement.CapChange { since: 2026 + it, limit: 100 })
+  cap = agreement.Cap { limit: none, changes }
+  opens = reads_after(it => if is_left {
+    it.categories[0].caps.left = cap
+  } else {
+    it.categories[0].caps.right = cap
+  })
+
+  expect opens == (years == Set.of(years).keys().sorted())
+}
+
+test "a file from before a cap could change still opens" {
+  older = json.encode(starting.example()).replace(`,"changes":[]}`, "}")
+  expect older.contains(`{"limit":40000,"used":22000,"used_in":2026}`)
+  expect read(older) == starting.example()
+}

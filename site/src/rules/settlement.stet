@@ -36,15 +36,15 @@ pub fn debt(
 // The part of a year's charges that's over a parent's cap, and so stays with the one who paid.
 pub fn over_cap(terms: Category, year: Int, side: Side, charged: Int) -> Int {
   // Nobody is charged past their cap, and nobody is let off while they're within it.
-  claim if terms.caps.on(side) is some(cap) {
+  claim if terms.caps.on(side) is some(cap) and cap.limit_in(year) is some(limit) {
     spec used = if cap.used_in == year { cap.used } else { 0 }
-    charged - result == min(charged, max(0, cap.limit - used))
+    charged - result == min(charged, max(0, limit - used))
   } else {
     result == 0
   }
 
-  cap = terms.caps.on(side) else return 0
-  max(0, charged - cap.room(year))
+  room = terms.caps.on(side)?.room(year) else return 0
+  max(0, charged - room)
 }
 
 fn owed_in(expenses: [Expense], terms: Category, side: Side, counting: Counting) -> Int {

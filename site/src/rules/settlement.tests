@@ -1,4 +1,4 @@
-import ./agreement { Cap, ShareChange }
+import ./agreement { Cap, CapChange, ShareChange }
 import ./dates { day }
 import ./fixtures { amend, ann_and_bo, autumn, enter, link_and_agree, school }
 import ./ledger { Transfer }
@@ -74,4 +74,22 @@ test "a payment counts from the quarter that it's for" {
   ledger.add_transfer(paid)
   expect standing(ledger, Quarter { year: 2026, number: 3 }).agreed == 4000
   expect agreed(ledger) == -500
+}
+
+test "a cost and its installments come under the figure for the year of its first payment" {
+  (limit, owed) = each((some(80_000), 130_000), (none, 150_000))
+  var ledger = ann_and_bo()
+  amend(edit ledger, it => {
+    it.left_share = 5000
+    it.caps.right = Cap { limit: 50_000, changes: [CapChange { since: 2027, limit }] }
+  })
+
+  winter = Quarter { year: 2027, number: 1 }
+  braces = enter(edit ledger, :left, "2026-11-02", "Braces", 200_000, mark: :agreed)
+  enter(edit ledger, :left, "2027-01-05", "Surgery", 200_000, mark: :agreed)
+  expect agreed(ledger) == 50_000 and standing(ledger, winter).agreed == owed
+  further = enter(edit ledger, :left, "2027-01-06", "Braces", 40_000)
+  link_and_agree(edit ledger, further, braces)
+  expect standing(ledger, winter).agreed == owed
+  expect standing(ledger.swapped(), winter).agreed == -owed
 }

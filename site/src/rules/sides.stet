@@ -12,7 +12,7 @@ pub fn Side.other(self) -> Side {
 pub data Pair<T> { left: T, right: T }
 pub Pair<T: Json> is Json
 
-pub fn Pair.on<T: Copy>(self, side: Side) -> T {
+pub fn Pair.on<T: Copy>(self, side: Side) -> read T {
   if side == :left { @left } else { @right }
 }
 

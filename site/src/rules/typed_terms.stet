@@ -1,14 +1,15 @@
 // A category's terms as they're typed in its form, and how those are checked.
 import text_search
 import unicode
-import ./agreement { Cap, Category, ShareChange }
+import ./agreement { Cap, CapChange, Category, ShareChange }
 import ./dates { Day, Year }
 import ./money { Cents }
 import ./shares { Share }
 import ./sides { Pair }
 
 pub data TypedChange { since: Day?, left_share: Text }
-pub data TypedCap { limit: Text, used: Text, used_in: Year }
+pub data TypedCapChange { since: Text, limit: Text }
+pub data TypedCap { limit: Text, used: Text, used_in: Year, changes: List<TypedCapChange> = [] }
 
 pub data TypedTerms {
   id: Int,
@@ -24,6 +25,8 @@ pub table Mistake | message: Str {
   name_taken      | "Another category has that name."
   bad_share       | "A share has to be from 0 to 100%."
   bad_date        | "Give each change of shares a date of its own."
+  bad_year        | "Give each change of a cap a year from 2000 to 2099."
+  year_taken      | "A cap can't have two figures for one year."
   bad_amount      | "Write each amount like 250 or 42.50, or leave it blank."
   no_cap          | "Give the cap too, or clear what's been used of it."
 }
@@ -42,18 +45,20 @@ pub fn TypedTerms.new(category: Category, year: Year) -> TypedTerms {
       left: typed_cap(category.caps.left, year),
       right: typed_cap(category.caps.right, year),
     },
-    consent_over: category.consent_over.map(it => figure(it)) else "",
+    consent_over: figure_or_blank(category.consent_over),
   }
 }
 
 fn typed_cap(saved: Cap?, year: Year) -> TypedCap {
   cap = saved else return TypedCap { limit: "", used: "", used_in: year }
-  if cap.used == 0 {
-    return TypedCap { limit: figure(cap.limit), used: "", used_in: year }
-  }
-
-  TypedCap { limit: figure(cap.limit), used: figure(cap.used), used_in: cap.used_in }
+  limit = figure_or_blank(cap.limit)
+  changes =
+    cap.changes.map(it => TypedCapChange { since: "{it.since}", limit: figure_or_blank(it.limit) })
+  if cap.used == 0 { return TypedCap { limit, used: "", used_in: year, changes } }
+  TypedCap { limit, used: figure(cap.used), used_in: cap.used_in, changes }
 }
+
+fn figure_or_blank(hundredths: Cents?) -> Text { hundredths.map(it => figure(it)) else "" }
 
 fn figure(hundredths: Cents) -> Text { money.plain(hundredths).replace(".00", "") }
 
@@ -92,10 +97,27 @@ fn read_changes(typed: [TypedChange]) -> List<ShareChange> {
 }
 
 fn TypedCap.read(self, decimal_mark: Str) -> Cap? {
-  used = read_amount(@used, decimal_mark) else 0
-  limit = read_amount(@limit, decimal_mark)
-  if limit is none and used > 0 { fail Mistake.no_cap }
-  Cap { limit: try limit, used, used_in: @used_in }
+  cap = Cap {
+    limit: read_amount(@limit, decimal_mark),
+    used: read_amount(@used, decimal_mark) else 0,
+    used_in: @used_in,
+    changes: read_cap_changes(@changes, decimal_mark),
+  }
+
+  if cap.limit_in(cap.used_in) is none and cap.used > 0 { fail Mistake.no_cap }
+  if cap.limit is none and cap.changes.all(it => it.limit is none) { none } else { cap }
+}
+
+fn read_cap_changes(typed: [TypedCapChange], decimal_mark: Str) -> List<CapChange> {
+  var changes = List<CapChange>()
+  for change in typed {
+    number = change.since.trim().parse_digits(10) else fail Mistake.bad_year
+    since = Year.of(number) else fail Mistake.bad_year
+    if changes.any(other => other.since == since) { fail Mistake.year_taken }
+    changes.push(CapChange { since, limit: read_amount(change.limit, decimal_mark) })
+  }
+
+  changes.sorted_by(change => change.since)
 }
 
 fn read_amount(text: Str, decimal_mark: Str) -> Cents? {

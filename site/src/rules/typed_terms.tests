@@ -45,3 +45,33 @@ test "a share's figures aren't run together across its percent sign" {
   expect read_share("7%5") is none
   expect read_share("75 %") == 7500 and read_share("%75") == 7500
 }
+
+// Bo's cap, if its form has these years and figures after the first.
+fn cap_with(limit: Str, changes: [(Str, Str)], used: Str = "") -> Cap? {
+  var typed = camp()
+  typed.caps.right = TypedCap {
+    limit,
+    used,
+    used_in: 2026,
+    changes: changes.map(((since, figure)) => TypedCapChange { since, limit: figure }),
+  }
+
+  saved = typed.read([], ".")
+  expect TypedTerms(saved, 2026).read([], ".") == saved
+  saved.caps.right
+}
+
+test "a cap's changes are put in order, and each needs a year of its own" {
+  expect cap_with("500", [("2029", ""), (" 2027", "800")])?.changes
+    == some([CapChange { since: 2027, limit: 80_000 }, CapChange { since: 2029, limit: none }])
+  expect cap_with("500", [("2027", "800"), ("2027", "")]) fails Mistake.year_taken
+  expect cap_with("500", [("2027", "8oo")]) fails Mistake.bad_amount
+  expect cap_with("500", [(each("", "27", "2100"), "800")]) fails Mistake.bad_year
+  expect cap_with("", [("2027", "")]) is none
+}
+
+test "what's already used needs a cap in its own year" {
+  expect cap_with("", [("2026", "800")], used: "50")?.room(2026) == 75_000
+  expect cap_with("", [("2027", "800")], used: "50") fails Mistake.no_cap
+  expect cap_with("500", [("2026", "")], used: "50") fails Mistake.no_cap
+}

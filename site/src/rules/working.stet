@@ -156,12 +156,13 @@ pub fn cap_uses(ledger: Ledger, through: Quarter) -> List<CapUse> {
 
 fn cap_use(ledger: Ledger, terms: Category, side: Side, year: Int, through: Quarter) -> CapUse? {
   cap = try terms.caps.on(side)
+  limit = try cap.limit_in(year)
   charged = settlement.debt(ledger.expenses, terms, year, side, Counting { through }).charged
   CapUse {
     category: terms.name,
     side,
-    limit: cap.limit,
-    used: min(cap.limit, cap.used_before(year) + charged),
+    limit,
+    used: min(limit, cap.used_before(year) + charged),
     over: settlement.over_cap(terms, year, side, charged),
   }
 }

@@ -6,7 +6,7 @@ import ../phrases
 import ../rules/agreement { Category }
 import ../rules/ledger
 import ../rules/sides { Side }
-import ../rules/typed_terms { TypedCap, TypedChange, TypedTerms }
+import ../rules/typed_terms { TypedCap, TypedCapChange, TypedChange, TypedTerms }
 import ./dialogs { FormDialog }
 
 pub view CategoryForm(category: Category) {
@@ -81,19 +81,51 @@ view ShareField(label: Str, edit share: Text) {
 }
 
 view CapFields(side: Side, edit cap: TypedCap) {
+  name = phrases.name(side)
+
   <div class="two-up">
     <label>
-      "{phrases.name(side)}'s yearly cap"
+      "{name}'s yearly cap"
       <input inputmode="decimal" placeholder="No cap" value={edit @cap.limit}/>
     </label>
     <label>
       "Already used in {@cap.used_in}"
       <input
-        aria-label="Already used in {@cap.used_in} by {phrases.name(side)}"
+        aria-label="Already used in {@cap.used_in} by {name}"
         inputmode="decimal"
         placeholder="Nothing"
         value={edit @cap.used}
       />
     </label>
+  </div>
+  for i in 0..@cap.changes.size {
+    <div class="two-up">
+      <label>
+        "{name}'s new cap"
+        <input inputmode="decimal" placeholder="No cap" value={edit @cap.changes[i].limit}/>
+      </label>
+      <label>
+        "From the year"
+        <input
+          aria-label="From the year, for {name}"
+          inputmode="numeric"
+          value={edit @cap.changes[i].since}
+        />
+      </label>
+    </div>
+  }
+  <div class="row">
+    <button
+      type="button"
+      class="small"
+      on.click={@cap.changes.push(TypedCapChange { since: "", limit: "" })}
+    >
+      <Icon name={icons.calendar_plus}/>"{name}'s cap changes in a year"
+    </button>
+    if not @cap.changes.is_empty() {
+      <button type="button" class="small ghost" on.click={_ = @cap.changes.pop()}>
+        "Remove {name}'s last change"
+      </button>
+    }
   </div>
 }

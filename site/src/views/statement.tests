@@ -1,6 +1,6 @@
 import json
 import test_tabs { css, open_tab }
-import ../rules/agreement { Cap, ShareChange }
+import ../rules/agreement { Cap, CapChange, ShareChange }
 import ../rules/dates { day }
 import ../rules/expenses { Mark }
 import ../rules/fixtures { amend, ann_and_bo, enter, link_and_agree }
@@ -243,4 +243,22 @@ test "so does one that it puts under another year's cap, which can still be agre
   tab.click("Agree 1 unflagged item")
   expect row_text(tab, "Braces balance", ".terms-remark")
     == "Shared as on Dec 20, 2026, the date of a withdrawn payment, and under the cap for 2026"
+}
+
+test "a row speaks of a cap only if its cost's year has one" {
+  var ledger = ann_and_bo()
+  amend(edit ledger, health => {
+    health.caps.right = Cap { limit: none, changes: [CapChange { since: 2027, limit: 10_000 }] }
+  })
+
+  deposit = enter(edit ledger, :left, "2026-12-20", "Braces deposit", 100, mark: :withdrawn)
+  balance = enter(edit ledger, :left, "2027-01-05", "Braces balance", 100_000)
+  ledger.link(balance, deposit)
+  enter(edit ledger, :left, "2027-01-06", "Drops", 1000)
+
+  tab = open_saved(ledger)
+  expect row_text(tab, "Braces balance", ".terms-remark")
+    == "Shared as on Dec 20, 2026, the date of a withdrawn payment, and under no cap, as in 2026"
+  expect row_text(tab, "Braces balance", ".shares small") == ""
+  expect row_text(tab, "Drops", ".shares small") == "Before the yearly cap"
 }

@@ -4,7 +4,7 @@ import locale
 import widgets/toasts
 import ../books
 import ../phrases
-import ../rules/agreement { Category }
+import ../rules/agreement { Cap, Category }
 import ../rules/ledger
 import ../rules/money { currencies }
 import ../rules/shares { Share }
@@ -67,16 +67,30 @@ view CategoryCard(category: Category) {
       </li>
       for side in Side.all {
         cap = category.caps.on(side) else continue
-        <li>
-          "{phrases.name(side)} repays up to {phrases.money(cap.limit)} a year"
-          if cap.used > 0 {
-            ", with {phrases.money(cap.used)} already used in {cap.used_in}"
-          }
-        </li>
+        for i in 0..=cap.changes.size { <li>{describe_figure(cap, side, i)}</li> }
       }
       if not category.has_cap() { <li>"No yearly cap"</li> }
     </ul>
   </article>
+}
+
+// The figure that a cap has after `count` of its changes, with its years.
+fn describe_figure(cap: Cap, side: Side, count: Int) -> Text {
+  first = cap.changes.get(count - 1)?.since
+  last = cap.changes.get(count).map(next => next.since - 1)
+  years: Text = match (first, last) {
+    (none, none) => ""
+    (none, some(end)) => " through {end}"
+    (some(start), none) => " from {start} on"
+    (some(start), some(end)) if start == end => " in {start}"
+    (some(start), some(end)) => " from {start} through {end}"
+  }
+
+  limit = (if count == 0 { cap.limit } else { cap.changes[count - 1].limit })
+    else return "{phrases.name(side)} has no cap{years}"
+  figure = "{phrases.name(side)} repays up to {phrases.money(limit)} a year{years}"
+  if cap.used == 0 or cap.changes.count(it => it.since <= cap.used_in) != count { return figure }
+  "{figure}, with {phrases.money(cap.used)} already used in {cap.used_in}"
 }
 
 view Split(left_share: Share) {
@@ -130,7 +144,7 @@ view Method() {
         "A cost over the threshold, with its installments, is flagged unless consent is noted. It can still be agreed."
       </li>
       <li>
-        "Terms apply to earlier quarters too. To change shares from now on, give the change a date."
+        "Terms apply to earlier quarters too. To change shares or a cap from now on, give the change a date or a year."
       </li>
     </ul>
   </section>

@@ -1,5 +1,5 @@
 import test_tabs { css }
-import ../visits { add_item, agreed, open_example, open_fresh, row_text }
+import ../visits { add_item, agreed, open_example, open_fresh, row_text, text_of }
 
 with test_tabs
 
@@ -72,4 +72,34 @@ test "the names and the currency can be changed" {
   tab.click("Save the names")
   tab.type("Currency", "EUR")
   expect agreed(tab) == "Sam owes Zoë €217.01"
+}
+
+test "a cap takes another figure, or none, from a year on" {
+  tab = open_example()
+  tab.click("Agreement")
+  tab.click("Edit Activities")
+  for i, (year, limit) in [("2030", ""), ("2027", "800"), ("2027", "900")] {
+    tab.click("Sam's cap changes in a year")
+    tab.type(css("dialog .two-up:nth-of-type({6 + i}) [inputmode=decimal]"), limit)
+    tab.type(css("dialog .two-up:nth-of-type({6 + i}) [inputmode=numeric]"), year)
+  }
+
+  tab.click("Save")
+  expect tab.is_visible("A cap can't have two figures for one year.")
+  tab.type(css("dialog .two-up:nth-of-type(8) [inputmode=numeric]"), "2028")
+  tab.click("Save")
+  expect tab.texts(css("[data-title=Activities] li"))[1..] == [
+    "Alex repays up to $400.00 a year",
+    "Sam repays up to $400.00 a year through 2026, with $220.00 already used in 2026",
+    "Sam repays up to $800.00 a year in 2027",
+    "Sam repays up to $900.00 a year from 2028 through 2029",
+    "Sam has no cap from 2030 on",
+  ]
+
+  tab.click("Statement")
+  expect text_of(tab, ".cap .muted") == "$0.00 of $400.00 | $340.00 of $400.00"
+  tab.click("Next quarter")
+  expect text_of(tab, ".cap .muted") == "$0.00 of $400.00 | $0.00 of $800.00"
+  for _ in 0..12 { tab.click("Next quarter") }
+  expect text_of(tab, ".cap") == "Activities, Alex $0.00 of $400.00"
 }
