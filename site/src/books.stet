@@ -4,10 +4,10 @@ import storage
 import extra/undo
 import ./rules/dates { Day, Quarter }
 import ./rules/ledger { Ledger }
-import ./rules/matching
-import ./rules/review
+import ./rules/matching { Suggestion }
+import ./rules/review { Entry }
 import ./rules/saved
-import ./rules/settlement
+import ./rules/settlement { Standing }
 
 live store = storage.slot(
   "ledger",
@@ -33,12 +33,31 @@ pub live quarter = @chosen_quarter
   else Quarter.containing(@opened_on)
 
 live all_suggestions = matching.suggestions(@current)
-pub live suggestions = @all_suggestions.filter(it => it.first_quarter() <= @quarter)
 pub live entries = review.entries(@current, @all_suggestions)
-live entries_so_far = @entries.filter(it => it.item.quarter() <= @quarter)
-pub live stray_refunds = @entries_so_far.filter(it => it.is_stray_refund())
-pub live open_entries = @entries_so_far.filter(it => it.item.is_open() and not it.is_stray_refund())
-pub live standing = settlement.standing(@current, @quarter)
+pub live outlook = outlook_to(@quarter)
+pub live suggestions = @outlook.suggestions
+pub live open_entries = @outlook.open_entries
+pub live standing = @outlook.standing
+
+// What's owed, and what's still to be decided, up to the end of a quarter.
+pub data Outlook {
+  quarter: Quarter,
+  standing: Standing,
+  suggestions: List<Suggestion>,
+  stray_refunds: List<Entry>,
+  open_entries: List<Entry>,
+}
+
+pub fn outlook_to(through: Quarter) -> Outlook {
+  so_far = @entries.filter(it => it.item.quarter() <= through)
+  Outlook {
+    quarter: through,
+    standing: settlement.standing(@current, through),
+    suggestions: @all_suggestions.filter(it => it.first_quarter() <= through),
+    stray_refunds: so_far.filter(it => it.is_stray_refund()),
+    open_entries: so_far.filter(it => it.item.is_open() and not it.is_stray_refund()),
+  }
+}
 
 // A device whose clock is far out still needs some date to start its forms from.
 pub fn today() -> Day {

@@ -4,6 +4,7 @@ import ./books
 import ./rules/review { Entry }
 import ./rules/settlement { Standing }
 import ./rules/shares { Share, whole_share }
+import ./rules/sheet { Summary }
 import ./rules/sides { Side }
 
 type Hundredths = Decimal(2)
@@ -47,8 +48,8 @@ pub fn range(standing: Standing) -> Text {
   "{owes(debtor(low + high))} between {money(least)} and {money(most)}"
 }
 
-pub fn unanswered() -> Text? {
-  count = books.suggestions.size
+pub fn unanswered(summary: Summary) -> Text? {
+  count = summary.unanswered
   if count == 0 {
     none
   } else {
@@ -57,11 +58,10 @@ pub fn unanswered() -> Text? {
 }
 
 // What could still move the figures, apart from the open items.
-pub fn waiting() -> Text? {
-  if books.stray_refunds.is_empty() { return unanswered() }
-  refunds =
-    "{books.stray_refunds.size.with_noun("refund isn't", "refunds aren't")} linked to a cost"
-  if unanswered() is some(questions) { "{questions}, and {refunds}" } else { refunds }
+pub fn waiting(summary: Summary) -> Text? {
+  if summary.stray_refunds == 0 { return unanswered(summary) }
+  refunds = "{summary.stray_refunds.with_noun("refund isn't", "refunds aren't")} linked to a cost"
+  if unanswered(summary) is some(questions) { "{questions}, and {refunds}" } else { refunds }
 }
 
 pub fn mark(entry: Entry) -> Text {
@@ -99,6 +99,13 @@ pub fn terms_remark(entry: Entry) -> Text? {
 }
 
 // A parent keeps their color when the sides are swapped.
-pub fn color(side: Side) -> Literal {
-  if side == books.current.sides_by_name()[0] { "first-parent" } else { "second-parent" }
+pub fn color(side: Side) -> Literal { color_on_sheet(side_on_sheet(side)) }
+
+pub fn color_on_sheet(side: Side) -> Literal {
+  if side == :left { "first-parent" } else { "second-parent" }
+}
+
+// Where a statement has the parent who is on this side of the lists.
+pub fn side_on_sheet(side: Side) -> Side {
+  if side == books.current.sides_by_name()[0] { :left } else { :right }
 }

@@ -1,42 +1,54 @@
 // What the statement says, for the screen, for paper and as plain text. It names the parents in
 // alphabetical order, so it reads the same whichever of them is on the left.
-import fields
 import locale
-import ./books
+import ./books { Outlook }
 import ./phrases { money, name }
+import ./rules/dates { Quarter }
+import ./rules/ledger { Transfer }
 import ./rules/review { Entry }
+import ./rules/settlement { Standing }
+import ./rules/sheet { Figure, Gauge, Line, Part, Receipt, Sheet, Summary }
+import ./rules/sides { Pair }
 import ./rules/working { CapUse, Source }
-
-pub table Part | heading: Str {
-  agreed       | "Agreed this quarter"
-  open         | "Still to discuss"
-  left_out     | "Not counted"
-}
-
-// `first` and `second` are the parents' shares.
-pub data Line {
-  id: Int,
-  title: Text,
-  about: Text,
-  remarks: Text,
-  day: Text,
-  parent: Text,
-  amount: Text,
-  first: Text,
-  second: Text,
-}
-
-pub Line is fields.Fields
 
 pub live sides = books.current.sides_by_name()
 
-// The working is told as the debt of whoever ends up owing, so it never ends below zero.
-pub live steps = working.steps(books.current, books.entries, books.quarter).map(step => {
-  is_right = phrases.debtor(books.standing.agreed) == :right
-  (describe(step.source), money(if is_right { step.amount } else { -step.amount }))
-})
+pub fn summary_of(outlook: Outlook) -> Summary {
+  standing = outlook.standing
+  mirrored = Standing { agreed: -standing.agreed, low: -standing.high, high: -standing.low }
+  Summary {
+    names: Pair { left: name(@sides[0]), right: name(@sides[1]) },
+    standing: if @sides[0] == :left { standing } else { mirrored },
+    agreed: phrases.debt(standing.agreed),
+    range: phrases.range(standing),
+    open_items: outlook.open_entries.size,
+    unanswered: outlook.suggestions.size,
+    stray_refunds: outlook.stray_refunds.size,
+  }
+}
 
-pub live caps = working.cap_uses(books.current, books.quarter)
+// A quarter's statement, as the lists stand today.
+pub fn sheet_of(outlook: Outlook) -> Sheet {
+  (quarter, agreed) = (outlook.quarter, outlook.standing.agreed)
+
+  // The working is told as the debt of whoever ends up owing, so it never ends below zero.
+  debtor = phrases.debtor(agreed)
+  sign = if debtor == :right { 1 } else { -1 }
+  Sheet {
+    summary: summary_of(outlook),
+    steps: working.steps(books.current, books.entries, quarter)
+      .map(step => Figure { label: describe(step.source), amount: money(sign * step.amount) }),
+    total: Figure {
+      label: if agreed == 0 { "Nothing is owed" } else { phrases.owes(debtor) },
+      amount: money(agreed.abs()),
+    },
+    receipts: books.current.transfers
+      .filter(it => it.quarter == quarter)
+      .map(it => receipt_for(it)),
+    caps: working.cap_uses(books.current, quarter).map(cap => gauge_for(cap)),
+    lines: books.entries.filter_map(entry => line_for(entry, try part_for(entry, quarter))),
+  }
+}
 
 fn describe(source: Source) -> Text {
   match source {
@@ -48,26 +60,33 @@ fn describe(source: Source) -> Text {
   }
 }
 
-pub fn describe_cap(cap: CapUse) -> Text {
-  used = "{money(cap.used)} of {money(cap.limit)}"
-  if cap.over == 0 { used } else { "{used}, and {money(cap.over)} over" }
+fn receipt_for(transfer: Transfer) -> Receipt {
+  (payer, amount) = (transfer.payer, money(transfer.amount))
+  sentence = "{name(payer)} paid {name(payer.other())} {amount} on {locale.date(transfer.day)}."
+  Receipt { id: transfer.id, sentence, amount }
 }
 
-pub fn lines(part: Part) -> List<Line> {
-  books.entries.filter(entry => part_for(entry) == part).map(entry => line_for(entry))
+fn gauge_for(cap: CapUse) -> Gauge {
+  used = "{money(cap.used)} of {money(cap.limit)}"
+  Gauge {
+    category: cap.category,
+    side: phrases.side_on_sheet(cap.side),
+    use: if cap.over == 0 { used } else { "{used}, and {money(cap.over)} over" },
+    percent: if cap.limit == 0 { 100 } else { cap.used * 100 / cap.limit },
+  }
 }
 
 // An item stays on each later statement for as long as it's open.
-fn part_for(entry: Entry) -> Part? {
+fn part_for(entry: Entry, quarter: Quarter) -> Part? {
   item = entry.item
-  if item.quarter() > books.quarter { return none }
+  if item.quarter() > quarter { return none }
   if entry.is_stray_refund() { return :left_out }
   if item.is_open() { return :open }
-  if item.quarter() < books.quarter { return none }
+  if item.quarter() < quarter { return none }
   if item.mark == :agreed { :agreed } else { :left_out }
 }
 
-fn line_for(entry: Entry) -> Line {
+fn line_for(entry: Entry, part: Part) -> Line {
   item = entry.item
   var remarks = List<Text>()
   if item.mark != :agreed { remarks.push(phrases.mark(entry)) }
@@ -77,6 +96,7 @@ fn line_for(entry: Entry) -> Line {
 
   Line {
     id: item.id,
+    part,
     title: item.title,
     about: if item.is_copy() { entry.category } else { phrases.role(entry) },
     remarks: remarks.join(" · "),
@@ -90,30 +110,31 @@ fn line_for(entry: Entry) -> Line {
 
 pub fn title() -> Text { "Children's costs, {books.quarter.label()}" }
 
-pub fn parties() -> Text { "Between {name(@sides[0])} and {name(@sides[1])}" }
+pub fn parties(names: Pair<Text>) -> Text { "Between {names.left} and {names.right}" }
 
-pub fn as_text() -> Text {
-  var text = "{title()}\n{parties()}\n\nAgreed: {phrases.debt(books.standing.agreed)}\n"
-  for (label, amount) in @steps { text.add("- {label}: {amount}\n") }
-  if not books.open_entries.is_empty() {
-    text.add("\nOnce the open items are decided: {phrases.range(books.standing)}\n")
+pub fn as_text(shown: Sheet) -> Text {
+  summary = shown.summary
+  var text = "{title()}\n{parties(summary.names)}\n\nAgreed: {summary.agreed}\n"
+  for step in shown.steps { text.add("- {step.label}: {step.amount}\n") }
+  if summary.open_items > 0 {
+    text.add("\nOnce the open items are decided: {summary.range}\n")
   }
 
-  if phrases.waiting() is some(waiting) { text.add("\n{waiting}.\n") }
+  if phrases.waiting(summary) is some(waiting) { text.add("\n{waiting}.\n") }
   for part in Part.all {
-    for i, line in lines(part) {
+    for i, line in shown.lines_in(part) {
       if i == 0 { text.add("\n{part.heading}\n") }
-      text.add("- {line_as_text(line, part)}\n")
+      text.add("- {line_as_text(line, summary.names)}\n")
     }
   }
 
   text
 }
 
-fn line_as_text(line: Line, part: Part) -> Text {
+fn line_as_text(line: Line, names: Pair<Text>) -> Text {
   var text = "{line.day}, {line.title}: {line.amount} on {line.parent}'s list"
-  if part != :left_out {
-    text.add(" ({name(@sides[0])} {line.first}, {name(@sides[1])} {line.second})")
+  if line.part != :left_out {
+    text.add(" ({names.left} {line.first}, {names.right} {line.second})")
   }
 
   if line.remarks == "" { text } else { "{text}. {line.remarks}" }

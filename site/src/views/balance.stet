@@ -1,18 +1,17 @@
 // The agreed amount and the open range, in words and on a line.
-import ../books
 import ../phrases
-import ../rules/settlement { Standing }
+import ../rules/sheet { Summary }
 import ../rules/sides { Side }
 
-// `first` is the parent whose end of the line is on the left.
-pub view Balance(first: Side) {
-  open_count = books.open_entries.size
+// `first` is the summary's side for the parent whose end of the line is on the left.
+pub view Balance(summary: Summary, first: Side = :left) {
+  open_count = summary.open_items
 
   <section class="balance" aria-label="Balance">
     <dl>
       <div>
         <dt><span class="key-agreed"></span>"Agreed"</dt>
-        <dd id="agreed">{phrases.debt(books.standing.agreed)}</dd>
+        <dd id="agreed">{summary.agreed}</dd>
       </div>
       <div>
         <dt>
@@ -25,35 +24,36 @@ pub view Balance(first: Side) {
         </dt>
         <dd id="range">
           if open_count == 0 {
-            {phrases.waiting() else "Nothing to discuss"}
+            {phrases.waiting(summary) else "Nothing to discuss"}
           } else {
-            {phrases.range(books.standing)}
+            {summary.range}
           }
         </dd>
       </div>
     </dl>
-    <RangeLine standing={books.standing} first={first}/>
-    if open_count > 0 and phrases.unanswered() is some(questions) {
+    <RangeLine summary={summary} first={first}/>
+    if open_count > 0 and phrases.unanswered(summary) is some(questions) {
       <p class="waiting">"{questions}, so these figures may change."</p>
     }
-    if not books.stray_refunds.is_empty() {
+    if summary.stray_refunds > 0 {
       <p class="caveat">
-        "These figures leave out {books.stray_refunds.size.with_noun("refund that isn't", "refunds that aren't")} linked to a cost yet."
+        "These figures leave out {summary.stray_refunds.with_noun("refund that isn't", "refunds that aren't")} linked to a cost yet."
       </p>
     }
   </section>
 }
 
 // It repeats the words above it, so screen readers skip it.
-view RangeLine(standing: Standing, first: Side) {
+view RangeLine(summary: Summary, first: Side) {
   // How far along the line a balance is, in percent. The line always takes in zero.
   fn place(balance: Int) -> Int {
-    (least, most) = (min(0, standing.low), max(0, standing.high))
+    (least, most) = (min(0, summary.standing.low), max(0, summary.standing.high))
     if least == most { return 50 }
     distance = if first == :left { most - balance } else { balance - least }
     20 + distance * 60 / (most - least)
   }
 
+  standing = summary.standing
   (low, high) = (place(standing.low), place(standing.high))
 
   <div class="range-line" aria-hidden="true">
@@ -63,9 +63,11 @@ view RangeLine(standing: Standing, first: Side) {
     }
     <div class="zero" style.left="{place(0)}%"><span>"even"</span></div>
     <div class="marker" style.left="{place(standing.agreed)}%"></div>
-    <span class="toward {phrases.color(first)}">"← {phrases.name(first)} is owed"</span>
-    <span class="toward {phrases.color(first.other())}">
-      "{phrases.name(first.other())} is owed →"
+    <span class="toward {phrases.color_on_sheet(first)}">
+      "← {summary.names.on(first)} is owed"
+    </span>
+    <span class="toward {phrases.color_on_sheet(first.other())}">
+      "{summary.names.on(first.other())} is owed →"
     </span>
   </div>
 }

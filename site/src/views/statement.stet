@@ -4,14 +4,16 @@ import extra/data_table { Query, column }
 import widgets/toasts
 import ../books
 import ../phrases
-import ../report { Part }
+import ../report
+import ../rules/sheet { Gauge, Line, Part, Sheet }
+import ../rules/sides { Pair }
 import ./balance { Balance }
 import ./transfers { Transfers }
 
-action copy_statement() {
+action copy_statement(text: Text) {
   skip if running
 
-  if await Clipboard.write(report.as_text()) {
+  if await Clipboard.write(text) {
     toasts.show("Copied, and ready to paste into a message.")
   } else {
     toasts.show("This browser wouldn't copy it. You could print it instead.", kind: :error)
@@ -19,75 +21,74 @@ action copy_statement() {
 }
 
 pub view Statement() {
+  live shown = report.sheet_of(books.outlook)
+  live names = @shown.summary.names
+
   <article class="statement">
     <header>
-      <hgroup><h2>{report.title()}</h2><p>{report.parties()}</p></hgroup>
+      <hgroup><h2>{report.title()}</h2><p>{report.parties(@names)}</p></hgroup>
       <div class="row screen-only">
-        <button on.click={copy_statement()}><Icon name={icons.clipboard}/>"Copy as text"</button>
+        <button on.click={copy_statement(report.as_text(@shown))}>
+          <Icon name={icons.clipboard}/>"Copy as text"
+        </button>
         <button class="primary" on.click={Window.print()}>
           <Icon name={icons.printer}/>"Print"
         </button>
       </div>
     </header>
-    <Balance first={report.sides[0]}/>
-    <div class="columns"><Working/><Caps/></div>
-    for part in Part.all { <Items part={part}/> }
+    <Balance summary={@shown.summary}/>
+    <div class="columns"><Working shown={@shown}/><Caps caps={@shown.caps} names={@names}/></div>
+    for part in Part.all {
+      <Items part={part} lines={@shown.lines_in(part)} names={@names}/>
+    }
     <small class="muted">
       "Only agreed items are in the agreed amount. The range is the least and the most that it can become as the open items are agreed or withdrawn. Shares are shown before caps."
     </small>
   </article>
 }
 
-view Working() {
+view Working(shown: Sheet) {
   <section>
     <h3>"How the agreed amount is reached"</h3>
     <dl class="working">
-      for (label, amount) in report.steps key label { <div><dt>{label}</dt><dd>{amount}</dd></div> }
-      agreed = books.standing.agreed
-      <div class="total">
-        <dt>
-          if agreed == 0 { "Nothing is owed" } else { {phrases.owes(phrases.debtor(agreed))} }
-        </dt>
-        <dd>{phrases.money(agreed.abs())}</dd>
-      </div>
+      for step in shown.steps key step.label {
+        <div><dt>{step.label}</dt><dd>{step.amount}</dd></div>
+      }
+      <div class="total"><dt>{shown.total.label}</dt><dd>{shown.total.amount}</dd></div>
     </dl>
-    <Transfers/>
+    <Transfers receipts={shown.receipts}/>
   </section>
 }
 
-view Caps() {
-  if report.caps.is_empty() { return }
+view Caps(caps: List<Gauge>, names: Pair<Text>) {
+  if caps.is_empty() { return }
 
   <section>
     <h3>"Caps used in {books.quarter.year}"</h3>
-    for i, cap in report.caps key i {
-      <div class="cap {phrases.color(cap.side)}">
-        <span>"{cap.category}, {phrases.name(cap.side)}"</span>
-        <span class="muted">{report.describe_cap(cap)}</span>
-        <div class="gauge">
-          <div style.width="{if cap.limit == 0 { 100 } else { cap.used * 100 / cap.limit }}%"></div>
-        </div>
+    for i, cap in caps key i {
+      <div class="cap {phrases.color_on_sheet(cap.side)}">
+        <span>"{cap.category}, {names.on(cap.side)}"</span>
+        <span class="muted">{cap.use}</span>
+        <div class="gauge"><div style.width="{cap.percent}%"></div></div>
       </div>
     }
   </section>
 }
 
 // A statement is a document, so each table has all its rows on one page, in order of date.
-view Items(part: Part) {
-  live lines = report.lines(part)
+view Items(part: Part, lines: List<Line>, names: Pair<Text>) {
   live columns = [
     column("title", "Item", sortable: false, cell_class: "wrap"),
     column("day", "Date", sortable: false, width: 125),
     column("parent", "Listed by", sortable: false, width: 110, cell_class: "wrap"),
     money_column("amount", "Amount"),
-    money_column("first", "{phrases.name(report.sides[0])}'s share", hidden: part == :left_out),
-    money_column("second", "{phrases.name(report.sides[1])}'s share", hidden: part == :left_out),
+    money_column("first", "{names.left}'s share", hidden: part == :left_out),
+    money_column("second", "{names.right}'s share", hidden: part == :left_out),
   ]
-  live table = data_table.table(@lines, line => "{line.id}", @columns, Query {
-    page_size: max(1, @lines.size),
-  })
+  live table =
+    data_table.table(lines, line => "{line.id}", @columns, Query { page_size: max(1, lines.size) })
 
-  if @lines.is_empty() { return }
+  if lines.is_empty() { return }
 
   <section class="part-{part.name}">
     <h3>{part.heading}</h3>

@@ -7,17 +7,18 @@ import ../report
 import ../rules/dates { Day }
 import ../rules/ledger { Transfer }
 import ../rules/money { Cents }
+import ../rules/sheet { Receipt }
 import ./dialogs { FormDialog }
 
-pub view Transfers() {
+pub view Transfers(receipts: List<Receipt>) {
   <div class="transfers">
-    for transfer in books.current.transfers if transfer.quarter == books.quarter {
-      (id, payer, amount) = (transfer.id, transfer.payer, phrases.money(transfer.amount))
+    for receipt in receipts {
+      id = receipt.id
       <p class="row muted">
-        "{name(payer)} paid {name(payer.other())} {amount} on {locale.date(transfer.day)}."
+        {receipt.sentence}
         <button
           class="small ghost icon screen-only"
-          aria-label="Remove the payment of {amount}"
+          aria-label="Remove the payment of {receipt.amount}"
           on.click={books.change(it => it.transfers.retain(other => other.id != id))}
         >
           <Icon name={icons.trash_2}/>

@@ -2,6 +2,7 @@
 import widgets/tabs
 import ../books
 import ../phrases
+import ../report
 import ./balance { Balance }
 import ./file_actions { FileActions }
 import ./lists { Lists }
@@ -38,11 +39,15 @@ pub view Workspace() {
     }
     <tabs.Panel id="sections" class="stack roomy">
       match @section {
-        :lists => { <Balance first={:left}/> <Lists/> }
-        :agreement => { <Balance first={:left}/> <Terms/> }
+        :lists => { <TodaysBalance/> <Lists/> }
+        :agreement => { <TodaysBalance/> <Terms/> }
         :statement => <Statement/>
       }
     </tabs.Panel>
     <FileActions/>
   </main>
+}
+
+view TodaysBalance() {
+  <Balance summary={report.summary_of(books.outlook)} first={phrases.side_on_sheet(:left)}/>
 }
