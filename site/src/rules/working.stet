@@ -3,6 +3,7 @@ import ./agreement { Category }
 import ./dates { Quarter, first_year, last_year }
 import ./exact
 import ./expenses { Counting, Expense, Item, Kind }
+import ./journal { Posting }
 import ./ledger { Ledger }
 import ./review { Entry }
 import ./settlement
@@ -142,6 +143,30 @@ fn over_caps(ledger: Ledger, side: Side, through: Quarter) -> Int {
   }
 
   total
+}
+
+// What each item, each payment and each parent's caps add to the agreed amount, even if it's nothing.
+pub fn postings(ledger: Ledger, entries: [Entry], through: Quarter) -> List<Posting> {
+  claim if has_distinct_ids(ledger) and review.are_rows_of(ledger, entries) {
+    result.sum(it => it.amount) == exact.balance(ledger, Counting { through })
+  } by {
+    balance_adds_up(ledger, through)
+  }
+
+  items = entries.map(entry => Posting {
+    subject: :item(entry.item),
+    amount: if entry.item.mark == :agreed and entry.item.quarter() <= through { entry.effect } else { 0 },
+  })
+
+  transfers = ledger.transfers.map(it => Posting {
+    subject: :transfer(it),
+    amount: Int(it.paid_by(:left, through)) - it.paid_by(:right, through),
+  })
+
+  items + transfers + [
+    Posting { subject: :caps(:left), amount: over_caps(ledger, :left, through) },
+    Posting { subject: :caps(:right), amount: -over_caps(ledger, :right, through) },
+  ]
 }
 
 // How much of one parent's cap the agreed items have used, and how far they've gone over it.
