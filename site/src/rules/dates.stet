@@ -13,6 +13,8 @@ pub data Quarter { year: Year, number: Int where 1 <= it <= 4 }
 pub Quarter is Json
 pub Quarter is Ordered
 
+pub const first_quarter = Quarter { year: first_year, number: 1 }
+
 pub fn Quarter.containing(day: Day) -> Quarter {
   Quarter { year: day.year, number: (day.month + 2) / 3 }
 }

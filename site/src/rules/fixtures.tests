@@ -4,8 +4,11 @@ import ./dates { Quarter, day }
 import ./expenses { Item, Mark }
 import ./ledger { Ledger, Transfer }
 import ./money { Cents }
+import ./settlement
+import ./sheet { Figure, Sheet, Summary }
 import ./sides { Pair, Side }
 
+pub const summer = Quarter { year: 2026, number: 3 }
 pub const autumn = Quarter { year: 2026, number: 4 }
 pub const health = 1
 pub const school = 2
@@ -47,4 +50,24 @@ pub fn link_and_agree(edit ledger: Ledger, id: Int, target: Int) {
 
 pub fn pay(edit ledger: Ledger, payer: Side, amount: Cents) {
   ledger.add_transfer(Transfer { id: 0, payer, amount, day: day("2027-01-08"), quarter: autumn })
+}
+
+// A statement with its figures, and hardly any of the words that the page would give it.
+pub fn sheet_of(ledger: Ledger, quarter: Quarter) -> Sheet {
+  summary = Summary {
+    names: ledger.names,
+    standing: settlement.standing(ledger, quarter),
+    agreed: "",
+    range: "",
+    open_items: 0,
+    unanswered: 0,
+    stray_refunds: 0,
+  }
+
+  Sheet { summary, steps: [], total: Figure { label: "", amount: "" }, receipts: [], caps: [], lines: [] }
+}
+
+pub fn close(edit ledger: Ledger, quarter: Quarter) {
+  before = copy ledger
+  ledger.close(quarter, day("2027-01-08"), it => sheet_of(before, it))
 }

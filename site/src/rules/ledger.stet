@@ -3,6 +3,7 @@
 import json { Json }
 import text_search
 import ./agreement { Category }
+import ./closings { Closed }
 import ./consent { Consent }
 import ./dates { Day, Quarter }
 import ./edits {
@@ -12,7 +13,10 @@ import ./edits {
 }
 import ./expenses { Expense, Item, Kind, Mark, Origin, starts_with_its_cost }
 import ./money { Cents }
+import ./review
+import ./sheet { Sheet }
 import ./sides { Pair, Side }
+import ./working
 
 // Money that one parent has paid the other. It counts toward the statement for `quarter`, though
 // it's usually paid after that has ended.
@@ -33,6 +37,7 @@ pub type Ledger {
   separate_bills: List<(Int, Int)> = [],  // The same, for those that only aren't one bill.
   pub readonly next_id: Int = 1,
   pub is_example: Bool = false,
+  pub readonly closed: Closed = Closed(),
 }
   // The shares that an expense's refunds follow are those of its earliest payment.
   claim every expense in @expenses { starts_with_its_cost(expense.items) }
@@ -77,6 +82,7 @@ pub fn Ledger.swapped(self) -> Ledger {
     categories: @categories.map(category => category.swapped()),
     expenses: @expenses.map(expense => expense.swapped()),
     transfers: @transfers.map(transfer => Transfer { ..transfer, payer: transfer.payer.other() }),
+    closed: @closed.swapped(),
   }
 }
 
@@ -553,3 +559,17 @@ pub fn Ledger.add_transfer(edit self, transfer: Transfer) {
   id = @take_id()
   @transfers.push(Transfer { ..transfer, id })
 }
+
+// Closes a quarter that has begun, and all earlier ones. `sheet_of` gives each one's statement.
+pub fn Ledger.close(edit self, through: Quarter, today: Day, sheet_of: fn(Quarter) -> Sheet) {
+  if not @closed.can_close(through, today) { return }
+  entries = review.entries(self, [])
+  var closed = copy @closed
+  while closed.first_open() is some(quarter) and quarter <= through {
+    closed.close_next(sheet_of(quarter), working.postings(self, entries, quarter), today, @next_id)
+  }
+
+  @closed = closed
+}
+
+pub fn Ledger.reopen(edit self, quarter: Quarter) { @closed.reopen(quarter) }

@@ -1,9 +1,9 @@
 // Ledgers that are built by random edits. There are few ids and dates, so that edits often meet.
 import json
 import ./agreement { Cap, CapChange, ShareChange }
-import ./dates { day }
+import ./dates { Quarter, day }
 import ./expenses { Item, Kind }
-import ./fixtures { amend, ann_and_bo, pay }
+import ./fixtures { amend, ann_and_bo, close, pay }
 import ./ledger { ItemDraft, Ledger }
 import ./matching
 import ./review
@@ -79,6 +79,33 @@ pub fn apply(edit ledger: Ledger, change: Edit) {
     :agree_all => for item in ledger.items() { ledger.mark(item.id, :agreed) }
     :agree_unreviewed(one, other) => ledger.agree_unreviewed([one, other])
     :pay(side, amount) => pay(edit ledger, side, amount)
+  }
+}
+
+// What else can happen to lists whose quarters get closed.
+pub type Move =
+  | change(Edit)
+  | add(Draw)
+  | remove_payment
+  | set_share(Amount)
+  | set_cap(Side, Amount)
+  | swap
+  | close(DateIndex)
+  | reopen
+
+pub const some_quarters: List<Quarter> = some_dates.map(date => Quarter.containing(day(date)))
+
+pub fn make(edit ledger: Ledger, move: Move) {
+  match move {
+    :change(change) => apply(edit ledger, change)
+    :add(draw) => ledger.add(Item { ..draw.item(0), mark: :agreed }, draw.category)
+    :remove_payment => _ = ledger.transfers.pop()
+    :set_share(share) => amend(edit ledger, it => it.left_share = share)
+    :set_cap(:left, limit) => amend(edit ledger, it => it.caps.left = Cap { limit })
+    :set_cap(:right, limit) => amend(edit ledger, it => it.caps.right = Cap { limit })
+    :swap => ledger = ledger.swapped()
+    :close(date) => close(edit ledger, some_quarters[date])
+    :reopen => if copy ledger.closed.through is some(latest) { ledger.reopen(latest) }
   }
 }
 
