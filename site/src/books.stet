@@ -38,6 +38,7 @@ pub live outlook = outlook_to(@quarter)
 pub live suggestions = @outlook.suggestions
 pub live open_entries = @outlook.open_entries
 pub live standing = @outlook.standing
+pub live closing = @current.closed.closing_of(@quarter)
 
 // What's owed, and what's still to be decided, up to the end of a quarter.
 pub data Outlook {

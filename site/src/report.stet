@@ -112,9 +112,13 @@ pub fn title() -> Text { "Children's costs, {books.quarter.label()}" }
 
 pub fn parties(names: Pair<Text>) -> Text { "Between {names.left} and {names.right}" }
 
+pub fn closed_on() -> Text? { "Closed on {locale.date(try books.closing?.closed_on)}" }
+
 pub fn as_text(shown: Sheet) -> Text {
   summary = shown.summary
-  var text = "{title()}\n{parties(summary.names)}\n\nAgreed: {summary.agreed}\n"
+  var text = "{title()}\n{parties(summary.names)}\n"
+  if closed_on() is some(closed) { text.add("{closed}\n") }
+  text.add("\nAgreed: {summary.agreed}\n")
   for step in shown.steps { text.add("- {step.label}: {step.amount}\n") }
   if summary.open_items > 0 {
     text.add("\nOnce the open items are decided: {summary.range}\n")

@@ -1,7 +1,25 @@
 // Steps and readings that the page tests share.
 import json
 import test_tabs { BrowserTab, css, open_tab }
+import ./rules/fixtures { enter, school }
 import ./rules/ledger { Ledger }
+import ./rules/sides { Pair }
+import ./rules/starting
+
+// Noon on January 8, 2027.
+pub const january_8 = 1_799_409_600_000
+
+pub fn equal_shares() -> Ledger { starting.fresh(Pair { left: "Ann", right: "Bo" }) }
+
+// Bo owes Ann $190.00 for Oct–Dec 2026, and $190.00 more if the ski weekend is agreed.
+pub fn four_bills() -> Ledger {
+  var ledger = equal_shares()
+  enter(edit ledger, :left, "2026-10-06", "Dentist", 20_000, mark: :agreed)
+  enter(edit ledger, :left, "2026-11-06", "Glasses", 30_000, mark: :agreed)
+  enter(edit ledger, :left, "2026-11-21", "Ski weekend", 38_000, mark: :questioned, category: 3)
+  enter(edit ledger, :right, "2026-11-14", "Trip", 12_000, mark: :agreed, category: school)
+  ledger
+}
 
 pub fn open_example() -> BrowserTab {
   tab = open_tab("/")
@@ -49,4 +67,16 @@ pub fn add_item(tab: BrowserTab, parent: Str, title: Str, amount: Str, date: Str
   tab.type("Amount", amount)
   tab.type("Date", date)
   tab.click("Save")
+}
+
+// Closes the quarter that's shown, and stays on its statement.
+pub fn close_quarter(tab: BrowserTab) {
+  tab.click("Statement")
+  tab.click("Close this quarter")
+  tab.click("Close the quarter")
+}
+
+pub fn copied_statement(tab: BrowserTab) -> Text {
+  tab.click("Copy as text")
+  tab.copied() else panic("nothing was copied")
 }

@@ -15,6 +15,7 @@ header {
 
 h2 { font-size: 1.7rem }
 h3 { margin: 0 0 .75rem; font: 600 1.15rem var(--font-heading); break-after: avoid }
+.statement .closed-on { display: flex; align-items: center; gap: .4rem; color: inherit; font-weight: 600 }
 .columns { gap: 2rem 3rem }
 
 .working { margin: 0 }

@@ -8,6 +8,7 @@ import ../report
 import ../rules/sheet { Gauge, Line, Part, Sheet }
 import ../rules/sides { Pair }
 import ./balance { Balance }
+import ./closing { ClosingButton }
 import ./transfers { Transfers }
 
 action copy_statement(text: Text) {
@@ -21,13 +22,20 @@ action copy_statement(text: Text) {
 }
 
 pub view Statement() {
-  live shown = report.sheet_of(books.outlook)
+  live shown = books.closing?.sheet else report.sheet_of(books.outlook)
   live names = @shown.summary.names
 
   <article class="statement">
     <header>
-      <hgroup><h2>{report.title()}</h2><p>{report.parties(@names)}</p></hgroup>
+      <hgroup>
+        <h2>{report.title()}</h2>
+        <p>{report.parties(@names)}</p>
+        if report.closed_on() is some(closed) {
+          <p class="closed-on"><Icon name={icons.lock}/>{closed}</p>
+        }
+      </hgroup>
       <div class="row screen-only">
+        <ClosingButton key={books.quarter}/>
         <button on.click={copy_statement(report.as_text(@shown))}>
           <Icon name={icons.clipboard}/>"Copy as text"
         </button>
