@@ -1,5 +1,6 @@
 // The steps from a quarter's items to its agreed amount, so that a parent can check it by hand.
 import ./agreement { Category }
+import ./changes { Change }
 import ./dates { Quarter, first_year, last_year }
 import ./exact
 import ./expenses { Counting, Expense, Item, Kind }
@@ -29,6 +30,22 @@ spec fn has_distinct_ids(ledger: Ledger) -> Bool {
     and every i, a in ledger.categories {
       every j, b in ledger.categories { i == j or a.id != b.id }
     }
+}
+
+// The first statement that isn't closed has `as_closed` and its changes, in place of a step that
+// brings forward one figure.
+pub data Working { as_closed: Int? = none, changes: List<Change> = [], steps: List<Step> }
+
+pub fn working_for(ledger: Ledger, entries: [Entry], quarter: Quarter) -> Working {
+  all = steps(ledger, entries, quarter)
+  latest = ledger.closed.through else return Working { steps: all }
+  if quarter.plus(-1) != latest { return Working { steps: all } }
+
+  Working {
+    as_closed: ledger.closed.amount(latest),
+    changes: changes.since(ledger.closed, postings(ledger, entries, latest), ledger.sides_by_name()[0]),
+    steps: all.filter(step => step.source != :brought_forward),
+  }
 }
 
 pub fn steps(ledger: Ledger, entries: [Entry], quarter: Quarter) -> List<Step> {
