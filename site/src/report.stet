@@ -3,6 +3,7 @@
 import locale
 import ./books { Outlook }
 import ./phrases { money, name }
+import ./rules/changes { Change }
 import ./rules/dates { Quarter }
 import ./rules/ledger { Transfer }
 import ./rules/review { Entry }
@@ -10,6 +11,8 @@ import ./rules/settlement { Standing }
 import ./rules/sheet { Figure, Gauge, Line, Part, Receipt, Sheet, Summary }
 import ./rules/sides { Pair }
 import ./rules/working { CapUse, Source }
+
+pub const changes_heading = "Changes to closed quarters"
 
 pub live sides = books.current.sides_by_name()
 
@@ -30,14 +33,20 @@ pub fn summary_of(outlook: Outlook) -> Summary {
 // A quarter's statement, as the lists stand today.
 pub fn sheet_of(outlook: Outlook) -> Sheet {
   (quarter, agreed) = (outlook.quarter, outlook.standing.agreed)
+  worked = working.working_for(books.current, books.entries, quarter)
 
-  // The working is told as the debt of whoever ends up owing, so it never ends below zero.
-  debtor = phrases.debtor(agreed)
+  // The working is told as the debt of whoever ends up owing, so it never ends below zero. If that's
+  // nobody, it's told as that of whoever owed at closing.
+  debtor = phrases.debtor(if agreed == 0 { worked.as_closed else 0 } else { agreed })
   sign = if debtor == :right { 1 } else { -1 }
   Sheet {
     summary: summary_of(outlook),
-    steps: working.steps(books.current, books.entries, quarter)
-      .map(step => Figure { label: describe(step.source), amount: money(sign * step.amount) }),
+    as_closed: worked.as_closed.map(it => Figure { label: "Brought forward, as closed", amount: money(sign * it) }),
+    changes: worked.changes.map(change => {
+      (label, note) = describe_change(change)
+      Figure { label, note, amount: money(sign * change.amount) }
+    }),
+    steps: worked.steps.map(it => Figure { label: describe(it.source), amount: money(sign * it.amount) }),
     total: Figure {
       label: if agreed == 0 { "Nothing is owed" } else { phrases.owes(debtor) },
       amount: money(agreed.abs()),
@@ -57,6 +66,19 @@ fn describe(source: Source) -> Text {
     :refunds(side) => "{name(side.other())}'s share of refunds to {name(side)}"
     :over_cap(side) => "Adjustment for {name(side)}'s yearly caps"
     :transfers(side) => "Paid by {name(side)} to {name(side.other())}"
+  }
+}
+
+// What changed, and what happened to it.
+fn describe_change(change: Change) -> (Text, Text) {
+  match change.event {
+    :recorded(it) => (describe(:transfers(it.payer)), "{locale.date(it.day)} · payment recorded")
+    :removed(it) => (describe(:transfers(it.payer)), "{locale.date(it.day)} · payment removed")
+    :item(item, cause) => (item.title, "{locale.date(item.day)} · {cause.label}")
+    :caps(side) => {
+      is_less = (change.amount > 0) == (side == :right)
+      (describe(:over_cap(side)), "They now take off {if is_less { "less" } else { "more" }}")
+    }
   }
 }
 
@@ -119,6 +141,12 @@ pub fn as_text(shown: Sheet) -> Text {
   var text = "{title()}\n{parties(summary.names)}\n"
   if closed_on() is some(closed) { text.add("{closed}\n") }
   text.add("\nAgreed: {summary.agreed}\n")
+  if shown.as_closed is some(start) { text.add("- {start.label}: {start.amount}\n") }
+  for i, change in shown.changes {
+    if i == 0 { text.add("- {changes_heading}\n") }
+    text.add("  - {change.label} ({change.note}): {change.amount}\n")
+  }
+
   for step in shown.steps { text.add("- {step.label}: {step.amount}\n") }
   if summary.open_items > 0 {
     text.add("\nOnce the open items are decided: {summary.range}\n")

@@ -16,7 +16,7 @@ pub data Summary {
 }
 
 // One line of the working.
-pub data Figure { label: Text, amount: Text }
+pub data Figure { label: Text, note: Text = "", amount: Text }
 
 // A payment between the parents.
 pub data Receipt { key id: Int, sentence: Text, amount: Text }
@@ -47,6 +47,8 @@ pub Line is fields.Fields
 
 pub data Sheet {
   summary: Summary,
+  as_closed: Figure? = none,
+  changes: List<Figure> = [],
   steps: List<Figure>,
   total: Figure,
   receipts: List<Receipt>,

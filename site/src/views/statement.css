@@ -18,7 +18,7 @@ h3 { margin: 0 0 .75rem; font: 600 1.15rem var(--font-heading); break-after: avo
 .statement .closed-on { display: flex; align-items: center; gap: .4rem; color: inherit; font-weight: 600 }
 .columns { gap: 2rem 3rem }
 
-.working { margin: 0 }
+.working dl { margin: 0 }
 
 .working div {
   display: flex;
@@ -26,11 +26,16 @@ h3 { margin: 0 0 .75rem; font: 600 1.15rem var(--font-heading); break-after: avo
   gap: 1rem;
   padding-block: .45rem;
   border-top: 1px solid var(--border);
+  break-inside: avoid;
 }
 
 .working dt { color: inherit; font: inherit }
 .working dd { margin: 0; font-variant-numeric: tabular-nums; white-space: nowrap }
 .working .total { border-top-color: currentColor; border-bottom: 3px double; font-weight: 600 }
+.working small { display: block }
+
+.changes { margin-bottom: .5rem; padding-left: .75rem; border-left: 3px solid var(--open) }
+.changes h4 { margin: 0; padding-block: .45rem; font-size: 1rem; font-weight: 600; break-after: avoid }
 
 .cap {
   display: flex;

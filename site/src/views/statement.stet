@@ -5,7 +5,7 @@ import widgets/toasts
 import ../books
 import ../phrases
 import ../report
-import ../rules/sheet { Gauge, Line, Part, Sheet }
+import ../rules/sheet { Figure, Gauge, Line, Part, Sheet }
 import ../rules/sides { Pair }
 import ./balance { Balance }
 import ./closing { ClosingButton }
@@ -58,14 +58,33 @@ pub view Statement() {
 view Working(shown: Sheet) {
   <section>
     <h3>"How the agreed amount is reached"</h3>
-    <dl class="working">
-      for step in shown.steps key step.label {
-        <div><dt>{step.label}</dt><dd>{step.amount}</dd></div>
+    <div class="working">
+      if shown.as_closed is some(start) { <dl><Step figure={start}/></dl> }
+      if not shown.changes.is_empty() {
+        <section class="changes">
+          <h4>{report.changes_heading}</h4>
+          <dl>
+            for i, change in shown.changes key i { <Step class="change" figure={change}/> }
+          </dl>
+        </section>
       }
-      <div class="total"><dt>{shown.total.label}</dt><dd>{shown.total.amount}</dd></div>
-    </dl>
+      <dl>
+        for i, step in shown.steps key i { <Step figure={step}/> }
+        <Step class="total" figure={shown.total}/>
+      </dl>
+    </div>
     <Transfers receipts={shown.receipts}/>
   </section>
+}
+
+view Step(figure: Figure, ...div) {
+  <div ...>
+    <dt>
+      {figure.label}
+      if figure.note != "" { <small class="muted">{figure.note}</small> }
+    </dt>
+    <dd>{figure.amount}</dd>
+  </div>
 }
 
 view Caps(caps: List<Gauge>, names: Pair<Text>) {
