@@ -35,8 +35,8 @@ Each line has a date, a title, an amount and perhaps a category. A line that can
 ### Closing a quarter
 
 - Any quarter that has begun can be closed, whatever is open or waiting. That closes every earlier one too, even an empty one, each as it stands. Only the latest closed quarter can be reopened, which discards its kept statement. Both ask first and can be undone. Neither goes ahead if the lists change while it's asking.
-- A closed statement is kept word for word, with its dates and amounts written as they were then, in the browser and in a saved file. Printing or copying it gives that statement alone.
-- Beneath it on screen are the payments for that quarter that have been recorded or removed since, and today's figure if that differs.
+- A closed statement is kept word for word, with its dates and amounts written as they were then, in the browser and in a saved file.
+- Beneath it are the payments for that quarter that have been recorded or removed since, and today's figure if that differs. Those are printed and copied too, after a dividing line. A payment that's on the statement can still be removed there, and the statement keeps it.
 - A closed quarter's lists can still be edited, and show today's figures. The first statement that isn't closed starts with the amount as closed, even if that's nothing, and lists what has moved it since: payments, then items by date, then caps. If it ends with nothing owed, its working is told as the debt of whoever owed as closed.
 
 An item has a line if its part in the agreed amount, before caps, is different. The line has its latest title and date, or for a deleted item those that it had at the latest closing. It says the first of these that applies:

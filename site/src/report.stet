@@ -13,6 +13,7 @@ import ./rules/sides { Pair }
 import ./rules/working { CapUse, Source }
 
 pub const changes_heading = "Changes to closed quarters"
+pub const afterwards_heading = "Since this statement was closed"
 
 pub live sides = books.current.sides_by_name()
 
@@ -35,25 +36,29 @@ pub fn sheet_of(outlook: Outlook) -> Sheet {
   (quarter, agreed) = (outlook.quarter, outlook.standing.agreed)
   worked = working.working_for(books.current, books.entries, quarter)
 
-  // The working is told as the debt of whoever ends up owing, so it never ends below zero. If that's
-  // nobody, it's told as that of whoever owed at closing.
+  // The working is told as the debt of whoever ends up owing, so it never ends below zero. If
+  // that's nobody, it's told as that of whoever owed at closing.
   debtor = phrases.debtor(if agreed == 0 { worked.as_closed else 0 } else { agreed })
   sign = if debtor == :right { 1 } else { -1 }
   Sheet {
     summary: summary_of(outlook),
-    as_closed: worked.as_closed.map(it => Figure { label: "Brought forward, as closed", amount: money(sign * it) }),
+    as_closed: worked.as_closed.map(it => Figure {
+      label: "Brought forward, as closed",
+      amount: money(sign * it),
+    }),
     changes: worked.changes.map(change => {
       (label, note) = describe_change(change)
       Figure { label, note, amount: money(sign * change.amount) }
     }),
-    steps: worked.steps.map(it => Figure { label: describe(it.source), amount: money(sign * it.amount) }),
+    steps: worked.steps.map(it => Figure {
+      label: describe(it.source),
+      amount: money(sign * it.amount),
+    }),
     total: Figure {
       label: if agreed == 0 { "Nothing is owed" } else { phrases.owes(debtor) },
       amount: money(agreed.abs()),
     },
-    receipts: books.current.transfers
-      .filter(it => it.quarter == quarter)
-      .map(it => receipt_for(it)),
+    receipts: receipts_for(quarter),
     caps: working.cap_uses(books.current, quarter).map(cap => gauge_for(cap)),
     lines: books.entries.filter_map(entry => line_for(entry, try part_for(entry, quarter))),
   }
@@ -80,6 +85,10 @@ fn describe_change(change: Change) -> (Text, Text) {
       (describe(:over_cap(side)), "They now take off {if is_less { "less" } else { "more" }}")
     }
   }
+}
+
+fn receipts_for(quarter: Quarter) -> List<Receipt> {
+  books.current.transfers.filter(it => it.quarter == quarter).map(it => receipt_for(it))
 }
 
 fn receipt_for(transfer: Transfer) -> Receipt {
@@ -130,6 +139,30 @@ fn line_for(entry: Entry, part: Part) -> Line {
   }
 }
 
+// What has happened to a closed quarter. It has today's figure only if that differs.
+pub data SinceClosing { recorded: List<Receipt>, removed: List<Text>, today: Text? }
+
+pub fn SinceClosing.sentences(self) -> List<Text> {
+  @recorded.map(it => it.sentence) + @removed + [@today].filter_map(it => it)
+}
+
+pub fn since_closing() -> SinceClosing? {
+  kept = try books.closing?.sheet.receipts
+  now = receipts_for(books.quarter)
+  agreed = books.standing.agreed
+  SinceClosing {
+    recorded: now.filter(it => not kept.any(other => other.id == it.id)),
+    removed: kept
+      .filter(it => not now.any(other => other.id == it.id))
+      .map(it => "Payment removed: {it.sentence}"),
+    today: if agreed == books.current.closed.amount(books.quarter) {
+      none
+    } else {
+      "{phrases.debt(agreed)} today."
+    },
+  }
+}
+
 pub fn title() -> Text { "Children's costs, {books.quarter.label()}" }
 
 pub fn parties(names: Pair<Text>) -> Text { "Between {names.left} and {names.right}" }
@@ -158,6 +191,11 @@ pub fn as_text(shown: Sheet) -> Text {
       if i == 0 { text.add("\n{part.heading}\n") }
       text.add("- {line_as_text(line, summary.names)}\n")
     }
+  }
+
+  for i, sentence in since_closing()?.sentences() else [] {
+    if i == 0 { text.add("\n----------\n{afterwards_heading}\n") }
+    text.add("- {sentence}\n")
   }
 
   text

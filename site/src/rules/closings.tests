@@ -1,7 +1,6 @@
 import json
 import ./dates { day }
 import ./fixtures { ann_and_bo, autumn, close, enter, summer }
-import ./ledger { Ledger }
 import ./random_edits { Move, Draw, edited, make, some_quarters }
 import ./saved
 import ./settlement { standing }

@@ -64,7 +64,14 @@ pub fn sheet_of(ledger: Ledger, quarter: Quarter) -> Sheet {
     stray_refunds: 0,
   }
 
-  Sheet { summary, steps: [], total: Figure { label: "", amount: "" }, receipts: [], caps: [], lines: [] }
+  Sheet {
+    summary,
+    steps: [],
+    total: Figure { label: "", amount: "" },
+    receipts: [],
+    caps: [],
+    lines: [],
+  }
 }
 
 pub fn close(edit ledger: Ledger, quarter: Quarter) {

@@ -43,7 +43,11 @@ pub fn working_for(ledger: Ledger, entries: [Entry], quarter: Quarter) -> Workin
 
   Working {
     as_closed: ledger.closed.amount(latest),
-    changes: changes.since(ledger.closed, postings(ledger, entries, latest), ledger.sides_by_name()[0]),
+    changes: changes.since(
+      ledger.closed,
+      postings(ledger, entries, latest),
+      ledger.sides_by_name()[0],
+    ),
     steps: all.filter(step => step.source != :brought_forward),
   }
 }
@@ -162,7 +166,8 @@ fn over_caps(ledger: Ledger, side: Side, through: Quarter) -> Int {
   total
 }
 
-// What each item, each payment and each parent's caps add to the agreed amount, even if it's nothing.
+// What each item, each payment and each parent's caps add to the agreed amount, even if it's
+// nothing.
 pub fn postings(ledger: Ledger, entries: [Entry], through: Quarter) -> List<Posting> {
   claim if has_distinct_ids(ledger) and review.are_rows_of(ledger, entries) {
     result.sum(it => it.amount) == exact.balance(ledger, Counting { through })
@@ -172,7 +177,11 @@ pub fn postings(ledger: Ledger, entries: [Entry], through: Quarter) -> List<Post
 
   items = entries.map(entry => Posting {
     subject: :item(entry.item),
-    amount: if entry.item.mark == :agreed and entry.item.quarter() <= through { entry.effect } else { 0 },
+    amount: if entry.item.mark == :agreed and entry.item.quarter() <= through {
+      entry.effect
+    } else {
+      0
+    },
   })
 
   transfers = ledger.transfers.map(it => Posting {

@@ -54,7 +54,7 @@ test "the first open statement starts as closed, and a later one brings forward 
 
 test "a payment, a deletion, an agreed item and a late receipt each get a line" {
   tab = four_bills_closed()
-  kept = copied_statement(tab)
+  kept = text_of(tab, ".statement")
   tab.click("Record a payment")
   tab.click("Save")
   paid = "Paid by Bo to Ann Jan 8, 2027 · payment recorded −$190.00"
@@ -76,7 +76,7 @@ test "a payment, a deletion, an agreed item and a late receipt each get a line" 
 
   tab.click("Statement")
   expect text_of(tab, ".what b") == "Dentist | Glasses | Trip | Ski weekend"
-  expect text_of(tab, ".remarks") == "Questioned" and copied_statement(tab) == kept
+  expect text_of(tab, ".remarks") == "Questioned" and text_of(tab, ".statement") == kept
 
   tab.click("Next quarter")
   expect copied_statement(tab) == """

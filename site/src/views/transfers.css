@@ -1,2 +1,2 @@
 .transfers { display: grid; justify-items: start; gap: .5rem; margin-top: .75rem }
-.transfers p { margin: 0 }
+.receipt { margin: 0 }

@@ -10,12 +10,13 @@ import ../rules/money { Cents }
 import ../rules/sheet { Receipt }
 import ./dialogs { FormDialog }
 
-pub view Transfers(receipts: List<Receipt>) {
-  <div class="transfers">
-    for receipt in receipts {
-      id = receipt.id
-      <p class="row muted">
-        {receipt.sentence}
+// A closed statement keeps the receipt for a payment that has been removed.
+pub view Receipts(receipts: List<Receipt>) {
+  for receipt in receipts {
+    id = receipt.id
+    <p class="receipt row muted">
+      {receipt.sentence}
+      if books.current.transfers.any(it => it.id == id) {
         <button
           class="small ghost icon screen-only"
           aria-label="Remove the payment of {receipt.amount}"
@@ -23,11 +24,22 @@ pub view Transfers(receipts: List<Receipt>) {
         >
           <Icon name={icons.trash_2}/>
         </button>
-      </p>
-    }
-    <button class="screen-only" on.click={dialogs.open(:transfer)}>
-      <Icon name={icons.banknote}/>"Record a payment"
-    </button>
+      }
+    </p>
+  }
+}
+
+pub view RecordButton() {
+  <button class="screen-only" on.click={dialogs.open(:transfer)}>
+    <Icon name={icons.banknote}/>"Record a payment"
+  </button>
+}
+
+// A closed statement has its button beneath it, where the payment will go.
+pub view Transfers(receipts: List<Receipt>) {
+  <div class="transfers">
+    <Receipts receipts={receipts}/>
+    if books.closing is none { <RecordButton/> }
   </div>
 }
 

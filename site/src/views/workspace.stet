@@ -3,6 +3,7 @@ import widgets/tabs
 import ../books
 import ../phrases
 import ../report
+import ./afterwards { Afterwards, ClosedNotice }
 import ./balance { Balance }
 import ./file_actions { FileActions }
 import ./lists { Lists }
@@ -29,7 +30,10 @@ pub view Workspace() {
       >
         view label(tab) { {tab.label} }
       </tabs.Tabs>
-      <p class="running" role="status">"Agreed: " <b>{phrases.debt(books.standing.agreed)}</b></p>
+      <p class="running" role="status">
+        if books.closing is none { "Agreed: " } else { "Agreed today: " }
+        <b>{phrases.debt(books.standing.agreed)}</b>
+      </p>
     </div>
     if books.current.is_example {
       <p class="notice screen-only">
@@ -41,7 +45,7 @@ pub view Workspace() {
       match @section {
         :lists => { <TodaysBalance/> <Lists/> }
         :agreement => { <TodaysBalance/> <Terms/> }
-        :statement => <Statement/>
+        :statement => { <Statement/> <Afterwards/> }
       }
     </tabs.Panel>
     <FileActions/>
@@ -49,5 +53,6 @@ pub view Workspace() {
 }
 
 view TodaysBalance() {
+  <ClosedNotice/>
   <Balance summary={report.summary_of(books.outlook)} first={phrases.side_on_sheet(:left)}/>
 }
