@@ -120,7 +120,7 @@ view CapFields(side: Side, edit cap: TypedCap) {
       class="small"
       on.click={@cap.changes.push(TypedCapChange { since: "", limit: "" })}
     >
-      <Icon name={icons.calendar_plus}/>"{name}'s cap changes in a year"
+      <Icon name={icons.calendar_plus}/>"{name}'s cap changes from a year on"
     </button>
     if not @cap.changes.is_empty() {
       <button type="button" class="small ghost" on.click={_ = @cap.changes.pop()}>

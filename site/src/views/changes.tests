@@ -161,7 +161,7 @@ test "a cap from the new year changes nothing that's closed, but its old figure 
   )
 
   if new_cap is some(figure) {
-    tab.click("Bo's cap changes in a year")
+    tab.click("Bo's cap changes from a year on")
     tab.type("Bo's new cap", figure)
     tab.type("From the year, for Bo", "2027")
   } else {

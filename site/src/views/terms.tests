@@ -79,7 +79,7 @@ test "a cap takes another figure, or none, from a year on" {
   tab.click("Agreement")
   tab.click("Edit Activities")
   for i, (year, limit) in [("2030", ""), ("2027", "800"), ("2027", "900")] {
-    tab.click("Sam's cap changes in a year")
+    tab.click("Sam's cap changes from a year on")
     tab.type(css("dialog .two-up:nth-of-type({6 + i}) [inputmode=decimal]"), limit)
     tab.type(css("dialog .two-up:nth-of-type({6 + i}) [inputmode=numeric]"), year)
   }
