@@ -11,26 +11,30 @@ import ./sides { Side }
 // out, and `held` is the refunds that they have to pass on. Only the first can be capped.
 pub data Debt { charged: Int = 0, held: Int = 0 }
 
-// A parent's debt on the expenses of one category and year.
-pub fn debt(
+// A parent's debt on one category's expenses, for each year from the first. It takes one pass over
+// them, since closing a quarter can work out a hundred statements.
+pub fn debts_by_year(
   expenses: [Expense],
   terms: Category,
-  year: Int,
   side: Side,
   counting: Counting,
-) -> Debt {
-  claim result.charged == exact.charged(expenses, terms, year, side, counting)
-  claim result.held == exact.held(expenses, terms, year, side, counting)
+) -> List<Debt> {
+  claim result.size == last_year - first_year + 1
+  claim every i, owing in result {
+    owing.charged == exact.charged(expenses, terms, first_year + i, side, counting)
+      and owing.held == exact.held(expenses, terms, first_year + i, side, counting)
+  }
 
-  var total = Debt {}
+  var debts = List.filled(last_year - first_year + 1, Debt {})
   for expense in expenses {
-    if not expense.is_in(terms.id, year) { continue }
+    if expense.category != terms.id { continue }
     tally = expense.tally(terms, counting)
+    edit total = debts[expense.original().day.year - first_year]
     total.charged += tally.charge(side)
     total.held += tally.held(side)
   }
 
-  total
+  debts
 }
 
 // The part of a year's charges that's over a parent's cap, and so stays with the one who paid.
@@ -50,9 +54,10 @@ pub fn over_cap(terms: Category, year: Int, side: Side, charged: Int) -> Int {
 fn owed_in(expenses: [Expense], terms: Category, side: Side, counting: Counting) -> Int {
   claim result == exact.owed_in(expenses, terms, side, counting)
 
+  debts = debts_by_year(expenses, terms, side, counting)
   var total = 0
   for year in first_year..last_year + 1 {
-    owing = debt(expenses, terms, year, side, counting)
+    owing = debts[year - first_year]
     total += owing.charged - over_cap(terms, year, side, owing.charged) + owing.held
   }
 

@@ -158,8 +158,9 @@ fn over_caps(ledger: Ledger, side: Side, through: Quarter) -> Int {
 
   var total = 0
   for terms in ledger.categories {
+    debts = settlement.debts_by_year(ledger.expenses, terms, side, Counting { through })
     for year in first_year..last_year + 1 {
-      total += (cap_use(ledger, terms, side, year, through)?.over else 0)
+      total += settlement.over_cap(terms, year, side, debts[year - first_year].charged)
     }
   }
 
@@ -208,7 +209,8 @@ pub fn cap_uses(ledger: Ledger, through: Quarter) -> List<CapUse> {
 fn cap_use(ledger: Ledger, terms: Category, side: Side, year: Int, through: Quarter) -> CapUse? {
   cap = try terms.caps.on(side)
   limit = try cap.limit_in(year)
-  charged = settlement.debt(ledger.expenses, terms, year, side, Counting { through }).charged
+  debts = settlement.debts_by_year(ledger.expenses, terms, side, Counting { through })
+  charged = debts[year - first_year].charged
   CapUse {
     category: terms.name,
     side,
