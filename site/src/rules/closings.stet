@@ -2,17 +2,19 @@
 import json { Json }
 import ./dates { Day, Quarter }
 import ./journal { Difference, Posting }
-import ./sheet { Sheet }
+import ./sheet { Line, Sheet }
 
 // The statement that's kept for the quarter `since`, and for any that follow with the very same
-// one, as the empty quarters before the lists begin do. `next_id` tells what was entered
-// afterwards. `postings` has only what's new since the closing before, so each item is usually
-// stored once.
+// one, as the empty quarters before the lists begin do. `next_id` tells what was entered later.
+//
+// A browser has little room, so `postings` and the sheet's lines are only what's new since the
+// earlier closings. `line_ids` has all the statement's lines, such as those of items still open.
 pub data Closing {
   since: Quarter,
   closed_on: Day,
   next_id: Int,
   sheet: Sheet,
+  line_ids: List<Int>,
   postings: List<Posting>,
 }
 
@@ -40,6 +42,21 @@ pub fn Closed.closing_of(self, quarter: Quarter) -> read Closing? {
   @closings[try @closings.find_last_where(it => it.since <= quarter)]
 }
 
+// A closed quarter's statement, as it was when it was closed.
+pub fn Closed.sheet_of(self, quarter: Quarter) -> Sheet? {
+  closing = try @closing_of(quarter)
+  known = @latest_lines(quarter)
+  lines = closing.line_ids.map(id => known.get(id) else panic("a kept line has gone"))
+  Sheet { ..closing.sheet, lines }
+}
+
+fn Closed.latest_lines(self, through: Quarter) -> Map<Int, Line> {
+  Map.of(
+    @closings.filter(it => it.since <= through).flat_map(it => it.sheet.lines),
+    line => (line.id, line),
+  )
+}
+
 // The agreed amount that a quarter was closed with.
 pub fn Closed.amount(self, quarter: Quarter) -> Int {
   @closings.sum(it => if it.since <= quarter {
@@ -60,16 +77,21 @@ pub fn Closed.close_next(edit self, sheet: Sheet, now: [Posting], today: Day, ne
   postings = @differences(now)
     .filter(it => it.amount != 0 or has_new_details(it, since))
     .map(it => Posting { subject: it.subject, amount: it.amount })
+  known = @latest_lines(since)
+  closing = Closing {
+    since,
+    closed_on: today,
+    next_id,
+    sheet: Sheet { ..sheet, lines: sheet.lines.filter(line => known.get(line.id) != line) },
+    line_ids: sheet.lines.map(line => line.id),
+    postings,
+  }
+
   is_repeat = postings.is_empty()
     and @closings.last() is some(last)
-    and last.closed_on == today
-    and last.next_id == next_id
-    and last.sheet == sheet
-
+    and Closing { ..last, since, postings: [] } == closing
   @through = since
-  if not is_repeat {
-    @closings.push(Closing { since, closed_on: today, next_id, sheet, postings })
-  }
+  if not is_repeat { @closings.push(closing) }
 }
 
 // An item is kept even if it moves no money, so that a later change to it can be named.

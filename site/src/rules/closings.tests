@@ -54,10 +54,10 @@ test "a closed quarter keeps its statement and its amount until it's reopened" (
         expect not before.closed.has(quarter)
           or (move == :reopen and before.closed.through == quarter)
       } else if before.closed.has(quarter) {
-        expect ledger.closed.closing_of(quarter)?.sheet == before.closed.closing_of(quarter)?.sheet
+        expect ledger.closed.sheet_of(quarter) == before.closed.sheet_of(quarter)
         expect ledger.closed.amount(quarter) == sign * before.closed.amount(quarter)
       } else {
-        expect ledger.closed.closing_of(quarter)?.sheet == fixtures.sheet_of(before, quarter)
+        expect ledger.closed.sheet_of(quarter) == fixtures.sheet_of(before, quarter)
         expect ledger.closed.amount(quarter) == standing(before, quarter).agreed
       }
     }

@@ -5,7 +5,7 @@ import ./expenses { Item, Mark }
 import ./ledger { Ledger, Transfer }
 import ./money { Cents }
 import ./settlement
-import ./sheet { Figure, Sheet, Summary }
+import ./sheet { Figure, Line, Sheet, Summary }
 import ./sides { Pair, Side }
 
 pub const summer = Quarter { year: 2026, number: 3 }
@@ -54,6 +54,8 @@ pub fn pay(edit ledger: Ledger, payer: Side, amount: Cents) {
 
 // A statement with its figures, and hardly any of the words that the page would give it.
 pub fn sheet_of(ledger: Ledger, quarter: Quarter) -> Sheet {
+  listed = ledger.items()
+    .filter(it => it.quarter() == quarter or (it.quarter() < quarter and it.is_open()))
   summary = Summary {
     names: ledger.names,
     standing: settlement.standing(ledger, quarter),
@@ -70,7 +72,18 @@ pub fn sheet_of(ledger: Ledger, quarter: Quarter) -> Sheet {
     total: Figure { label: "", amount: "" },
     receipts: [],
     caps: [],
-    lines: [],
+    lines: listed.map(item => Line {
+      id: item.id,
+      part: if item.is_open() { :open } else { :agreed },
+      title: item.title,
+      about: "",
+      remarks: if item.mark == :questioned { "Questioned" } else { "" },
+      day: "{item.day}",
+      parent: ledger.names.on(item.side),
+      amount: "{item.signed_amount()}",
+      first: "",
+      second: "",
+    }),
   }
 }
 

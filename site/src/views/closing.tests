@@ -1,8 +1,10 @@
 import clock { FakeClock }
 import test_tabs { BrowserTab, css, open_tab }
+import ../rules/expenses { Mark }
+import ../rules/fixtures { enter }
 import ../visits {
-  add_item, agreed, choose, close_quarter, copied_statement, four_bills, january_8, open_example,
-  open_range, open_saved, text_of,
+  equal_shares, add_item, agreed, choose, close_quarter, copied_statement, four_bills, january_8,
+  open_example, open_range, open_saved, text_of,
 }
 
 with test_tabs
@@ -129,4 +131,31 @@ test "nothing is closed or reopened if another tab changes the lists while it's 
   first.click(accept)
   expect first.is_visible(ask) and first.has_text(css("body"), "The lists changed meanwhile")
   expect agreed(second) == "Bo owes Ann $380.00"
+}
+
+// Each quarter's items come to $2,550.00. An open item is on every later statement too.
+test "forty closed quarters of 50 items fit in the browser, and are there after a reload" {
+  set_time_limit(300s)
+  mark = each(Mark.agreed, Mark.unreviewed)
+  var ledger = equal_shares()
+  for quarter in 0..40 {
+    date = "{2017 + quarter / 4}-{(quarter % 4 * 3 + 1).zero_pad(2)}-15"
+    for i in 1..=50 {
+      enter(edit ledger, :left, date, "School supplies", 200 * i, mark: mark)
+    }
+  }
+
+  tab = open_saved(ledger)
+  close_quarter(tab)
+  expect (tab.stored(:unsent, "ledger") else "").size < 2_000_000
+  tab.reload()
+  tab.click("Statement")
+  expect text_of(tab, ".closed-on") == "Closed on Jan 8, 2027"
+  expect agreed(tab) == if mark == :agreed { "Bo owes Ann $51,000.00" } else { "Nothing is owed" }
+  expect tab.count(css(".what")) == if mark == :agreed { 50 } else { 2000 }
+  if mark == :unreviewed { return }
+
+  for _ in 0..39 { tab.click("Previous quarter") }
+  expect text_of(tab, "h1") == "Jan–Mar 2017" and agreed(tab) == "Bo owes Ann $1,275.00"
+  expect text_of(tab, ".closed-on") == "Closed on Jan 8, 2027" and tab.count(css(".what")) == 50
 }

@@ -22,7 +22,7 @@ action copy_statement(text: Text) {
 }
 
 pub view Statement() {
-  live shown = books.closing?.sheet else report.sheet_of(books.outlook)
+  live shown = books.current.closed.sheet_of(books.quarter) else report.sheet_of(books.outlook)
   live names = @shown.summary.names
 
   <article class="statement">
