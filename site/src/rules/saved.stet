@@ -3,6 +3,8 @@ import json
 import text_search
 import unicode
 import ./agreement { Category }
+import ./closings { Closing }
+import ./dates
 import ./expenses { Expense }
 import ./ledger { Ledger }
 import ./money
@@ -30,7 +32,7 @@ pub fn is_sound(found: Ledger) -> Bool {
   ids = found.categories.map(it => it.id)
     + found.items().map(it => it.id)
     + found.transfers.map(it => it.id)
-  Set.of(ids).size == ids.size
+  are_distinct(ids)
     and ids.all(id => ledger.unsaved < id < found.next_id)
     and [found.names.left, found.names.right].all(name => unicode.trim(name) != "")
     and text_search.fold(found.names.left) != text_search.fold(found.names.right)
@@ -38,7 +40,10 @@ pub fn is_sound(found: Ledger) -> Bool {
     and not found.categories.is_empty()
     and found.categories.all(category => has_changes_in_order(category))
     and found.expenses.all(expense => is_sound_in(found, expense))
+    and has_sound_closings(found)
 }
+
+fn are_distinct(ids: [Int]) -> Bool { Set.of(ids).size == ids.size }
 
 fn has_changes_in_order(category: Category) -> Bool {
   caps = [category.caps.left, category.caps.right].filter_map(cap => cap)
@@ -61,4 +66,37 @@ fn is_sound_in(found: Ledger, expense: Expense) -> Bool {
     and expense.items == ledger.in_order(expense.items)
     and bills.all(bill => bill.origin is none)
     and bills.sum(bill => expense.with_copies(bill.id).size) == expense.items.size
+}
+
+// No lists come to a hundred trillion, and the sums on much more than that would overflow.
+const max_kept_cents = 10_000_000_000_000_000
+
+fn has_sound_closings(found: Ledger) -> Bool {
+  closings = found.closed.closings
+  if found.closed.through is none { return true }
+  if closings.first()?.since != dates.first_quarter { return false }
+  if not is_rising(closings.map(it => it.since.year * 4 + it.since.number)) { return false }
+
+  amounts = closings.flat_map(it => it.postings.map(posting => posting.amount))
+  if amounts.sum(amount => i128(amount).abs()) > max_kept_cents { return false }
+
+  var kept_lines = Set<Int>()
+  for closing in closings {
+    for line in closing.sheet.lines { kept_lines.add(line.id) }
+    if not closing.line_ids.all(id => kept_lines.has(id)) or not is_sound_closing(found, closing) {
+      return false
+    }
+  }
+
+  true
+}
+
+fn is_sound_closing(found: Ledger, closing: Closing) -> Bool {
+  standing = closing.sheet.summary.standing
+  ids = closing.line_ids + closing.sheet.receipts.map(it => it.id)
+  -max_kept_cents <= standing.low <= standing.agreed <= standing.high <= max_kept_cents
+    and standing.agreed.abs() == found.closed.amount(closing.since).abs()
+    and are_distinct(ids)
+    and ids.all(id => id < closing.next_id)
+    and closing.next_id <= found.next_id
 }

@@ -1,4 +1,5 @@
 import ./dates { day }
+import ./fixtures { autumn, close }
 import ./sides { Pair }
 import ./starting
 import ./typed_terms
@@ -143,4 +144,31 @@ test "a file from before a cap could change still opens" {
   older = json.encode(starting.example()).replace(`,"changes":[]}`, "}")
   expect older.contains(`{"limit":40000,"used":22000,"used_in":2026}`)
   expect read(older) == starting.example()
+}
+
+test "a file from before quarters could be closed opens with nothing closed" {
+  older = json.encode(starting.example()).replace(`,"closed":{"closings":[]}`, "")
+  expect not older.contains("closings") and read(older) == starting.example()
+  expect starting.example().closed.through is none
+}
+
+test "a file is refused if what's kept of its closed quarters is damaged" {
+  var example = starting.example()
+  close(edit example, autumn)
+  text = json.encode(example)
+  (good, bad) = each(
+    (`"through":{"year":2026,"number":4},`, ""),
+    (`"through":{"year":2026,"number":4}`, `"through":{"year":2026,"number":3}`),
+    (`"since":{"year":2000,"number":1}`, `"since":{"year":2001,"number":1}`),
+    (`"since":{"year":2026,"number":3}`, `"since":{"year":2026,"number":4}`),
+    (`"closed_on":"2027-01-08","next_id":18`, `"closed_on":"2027-01-08","next_id":19`),
+    (`"line_ids":[5,6]`, `"line_ids":[5,8]`),
+    (`"line_ids":[5,6]`, `"line_ids":[5,5]`),
+    (`"amount":12000}`, `"amount":12001}`),
+    (`"amount":12000}`, `"amount":-9223372036854775808}`),
+    (`"high":53101`, `"high":9223372036854775807`),
+  )
+
+  expect read(text) == example
+  expect text.contains(good) and read(text.replace(good, bad)) is none
 }
