@@ -21,6 +21,9 @@ pub data Change { event: Event, amount: Int }
 
 // `now` is what the closed quarters' amount is made up of today. The caps of `first` come first.
 pub fn since(closed: Closed, now: [Posting], first: Side) -> List<Change> {
+  claim closed.total() + result.sum(it => it.amount) == journal.total(now)
+  claim every change in result { change.amount != 0 }
+
   closed.differences(now)
     .filter(it => it.amount != 0)
     .map(it => Change { event: event_for(it, closed), amount: it.amount })

@@ -44,21 +44,46 @@ pub fn Closed.closing_of(self, quarter: Quarter) -> read Closing? {
 
 // A closed quarter's statement, as it was when it was closed.
 pub fn Closed.sheet_of(self, quarter: Quarter) -> Sheet? {
-  closing = try @closing_of(quarter)
-  known = @latest_lines(quarter)
-  lines = closing.line_ids.map(id => known.get(id) else panic("a kept line has gone"))
-  Sheet { ..closing.sheet, lines }
+  if @has(quarter) { rebuilt(@closings.filter(it => it.since <= quarter)) } else { none }
 }
 
-fn Closed.latest_lines(self, through: Quarter) -> Map<Int, Line> {
-  Map.of(
-    @closings.filter(it => it.since <= through).flat_map(it => it.sheet.lines),
-    line => (line.id, line),
-  )
+fn rebuilt(closings: [Closing]) -> Sheet? {
+  last = try closings.last()
+  known = latest_lines(closings)
+  Sheet {
+    ..last.sheet,
+    lines: last.line_ids.map(id => known.get(id) else panic("a kept line has gone")),
+  }
+}
+
+fn latest_lines(closings: [Closing]) -> Map<Int, Line> {
+  Map.of(closings.flat_map(it => it.sheet.lines), line => (line.id, line))
+}
+
+// Whether a quarter is still closed, with just the same records behind its statement and its date.
+pub spec fn stays_closed(before: Closed, after: Closed, quarter: Quarter) -> Bool {
+  after.has(quarter)
+    and identical(
+      after.closings.filter(it => it.since <= quarter),
+      before.closings.filter(it => it.since <= quarter),
+    )
+}
+
+// Whether the same quarters are closed, on the same dates and in the same words.
+pub spec fn have_same_words(a: Closed, b: Closed) -> Bool {
+  a.through == b.through and a.closings.size == b.closings.size and every i, was in a.closings {
+    spec now = b.closings[i]
+    now.since == was.since
+      and now.closed_on == was.closed_on
+      and now.sheet == was.sheet
+      and now.line_ids == was.line_ids
+  }
 }
 
 // The agreed amount that a quarter was closed with.
 pub fn Closed.amount(self, quarter: Quarter) -> Int {
+  claim if @through == quarter { result == @total() }
+
   @closings.sum(it => if it.since <= quarter {
     it.postings.sum(posting => posting.amount)
   } else {
@@ -66,18 +91,31 @@ pub fn Closed.amount(self, quarter: Quarter) -> Int {
   })
 }
 
+// The amount at the latest closing.
+pub spec fn Closed.total(self) -> Int { @closings.sum(it => journal.total(it.postings)) }
+
 // How today's postings differ from those at the latest closing.
 pub fn Closed.differences(self, now: [Posting]) -> List<Difference> {
+  claim result.sum(it => it.amount) == journal.total(now) - @total()
+
   journal.differences(@closings.flat_map(it => it.postings), now)
 }
 
 // Closes the first open quarter. `now` is what its agreed amount is made up of.
 pub fn Closed.close_next(edit self, sheet: Sheet, now: [Posting], today: Day, next_id: Int) {
+  claim every quarter: Quarter {
+    if (old self).has(quarter) { stays_closed(old self, self, quarter) }
+  }
+
+  claim if (old self).first_open() is some(next) {
+    @through == next and @total() == journal.total(now)
+  }
+
   since = @first_open() else return
   postings = @differences(now)
     .filter(it => it.amount != 0 or has_new_details(it, since))
     .map(it => Posting { subject: it.subject, amount: it.amount })
-  known = @latest_lines(since)
+  known = latest_lines(@closings)
   closing = Closing {
     since,
     closed_on: today,
@@ -102,13 +140,44 @@ fn has_new_details(difference: Difference, through: Quarter) -> Bool {
 
 // Only the latest closed quarter can be reopened.
 pub fn Closed.reopen(edit self, quarter: Quarter) {
+  claim not @has(quarter) or (old @through != quarter and identical(self, old self))
+  claim every other: Quarter {
+    if (old self).has(other) and other != quarter { stays_closed(old self, self, other) }
+  }
+
   if @through != quarter { return }
+  prove every other: Quarter {
+    if other < quarter {
+      identical(
+        @closings.filter(it => it.since < quarter).filter(it => it.since <= other),
+        @closings.filter(it => it.since <= other),
+      )
+    }
+  } by {
+    dropping_later_keeps_earlier(@closings, quarter, other)
+  }
+
   @closings.retain(it => it.since < quarter)
   @through = quarter.plus(-1)
 }
 
+proof fn dropping_later_keeps_earlier(closings: [Closing], dropped: Quarter, kept: Quarter) {
+  claim if kept < dropped {
+    identical(
+      closings.filter(it => it.since < dropped).filter(it => it.since <= kept),
+      closings.filter(it => it.since <= kept),
+    )
+  }
+
+  if closings.size > 0 {
+    dropping_later_keeps_earlier(closings[..closings.size - 1], dropped, kept)
+  }
+}
+
 // A sheet doesn't depend on the parents' sides, but the postings do.
 pub fn Closed.swapped(self) -> Closed {
+  claim have_same_words(self, result)
+
   Closed {
     through: @through,
     closings: @closings.map(it => Closing {

@@ -9,6 +9,8 @@ pub type Subject = item(Item) | transfer(Transfer) | caps(Side)
 // A subject may have several postings. Its part is their sum, and the last has its latest details.
 pub data Posting { subject: Subject, amount: Int }
 
+pub spec fn total(postings: [Posting]) -> Int { postings.sum(it => it.amount) }
+
 pub fn Posting.swapped(self) -> Posting {
   subject: Subject = match @subject {
     :item(item) => :item(item.swapped())
@@ -34,16 +36,20 @@ pub data Difference { subject: Subject, was: Subject?, is_gone: Bool, amount: In
 
 // There's one for each subject in either list, even if it hasn't moved.
 pub fn differences(before: [Posting], now: [Posting]) -> List<Difference> {
-  claim result.sum(it => it.amount) == now.sum(it => it.amount) - before.sum(it => it.amount)
+  claim result.sum(it => it.amount) == total(now) - total(before)
 
   var found = Map<Key, Difference>()
-  for posting in before {
+  for at, posting in before {
+    invariant found.values().sum(it => it.amount) == -total(before[..at])
+
     subject = posting.subject
     amount = (found.get(subject.key())?.amount else 0) - posting.amount
     found[subject.key()] = Difference { subject, was: subject, is_gone: true, amount }
   }
 
-  for posting in now {
+  for at, posting in now {
+    invariant found.values().sum(it => it.amount) == total(now[..at]) - total(before)
+
     subject = posting.subject
     earlier = copy found.get(subject.key())
     amount = (earlier?.amount else 0) + posting.amount

@@ -3,7 +3,7 @@
 import json { Json }
 import text_search
 import ./agreement { Category }
-import ./closings { Closed }
+import ./closings { Closed, have_same_words, stays_closed }
 import ./consent { Consent }
 import ./dates { Day, Quarter }
 import ./edits {
@@ -11,7 +11,8 @@ import ./edits {
   agrees_just_the_unreviewed, are_on_same_terms, carries_over, has_same_ids, is_listed_in,
   keeps_marks, listings, marks_just_one, swaps_just_the_sides,
 }
-import ./expenses { Expense, Item, Kind, Mark, Origin, starts_with_its_cost }
+import ./exact
+import ./expenses { Counting, Expense, Item, Kind, Mark, Origin, starts_with_its_cost }
 import ./money { Cents }
 import ./review
 import ./sheet { Sheet }
@@ -64,6 +65,8 @@ pub type Ledger {
   claim every pub method except [set_consent, save_item, unlink, correct] {
     @expenses.count(it => it.has_consent) <= (old @expenses).count(it => it.has_consent)
   }
+  // No edit touches what's kept of the closed quarters.
+  claim every pub method except [close, reopen] { identical(@closed, old @closed) }
 
 pub Ledger is Json
 
@@ -75,6 +78,7 @@ pub fn blank() -> Ledger { Ledger { names: Pair { left: "", right: "" } } }
 // The same ledger, as it would be if the parents had been entered the other way round.
 pub fn Ledger.swapped(self) -> Ledger {
   claim swaps_just_the_sides(@expenses, result.expenses)
+  claim have_same_words(@closed, result.closed)
 
   Ledger {
     ..copy self,
@@ -427,6 +431,7 @@ fn Ledger.split(edit self, at: Size, ids: [Int], own_category: Int?, consent: Co
 spec fn only_parts(before: Ledger, after: Ledger) -> Bool {
   after.next_id == before.next_id
     and identical(after.categories, before.categories)
+    and identical(after.closed, before.closed)
     and keeps_marks(before.expenses, after.expenses, before.next_id, before.categories)
     and every id: Int {
       listings(after.expenses, id) == listings(before.expenses, id)
@@ -562,14 +567,47 @@ pub fn Ledger.add_transfer(edit self, transfer: Transfer) {
 
 // Closes a quarter that has begun, and all earlier ones. `sheet_of` gives each one's statement.
 pub fn Ledger.close(edit self, through: Quarter, today: Day, sheet_of: fn(Quarter) -> Sheet) {
+  claim identical(self, Ledger { ..old self, closed: @closed })
+  claim every quarter: Quarter {
+    if (old @closed).has(quarter) { stays_closed(old @closed, @closed, quarter) }
+  }
+
+  // It's closed at what's owed, so there's no change to account for.
+  claim if (old @closed).can_close(through, today) and working.has_distinct_ids(old self) {
+    @closed.through == through and @closed.total() == exact.balance(old self, Counting { through })
+  }
+
   if not @closed.can_close(through, today) { return }
   entries = review.entries(self, [])
   var closed = copy @closed
   while closed.first_open() is some(quarter) and quarter <= through {
+    invariant every kept: Quarter {
+      if @closed.has(kept) { stays_closed(@closed, closed, kept) }
+    }
+
+    invariant not closed.has(through)
+      or (closed.through == through
+        and if working.has_distinct_ids(self) {
+          closed.total() == exact.balance(self, Counting { through })
+        })
+
     closed.close_next(sheet_of(quarter), working.postings(self, entries, quarter), today, @next_id)
   }
 
   @closed = closed
 }
 
-pub fn Ledger.reopen(edit self, quarter: Quarter) { @closed.reopen(quarter) }
+pub fn Ledger.reopen(edit self, quarter: Quarter) {
+  claim identical(self, Ledger { ..old self, closed: @closed })
+  claim if old @closed.through == quarter {
+    not @closed.has(quarter)
+  } else {
+    identical(self, old self)
+  }
+
+  claim every other: Quarter {
+    if (old @closed).has(other) and other != quarter { stays_closed(old @closed, @closed, other) }
+  }
+
+  @closed.reopen(quarter)
+}

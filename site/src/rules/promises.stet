@@ -1,12 +1,13 @@
 // What the parents can rely on, proved for every ledger.
-import ./agreement { Category }
+import ./agreement { Cap, CapChange, Category }
+import ./closings { Closed, stays_closed }
 import ./dates { Quarter }
 import ./exact
 import ./expenses { Counting, Expense, Item }
 import ./ledger { Ledger }
 import ./settlement { standing }
 import ./shares { Tally }
-import ./sides { Side }
+import ./sides { Pair, Side }
 
 part promise_lemmas
 
@@ -133,4 +134,41 @@ pub spec fn is_decided_for(winner: Side, now: Item, later: Item) -> Bool {
   if now.mark is not :unreviewed | :questioned { return now == later }
   is_upheld = (now.side == winner) == (now.kind == :payment)
   is_same_entry(now, later) and later.mark == if is_upheld { :agreed } else { :withdrawn }
+}
+
+// Closing and reopening never change what's owed, since they change nothing but `closed`.
+pub proof fn closing_changes_nothing_owed(before: Ledger, after: Ledger, through: Quarter) {
+  require identical(before.categories, after.categories)
+  require identical(before.expenses, after.expenses)
+    and identical(before.transfers, after.transfers)
+  claim standing(after, through) == standing(before, through)
+}
+
+// A quarter that stays closed has the statement that it had.
+pub proof fn closed_statements_stay(before: Closed, after: Closed, quarter: Quarter) {
+  require before.has(quarter) and stays_closed(before, after, quarter)
+  claim after.sheet_of(quarter) == before.sheet_of(quarter)
+}
+
+// A cap's figure from one year on never changes what's owed for an earlier year's costs, wherever
+// it comes among the cap's other figures, and even if there was no cap before.
+pub proof fn new_figures_leave_earlier_years(
+  expenses: [Expense],
+  before: Category,
+  after: Category,
+  at: Size,
+  year: Int,
+  side: Side,
+  counting: Counting,
+) {
+  spec was = before.caps.on(side) else Cap { limit: none }
+  spec now = after.caps.on(side) else Cap { limit: none }
+
+  require after == Category { ..before, caps: after.caps }
+  require now.limit == was.limit and now.used_before(year) == was.used_before(year)
+  require at < now.changes.size and now.changes.without(at) == was.changes
+  require year < now.changes[at].since
+
+  claim exact.owed_for_year(expenses, after, year, side, counting)
+    == exact.owed_for_year(expenses, before, year, side, counting)
 }

@@ -26,7 +26,13 @@ pub fn debts_by_year(
   }
 
   var debts = List.filled(last_year - first_year + 1, Debt {})
-  for expense in expenses {
+  for at, expense in expenses {
+    invariant debts.size == last_year - first_year + 1
+    invariant every i, owing in debts {
+      owing.charged == exact.charged(expenses[..at], terms, first_year + i, side, counting)
+        and owing.held == exact.held(expenses[..at], terms, first_year + i, side, counting)
+    }
+
     if expense.category != terms.id { continue }
     tally = expense.tally(terms, counting)
     edit total = debts[expense.original().day.year - first_year]

@@ -25,7 +25,7 @@ spec fn has_distinct_items(expense: Expense) -> Bool {
 }
 
 // No two categories have one id, and nor do two items of an expense. `saved.read` checks that.
-spec fn has_distinct_ids(ledger: Ledger) -> Bool {
+pub spec fn has_distinct_ids(ledger: Ledger) -> Bool {
   (every expense in ledger.expenses { has_distinct_items(expense) })
     and every i, a in ledger.categories {
       every j, b in ledger.categories { i == j or a.id != b.id }
@@ -37,10 +37,28 @@ spec fn has_distinct_ids(ledger: Ledger) -> Bool {
 pub data Working { as_closed: Int? = none, changes: List<Change> = [], steps: List<Step> }
 
 pub fn working_for(ledger: Ledger, entries: [Entry], quarter: Quarter) -> Working {
+  spec is_sound = has_distinct_ids(ledger) and review.are_rows_of(ledger, entries)
+  spec carried = (result.as_closed else 0) + result.changes.sum(it => it.amount)
+  claim if is_sound {
+    carried + result.steps.sum(it => it.amount)
+      == exact.balance(ledger, Counting { through: quarter })
+  }
+
+  // The amount as closed and the changes add up to what's owed today for the closed quarters.
+  claim if is_sound
+      and ledger.closed.through is some(through)
+      and quarter_before(quarter) == through {
+    result.as_closed == ledger.closed.amount(through)
+      and carried == exact.balance(ledger, Counting { through })
+  }
+
   all = steps(ledger, entries, quarter)
   latest = ledger.closed.through else return Working { steps: all }
   if quarter.plus(-1) != latest { return Working { steps: all } }
 
+  prove all.filter(step => step.source != :brought_forward).sum(step => step.amount)
+      + all.sum(step => if step.source == :brought_forward { step.amount } else { 0 })
+    == all.sum(step => step.amount)
   Working {
     as_closed: ledger.closed.amount(latest),
     changes: changes.since(
@@ -58,6 +76,9 @@ pub fn steps(ledger: Ledger, entries: [Entry], quarter: Quarter) -> List<Step> {
   } by {
     sources_add_up(ledger, entries, quarter)
   }
+
+  claim result.sum(step => if step.source == :brought_forward { step.amount } else { 0 })
+    == exact_amount(:brought_forward, ledger, entries, quarter)
 
   [first, second] = ledger.sides_by_name()
   sources: List<Source> = [
@@ -171,7 +192,7 @@ fn over_caps(ledger: Ledger, side: Side, through: Quarter) -> Int {
 // nothing.
 pub fn postings(ledger: Ledger, entries: [Entry], through: Quarter) -> List<Posting> {
   claim if has_distinct_ids(ledger) and review.are_rows_of(ledger, entries) {
-    result.sum(it => it.amount) == exact.balance(ledger, Counting { through })
+    journal.total(result) == exact.balance(ledger, Counting { through })
   } by {
     balance_adds_up(ledger, through)
   }
