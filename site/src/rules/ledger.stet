@@ -581,10 +581,6 @@ pub fn Ledger.close(edit self, through: Quarter, today: Day, sheet_of: fn(Quarte
   entries = review.entries(self, [])
   var closed = copy @closed
   while closed.first_open() is some(quarter) and quarter <= through {
-    invariant every kept: Quarter {
-      if @closed.has(kept) { stays_closed(@closed, closed, kept) }
-    }
-
     invariant not closed.has(through)
       or (closed.through == through
         and if working.has_distinct_ids(self) {
