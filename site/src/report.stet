@@ -158,7 +158,7 @@ pub fn since_closing() -> SinceClosing? {
     today: if agreed == books.current.closed.amount(books.quarter) {
       none
     } else {
-      "{phrases.debt(agreed)} today."
+      "{phrases.debt(agreed)} today, for this quarter and earlier ones."
     },
   }
 }

@@ -19,14 +19,14 @@ test "a payment on a closed statement goes beneath it, with today's figure" {
 
   expect agreed(tab) == "Bo owes Ann $190.00" and text_of(tab, ".statement") == shown
   expect text_of(tab, ".afterwards p")
-    == "Bo paid Ann $190.00 on Jan 8, 2027. | Nothing is owed today."
+    == "Bo paid Ann $190.00 on Jan 8, 2027. | Nothing is owed today, for this quarter and earlier ones."
   expect text_of(tab, ".running") == "Agreed today: Nothing is owed"
   expect copied_statement(tab) == copied + """
 
     ----------
     Since this statement was closed
     - Bo paid Ann $190.00 on Jan 8, 2027.
-    - Nothing is owed today.
+    - Nothing is owed today, for this quarter and earlier ones.
 
     """
 
@@ -52,7 +52,7 @@ test "the lists show today's figures, which the payment's form offers, on either
     == "Oct–Dec 2026 is closed. These are today's figures, and any changes will show on the statement for Jan–Mar 2027."
 
   tab.click("Statement")
-  expect text_of(tab, ".today") == "Bo owes Ann $40.00 today."
+  expect text_of(tab, ".today") == "Bo owes Ann $40.00 today, for this quarter and earlier ones."
   tab.click("Record a payment")
   expect tab.value("Amount") == "40.00"
   tab.click("Cancel")
@@ -75,7 +75,7 @@ test "a payment that's removed stays on its closed statement, and is a change" {
   expect shown.contains("Bo paid Ann $50.00") and text_of(tab, ".statement") == shown
   expect not tab.is_visible("Remove the payment of $50.00")
   expect text_of(tab, ".afterwards p")
-    == "Payment removed: Bo paid Ann $50.00 on Jan 8, 2027. | Bo owes Ann $190.00 today."
+    == "Payment removed: Bo paid Ann $50.00 on Jan 8, 2027. | Bo owes Ann $190.00 today, for this quarter and earlier ones."
   tab.click("Next quarter")
   expect text_of(tab, ".change") == "Paid by Bo to Ann Jan 8, 2027 · payment removed $50.00"
 }
