@@ -65,7 +65,7 @@ An item has a line if its part in the agreed amount, before caps, is different. 
 - Shares are rounded on the expense's running total, and an exact half cent stays with whoever paid.
 - A refund lowers the cost before the cap is applied, and counts only as far as that cost's payments do. One that isn't linked to a cost is in neither the agreed amount nor the range, and the page says so.
 - The page says "Nothing to discuss" only if no item is open, no question is unanswered and no refund is unlinked, in this quarter or an earlier one. The lists and the statement, printed and copied too, say how many are waiting. A bill that seems to be listed in two quarters is asked about from the first of them.
-- Figures in a title that give the item's own month and day, in either order, aren't an installment's number, and nor is its year beside them. So "Piano 10/14" on Oct 14 raises no question. The limit of this is that "Braces 1/3" or "Braces 1 of 3" is read as a date too on Jan 3 or Mar 1, and may have to be linked by hand.
+- Figures in a title that give the item's own month and day, in either order, aren't an installment's number, and nor is its year beside them. So "Piano 10/14" on Oct 14 raises no question. The limit of this is that "Braces 1/3" or "Braces 1 of 3" is read as a date too on Jan 3 or Mar 1, and may have to be linked by hand. A title with any other date than its item's may still be taken for an installment.
 - The page doesn't know who marked an item. A statement is a worksheet, and not a signed record.
 
 ## The rules that it keeps
@@ -82,8 +82,12 @@ These are proved, in site/src/rules. They hold unless a sum overflows, which tak
 - **No edit loses or repeats an item,** apart from the one that it adds or deletes. Every expense has a category. That the one chosen for an item still exists is checked each time that it's added or corrected.
 - **A payment is flagged for consent** just when it's agreed or open, the expense's agreed and open payments are over the threshold, and no consent is noted. Unlinking or taking a pair apart leaves a cost the consent that's its own, and an unlinked item leaves with none. No new consent appears unless it's noted, or some second listing on the lists had it before it was paired. Which consent is a cost's own, that it goes back to the right listing, and how links and the item form carry it, are only tested.
 - **The range is exact.** However the open items are agreed or withdrawn, the balance lands inside it, and each end is reached if they all go one parent's way. Editing or linking items can move it.
-- **A parent's share of the other's payments is charged up to their cap, and never past it.** Refunds that they have to pass on come on top of that.
+- **A parent's share of the other's payments is charged up to that year's cap, and never past it.** Refunds that they have to pass on come on top of that.
+- **A cap's figure from one year on never changes what's owed for an earlier year's costs,** whether it's added, changed or removed. That the form saves the figures as they're typed, in order of year, is only tested.
 - **The statement's working adds up to the agreed amount,** in every quarter, if no two items or categories share an id. That's checked whenever saved lists are read. The words and signs that the steps are shown with are only tested.
+- **What's kept of a closed statement never changes until it's reopened,** through any edit, a swap, or closing or reopening another quarter. Undo, opening a file and starting over replace the lists whole. That what's kept is the statement as it stood, and that the page shows, prints and copies it, are only tested.
+- **Closing and reopening never change what's owed today,** in the agreed amount or the range.
+- **The amount as closed and the listed changes add up to what's owed today for the closed quarters,** to the cent, on the same condition about ids. The amount as closed starts as the agreed amount of the quarter that was just closed, and no line is for nothing. That a swap or a reopening leaves the right amount as closed, and which lines there are and what each says, are only tested, against a model that keeps a whole copy of the lists from each closing.
 
 The proofs about edits mostly say what an edit can't do. That it does what was asked, reopens no more than it has to, and leaves a bill with several listings counted once, is tested against a plain model on random edits.
 
@@ -92,18 +96,13 @@ Two more rules must always hold, and are only tested, on random lists and edits:
 - **Pairing two bills and taking them apart leaves every cost with the category, consent, installments and refunds that it had.** The test makes several pairs, and takes them apart in any order, with a reload before each.
 - **A copy whose figures change counts again,** until it's paired anew.
 
-Three rules about closing and caps must always hold:
-
-- **A closed statement never changes until it's reopened,** whatever is edited or swapped.
-- **Closing and reopening never change what's owed today.** The amount as closed and the listed changes add up to it, to the cent.
-- **A cap's figure from one year on never changes what's owed for an earlier year's costs.**
-
 The rest is only tested too. That includes spotting matches, which is guesswork that can miss some, though not two entries with the same title, date and amount; the other flags and remarks; the count of what's waiting; that each button makes the right edit; that the statement reads the same after a swap; the caps' gauges; reading amounts, pasted lists and files; saving, undo and two tabs at once; and everything that's drawn.
 
 ## The code
 
 - site/src/rules has the rules, with no vars or views. Start with shares.stet, settlement.stet and promises.stet. The rules for edits are the claims on `Ledger` in ledger.stet, which also cover any method that's added later, and their model is in model.tests.
+- closings.stet, in the same folder, keeps each closed statement as words (sheet.stet), with what its amount was made up of (journal.stet). changes.stet compares that with today's. Each closing stores only what's new, so forty closed quarters of 50 items take about 1.5 MB of the browser's 5.
 - site/src/books.stet has the page's state, and phrases.stet and report.stet put it in words.
 - site/src/views has the screens and forms, with their styles and page tests.
 
-The page uses Stet's look, icons, tabs, dialogs, menus, toasts, tooltips, shortcuts, file button and undo, and extra/data_table for the statement's tables. The two lists aren't a data table, since their rows sit on either side of a timeline and are grouped by expense. Nor is the preview of a paste, which is a plain list with unread lines among the others. The choices in the forms are the browser's own selects and not a combobox, since they suit a phone and the likely choice is near the top.
+The page uses Stet's look, icons, tabs, dialogs, menus, toasts, tooltips, shortcuts, file button and undo, and extra/data_table for the statement's tables. The two lists aren't a data table, since their rows sit on either side of a timeline and are grouped by expense. Nor are the changes to closed quarters, which are steps of the working. Nor is the preview of a paste, which is a plain list with unread lines among the others. The choices in the forms are the browser's own selects and not a combobox, since they suit a phone and the likely choice is near the top.
