@@ -15,7 +15,7 @@ Give the parents' names, or look at the example.
 
 1. Under **Agreement**, set each category's shares, yearly caps and threshold for prior consent. Shares can change on a date, and a cap from a year on.
 2. Under **Lists**, add each parent's payments and refunds, or paste them from a spreadsheet or a note.
-3. Answer the page's questions about bills that seem to be listed twice, installments and refunds. It links nothing by itself.
+3. Answer the page's questions about bills that seem to be listed twice, installments and refunds. It links nothing by itself. If it misses a bill that's listed twice, choose "It's the same bill as…" from either listing's menu.
 4. Mark each item agreed or questioned, or withdraw it.
 5. Under **Statement**, print or copy the result, and record what's been paid. What's unpaid or open carries into the next quarter.
 6. Close the quarter, so that its statement is kept as it is.
@@ -32,12 +32,23 @@ Each line has a date, a title, an amount and perhaps a category. A line that can
 - An amount may have $, € or £ at one end, but no code such as CHF. A line is refused as having more than one amount if two of its cells are amounts, or if the cell just after the amount has a digit and isn't a category's name. Other cells after the category are ignored.
 - A line with no category, or an unknown one, goes in Other, or in the first category if there's no Other. The preview names an unknown one until another is chosen. A choice applies to every line with that title.
 
+### Pairing two listings by hand
+
+- "It's the same bill as…" is in an item's menu unless the item is withdrawn or a second listing, or there's nothing to choose from.
+- Its form offers the other items of the same kind, from both lists and every quarter, apart from withdrawn ones and second listings. Equal amounts come first, then the nearest date, then the one entered first.
+- The parents pick the other listing, and then which of the two counts. Picking another listing clears the second choice. The amounts may differ.
+- If the amounts are equal and the listing that's set aside was agreed, saving also agrees the one that counts, if that's unreviewed. The form says so beforehand, and one undo takes back both.
+- Two older rules come before that. A questioned listing stays questioned. And one that was already agreed is reopened if the pair puts it under other terms, as when its twin brings an installment from an earlier year. The form says these beforehand too.
+- The pair replaces any earlier answer about those two items, such as "Count both". So if an edit takes it apart, the page may ask about them again.
+- Otherwise it's like a pair that's made from one of the page's questions, and comes apart in the same ways. A listing that was agreed by the pairing stays agreed then.
+
 ### Closing a quarter
 
 - Any quarter that has begun can be closed, whatever is open or waiting. That closes every earlier one too, even an empty one, each as it stands. Only the latest closed quarter can be reopened, which discards its kept statement. Both ask first and can be undone. Neither goes ahead if the lists change while it's asking.
 - A closed statement is kept word for word, with its dates and amounts written as they were then, in the browser and in a saved file.
 - Beneath it are the payments for that quarter that have been recorded or removed since, and today's figure if that differs. Those are printed and copied too, after a dividing line. A payment that's on the statement can still be removed there, and the statement keeps it.
 - A closed quarter's lists can still be edited, and show today's figures. The first statement that isn't closed starts with the amount as closed, even if that's nothing, and lists what has moved it since: payments, then items by date, then caps. If it ends with nothing owed, its working is told as the debt of whoever owed as closed.
+- Both kinds of "Brought forward" line say whose debt that was, as in "Bo owed Ann", unless it's nothing. A statement that was closed before they did stays as it was.
 
 An item has a line if its part in the agreed amount, before caps, is different. The line has its latest title and date, or for a deleted item those that it had at the latest closing. It says the first of these that applies:
 
