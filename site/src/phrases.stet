@@ -33,6 +33,11 @@ pub fn debt(balance: Int) -> Text {
   if balance == 0 { "Nothing is owed" } else { "{owes(debtor(balance))} {money(balance.abs())}" }
 }
 
+// Whose debt an earlier balance was. It's blank if nothing was owed.
+pub fn past_debt(balance: Int) -> Text {
+  if balance == 0 { "" } else { "{name(debtor(balance))} owed {name(debtor(balance).other())}" }
+}
+
 pub fn range(standing: Standing) -> Text {
   (low, high) = (standing.low, standing.high)
   if low == high { return "{debt(low)} either way" }

@@ -44,6 +44,7 @@ pub fn sheet_of(outlook: Outlook) -> Sheet {
     summary: summary_of(outlook),
     as_closed: worked.as_closed.map(it => Figure {
       label: "Brought forward, as closed",
+      note: phrases.past_debt(it),
       amount: money(sign * it),
     }),
     changes: worked.changes.map(change => {
@@ -52,6 +53,7 @@ pub fn sheet_of(outlook: Outlook) -> Sheet {
     }),
     steps: worked.steps.map(it => Figure {
       label: describe(it.source),
+      note: if it.source == :brought_forward { phrases.past_debt(it.amount) } else { "" },
       amount: money(sign * it.amount),
     }),
     total: Figure {
@@ -174,13 +176,13 @@ pub fn as_text(shown: Sheet) -> Text {
   var text = "{title()}\n{parties(summary.names)}\n"
   if closed_on() is some(closed) { text.add("{closed}\n") }
   text.add("\nAgreed: {summary.agreed}\n")
-  if shown.as_closed is some(start) { text.add("- {start.label}: {start.amount}\n") }
+  if shown.as_closed is some(start) { text.add("- {figure_as_text(start)}\n") }
   for i, change in shown.changes {
     if i == 0 { text.add("- {changes_heading}\n") }
-    text.add("  - {change.label} ({change.note}): {change.amount}\n")
+    text.add("  - {figure_as_text(change)}\n")
   }
 
-  for step in shown.steps { text.add("- {step.label}: {step.amount}\n") }
+  for step in shown.steps { text.add("- {figure_as_text(step)}\n") }
   if summary.open_items > 0 {
     text.add("\nOnce the open items are decided: {summary.range}\n")
   }
@@ -199,6 +201,11 @@ pub fn as_text(shown: Sheet) -> Text {
   }
 
   text
+}
+
+fn figure_as_text(figure: Figure) -> Text {
+  note = if figure.note == "" { "" } else { " ({figure.note})" }
+  "{figure.label}{note}: {figure.amount}"
 }
 
 fn line_as_text(line: Line, names: Pair<Text>) -> Text {

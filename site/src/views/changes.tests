@@ -11,7 +11,7 @@ import ../visits {
 with test_tabs
 with Clock = FakeClock { ms: january_8 }
 
-const as_closed = "Brought forward, as closed $190.00"
+const as_closed = "Brought forward, as closed Bo owed Ann $190.00"
 const heading = "Changes to closed quarters"
 
 fn four_bills_closed() -> BrowserTab {
@@ -49,7 +49,7 @@ test "the first open statement starts as closed, and a later one brings forward 
   for _ in 0..2 { tab.click("Next quarter") }
   tab.click("Statement")
   expect text_of(tab, ".working div")
-    == "Brought forward from earlier quarters $40.00 | Bo owes Ann $40.00"
+    == "Brought forward from earlier quarters Bo owed Ann $40.00 | Bo owes Ann $40.00"
 }
 
 test "a payment, a deletion, an agreed item and a late receipt each get a line" {
@@ -84,7 +84,7 @@ test "a payment, a deletion, an agreed item and a late receipt each get a line" 
     Between Ann and Bo
 
     Agreed: Bo owes Ann $22.50
-    - Brought forward, as closed: $190.00
+    - Brought forward, as closed (Bo owed Ann): $190.00
     - Changes to closed quarters
       - Paid by Bo to Ann (Jan 8, 2027 · payment recorded): −$190.00
       - Glasses (Nov 6, 2026 · deleted): −$150.00
@@ -172,7 +172,7 @@ test "a cap from the new year changes nothing that's closed, but its old figure 
   for _ in 0..2 {
     tab.click("Statement")
     expect agreed(tab) == "Bo owes Ann {owed}" and text_of(tab, ".change") == change
-    expect tab.texts(css(".working div"))[0] == "Brought forward, as closed $500.00"
+    expect tab.texts(css(".working div"))[0] == "Brought forward, as closed Bo owed Ann $500.00"
     tab.click("Lists")
     tab.click("Swap sides")
   }
@@ -191,13 +191,14 @@ test "the changes move to a reopened quarter, and are kept when it's closed agai
   tab.click("Next quarter")
   expect agreed(tab) == "Bo owes Ann $300.00"
   camp = "Camp Aug 3, 2026 · deleted −$200.00"
-  expect winter_working(tab) == ["Brought forward, as closed $300.00", camp, "Bo owes Ann $100.00"]
+  expect winter_working(tab)
+    == ["Brought forward, as closed Bo owed Ann $300.00", camp, "Bo owes Ann $100.00"]
 
   tab.click("Statement")
   tab.click("Reopen this quarter")
   tab.click("Reopen the quarter")
   reopened: List<Text> = [
-    "Brought forward, as closed $200.00",
+    "Brought forward, as closed Bo owed Ann $200.00",
     camp,
     "Bo's share of what Ann paid $100.00",
     "Bo owes Ann $100.00",
@@ -205,7 +206,59 @@ test "the changes move to a reopened quarter, and are kept when it's closed agai
   expect tab.texts(css(".working div")) == reopened
   close_quarter(tab)
   expect tab.texts(css(".working div")) == reopened
-  expect winter_working(tab) == ["Brought forward, as closed $100.00", "Bo owes Ann $100.00"]
+  expect winter_working(tab)
+    == ["Brought forward, as closed Bo owed Ann $100.00", "Bo owes Ann $100.00"]
+}
+
+test "a debt that's brought forward says whose it was, though it has changed direction since" {
+  var ledger = equal_shares()
+  enter(edit ledger, :left, "2026-10-06", "Dentist", 20_000, mark: :agreed)
+  tab = open_saved(ledger)
+  close_quarter(tab)
+  tab.click("Lists")
+  add_item(tab, "Bo", "Trip", "500", "2027-01-05")
+  tab.click("Agree: Trip")
+  if each(false, true) { tab.click("Swap sides") }
+
+  tab.click("Statement")
+  winter: List<Text> = [
+    "Brought forward, as closed Bo owed Ann −$100.00",
+    "Ann's share of what Bo paid $250.00",
+    "Ann owes Bo $150.00",
+  ]
+  expect tab.texts(css(".working div")) == winter
+  expect copied_statement(tab).lines()[4..6] == [
+    "- Brought forward, as closed (Bo owed Ann): −$100.00",
+    "- Ann's share of what Bo paid: $250.00",
+  ]
+
+  tab.click("Next quarter")
+  expect text_of(tab, ".working div")
+    == "Brought forward from earlier quarters Ann owed Bo $150.00 | Ann owes Bo $150.00"
+  expect copied_statement(tab).lines()[4]
+    == "- Brought forward from earlier quarters (Ann owed Bo): $150.00"
+
+  tab.click("Previous quarter")
+  close_quarter(tab)
+  tab.reload()
+  tab.click("Statement")
+  expect tab.texts(css(".working div")) == winter
+}
+
+test "so does one from a quarter that isn't closed, unless it's nothing" {
+  var ledger = equal_shares()
+  enter(edit ledger, :left, "2026-10-06", "Dentist", 20_000, mark: :agreed)
+  enter(edit ledger, :right, "2027-01-05", "Trip", 50_000, mark: :agreed)
+  tab = open_saved(ledger)
+  tab.click("Statement")
+  expect tab.texts(css(".working div"))[0]
+    == "Brought forward from earlier quarters Bo owed Ann −$100.00"
+
+  for _ in 0..2 { tab.click("Previous quarter") }
+  close_quarter(tab)
+  tab.click("Next quarter")
+  expect tab.texts(css(".working div"))[0] == "Brought forward, as closed $0.00"
+  expect copied_statement(tab).lines()[4] == "- Brought forward, as closed: $0.00"
 }
 
 test "the changes fit a phone, and are printed" {
@@ -221,4 +274,5 @@ test "the changes fit a phone, and are printed" {
   expect not tab.overflows_horizontally(css("html"))
   tab.set_printing(true)
   expect tab.is_visible(heading) and tab.is_visible("Nov 21, 2026 · agreed")
+  expect tab.is_visible("Bo owed Ann")
 }

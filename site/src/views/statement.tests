@@ -59,7 +59,7 @@ test "the next quarter brings forward the debt and the open items" {
   expect tab.is_visible("Go to Oct–Dec 2026")
   tab.click("Statement")
   expect text_of(tab, ".working div")
-    == "Brought forward from earlier quarters $217.01 | Sam owes Alex $217.01"
+    == "Brought forward from earlier quarters Sam owed Alex $217.01 | Sam owes Alex $217.01"
   expect tab.count(css(".part-agreed")) == 0 and tab.count(css(".part-open b")) == 5
 }
 
