@@ -54,6 +54,11 @@ pub fn Item.has_figures_of(self, other: Item) -> Bool {
   @side == other.side and @kind == other.kind and @day == other.day and @amount == other.amount
 }
 
+// Whether the parents may say that the two are one bill.
+pub fn Item.can_pair_with(self, other: Item) -> Bool {
+  @id != other.id and @kind == other.kind and @is_live() and other.is_live()
+}
+
 // Whether it's a copy that this correction would make a different bill.
 pub fn Item.is_parted_by(self, corrected: Item) -> Bool {
   @is_copy() and not @has_figures_of(corrected)

@@ -41,6 +41,18 @@ pub fn suggestions(ledger: Ledger) -> List<Suggestion> {
   found
 }
 
+// The items that the parents may pair this one with by hand, with the likeliest first.
+pub fn possible_twins(ledger: Ledger, item: Item) -> List<Item> {
+  ledger.items().filter(other => item.can_pair_with(other)).sorted_by(other => {
+    (other.amount != item.amount, (other.day.day_number() - item.day.day_number()).abs(), other.id)
+  })
+}
+
+// Every row's menu asks this, so it stops at the first that it finds.
+pub fn has_possible_twin(ledger: Ledger, item: Item) -> Bool {
+  ledger.expenses.any(expense => expense.items.any(other => item.can_pair_with(other)))
+}
+
 fn clues_by_day(ledger: Ledger) -> List<Clue> {
   var clues = List<Clue>()
   for expense in ledger.expenses {

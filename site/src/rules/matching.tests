@@ -187,3 +187,37 @@ test "a title's figures name a part just when they count up and aren't its date"
     }
   }
 }
+
+fn offered(ledger: Ledger, id: Int) -> List<Text> {
+  item = ledger.item(id) else panic("the item has gone")
+  found = possible_twins(ledger, item)
+  expect has_possible_twin(ledger, item) == not found.is_empty()
+  found.map(it => it.title)
+}
+
+test "twins are offered by equal amount, then nearest date, then order of entry" {
+  var ledger = ann_and_bo()
+  first = enter(edit ledger, :left, "2026-10-23", "3 days on", 9900)
+  enter(edit ledger, :right, "2026-10-17", "3 days back", 100, category: school)
+  enter(edit ledger, :left, "2025-01-01", "equal, long ago", 10_000, mark: :questioned)
+  visit = enter(edit ledger, :left, "2026-10-20", "visit", 10_000)
+  enter(edit ledger, :right, "2027-02-01", "equal, later", 10_000, mark: :agreed)
+  same_day = enter(edit ledger, :right, "2026-10-20", "same day", 10_001)
+  ledger.link(first, same_day)
+  expect offered(ledger, visit)
+    == ["equal, later", "equal, long ago", "same day", "3 days on", "3 days back"]
+}
+
+test "a withdrawn item or a second listing is never offered, and is offered nothing" {
+  var ledger = ann_and_bo()
+  visit = enter(edit ledger, :left, "2026-10-20", "visit", 10_000)
+  withdrawn = enter(edit ledger, :right, "2026-10-20", "withdrawn", 10_000, mark: :withdrawn)
+  second = enter(edit ledger, :right, "2026-10-20", "second", 10_000)
+  refund = enter(edit ledger, :right, "2026-10-20", "refund", -10_000)
+  expect offered(ledger, visit) == ["second"]
+  ledger.pair(second, visit)
+  for id in [visit, withdrawn, second, refund] { expect offered(ledger, id).is_empty() }
+
+  enter(edit ledger, :left, "2026-12-20", "other refund", -500)
+  expect offered(ledger, refund) == ["other refund"]
+}
