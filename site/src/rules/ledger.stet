@@ -52,8 +52,8 @@ pub type Ledger {
     every item in expense.items { item.id < @next_id }
   }
   // Only marking an item agrees it or ends its question. It has to be agreed again if its figures
-  // or its terms change.
-  claim every pub method except [mark, agree_unreviewed] {
+  // or its terms change. Pairing by hand may agree one listing, as its own claims say.
+  claim every pub method except [mark, agree_unreviewed, pair_by_hand] {
     keeps_marks(old @expenses, @expenses, old @next_id, old @categories)
   }
   // No edit loses or repeats an item. Those that add or delete one say so in their own claims.
@@ -309,6 +309,24 @@ pub fn Ledger.pair(edit self, id: Int, kept: Int) {
     @expenses[at] = @regrouped(expense)
   } else {
     @join(at, Expense(expense.category, expense.consent().lent_by(id), expense.items), kept_at)
+  }
+}
+
+// Pairs two listings that the parents have picked, whatever they've answered about them before.
+// They needn't agree one bill twice, so `kept` is agreed if it's only waiting for review.
+pub fn Ledger.pair_by_hand(edit self, id: Int, kept: Int) {
+  aside = copy @item(id) else return
+  twin = copy @item(kept) else return
+  if not aside.can_pair_with(twin) { return }
+
+  answered = (min(id, kept), max(id, kept))
+  @unrelated.retain(it => it != answered)
+  @separate_bills.retain(it => it != answered)
+  @pair(id, kept)
+
+  // One that the pairing has just reopened was agreed under other terms, so it has to wait.
+  if aside.mark == :agreed and twin.mark == :unreviewed and aside.amount == twin.amount {
+    @agree_unreviewed([kept])
   }
 }
 

@@ -1,6 +1,7 @@
 import json
 import ./dates { day }
 import ./fixtures { ann_and_bo, enter, health, link_and_agree, school }
+import ./matching
 import ./saved
 
 fn marks(ledger: Ledger) -> List<Mark> { ledger.items().map(item => item.mark) }
@@ -285,4 +286,52 @@ test "a pair that was made within one cost comes apart within it, and leaves ear
   ledger.pair(a, a_back)
   ledger.unlink(a)
   expect ledger.expenses == before.expenses
+}
+
+test "pairing by hand agrees an unreviewed listing just if an equal one was agreed" {
+  live_marks = [Mark.unreviewed, Mark.agreed, Mark.questioned]
+  (aside_mark, kept_mark, cents) = (each(live_marks), each(live_marks), each(1000, 1001))
+  var ledger = ann_and_bo()
+  aside = enter(edit ledger, :left, "2026-10-20", "visit", 1000, mark: aside_mark)
+  kept = enter(edit ledger, :right, "2026-11-25", "bill", cents, mark: kept_mark, category: school)
+  ledger.pair_by_hand(aside, kept)
+  is_agreed = (aside_mark, kept_mark, cents) == (:agreed, :unreviewed, 1000)
+  expect marks(ledger) == [if is_agreed { :agreed } else { kept_mark }, :copy_of(kept)]
+}
+
+test "an agreed listing that a pairing by hand puts under other terms has to be agreed again" {
+  var ledger = ann_and_bo()
+  deposit = enter(edit ledger, :left, "2025-12-01", "deposit", 500, mark: :agreed)
+  aside = enter(edit ledger, :left, "2026-01-10", "rest", 1000)
+  link_and_agree(edit ledger, aside, deposit)
+  kept = enter(edit ledger, :right, "2026-02-20", "bill", 1000, mark: :agreed)
+  ledger.pair_by_hand(aside, kept)
+  expect outline(ledger) == "deposit+bill+rest"
+  expect marks(ledger) == [:agreed, :unreviewed, :copy_of(kept)]
+}
+
+test "a pairing by hand that the form wouldn't offer changes nothing" {
+  var before = ann_and_bo()
+  visit = enter(edit before, :left, "2026-10-20", "visit", 1000, mark: :agreed)
+  withdrawn = enter(edit before, :right, "2026-10-20", "withdrawn", 1000, mark: :withdrawn)
+  refund = enter(edit before, :right, "2026-10-20", "refund", -1000)
+  second = enter(edit before, :right, "2026-10-20", "second", 1000)
+  before.pair(second, visit)
+  for other in [visit, withdrawn, refund, second, 99] {
+    var ledger = copy before
+    ledger.pair_by_hand(visit, other)
+    ledger.pair_by_hand(other, visit)
+    expect ledger == before
+  }
+}
+
+test "a pairing by hand replaces an earlier answer, so the page asks again if an edit parts it" {
+  var ledger = ann_and_bo()
+  kept = enter(edit ledger, :left, "2026-10-20", "visit", 1000)
+  aside = enter(edit ledger, :right, "2026-10-21", "visit", 1000)
+  if each(true, false) { ledger.count_both(kept, aside) } else { ledger.keep_apart(kept, aside) }
+  ledger.pair_by_hand(aside, kept)
+  expect marks(ledger) == [:unreviewed, :copy_of(kept)]
+  ledger.correct(Item { ..ledger.items()[1], day: day("2026-10-22") }, health)
+  expect matching.suggestions(ledger).map(it => it.relation) == [:same_bill]
 }

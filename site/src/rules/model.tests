@@ -120,6 +120,18 @@ fn Model.link(edit self, id: Int, target: Int, as_copy: Bool = false) {
   })
 }
 
+fn Model.pair_by_hand(edit self, id: Int, kept: Int) {
+  aside = copy @row(id)?.item else return
+  counted = copy @row(kept)?.item else return
+  is_offered = [aside, counted].all(it => it.mark is not :withdrawn | :copy_of(_))
+  if id == kept or aside.kind != counted.kind or not is_offered { return }
+
+  @link(id, kept, as_copy: true)
+  if aside.amount == counted.amount and (aside.mark, counted.mark) == (:agreed, :unreviewed) {
+    @mark(:agreed, it => it.id == kept)
+  }
+}
+
 fn Model.ids_in(self, group: Int) -> List<Int> {
   @rows.filter(it => it.group == group).map(it => it.item.id)
 }
@@ -239,6 +251,7 @@ fn Model.apply(edit self, change: Edit) {
     :withdraw(id) => @mark(:withdrawn, it => it.id == id)
     :link(id, target) => @link(id, target)
     :pair(id, kept) => @link(id, kept, as_copy: true)
+    :pair_by_hand(id, kept) => @pair_by_hand(id, kept)
     :unlink(id) => @unlink(id)
     :remove(id) => @remove(id)
     :correct(id, draw) => @correct(id, draw)
@@ -317,4 +330,17 @@ test "so does an edit of a tangled expense" (
     + links.map(((part, cost)) => Edit.link(part, cost))
     + [Edit.consent(id, true), Edit.agree_all]
   for change in [Edit.remove(id), Edit.unlink(id), last] { compare(draws, tangling + [change]) }
+}
+
+// Random amounts are seldom equal, so these are 1 or 2. Correcting an item leaves it unreviewed.
+test "so does pairing by hand" (draws: [Draw; 6], links: [(Id, Id); 2], doubted: Id, kept: Id) {
+  alike = draws.map(it => Draw { ..it, amount: it.amount % 2 + 1 })
+  own = alike[kept - 3]
+  start: List<Edit> = links.map(((part, cost)) => Edit.link(part, cost))
+    + [Edit.agree_all, Edit.correct(kept, Draw { ..own, side: own.side.other() })]
+    + [Edit.question(doubted)]
+  for other in 3..=8 {
+    compare(alike, start + [Edit.pair_by_hand(other, kept), Edit.pair_by_hand(other, doubted)])
+    compare(alike, start + [Edit.pair_by_hand(kept, other), Edit.unlink(kept)])
+  }
 }

@@ -21,6 +21,7 @@ pub type Edit =
   | withdraw(Id)
   | link(Id, Id)
   | pair(Id, Id)
+  | pair_by_hand(Id, Id)
   | unlink(Id)
   | remove(Id)
   | correct(Id, Draw)
@@ -64,6 +65,7 @@ pub fn apply(edit ledger: Ledger, change: Edit) {
     :withdraw(id) => ledger.mark(id, :withdrawn)
     :link(id, target) => ledger.link(id, target)
     :pair(id, kept) => ledger.pair(id, kept)
+    :pair_by_hand(id, kept) => ledger.pair_by_hand(id, kept)
     :unlink(id) => ledger.unlink(id)
     :remove(id) => ledger.remove(id)
     :correct(id, draw) => ledger.correct(draw.item(id), draw.category)
@@ -236,6 +238,37 @@ test "however pairs are made, and in whatever order they're taken apart, each co
   }
 
   expect costs(ledger) == costs(before)
+}
+
+test "a pair that's made by hand counts once, and comes apart as any other does" (
+  draws: [Draw; 6],
+  links: [(Id, Id); 2],
+  consents: [Id; 2],
+  edits: List<Edit>,
+  id: Id,
+  typed: Draw,
+) {
+  before = with_links(draws.map(it => Draw { ..it, amount: 1000 }), links, consents, edits)
+  aside = before.item(id) else return
+  for twin in matching.possible_twins(before, aside) {
+    var by_hand = copy before, asked = copy before
+    by_hand.pair_by_hand(id, twin.id)
+    expect by_hand.items().filter(it => it.is_live()).map(it => it.id).sorted()
+      == before.items().filter(it => it.is_live() and it.id != id).map(it => it.id).sorted()
+
+    asked.pair(id, twin.id)
+    if aside.mark == :agreed and twin.mark == :unreviewed and aside.amount == twin.amount {
+      asked.mark(twin.id, :agreed)
+    }
+
+    for parting in [Edit.unlink(id), Edit.correct(id, typed), Edit.remove(twin.id)] {
+      var one = reloaded(by_hand), other = copy asked
+      apply(edit one, parting)
+      apply(edit other, parting)
+      expect one.expenses == other.expenses
+      if parting is :unlink(_) { expect costs(one) == costs(before) }
+    }
+  }
 }
 
 test "what's linked or noted while two bills are paired stays with the one that was kept" (
