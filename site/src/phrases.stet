@@ -35,7 +35,11 @@ pub fn debt(balance: Int) -> Text {
 
 // Whose debt an earlier balance was. It's blank if nothing was owed.
 pub fn past_debt(balance: Int) -> Text {
-  if balance == 0 { "" } else { "{name(debtor(balance))} owed {name(debtor(balance).other())}" }
+  if balance == 0 {
+    ""
+  } else {
+    "{name(debtor(balance))} owed {name(debtor(balance).other())}"
+  }
 }
 
 pub fn range(standing: Standing) -> Text {

@@ -6,6 +6,7 @@ import ../rules/ledger { ItemDraft }
 import ../rules/sides { Side }
 import ./category_form { CategoryForm }
 import ./item_form { ItemForm }
+import ./pair_form { PairForm }
 import ./paste_form { PasteForm }
 import ./question_form { QuestionForm }
 import ./transfers { TransferForm }
@@ -13,6 +14,7 @@ import ./transfers { TransferForm }
 pub type Purpose =
   | item(ItemDraft)
   | question(ItemDraft)
+  | pair(ItemDraft)
   | category(Category)
   | transfer
   | paste(Side)
@@ -33,7 +35,7 @@ task close_when_outdated {
 
 // A form has its item as it was when it opened, so saving would undo what's been done to it since.
 live has_item_changed = match @shown {
-  some(:item(draft)) | some(:question(draft)) =>
+  some(:item(draft)) | some(:question(draft)) | some(:pair(draft)) =>
     draft.item.id != ledger.unsaved and books.current.draft_of(draft.item.id) != draft
   else => false
 }
@@ -45,6 +47,7 @@ pub view OpenDialog() {
     :item(draft) => <ItemForm key={draft.item.id} start={draft}/>
     :category(category) => <CategoryForm key={category.id} category={category}/>
     :question(draft) => <QuestionForm key={draft.item.id} item={draft.item}/>
+    :pair(draft) => <PairForm key={draft.item.id} item={draft.item}/>
     :transfer => <TransferForm/>
     :paste(side) => <PasteForm side={side}/>
   }

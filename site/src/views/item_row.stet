@@ -6,6 +6,7 @@ import widgets/toasts
 import ../books
 import ../phrases
 import ../rules/expenses { Item, Mark }
+import ../rules/matching
 import ../rules/review { Entry }
 import ../rules/sides { Side }
 import ./dialogs
@@ -108,6 +109,11 @@ view More(entry: Entry) {
     if entry.concerns.has(:no_consent) {
       <menus.MenuItem on.click={books.change(ledger => ledger.set_consent(id, true))}>
         "Consent was given beforehand"
+      </menus.MenuItem>
+    }
+    if matching.has_possible_twin(books.current, item) {
+      <menus.MenuItem on.click={dialogs.open(:pair(books.current.draft_of(id) else return))}>
+        "It's the same bill as…"
       </menus.MenuItem>
     }
     if not entry.is_original() {

@@ -16,18 +16,5 @@
 
 h2 { display: flex; align-items: center; gap: .5rem; margin: 0 0 .25rem; font-size: 1.05rem }
 
-.mention {
-  display: flex;
-  justify-content: space-between;
-  gap: .75rem;
-  margin: 0;
-  padding: .35rem .65rem;
-  border-radius: .5rem;
-  background: var(--parent-wash);
-  font-size: .875rem;
-}
-
-.mention small { display: block; color: var(--parent) }
-.amount { white-space: nowrap }
 .answers button { padding-inline: .55rem }
 .answers { display: flex; flex-wrap: wrap; gap: .35rem; margin-top: auto; padding-top: .35rem }

@@ -1,10 +1,10 @@
 // The items that seem to belong together, each put to the parents as a question.
 import icons { Icon }
-import locale
 import ../books
 import ../phrases
 import ../rules/expenses { Item }
 import ../rules/matching { Suggestion }
+import ./mention { Mention }
 
 pub view Suggestions() {
   if books.suggestions.is_empty() { return }
@@ -66,11 +66,4 @@ fn turn_down(suggestion: Suggestion) {
       ledger.keep_apart(a, b)
     }
   })
-}
-
-view Mention(item: Item) {
-  <p class="mention {phrases.color(item.side)}">
-    <span>{item.title}<small>"{phrases.name(item.side)} · {locale.date(item.day)}"</small></span>
-    <span class="amount">{phrases.money(item.signed_amount())}</span>
-  </p>
 }

@@ -1,0 +1,228 @@
+import clock { FakeClock }
+import test_tabs { BrowserTab, css, open_tab }
+import ../rules/expenses { Mark }
+import ../rules/fixtures { enter, link_and_agree }
+import ../rules/ledger { Ledger }
+import ../visits {
+  agreed, choose, close_quarter, equal_shares, january_8, open_range, open_saved, row_text, text_of,
+}
+
+with test_tabs
+with Clock = FakeClock { ms: january_8 }
+
+const visit = "Noah ER visit"
+const bill = "Noah ER bill"
+const same_bill = "It's the same bill as…"
+const save = "Count it once"
+
+fn er_bills(anns: Mark = :agreed, bos: Mark = :agreed, bos_cents: Int = 124_050) -> Ledger {
+  var ledger = equal_shares()
+  enter(edit ledger, :left, "2026-10-20", visit, 124_050, mark: anns)
+  enter(edit ledger, :right, "2026-11-25", bill, bos_cents, mark: bos)
+  ledger
+}
+
+fn pick(tab: BrowserTab, title: Str) { tab.click(css(".offered label", showing: title)) }
+
+fn count(tab: BrowserTab, title: Str) { tab.click(css(".counting label", showing: title)) }
+
+// Fills in the form from the visit's menu, and doesn't save it.
+fn fill_in(tab: BrowserTab, counting: Str) {
+  choose(tab, visit, same_bill)
+  pick(tab, bill)
+  count(tab, counting)
+}
+
+fn offers_pairing(tab: BrowserTab, title: Str) -> Bool {
+  tab.click("More: {title}")
+  is_offered = tab.is_visible(same_bill)
+  expect tab.is_visible("Delete")
+  tab.press("escape")
+  is_offered
+}
+
+test "a bill that's paired by hand counts once, for the parent who's chosen, from either menu" {
+  set_time_limit(120s)
+  (own, other) = each((visit, bill), (bill, visit))
+  (kept, aside, debt) =
+    each((visit, bill, "Bo owes Ann $620.25"), (bill, visit, "Ann owes Bo $620.25"))
+  tab = open_saved(er_bills())
+  expect agreed(tab) == "Nothing is owed" and tab.count(css(".suggestion")) == 0
+
+  choose(tab, own, same_bill)
+  expect tab.is_disabled(save) and tab.count(css("dialog input:checked")) == 0
+  pick(tab, other)
+  expect tab.is_disabled(save) and tab.count(css("dialog input:checked")) == 1
+  count(tab, kept)
+  expect text_of(tab, ".outcome") == "“{kept}” stays agreed."
+  tab.click(save)
+
+  expect agreed(tab) == debt and row_text(tab, aside, ".about") == "Listed twice, and counted once"
+  expect not offers_pairing(tab, aside) and not offers_pairing(tab, kept)
+  tab.click("Swap sides")
+  tab.reload()
+  expect agreed(tab) == debt and row_text(tab, aside, ".about") == "Listed twice, and counted once"
+}
+
+test "an agreed bill isn't agreed twice, and one undo takes back all that saving did" {
+  tab = open_saved(er_bills(bos: :unreviewed))
+  before = tab.stored(:unsent, "ledger")
+  expect agreed(tab) == "Bo owes Ann $620.25"
+  fill_in(tab, bill)
+  expect text_of(tab, ".outcome")
+    == "“{bill}” will be agreed, since the other listing was agreed for the same amount."
+  tab.click(save)
+  expect agreed(tab) == "Ann owes Bo $620.25" and open_range(tab) == "Nothing to discuss"
+
+  tab.click("Undo")
+  expect agreed(tab) == "Bo owes Ann $620.25" and tab.is_visible("Agree: {bill}")
+  expect tab.stored(:unsent, "ledger") == before and tab.is_disabled("Undo")
+}
+
+test "the one that counts stays open if the amounts differ, neither was agreed, or it's questioned" {
+  (ledger, state, most) = each(
+    (er_bills(bos: :unreviewed, bos_cents: 120_000), "unreviewed", "$600.00"),
+    (er_bills(anns: :unreviewed, bos: :unreviewed), "unreviewed", "$620.25"),
+    (er_bills(bos: :questioned), "questioned", "$620.25"),
+  )
+
+  tab = open_saved(ledger)
+  fill_in(tab, bill)
+  expect text_of(tab, ".outcome") == "“{bill}” stays {state}, and out of the agreed amount."
+  tab.click(save)
+  expect agreed(tab) == "Nothing is owed"
+  expect open_range(tab) == "Ann owes Bo between $0.00 and {most}"
+  expect tab.is_visible("Questioned: {bill}") == (state == "questioned")
+}
+
+test "the form says if the pair will put an agreed listing under other terms" {
+  var ledger = er_bills()
+  deposit = enter(edit ledger, :left, "2025-12-01", "Deposit", 10_000, mark: :agreed)
+  link_and_agree(edit ledger, ledger.items()[0].id, deposit)
+  tab = open_saved(ledger)
+  fill_in(tab, bill)
+  expect text_of(tab, ".outcome")
+    == "“{bill}” will have to be agreed again, since the pair puts it under other terms."
+  tab.click(save)
+  expect agreed(tab) == "Bo owes Ann $50.00" and tab.is_visible("Agree: {bill}")
+}
+
+fn with_others() -> Ledger {
+  var ledger = er_bills()
+  enter(edit ledger, :left, "2026-10-22", "Copay", 3500, mark: :agreed)
+  camp = enter(edit ledger, :right, "2026-08-03", "Camp", 40_000, mark: :agreed)
+  enter(edit ledger, :right, "2026-10-21", "Shoes", 6000, mark: :withdrawn)
+  refund = enter(edit ledger, :right, "2026-10-20", "Money back", -5000)
+  link_and_agree(edit ledger, refund, camp)
+  ledger
+}
+
+test "the form offers the other items of the same kind that may count, likeliest first" {
+  tab = open_saved(with_others())
+  expect offers_pairing(tab, "Copay")
+  expect not offers_pairing(tab, "Shoes") and not offers_pairing(tab, "Money back")
+  choose(tab, visit, same_bill)
+  expect tab.texts(css(".offered label")) == [
+    "Noah ER bill Bo · Nov 25, 2026 $1,240.50",
+    "Copay Ann · Oct 22, 2026 $35.00",
+    "Camp Bo · Aug 3, 2026 $400.00",
+  ]
+}
+
+test "picking another listing clears the choice of which counts, and cancelling changes nothing" {
+  tab = open_saved(with_others())
+  before = tab.stored(:unsent, "ledger")
+  fill_in(tab, visit)
+  pick(tab, "Copay")
+  expect tab.is_disabled(save) and tab.count(css(".counting input:checked")) == 0
+  count(tab, "Copay")
+  if each(true, false) { tab.click("Cancel") } else { tab.press("escape") }
+  expect tab.stored(:unsent, "ledger") == before and tab.is_disabled("Undo")
+
+  choose(tab, visit, same_bill)
+  expect tab.is_disabled(save) and tab.count(css("dialog input:checked")) == 0
+}
+
+test "two bills that were both counted can still be paired by hand" {
+  var ledger = equal_shares()
+  enter(edit ledger, :left, "2026-10-20", visit, 124_050, mark: :agreed)
+  enter(edit ledger, :right, "2026-10-21", bill, 124_050, mark: :agreed)
+  tab = open_saved(ledger)
+  tab.click("Count both")
+  fill_in(tab, visit)
+  tab.click(save)
+  expect agreed(tab) == "Bo owes Ann $620.25"
+}
+
+test "a pair that was made by hand comes apart, and the refund goes back with its bill" {
+  var ledger = er_bills()
+  refund = enter(edit ledger, :right, "2026-12-10", "Insurer", -20_000)
+  link_and_agree(edit ledger, refund, ledger.items()[1].id)
+  tab = open_saved(ledger)
+  expect agreed(tab) == "Bo owes Ann $100.00"
+  fill_in(tab, visit)
+  tab.click(save)
+  expect agreed(tab) == "Bo owes Ann $720.25"
+
+  choose(tab, bill, "It isn't the same bill")
+  expect row_text(tab, "Insurer", ".about") == "Health · Refund of “{bill}”"
+  tab.click("Agree: {bill}")
+  expect agreed(tab) == "Bo owes Ann $100.00"
+}
+
+test "a pair in a closed quarter leaves its statement alone, and is a change on the next" {
+  tab = open_saved(er_bills())
+  close_quarter(tab)
+  kept = text_of(tab, ".statement")
+  tab.click("Lists")
+  fill_in(tab, visit)
+  tab.click(save)
+  tab.click("Statement")
+  expect agreed(tab) == "Nothing is owed" and text_of(tab, ".statement") == kept
+
+  tab.click("Next quarter")
+  expect tab.texts(css(".working div")) == [
+    "Brought forward, as closed $0.00",
+    "Noah ER bill Nov 25, 2026 · no longer agreed $620.25",
+    "Bo owes Ann $620.25",
+  ]
+}
+
+test "the form isn't saved if another tab has changed either listing, and says so" {
+  set_time_limit(120s)
+  (changed, choice) = (each(visit, bill, "Copay"), each("Withdraw", "Delete", "Agreed"))
+  first = open_saved(with_others())
+  second = open_tab("/")
+  fill_in(first, bill)
+  if choice == "Agreed" {
+    second.click("Agreed: {changed}")
+  } else {
+    choose(second, changed, choice)
+  }
+
+  before = text_of(second, ".lists")
+  if not first.is_disabled(save) { first.click(save) }
+
+  if changed == "Copay" {
+    expect row_text(second, visit, ".about") == "Listed twice, and counted once"
+  } else {
+    expect text_of(second, ".lists") == before
+      and first.has_text(css("dialog .alert"), "another tab")
+  }
+}
+
+test "the form fits a phone, with many items and a long title" {
+  set_time_limit(120s)
+  var ledger = er_bills(bos: :unreviewed)
+  for i in 1..=20 {
+    enter(edit ledger, :left, "2026-08-03", "Ski-weekend-".repeat(10), 100 * i)
+  }
+
+  tab = open_saved(ledger)
+  tab.resize(360, 740)
+  fill_in(tab, bill)
+  for part in ["html", "dialog", ".offered"] { expect not tab.overflows_horizontally(css(part)) }
+  expect tab.bounding_box(css(".counting label", showing: bill)).height >= 44
+  button = tab.bounding_box(save)
+  expect button.y + button.height <= 740
+}
