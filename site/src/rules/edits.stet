@@ -38,6 +38,14 @@ pub spec fn carries_over(before: [Item], after: [Item]) -> Bool {
   }
 }
 
+// Regrouping leaves an item just as it is, unless it's agreed, or is a copy whose twin has gone.
+pub spec fn keeps_the_unagreed(before: [Item], after: [Item]) -> Bool {
+  every item in before {
+    spec is_orphan = item.mark is :copy_of(twin) and every other in before { other.id != twin }
+    item.mark == :agreed or is_orphan or after.has(item)
+  }
+}
+
 pub spec fn has_same_ids(before: [Item], after: [Item]) -> Bool {
   every id: Int {
     after.count(item => item.id == id) == before.count(item => item.id == id)
@@ -68,6 +76,52 @@ pub spec fn keeps_marks(
           and any was in former.items { keeps_its_mark(was, now) }
       }
     }
+  }
+}
+
+// Whether the bill that's waiting for review as `kept` has been agreed as `id`, for the same
+// amount.
+pub spec fn is_agreed_already(expenses: [Expense], id: Int, kept: Int) -> Bool {
+  any one in expenses {
+    any aside in one.items {
+      aside.id == id and aside.mark == :agreed and any other in expenses {
+        any twin in other.items {
+          twin.id == kept
+            and twin.mark == :unreviewed
+            and twin.kind == aside.kind
+            and twin.amount == aside.amount
+        }
+      }
+    }
+  }
+}
+
+// As `keeps_marks`, except that the item `kept` may be agreed if it would have been unreviewed.
+pub spec fn agrees_at_most(
+  before: [Expense],
+  after: [Expense],
+  kept: Int,
+  categories: [Category],
+) -> Bool {
+  every expense in after {
+    every now in expense.items {
+      any former in before {
+        any was in former.items {
+          if now.id == kept and now.mark == :agreed {
+            keeps_its_mark(was, Item { ..now, mark: :unreviewed })
+          } else {
+            keeps_its_mark(was, now)
+              and (now.mark != :agreed or are_on_same_terms(categories, former, expense))
+          }
+        }
+      }
+    }
+  }
+}
+
+pub spec fn has_mark(expenses: [Expense], id: Int, mark: Mark) -> Bool {
+  any expense in expenses {
+    any item in expense.items { item.id == id and item.mark == mark }
   }
 }
 

@@ -9,7 +9,8 @@ import ./dates { Day, Quarter }
 import ./edits {
   adds_no_consent, had_consent, has_copy_with_consent, keeps_own_consent,
   agrees_just_the_unreviewed, are_on_same_terms, carries_over, has_same_ids, is_listed_in,
-  keeps_marks, listings, marks_just_one, swaps_just_the_sides,
+  keeps_marks, listings, marks_just_one, swaps_just_the_sides, agrees_at_most, has_mark,
+  is_agreed_already, keeps_the_unagreed,
 }
 import ./exact
 import ./expenses { Counting, Expense, Item, Kind, Mark, Origin, starts_with_its_cost }
@@ -219,6 +220,7 @@ fn Ledger.regrouped(self, changed: Expense) -> Expense {
   claim starts_with_its_cost(result.items)
   claim has_same_ids(changed.items, result.items)
   claim carries_over(changed.items, result.items)
+  claim keeps_the_unagreed(changed.items, result.items)
   claim every item in result.items {
     every former in @expenses {
       if item.mark == :agreed and is_listed_in(former, item.id) {
@@ -254,6 +256,7 @@ fn Ledger.basis_of(self, expense: Expense) -> (Int, Int, Int, Kind) {
 pub fn in_order(items: [Item]) -> List<Item> {
   claim starts_with_its_cost(result)
   claim has_same_ids(items, result) and carries_over(items, result)
+  claim keeps_the_unagreed(items, result)
   claim if any item in result { had_consent(item) } {
     any item in items { had_consent(item) }
   }
@@ -281,6 +284,9 @@ fn Ledger.join(edit self, source_at: Size, source: Expense, target_at: Size) {
   proved require carries_over(@expenses[source_at].items, source.items)
   claim keeps_marks(old @expenses, @expenses, old @next_id, old @categories)
   claim every id: Int { listings(@expenses, id) == listings(old @expenses, id) }
+  claim any joined in @expenses {
+    keeps_the_unagreed((old @expenses)[target_at].items + source.items, joined.items)
+  }
 
   kept = copy @expenses[target_at]
   consent = kept.consent().plus(source.consent())
@@ -290,6 +296,15 @@ fn Ledger.join(edit self, source_at: Size, source: Expense, target_at: Size) {
 
 // Records that two items are the same bill, of which only `kept` is to count.
 pub fn Ledger.pair(edit self, id: Int, kept: Int) {
+  claim if (old self).item(id) is some(one)
+      and (old self).item(kept) is some(other)
+      and id != kept
+      and one.mark is not :withdrawn | :copy_of(_)
+      and other.mark is not :copy_of(_) {
+    has_mark(@expenses, id, :copy_of(kept))
+      and (other.mark == :agreed or has_mark(@expenses, kept, other.mark))
+  }
+
   (at, index) = @locate(id) else return
   (kept_at, kept_index) = @locate(kept) else return
   var expense = copy @expenses[at]
@@ -315,6 +330,26 @@ pub fn Ledger.pair(edit self, id: Int, kept: Int) {
 // Pairs two listings that the parents have picked, whatever they've answered about them before.
 // They needn't agree one bill twice, so `kept` is agreed if it's only waiting for review.
 pub fn Ledger.pair_by_hand(edit self, id: Int, kept: Int) {
+  // It keeps the marks as any edit does, unless the bill that's waiting has been agreed already.
+  claim is_agreed_already(old @expenses, id, kept)
+    or keeps_marks(old @expenses, @expenses, old @next_id, old @categories)
+
+  // Even then it agrees no other item, ends no question and puts nothing back.
+  claim agrees_at_most(old @expenses, @expenses, kept, old @categories)
+
+  // Any two that the form offers are paired, and that bill doesn't have to be agreed again.
+  claim if (old self).item(id) is some(one)
+      and (old self).item(kept) is some(other)
+      and id != kept
+      and one.kind == other.kind
+      and one.mark is not :withdrawn | :copy_of(_)
+      and other.mark is not :withdrawn | :copy_of(_) {
+    has_mark(@expenses, id, :copy_of(kept))
+      and if one.mark == :agreed and other.mark == :unreviewed and one.amount == other.amount {
+        has_mark(@expenses, kept, :agreed)
+      }
+  }
+
   aside = copy @item(id) else return
   twin = copy @item(kept) else return
   if not aside.can_pair_with(twin) { return }

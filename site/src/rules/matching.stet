@@ -43,6 +43,21 @@ pub fn suggestions(ledger: Ledger) -> List<Suggestion> {
 
 // The items that the parents may pair this one with by hand, with the likeliest first.
 pub fn possible_twins(ledger: Ledger, item: Item) -> List<Item> {
+  claim every other in result {
+    other.id != item.id
+      and other.kind == item.kind
+      and other.mark is not :withdrawn | :copy_of(_)
+      and item.mark is not :withdrawn | :copy_of(_)
+  }
+
+  claim every expense in ledger.expenses {
+    every other in expense.items {
+      spec may_count =
+        item.mark is not :withdrawn | :copy_of(_) and other.mark is not :withdrawn | :copy_of(_)
+      if may_count and other.id != item.id and other.kind == item.kind { result.has(other) }
+    }
+  }
+
   ledger.items().filter(other => item.can_pair_with(other)).sorted_by(other => {
     (other.amount != item.amount, (other.day.day_number() - item.day.day_number()).abs(), other.id)
   })
