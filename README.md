@@ -36,8 +36,8 @@ Each line has a date, a title, an amount and perhaps a category. A line that can
 
 - "It's the same bill as…" is in an item's menu unless the item is withdrawn or a second listing, or there's nothing to choose from.
 - Its form offers the other items of the same kind, from both lists and every quarter, apart from withdrawn ones and second listings. Equal amounts come first, then the nearest date, then the one entered first.
-- The parents pick the other listing, and then which of the two counts. Picking another listing clears the second choice. The amounts may differ.
-- If the amounts are equal and the listing that's set aside was agreed, saving also agrees the one that counts, if that's unreviewed. The form says so beforehand, and one undo takes back both.
+- The parents pick the other listing, and then which of the two counts. Picking another listing clears the second choice, and a pick lapses if another tab changes that listing. The amounts may differ.
+- If the amounts are equal and the listing that's set aside was agreed, saving also agrees the one that counts, if that's unreviewed. It does so even if that's in another category or is flagged for consent, and the flag stays. The form says beforehand that it will be agreed.
 - Two older rules come before that. A questioned listing stays questioned. And one that was already agreed is reopened if the pair puts it under other terms, as when its twin brings an installment from an earlier year. The form says these beforehand too.
 - The pair replaces any earlier answer about those two items, such as "Count both". So if an edit takes it apart, the page may ask about them again.
 - Otherwise it's like a pair that's made from one of the page's questions, and comes apart in the same ways. A listing that was agreed by the pairing stays agreed then.
@@ -88,7 +88,8 @@ These are proved, in site/src/rules. They hold unless a sum overflows, which tak
 - **A row's two shares add up to its amount** if the refunds so far don't exceed the payments, and an agreed or open row is flagged if they don't add up. "So far" means the expense's earlier agreed items, and for an open row its earlier open ones too. That each item gets one row is only tested.
 - **Refunds follow the original shares,** which are those on the date of the expense's earliest payment, whoever is sent the money. That holds after any edit, and in any file that opens. That changes of shares are kept in order of date is only tested. If payments cover a refund, its parts add up to it, and each is within two cents of its exact percentage. A full refund returns just what each bore, and one with no cost counts for nothing.
 - **Questioned items never enter the agreed amount.** It's the same whatever their amounts are, whoever paid them, and if they're withdrawn. But the date of a questioned first payment still sets the shares and the cap's year for its agreed installments.
-- **Only marking an item agrees it, ends its question or puts it back.** Correcting, linking, pairing, unlinking, deleting another item and swapping sides never do. Marking one item changes no other, and agreeing several at once changes only unreviewed ones. That a new item starts unreviewed is only tested.
+- **Only marking an item agrees it, ends its question or puts it back.** Correcting, linking, pairing, unlinking, deleting another item and swapping sides never do, with the one exception that follows. Marking one item changes no other, and agreeing several at once changes only unreviewed ones. That a new item starts unreviewed is only tested.
+- **Pairing by hand agrees the listing that counts just when it was unreviewed, and the other was agreed for the same amount.** It agrees nothing else, and never ends a question. The form is offered just the other items of the same kind that are neither withdrawn nor second listings, and any of them can be paired, which makes the one that's set aside a second listing. Their order, which menus have the choice, and what the form says beforehand are only tested.
 - **An item stays agreed through an edit only if it's still what was agreed:** the same amount, date, kind and payer, in the same category, shares and cap's year. Editing the agreement itself is the exception.
 - **No edit loses or repeats an item,** apart from the one that it adds or deletes. Every expense has a category. That the one chosen for an item still exists is checked each time that it's added or corrected.
 - **A payment is flagged for consent** just when it's agreed or open, the expense's agreed and open payments are over the threshold, and no consent is noted. Unlinking or taking a pair apart leaves a cost the consent that's its own, and an unlinked item leaves with none. No new consent appears unless it's noted, or some second listing on the lists had it before it was paired. Which consent is a cost's own, that it goes back to the right listing, and how links and the item form carry it, are only tested.
@@ -102,10 +103,12 @@ These are proved, in site/src/rules. They hold unless a sum overflows, which tak
 
 The proofs about edits mostly say what an edit can't do. That it does what was asked, reopens no more than it has to, and leaves a bill with several listings counted once, is tested against a plain model on random edits.
 
-Two more rules must always hold, and are only tested, on random lists and edits:
+Four more rules must always hold, and are only tested, the first three on random lists and edits:
 
 - **Pairing two bills and taking them apart leaves every cost with the category, consent, installments and refunds that it had.** The test makes several pairs, and takes them apart in any order, with a reload before each.
 - **A copy whose figures change counts again,** until it's paired anew.
+- **A bill that's paired by hand counts once, and comes apart just as any other pair does.**
+- **Cancelling the form that pairs by hand changes nothing, and one undo takes back all that saving it did.**
 
 The rest is only tested too. That includes spotting matches, which is guesswork that can miss some, though not two entries with the same title, date and amount; the other flags and remarks; the count of what's waiting; that each button makes the right edit; that the statement reads the same after a swap; the caps' gauges; reading amounts, pasted lists and files; saving, undo and two tabs at once; and everything that's drawn.
 
@@ -116,4 +119,4 @@ The rest is only tested too. That includes spotting matches, which is guesswork 
 - site/src/books.stet has the page's state, and phrases.stet and report.stet put it in words.
 - site/src/views has the screens and forms, with their styles and page tests.
 
-The page uses Stet's look, icons, tabs, dialogs, menus, toasts, tooltips, shortcuts, file button and undo, and extra/data_table for the statement's tables. The two lists aren't a data table, since their rows sit on either side of a timeline and are grouped by expense. Nor are the changes to closed quarters, which are steps of the working. Nor is the preview of a paste, which is a plain list with unread lines among the others. The choices in the forms are the browser's own selects and not a combobox, since they suit a phone and the likely choice is near the top.
+The page uses Stet's look, icons, tabs, dialogs, menus, toasts, tooltips, shortcuts, file button and undo, and extra/data_table for the statement's tables. The two lists aren't a data table, since their rows sit on either side of a timeline and are grouped by expense. Nor are the changes to closed quarters, which are steps of the working. Nor is the preview of a paste, which is a plain list with unread lines among the others. The choices in the forms are the browser's own selects and not a combobox, since they suit a phone and the likely choice is near the top. The listings to pair by hand are radio buttons, since a phone's select would cut off their dates and amounts, a combobox would bring up its keyboard, and the menus' Select would hide the likeliest behind a tap.
