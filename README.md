@@ -89,7 +89,7 @@ These are proved, in site/src/rules. They hold unless a sum overflows, which tak
 - **Refunds follow the original shares,** which are those on the date of the expense's earliest payment, whoever is sent the money. That holds after any edit, and in any file that opens. That changes of shares are kept in order of date is only tested. If payments cover a refund, its parts add up to it, and each is within two cents of its exact percentage. A full refund returns just what each bore, and one with no cost counts for nothing.
 - **Questioned items never enter the agreed amount.** It's the same whatever their amounts are, whoever paid them, and if they're withdrawn. But the date of a questioned first payment still sets the shares and the cap's year for its agreed installments.
 - **Only marking an item agrees it, ends its question or puts it back.** Correcting, linking, pairing, unlinking, deleting another item and swapping sides never do, with the one exception that follows. Marking one item changes no other, and agreeing several at once changes only unreviewed ones. That a new item starts unreviewed is only tested.
-- **Pairing by hand agrees the listing that counts just when it was unreviewed, and the other was agreed for the same amount.** It agrees nothing else, and never ends a question. The form is offered just the other items of the same kind that are neither withdrawn nor second listings, and any of them can be paired, which makes the one that's set aside a second listing. Their order, which menus have the choice, and what the form says beforehand are only tested.
+- **Pairing by hand agrees the listing that counts just when it was unreviewed, and the other was agreed for the same amount.** That takes it that no two items share an id. It agrees nothing else, and never ends a question. The form is offered just the other items of the same kind that are neither withdrawn nor second listings, and any of them can be paired, which makes the one that's set aside a second listing. Their order, which menus have the choice, and what the form says beforehand are only tested.
 - **An item stays agreed through an edit only if it's still what was agreed:** the same amount, date, kind and payer, in the same category, shares and cap's year. Editing the agreement itself is the exception.
 - **No edit loses or repeats an item,** apart from the one that it adds or deletes. Every expense has a category. That the one chosen for an item still exists is checked each time that it's added or corrected.
 - **A payment is flagged for consent** just when it's agreed or open, the expense's agreed and open payments are over the threshold, and no consent is noted. Unlinking or taking a pair apart leaves a cost the consent that's its own, and an unlinked item leaves with none. No new consent appears unless it's noted, or some second listing on the lists had it before it was paired. Which consent is a cost's own, that it goes back to the right listing, and how links and the item form carry it, are only tested.
