@@ -81,27 +81,29 @@ An item has a line if its part in the agreed amount, before caps, is different. 
 
 ## The rules that it keeps
 
-These are proved, in site/src/rules. They hold unless a sum overflows, which takes trillions and is a panic, not a wrong answer.
+These are proved, in site/src/rules, apart from what each says is only tested. The proofs take two things for granted. No sum overflows, which takes trillions and is a panic, not a wrong answer. And no two items or categories share an id, which is checked whenever saved lists are read.
 
 - **Swapping sides never changes who owes what,** in the agreed amount or at either end of the range.
 - **The two shares of an expense add up to the cent,** and each is within a cent of its exact percentage. So long as refunds don't exceed payments, settling up before caps leaves each parent out of pocket by just their share. Nobody is repaid more on an expense than they've spent on it.
-- **A row's two shares add up to its amount** if the refunds so far don't exceed the payments, and an agreed or open row is flagged if they don't add up. "So far" means the expense's earlier agreed items, and for an open row its earlier open ones too. That each item gets one row is only tested.
-- **Refunds follow the original shares,** which are those on the date of the expense's earliest payment, whoever is sent the money. That holds after any edit, and in any file that opens. That changes of shares are kept in order of date is only tested. If payments cover a refund, its parts add up to it, and each is within two cents of its exact percentage. A full refund returns just what each bore, and one with no cost counts for nothing.
-- **Questioned items never enter the agreed amount.** It's the same whatever their amounts are, whoever paid them, and if they're withdrawn. But the date of a questioned first payment still sets the shares and the cap's year for its agreed installments.
-- **Only marking an item agrees it, ends its question or puts it back.** Correcting, linking, pairing, unlinking, deleting another item and swapping sides never do, with the one exception that follows. Marking one item changes no other, and agreeing several at once changes only unreviewed ones. That a new item starts unreviewed is only tested.
-- **Pairing by hand agrees the listing that counts just when it was unreviewed, and the other was agreed for the same amount.** That takes it that no two items share an id. It agrees nothing else, and never ends a question. The form is offered just the other items of the same kind that are neither withdrawn nor second listings, and any of them can be paired, which makes the one that's set aside a second listing. Their order, which menus have the choice, and what the form says beforehand are only tested.
+- **A row's two shares add up to its amount,** unless the expense's refunds so far exceed its payments. An agreed or open row is flagged if they don't add up. "So far" counts the earlier agreed items, and for an open row the earlier open ones too. That each item gets one row is only tested.
+- **Refunds follow the original shares,** whoever is sent the money. What's proved is that they take the shares which the expense's category has on the date of its earliest payment. It isn't proved that the expense stays in that payment's category, and pairing a refund or an installment can move it to another, with other shares (bug 1 in REVIEWS.md). That changes of shares are kept in order of date is only tested.
+- **A refund's two parts add up to it,** if there are payments to cover it, and each is within two cents of its exact percentage. A full refund returns just what each parent bore, and one with no cost counts for nothing.
+- **Questioned items never enter the agreed amount.** That amount is the same whatever they cost, whoever paid them, and if they're withdrawn. There are two limits. A question is about one listing, so if that's set aside as a second listing, the bill can still be agreed and counted through the other. And the date of a questioned first payment still sets the shares and the cap's year for its agreed installments.
+- **Only marking an item agrees it, ends its question or puts it back,** apart from pairing by hand, below. Correcting, linking, pairing, unlinking, deleting another item and swapping sides never do. But a second listing's question isn't among those to discuss until the pair comes apart. Marking one item changes no other, and agreeing several at once changes only unreviewed ones. That a new item starts unreviewed is only tested.
+- **Pairing by hand agrees the listing that counts just when it was unreviewed, and the other was agreed for the same amount,** even on other shares. It agrees nothing else, but it may reopen other items of either cost. The form offers just the other items of the same kind that are neither withdrawn nor second listings. Any of them can be paired, and the one that's set aside becomes a second listing. Their order, which menus have the choice, and what the form says beforehand are only tested.
 - **An item stays agreed through an edit only if it's still what was agreed:** the same amount, date, kind and payer, in the same category, shares and cap's year. Editing the agreement itself is the exception.
 - **No edit loses or repeats an item,** apart from the one that it adds or deletes. Every expense has a category. That the one chosen for an item still exists is checked each time that it's added or corrected.
-- **A payment is flagged for consent** just when it's agreed or open, the expense's agreed and open payments are over the threshold, and no consent is noted. Unlinking or taking a pair apart leaves a cost the consent that's its own, and an unlinked item leaves with none. No new consent appears unless it's noted, or some second listing on the lists had it before it was paired. Which consent is a cost's own, that it goes back to the right listing, and how links and the item form carry it, are only tested.
-- **The range is exact.** However the open items are agreed or withdrawn, the balance lands inside it, and each end is reached if they all go one parent's way. Editing or linking items can move it.
-- **A parent's share of the other's payments is charged up to that year's cap, and never past it.** Refunds that they have to pass on come on top of that.
+- **A payment is flagged for consent** just when it's agreed or open, the expense's agreed and open payments are over the threshold, and no consent is noted.
+- **Unlinking never invents consent, or takes a cost's own away,** and nor does taking a pair apart. An unlinked item leaves with none, unless a second listing had some before it was paired. Which consent is a cost's own, that it goes back to the right listing, and how links and the item form carry it, are only tested. The form can erase consent that another tab has just noted (bug 4 in REVIEWS.md).
+- **The range is exact.** However the open items are agreed or withdrawn, the balance lands inside it, and each end is reached if they all go one parent's way. Editing, linking or pairing items can move it, and so can answering the page's questions.
+- **A parent's share of the other's payments is charged up to what's left of that year's cap, and never past it.** Refunds that they have to pass on come on top of that.
 - **A cap's figure from one year on never changes what's owed for an earlier year's costs,** whether it's added, changed or removed. That the form saves the figures as they're typed, in order of year, is only tested.
-- **The statement's working adds up to the agreed amount,** in every quarter, if no two items or categories share an id. That's checked whenever saved lists are read. The words and signs that the steps are shown with are only tested.
-- **What's kept of a closed statement never changes until it's reopened,** through any edit, a swap, or closing or reopening another quarter. Undo, opening a file and starting over replace the lists whole. That what's kept is the statement as it stood, and that the page shows, prints and copies it, are only tested.
+- **The statement's working adds up to the agreed amount,** in every quarter. The words and signs that the steps are shown with are only tested.
+- **What's kept of a closed statement never changes until it's reopened,** through any edit, a swap, or closing or reopening another quarter. Undo, opening a file and starting over are the exceptions, since they replace the lists whole. That what's kept is the statement as it stood, and that the page shows, prints and copies it, are only tested.
 - **Closing and reopening never change what's owed today,** in the agreed amount or the range.
-- **The amount as closed and the listed changes add up to what's owed today for the closed quarters,** to the cent, on the same condition about ids. The amount as closed starts as the agreed amount of the quarter that was just closed, and no line is for nothing. That a swap or a reopening leaves the right amount as closed, and which lines there are and what each says, are only tested, against a model that keeps a whole copy of the lists from each closing.
+- **The amount as closed and the listed changes add up to what's owed today for the closed quarters,** to the cent. The amount as closed starts as the agreed amount of the quarter that was just closed, and no change is listed at zero. Which changes are listed, what each says, and that a swap or a reopening leaves the right amount as closed, are only tested.
 
-The proofs about edits mostly say what an edit can't do. That it does what was asked, reopens no more than it has to, and leaves a bill with several listings counted once, is tested against a plain model on random edits.
+The proofs about edits mostly say what an edit can't do. That it does what was asked, reopens no more than it has to, and leaves a bill with several listings counted once, is tested against a plain model on random edits. The changes to closed quarters are tested against one that keeps a whole copy of the lists from each closing.
 
 Four more rules must always hold, and are only tested, the first three on random lists and edits:
 
@@ -110,7 +112,9 @@ Four more rules must always hold, and are only tested, the first three on random
 - **A bill that's paired by hand counts once, and comes apart just as any other pair does.**
 - **Cancelling the form that pairs by hand changes nothing, and one undo takes back all that saving it did.**
 
-The rest is only tested too. That includes spotting matches, which is guesswork that can miss some, though not two entries with the same title, date and amount; the other flags and remarks; the count of what's waiting; that each button makes the right edit; that the statement reads the same after a swap; the caps' gauges; reading amounts, pasted lists and files; saving, undo and two tabs at once; and everything that's drawn.
+Spotting matches is only tested too. It's guesswork that can miss some, but it should always catch two entries with the same title, date and amount. It misses even those if the parents have said that they aren't parts of one cost (bug 2 in REVIEWS.md).
+
+The rest is only tested as well: the other flags and remarks; the count of what's waiting; that each button makes the right edit; that the statement reads the same after a swap; the caps' gauges; reading amounts, pasted lists and files; saving, undo and two tabs at once; and everything that's drawn.
 
 ## The code
 
