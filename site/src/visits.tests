@@ -69,6 +69,12 @@ pub fn add_item(tab: BrowserTab, parent: Str, title: Str, amount: Str, date: Str
   tab.click("Save")
 }
 
+pub fn paste_list(tab: BrowserTab, parent: Str, lines: Str) {
+  tab.click("Paste {parent}'s list")
+  tab.paste("One item to a line", lines)
+  tab.click("Add {lines.lines().size.with_noun("item", "items")}")
+}
+
 // Closes the quarter that's shown, and stays on its statement.
 pub fn close_quarter(tab: BrowserTab) {
   tab.click("Statement")

@@ -1,10 +1,12 @@
 import clock { FakeClock }
 import test_tabs { BrowserTab, css, open_tab }
+import ../rules/agreement { Category }
 import ../rules/expenses { Mark }
-import ../rules/fixtures { enter, link_and_agree }
+import ../rules/fixtures { amend, enter, health, link_and_agree }
 import ../rules/ledger { Ledger }
 import ../visits {
-  agreed, choose, close_quarter, equal_shares, january_8, open_range, open_saved, row_text, text_of,
+  agreed, choose, close_quarter, equal_shares, january_8, open_range, open_saved, paste_list,
+  row_text, text_of,
 }
 
 with test_tabs
@@ -225,4 +227,88 @@ test "the form fits a phone, with many items and a long title" {
   expect tab.bounding_box(css(".counting label", showing: bill)).height >= 44
   button = tab.bounding_box(save)
   expect button.y + button.height <= 740
+}
+
+const activities = 3
+const other_costs = 5
+
+fn pair_up(tab: BrowserTab, aside: Str, kept: Str) {
+  choose(tab, aside, same_bill)
+  pick(tab, kept)
+  count(tab, kept)
+  tab.click(save)
+}
+
+// Bo bears 80% of the $1,900 that it comes to, and passes on any refund that he was sent.
+fn open_surgery() -> BrowserTab {
+  var ledger = equal_shares()
+  amend(edit ledger, terms => terms.left_share = 2000)
+  surgery = enter(edit ledger, :left, "2026-10-05", "Noah surgery", 200_000, mark: :agreed)
+  refund = enter(edit ledger, :left, "2026-11-02", "Surgery refund", -10_000)
+  link_and_agree(edit ledger, refund, surgery)
+  open_saved(ledger)
+}
+
+test "a cost stays agreed and in its category when its refund is paired by hand" {
+  tab = open_surgery()
+  paste_list(tab, "Bo", "Dec 10, Insurer check, -100")
+  pair_up(tab, "Surgery refund", "Insurer check")
+  expect row_text(tab, "Noah surgery", ".about") == "Health"
+  expect tab.is_visible("Agreed: Noah surgery")
+  expect agreed(tab) == "Bo owes Ann $1,620.00" and open_range(tab) == "Nothing to discuss"
+}
+
+test "so it does when the refund is paired from the page's question" {
+  tab = open_surgery()
+  paste_list(tab, "Bo", "Nov 3, Surgery refund check, -100")
+  tab.click("Count Bo's")
+  expect agreed(tab) == "Bo owes Ann $1,600.00"
+  tab.click("Agree: Surgery refund check")
+  expect agreed(tab) == "Bo owes Ann $1,620.00"
+}
+
+test "pairing an installment leaves a closed quarter alone, and each gets its category back" {
+  set_time_limit(120s)
+  var ledger = equal_shares()
+  amend(edit ledger, terms => terms.left_share = 2000)
+  first = enter(edit ledger, :left, "2026-08-20", "Braces 1/3", 100_000, mark: :agreed)
+  second = enter(edit ledger, :left, "2026-10-20", "Braces 2/3", 100_000)
+  link_and_agree(edit ledger, second, first)
+  enter(edit ledger, :right, "2026-11-25", "Orthodontist", 100_000, category: other_costs)
+  tab = open_saved(ledger)
+  tab.click("Previous quarter")
+  close_quarter(tab)
+  tab.click("Next quarter")
+  tab.click("Lists")
+
+  pair_up(tab, "Braces 2/3", "Orthodontist")
+  tab.click("Statement")
+  expect agreed(tab) == "Bo owes Ann $600.00" and tab.count(css(".change")) == 0
+
+  tab.reload()
+  choose(tab, "Braces 2/3", "It isn't the same bill")
+  expect row_text(tab, "Braces 1/3", ".about") == "Listed in Jul–Sep 2026 · Agreed"
+  expect row_text(tab, "Braces 2/3", ".about") == "Health · Installment of “Braces 1/3”"
+  expect row_text(tab, "Orthodontist", ".about") == "Other"
+  for title in ["Braces 2/3", "Orthodontist"] { tab.click("Agree: {title}") }
+  expect agreed(tab) == "Bo owes Ann $1,100.00"
+}
+
+test "a cost keeps its consent flag when its refund is paired with one that has no cost" {
+  var ledger = equal_shares()
+  amend(edit ledger, terms => terms.left_share = 8000)
+  ledger.save_category(Category { id: activities, name: "Activities", consent_over: 25_000 })
+  camp =
+    enter(edit ledger, :left, "2026-10-01", "Camp", 40_000, mark: :agreed, category: activities)
+  refund = enter(edit ledger, :left, "2026-10-20", "Money back", -10_000)
+  link_and_agree(edit ledger, refund, camp)
+  enter(edit ledger, :right, "2026-12-20", "Cheque", -10_000, mark: :agreed, category: health)
+
+  tab = open_saved(ledger)
+  pair_up(tab, "Money back", "Cheque")
+  expect row_text(tab, "Camp", ".about") == "Activities" and tab.is_visible("Agreed: Camp")
+  expect row_text(tab, "Camp", ".badge") == "No prior consent noted"
+  expect agreed(tab) == "Bo owes Ann $200.00"
+  tab.click("Agree: Cheque")
+  expect agreed(tab) == "Bo owes Ann $250.00"
 }
