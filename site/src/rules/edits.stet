@@ -119,6 +119,16 @@ pub spec fn agrees_at_most(
   }
 }
 
+// Each expense that has a payment is in the category that its earliest one was in before.
+pub spec fn follows_earliest_payments(before: [Expense], after: [Expense]) -> Bool {
+  every expense in after {
+    spec first = expense.items[0]
+    first.kind == :refund or first.mark is :copy_of(_) or any former in before {
+      former.category == expense.category and is_listed_in(former, first.id)
+    }
+  }
+}
+
 pub spec fn has_mark(expenses: [Expense], id: Int, mark: Mark) -> Bool {
   any expense in expenses {
     any item in expense.items { item.id == id and item.mark == mark }

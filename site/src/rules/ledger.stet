@@ -10,7 +10,7 @@ import ./edits {
   adds_no_consent, had_consent, has_copy_with_consent, keeps_own_consent,
   agrees_just_the_unreviewed, are_on_same_terms, carries_over, has_same_ids, is_listed_in,
   keeps_marks, listings, marks_just_one, swaps_just_the_sides, agrees_at_most, has_mark,
-  is_agreed_already, keeps_the_unagreed,
+  is_agreed_already, keeps_the_unagreed, follows_earliest_payments,
 }
 import ./exact
 import ./expenses { Counting, Expense, Item, Kind, Mark, Origin, starts_with_its_cost }
@@ -296,6 +296,7 @@ fn Ledger.join(edit self, source_at: Size, source: Expense, target_at: Size) {
 
 // Records that two items are the same bill, of which only `kept` is to count.
 pub fn Ledger.pair(edit self, id: Int, kept: Int) {
+  claim follows_earliest_payments(old @expenses, @expenses)
   claim if (old self).item(id) is some(one)
       and (old self).item(kept) is some(other)
       and id != kept
@@ -336,6 +337,9 @@ pub fn Ledger.pair_by_hand(edit self, id: Int, kept: Int) {
 
   // Even then it agrees no other item, ends no question and puts nothing back.
   claim agrees_at_most(old @expenses, @expenses, kept, old @categories)
+
+  // It puts no cost's earliest payment in another category.
+  claim follows_earliest_payments(old @expenses, @expenses)
 
   // Any two that the form offers are paired, and that bill doesn't have to be agreed again.
   claim if (old self).item(id) is some(one)

@@ -222,6 +222,35 @@ fn with_links(draws: [Draw], links: [(Id, Id)], consents: [Id], edits: [Edit]) -
   )
 }
 
+fn category_of(ledger: Ledger, id: Int) -> Int? { ledger.expense_of(id)?.category }
+
+// The payment, among those that aren't second listings, that came first or was entered first.
+fn earliest_payment(items: [Item]) -> Item? {
+  items.filter(it => it.kind == :payment and not it.is_copy()).min_by(it => (it.day, it.id))
+}
+
+test "a pair has its earliest payment's category, or else that of the listing that counts" (
+  draws: [Draw; 6],
+  links: [(Id, Id); 3],
+  edits: List<Edit>,
+  id: Id,
+  is_by_hand: Bool,
+) {
+  before = with_links(draws, links, [], edits + [Edit.agree_all])
+  for twin in matching.possible_twins(before, before.item(id) else return) {
+    var after = copy before
+    if is_by_hand { after.pair_by_hand(id, twin.id) } else { after.pair(id, twin.id) }
+    joined = after.expense_of(id) else panic("the item has gone")
+    leader = earliest_payment(joined.items) else twin
+    expect joined.category == category_of(before, leader.id)
+
+    // A cost that still starts with the same payment is on the same terms.
+    if before.expense_of(leader.id) is some(cost) and earliest_payment(cost.items) == leader {
+      for item in cost.items.filter(it => it.id != id) { expect after.item(item.id) == item }
+    }
+  }
+}
+
 test "however pairs are made, and in whatever order they're taken apart, each cost is as it was" (
   draws: [Draw; 6],
   links: [(Id, Id); 2],
