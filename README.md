@@ -68,8 +68,9 @@ An item has a line if its part in the agreed amount, before caps, is different. 
 - **What if there was no prior consent?** A cost that's over the threshold, with its installments, is flagged and left out when items are agreed all at once. The parents can still agree it, and the statement keeps the flag.
 - An item that hasn't been reviewed is open, as a questioned one is. An agreed item is reopened if its figures are edited, or if a link puts it under other terms. Editing the agreement reopens nothing, and applies to every quarter, though a closed statement stays as it was.
 - Installments and refunds take the category, the shares and the cap's year of the expense's earliest payment, even if that's questioned or withdrawn, but not if it's a second listing of a bill. If a questioned or withdrawn payment gives an agreed or open item other shares than its own date would, or another year when either year has a cap, the item's row and the statement say so, and give that payment's date.
+- Pairing two listings joins their costs, even if the listings are refunds of different costs. The joined cost has the category that its earliest payment had, leaving out second listings. On one date that's the one entered first, and with no payment it's the listing that counts. An item whose terms don't change stays agreed. A pair that an earlier version saved stays in the category that it's in.
 - A second listing counts again if it's taken apart from its twin, or if the twin is deleted. Changing its amount, date, kind or payer takes it apart, as its form says, and the page may then ask again. Changing its title, or editing the twin, doesn't. It comes back questioned if it was questioned, and otherwise unreviewed. If the deleted one had several, just one comes back. If the twin is withdrawn, neither counts, and the page says so.
-- Taking a pair apart gives each listing back the category, consent, installments and refunds that it had before the pairing. What was linked or noted in the meantime stays with the kept bill. If its own category has been removed, it keeps its twin's. A pair that was saved by an earlier version of the page gets back at most its category.
+- Taking a pair apart gives each listing back the category, consent, installments and refunds that it had before the pairing. What was linked or noted in the meantime stays with the kept bill, but a category that was chosen in the meantime stays with the earliest payment. If a listing's own category has been removed, it keeps the pair's. Costs that are still paired follow the earliest payment that's left. A pair that was saved by an early version of the page gets back at most its category.
 - If an installment or refund that goes back has itself been paired since, and can't take that pair along, the pair comes apart too and the page asks again. Deleting either listing of a pair leaves the two costs joined for good.
 - "Count both" and "It isn't the same bill" answer only whether two items are one bill, so the page may go on to ask whether they're parts of one cost. Answers and pairs that an earlier version saved still settle both questions.
 - Consent is noted for a whole expense. Linked or paired items have it if either had it, and an item that's unlinked leaves it behind. An unlinked item takes along its second listings, with the installments, refunds and consent that they'll get back. If those include the very cost that it's leaving, or half of another pair, they stay for good.
@@ -86,7 +87,8 @@ These are proved, in site/src/rules, apart from what each says is only tested. T
 - **Swapping sides never changes who owes what,** in the agreed amount or at either end of the range.
 - **The two shares of an expense add up to the cent,** and each is within a cent of its exact percentage. So long as refunds don't exceed payments, settling up before caps leaves each parent out of pocket by just their share. Nobody is repaid more on an expense than they've spent on it.
 - **A row's two shares add up to its amount,** unless the expense's refunds so far exceed its payments. An agreed or open row is flagged if they don't add up. "So far" counts the earlier agreed items, and for an open row the earlier open ones too. That each item gets one row is only tested.
-- **Refunds follow the original shares,** whoever is sent the money. What's proved is that they take the shares which the expense's category has on the date of its earliest payment. It isn't proved that the expense stays in that payment's category, and pairing a refund or an installment can move it to another, with other shares (bug 1 in REVIEWS.md). That changes of shares are kept in order of date is only tested.
+- **Refunds follow the original shares,** whoever is sent the money. What's proved is that they take the shares which the expense's category has on the date of its earliest payment. That changes of shares are kept in order of date is only tested.
+- **After a pairing, every cost is in the category that its earliest payment was in,** whichever listing counts, by hand or from a question. Which of two payments on one date is the earliest, the category of a pair with no payment, and that items whose terms don't change stay agreed, are only tested.
 - **A refund's two parts add up to it,** if there are payments to cover it, and each is within two cents of its exact percentage. A full refund returns just what each parent bore, and one with no cost counts for nothing.
 - **Questioned items never enter the agreed amount.** That amount is the same whatever they cost, whoever paid them, and if they're withdrawn. There are two limits. A question is about one listing, so if that's set aside as a second listing, the bill can still be agreed and counted through the other. And the date of a questioned first payment still sets the shares and the cap's year for its agreed installments.
 - **Only marking an item agrees it, ends its question or puts it back,** apart from pairing by hand, below. Correcting, linking, pairing, unlinking, deleting another item and swapping sides never do. But a second listing's question isn't among those to discuss until the pair comes apart. Marking one item changes no other, and agreeing several at once changes only unreviewed ones. That a new item starts unreviewed is only tested.
@@ -119,7 +121,8 @@ The rest is only tested as well: the other flags and remarks; the count of what'
 ## The code
 
 - site/src/rules has the rules, with no vars or views. Start with shares.stet, settlement.stet and promises.stet. The rules for edits are the claims on `Ledger` in ledger.stet, which also cover any method that's added later, and their model is in model.tests.
-- closings.stet, in the same folder, keeps each closed statement as words (sheet.stet), with what its amount was made up of (journal.stet). changes.stet compares that with today's. Each closing stores only what's new, so forty closed quarters of 50 items take about 1.5 MB of the browser's 5.
+- formers.stet, in the same folder, remembers the costs that pairs have joined, so that each can have its category back.
+- closings.stet keeps each closed statement as words (sheet.stet), with what its amount was made up of (journal.stet). changes.stet compares that with today's. Each closing stores only what's new, so forty closed quarters of 50 items take about 1.5 MB of the browser's 5.
 - site/src/books.stet has the page's state, and phrases.stet and report.stet put it in words.
 - site/src/views has the screens and forms, with their styles and page tests.
 

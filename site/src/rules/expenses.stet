@@ -4,6 +4,7 @@ import ./agreement { Category }
 import ./consent { Consent }
 import ./dates { Day, Quarter }
 import ./exact
+import ./formers { Former }
 import ./money { Cents }
 import ./shares { Tally }
 import ./sides { Pair, Side }
@@ -130,6 +131,7 @@ pub data Expense {
   category: Int,
   has_consent: Bool = false,
   consent_lenders: List<Int> = [],
+  formers: List<Former> = [],
   items: List<Item>,
 } where items.size >= 1
 
@@ -148,14 +150,27 @@ pub fn Expense.original(self) -> read Item { @items[0] }
 
 pub fn Expense.has(self, id: Int) -> Bool { @items.any(item => item.id == id) }
 
+pub fn Expense.ids(self) -> List<Int> { @items.map(item => item.id) }
+
 pub fn Expense.consent(self) -> Consent {
   Consent { is_noted: @has_consent, lenders: @consent_lenders }
 }
 
-pub fn Expense.new(category: Int, consent: Consent, items: List<Item>) -> Expense {
+pub fn Expense.new(
+  category: Int,
+  consent: Consent,
+  formers: List<Former>,
+  items: List<Item>,
+) -> Expense {
   require items.size >= 1
 
-  Expense { category, has_consent: consent.is_noted, consent_lenders: consent.lenders, items }
+  Expense {
+    category,
+    has_consent: consent.is_noted,
+    consent_lenders: consent.lenders,
+    formers,
+    items,
+  }
 }
 
 // An item's id, with those of its copies, and of any copies of those.

@@ -14,6 +14,7 @@ import ./edits {
 }
 import ./exact
 import ./expenses { Counting, Expense, Item, Kind, Mark, Origin, starts_with_its_cost }
+import ./formers
 import ./money { Cents }
 import ./review
 import ./sheet { Sheet }
@@ -202,7 +203,11 @@ pub fn Ledger.correct(edit self, corrected: Item, category: Int) {
   }
 
   expense.items[index] = if item.has_figures_of(was) { item } else { item.reopened() }
-  if category != shown.category { expense.category = category }
+  if category != shown.category {
+    expense.category = category
+    expense.formers = formers.refiled(expense.formers, expense.items, category)
+  }
+
   prove carries_over(@expenses[at].items, expense.items)
   prove has_same_ids(@expenses[at].items, expense.items)
   @expenses[at] = @regrouped(expense)
@@ -218,6 +223,8 @@ fn Ledger.regrouped(self, changed: Expense) -> Expense {
   }
 
   claim starts_with_its_cost(result.items)
+  claim result.items[0].id == in_order(changed.items)[0].id
+  claim result.items[0].kind == in_order(changed.items)[0].kind
   claim has_same_ids(changed.items, result.items)
   claim carries_over(changed.items, result.items)
   claim keeps_the_unagreed(changed.items, result.items)
@@ -241,6 +248,7 @@ fn Ledger.regrouped(self, changed: Expense) -> Expense {
   Expense {
     ..expense,
     consent_lenders: if is_lent { expense.consent_lenders } else { [] },
+    formers: formers.within(expense.formers, checked),
     items: checked,
   }
 }
@@ -274,23 +282,35 @@ pub fn in_order(items: [Item]) -> List<Item> {
 pub fn Ledger.link(edit self, id: Int, target: Int) {
   (source_at, _) = @locate(id) else return
   (target_at, _) = @locate(target) else return
-  if source_at != target_at { @join(source_at, copy @expenses[source_at], target_at) }
+  if source_at != target_at {
+    @join(source_at, copy @expenses[source_at], target_at, is_pair: false)
+  }
 }
 
-// Merges `source` into the expense at `target_at`, and removes the one that it was made from.
-fn Ledger.join(edit self, source_at: Size, source: Expense, target_at: Size) {
+// Merges `source` into the expense at `target_at`, and removes the one that it was made from. They
+// have the target's category, unless they're a pair whose earliest payment is in `source`.
+fn Ledger.join(edit self, source_at: Size, source: Expense, target_at: Size, is_pair: Bool) {
   proved require source_at != target_at and source_at < @expenses.size
+  proved require source.category == @expenses[source_at].category
+  proved require source.has_consent == @expenses[source_at].has_consent
   proved require has_same_ids(@expenses[source_at].items, source.items)
   proved require carries_over(@expenses[source_at].items, source.items)
   claim keeps_marks(old @expenses, @expenses, old @next_id, old @categories)
   claim every id: Int { listings(@expenses, id) == listings(old @expenses, id) }
+  claim @expenses.count(it => it.has_consent) <= (old @expenses).count(it => it.has_consent)
+  claim if is_pair { follows_earliest_payments(old @expenses, @expenses) }
   claim any joined in @expenses {
     keeps_the_unagreed((old @expenses)[target_at].items + source.items, joined.items)
   }
 
   kept = copy @expenses[target_at]
+  items = kept.items + source.items
+  first = copy in_order(items)[0]
+  is_source_first = is_pair and first.kind == :payment and source.has(first.id)
+  category = if is_source_first { source.category } else { kept.category }
   consent = kept.consent().plus(source.consent())
-  @expenses[target_at] = @regrouped(Expense(kept.category, consent, kept.items + source.items))
+  costs = if is_pair { formers.after_pair(source, kept) } else { formers.after_link(source, kept) }
+  @expenses[target_at] = @regrouped(Expense(category, consent, costs, items))
   _ = @expenses.remove(source_at)
 }
 
@@ -315,7 +335,7 @@ pub fn Ledger.pair(edit self, id: Int, kept: Int) {
   origin: Origin = if at == kept_at {
     :twins_cost
   } else {
-    :own_cost(expense.items.map(item => item.id), expense.consent())
+    :own_cost(expense.ids(), expense.consent())
   }
 
   expense.items[index] = expense.items[index].as_copy_of(kept, expense.category, origin)
@@ -324,7 +344,13 @@ pub fn Ledger.pair(edit self, id: Int, kept: Int) {
   if at == kept_at {
     @expenses[at] = @regrouped(expense)
   } else {
-    @join(at, Expense(expense.category, expense.consent().lent_by(id), expense.items), kept_at)
+    lent = expense.consent().lent_by(id)
+    @join(
+      at,
+      Expense(expense.category, lent, expense.formers, expense.items),
+      kept_at,
+      is_pair: true,
+    )
   }
 }
 
@@ -410,7 +436,7 @@ fn Ledger.detach(edit self, id: Int) {
     @forget_origins(at, ids)
   }
 
-  @split(at, ids, expense.items[index].former_category, Consent {})
+  @split(at, ids, expense.items[index], Consent {})
 }
 
 fn Ledger.forget_origins(edit self, at: Size, ids: [Int]) {
@@ -436,7 +462,7 @@ fn Ledger.take_apart(edit self, id: Int) {
     expense = copy @expenses[at]
     if expense.first_to_leave(expense.items[index]) is some(first)
         and first.origin is some(:own_cost(_, consent)) {
-      @split(at, expense.with_all_brought([first.id]), first.former_category, consent)
+      @split(at, expense.with_all_brought([first.id]), first, consent)
     } else {
       @reinstate(at, index)
     }
@@ -453,23 +479,30 @@ fn Ledger.reinstate(edit self, at: Size, index: Size) {
   @expenses[at] = @regrouped(expense)
 }
 
-// Moves the items with these ids to a new expense, in their `own_category` unless that has gone.
-fn Ledger.split(edit self, at: Size, ids: [Int], own_category: Int?, consent: Consent) {
+// Moves `item` to a new expense, with the others that have these ids. If it's a copy, both expenses
+// go back to their own categories.
+fn Ledger.split(edit self, at: Size, ids: [Int], item: Item, consent: Consent) {
   proved require at < @expenses.size
   claim only_parts(old self, self)
   claim consent.is_noted or adds_no_consent(old @expenses, @expenses)
 
   whole = copy @expenses[at]
-  leaving = whole.items.filter(item => ids.has(item.id))
-  lenders = leaving.flat_map(item => item.lenders())
-  others = whole.items.filter(item => not ids.has(item.id))
-  staying = others.map(item => item.forgetting(ids, lenders))
+  leaving = whole.items.filter(it => ids.has(it.id))
+  lenders = leaving.flat_map(it => it.lenders())
+  others = whole.items.filter(it => not ids.has(it.id))
+  staying = others.map(it => it.forgetting(ids, lenders))
   prove has_same_ids(others, staying)
   if leaving.is_empty() or staying.is_empty() { return }
 
-  category = if own_category is some(own) and @has_category(own) { own } else { whole.category }
-  separate = @regrouped(Expense(category, consent, leaving))
-  rest = @regrouped(Expense(whole.category, whole.consent().without(lenders), staying))
+  // An item with no origin leaves its former cost, and a copy that has one goes back to it.
+  costs = whole.formers.filter(it => item.origin is none or not it.is_divided_by(ids))
+  restored = if item.origin is none { none } else { formers.category_for(costs, in_order(leaving)) }
+  own = if restored is none { item.former_category } else { restored }
+  twins = if item.is_copy() { formers.category_for(costs, in_order(staying)) } else { none }
+  separate = @regrouped(Expense(@category_or(own, whole), consent, costs, leaving))
+  rest = @regrouped(
+    Expense(@category_or(twins, whole), whole.consent().without(lenders), costs, staying)
+  )
   prove every id: Int {
     leaving.count(it => it.id == id) + others.count(it => it.id == id)
       == whole.items.count(it => it.id == id)
@@ -482,6 +515,11 @@ fn Ledger.split(edit self, at: Size, ids: [Int], own_category: Int?, consent: Co
 
   @expenses[at] = rest
   @expenses.push(separate)
+}
+
+// A category may have been removed while no expense was in it.
+fn Ledger.category_or(self, former: Int?, expense: Expense) -> Int {
+  if former is some(id) and @has_category(id) { id } else { expense.category }
 }
 
 // What each step of taking items apart leaves alone.
@@ -524,9 +562,17 @@ pub fn Ledger.remove(edit self, id: Int) {
   staying = without(expense.items, expense.items[index])
   if staying.is_empty() {
     _ = @expenses.remove(at)
-  } else {
-    @expenses[at] = @regrouped(Expense { ..expense, items: staying })
+    return
   }
+
+  // A copy that takes its twin's place has the category for good.
+  costs = if expense.items.any(it => it.mark == :copy_of(id)) {
+    formers.refiled(expense.formers, in_order(staying), expense.category)
+  } else {
+    expense.formers
+  }
+
+  @expenses[at] = @regrouped(Expense { ..expense, formers: costs, items: staying })
 }
 
 // The items that outlast one that's deleted. Its copies pass to its own twin, or else to the first

@@ -87,6 +87,11 @@ test "a category stays while it's in use, or is the last one" {
 }
 
 test "swapping twice changes nothing" (ledger: Ledger) {
+  // This amount has no negative, and a file that has it is refused.
+  if ledger.closed.closings.any(it => it.postings.any(kept => kept.amount == Int.min_value())) {
+    return
+  }
+
   expect ledger.swapped().swapped() == ledger
 }
 
@@ -334,4 +339,85 @@ test "a pairing by hand replaces an earlier answer, so the page asks again if an
   expect marks(ledger) == [:unreviewed, :copy_of(kept)]
   ledger.correct(Item { ..ledger.items()[1], day: day("2026-10-22") }, health)
   expect matching.suggestions(ledger).map(it => it.relation) == [:same_bill]
+}
+
+// A surgery in Health, whose refund is set aside for a check in School.
+fn surgery_and_check() -> (Ledger, [Int; 3]) {
+  var ledger = ann_and_bo()
+  surgery = enter(edit ledger, :left, "2026-10-05", "surgery", 2000, mark: :agreed)
+  refund = enter(edit ledger, :left, "2026-11-02", "refund", -100)
+  check = enter(edit ledger, :right, "2026-12-10", "check", -100, category: school)
+  ledger.link(refund, surgery)
+  ledger.pair(refund, check)
+  (ledger, [surgery, refund, check])
+}
+
+fn categories_of(ledger: Ledger, ids: [Int]) -> List<Int> {
+  ids.filter_map(id => ledger.expense_of(id)?.category)
+}
+
+test "a category that's chosen while a pair stands stays with the earliest payment" {
+  (paired, [surgery, refund, check]) = surgery_and_check()
+  var ledger = copy paired
+  travel = ledger.save_category(Category { id: unsaved, name: "Travel" })
+  ledger.correct(paired.items()[0], travel)
+  ledger.unlink(refund)
+  expect categories_of(ledger, [surgery, refund, check]) == [travel, travel, school]
+}
+
+test "a listing that counts keeps its cost's category if its own has been removed" {
+  (paired, [surgery, refund, check]) = surgery_and_check()
+  var ledger = copy paired
+  ledger.remove_category(school)
+  ledger.unlink(refund)
+  expect categories_of(ledger, [surgery, check]) == [health, health]
+}
+
+test "a cost keeps its category if the listing that counts is unlinked, and that gets its own back" {
+  (paired, [surgery, refund, check]) = surgery_and_check()
+  var ledger = copy paired
+  ledger.unlink(check)
+  ledger.unlink(refund)
+  expect categories_of(ledger, [surgery, refund, check]) == [health, health, school]
+  expect ledger.item(surgery)?.mark == :agreed
+}
+
+test "a cost keeps its category if one of three listings is deleted, and another taken apart" {
+  (paired, [surgery, refund, check]) = surgery_and_check()
+  var ledger = copy paired
+  third = enter(edit ledger, :right, "2026-12-11", "third", -100, category: school)
+  ledger.pair(third, check)
+  ledger.remove(each(refund, check))
+  ledger.unlink(third)
+  expect categories_of(ledger, [surgery, third]) == [health, school]
+}
+
+test "a copy that has taken its deleted twin's place stays there when a third is taken apart" {
+  var ledger = ann_and_bo()
+  a = enter(edit ledger, :left, "2026-10-01", "a", 1000)
+  b = enter(edit ledger, :right, "2026-10-01", "b", 1000, category: school)
+  c = enter(edit ledger, :right, "2026-10-01", "c", 1000, category: school)
+  for id in each([b, c], [c, b]) { ledger.pair(id, a) }
+  ledger.remove(a)
+  ledger.unlink(c)
+  expect categories_of(ledger, [b, c]) == [health, school]
+}
+
+test "a pair that an earlier version saved can be paired again, and each gets its category back" {
+  var ledger = json.decode<Ledger>("""
+    \{"names": \{"left": "Ann", "right": "Bo"}, "next_id": 6,
+     "categories": [\{"id": 1, "name": "Health"}, \{"id": 2, "name": "School"}, \{"id": 5, "name": "Travel"}],
+     "expenses": [\{"category": 1, "items": [
+       \{"id": 3, "side": "left", "day": "2026-10-01", "title": "a", "amount": 1000},
+       \{"id": 4, "side": "right", "day": "2026-10-01", "title": "b", "amount": 1000,
+        "mark": \{"copy_of": 3}, "former_category": 2,
+        "origin": \{"own_cost": [[4], \{}]}}]}]}
+    """)
+  deposit = enter(edit ledger, :left, "2026-09-01", "deposit", 500, category: 5)
+  rest = enter(edit ledger, :left, "2026-10-02", "rest", 1000)
+  ledger.link(rest, deposit)
+  ledger.pair(rest, 3)
+  expect categories_of(ledger, [3]) == [5]
+  for id in each([4, rest], [rest, 4]) { ledger.unlink(id) }
+  expect categories_of(ledger, [3, 4, deposit, rest]) == [health, school, 5, 5]
 }

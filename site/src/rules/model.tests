@@ -12,7 +12,10 @@ data Row { item: Item, group: Int, category: Int, consents: List<Int> = [], befo
 // A copy's expense when it was paired. It has no ids if the twin was in it too.
 data Before { ids: List<Int> = [], consents: List<Int> = [] }
 
-data Model { rows: List<Row> }
+// The rows of an expense just before a pairing, and the category that they had.
+data Remembered { ids: List<Int>, category: Int }
+
+data Model { rows: List<Row>, costs: List<Remembered> = [] }
 
 fn Model.row(self, id: Int) -> Row? { @rows.first_where(it => it.item.id == id) }
 
@@ -26,6 +29,23 @@ fn earliest(rows: [Row]) -> Item? {
 fn Model.cost(self, group: Int) -> Item {
   earliest(@rows.filter(it => it.group == group and it.item.mark is not :copy_of(_)))
     else panic("an expense has nothing but copies")
+}
+
+// The costs that have the earliest of these rows, apart from rows that are in no remembered cost.
+fn Model.leading_costs(self, group: Int) -> List<Remembered> {
+  known = @rows.filter(row => row.group == group and @costs.any(it => it.ids.has(row.item.id)))
+  first = earliest(known.filter(it => it.item.mark is not :copy_of(_)))
+    else earliest(known)
+    else return []
+  @costs.filter(it => it.ids.has(first.id))
+}
+
+// A category that's chosen now stays with the earliest payment when a pair comes apart.
+fn Model.refile(edit self, group: Int, category: Int) {
+  leading = @leading_costs(group)
+  for edit cost in @costs {
+    if leading.has(cost) { cost.category = category }
+  }
 }
 
 fn Model.terms(self, id: Int) -> (Int, Bool, Int, Kind)? {
@@ -44,6 +64,15 @@ fn Model.change(edit self, change_row: fn(edit Row)) {
 
 fn Model.reopen_since(edit self, before: Model) {
   after = copy self
+
+  // A cost is forgotten once it's a whole expense again, or no copy is left to part it from one.
+  @costs.retain(cost => {
+    if after.costs.first_where(it => it.ids == cost.ids) != cost { return false }
+    group = after.row(cost.ids.first() else return false)?.group else return false
+    members = after.rows.filter(it => it.group == group)
+    cost.ids.size < members.size and members.any(it => it.item.mark is :copy_of(_))
+  })
+
   for edit row in @rows {
     // A consent that no copy could take back is the expense's own.
     row.consents = row.consents.map(id => {
@@ -84,6 +113,7 @@ fn Model.correct(edit self, id: Int, draw: Draw) {
   shown = copy @row(id) else return
   if @is_parted_by(id, draw) { @unlink(id) }
   own = copy @row(id) else return
+  if draw.category != shown.category { @refile(own.group, draw.category) }
   @change(row => {
     if row.group == own.group and draw.category != shown.category { row.category = draw.category }
     if row.item.id == id { row.item = retyped(own.item, draw) }
@@ -104,11 +134,34 @@ fn Model.link(edit self, id: Int, target: Int, as_copy: Bool = false) {
     Before { ids: @ids_in(own.group), consents: own.consents }
   }
 
+  brought = @rows.filter(it => it.group == own.group).flat_map(it => it.brought())
+  if own.group != other.group {
+    if as_copy or not brought.is_empty() {
+      for row in [other, own] {
+        @costs.push(Remembered { ids: @ids_in(row.group), category: row.category })
+      }
+    }
+
+    linked = @ids_in(own.group).filter(it => not as_copy and not brought.has(it))
+    @costs.retain(cost => not cost.ids.any(it => linked.has(it)))
+  }
+
+  payments = @rows.filter(it => {
+    is_counted = it.item.id != id and it.item.mark is not :copy_of(_)
+    is_counted and it.item.kind == :payment and (it.group == own.group or it.group == other.group)
+  })
+
+  category = if as_copy and payments.min_by(it => it.item.day) is some(first) {
+    first.category
+  } else {
+    other.category
+  }
+
   lends = as_copy and own.group != other.group and own.consents.has(0)
   consents = Set.of(other.consents + if lends { [id] } else { own.consents }).keys()
   @change(row => {
     if row.group == own.group or row.group == other.group {
-      (row.group, row.category, row.consents) = (other.group, other.category, consents)
+      (row.group, row.category, row.consents) = (other.group, category, consents)
     }
 
     if as_copy and row.item.id == id {
@@ -170,11 +223,12 @@ fn is_parted(row: Row, leaving: [Int]) -> Bool {
   row.item.mark is :copy_of(twin) and leaving.has(twin) != leaving.has(row.item.id)
 }
 
-// Makes an expense of these items, in the category that `first` had.
+// Makes an expense of these items. If `first` is a copy, each expense has its former category.
 fn Model.move(edit self, leaving: [Int], first: Row, consents: List<Int>) {
   lenders = @rows.filter(it => leaving.has(it.item.id)).flat_map(it => it.lent())
   unused_group = (@rows.map(it => it.group).max() else 0) + 1
-  @change(row => {
+  whole = copy self
+  for edit row in @rows {
     if is_parted(row, leaving) { stand_again(edit row) }
     if leaving.has(row.item.id) {
       (row.group, row.consents) = (unused_group, consents)
@@ -186,7 +240,29 @@ fn Model.move(edit self, leaving: [Int], first: Row, consents: List<Int>) {
         before.consents.retain(id => not lenders.has(id))
       }
     }
+  }
+
+  @costs = @costs.flat_map(cost => {
+    parts = [true, false]
+      .map(is_leaving => Remembered {
+        ..cost,
+        ids: cost.ids.filter(it => leaving.has(it) == is_leaving),
+      })
+      .filter(it => not it.ids.is_empty())
+    if parts.size == 2 and first.before is not none { [] } else { parts }
   })
+
+  if first.before is not none { @restore_category(unused_group) }
+  if first.item.mark is :copy_of(_) { @restore_category(first.group) }
+  @reopen_since(whole)
+}
+
+fn Model.restore_category(edit self, group: Int) {
+  leading = @leading_costs(group)
+  former = copy leading.max_by(it => it.ids.size) else return
+  for edit row in @rows {
+    if row.group == group { row.category = former.category }
+  }
 }
 
 fn Model.take_apart(edit self, id: Int) {
@@ -242,6 +318,8 @@ fn Model.remove(edit self, id: Int) {
     }
   }
 
+  for edit cost in @costs { cost.ids.retain(it => it != id) }
+  if first_copy is not none { @refile(gone.group, gone.category) }
   @reopen_since(before)
 }
 

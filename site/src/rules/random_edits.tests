@@ -269,6 +269,39 @@ test "however pairs are made, and in whatever order they're taken apart, each co
   expect costs(ledger) == costs(before)
 }
 
+test "costs whose refunds are paired follow their earliest payment, whichever pairs are left" (
+  payments: [Draw; 3],
+  refunds: [Draw; 3],
+  pairs: [(Id, Id, u8); 6],
+) {
+  draws = payments.map(it => Draw { ..it, kind: :payment })
+    + refunds.map(it => Draw { ..it, kind: :refund })
+  before = edited(draws, [Edit.link(6, 3), Edit.link(7, 4), Edit.link(8, 5)])
+  var ledger = copy before
+  for (id, kept, _) in pairs { ledger.pair(6 + id % 3, 6 + kept % 3) }
+  for (id, _, _) in pairs.sorted_by(pair => pair.2) {
+    if is_copy(ledger, 6 + id % 3) { ledger.unlink(6 + id % 3) }
+    for expense in ledger.expenses {
+      expect expense.category == category_of(before, expense.original().id)
+    }
+  }
+}
+
+test "a second listing gets its category back, whichever others have been deleted or taken apart" (
+  draws: [Draw; 6],
+  pairs: [(Id, Id); 5],
+  gone: [Id; 2],
+  order: [Id; 6],
+) {
+  var ledger =
+    edited(draws, pairs.map(((id, kept)) => Edit.pair(id, kept)) + gone.map(id => Edit.remove(id)))
+  for id in order {
+    if ledger.item(id)?.origin is not some(:own_cost(_, _)) { continue }
+    ledger.unlink(id)
+    expect category_of(ledger, id) == draws[id - 3].category
+  }
+}
+
 test "a pair that's made by hand counts once, and comes apart as any other does" (
   draws: [Draw; 6],
   links: [(Id, Id); 2],
