@@ -312,3 +312,22 @@ test "a cost keeps its consent flag when its refund is paired with one that has 
   tab.click("Agree: Cheque")
   expect agreed(tab) == "Bo owes Ann $250.00"
 }
+
+test "a listing that was set aside by hand is asked about when its list is pasted again" {
+  set_time_limit(120s)
+  tab = open_saved(equal_shares())
+  bos_list = "Nov 25, {bill}, 1240.50\nDec 1, Shoes, 60"
+  paste_list(tab, "Ann", "Oct 20, {visit}, 1240.50")
+  paste_list(tab, "Bo", bos_list)
+  pair_up(tab, bill, visit)
+  tab.click("Agree 2 unflagged items")
+  expect agreed(tab) == "Bo owes Ann $590.25"
+
+  paste_list(tab, "Bo", bos_list)
+  expect tab.count(css(".suggestion")) == 2
+  expect tab.texts(css(".item-row:has(.badge) .headline"))
+    == ["{visit} $1,240.50", "{bill} $1,240.50", "Shoes $60.00", "Shoes $60.00"]
+  tab.click("Count Ann's")
+  tab.click("Yes, count it once")
+  expect agreed(tab) == "Bo owes Ann $590.25" and open_range(tab) == "Nothing to discuss"
+}

@@ -2,7 +2,8 @@ import test_tabs { BrowserTab, css }
 import ../rules/agreement { Category }
 import ../rules/fixtures { amend, ann_and_bo, enter, link_and_agree, school }
 import ../visits {
-  add_item, agreed, choose, open_example, open_fresh, open_range, open_saved, row_text, text_of,
+  add_item, agreed, choose, open_example, open_fresh, open_range, open_saved, paste_list, row_text,
+  text_of, equal_shares,
 }
 
 with test_tabs
@@ -212,4 +213,63 @@ test "two bills that both count are still asked about as parts of one cost" {
   expect tab.texts(css(".badge"))
     == List.filled(if is_one_cost { 2 } else { 0 }, "No prior consent noted".text())
   expect tab.count(css(".suggestion")) == 0
+}
+
+const twice = "May be listed twice"
+const one_bill = "Is this one bill, listed twice?"
+
+// Bo's listing of a title that both parents have.
+fn edit_bos(tab: BrowserTab, title: Str) {
+  tab.click(css(".right [aria-label=\"More: {title}\"]"))
+  tab.click("Edit")
+}
+
+test "two entries that a correction makes identical are asked about, even after a No" {
+  tab = open_fresh()
+  paste_list(tab, "Ann", "Oct 5, Camp deposit, 150")
+  paste_list(tab, "Bo", "Oct 5, Camp deposit, 510")
+  tab.click("No")
+  edit_bos(tab, "Camp deposit")
+  tab.type("Amount", "150")
+  tab.click("Save")
+  expect text_of(tab, ".badge") == "{twice} | {twice}"
+    and text_of(tab, ".suggestion h2") == one_bill
+
+  if each(true, false) {
+    tab.click("Count Ann's")
+    tab.click("Agree: Camp deposit")
+    expect agreed(tab) == "Bo owes Ann $75.00"
+  } else {
+    tab.click("Count both")
+    expect tab.count(css(".suggestion")) == 0
+    tab.reload()
+    expect tab.count(css(".suggestion")) == 0 and tab.count(css(".badge")) == 0
+  }
+}
+
+test "a second listing that its form moves to another cost is asked about again" {
+  tab = open_fresh()
+  paste_list(tab, "Ann", "Oct 5, Braces 1/3, 1000\nNov 5, Braces 2/3, 1000")
+  paste_list(tab, "Bo", "Nov 5, Braces 2/3, 1000")
+  tab.click("Count Ann's")
+  edit_bos(tab, "Braces 2/3")
+  tab.type("Installment of", "Braces 1/3, $1,000.00, Oct 5, 2026")
+  tab.click("Save")
+  tab.click("Yes, link the installment")
+  expect text_of(tab, ".suggestion h2") == one_bill
+}
+
+test "taking a wrong link or a wrong pair apart leaves the question about an identical entry" {
+  var ledger = equal_shares()
+  first = enter(edit ledger, :left, "2026-10-05", "Camp, first week", 30_000)
+  anns = enter(edit ledger, :left, "2026-10-12", "Camp", 30_000)
+  bos = enter(edit ledger, :right, "2026-10-12", "Camp", 30_000)
+  ledger.link(anns, first)
+  is_paired = each(true, false)
+  if is_paired { ledger.pair_by_hand(bos, first) } else { ledger.link(bos, first) }
+
+  tab = open_saved(ledger)
+  tab.click(css(".right [aria-label=\"More: Camp\"]"))
+  tab.click(if is_paired { "It isn't the same bill" } else { "Unlink from its cost" })
+  expect text_of(tab, ".same_bill small") == "Ann · Oct 12, 2026 | Bo · Oct 12, 2026"
 }
