@@ -72,7 +72,9 @@ An item has a line if its part in the agreed amount, before caps, is different. 
 - A second listing counts again if it's taken apart from its twin, or if the twin is deleted. Changing its amount, date, kind or payer takes it apart, as its form says, and the page may then ask again. Changing its title, or editing the twin, doesn't. It comes back questioned if it was questioned, and otherwise unreviewed. If the deleted one had several, just one comes back. If the twin is withdrawn, neither counts, and the page says so.
 - Taking a pair apart gives each listing back the category, consent, installments and refunds that it had before the pairing. What was linked or noted in the meantime stays with the kept bill, but a category that was chosen in the meantime stays with the earliest payment. If a listing's own category has been removed, it keeps the pair's. Costs that are still paired follow the earliest payment that's left. A pair that was saved by an early version of the page gets back at most its category.
 - If an installment or refund that goes back has itself been paired since, and can't take that pair along, the pair comes apart too and the page asks again. Deleting either listing of a pair leaves the two costs joined for good.
-- "Count both" and "It isn't the same bill" answer only whether two items are one bill, so the page may go on to ask whether they're parts of one cost. Answers and pairs that an earlier version saved still settle both questions.
+- "Count both" and "It isn't the same bill" answer only whether two items are one bill, so the page may go on to ask whether they're parts of one cost. Answers and pairs that an early version saved still settle both questions, unless the entries are identical.
+- Entries are identical if they have the same kind, date, amount and title, ignoring case and accents. They're flagged and asked about until the parents say that those two are two bills, by "Count both" or by "It isn't the same bill" on that very pair. "No", unlinking and moving an item in its form don't say so. Lists from an earlier version don't show which answer was given, so the page asks again.
+- An entry that's identical to a second listing is asked about with the listing that counts, which is the one that "Yes, count it once" keeps. It isn't if that one is withdrawn, or has been changed to the other kind. Several identical entries are all flagged, but are asked about two at a time, and an answer may bring up the next question.
 - Consent is noted for a whole expense. Linked or paired items have it if either had it, and an item that's unlinked leaves it behind. An unlinked item takes along its second listings, with the installments, refunds and consent that they'll get back. If those include the very cost that it's leaving, or half of another pair, they stay for good.
 - Shares are rounded on the expense's running total, and an exact half cent stays with whoever paid.
 - A refund lowers the cost before the cap is applied, and counts only as far as that cost's payments do. One that isn't linked to a cost is in neither the agreed amount nor the range, and the page says so.
@@ -107,14 +109,15 @@ These are proved, in site/src/rules, apart from what each says is only tested. T
 
 The proofs about edits mostly say what an edit can't do. That it does what was asked, reopens no more than it has to, and leaves a bill with several listings counted once, is tested against a plain model on random edits. The changes to closed quarters are tested against one that keeps a whole copy of the lists from each closing.
 
-Four more rules must always hold, and are only tested, the first three on random lists and edits:
+Five more rules must always hold, and are only tested, the first four on random lists and edits:
 
+- **Two identical entries never both count without the parents being asked whether they're one bill.** Both are flagged until they answer, though they can still agree each one.
 - **Pairing two bills and taking them apart leaves every cost with the category, consent, installments and refunds that it had.** The test makes several pairs, and takes them apart in any order, with a reload before each.
 - **A copy whose figures change counts again,** until it's paired anew.
 - **A bill that's paired by hand counts once, and comes apart just as any other pair does.**
 - **Cancelling the form that pairs by hand changes nothing, and one undo takes back all that saving it did.**
 
-Spotting matches is only tested too. It's guesswork that can miss some, but it should always catch two entries with the same title, date and amount. It misses even those if the parents have said that they aren't parts of one cost (bug 2 in REVIEWS.md).
+Spotting other matches is only tested too. It's guesswork that can miss some.
 
 The rest is only tested as well: the other flags and remarks; the count of what's waiting; that each button makes the right edit; that the statement reads the same after a swap; the caps' gauges; reading amounts, pasted lists and files; saving, undo and two tabs at once; and everything that's drawn.
 
@@ -122,6 +125,7 @@ The rest is only tested as well: the other flags and remarks; the count of what'
 
 - site/src/rules has the rules, with no vars or views. Start with shares.stet, settlement.stet and promises.stet. The rules for edits are the claims on `Ledger` in ledger.stet, which also cover any method that's added later, and their model is in model.tests.
 - formers.stet, in the same folder, remembers the costs that pairs have joined, so that each can have its category back.
+- repeats.stet finds identical entries, and matching.stet guesses at the other matches.
 - closings.stet keeps each closed statement as words (sheet.stet), with what its amount was made up of (journal.stet). changes.stet compares that with today's. Each closing stores only what's new, so forty closed quarters of 50 items take about 1.5 MB of the browser's 5.
 - site/src/books.stet has the page's state, and phrases.stet and report.stet put it in words.
 - site/src/views has the screens and forms, with their styles and page tests.

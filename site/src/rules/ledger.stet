@@ -38,6 +38,7 @@ pub type Ledger {
   pub transfers: List<Transfer> = [],
   unrelated: List<(Int, Int)> = [],  // Items that look alike but aren't, with the lower id first.
   separate_bills: List<(Int, Int)> = [],  // The same, for those that only aren't one bill.
+  two_bills: List<(Int, Int)> = [],  // Those that the parents themselves have said aren't.
   pub readonly next_id: Int = 1,
   pub is_example: Bool = false,
   pub readonly closed: Closed = Closed(),
@@ -387,6 +388,7 @@ pub fn Ledger.pair_by_hand(edit self, id: Int, kept: Int) {
   answered = (min(id, kept), max(id, kept))
   @unrelated.retain(it => it != answered)
   @separate_bills.retain(it => it != answered)
+  @two_bills.retain(it => it != answered)
   @pair(id, kept)
 
   // One that the pairing has just reopened was agreed under other terms, so it has to wait.
@@ -395,10 +397,21 @@ pub fn Ledger.pair_by_hand(edit self, id: Int, kept: Int) {
   }
 }
 
-// Takes a copy apart from its twin, or any other item out of its expense, and records that it
-// doesn't belong with what it leaves.
+// The parents' word that a copy isn't the same bill as its twin, or that any other item isn't part
+// of its expense.
 pub fn Ledger.unlink(edit self, id: Int) {
   // The cost keeps its own consent. What leaves it has none, unless it's a copy that had some.
+  claim only_parts(old self, self)
+  claim if (old self).item(id)?.origin is none or not has_copy_with_consent(old @expenses) {
+    adds_no_consent(old @expenses, @expenses)
+  }
+
+  if copy @item(id)?.mark is some(:copy_of(twin)) { @count_both(id, twin) }
+  @leave(id)
+}
+
+// Takes an item out of its pair or its expense, and ends the page's guesses that it belongs there.
+fn Ledger.leave(edit self, id: Int) {
   claim only_parts(old self, self)
   claim if (old self).item(id)?.origin is none or not has_copy_with_consent(old @expenses) {
     adds_no_consent(old @expenses, @expenses)
@@ -411,7 +424,11 @@ pub fn Ledger.unlink(edit self, id: Int) {
   own = expense.with_copies(id) + item.brought()
   for other in expense.items {
     if own.has(other.id) { continue }
-    if item.origin is none { @keep_apart(id, other.id) } else { @count_both(id, other.id) }
+    if item.origin is none {
+      @keep_apart(id, other.id)
+    } else if not @are_separate_bills(id, other.id) {
+      @separate_bills.push((min(id, other.id), max(id, other.id)))
+    }
   }
 }
 
@@ -541,13 +558,17 @@ pub fn Ledger.keep_apart(edit self, a: Int, b: Int) {
   if not @are_unrelated(a, b) { @unrelated.push((min(a, b), max(a, b))) }
 }
 
+// Whether anything that the parents have done rules out a guess that these are one bill.
 pub fn Ledger.are_separate_bills(self, a: Int, b: Int) -> Bool {
-  @separate_bills.has((min(a, b), max(a, b))) or @are_unrelated(a, b)
+  @separate_bills.has((min(a, b), max(a, b))) or @are_unrelated(a, b) or @are_two_bills(a, b)
 }
 
-// Records that two items aren't one bill. They may still be parts of one cost.
+// Whether they've said so of these very two.
+pub fn Ledger.are_two_bills(self, a: Int, b: Int) -> Bool { @two_bills.has((min(a, b), max(a, b))) }
+
+// Records their answer that two items aren't one bill. They may still be parts of one cost.
 pub fn Ledger.count_both(edit self, a: Int, b: Int) {
-  if not @are_separate_bills(a, b) { @separate_bills.push((min(a, b), max(a, b))) }
+  if not @are_two_bills(a, b) { @two_bills.push((min(a, b), max(a, b))) }
 }
 
 pub fn Ledger.remove(edit self, id: Int) {
@@ -620,7 +641,7 @@ pub fn Ledger.draft_apart(self, id: Int) -> ItemDraft? {
 fn Ledger.move_out(edit self, id: Int, cost: Int?) {
   claim only_parts(old self, self)
 
-  while @draft_of(id)?.belongs_to is some(former) and former != cost { @unlink(id) }
+  while @draft_of(id)?.belongs_to is some(former) and former != cost { @leave(id) }
 }
 
 pub fn Ledger.save_item(edit self, draft: ItemDraft) {

@@ -2,17 +2,19 @@
 import ./dates { Quarter }
 import ./expenses { Item }
 import ./ledger { Ledger }
+import ./repeats
 import ./wording { Wording }
 
 pub type Relation = same_bill | installment | refund
 
-// `item` seems to be the same bill as `earlier`, or an installment or a refund of it.
+// `item` seems to be the same bill as `earlier`, or an installment or a refund of it. If `item`
+// repeats a second listing, `earlier` is the one that counts for that, whatever its date.
 pub data Suggestion { relation: Relation, item: Item, earlier: Item }
 
 // The first quarter whose figures hang on the answer. Either listing of a bill may be the one that
 // stops counting, but a link leaves the earlier item's quarter as it was.
 pub fn Suggestion.first_quarter(self) -> Quarter {
-  if @relation == :same_bill { @earlier.quarter() } else { @item.quarter() }
+  if @relation == :same_bill { min(@earlier.quarter(), @item.quarter()) } else { @item.quarter() }
 }
 
 // An item, with what's needed to compare it. `unrefunded` is of its whole expense.
@@ -27,9 +29,16 @@ data Clue {
 
 pub fn suggestions(ledger: Ledger) -> List<Suggestion> {
   clues = clues_by_day(ledger)
-  var found = List<Suggestion>()
+  var found = repeats.unanswered(ledger).map(it => {
+    Suggestion { relation: :same_bill, item: it.item, earlier: it.known }
+  })
+
+  repeating = Set.of(found.map(it => it.item.id))
+  asked = Set.of(found.map(it => (it.item.id, it.earlier.id)))
   for at, clue in clues {
+    if repeating.has(clue.item.id) { continue }
     if twin_of(ledger, clue, clues[..at]) is some(earlier) {
+      if asked.has((earlier.id, clue.item.id)) { continue }
       found.push(Suggestion { relation: :same_bill, item: clue.item, earlier })
     } else if first_part_of(ledger, clue, clues[..at]) is some(earlier) {
       found.push(Suggestion { relation: :installment, item: clue.item, earlier })
@@ -38,7 +47,7 @@ pub fn suggestions(ledger: Ledger) -> List<Suggestion> {
     }
   }
 
-  found
+  found.sorted_by(it => it.item.sequence())
 }
 
 // The items that the parents may pair this one with by hand, with the likeliest first.

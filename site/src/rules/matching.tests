@@ -221,3 +221,38 @@ test "a withdrawn item or a second listing is never offered, and is offered noth
   enter(edit ledger, :left, "2026-12-20", "other refund", -500)
   expect offered(ledger, refund) == ["other refund"]
 }
+
+// Ann's visit counts for Bo's bill, which is then entered again.
+fn bill_entered_again(visit_date: Str) -> (Ledger, Int) {
+  var ledger = ann_and_bo()
+  visit = enter(edit ledger, :left, visit_date, "ER visit", 9000)
+  bill = enter(edit ledger, :right, "2026-09-25", "ER bill", 9000)
+  ledger.pair_by_hand(bill, visit)
+  enter(edit ledger, :right, "2026-09-25", "er bill", 9000)
+  (ledger, visit)
+}
+
+test "a repeat of a second listing is asked about once, with the one that counts, from its quarter" {
+  (ledger, _) = bill_entered_again(each("2026-07-01", "2026-09-27", "2027-01-05"))
+  expect spotted(ledger) == ["er bill: same_bill of ER visit"]
+  expect suggestions(ledger)[0].first_quarter() == fixtures.summer
+}
+
+test "but not if that one is withdrawn" {
+  (paired, visit) = bill_entered_again("2026-07-01")
+  var ledger = copy paired
+  ledger.mark(visit, :withdrawn)
+  expect spotted(ledger).is_empty()
+}
+
+test "many of one entry raise a question each, and not one for each two" {
+  expect spotted(with_payments(List.filled(30, Payment { side: :left, title: 2, day: 1 }), 0)).size
+    == 29
+}
+
+test "identical entries are asked about again if an earlier version saved some answer about them" {
+  text = json.encode(with_payments(List.filled(2, Payment { side: :left, title: 2, day: 1 }), 0))
+  answers = each(`"unrelated":[[3,4]]`, `"separate_bills":[[3,4]]`)
+  older = text.replace(`"unrelated":[],"separate_bills":[],"two_bills":[]`, answers)
+  expect older != text and spotted(json.decode<Ledger>(older)) == ["Camp: same_bill of Camp"]
+}

@@ -1,0 +1,73 @@
+// Finds the entries that have the same kind, title, date and amount. This is no guess, so nothing
+// ends the question but the parents' word that those two are two bills.
+import text_search
+import ./expenses { Item, Kind }
+import ./ledger { Ledger }
+
+// Two listings that count, and may be one bill. `known` is the earlier, or counts for a second
+// listing that `item` repeats.
+pub data Repeat { item: Item, known: Item }
+
+// An entry, and the listing that counts for it. That's itself, unless it's a second listing.
+data Listing { entry: Item, bill: Item }
+
+fn identity(item: Item) -> (Kind, Text, Int, Int) {
+  (item.kind, text_search.fold(item.title), item.day.day_number(), item.amount)
+}
+
+// There are just enough to name each bill that's in doubt, so a hundred of one entry don't raise
+// thousands of questions. The rest follow as these are answered.
+pub fn unanswered(ledger: Ledger) -> List<Repeat> {
+  var found = Map<(Int, Int), Repeat>()
+  for group in identical_listings(ledger) {
+    for repeat in repeats_in(ledger, group) {
+      (a, b) = (repeat.item.id, repeat.known.id)
+      found[(min(a, b), max(a, b))] = repeat
+    }
+  }
+
+  found.values()
+}
+
+fn repeats_in(ledger: Ledger, group: [Listing]) -> List<Repeat> {
+  var found = List<Repeat>()
+  for at, one in group {
+    earlier = group[..at].last_where(it => is_in_doubt(ledger, one, it)) else continue
+    found.push(Repeat { item: one.bill, known: earlier.bill })
+  }
+
+  // Each later listing may have been matched with a nearer one.
+  named = Set.of(found.flat_map(it => [it.item.id, it.known.id]))
+  for at, one in group {
+    if named.has(one.bill.id) { continue }
+    later = group[at + 1..].first_where(it => is_in_doubt(ledger, one, it)) else continue
+    found.push(Repeat { item: later.bill, known: one.bill })
+  }
+
+  found
+}
+
+// In each group, a bill that's there only through its second listing comes first.
+fn identical_listings(ledger: Ledger) -> List<List<Listing>> {
+  var groups = Map<(Kind, Text, Int, Int), List<Listing>>()
+  for expense in ledger.expenses {
+    for bill in expense.items.filter(it => it.is_live()) {
+      ids = expense.with_copies(bill.id)
+      for entry in expense.items {
+        if ids.has(entry.id) {
+          groups.get_or_insert(identity(entry), []).push(Listing { entry, bill })
+        }
+      }
+    }
+  }
+
+  groups.values().filter(group => group.size > 1).map(group => {
+    group.sorted_by(it => (identity(it.bill) == identity(it.entry), it.bill.sequence()))
+  })
+}
+
+fn is_in_doubt(ledger: Ledger, a: Listing, b: Listing) -> Bool {
+  a.bill.can_pair_with(b.bill)
+    and not ledger.are_two_bills(a.entry.id, b.entry.id)
+    and not ledger.are_two_bills(a.bill.id, b.bill.id)
+}
