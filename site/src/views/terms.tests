@@ -1,5 +1,5 @@
-import test_tabs { css }
-import ../visits { add_item, agreed, open_example, open_fresh, row_text, text_of }
+import test_tabs { BrowserTab, css }
+import ../visits { add_item, agreed, close_quarter, open_example, open_fresh, row_text, text_of }
 
 with test_tabs
 
@@ -102,4 +102,25 @@ test "a cap takes another figure, or none, from a year on" {
   expect text_of(tab, ".cap .muted") == "$0.00 of $400.00 | $0.00 of $800.00"
   for _ in 0..12 { tab.click("Next quarter") }
   expect text_of(tab, ".cap") == "Activities, Alex $0.00 of $400.00"
+}
+
+fn rename(tab: BrowserTab, left: Str, right: Str) {
+  tab.type("One parent", left)
+  tab.type("The other parent", right)
+  tab.click("Save the names")
+}
+
+test "neither parent can be given the other's name, so a debt is never reversed" {
+  tab = open_fresh()
+  add_item(tab, "Ann", "Dentist", "200", "2026-10-06")
+  tab.click("Agree: Dentist")
+  if each(true, false) { close_quarter(tab) }
+  tab.click("Agreement")
+  for (left, right) in [("Bo", "Ann"), ("bo", "Robert"), ("Annie", " ANN ")] {
+    rename(tab, left, right)
+    expect agreed(tab) == "Bo owes Ann $100.00" and tab.has_text(css(".alert"), "“Swap sides”")
+  }
+
+  rename(tab, "ANN", "Robert")
+  expect agreed(tab) == "Robert owes ANN $100.00" and tab.count(css(".alert")) == 0
 }
