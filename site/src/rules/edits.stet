@@ -1,7 +1,9 @@
 // What an edit may do to the items. Only proofs use it, in the claims of ledger.stet. It reads the
 // items' fields itself, so a slip in one of the edits' helpers can't be in these rules too.
+import text_search
 import ./agreement { Category }
 import ./expenses { Expense, Item, Mark }
+import ./sides { Pair }
 
 // How many times an id is on the lists.
 pub spec fn listings(expenses: [Expense], id: Int) -> Int {
@@ -197,6 +199,13 @@ pub spec fn swaps_just_the_sides(before: [Expense], after: [Expense]) -> Bool {
       after[e].items[i] == Item { ..was, side: if was.side == :left { :right } else { :left } }
     }
   }
+}
+
+// Neither parent has been given the name that the other had, in any case.
+pub spec fn moves_no_name(before: Pair<Text>, after: Pair<Text>) -> Bool {
+  after == before
+    or not (text_search.equals_no_case(after.left, before.right)
+      or text_search.equals_no_case(after.right, before.left))
 }
 
 // Two edits in a row keep the marks if each of them does.

@@ -10,7 +10,7 @@ import ./edits {
   adds_no_consent, had_consent, has_copy_with_consent, keeps_own_consent,
   agrees_just_the_unreviewed, are_on_same_terms, carries_over, has_same_ids, is_listed_in,
   keeps_marks, listings, marks_just_one, swaps_just_the_sides, agrees_at_most, has_mark,
-  is_agreed_already, keeps_the_unagreed, follows_earliest_payments,
+  is_agreed_already, keeps_the_unagreed, follows_earliest_payments, moves_no_name,
 }
 import ./exact
 import ./expenses { Counting, Expense, Item, Kind, Mark, Origin, starts_with_its_cost }
@@ -31,7 +31,7 @@ pub fn Transfer.paid_by(self, side: Side, through: Quarter) -> Cents {
 }
 
 pub type Ledger {
-  pub names: Pair<Text>,
+  pub readonly names: Pair<Text>,
   pub currency: Text = "USD",
   pub readonly categories: List<Category> = [],
   pub readonly expenses: List<Expense> = [],
@@ -68,6 +68,8 @@ pub type Ledger {
   claim every pub method except [set_consent, save_item, unlink, correct] {
     @expenses.count(it => it.has_consent) <= (old @expenses).count(it => it.has_consent)
   }
+  // A list stays on its side, so an edit that moved a name across would reverse the debt.
+  claim every pub method { moves_no_name(old @names, @names) }
   // No edit touches what's kept of the closed quarters.
   claim every pub method except [close, reopen] { identical(@closed, old @closed) }
 
@@ -92,6 +94,8 @@ pub fn Ledger.swapped(self) -> Ledger {
     closed: @closed.swapped(),
   }
 }
+
+pub fn Ledger.rename(edit self, names: Pair<Text>) { @names = names }
 
 // A statement names the parents in alphabetical order, so it reads the same from either side.
 pub fn Ledger.sides_by_name(self) -> [Side; 2] {

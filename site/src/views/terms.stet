@@ -106,7 +106,7 @@ view Split(left_share: Share) {
 
 view Parents() {
   fn rename(names: Pair<Text>) {
-    books.change(it => it.names = names)
+    books.change(it => it.rename(names))
     toasts.show("The names are saved.")
   }
 
