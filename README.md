@@ -80,6 +80,7 @@ An item has a line if its part in the agreed amount, before caps, is different. 
 - A refund lowers the cost before the cap is applied, and counts only as far as that cost's payments do. One that isn't linked to a cost is in neither the agreed amount nor the range, and the page says so.
 - The page says "Nothing to discuss" only if no item is open, no question is unanswered and no refund is unlinked, in this quarter or an earlier one. The lists and the statement, printed and copied too, say how many are waiting. A bill that seems to be listed in two quarters is asked about from the first of them.
 - Figures in a title that give the item's own month and day, in either order, aren't an installment's number, and nor is its year beside them. So "Piano 10/14" on Oct 14 raises no question. The limit of this is that "Braces 1/3" or "Braces 1 of 3" is read as a date too on Jan 3 or Mar 1, and may have to be linked by hand. A title with any other date than its item's may still be taken for an installment.
+- A list always stays with the parent who's renamed, as do their shares, caps and payments. So names are refused if either is the other parent's present name, ignoring case, and the message points to "Swap sides". A closed statement keeps the names that it had.
 - The page doesn't know who marked an item. A statement is a worksheet, and not a signed record.
 
 ## The rules that it keeps
@@ -87,6 +88,7 @@ An item has a line if its part in the agreed amount, before caps, is different. 
 These are proved, in site/src/rules, apart from what each says is only tested. The proofs take two things for granted. No sum overflows, which takes trillions and is a panic, not a wrong answer. And no two items or categories share an id, which is checked whenever saved lists are read.
 
 - **Swapping sides never changes who owes what,** in the agreed amount or at either end of the range.
+- **No edit gives a parent the other's present name,** and any other renaming changes the names and nothing else. That doesn't stop the names from being exchanged in several steps, by way of a third.
 - **The two shares of an expense add up to the cent,** and each is within a cent of its exact percentage. So long as refunds don't exceed payments, settling up before caps leaves each parent out of pocket by just their share. Nobody is repaid more on an expense than they've spent on it.
 - **A row's two shares add up to its amount,** unless the expense's refunds so far exceed its payments. An agreed or open row is flagged if they don't add up. "So far" counts the earlier agreed items, and for an open row the earlier open ones too. That each item gets one row is only tested.
 - **Refunds follow the original shares,** whoever is sent the money. What's proved is that they take the shares which the expense's category has on the date of its earliest payment. That changes of shares are kept in order of date is only tested.

@@ -95,7 +95,18 @@ pub fn Ledger.swapped(self) -> Ledger {
   }
 }
 
-pub fn Ledger.rename(edit self, names: Pair<Text>) { @names = names }
+pub fn Ledger.can_rename(self, names: Pair<Text>) -> Bool {
+  not text_search.equals_no_case(names.left, @names.right)
+    and not text_search.equals_no_case(names.right, @names.left)
+}
+
+// Each list stays with the parent who's renamed.
+pub fn Ledger.rename(edit self, names: Pair<Text>) {
+  claim if moves_no_name(old @names, names) { @names == names }
+  claim identical(self, Ledger { ..old self, names: @names })
+
+  if @can_rename(names) { @names = names }
+}
 
 // A statement names the parents in alphabetical order, so it reads the same from either side.
 pub fn Ledger.sides_by_name(self) -> [Side; 2] {
