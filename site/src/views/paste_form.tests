@@ -100,3 +100,20 @@ test "a date with no year is after today only if the quarter on show is" {
   expect text_of(tab, "h1") == "Jul–Sep 2026"
   expect text_of(tab, ".preview small") == "$4.00 on Nov 3, 2026"
 }
+
+test "a range of days is refused, and dates that only look like one are read" {
+  ranges = ["Oct 26-30", "Oct 26 - 30", "Oct 26–30", "26-30 Oct", "10/26-30", "Oct 26-30, 2026"]
+  days = ["26-Oct-26", "10-26-26", "10/26/26", "10-26", "2026-10-26", "Oct 26, 2026"]
+  tab = open_fresh()
+  tab.click("Previous quarter")
+  tab.click("Paste Ann's list")
+  for date in ranges {
+    tab.type("One item to a line", "{date}, Camp, 250")
+    expect text_of(tab, ".preview small") == "It needs one date, and not a range of days."
+  }
+
+  for date in days {
+    tab.type("One item to a line", "{date}, Camp, 250")
+    expect text_of(tab, ".preview small") == "$250.00 on Oct 26, 2026"
+  }
+}
