@@ -155,3 +155,56 @@ test "a date with no year is as near to the quarter as it can be without lying a
     }
   }
 }
+
+const day_first = Habits { ..american, is_month_first: false }
+
+test "any range of days is refused as one, however it's written" (
+  one: DayOfMonth,
+  other: DayOfMonth,
+  divider: Divider,
+  is_month_first: Bool,
+) {
+  (a, b) = (min(one, other), max(one, other))
+  if a == b { return }
+  (a_th, b_th) = ("{a}{ordinal_suffix(a)}", "{b}{ordinal_suffix(b)}")
+  for to in ["-", " - ", " -", "–", " – ", "—", " to "] {
+    in_words: List<Text> = [
+      "Oct {a}{to}{b}", "Oct. {a}{to}{b}, 2026", "October {a_th}{to}{b_th}", "Oct {a_th}{to}{b}",
+      "{a}{to}{b} Oct", "{a}.{to}{b}. Oct 2026", "{a}{to}{b}-Oct", "Oct {b}{to}Nov {min(a, 30)}",
+      "{b} Oct{to}{a} Dec", "Oct {b}{to}{min(a, 9)}",
+    ]
+
+    in_figures: List<Text> = if is_month_first {
+      ["10/{a}{to}{b}", "10/{a}{to}{b}/2026", "10/{b}{to}12/{a}", "2026-10-{a} - 2026-10-{b}"]
+    } else {
+      ["{a}{to}{b}/10", "{a}.{to}{b}.10.", "{a}{to}{b}.10.2026", "{b}/10{to}{a}/12"]
+    }
+
+    for date in in_words + in_figures {
+      line = [cell(date, divider), "Camp", "250"].join(divider_text(divider))
+      expect summary(line, habits: Habits { ..american, is_month_first }) == "day_range"
+    }
+  }
+}
+
+test "a date with dashes that isn't a range is read" (written: Date) {
+  (year, month, day) = (written.year, written.month, written.day)
+  (short, name) = (year % 100, months[month - 1].first_bytes(3))
+  expected = "{written.in_year(year)}|Camp|payment 25000|"
+  for date in [
+    "{day}-{name}-{short}", "{name}-{day}-{short}", "{day} {name}-{short}", "{day}-{name} {short}",
+    "{name} {day}-{year}", "{year}-{month}-{day}", "{month}-{day}-{short}", "{month}-{day}, {year}",
+    "{month} - {day} - {short}", "{month}/{day}-{year}",
+  ] {
+    expect summary("{date}, Camp, 250") == expected
+  }
+
+  for date in ["{day}-{month}-{short}", "{day}/{month}-{short}", "{day}-{month} {year}"] {
+    expect summary("{date}, Camp, 250", habits: day_first) == expected
+  }
+}
+
+test "a year isn't taken for the end of a range that would run backward, nor a title for a range" {
+  expect summary("Oct 28-26, Camp, 250") == "2026-10-28|Camp|payment 25000|"
+  expect summary("Oct 3, 4-5 pm class; bus, 20") == "2026-10-03|4-5 pm class; bus|payment 2000|"
+}
