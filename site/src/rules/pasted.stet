@@ -22,6 +22,7 @@ pub data Row { day: Day, title: Text, kind: Kind, amount: Cents, category: Text 
 
 pub table Fault | message: Str {
   no_date       | "It doesn't start with a date and a comma."
+  day_range     | "It needs one date, and not a range of days."
   no_title      | "It doesn't say what it was for."
   no_amount     | "It has no amount after what it was for."
   two_amounts   | "It has more than one amount."
@@ -75,7 +76,9 @@ fn read_row(cells: [Text], habits: Habits) -> Row fails Fault {
   // A date such as "Oct 3, 2026" has been cut in two at its comma.
   has_year_cell = cells.size > 3 and cells[1].to_int() is some(dates.first_year..=dates.last_year)
   date_size = min(cells.size, if has_year_cell { 2 } else { 1 })
-  day = read_day(cells[..date_size].join(" "), habits) else fail Fault.no_date
+  date = cells[..date_size].join(" ").lower_ascii()
+  if is_range(date, habits) { fail Fault.day_range }
+  day = read_day(date, habits) else fail Fault.no_date
 
   rest = cells[date_size..]
   amounts = rest.filter_map(cell => money.read_signed(cell, habits.decimal_mark))
@@ -100,18 +103,55 @@ const months: List<Text> = [
   "november", "december",
 ]
 
-fn read_day(text: Str, habits: Habits) -> Day? {
-  var spaced = text.lower_ascii(), numbers = List<Int>(), named_month: Int? = none
-  var has_ordinal = false
+fn read_month_name(word: Str) -> Int? {
+  if word.size < 3 { return none }
+  try months.find_where(month => month.starts_with(word)) + 1
+}
+
+fn date_words(text: Str) -> List<Text> {
+  var spaced: Text = text
   for mark in ["/", "-", ".", ","] { spaced = spaced.replace(mark, " ") }
-  for word in spaced.words() {
+  spaced.words().list().map(word => Text(word))
+}
+
+// A bare hyphen is last, since the dates at either end may have their own.
+const range_marks: List<Text> = ["–", "—", " to ", " - ", "-"]
+
+// A range is two dates, or two days with a month beside them.
+fn is_range(text: Str, habits: Habits) -> Bool {
+  mark = range_marks.first_where(it => text.contains(it)) else return false
+  (from, some(to)) = text.cut_text(mark) else return false
+  if read_day(from, habits) is not none and read_day(to, habits) is not none { return true }
+
+  (before, after) = (date_words(from).reversed(), date_words(to))
+  if (before + after).any(it => read_figure(it) is none and read_month_name(it) is none) {
+    return false
+  }
+
+  first = read_figure(before.first() else "") else return false
+  last = read_figure(after.first() else "") else return false
+
+  // A range that runs into the next month ends early in it, so "Oct 28-26" has a year.
+  if first > 31 or last > 31 or 20 <= last <= first { return false }
+  beside: List<Text> = [before.get(1) else "", after.get(1) else ""]
+  if beside.any(word => read_month_name(word) is not none) { return true }
+
+  // "10-5-12" is one date, and so is "5/10-26" where the day comes first.
+  if to.contains(mark) { return false }
+  if beside[1].to_int() is some(1..=12) { return true }
+  beside[0].to_int() is some(1..=12) and (habits.is_month_first or read_day(text, habits) is none)
+}
+
+fn read_day(text: Str, habits: Habits) -> Day? {
+  var numbers = List<Int>(), named_month: Int? = none, has_ordinal = false
+  for word in date_words(text) {
     if word.parse_digits(10) is some(number) {
       numbers.push(number)
     } else if numbers.is_empty() and read_ordinal(word) is some(day) {
       numbers.push(day)
       has_ordinal = true
-    } else if word.size >= 3 and named_month is none {
-      named_month = try months.find_where(month => month.starts_with(word)) + 1
+    } else if named_month is none {
+      named_month = try read_month_name(word)
     } else {
       return none
     }
@@ -138,6 +178,8 @@ fn read_day(text: Str, habits: Habits) -> Day? {
 
   day_of(numbers.get(2), month, day, habits)
 }
+
+fn read_figure(word: Str) -> Int? { word.parse_digits(10) else read_ordinal(word) }
 
 fn read_ordinal(word: Str) -> Int? {
   suffix = try ["st", "nd", "rd", "th"].first_where(it => word.ends_with(it))
