@@ -1,6 +1,9 @@
 // Where amounts are drawn, in Chromium.
 import test_tabs { BrowserTab, css }
-import ../rules/fixtures { enter }
+import ../rules/fixtures { enter, link_and_agree }
+import ../rules/ledger { Ledger }
+import ../rules/money { max_cents }
+import ../rules/sides { Pair }
 import ../visits { equal_shares, open_saved }
 
 with test_tabs
@@ -31,4 +34,78 @@ test "an agreed row's amount, buttons and menu are inside its card at 320 px" {
   expect tab.count(css(".slip button")) == 3
   expect_inside(tab, ".slip .amount, .slip button", ".slip")
   expect not tab.overflows_horizontally(css("html"))
+}
+
+// It has a row of each kind and on each side, a question, and each of the statement's tables.
+fn full_lists(currency: Str, cents: Int, has_long_names: Bool) -> Ledger {
+  var ledger = equal_shares()
+  ledger.currency = currency
+  if has_long_names {
+    ledger.rename(Pair {
+      left: "Alexandra Montgomery-Whitfield",
+      right: "ChristopherMontgomerySmytheWWW",
+    })
+  }
+
+  braces = enter(edit ledger, :left, "2026-10-09", "Braces", cents, mark: :agreed)
+  refund = enter(edit ledger, :right, "2026-10-10", "Money back from the insurer", -cents)
+  link_and_agree(edit ledger, refund, braces)
+  enter(edit ledger, :right, "2026-11-20", "Ski weekend", cents, mark: :questioned)
+  enter(edit ledger, :left, "2026-11-20", "Ski weekend", cents)
+  enter(edit ledger, :left, "2026-12-20", "Laptop", cents, mark: :withdrawn)
+  ledger
+}
+
+// These are on both sides of each width at which the layout changes.
+const widths = [320, 375, 480, 640, 641, 736, 737, 780, 820, 880, 940, 1200]
+
+test "every amount is whole and inside its card or column, at any width from 320 px" {
+  set_time_limit(120s)
+  tab = open_saved(
+    each(
+      full_lists("USD", 124_050, true),
+      full_lists("NOK", 2_450_000, false),
+      full_lists("NOK", max_cents, true),
+    )
+  )
+
+  for width in widths {
+    tab.resize(width, 900)
+    expect_inside(tab, ".slip .amount, .slip button", ".slip")
+    expect_inside(tab, ".shares b", ".shares")
+    expect_inside(tab, ".mention .amount", ".mention")
+    expect_inside(tab, ".list-head .amount", ".list-head")
+    expect_inside(tab, ".lists .amount", ".lists")
+    expect not tab.overflows_horizontally(css("html"))
+  }
+
+  tab.click("Statement")
+  for width in widths {
+    tab.resize(width, 900)
+    expect_statement_fits(tab)
+  }
+
+  tab.set_printing(true)
+  for width in [640, 720, 1000] {
+    tab.resize(width, 900)
+    expect_statement_fits(tab)
+  }
+}
+
+fn expect_statement_fits(tab: BrowserTab) {
+  expect_inside(tab, ".working dd", ".working")
+  for frames in ["td.numeric", ".data-table", ".statement"] {
+    expect_inside(tab, "td .amount", frames)
+  }
+
+  expect not tab.overflows_horizontally(css("html"))
+}
+
+test "so is the largest amount in the preview of a paste" {
+  set_time_limit(120s)
+  tab = open_saved(full_lists("NOK", 100, false))
+  tab.resize(320, 700)
+  tab.click("Paste Ann's list")
+  tab.paste("One item to a line", "Oct 3, Boots returned, -9999999.99")
+  expect_inside(tab, ".preview .amount", ".preview small")
 }

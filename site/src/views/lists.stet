@@ -60,8 +60,10 @@ view ListHead(side: Side) {
     <hgroup>
       <h2>"{phrases.name(side)}'s list"</h2>
       <p>
-        "{phrases.money(total(:payment))} paid"
-        if total(:refund) > 0 { ", {phrases.money(total(:refund))} refunded" }
+        <span class="amount">{phrases.money(total(:payment))}</span>" paid"
+        if total(:refund) > 0 {
+          ", "<span class="amount">{phrases.money(total(:refund))}</span>" refunded"
+        }
       </p>
     </hgroup>
     <div class="row">

@@ -113,7 +113,9 @@ fn category_named(name: Str) -> Int? {
 view Preview(item: Item, category: Int, unknown_category: Text?, on.choose: Int) {
   <div>
     {item.title}
-    <small>"{phrases.money(item.signed_amount())} on {locale.date(item.day)}"</small>
+    <small>
+      <span class="amount">{phrases.money(item.signed_amount())}</span>" on {locale.date(item.day)}"
+    </small>
     if unknown_category is some(name) {
       <small class="warning">"There's no category “{name}”."</small>
     }

@@ -127,6 +127,8 @@ view Items(part: Part, lines: List<Line>, names: Pair<Text>) {
             <small class="muted">{line.about}</small>
             if line.remarks != "" { <small class="remarks">{line.remarks}</small> }
           </div>
+        } else if @table.column_for(field)?.numeric == true {
+          <span class="amount">{@table.cell_text(line, field)}</span>
         } else {
           {@table.cell_text(line, field)}
         }
