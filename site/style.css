@@ -26,6 +26,7 @@ dialog:has(form) { width: 34rem }
 dialog form { gap: 1rem }
 
 .page { max-width: 68rem; margin-inline: auto; padding: 0 1rem 5rem; overflow-wrap: anywhere }
+.amount { align-self: start; white-space: nowrap }
 .roomy { gap: 1.5rem }
 
 .two-up {

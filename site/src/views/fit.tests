@@ -56,8 +56,8 @@ fn full_lists(currency: Str, cents: Int, has_long_names: Bool) -> Ledger {
   ledger
 }
 
-// These are on both sides of each width at which the layout changes.
-const widths = [320, 375, 480, 640, 641, 736, 737, 780, 820, 880, 940, 1200]
+// The tightest fits are just above the widths at which the layout changes.
+const widths = [320, 353, 385, 480, 640, 641, 736, 737, 820, 880, 900, 940, 1200]
 
 test "every amount is whole and inside its card or column, at any width from 320 px" {
   set_time_limit(120s)
@@ -86,7 +86,7 @@ test "every amount is whole and inside its card or column, at any width from 320
   }
 
   tab.set_printing(true)
-  for width in [640, 720, 1000] {
+  for width in [320, 608, 609, 720, 1000] {
     tab.resize(width, 900)
     expect_statement_fits(tab)
   }

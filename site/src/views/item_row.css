@@ -40,6 +40,7 @@ p { margin: 0 }
 .slip {
   grid-area: slip;
   display: grid;
+  grid-template-columns: minmax(0, 1fr);
   gap: .4rem;
   padding: .65rem .85rem;
   border: 1px solid transparent;
@@ -50,21 +51,23 @@ p { margin: 0 }
 .doubted { border: 1px dashed var(--open); background: var(--open-wash) }
 .faded { gap: 0; border: 1px solid var(--border); background: none; color: var(--muted-foreground) }
 .struck .headline { text-decoration: line-through }
-.headline { display: flex; justify-content: space-between; gap: 1rem; font-weight: 600 }
+.headline { display: flex; flex-wrap: wrap; justify-content: end; gap: 0 1rem; font-weight: 600 }
+.headline > :first-child { flex: 1 1 4rem }
 .faded .headline { font-weight: 400 }
-.amount { font-variant-numeric: tabular-nums; white-space: nowrap }
+.amount { font-variant-numeric: tabular-nums }
 .about { flex: 1 1 auto; color: var(--muted-foreground); font-size: .82rem }
 .terms-remark { font-size: .82rem; font-style: italic }
 .flags, .foot { display: flex; flex-wrap: wrap; align-items: center; gap: .35rem }
 
 .flags .badge {
   border: 1px solid color-mix(in srgb, var(--open) 35%, transparent);
+  max-width: 100%;
   height: auto;
   white-space: normal;
 }
 
 .foot { justify-content: end }
-.buttons { display: flex; gap: .35rem }
+.buttons { display: flex; flex-wrap: wrap; justify-content: end; gap: .35rem }
 .question { font: italic 1rem var(--font-heading) }
 
 .mark { border: 1px solid var(--border); background: var(--card) }
@@ -101,4 +104,10 @@ p { margin: 0 }
   .day { padding: 0; text-align: start }
   .right .day { text-align: end }
   .shares { width: 100%; padding-inline: .5rem }
+}
+
+@media (max-width: 24rem) {
+  .left { margin-right: .5rem }
+  .right { margin-left: .5rem }
+  .mark { padding-inline: .4rem }
 }

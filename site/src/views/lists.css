@@ -51,10 +51,9 @@
 }
 
 @media (max-width: 46rem) {
-  .lists { --spine: 2.25rem }
-  .lists > header { align-items: stretch; padding: .75rem }
+  .lists > header { display: flex; flex-wrap: wrap; gap: .75rem 0; align-items: stretch; padding: .75rem }
   .swap { align-self: start }
-  .list-head { flex-direction: column; align-items: start }
+  .list-head { flex: 1; flex-direction: column; align-items: start }
   .list-head.right { align-items: end; text-align: end }
   .thread { padding-inline: .75rem }
   .list-head .row { gap: 0 }

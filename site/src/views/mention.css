@@ -11,4 +11,3 @@
 /* The parent and the date run on under the amount, so that they fit one line on a phone. */
 .mention > :first-child { display: contents }
 .mention small { grid-area: 2 / span 2; color: var(--parent) }
-.amount { white-space: nowrap }

@@ -22,15 +22,16 @@ h3 { margin: 0 0 .75rem; font: 600 1.15rem var(--font-heading); break-after: avo
 
 .working div {
   display: flex;
-  justify-content: space-between;
-  gap: 1rem;
+  flex-wrap: wrap;
+  justify-content: end;
+  gap: 0 1rem;
   padding-block: .45rem;
   border-top: 1px solid var(--border);
   break-inside: avoid;
 }
 
-.working dt { color: inherit; font: inherit }
-.working dd { margin: 0; font-variant-numeric: tabular-nums; white-space: nowrap }
+.working dt { flex: 1 1 6rem; color: inherit; font: inherit }
+.working dd { align-self: start; margin: 0; font-variant-numeric: tabular-nums; white-space: nowrap }
 .working .total { border-top-color: currentColor; border-bottom: 3px double; font-weight: 600 }
 .working small { display: block }
 
@@ -56,6 +57,15 @@ h3 { margin: 0 0 .75rem; font: 600 1.15rem var(--font-heading); break-after: avo
 
 .gauge div { height: .4rem; background: var(--parent) }
 
+/* An amount's column is as wide as it needs, and the others wrap to make room. */
+.statement :global(td.numeric) { max-width: none }
+.statement :global(td.wrap:not(:first-child)) { min-width: 4.5rem }
+.statement :global(th) { white-space: normal }
+
+@media screen and (max-width: 22rem) {
+  .statement :global(td.numeric) { font-size: .8rem }
+}
+
 .what { display: grid; white-space: normal }
 .what small { font-weight: 400 }
 .remarks { font-style: italic }
@@ -78,5 +88,25 @@ h3 { margin: 0 0 .75rem; font: 600 1.15rem var(--font-heading); break-after: avo
   .statement :global(:is(col, th, td):not(:first-child)) {
     width: 13% !important;
     min-width: 0 !important;
+    padding-inline: .5rem 0;
+  }
+
+  .statement :global(td:first-child) { min-width: 4rem }
+}
+
+/* The table's own cards are only for screens, and small paper has no room for six columns. */
+@media print and (max-width: 38rem) {
+  .statement :global(thead) { display: none }
+  .statement :global(tr) { display: grid; padding-block: .4rem; border-top: 1px solid var(--border) }
+  .statement :global(td:not(:first-child)::before) { content: attr(data-label) ": " }
+
+  .statement :global(tbody tr td:nth-child(n)) {
+    width: auto !important;
+    max-width: none;
+    height: auto;
+    padding: 0;
+    border: 0;
+    text-align: start;
+    white-space: normal;
   }
 }

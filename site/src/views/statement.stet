@@ -106,7 +106,7 @@ view Caps(caps: List<Gauge>, names: Pair<Text>) {
 view Items(part: Part, lines: List<Line>, names: Pair<Text>) {
   live columns = [
     column("title", "Item", sortable: false, cell_class: "wrap"),
-    column("day", "Date", sortable: false, width: 125),
+    column("day", "Date", sortable: false, width: 125, cell_class: "wrap"),
     column("parent", "Listed by", sortable: false, width: 110, cell_class: "wrap"),
     money_column("amount", "Amount"),
     money_column("first", "{names.left}'s share", hidden: part == :left_out),
@@ -119,7 +119,7 @@ view Items(part: Part, lines: List<Line>, names: Pair<Text>) {
 
   <section class="part-{part.name}">
     <h3>{part.heading}</h3>
-    <data_table.Table table={@table} label={part.heading}>
+    <data_table.Table class="in-pane" table={@table} label={part.heading}>
       view cell(line, field) {
         if field == "title" {
           <div class="what">

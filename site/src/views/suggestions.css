@@ -16,5 +16,5 @@
 
 h2 { display: flex; align-items: center; gap: .5rem; margin: 0 0 .25rem; font-size: 1.05rem }
 
-.answers button { padding-inline: .55rem }
+.answers button { max-width: 100%; height: auto; padding-inline: .55rem; white-space: normal }
 .answers { display: flex; flex-wrap: wrap; gap: .35rem; margin-top: auto; padding-top: .35rem }
