@@ -28,7 +28,7 @@ Each line has a date, a title, an amount and perhaps a category. A line that can
 
 - Cells are divided by tabs if the line has any, by semicolons if what's before the first one is a date, and otherwise by commas. So a title can have a semicolon in a line that commas divide, and a comma in one that semicolons divide.
 - A date can be written as 2026-10-28, 10/28, "Oct 28th" or "28 October 2026", in straight quotes or without. Months' names are in English, and "28th" needs one.
-- A range of days, such as "Oct 26-30", "26–30 Oct" or "10/26-30", is refused, and the reason asks for one date. A date with dashes throughout, such as 10-26-26, isn't a range. Nor is "Oct 28-26", whose second figure is 20 or more and doesn't count up, or "5/10-26" where the day comes first.
+- A range of days, such as "Oct 26-30", "26–30 Oct" or "10/26-30", is refused, and the reason asks for one date. One date with dashes throughout, such as 10-26-26 or 26-Oct-26, isn't a range. Nor is "Oct 28-26", whose second figure is 20 or more and doesn't count up, or "5/10-26" where the day comes first.
 - A date with no year is the one nearest to the quarter on show, or a year earlier if that's after both today and the end of that quarter. The preview shows the year.
 - An amount may have $, € or £ at one end, but no code such as CHF. A line is refused as having more than one amount if two of its cells are amounts, or if the cell just after the amount has a digit and isn't a category's name. Other cells after the category are ignored.
 - A line with no category, or an unknown one, goes in Other, or in the first category if there's no Other. The preview names an unknown one until another is chosen. A choice applies to every line with that title.

@@ -1,5 +1,7 @@
 # Reviews
 
+Of the bugs below, 4, 5 and 11 are still open. So is a part of 7: the form doesn't warn that changing a second listing's cost ends its pair, though the page then asks about identical entries again. The others are fixed. Of the questions, the owner has said that pairing two refunds still joins their costs, and that on the rest the page stays as it is.
+
 ## January 8, 2027, at 051658a
 
 I read all the code, and drove the page in Chromium and the simulated browser. I tried pairs of payments, installments and refunds, by hand and from the page's questions, then edited and deleted their listings, also in a closed quarter. I also tried odd pasted lines, two tabs, full storage, undo inside a form, a file cut short, and starting over and getting the lists back. Pasting 2,000 items over ten years, closing them all and reloading took 19 s in all, and lost nothing. On 1,500 random runs of 70 edits, the lists always opened again, and the proved rules about swapping, the range, open items and the working held.
