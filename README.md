@@ -82,7 +82,7 @@ An item has a line if its part in the agreed amount, before caps, is different. 
 - The page says "Nothing to discuss" only if no item is open, no question is unanswered and no refund is unlinked, in this quarter or an earlier one. The lists and the statement, printed and copied too, say how many are waiting. A bill that seems to be listed in two quarters is asked about from the first of them.
 - Figures in a title that give the item's own month and day, in either order, aren't an installment's number, and nor is its year beside them. So "Piano 10/14" on Oct 14 raises no question. The limit of this is that "Braces 1/3" or "Braces 1 of 3" is read as a date too on Jan 3 or Mar 1, and may have to be linked by hand. A title with any other date than its item's may still be taken for an installment.
 - A list always stays with the parent who's renamed, as do their shares, caps and payments. So names are refused if either is the other parent's present name, ignoring case, and the message points to "Swap sides". A closed statement keeps the names that it had.
-- An amount is always whole, and inside its card or column, from a width of 320 px up and on paper. Buttons and titles wrap to make room, and the statement's tables become cards where they wouldn't fit.
+- An amount is always whole, and inside its card or column, from a width of 320 px up and on paper. Buttons and titles wrap to make room, and the statement's tables become cards on a phone or on small paper.
 - The page doesn't know who marked an item. A statement is a worksheet, and not a signed record.
 
 ## The rules that it keeps

@@ -57,7 +57,7 @@ fn full_lists(currency: Str, cents: Int, has_long_names: Bool) -> Ledger {
 }
 
 // The tightest fits are just above the widths at which the layout changes.
-const widths = [320, 353, 385, 480, 640, 641, 736, 737, 820, 880, 900, 940, 1200]
+const widths = [320, 353, 385, 480, 640, 641, 736, 737, 768, 769, 820, 900, 929, 1200]
 
 test "every amount is whole and inside its card or column, at any width from 320 px" {
   set_time_limit(120s)

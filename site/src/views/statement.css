@@ -62,6 +62,13 @@ h3 { margin: 0 0 .75rem; font: 600 1.15rem var(--font-heading); break-after: avo
 .statement :global(td.wrap:not(:first-child)) { min-width: 4.5rem }
 .statement :global(th) { white-space: normal }
 
+/* Up to 48rem the rows are cards. */
+@media screen and (48rem < width <= 58rem) {
+  .statement :global(:is(th, td)) { font-size: .85rem }
+  .statement :global(:is(th, td):not(:first-child)) { width: 14% !important; padding-inline: .6rem 0 }
+  .statement :global(td:first-child) { min-width: 6rem }
+}
+
 @media screen and (max-width: 22rem) {
   .statement :global(td.numeric) { font-size: .8rem }
 }

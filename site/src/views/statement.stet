@@ -119,7 +119,7 @@ view Items(part: Part, lines: List<Line>, names: Pair<Text>) {
 
   <section class="part-{part.name}">
     <h3>{part.heading}</h3>
-    <data_table.Table class="in-pane" table={@table} label={part.heading}>
+    <data_table.Table table={@table} label={part.heading}>
       view cell(line, field) {
         if field == "title" {
           <div class="what">
