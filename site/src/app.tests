@@ -1,5 +1,5 @@
 import test_tabs { css, open_tab }
-import ./visits { agreed, open_example, open_fresh, open_range, text_of }
+import ./visits { add_item, agreed, open_example, open_fresh, open_range, paste_list, text_of }
 
 with test_tabs
 
@@ -17,6 +17,38 @@ test "nothing is owed on new lists, which outlast a reload" {
   tab = open_fresh()
   tab.reload()
   expect agreed(tab) == "Nothing is owed" and open_range(tab) == "Nothing to discuss"
+}
+
+test "the example in README.md runs as shown" {
+  tab = open_fresh()
+  paste_list(
+    tab,
+    "Ann",
+    """
+      2026-10-05, Dentist, 185, Health
+      2026-11-03, Piano, 240, Activities
+      2026-11-21, Ski weekend, 380, Activities
+      """,
+  )
+  paste_list(
+    tab,
+    "Bo",
+    """
+      2026-10-06, Dentist bill, 185, Health
+      2026-11-14, Class trip, 120, School
+      """,
+  )
+  expect text_of(tab, ".suggestion h2") == "Is this one bill, listed twice?"
+  tab.click("Count Ann's")
+  tab.click("Question: Ski weekend")
+  tab.click("Mark as questioned")
+  tab.click("Agree 3 unflagged items")
+  expect agreed(tab) == "Bo owes Ann $152.50"
+  expect open_range(tab) == "Bo owes Ann between $152.50 and $342.50"
+
+  tab.click("Next quarter")
+  expect text_of(tab, "h1") == "Jan–Mar 2027"
+  expect tab.has_text(css("main"), "The open range includes 1 item from before this quarter.")
 }
 
 // Agreed: 180 for braces + 120 for piano - 22.99 for photos - 60 for the trip.
@@ -44,6 +76,17 @@ test "an earlier quarter that was paid shows nothing owed, and a later one carri
   tab.click("Next quarter")
   tab.click("Next quarter")
   expect text_of(tab, "h1") == "Jan–Mar 2027" and agreed(tab) == "Sam owes Alex $217.01"
+}
+
+test "Ctrl+Z undoes a change, and Ctrl+Shift+Z makes it again" {
+  tab = open_fresh()
+  add_item(tab, "Ann", "Dentist", "200", "2026-10-06")
+  tab.click("Agree: Dentist")
+  expect agreed(tab) == "Bo owes Ann $100.00"
+  tab.press("ctrl+z")
+  expect agreed(tab) == "Nothing is owed"
+  tab.press("ctrl+shift+z")
+  expect agreed(tab) == "Bo owes Ann $100.00"
 }
 
 test "every screen fits a phone, even with a long name" {

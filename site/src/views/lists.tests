@@ -1,6 +1,8 @@
 import test_tabs { css, open_tab }
+import ../rules/fixtures { enter, link_and_agree }
 import ../visits {
-  add_item, agreed, choose, open_example, open_fresh, open_range, row_text, text_of,
+  add_item, agreed, choose, equal_shares, open_example, open_fresh, open_range, open_saved,
+  row_text, text_of,
 }
 
 with test_tabs
@@ -60,6 +62,26 @@ test "an item with no consent can be agreed anyway, up to the cap" {
   expect row_text(tab, "Ski weekend", ".badge") == "No prior consent noted"
   choose(tab, "Ski weekend", "Consent was given beforehand")
   expect row_text(tab, "Ski weekend", ".badge") == ""
+}
+
+test "a refund is flagged if it's more than was paid, or if its cost isn't agreed" {
+  var ledger = equal_shares()
+  camp = enter(edit ledger, :left, "2026-10-05", "Camp", 20_000, mark: :agreed)
+  refund = enter(edit ledger, :left, "2026-11-05", "Camp refund", -50_000)
+  link_and_agree(edit ledger, refund, camp)
+  tab = open_saved(ledger)
+  expect row_text(tab, "Camp refund", ".badge") == "Refunds are more than was paid"
+  expect agreed(tab) == "Nothing is owed"
+
+  choose(tab, "Camp refund", "Edit")
+  tab.type("Amount", "50")
+  tab.click("Save")
+  tab.click("Agree: Camp refund")
+  tab.click("Question: Camp")
+  tab.click("Mark as questioned")
+  expect row_text(tab, "Camp refund", ".badge") == "Counts only as far as its cost is agreed"
+  expect agreed(tab) == "Nothing is owed"
+  expect open_range(tab) == "Bo owes Ann between $0.00 and $75.00"
 }
 
 test "agreeing the rest leaves out whatever is flagged or questioned" {

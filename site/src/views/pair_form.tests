@@ -2,7 +2,7 @@ import clock { FakeClock }
 import test_tabs { BrowserTab, css, open_tab }
 import ../rules/agreement { Category }
 import ../rules/expenses { Mark }
-import ../rules/fixtures { amend, enter, health, link_and_agree }
+import ../rules/fixtures { amend, enter, health, link_and_agree, school }
 import ../rules/ledger { Ledger }
 import ../visits {
   agreed, choose, close_quarter, equal_shares, january_8, open_range, open_saved, paste_list,
@@ -265,6 +265,48 @@ test "so it does when the refund is paired from the page's question" {
   expect agreed(tab) == "Bo owes Ann $1,600.00"
   tab.click("Agree: Surgery refund check")
   expect agreed(tab) == "Bo owes Ann $1,620.00"
+}
+
+test "of two costs that start on one date, a pair has the category of the one entered first" {
+  set_time_limit(120s)
+  is_camp_first = each(true, false)
+  (aside, kept) = each(("Camp bus", "Coach"), ("Coach", "Camp bus"))
+  var ledger = equal_shares()
+  for is_camp in [is_camp_first, not is_camp_first] {
+    if is_camp {
+      camp = enter(edit ledger, :left, "2026-10-05", "Camp", 30_000, category: activities)
+      bus = enter(edit ledger, :left, "2026-10-20", "Camp bus", 5000)
+      ledger.link(bus, camp)
+    } else {
+      week = enter(edit ledger, :right, "2026-10-05", "Field week", 50_000, category: school)
+      coach = enter(edit ledger, :right, "2026-11-25", "Coach", 5000)
+      ledger.link(coach, week)
+    }
+  }
+
+  tab = open_saved(ledger)
+  pair_up(tab, aside, kept)
+  (first, category) = if is_camp_first { ("Camp", "Activities") } else { ("Field week", "School") }
+  expect row_text(tab, first, ".about") == category
+  expect row_text(tab, kept, ".about") == "{category} · Installment of “{first}”"
+}
+
+test "pairing the refunds of two costs makes the later cost an installment of the earlier" {
+  var ledger = equal_shares()
+  amend(edit ledger, terms => terms.left_share = 2000)
+  surgery = enter(edit ledger, :left, "2026-10-05", "Noah surgery", 200_000, mark: :agreed)
+  refund = enter(edit ledger, :left, "2026-11-02", "Surgery refund", -10_000)
+  link_and_agree(edit ledger, refund, surgery)
+  camp =
+    enter(edit ledger, :right, "2026-10-20", "Camp", 20_000, mark: :agreed, category: activities)
+  check = enter(edit ledger, :right, "2026-12-10", "Check", -10_000)
+  link_and_agree(edit ledger, check, camp)
+
+  tab = open_saved(ledger)
+  expect agreed(tab) == "Bo owes Ann $1,470.00"
+  pair_up(tab, "Check", "Surgery refund")
+  expect row_text(tab, "Camp", ".about") == "Health · Installment of “Noah surgery”"
+  expect tab.is_visible("Agree: Camp") and agreed(tab) == "Bo owes Ann $1,520.00"
 }
 
 test "pairing an installment leaves a closed quarter alone, and each gets its category back" {

@@ -25,6 +25,33 @@ test "a pasted list is previewed, and what can't be read is kept to be mended" {
   expect text_of(tab, ".about") == "Health | Activities | Other"
 }
 
+test "the preview says what's amiss with each line, and adding goes to the latest quarter" {
+  tab = open_fresh()
+  tab.click("Paste Ann's list")
+  tab.paste(
+    "One item to a line",
+    """
+      2026-09-30, Books, 20
+      2026-10-03, Boots refund, 40
+      2026-10-04, 15
+      2026-10-05, Dentist
+      """,
+  )
+  expect tab.texts(css(".preview small")) == [
+    "$20.00 on Sep 30, 2026",
+    "$40.00 on Oct 3, 2026",
+    "If this is a refund, give it a minus sign.",
+    "It doesn't say what it was for.",
+    "It has no amount after what it was for.",
+  ]
+
+  tab.click("Add 2 items")
+  expect tab.is_visible("Added 2 items, in more than one quarter.")
+  expect text_of(tab, "h1") == "Oct–Dec 2026"
+  expect tab.value("One item to a line") == "2026-10-04, 15\n2026-10-05, Dentist"
+  expect tab.is_visible("These lines weren't added. Mend them, or cancel to leave them out.")
+}
+
 // Bo's halves are 92.50 and 150. Ann's is 30, less 10 for the boots that went back.
 test "two pasted lists are paired and settled" {
   tab = open_fresh()

@@ -273,3 +273,22 @@ test "taking a wrong link or a wrong pair apart leaves the question about an ide
   tab.click(if is_paired { "It isn't the same bill" } else { "Unlink from its cost" })
   expect text_of(tab, ".same_bill small") == "Ann · Oct 12, 2026 | Bo · Oct 12, 2026"
 }
+
+test "unlinking ends a guess that two items are one bill, but not the question about identical ones" {
+  (line, title, is_identical) = each(
+    ("Oct 6, Piano lesson, 40", "Piano lesson", false),
+    ("Oct 5, ZOE PIANO, 40", "ZOE PIANO", true),
+  )
+
+  tab = open_fresh()
+  paste_list(tab, "Ann", "Oct 5, Zoë piano, 40")
+  paste_list(tab, "Bo", line)
+  expect text_of(tab, ".suggestion h2") == one_bill
+  choose(tab, title, "Edit")
+  tab.type("Installment of", "Zoë piano, $40.00, Oct 5, 2026")
+  tab.click("Save")
+  choose(tab, title, "Unlink from its cost")
+  tab.reload()
+  expect text_of(tab, ".suggestion h2") == if is_identical { one_bill } else { "" }
+  expect text_of(tab, ".badge") == if is_identical { "{twice} | {twice}" } else { "" }
+}
