@@ -5,11 +5,11 @@ import ./books { Outlook }
 import ./phrases { money, name }
 import ./rules/changes { Change }
 import ./rules/dates { Quarter }
-import ./rules/ledger { Transfer }
 import ./rules/review { Entry }
 import ./rules/settlement { Standing }
 import ./rules/sheet { Figure, Gauge, Line, Part, Receipt, Sheet, Summary }
 import ./rules/sides { Pair }
+import ./rules/transfers { Transfer }
 import ./rules/working { CapUse, Source }
 
 pub const changes_heading = "Changes to closed quarters"

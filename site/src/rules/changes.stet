@@ -2,8 +2,8 @@
 import ./closings { Closed }
 import ./expenses { Item }
 import ./journal { Difference, Posting }
-import ./ledger { Transfer }
 import ./sides { Side }
+import ./transfers { Transfer }
 
 pub table Cause    | label: Str {
   added            | "added"

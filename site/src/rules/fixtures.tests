@@ -2,11 +2,12 @@
 import ./agreement { Category }
 import ./dates { Quarter, day }
 import ./expenses { Item, Mark }
-import ./ledger { Ledger, Transfer }
+import ./ledger { Ledger }
 import ./money { Cents }
 import ./settlement
 import ./sheet { Figure, Line, Sheet, Summary }
 import ./sides { Pair, Side }
+import ./transfers { Transfer }
 
 pub const summer = Quarter { year: 2026, number: 3 }
 pub const autumn = Quarter { year: 2026, number: 4 }

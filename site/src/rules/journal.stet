@@ -1,8 +1,8 @@
 // The agreed amount taken apart by item, payment and cap, so that two versions of it can be
 // compared. Every amount is what something adds to the right parent's debt to the left one.
 import ./expenses { Item }
-import ./ledger { Transfer }
 import ./sides { Side }
+import ./transfers { Transfer }
 
 pub type Subject = item(Item) | transfer(Transfer) | caps(Side)
 
@@ -14,7 +14,7 @@ pub spec fn total(postings: [Posting]) -> Int { postings.sum(it => it.amount) }
 pub fn Posting.swapped(self) -> Posting {
   subject: Subject = match @subject {
     :item(item) => :item(item.swapped())
-    :transfer(transfer) => :transfer(Transfer { ..transfer, payer: transfer.payer.other() })
+    :transfer(transfer) => :transfer(transfer.swapped())
     :caps(side) => :caps(side.other())
   }
 

@@ -2,6 +2,7 @@ import ./dates { day }
 import ./fixtures { autumn, close }
 import ./sides { Pair }
 import ./starting
+import ./transfers { Transfer }
 import ./typed_terms
 
 // A ledger's file, without the rules that a Ledger keeps.
@@ -9,7 +10,7 @@ data Contents {
   names: Pair<Text>,
   categories: List<Category>,
   expenses: List<Expense>,
-  transfers: List<ledger.Transfer>,
+  transfers: List<Transfer>,
   next_id: Int,
 }
 

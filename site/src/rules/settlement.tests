@@ -1,7 +1,7 @@
 import ./agreement { Cap, CapChange, ShareChange }
 import ./dates { day }
 import ./fixtures { amend, ann_and_bo, autumn, enter, link_and_agree, school }
-import ./ledger { Transfer }
+import ./transfers { Transfer }
 
 fn agreed(ledger: Ledger) -> Int { standing(ledger, autumn).agreed }
 

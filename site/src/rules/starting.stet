@@ -2,9 +2,10 @@
 import ./agreement { Cap, Category, ShareChange }
 import ./dates { Quarter, day }
 import ./expenses { Item, Mark }
-import ./ledger { Ledger, Transfer, unsaved }
+import ./ledger { Ledger, unsaved }
 import ./money { Cents }
 import ./sides { Pair, Side }
+import ./transfers { Transfer }
 
 // Empty lists, with the usual categories shared equally.
 pub fn fresh(names: Pair<Text>) -> Ledger {

@@ -5,9 +5,10 @@ import ../books
 import ../phrases { name }
 import ../report
 import ../rules/dates { Day }
-import ../rules/ledger { Transfer }
+import ../rules/ledger
 import ../rules/money { Cents }
 import ../rules/sheet { Receipt }
+import ../rules/transfers { Transfer }
 import ./dialogs { FormDialog }
 
 // A closed statement keeps the receipt for a payment that has been removed.

@@ -1,0 +1,120 @@
+// Making two expenses one, by linking an item to a cost or by pairing two listings of one bill.
+part of ledger
+
+// Makes an item, with all that's linked to it, part of the expense that has the item `target`.
+pub fn Ledger.link(edit self, id: Int, target: Int) {
+  (source_at, _) = @locate(id) else return
+  (target_at, _) = @locate(target) else return
+  if source_at != target_at {
+    @join(source_at, copy @expenses[source_at], target_at, is_pair: false)
+  }
+}
+
+// Merges `source` into the expense at `target_at`, and removes the one that it was made from. They
+// have the target's category, unless they're a pair whose earliest payment is in `source`.
+fn Ledger.join(edit self, source_at: Size, source: Expense, target_at: Size, is_pair: Bool) {
+  proved require source_at != target_at and source_at < @expenses.size
+  proved require source.category == @expenses[source_at].category
+  proved require source.has_consent == @expenses[source_at].has_consent
+  proved require has_same_ids(@expenses[source_at].items, source.items)
+  proved require carries_over(@expenses[source_at].items, source.items)
+  claim keeps_marks(old @expenses, @expenses, old @next_id, old @categories)
+  claim every id: Int { listings(@expenses, id) == listings(old @expenses, id) }
+  claim @expenses.count(it => it.has_consent) <= (old @expenses).count(it => it.has_consent)
+  claim if is_pair { follows_earliest_payments(old @expenses, @expenses) }
+  claim any joined in @expenses {
+    keeps_the_unagreed((old @expenses)[target_at].items + source.items, joined.items)
+  }
+
+  kept = copy @expenses[target_at]
+  items = kept.items + source.items
+  first = copy in_order(items)[0]
+  is_source_first = is_pair and first.kind == :payment and source.has(first.id)
+  category = if is_source_first { source.category } else { kept.category }
+  consent = kept.consent().plus(source.consent())
+  costs = if is_pair { formers.after_pair(source, kept) } else { formers.after_link(source, kept) }
+  @expenses[target_at] = @regrouped(Expense(category, consent, costs, items))
+  _ = @expenses.remove(source_at)
+}
+
+// Records that two items are the same bill, of which only `kept` is to count.
+pub fn Ledger.pair(edit self, id: Int, kept: Int) {
+  claim follows_earliest_payments(old @expenses, @expenses)
+  claim if (old self).item(id) is some(one)
+      and (old self).item(kept) is some(other)
+      and id != kept
+      and one.mark is not :withdrawn | :copy_of(_)
+      and other.mark is not :copy_of(_) {
+    has_mark(@expenses, id, :copy_of(kept))
+      and (other.mark == :agreed or has_mark(@expenses, kept, other.mark))
+  }
+
+  (at, index) = @locate(id) else return
+  (kept_at, kept_index) = @locate(kept) else return
+  var expense = copy @expenses[at]
+  twin = copy @expenses[kept_at].items[kept_index]
+  if id == kept or not expense.items[index].is_live() or twin.is_copy() { return }
+
+  origin: Origin = if at == kept_at {
+    :twins_cost
+  } else {
+    :own_cost(expense.ids(), expense.consent())
+  }
+
+  expense.items[index] = expense.items[index].as_copy_of(kept, expense.category, origin)
+  prove carries_over(@expenses[at].items, expense.items)
+  prove has_same_ids(@expenses[at].items, expense.items)
+  if at == kept_at {
+    @expenses[at] = @regrouped(expense)
+  } else {
+    lent = expense.consent().lent_by(id)
+    @join(
+      at,
+      Expense(expense.category, lent, expense.formers, expense.items),
+      kept_at,
+      is_pair: true,
+    )
+  }
+}
+
+// Pairs two listings that the parents have picked, whatever they've answered about them before.
+// They needn't agree one bill twice, so `kept` is agreed if it's only waiting for review.
+pub fn Ledger.pair_by_hand(edit self, id: Int, kept: Int) {
+  // It keeps the marks as any edit does, unless the bill that's waiting has been agreed already.
+  claim is_agreed_already(old @expenses, id, kept)
+    or keeps_marks(old @expenses, @expenses, old @next_id, old @categories)
+
+  // Even then it agrees no other item, ends no question and puts nothing back.
+  claim agrees_at_most(old @expenses, @expenses, kept, old @categories)
+
+  // It puts no cost's earliest payment in another category.
+  claim follows_earliest_payments(old @expenses, @expenses)
+
+  // Any two that the form offers are paired, and that bill doesn't have to be agreed again.
+  claim if (old self).item(id) is some(one)
+      and (old self).item(kept) is some(other)
+      and id != kept
+      and one.kind == other.kind
+      and one.mark is not :withdrawn | :copy_of(_)
+      and other.mark is not :withdrawn | :copy_of(_) {
+    has_mark(@expenses, id, :copy_of(kept))
+      and if one.mark == :agreed and other.mark == :unreviewed and one.amount == other.amount {
+        has_mark(@expenses, kept, :agreed)
+      }
+  }
+
+  aside = copy @item(id) else return
+  twin = copy @item(kept) else return
+  if not aside.can_pair_with(twin) { return }
+
+  answered = (min(id, kept), max(id, kept))
+  @unrelated.retain(it => it != answered)
+  @separate_bills.retain(it => it != answered)
+  @two_bills.retain(it => it != answered)
+  @pair(id, kept)
+
+  // One that the pairing has just reopened was agreed under other terms, so it has to wait.
+  if aside.mark == :agreed and twin.mark == :unreviewed and aside.amount == twin.amount {
+    @agree_unreviewed([kept])
+  }
+}

@@ -1,0 +1,157 @@
+// Taking an item out of its cost, and taking a pair apart.
+part of ledger
+
+// The parents' word that a copy isn't the same bill as its twin, or that any other item isn't part
+// of its expense.
+pub fn Ledger.unlink(edit self, id: Int) {
+  // The cost keeps its own consent. What leaves it has none, unless it's a copy that had some.
+  claim only_parts(old self, self)
+  claim if (old self).item(id)?.origin is none or not has_copy_with_consent(old @expenses) {
+    adds_no_consent(old @expenses, @expenses)
+  }
+
+  if copy @item(id)?.mark is some(:copy_of(twin)) { @count_both(id, twin) }
+  @leave(id)
+}
+
+// Takes an item out of its pair or its expense, and ends the page's guesses that it belongs there.
+fn Ledger.leave(edit self, id: Int) {
+  claim only_parts(old self, self)
+  claim if (old self).item(id)?.origin is none or not has_copy_with_consent(old @expenses) {
+    adds_no_consent(old @expenses, @expenses)
+  }
+
+  (at, index) = @locate(id) else return
+  expense = copy @expenses[at]
+  @stand_apart(id)
+  item = expense.items[index]
+  own = expense.with_copies(id) + item.brought()
+  for other in expense.items {
+    if own.has(other.id) { continue }
+    if item.origin is none {
+      @keep_apart(id, other.id)
+    } else if not @are_separate_bills(id, other.id) {
+      @separate_bills.push((min(id, other.id), max(id, other.id)))
+    }
+  }
+}
+
+// Only a copy that knows where it came from can go back there.
+fn Ledger.stand_apart(edit self, id: Int) {
+  if @item(id)?.origin is none { @detach(id) } else { @take_apart(id) }
+}
+
+// Makes an item an expense of its own, with any copies of it and all that they brought.
+fn Ledger.detach(edit self, id: Int) {
+  claim only_parts(old self, self) and adds_no_consent(old @expenses, @expenses)
+
+  (at, index) = @locate(id) else return
+  expense = copy @expenses[at]
+  copies = expense.with_copies(id)
+  var ids = expense.with_all_brought(copies)
+  cost = expense.original().id
+
+  // If they brought the very cost that it's leaving, or half of another pair, that stays for good.
+  if ids.has(cost) != copies.has(cost) or expense.copies_parted_by(ids).any(it => it.id != id) {
+    ids = copies
+    @forget_origins(at, ids)
+  }
+
+  @split(at, ids, expense.items[index], Consent {})
+}
+
+fn Ledger.forget_origins(edit self, at: Size, ids: [Int]) {
+  proved require at < @expenses.size
+  claim only_parts(old self, self) and @expenses.size == (old @expenses).size
+
+  var expense = copy @expenses[at]
+  expense.items =
+    expense.items.map(it => if ids.has(it.id) { Item { ..it, origin: none } } else { it })
+  prove carries_over(@expenses[at].items, expense.items)
+  @expenses[at] = expense
+}
+
+// Puts a copy back in the cost that it came from.
+fn Ledger.take_apart(edit self, id: Int) {
+  claim only_parts(old self, self)
+  claim has_copy_with_consent(old @expenses) or adds_no_consent(old @expenses, @expenses)
+
+  while @locate(id) is some((at, index)) and @expenses[at].items[index].is_copy() {
+    invariant only_parts(old self, self)
+    invariant has_copy_with_consent(old @expenses) or adds_no_consent(old @expenses, @expenses)
+
+    expense = copy @expenses[at]
+    if expense.first_to_leave(expense.items[index]) is some(first)
+        and first.origin is some(:own_cost(_, consent)) {
+      @split(at, expense.with_all_brought([first.id]), first, consent)
+    } else {
+      @reinstate(at, index)
+    }
+  }
+}
+
+fn Ledger.reinstate(edit self, at: Size, index: Size) {
+  proved require at < @expenses.size and index < @expenses[at].items.size
+  proved require @expenses[at].items[index].is_copy()
+  claim only_parts(old self, self) and @expenses.size == (old @expenses).size
+
+  var expense = copy @expenses[at]
+  expense.items[index] = expense.items[index].reinstated()
+  @expenses[at] = @regrouped(expense)
+}
+
+// Moves `item` to a new expense, with the others that have these ids. If it's a copy, both expenses
+// go back to their own categories.
+fn Ledger.split(edit self, at: Size, ids: [Int], item: Item, consent: Consent) {
+  proved require at < @expenses.size
+  claim only_parts(old self, self)
+  claim consent.is_noted or adds_no_consent(old @expenses, @expenses)
+
+  whole = copy @expenses[at]
+  leaving = whole.items.filter(it => ids.has(it.id))
+  lenders = leaving.flat_map(it => it.lenders())
+  others = whole.items.filter(it => not ids.has(it.id))
+  staying = others.map(it => it.forgetting(ids, lenders))
+  prove has_same_ids(others, staying)
+  if leaving.is_empty() or staying.is_empty() { return }
+
+  // An item with no origin leaves its former cost, and a copy that has one goes back to it.
+  costs = whole.formers.filter(it => item.origin is none or not it.is_divided_by(ids))
+  restored = if item.origin is none { none } else { formers.category_for(costs, in_order(leaving)) }
+  own = if restored is none { item.former_category } else { restored }
+  twins = if item.is_copy() { formers.category_for(costs, in_order(staying)) } else { none }
+  separate = @regrouped(Expense(@category_or(own, whole), consent, costs, leaving))
+  rest = @regrouped(
+    Expense(@category_or(twins, whole), whole.consent().without(lenders), costs, staying)
+  )
+  prove every id: Int {
+    leaving.count(it => it.id == id) + others.count(it => it.id == id)
+      == whole.items.count(it => it.id == id)
+  }
+
+  prove every id: Int {
+    separate.items.count(it => it.id == id) + rest.items.count(it => it.id == id)
+      == whole.items.count(it => it.id == id)
+  }
+
+  @expenses[at] = rest
+  @expenses.push(separate)
+}
+
+// A category may have been removed while no expense was in it.
+fn Ledger.category_or(self, former: Int?, expense: Expense) -> Int {
+  if former is some(id) and @has_category(id) { id } else { expense.category }
+}
+
+// What each step of taking items apart leaves alone.
+spec fn only_parts(before: Ledger, after: Ledger) -> Bool {
+  after.next_id == before.next_id
+    and identical(after.categories, before.categories)
+    and identical(after.closed, before.closed)
+    and keeps_marks(before.expenses, after.expenses, before.next_id, before.categories)
+    and every id: Int {
+      listings(after.expenses, id) == listings(before.expenses, id)
+    }
+    and keeps_own_consent(before.expenses, after.expenses)
+    and (has_copy_with_consent(before.expenses) or not has_copy_with_consent(after.expenses))
+}
