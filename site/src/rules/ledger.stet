@@ -1,8 +1,10 @@
 // All that the parents have entered, and the ways in which it can be changed. A change that names
 // an item which has gone, as it may have in another tab, does nothing.
+import format
 import json { Json }
 import text_search
 import ./agreement { Category }
+import ./answers { Answer, Answers, Question }
 import ./closings { Closed, have_same_words, stays_closed }
 import ./consent { Consent }
 import ./dates { Day, Quarter }
@@ -33,9 +35,7 @@ pub type Ledger {
   pub readonly categories: List<Category> = [],
   pub readonly expenses: List<Expense> = [],
   pub transfers: List<Transfer> = [],
-  unrelated: List<(Int, Int)> = [],  // Items that look alike but aren't, with the lower id first.
-  separate_bills: List<(Int, Int)> = [],  // The same, for those that only aren't one bill.
-  two_bills: List<(Int, Int)> = [],  // Those that the parents themselves have said aren't.
+  answers: format.Flat<Answers> = format.Flat(Answers()),
   pub readonly next_id: Int = 1,
   pub is_example: Bool = false,
   pub readonly closed: Closed = Closed(),
@@ -139,23 +139,10 @@ fn Ledger.take_id(edit self) -> Int {
   @next_id - 1
 }
 
-pub fn Ledger.are_unrelated(self, a: Int, b: Int) -> Bool { @unrelated.has((min(a, b), max(a, b))) }
+pub fn Ledger.answer(edit self, answer: Answer, a: Int, b: Int) { @answers.value.add(answer, a, b) }
 
-pub fn Ledger.keep_apart(edit self, a: Int, b: Int) {
-  if not @are_unrelated(a, b) { @unrelated.push((min(a, b), max(a, b))) }
-}
-
-// Whether anything that the parents have done rules out a guess that these are one bill.
-pub fn Ledger.are_separate_bills(self, a: Int, b: Int) -> Bool {
-  @separate_bills.has((min(a, b), max(a, b))) or @are_unrelated(a, b) or @are_two_bills(a, b)
-}
-
-// Whether they've said so of these very two.
-pub fn Ledger.are_two_bills(self, a: Int, b: Int) -> Bool { @two_bills.has((min(a, b), max(a, b))) }
-
-// Records their answer that two items aren't one bill. They may still be parts of one cost.
-pub fn Ledger.count_both(edit self, a: Int, b: Int) {
-  if not @are_two_bills(a, b) { @two_bills.push((min(a, b), max(a, b))) }
+pub fn Ledger.is_answered(self, question: Question, a: Int, b: Int) -> Bool {
+  @answers.value.has_ended(question, a, b)
 }
 
 // Replaces the category that has this one's id, or else adds it under a new id, which it returns.

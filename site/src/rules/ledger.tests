@@ -227,7 +227,7 @@ test "bills whose refunds were paired too each get their own refund back" {
   if each(true, false) { ledger.pair(b_back, a_back) } else { ledger.pair(a_back, b_back) }
   ledger.unlink(b)
   expect ledger.expenses == before.expenses
-  expect not ledger.are_separate_bills(a_back, b_back)
+  expect not ledger.is_answered(:same_bill, a_back, b_back)
 }
 
 test "a refund that's linked anew while its bill is paired stays with the kept bill" {
@@ -334,7 +334,7 @@ test "a pairing by hand replaces an earlier answer, so the page asks again if an
   var ledger = ann_and_bo()
   kept = enter(edit ledger, :left, "2026-10-20", "visit", 1000)
   aside = enter(edit ledger, :right, "2026-10-21", "visit", 1000)
-  if each(true, false) { ledger.count_both(kept, aside) } else { ledger.keep_apart(kept, aside) }
+  ledger.answer(each(Answer.all), kept, aside)
   ledger.pair_by_hand(aside, kept)
   expect marks(ledger) == [:unreviewed, :copy_of(kept)]
   ledger.correct(Item { ..ledger.items()[1], day: day("2026-10-22") }, health)

@@ -103,7 +103,7 @@ const max_days_between_twins = 14
 fn twin_of(ledger: Ledger, clue: Clue, earlier: [Clue]) -> Item? {
   recent = earlier[earlier.partition_point(it => it.day < clue.day - max_days_between_twins)..]
   twin = try recent.last_where(other => {
-    is_same_bill(clue, other) and not ledger.are_separate_bills(clue.item.id, other.item.id)
+    is_same_bill(clue, other) and not ledger.is_answered(:same_bill, clue.item.id, other.item.id)
   })
 
   twin.item
@@ -159,7 +159,7 @@ fn first_part_of(ledger: Ledger, clue: Clue, earlier: [Clue]) -> Item? {
       and clue.wording.likeness(other.wording) > 50
   })
 
-  if ledger.are_unrelated(clue.item.id, first.item.id) { none } else { first.item }
+  if ledger.is_answered(:same_cost, clue.item.id, first.item.id) { none } else { first.item }
 }
 
 // Less than a year, so that this summer's camp isn't taken for a part of last summer's.
@@ -172,7 +172,7 @@ fn cost_refunded_by(ledger: Ledger, clue: Clue, earlier: [Clue]) -> Item? {
     cost.is_original
       and cost.unrefunded >= clue.item.amount
       and (is_whole or clue.wording.likeness(cost.wording) > 0)
-      and not ledger.are_unrelated(clue.item.id, cost.item.id)
+      and not ledger.is_answered(:same_cost, clue.item.id, cost.item.id)
   })
 
   best = try costs.max_by(cost => {

@@ -49,7 +49,7 @@ test "a refund goes to the likeliest earlier cost that's large enough, and then 
   enter(edit ledger, :left, "2026-12-01", "Ski boots again", 9000)
   refund = enter(edit ledger, :right, "2026-10-01", "Ski boots returned", -4000)
   expect spotted(ledger) == ["Ski boots returned: refund of Ski boots"]
-  ledger.keep_apart(boots, refund)
+  ledger.answer(:two_costs, boots, refund)
   expect spotted(ledger) == ["Ski boots returned: refund of Rain boots"]
   ledger.link(refund, boots)
   expect spotted(ledger).is_empty()
@@ -128,7 +128,7 @@ test "bills that aren't the same are asked about just as if their amounts had ne
       ledger.pair(asked.item.id, asked.earlier.id)
       ledger.unlink(asked.item.id)
     } else {
-      ledger.count_both(asked.item.id, asked.earlier.id)
+      ledger.answer(:two_bills, asked.item.id, asked.earlier.id)
     }
   }
 

@@ -178,7 +178,7 @@ test "an entry that's made twice is asked about until it's answered, whatever it
     for second in counted {
       is_repeat = first.id < second.id
         and (first.day, first.kind, first.amount) == (second.day, second.kind, second.amount)
-      if is_repeat and not ledger.are_separate_bills(first.id, second.id) {
+      if is_repeat and not ledger.is_answered(:same_bill, first.id, second.id) {
         expect asked.any(it => it.item.id == second.id)
       }
     }

@@ -1,6 +1,7 @@
 // Finds the entries that have the same kind, title, date and amount. This is no guess, so nothing
 // ends the question but the parents' word that those two are two bills.
 import text_search
+import ./answers { lower_first }
 import ./expenses { Item, Kind }
 import ./ledger { Ledger }
 
@@ -21,8 +22,7 @@ pub fn unanswered(ledger: Ledger) -> List<Repeat> {
   var found = Map<(Int, Int), Repeat>()
   for group in identical_listings(ledger) {
     for repeat in repeats_in(ledger, group) {
-      (a, b) = (repeat.item.id, repeat.known.id)
-      found[(min(a, b), max(a, b))] = repeat
+      found[lower_first(repeat.item.id, repeat.known.id)] = repeat
     }
   }
 
@@ -68,6 +68,6 @@ fn identical_listings(ledger: Ledger) -> List<List<Listing>> {
 
 fn is_in_doubt(ledger: Ledger, a: Listing, b: Listing) -> Bool {
   a.bill.can_pair_with(b.bill)
-    and not ledger.are_two_bills(a.entry.id, b.entry.id)
-    and not ledger.are_two_bills(a.bill.id, b.bill.id)
+    and not ledger.is_answered(:repeated_entry, a.entry.id, b.entry.id)
+    and not ledger.is_answered(:repeated_entry, a.bill.id, b.bill.id)
 }

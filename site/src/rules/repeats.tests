@@ -15,7 +15,7 @@ data Session { ledger: Ledger, two_bills: List<(Int, Int)> = [] }
 
 fn Session.take_step(edit self, step: Step) {
   match step {
-    :say_no(a, b) => @ledger.keep_apart(a, b)
+    :say_no(a, b) => @ledger.answer(:two_costs, a, b)
     :count_both(a, b) => @count_both(a, b)
     :change(change) => {
       before = copy @ledger
@@ -32,7 +32,7 @@ fn Session.take_step(edit self, step: Step) {
 }
 
 fn Session.count_both(edit self, a: Int, b: Int) {
-  @ledger.count_both(a, b)
+  @ledger.answer(:two_bills, a, b)
   @two_bills += [(a, b), (b, a)]
 }
 

@@ -2,6 +2,7 @@
 import icons { Icon }
 import ../books
 import ../phrases
+import ../rules/answers { Answer }
 import ../rules/expenses { Item }
 import ../rules/matching { Suggestion }
 import ./mention { Mention }
@@ -58,12 +59,6 @@ view Question(suggestion: Suggestion) {
 fn keep(kept: Item, twin: Item) { books.change(ledger => ledger.pair(twin.id, kept.id)) }
 
 fn turn_down(suggestion: Suggestion) {
-  (a, b) = (suggestion.item.id, suggestion.earlier.id)
-  books.change(ledger => {
-    if suggestion.relation == :same_bill {
-      ledger.count_both(a, b)
-    } else {
-      ledger.keep_apart(a, b)
-    }
-  })
+  answer: Answer = if suggestion.relation == :same_bill { :two_bills } else { :two_costs }
+  books.change(ledger => ledger.answer(answer, suggestion.item.id, suggestion.earlier.id))
 }

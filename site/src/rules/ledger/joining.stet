@@ -107,10 +107,7 @@ pub fn Ledger.pair_by_hand(edit self, id: Int, kept: Int) {
   twin = copy @item(kept) else return
   if not aside.can_pair_with(twin) { return }
 
-  answered = (min(id, kept), max(id, kept))
-  @unrelated.retain(it => it != answered)
-  @separate_bills.retain(it => it != answered)
-  @two_bills.retain(it => it != answered)
+  @answers.value.forget(id, kept)
   @pair(id, kept)
 
   // One that the pairing has just reopened was agreed under other terms, so it has to wait.

@@ -10,7 +10,7 @@ pub fn Ledger.unlink(edit self, id: Int) {
     adds_no_consent(old @expenses, @expenses)
   }
 
-  if copy @item(id)?.mark is some(:copy_of(twin)) { @count_both(id, twin) }
+  if copy @item(id)?.mark is some(:copy_of(twin)) { @answer(:two_bills, id, twin) }
   @leave(id)
 }
 
@@ -26,13 +26,9 @@ fn Ledger.leave(edit self, id: Int) {
   @stand_apart(id)
   item = expense.items[index]
   own = expense.with_copies(id) + item.brought()
+  answer: Answer = if item.origin is none { :two_costs } else { :taken_apart }
   for other in expense.items {
-    if own.has(other.id) { continue }
-    if item.origin is none {
-      @keep_apart(id, other.id)
-    } else if not @are_separate_bills(id, other.id) {
-      @separate_bills.push((min(id, other.id), max(id, other.id)))
-    }
+    if not own.has(other.id) { @answer(answer, id, other.id) }
   }
 }
 
