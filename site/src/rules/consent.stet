@@ -5,6 +5,8 @@ pub data Consent { is_noted: Bool = false, lenders: List<Int> = [] }
 
 fn Consent.is_own(self) -> Bool { @is_noted and @lenders.is_empty() }
 
+pub fn Consent.as_own(self) -> Consent { Consent { is_noted: @is_noted } }
+
 // Two costs that become one have consent if either had it.
 pub fn Consent.plus(self, other: Consent) -> Consent {
   Consent {

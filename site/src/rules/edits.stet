@@ -140,17 +140,17 @@ pub spec fn has_mark(expenses: [Expense], id: Int, mark: Mark) -> Bool {
 // No expense has gained consent, and none has lost it unless it was only lent by copies.
 pub spec fn keeps_own_consent(before: [Expense], after: [Expense]) -> Bool {
   before.size <= after.size and every e in 0..before.size {
-    if before[e].consent_lenders.size == 0 {
-      after[e].has_consent == before[e].has_consent and after[e].consent_lenders.size == 0
+    if before[e].consent.lenders.size == 0 {
+      after[e].consent.is_noted == before[e].consent.is_noted and after[e].consent.lenders.size == 0
     } else {
-      before[e].has_consent or not after[e].has_consent
+      before[e].consent.is_noted or not after[e].consent.is_noted
     }
   }
 }
 
 // The expenses that have been added at the end have no consent.
 pub spec fn adds_no_consent(before: [Expense], after: [Expense]) -> Bool {
-  every e in before.size..after.size { not after[e].has_consent }
+  every e in before.size..after.size { not after[e].consent.is_noted }
 }
 
 pub spec fn had_consent(item: Item) -> Bool {
@@ -167,7 +167,7 @@ pub spec fn has_copy_with_consent(expenses: [Expense]) -> Bool {
 spec fn line_up(before: [Expense], after: [Expense]) -> Bool {
   after.size == before.size and every e in 0..before.size {
     after[e].category == before[e].category
-      and after[e].has_consent == before[e].has_consent
+      and after[e].consent.is_noted == before[e].consent.is_noted
       and after[e].items.size == before[e].items.size
   }
 }

@@ -9,6 +9,8 @@ import ./money { Cents }
 import ./shares { Tally }
 import ./sides { Pair, Side }
 
+part expenses/layout
+
 pub type Kind = payment | refund
 
 // An item that's a `copy_of` another, by its id, is the same bill listed a second time.
@@ -129,13 +131,10 @@ pub fn Counting.amount(self, item: Item, side: Side) -> Int {
 // original cost, whose date fixes the shares and the cap's year for all the others.
 pub data Expense {
   category: Int,
-  has_consent: Bool = false,
-  consent_lenders: List<Int> = [],
+  consent: Consent = Consent {},
   formers: List<Former> = [],
   items: List<Item>,
 } where items.size >= 1
-
-pub Expense is Json
 
 // Leaving copies aside, the first item is the earliest payment, if there's any payment at all.
 pub spec fn starts_with_its_cost(items: [Item]) -> Bool {
@@ -151,27 +150,6 @@ pub fn Expense.original(self) -> read Item { @items[0] }
 pub fn Expense.has(self, id: Int) -> Bool { @items.any(item => item.id == id) }
 
 pub fn Expense.ids(self) -> List<Int> { @items.map(item => item.id) }
-
-pub fn Expense.consent(self) -> Consent {
-  Consent { is_noted: @has_consent, lenders: @consent_lenders }
-}
-
-pub fn Expense.new(
-  category: Int,
-  consent: Consent,
-  formers: List<Former>,
-  items: List<Item>,
-) -> Expense {
-  require items.size >= 1
-
-  Expense {
-    category,
-    has_consent: consent.is_noted,
-    consent_lenders: consent.lenders,
-    formers,
-    items,
-  }
-}
 
 // An item's id, with those of its copies, and of any copies of those.
 pub fn Expense.with_copies(self, id: Int) -> List<Int> {

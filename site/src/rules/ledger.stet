@@ -63,7 +63,7 @@ pub type Ledger {
   // Consent for one cost never becomes consent for two. A copy that's taken apart may get back what
   // it had before it was paired, as the claims of `unlink` and `correct` say.
   claim every pub method except [set_consent, save_item, unlink, correct] {
-    @expenses.count(it => it.has_consent) <= (old @expenses).count(it => it.has_consent)
+    @expenses.count(it => it.consent.is_noted) <= (old @expenses).count(it => it.consent.is_noted)
   }
   // A list stays on its side, so an edit that moved a name across would reverse the debt.
   claim every pub method { moves_no_name(old @names, @names) }

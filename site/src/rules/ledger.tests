@@ -100,7 +100,7 @@ test "consent that was noted on an installment covers the cost that it joins" {
   third = enter(edit ledger, :left, "2026-12-01", "third", 1000)
   ledger.set_consent(third, true)
   ledger.link(third, ledger.items()[0].id)
-  expect ledger.expenses.map(it => it.has_consent) == [true]
+  expect ledger.expenses.map(it => it.consent.is_noted) == [true]
 }
 
 test "a questioned item keeps its question when it's corrected, linked or unlinked" {
@@ -135,7 +135,7 @@ test "consent stays with the cost when an installment leaves it" {
   ledger.set_consent(second, true)
   ledger.unlink(second)
   expect outline(ledger) == "first+refund second"
-  expect ledger.expenses.map(it => it.has_consent) == [true, false]
+  expect ledger.expenses.map(it => it.consent.is_noted) == [true, false]
 }
 
 test "a questioned item that was taken for a copy is still questioned when it stands again" {
@@ -249,7 +249,7 @@ test "a kept installment that's unlinked takes along what its copy brought" {
   ledger.unlink(a)
   ledger.unlink(b)
   expect outline(ledger) == "deposit+a's a b+b's"
-  expect ledger.expenses.map(it => it.has_consent) == [false, false, true]
+  expect ledger.expenses.map(it => it.consent.is_noted) == [false, false, true]
 }
 
 test "a deleted copy leaves its consent for good, whatever is taken apart later" {
@@ -260,7 +260,7 @@ test "a deleted copy leaves its consent for good, whatever is taken apart later"
   for id in [b, c] { ledger.pair(id, a) }
   ledger.remove(b)
   ledger.unlink(c)
-  expect outline(ledger) == "a+a's+b's c" and ledger.expenses.all(it => it.has_consent)
+  expect outline(ledger) == "a+a's+b's c" and ledger.expenses.all(it => it.consent.is_noted)
 }
 
 test "a pair that was saved before origins were recorded gets back only its category" {
@@ -276,7 +276,7 @@ test "a pair that was saved before origins were recorded gets back only its cate
   var ledger = copy older
   ledger.unlink(4)
   expect saved.is_sound(older) and outline(ledger) == "a+b's b"
-  expect ledger.expenses.map(it => (it.category, it.has_consent))
+  expect ledger.expenses.map(it => (it.category, it.consent.is_noted))
     == [(health, true), (school, false)]
 }
 

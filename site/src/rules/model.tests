@@ -369,7 +369,7 @@ fn outline(ledger: Ledger) -> List<(Item, Int, Int, Bool)> {
   ledger.expenses
     .flat_map(
       it => it.items.map(
-        item => (Item { ..item, origin: none }, it.items[0].id, it.category, it.has_consent)
+        item => (Item { ..item, origin: none }, it.items[0].id, it.category, it.consent.is_noted)
       )
     )
     .sorted_by(row => row.0.id)

@@ -202,7 +202,9 @@ test "pairing two bills and taking them apart leaves every expense as it was" (
 
 // Each expense's items, category and consent.
 fn costs(ledger: Ledger) -> List<(List<Int>, Int, Bool)> {
-  ledger.expenses.map(it => (it.items.map(item => item.id), it.category, it.has_consent)).sorted()
+  ledger.expenses
+    .map(it => (it.items.map(item => item.id), it.category, it.consent.is_noted))
+    .sorted()
 }
 
 fn is_copy(ledger: Ledger, id: Int) -> Bool { ledger.item(id)?.is_copy() else false }
@@ -375,7 +377,8 @@ test "pairs never turn one consent into two, whatever is done before they're tak
   }
 
   while ledger.items().first_where(it => it.is_copy()) is some(item) { ledger.unlink(item.id) }
-  expect ledger.expenses.count(it => it.has_consent) <= before.expenses.count(it => it.has_consent)
+  expect ledger.expenses.count(it => it.consent.is_noted)
+    <= before.expenses.count(it => it.consent.is_noted)
 }
 
 fn figures(item: Item) -> (Side, Kind, Text, Int) {

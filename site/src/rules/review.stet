@@ -112,7 +112,7 @@ fn entry_for(expense: Expense, terms: Category, item: Item, suggestions: [Sugges
 
   spec is_over = terms.consent_over is some(threshold) and cost > threshold
   claim result.concerns.has(:no_consent)
-    == (may_count and item.kind == :payment and is_over and not expense.has_consent)
+    == (may_count and item.kind == :payment and is_over and not expense.consent.is_noted)
 
   before = expense.tally_before(terms, item)
   shares = before.split_of_next(item.side, item.signed_amount())
@@ -152,7 +152,7 @@ fn is_suspected(item: Item, relation: matching.Relation, suggestions: [Suggestio
 
 // The threshold is for the whole cost, so paying it in small installments doesn't get round it.
 fn lacks_consent(expense: Expense, terms: Category) -> Bool {
-  terms.needs_consent(expense.total(:payment)) and not expense.has_consent
+  terms.needs_consent(expense.total(:payment)) and not expense.consent.is_noted
 }
 
 fn why_not_shared_in_full(expense: Expense, item: Item) -> Concern {

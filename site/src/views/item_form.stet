@@ -126,7 +126,7 @@ view Belonging(edit draft: ItemDraft) {
     expense = books.current.expense_of(cost else ledger.unsaved)
     @draft.belongs_to = cost
     @draft.category = expense?.category else @own.category
-    @draft.has_consent = @own.has_consent or (expense?.has_consent else false)
+    @draft.has_consent = @own.has_consent or (expense?.consent.is_noted else false)
   }
 
   <div class="two-up">

@@ -10,7 +10,7 @@ pub fn Ledger.draft_of(self, id: Int) -> ItemDraft? {
     item: try @item(id),
     category: expense.category,
     belongs_to: if expense.original().id == id { none } else { expense.original().id },
-    has_consent: expense.has_consent,
+    has_consent: expense.consent.is_noted,
   }
 }
 

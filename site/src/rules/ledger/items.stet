@@ -49,9 +49,8 @@ pub fn Ledger.agree_unreviewed(edit self, ids: [Int]) {
 // Consent that's noted here is the cost's own. A form that leaves its box as it was notes nothing.
 pub fn Ledger.set_consent(edit self, id: Int, has_consent: Bool) {
   (at, _) = @locate(id) else return
-  if @expenses[at].has_consent == has_consent { return }
-  @expenses[at].has_consent = has_consent
-  @expenses[at].consent_lenders.clear()
+  if @expenses[at].consent.is_noted == has_consent { return }
+  @expenses[at].consent = Consent { is_noted: has_consent }
 }
 
 // Corrects an item. What was agreed was the old figure, so a new one has to be agreed again. A copy

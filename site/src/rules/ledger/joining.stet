@@ -15,12 +15,13 @@ pub fn Ledger.link(edit self, id: Int, target: Int) {
 fn Ledger.join(edit self, source_at: Size, source: Expense, target_at: Size, is_pair: Bool) {
   proved require source_at != target_at and source_at < @expenses.size
   proved require source.category == @expenses[source_at].category
-  proved require source.has_consent == @expenses[source_at].has_consent
+  proved require source.consent.is_noted == @expenses[source_at].consent.is_noted
   proved require has_same_ids(@expenses[source_at].items, source.items)
   proved require carries_over(@expenses[source_at].items, source.items)
   claim keeps_marks(old @expenses, @expenses, old @next_id, old @categories)
   claim every id: Int { listings(@expenses, id) == listings(old @expenses, id) }
-  claim @expenses.count(it => it.has_consent) <= (old @expenses).count(it => it.has_consent)
+  claim @expenses.count(it => it.consent.is_noted)
+    <= (old @expenses).count(it => it.consent.is_noted)
   claim if is_pair { follows_earliest_payments(old @expenses, @expenses) }
   claim any joined in @expenses {
     keeps_the_unagreed((old @expenses)[target_at].items + source.items, joined.items)
@@ -31,9 +32,9 @@ fn Ledger.join(edit self, source_at: Size, source: Expense, target_at: Size, is_
   first = copy in_order(items)[0]
   is_source_first = is_pair and first.kind == :payment and source.has(first.id)
   category = if is_source_first { source.category } else { kept.category }
-  consent = kept.consent().plus(source.consent())
+  consent = kept.consent.plus(source.consent)
   costs = if is_pair { formers.after_pair(source, kept) } else { formers.after_link(source, kept) }
-  @expenses[target_at] = @regrouped(Expense(category, consent, costs, items))
+  @expenses[target_at] = @regrouped(Expense { category, consent, formers: costs, items })
   _ = @expenses.remove(source_at)
 }
 
@@ -58,7 +59,7 @@ pub fn Ledger.pair(edit self, id: Int, kept: Int) {
   origin: Origin = if at == kept_at {
     :twins_cost
   } else {
-    :own_cost(expense.ids(), expense.consent())
+    :own_cost(expense.ids(), expense.consent)
   }
 
   expense.items[index] = expense.items[index].as_copy_of(kept, expense.category, origin)
@@ -67,13 +68,8 @@ pub fn Ledger.pair(edit self, id: Int, kept: Int) {
   if at == kept_at {
     @expenses[at] = @regrouped(expense)
   } else {
-    lent = expense.consent().lent_by(id)
-    @join(
-      at,
-      Expense(expense.category, lent, expense.formers, expense.items),
-      kept_at,
-      is_pair: true,
-    )
+    lent = expense.consent.lent_by(id)
+    @join(at, Expense { ..expense, consent: lent }, kept_at, is_pair: true)
   }
 }
 

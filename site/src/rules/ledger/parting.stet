@@ -109,6 +109,11 @@ fn Ledger.split(edit self, at: Size, ids: [Int], item: Item, consent: Consent) {
   others = whole.items.filter(it => not ids.has(it.id))
   staying = others.map(it => it.forgetting(ids, lenders))
   prove has_same_ids(others, staying)
+  prove every id: Int {
+    leaving.count(it => it.id == id) + others.count(it => it.id == id)
+      == whole.items.count(it => it.id == id)
+  }
+
   if leaving.is_empty() or staying.is_empty() { return }
 
   // An item with no origin leaves its former cost, and a copy that has one goes back to it.
@@ -116,14 +121,19 @@ fn Ledger.split(edit self, at: Size, ids: [Int], item: Item, consent: Consent) {
   restored = if item.origin is none { none } else { formers.category_for(costs, in_order(leaving)) }
   own = if restored is none { item.former_category } else { restored }
   twins = if item.is_copy() { formers.category_for(costs, in_order(staying)) } else { none }
-  separate = @regrouped(Expense(@category_or(own, whole), consent, costs, leaving))
-  rest = @regrouped(
-    Expense(@category_or(twins, whole), whole.consent().without(lenders), costs, staying)
-  )
-  prove every id: Int {
-    leaving.count(it => it.id == id) + others.count(it => it.id == id)
-      == whole.items.count(it => it.id == id)
-  }
+  separate = @regrouped(Expense {
+    category: @category_or(own, whole),
+    consent,
+    formers: costs,
+    items: leaving,
+  })
+
+  rest = @regrouped(Expense {
+    category: @category_or(twins, whole),
+    consent: whole.consent.without(lenders),
+    formers: costs,
+    items: staying,
+  })
 
   prove every id: Int {
     separate.items.count(it => it.id == id) + rest.items.count(it => it.id == id)

@@ -4,8 +4,8 @@ part of ledger
 // Makes an expense that's about to be stored. An item that it puts under other terms than it has
 // now has to be agreed again.
 fn Ledger.regrouped(self, changed: Expense) -> Expense {
-  claim result.category == changed.category and result.has_consent == changed.has_consent
-  claim changed.consent_lenders.size > 0 or result.consent_lenders.size == 0
+  claim result.category == changed.category and result.consent.is_noted == changed.consent.is_noted
+  claim changed.consent.lenders.size > 0 or result.consent.lenders.size == 0
   claim if any item in result.items { had_consent(item) } {
     any item in changed.items { had_consent(item) }
   }
@@ -32,10 +32,10 @@ fn Ledger.regrouped(self, changed: Expense) -> Expense {
   })
 
   // Consent becomes the cost's own once there's no pair to take apart that would give it back.
-  is_lent = expense.consent_lenders.all(id => checked.any(item => item.lenders().has(id)))
+  is_lent = expense.consent.lenders.all(id => checked.any(item => item.lenders().has(id)))
   Expense {
     ..expense,
-    consent_lenders: if is_lent { expense.consent_lenders } else { [] },
+    consent: if is_lent { expense.consent } else { expense.consent.as_own() },
     formers: formers.within(expense.formers, checked),
     items: checked,
   }
