@@ -79,14 +79,15 @@ pub fn mark(entry: Entry) -> Text {
     :agreed => "Agreed"
     :questioned => "Questioned"
     :withdrawn => "Withdrawn"
-    :copy_of(_) if entry.is_bill_withdrawn => "Listed twice, and the other listing is withdrawn"
-    :copy_of(_) => "Listed twice, and counted once"
+    :second_listing_of(_) if entry.is_bill_withdrawn =>
+      "Listed twice, and the other listing is withdrawn"
+    :second_listing_of(_) => "Listed twice, and counted once"
   }
 }
 
 // An item's category, and what it belongs to.
 pub fn role(entry: Entry) -> Text {
-  if entry.item.is_copy() { return mark(entry) }
+  if entry.item.is_second_listing() { return mark(entry) }
   is_refund = entry.item.kind == :refund
   if entry.is_original() {
     return if is_refund { "{entry.category} · Refund" } else { entry.category }

@@ -131,7 +131,7 @@ fn line_for(entry: Entry, part: Part) -> Line {
     id: item.id,
     part,
     title: item.title,
-    about: if item.is_copy() { entry.category } else { phrases.role(entry) },
+    about: if item.is_second_listing() { entry.category } else { phrases.role(entry) },
     remarks: remarks.join(" · "),
     day: locale.date(item.day),
     parent: name(item.side),

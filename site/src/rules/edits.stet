@@ -16,7 +16,8 @@ pub spec fn is_listed_in(expense: Expense, id: Int) -> Bool {
 
 // Whether it's questioned, or will be if it stops being a copy.
 pub spec fn is_in_question(item: Item) -> Bool {
-  item.mark == :questioned or (item.mark is :copy_of(_) and item.was_questioned)
+  item.mark == :questioned
+    or (item.mark is :second_listing_of(_) and item.before_pairing?.was_questioned == true)
 }
 
 pub spec fn has_same_figures(a: Item, b: Item) -> Bool {
@@ -43,7 +44,8 @@ pub spec fn carries_over(before: [Item], after: [Item]) -> Bool {
 // Regrouping leaves an item just as it is, unless it's agreed, or is a copy whose twin has gone.
 pub spec fn keeps_the_unagreed(before: [Item], after: [Item]) -> Bool {
   every item in before {
-    spec is_orphan = item.mark is :copy_of(twin) and every other in before { other.id != twin }
+    spec is_orphan = item.mark is :second_listing_of(twin)
+      and every other in before { other.id != twin }
     item.mark == :agreed or is_orphan or after.has(item)
   }
 }
@@ -125,7 +127,7 @@ pub spec fn agrees_at_most(
 pub spec fn follows_earliest_payments(before: [Expense], after: [Expense]) -> Bool {
   every expense in after {
     spec first = expense.items[0]
-    first.kind == :refund or first.mark is :copy_of(_) or any former in before {
+    first.kind == :refund or first.mark is :second_listing_of(_) or any former in before {
       former.category == expense.category and is_listed_in(former, first.id)
     }
   }
@@ -153,8 +155,13 @@ pub spec fn adds_no_consent(before: [Expense], after: [Expense]) -> Bool {
   every e in before.size..after.size { not after[e].consent.is_noted }
 }
 
+// Whether it's a second listing that remembers where it came from.
+pub spec fn has_origin(item: Item?) -> Bool {
+  item?.before_pairing is some(before) and before.origin is not :forgotten
+}
+
 pub spec fn had_consent(item: Item) -> Bool {
-  item.origin is some(:own_cost(_, consent)) and consent.is_noted
+  item.before_pairing?.origin is some(:own_cost(_, consent)) and consent.is_noted
 }
 
 pub spec fn has_copy_with_consent(expenses: [Expense]) -> Bool {

@@ -19,7 +19,7 @@ fn from_copies(expense: Expense) -> List<Former> {
   var found = List<Former>(), rest = expense.ids()
   for item in expense.items.filter(it => it.brought().size > 0).sorted_by(it => it.brought().size) {
     brought = item.brought()
-    category = item.former_category else expense.category
+    category = item.before_pairing?.fallback_category else expense.category
     found.push(Former { ids: rest.filter(id => brought.has(id)), category })
     rest.retain(id => not brought.has(id))
   }
@@ -55,7 +55,7 @@ fn among(formers: [Former], items: [Item]) -> List<Former> {
 
 // Those that an expense with these items could still come apart into.
 pub fn within(formers: [Former], items: [Item]) -> List<Former> {
-  if not items.any(item => item.is_copy()) { return [] }
+  if not items.any(item => item.is_second_listing()) { return [] }
   among(formers, items).filter(it => it.ids.size < items.size)
 }
 

@@ -12,7 +12,7 @@ import ./edits {
   adds_no_consent, had_consent, has_copy_with_consent, keeps_own_consent,
   agrees_just_the_unreviewed, are_on_same_terms, carries_over, has_same_ids, is_listed_in,
   keeps_marks, listings, marks_just_one, swaps_just_the_sides, agrees_at_most, has_mark,
-  is_agreed_already, keeps_the_unagreed, follows_earliest_payments, moves_no_name,
+  is_agreed_already, keeps_the_unagreed, follows_earliest_payments, moves_no_name, has_origin,
 }
 import ./exact
 import ./expenses { Counting, Expense, Item, Kind, Mark, Origin, starts_with_its_cost }

@@ -61,7 +61,7 @@ test "a copy can't be agreed, and stands again once it's unlinked or its twin ha
   ledger.pair(twin, kept)
   ledger.mark(twin, :agreed)
   ledger.pair(kept, twin)
-  expect marks(ledger) == [:unreviewed, :copy_of(kept)]
+  expect marks(ledger) == [:unreviewed, :second_listing_of(kept)]
 
   var unlinked = copy ledger
   unlinked.unlink(twin)
@@ -146,7 +146,7 @@ test "a questioned item that was taken for a copy is still questioned when it st
   before = copy ledger.items()[1]
   ledger.pair(twin, kept)
   ledger.correct(before, health)
-  expect marks(ledger) == [:unreviewed, :copy_of(kept)]
+  expect marks(ledger) == [:unreviewed, :second_listing_of(kept)]
 
   if each(true, false) { ledger.unlink(twin) } else { ledger.remove(kept) }
   expect ledger.item(twin) == before
@@ -169,9 +169,9 @@ test "a bill that's listed three times still counts once if a listing is deleted
   (ledger, a, b) = listed_three_times(each(true, false))
   var without_a = copy ledger, without_b = copy ledger
   without_a.remove(a)
-  expect marks(without_a) == [:agreed, :unreviewed, :copy_of(b)]
+  expect marks(without_a) == [:agreed, :unreviewed, :second_listing_of(b)]
   without_b.remove(b)
-  expect marks(without_b) == [:agreed, :unreviewed, :copy_of(a)]
+  expect marks(without_b) == [:agreed, :unreviewed, :second_listing_of(a)]
 }
 
 test "an installment that's unlinked takes the copies of its copies too" {
@@ -301,7 +301,7 @@ test "pairing by hand agrees an unreviewed listing just if an equal one was agre
   kept = enter(edit ledger, :right, "2026-11-25", "bill", cents, mark: kept_mark, category: school)
   ledger.pair_by_hand(aside, kept)
   is_agreed = (aside_mark, kept_mark, cents) == (:agreed, :unreviewed, 1000)
-  expect marks(ledger) == [if is_agreed { :agreed } else { kept_mark }, :copy_of(kept)]
+  expect marks(ledger) == [if is_agreed { :agreed } else { kept_mark }, :second_listing_of(kept)]
 }
 
 test "an agreed listing that a pairing by hand puts under other terms has to be agreed again" {
@@ -312,7 +312,7 @@ test "an agreed listing that a pairing by hand puts under other terms has to be 
   kept = enter(edit ledger, :right, "2026-02-20", "bill", 1000, mark: :agreed)
   ledger.pair_by_hand(aside, kept)
   expect outline(ledger) == "deposit+bill+rest"
-  expect marks(ledger) == [:agreed, :unreviewed, :copy_of(kept)]
+  expect marks(ledger) == [:agreed, :unreviewed, :second_listing_of(kept)]
 }
 
 test "a pairing by hand that the form wouldn't offer changes nothing" {
@@ -336,7 +336,7 @@ test "a pairing by hand replaces an earlier answer, so the page asks again if an
   aside = enter(edit ledger, :right, "2026-10-21", "visit", 1000)
   ledger.answer(each(Answer.all), kept, aside)
   ledger.pair_by_hand(aside, kept)
-  expect marks(ledger) == [:unreviewed, :copy_of(kept)]
+  expect marks(ledger) == [:unreviewed, :second_listing_of(kept)]
   ledger.correct(Item { ..ledger.items()[1], day: day("2026-10-22") }, health)
   expect matching.suggestions(ledger).map(it => it.relation) == [:same_bill]
 }

@@ -55,14 +55,14 @@ pub fn possible_twins(ledger: Ledger, item: Item) -> List<Item> {
   claim every other in result {
     other.id != item.id
       and other.kind == item.kind
-      and other.mark is not :withdrawn | :copy_of(_)
-      and item.mark is not :withdrawn | :copy_of(_)
+      and other.mark is not :withdrawn | :second_listing_of(_)
+      and item.mark is not :withdrawn | :second_listing_of(_)
   }
 
   claim every expense in ledger.expenses {
     every other in expense.items {
-      spec may_count =
-        item.mark is not :withdrawn | :copy_of(_) and other.mark is not :withdrawn | :copy_of(_)
+      spec may_count = item.mark is not :withdrawn | :second_listing_of(_)
+        and other.mark is not :withdrawn | :second_listing_of(_)
       if may_count and other.id != item.id and other.kind == item.kind { result.has(other) }
     }
   }

@@ -1,6 +1,6 @@
 // The edits as README.md describes them, on one flat list. It calls none of the ledger's helpers.
 import ./dates { day }
-import ./expenses { Item, Kind, Mark }
+import ./expenses { BeforePairing, Item, Kind, Mark }
 import ./fixtures { health }
 import ./ledger { Ledger }
 import ./random_edits { Draw, Edit, Id, apply, edited }
@@ -27,14 +27,14 @@ fn earliest(rows: [Row]) -> Item? {
 }
 
 fn Model.cost(self, group: Int) -> Item {
-  earliest(@rows.filter(it => it.group == group and it.item.mark is not :copy_of(_)))
+  earliest(@rows.filter(it => it.group == group and it.item.mark is not :second_listing_of(_)))
     else panic("an expense has nothing but copies")
 }
 
 // The costs that have the earliest of these rows, apart from rows that are in no remembered cost.
 fn Model.leading_costs(self, group: Int) -> List<Remembered> {
   known = @rows.filter(row => row.group == group and @costs.any(it => it.ids.has(row.item.id)))
-  first = earliest(known.filter(it => it.item.mark is not :copy_of(_)))
+  first = earliest(known.filter(it => it.item.mark is not :second_listing_of(_)))
     else earliest(known)
     else return []
   @costs.filter(it => it.ids.has(first.id))
@@ -70,7 +70,7 @@ fn Model.reopen_since(edit self, before: Model) {
     if after.costs.first_where(it => it.ids == cost.ids) != cost { return false }
     group = after.row(cost.ids.first() else return false)?.group else return false
     members = after.rows.filter(it => it.group == group)
-    cost.ids.size < members.size and members.any(it => it.item.mark is :copy_of(_))
+    cost.ids.size < members.size and members.any(it => it.item.mark is :second_listing_of(_))
   })
 
   for edit row in @rows {
@@ -87,7 +87,7 @@ fn Model.reopen_since(edit self, before: Model) {
 
 fn Model.mark(edit self, mark: Mark, is_picked: fn(Item) -> Bool) {
   for edit row in @rows {
-    if is_picked(row.item) and row.item.mark is not :copy_of(_) { row.item.mark = mark }
+    if is_picked(row.item) and row.item.mark is not :second_listing_of(_) { row.item.mark = mark }
   }
 }
 
@@ -101,7 +101,7 @@ fn Model.set_consent(edit self, id: Int, has_consent: Bool) {
 
 fn Model.is_parted_by(self, id: Int, draw: Draw) -> Bool {
   was = @row(id)?.item else return false
-  was.mark is :copy_of(_) and retyped(was, draw) != was
+  was.mark is :second_listing_of(_) and retyped(was, draw) != was
 }
 
 fn retyped(item: Item, draw: Draw) -> Item {
@@ -124,8 +124,8 @@ fn Model.link(edit self, id: Int, target: Int, as_copy: Bool = false) {
   own = copy @row(id) else return
   other = copy @row(target) else return
   can_pair = id != target
-    and own.item.mark is not :withdrawn | :copy_of(_)
-    and other.item.mark is not :copy_of(_)
+    and own.item.mark is not :withdrawn | :second_listing_of(_)
+    and other.item.mark is not :second_listing_of(_)
   if as_copy and not can_pair { return }
 
   before = if own.group == other.group {
@@ -147,7 +147,7 @@ fn Model.link(edit self, id: Int, target: Int, as_copy: Bool = false) {
   }
 
   payments = @rows.filter(it => {
-    is_counted = it.item.id != id and it.item.mark is not :copy_of(_)
+    is_counted = it.item.id != id and it.item.mark is not :second_listing_of(_)
     is_counted and it.item.kind == :payment and (it.group == own.group or it.group == other.group)
   })
 
@@ -165,9 +165,9 @@ fn Model.link(edit self, id: Int, target: Int, as_copy: Bool = false) {
     }
 
     if as_copy and row.item.id == id {
-      row.item.was_questioned = row.item.mark == :questioned
-      row.item.former_category = own.category
-      row.item.mark = :copy_of(target)
+      was_questioned = row.item.mark == :questioned
+      row.item.before_pairing = BeforePairing { was_questioned, fallback_category: own.category }
+      row.item.mark = :second_listing_of(target)
       row.before = before
     }
   })
@@ -176,7 +176,7 @@ fn Model.link(edit self, id: Int, target: Int, as_copy: Bool = false) {
 fn Model.pair_by_hand(edit self, id: Int, kept: Int) {
   aside = copy @row(id)?.item else return
   counted = copy @row(kept)?.item else return
-  is_offered = [aside, counted].all(it => it.mark is not :withdrawn | :copy_of(_))
+  is_offered = [aside, counted].all(it => it.mark is not :withdrawn | :second_listing_of(_))
   if id == kept or aside.kind != counted.kind or not is_offered { return }
 
   @link(id, kept, as_copy: true)
@@ -199,20 +199,23 @@ fn Row.lent(self) -> List<Int> {
 }
 
 fn stand_again(edit row: Row) {
-  row.item.mark = if row.item.was_questioned { :questioned } else { :unreviewed }
-  (row.item.was_questioned, row.item.former_category, row.before) = (false, none, none)
+  was_questioned = row.item.before_pairing?.was_questioned == true
+  row.item.mark = if was_questioned { :questioned } else { :unreviewed }
+  (row.item.before_pairing, row.before) = (none, none)
 }
 
 // Whether following twins from the item `id` comes to the item `goal`.
 fn Model.leads_to(self, id: Int, goal: Int) -> Bool {
-  id == goal or (@row(id)?.item.mark is some(:copy_of(twin)) and @leads_to(twin, goal))
+  id == goal or (@row(id)?.item.mark is some(:second_listing_of(twin)) and @leads_to(twin, goal))
 }
 
 // These items, what any of them brought, and whatever was paired with those from another expense.
 fn Model.dependents(self, ids: List<Int>) -> List<Int> {
   next = @rows.first_where(row => {
     is_brought = @rows.any(it => ids.has(it.item.id) and it.brought().has(row.item.id))
-    is_paired_in = row.item.mark is :copy_of(twin) and ids.has(twin) and row.before != Before {}
+    is_paired_in = row.item.mark is :second_listing_of(twin)
+      and ids.has(twin)
+      and row.before != Before {}
     not ids.has(row.item.id) and (is_brought or is_paired_in)
   })
 
@@ -220,7 +223,7 @@ fn Model.dependents(self, ids: List<Int>) -> List<Int> {
 }
 
 fn is_parted(row: Row, leaving: [Int]) -> Bool {
-  row.item.mark is :copy_of(twin) and leaving.has(twin) != leaving.has(row.item.id)
+  row.item.mark is :second_listing_of(twin) and leaving.has(twin) != leaving.has(row.item.id)
 }
 
 // Makes an expense of these items. If `first` is a copy, each expense has its former category.
@@ -232,7 +235,7 @@ fn Model.move(edit self, leaving: [Int], first: Row, consents: List<Int>) {
     if is_parted(row, leaving) { stand_again(edit row) }
     if leaving.has(row.item.id) {
       (row.group, row.consents) = (unused_group, consents)
-      row.category = first.item.former_category else first.category
+      row.category = first.item.before_pairing?.fallback_category else first.category
     } else if row.group == first.group {
       row.consents.retain(id => not lenders.has(id))
       if edit row.before is some(before) {
@@ -253,7 +256,7 @@ fn Model.move(edit self, leaving: [Int], first: Row, consents: List<Int>) {
   })
 
   if first.before is not none { @restore_category(unused_group) }
-  if first.item.mark is :copy_of(_) { @restore_category(first.group) }
+  if first.item.mark is :second_listing_of(_) { @restore_category(first.group) }
   @reopen_since(whole)
 }
 
@@ -305,14 +308,14 @@ fn Model.unlink(edit self, id: Int) {
 fn Model.remove(edit self, id: Int) {
   before = copy self
   gone = before.row(id) else return
-  first_copy = earliest(before.rows.filter(it => it.item.mark == :copy_of(id)))
+  first_copy = earliest(before.rows.filter(it => it.item.mark == :second_listing_of(id)))
   @rows.retain(it => it.item.id != id)
   for edit row in @rows {
-    if row.item.mark != :copy_of(id) { continue }
-    if gone.item.mark is :copy_of(twin) {
-      row.item.mark = :copy_of(twin)
+    if row.item.mark != :second_listing_of(id) { continue }
+    if gone.item.mark is :second_listing_of(twin) {
+      row.item.mark = :second_listing_of(twin)
     } else if first_copy is some(heir) and heir.id != row.item.id {
-      row.item.mark = :copy_of(heir.id)
+      row.item.mark = :second_listing_of(heir.id)
     } else {
       stand_again(edit row)
     }
@@ -365,11 +368,17 @@ fn Model.outline(self) -> List<(Item, Int, Int, Bool)> {
   @rows.map(row => (row.item, @cost(row.group).id, row.category, not row.consents.is_empty()))
 }
 
+// The model keeps that in a shape of its own.
+fn without_origin(item: Item) -> Item {
+  before = item.before_pairing else return item
+  Item { ..item, before_pairing: BeforePairing { ..before, origin: :forgotten } }
+}
+
 fn outline(ledger: Ledger) -> List<(Item, Int, Int, Bool)> {
   ledger.expenses
     .flat_map(
       it => it.items.map(
-        item => (Item { ..item, origin: none }, it.items[0].id, it.category, it.consent.is_noted)
+        item => (without_origin(item), it.items[0].id, it.category, it.consent.is_noted)
       )
     )
     .sorted_by(row => row.0.id)

@@ -173,7 +173,7 @@ test "an entry that's made twice is asked about until it's answered, whatever it
   }
 
   asked = matching.suggestions(ledger).filter(it => it.relation == :same_bill)
-  counted = ledger.items().filter(item => item.mark is not :withdrawn | :copy_of(_))
+  counted = ledger.items().filter(item => item.mark is not :withdrawn | :second_listing_of(_))
   for first in counted {
     for second in counted {
       is_repeat = first.id < second.id
@@ -207,7 +207,7 @@ fn costs(ledger: Ledger) -> List<(List<Int>, Int, Bool)> {
     .sorted()
 }
 
-fn is_copy(ledger: Ledger, id: Int) -> Bool { ledger.item(id)?.is_copy() else false }
+fn is_copy(ledger: Ledger, id: Int) -> Bool { ledger.item(id)?.is_second_listing() else false }
 
 fn reloaded(ledger: Ledger) -> Ledger {
   saved.read(json.encode(ledger)) else panic("the lists didn't open")
@@ -228,7 +228,9 @@ fn category_of(ledger: Ledger, id: Int) -> Int? { ledger.expense_of(id)?.categor
 
 // The payment, among those that aren't second listings, that came first or was entered first.
 fn earliest_payment(items: [Item]) -> Item? {
-  items.filter(it => it.kind == :payment and not it.is_copy()).min_by(it => (it.day, it.id))
+  items
+    .filter(it => it.kind == :payment and not it.is_second_listing())
+    .min_by(it => (it.day, it.id))
 }
 
 test "a pair has its earliest payment's category, or else that of the listing that counts" (
@@ -298,7 +300,7 @@ test "a second listing gets its category back, whichever others have been delete
   var ledger =
     edited(draws, pairs.map(((id, kept)) => Edit.pair(id, kept)) + gone.map(id => Edit.remove(id)))
   for id in order {
-    if ledger.item(id)?.origin is not some(:own_cost(_, _)) { continue }
+    if ledger.item(id)?.before_pairing?.origin is not some(:own_cost(_, _)) { continue }
     ledger.unlink(id)
     expect category_of(ledger, id) == draws[id - 3].category
   }
@@ -376,7 +378,10 @@ test "pairs never turn one consent into two, whatever is done before they're tak
     if change is not :consent(_, true) | :save(_, _, _, true) { apply(edit ledger, change) }
   }
 
-  while ledger.items().first_where(it => it.is_copy()) is some(item) { ledger.unlink(item.id) }
+  while ledger.items().first_where(it => it.is_second_listing()) is some(item) {
+    ledger.unlink(item.id)
+  }
+
   expect ledger.expenses.count(it => it.consent.is_noted)
     <= before.expenses.count(it => it.consent.is_noted)
 }
@@ -394,7 +399,7 @@ test "after any edit, each copy has the figures that it had" (
   for change in edits {
     before = copy ledger
     apply(edit ledger, change)
-    for item in ledger.items().filter(it => it.is_copy()) {
+    for item in ledger.items().filter(it => it.is_second_listing()) {
       expect before.item(item.id).map(was => figures(was)) == figures(item)
     }
   }
@@ -408,7 +413,7 @@ test "saving a copy with other figures is the same as taking it apart first" (
   typed: Draw,
 ) {
   paired = with_links(draws, links, consents, pairs.map(((id, kept)) => Edit.pair(id, kept)))
-  for item in paired.items().filter(it => it.is_copy()) {
+  for item in paired.items().filter(it => it.is_second_listing()) {
     if figures(typed.item(0)) == figures(item) { continue }
     var at_once = copy paired, in_turn = copy paired
     retype(edit at_once, typed.item(item.id))
@@ -440,7 +445,7 @@ test "an item's terms are in doubt just when a doubted payment gives it others t
     are_dates_apart = first.day.year != item.day.year
       or (first.day < day("2026-10-01")) != (item.day < day("2026-10-01"))
     is_in_doubt = first.kind == :payment and first.mark is not :agreed | :unreviewed
-    may_count = item.mark is not :withdrawn | :copy_of(_)
+    may_count = item.mark is not :withdrawn | :second_listing_of(_)
     expect entry.has_terms_in_doubt()
       == (expense.category == fixtures.health and are_dates_apart and is_in_doubt and may_count)
   }

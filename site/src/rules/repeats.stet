@@ -52,7 +52,7 @@ fn identical_listings(ledger: Ledger) -> List<List<Listing>> {
   var groups = Map<(Kind, Text, Int, Int), List<Listing>>()
   for expense in ledger.expenses {
     for bill in expense.items.filter(it => it.is_live()) {
-      ids = expense.with_copies(bill.id)
+      ids = expense.with_second_listings(bill.id)
       for entry in expense.items {
         if ids.has(entry.id) {
           groups.get_or_insert(identity(entry), []).push(Listing { entry, bill })

@@ -20,7 +20,7 @@ fn Session.take_step(edit self, step: Step) {
     :change(change) => {
       before = copy @ledger
       apply(edit @ledger, change)
-      if change is :unlink(id) and before.item(id)?.mark is some(:copy_of(twin)) {
+      if change is :unlink(id) and before.item(id)?.mark is some(:second_listing_of(twin)) {
         @two_bills += [(id, twin), (twin, id)]
       }
 
@@ -37,7 +37,7 @@ fn Session.count_both(edit self, a: Int, b: Int) {
 }
 
 fn Session.counted_as(self, item: Item) -> Item {
-  :copy_of(twin) = item.mark else return item
+  :second_listing_of(twin) = item.mark else return item
   @counted_as(@ledger.item(twin) else panic("a twin has gone"))
 }
 

@@ -107,7 +107,7 @@ fn entry_for(expense: Expense, terms: Category, item: Item, suggestions: [Sugges
   claim if may_count and not adds_up { result.concerns.size > 0 }
 
   spec cost = expense.items.sum(it => {
-    if it.kind == :refund or it.mark is :withdrawn | :copy_of(_) { 0 } else { it.amount }
+    if it.kind == :refund or it.mark is :withdrawn | :second_listing_of(_) { 0 } else { it.amount }
   })
 
   spec is_over = terms.consent_over is some(threshold) and cost > threshold

@@ -30,7 +30,7 @@ fn read_up_to(text: Str, last_id: Int) -> Ledger? {
 
 pub fn is_sound(found: Ledger) -> Bool {
   ids = found.categories.map(it => it.id)
-    + found.items().map(it => it.id)
+    + found.expenses.flat_map(it => it.ids())
     + found.transfers.map(it => it.id)
   are_distinct(ids)
     and ids.all(id => ledger.unsaved < id < found.next_id)
@@ -60,12 +60,15 @@ fn is_rising(numbers: [Int]) -> Bool {
 }
 
 fn is_sound_in(found: Ledger, expense: Expense) -> Bool {
-  // Copies that only lead to each other would hide a bill, and say that it's counted once.
-  bills = expense.items.filter(item => not item.is_copy())
+  // Second listings that only lead to each other would hide a bill, and say that it's counted once.
+  reached = expense.items.sum(item => {
+    if item.is_second_listing() { 0 } else { expense.with_second_listings(item.id).size }
+  })
+
   found.categories.any(it => it.id == expense.category)
     and expense.items == ledger.in_order(expense.items)
-    and bills.all(bill => bill.origin is none)
-    and bills.sum(bill => expense.with_copies(bill.id).size) == expense.items.size
+    and expense.items.all(item => item.is_second_listing() or item.before_pairing is none)
+    and reached == expense.items.size
 }
 
 // No lists come to a hundred trillion, and the sums on much more than that would overflow.

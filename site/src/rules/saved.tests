@@ -1,4 +1,5 @@
 import ./dates { day }
+import ./expenses { BeforePairing }
 import ./fixtures { autumn, close }
 import ./sides { Pair }
 import ./starting
@@ -35,8 +36,11 @@ test "a damaged ledger is refused" {
   expect not reads_after(it => it.next_id = 2)
   expect not reads_after(it => it.names.right = "ALEX")
   expect not reads_after(it => it.expenses[0].items.reverse())
-  expect not reads_after(it => it.expenses[1].items[0].mark = :copy_of(99))
-  expect not reads_after(it => it.expenses[0].items[1].origin = :twins_cost)
+  expect not reads_after(it => it.expenses[1].items[0].mark = :second_listing_of(99))
+  expect not reads_after(it => {
+    it.expenses[0].items[1].before_pairing = BeforePairing { origin: :same_cost }
+  })
+
   expect read(json.encode(starting.example()).replace("45000", "-45000")) is none
 }
 
@@ -85,10 +89,10 @@ test "a file opens just when each second listing leads to one that can count" (t
     day: day("2026-10-01"),
     title: "x",
     amount: 1000,
-    mark: if twins[i] is some(twin) { :copy_of(100 + twin) } else { :agreed },
+    mark: if twins[i] is some(twin) { :second_listing_of(100 + twin) } else { :agreed },
   })
 
-  items.sort_by(item => item.is_copy())
+  items.sort_by(item => item.is_second_listing())
   ends = List.filled_by(4, i => {
     var at: Int? = i
     for _ in 0..4 { at = at.map(it => twins[it]) else none }

@@ -99,7 +99,7 @@ pub view ItemForm(start: ItemDraft) {
     <Belonging draft={edit @draft}/>
     if start.item.mark == :agreed {
       <small class="muted">"If its figures change, it will have to be agreed again."</small>
-    } else if start.item.is_copy() {
+    } else if start.item.is_second_listing() {
       <small class="muted">
         "This is a second listing. If its amount, date, kind or payer changes, it will be taken apart from the other listing, and count by itself again."
       </small>

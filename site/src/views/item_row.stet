@@ -118,7 +118,7 @@ view More(entry: Entry) {
     }
     if not entry.is_original() {
       <menus.MenuItem on.click={books.change(ledger => ledger.unlink(id))}>
-        if item.is_copy() { "It isn't the same bill" } else { "Unlink from its cost" }
+        if item.is_second_listing() { "It isn't the same bill" } else { "Unlink from its cost" }
       </menus.MenuItem>
     }
     if item.is_live() {

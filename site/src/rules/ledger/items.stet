@@ -15,19 +15,19 @@ pub fn Ledger.add(edit self, item: Item, category: Int) -> ignorable Int {
 
 // Only `pair` makes a copy, and a copy can't be marked.
 pub fn Ledger.mark(edit self, id: Int, mark: Mark, question: Str = "") {
-  require mark is not :copy_of(_)
+  require mark is not :second_listing_of(_)
   claim marks_just_one(old @expenses, @expenses, id, mark)
   claim if any expense in old @expenses { is_listed_in(expense, id) } {
     any expense in @expenses {
       any item in expense.items {
-        item.id == id and (item.mark == mark or item.mark is :copy_of(_))
+        item.id == id and (item.mark == mark or item.mark is :second_listing_of(_))
       }
     }
   }
 
   (at, index) = @locate(id) else return
   edit item = @expenses[at].items[index]
-  if not item.is_copy() { (item.mark, item.question) = (mark, question) }
+  if not item.is_second_listing() { (item.mark, item.question) = (mark, question) }
 }
 
 // Agrees several items at once. Another tab may have questioned one since they were picked.
@@ -71,9 +71,7 @@ pub fn Ledger.correct(edit self, corrected: Item, category: Int) {
     ..corrected,
     mark: was.mark,
     question: was.question,
-    was_questioned: was.was_questioned,
-    former_category: was.former_category,
-    origin: was.origin,
+    before_pairing: was.before_pairing,
   }
 
   expense.items[index] = if item.has_figures_of(was) { item } else { item.reopened() }
@@ -103,7 +101,7 @@ pub fn Ledger.remove(edit self, id: Int) {
   }
 
   // A copy that takes its twin's place has the category for good.
-  costs = if expense.items.any(it => it.mark == :copy_of(id)) {
+  costs = if expense.items.any(it => it.mark == :second_listing_of(id)) {
     formers.refiled(expense.formers, in_order(staying), expense.category)
   } else {
     expense.formers
@@ -121,10 +119,10 @@ fn without(items: [Item], gone: Item) -> List<Item> {
       == if id == gone.id { 0 } else { items.count(item => item.id == id) }
   }
 
-  first_copy = copy items.first_where(item => item.mark == :copy_of(gone.id))
-  heir = if gone.mark is :copy_of(twin) { twin } else { first_copy?.id else gone.id }
+  first_copy = copy items.first_where(item => item.mark == :second_listing_of(gone.id))
+  heir = if gone.mark is :second_listing_of(twin) { twin } else { first_copy?.id else gone.id }
   items.filter(item => item.id != gone.id).map(item => {
-    is_passed_on = item.mark == :copy_of(gone.id) and item.id != heir
-    if is_passed_on { Item { ..item, mark: :copy_of(heir) } } else { item }
+    is_passed_on = item.mark == :second_listing_of(gone.id) and item.id != heir
+    if is_passed_on { Item { ..item, mark: :second_listing_of(heir) } } else { item }
   })
 }

@@ -44,9 +44,9 @@ pub fn Ledger.pair(edit self, id: Int, kept: Int) {
   claim if (old self).item(id) is some(one)
       and (old self).item(kept) is some(other)
       and id != kept
-      and one.mark is not :withdrawn | :copy_of(_)
-      and other.mark is not :copy_of(_) {
-    has_mark(@expenses, id, :copy_of(kept))
+      and one.mark is not :withdrawn | :second_listing_of(_)
+      and other.mark is not :second_listing_of(_) {
+    has_mark(@expenses, id, :second_listing_of(kept))
       and (other.mark == :agreed or has_mark(@expenses, kept, other.mark))
   }
 
@@ -54,15 +54,15 @@ pub fn Ledger.pair(edit self, id: Int, kept: Int) {
   (kept_at, kept_index) = @locate(kept) else return
   var expense = copy @expenses[at]
   twin = copy @expenses[kept_at].items[kept_index]
-  if id == kept or not expense.items[index].is_live() or twin.is_copy() { return }
+  if id == kept or not expense.items[index].is_live() or twin.is_second_listing() { return }
 
   origin: Origin = if at == kept_at {
-    :twins_cost
+    :same_cost
   } else {
     :own_cost(expense.ids(), expense.consent)
   }
 
-  expense.items[index] = expense.items[index].as_copy_of(kept, expense.category, origin)
+  expense.items[index] = expense.items[index].as_second_listing_of(kept, origin, expense.category)
   prove carries_over(@expenses[at].items, expense.items)
   prove has_same_ids(@expenses[at].items, expense.items)
   if at == kept_at {
@@ -91,9 +91,9 @@ pub fn Ledger.pair_by_hand(edit self, id: Int, kept: Int) {
       and (old self).item(kept) is some(other)
       and id != kept
       and one.kind == other.kind
-      and one.mark is not :withdrawn | :copy_of(_)
-      and other.mark is not :withdrawn | :copy_of(_) {
-    has_mark(@expenses, id, :copy_of(kept))
+      and one.mark is not :withdrawn | :second_listing_of(_)
+      and other.mark is not :withdrawn | :second_listing_of(_) {
+    has_mark(@expenses, id, :second_listing_of(kept))
       and if one.mark == :agreed and other.mark == :unreviewed and one.amount == other.amount {
         has_mark(@expenses, kept, :agreed)
       }

@@ -6,18 +6,18 @@ part of ledger
 pub fn Ledger.unlink(edit self, id: Int) {
   // The cost keeps its own consent. What leaves it has none, unless it's a copy that had some.
   claim only_parts(old self, self)
-  claim if (old self).item(id)?.origin is none or not has_copy_with_consent(old @expenses) {
+  claim if not has_origin((old self).item(id)) or not has_copy_with_consent(old @expenses) {
     adds_no_consent(old @expenses, @expenses)
   }
 
-  if copy @item(id)?.mark is some(:copy_of(twin)) { @answer(:two_bills, id, twin) }
+  if copy @item(id)?.mark is some(:second_listing_of(twin)) { @answer(:two_bills, id, twin) }
   @leave(id)
 }
 
 // Takes an item out of its pair or its expense, and ends the page's guesses that it belongs there.
 fn Ledger.leave(edit self, id: Int) {
   claim only_parts(old self, self)
-  claim if (old self).item(id)?.origin is none or not has_copy_with_consent(old @expenses) {
+  claim if not has_origin((old self).item(id)) or not has_copy_with_consent(old @expenses) {
     adds_no_consent(old @expenses, @expenses)
   }
 
@@ -25,8 +25,8 @@ fn Ledger.leave(edit self, id: Int) {
   expense = copy @expenses[at]
   @stand_apart(id)
   item = expense.items[index]
-  own = expense.with_copies(id) + item.brought()
-  answer: Answer = if item.origin is none { :two_costs } else { :taken_apart }
+  own = expense.with_second_listings(id) + item.brought()
+  answer: Answer = if item.can_go_back() { :taken_apart } else { :two_costs }
   for other in expense.items {
     if not own.has(other.id) { @answer(answer, id, other.id) }
   }
@@ -34,7 +34,7 @@ fn Ledger.leave(edit self, id: Int) {
 
 // Only a copy that knows where it came from can go back there.
 fn Ledger.stand_apart(edit self, id: Int) {
-  if @item(id)?.origin is none { @detach(id) } else { @take_apart(id) }
+  if @item(id) is some(item) and item.can_go_back() { @take_apart(id) } else { @detach(id) }
 }
 
 // Makes an item an expense of its own, with any copies of it and all that they brought.
@@ -43,12 +43,13 @@ fn Ledger.detach(edit self, id: Int) {
 
   (at, index) = @locate(id) else return
   expense = copy @expenses[at]
-  copies = expense.with_copies(id)
+  copies = expense.with_second_listings(id)
   var ids = expense.with_all_brought(copies)
   cost = expense.original().id
 
   // If they brought the very cost that it's leaving, or half of another pair, that stays for good.
-  if ids.has(cost) != copies.has(cost) or expense.copies_parted_by(ids).any(it => it.id != id) {
+  if ids.has(cost) != copies.has(cost)
+      or expense.second_listings_parted_by(ids).any(it => it.id != id) {
     ids = copies
     @forget_origins(at, ids)
   }
@@ -62,7 +63,7 @@ fn Ledger.forget_origins(edit self, at: Size, ids: [Int]) {
 
   var expense = copy @expenses[at]
   expense.items =
-    expense.items.map(it => if ids.has(it.id) { Item { ..it, origin: none } } else { it })
+    expense.items.map(it => if ids.has(it.id) { it.with_origin(:forgotten) } else { it })
   prove carries_over(@expenses[at].items, expense.items)
   @expenses[at] = expense
 }
@@ -72,13 +73,13 @@ fn Ledger.take_apart(edit self, id: Int) {
   claim only_parts(old self, self)
   claim has_copy_with_consent(old @expenses) or adds_no_consent(old @expenses, @expenses)
 
-  while @locate(id) is some((at, index)) and @expenses[at].items[index].is_copy() {
+  while @locate(id) is some((at, index)) and @expenses[at].items[index].is_second_listing() {
     invariant only_parts(old self, self)
     invariant has_copy_with_consent(old @expenses) or adds_no_consent(old @expenses, @expenses)
 
     expense = copy @expenses[at]
     if expense.first_to_leave(expense.items[index]) is some(first)
-        and first.origin is some(:own_cost(_, consent)) {
+        and first.before_pairing?.origin is some(:own_cost(_, consent)) {
       @split(at, expense.with_all_brought([first.id]), first, consent)
     } else {
       @reinstate(at, index)
@@ -88,7 +89,7 @@ fn Ledger.take_apart(edit self, id: Int) {
 
 fn Ledger.reinstate(edit self, at: Size, index: Size) {
   proved require at < @expenses.size and index < @expenses[at].items.size
-  proved require @expenses[at].items[index].is_copy()
+  proved require @expenses[at].items[index].is_second_listing()
   claim only_parts(old self, self) and @expenses.size == (old @expenses).size
 
   var expense = copy @expenses[at]
@@ -117,10 +118,15 @@ fn Ledger.split(edit self, at: Size, ids: [Int], item: Item, consent: Consent) {
   if leaving.is_empty() or staying.is_empty() { return }
 
   // An item with no origin leaves its former cost, and a copy that has one goes back to it.
-  costs = whole.formers.filter(it => item.origin is none or not it.is_divided_by(ids))
-  restored = if item.origin is none { none } else { formers.category_for(costs, in_order(leaving)) }
-  own = if restored is none { item.former_category } else { restored }
-  twins = if item.is_copy() { formers.category_for(costs, in_order(staying)) } else { none }
+  costs = whole.formers.filter(it => not item.can_go_back() or not it.is_divided_by(ids))
+  restored = if item.can_go_back() { formers.category_for(costs, in_order(leaving)) } else { none }
+  own = if restored is none { item.before_pairing?.fallback_category } else { restored }
+  twins = if item.is_second_listing() {
+    formers.category_for(costs, in_order(staying))
+  } else {
+    none
+  }
+
   separate = @regrouped(Expense {
     category: @category_or(own, whole),
     consent,

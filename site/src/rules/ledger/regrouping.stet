@@ -58,10 +58,10 @@ pub fn in_order(items: [Item]) -> List<Item> {
   }
 
   var ordered = items.map(item => {
-    is_orphan = item.mark is :copy_of(twin) and not items.any(other => other.id == twin)
+    is_orphan = item.mark is :second_listing_of(twin) and not items.any(other => other.id == twin)
     if is_orphan { item.reinstated() } else { item }
   })
 
-  ordered.sort_by(item => (item.is_copy(), Int(item.kind), item.sequence()))
+  ordered.sort_by(item => (item.is_second_listing(), Int(item.kind), item.sequence()))
   ordered
 }
