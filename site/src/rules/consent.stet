@@ -1,6 +1,6 @@
 // A cost's consent, and which of it belongs to listings that were paired with the cost.
 
-// If the cost has no consent of its own, `lenders` are the ids of the copies that it has it from.
+// If the cost has no consent of its own, `lenders` are the second listings that it has it from.
 pub data Consent { is_noted: Bool = false, lenders: List<Int> = [] }
 
 fn Consent.is_own(self) -> Bool { @is_noted and @lenders.is_empty() }
@@ -15,7 +15,7 @@ pub fn Consent.plus(self, other: Consent) -> Consent {
   }
 }
 
-// The consent that a copy brings to its twin's cost.
+// The consent that a second listing brings to its counted listing's cost.
 pub fn Consent.lent_by(self, id: Int) -> Consent {
   Consent { is_noted: @is_noted, lenders: if @is_own() { [id] } else { @lenders } }
 }

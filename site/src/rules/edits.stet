@@ -14,7 +14,7 @@ pub spec fn is_listed_in(expense: Expense, id: Int) -> Bool {
   any item in expense.items { item.id == id }
 }
 
-// Whether it's questioned, or will be if it stops being a copy.
+// Whether it's questioned, or will be if it stops being a second listing.
 pub spec fn is_in_question(item: Item) -> Bool {
   item.mark == :questioned
     or (item.mark is :second_listing_of(_) and item.before_pairing?.was_questioned == true)
@@ -41,11 +41,11 @@ pub spec fn carries_over(before: [Item], after: [Item]) -> Bool {
   }
 }
 
-// Regrouping leaves an item just as it is, unless it's agreed, or is a copy whose twin has gone.
+// Regrouping leaves an item just as it is, unless it's agreed or its counted listing has gone.
 pub spec fn keeps_the_unagreed(before: [Item], after: [Item]) -> Bool {
   every item in before {
-    spec is_orphan = item.mark is :second_listing_of(twin)
-      and every other in before { other.id != twin }
+    spec is_orphan = item.mark is :second_listing_of(counted)
+      and every other in before { other.id != counted }
     item.mark == :agreed or is_orphan or after.has(item)
   }
 }
@@ -83,35 +83,35 @@ pub spec fn keeps_marks(
   }
 }
 
-// Whether the bill that's waiting for review as `kept` has been agreed as `id`, for the same
+// Whether the bill that's waiting for review as `counted` has been agreed as `second`, for the same
 // amount.
-pub spec fn is_agreed_already(expenses: [Expense], id: Int, kept: Int) -> Bool {
+pub spec fn is_agreed_already(expenses: [Expense], second: Int, counted: Int) -> Bool {
   any one in expenses {
-    any aside in one.items {
-      aside.id == id and aside.mark == :agreed and any other in expenses {
-        any twin in other.items {
-          twin.id == kept
-            and twin.mark == :unreviewed
-            and twin.kind == aside.kind
-            and twin.amount == aside.amount
+    any agreed in one.items {
+      agreed.id == second and agreed.mark == :agreed and any other in expenses {
+        any waiting in other.items {
+          waiting.id == counted
+            and waiting.mark == :unreviewed
+            and waiting.kind == agreed.kind
+            and waiting.amount == agreed.amount
         }
       }
     }
   }
 }
 
-// As `keeps_marks`, except that the item `kept` may be agreed if it would have been unreviewed.
+// As `keeps_marks`, except that the item `counted` may be agreed if it would have been unreviewed.
 pub spec fn agrees_at_most(
   before: [Expense],
   after: [Expense],
-  kept: Int,
+  counted: Int,
   categories: [Category],
 ) -> Bool {
   every expense in after {
     every now in expense.items {
       any former in before {
         any was in former.items {
-          if now.id == kept and now.mark == :agreed {
+          if now.id == counted and now.mark == :agreed {
             keeps_its_mark(was, Item { ..now, mark: :unreviewed })
           } else {
             keeps_its_mark(was, now)
@@ -139,7 +139,7 @@ pub spec fn has_mark(expenses: [Expense], id: Int, mark: Mark) -> Bool {
   }
 }
 
-// No expense has gained consent, and none has lost it unless it was only lent by copies.
+// No expense has gained consent, and none has lost it unless it was only lent by second listings.
 pub spec fn keeps_own_consent(before: [Expense], after: [Expense]) -> Bool {
   before.size <= after.size and every e in 0..before.size {
     if before[e].consent.lenders.size == 0 {
@@ -164,7 +164,8 @@ pub spec fn had_consent(item: Item) -> Bool {
   item.before_pairing?.origin is some(:own_cost(_, consent)) and consent.is_noted
 }
 
-pub spec fn has_copy_with_consent(expenses: [Expense]) -> Bool {
+// Whether any second listing had consent before it was paired.
+pub spec fn remembers_consent(expenses: [Expense]) -> Bool {
   any expense in expenses {
     any item in expense.items { had_consent(item) }
   }

@@ -87,7 +87,7 @@ pub data Expense {
   items: List<Item>,
 } where items.size >= 1
 
-// Leaving copies aside, the first item is the earliest payment, if there's any payment at all.
+// Apart from second listings, the first item is the earliest payment, if there's any at all.
 pub spec fn starts_with_its_cost(items: [Item]) -> Bool {
   every item in items {
     if item.kind == :payment and item.mark is not :second_listing_of(_) {

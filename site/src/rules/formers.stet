@@ -1,4 +1,5 @@
-// The costs that pairs have joined into one expense, so that each can have its category back.
+// The costs that pairs have joined into one expense, so that each can have its category back. They
+// decide nothing else. expenses/pairs.stet has the rest of what a pair remembers.
 import ./expenses { Expense, Item }
 
 // A cost as it was just before it was paired. In a list, it comes after any that it was made from.
@@ -10,12 +11,12 @@ pub fn Former.is_divided_by(self, ids: [Int]) -> Bool {
 
 // What to remember of an expense that's about to be joined to another.
 fn with_present(expense: Expense) -> List<Former> {
-  earlier = if expense.formers.is_empty() { from_copies(expense) } else { expense.formers }
+  earlier = if expense.formers.is_empty() { from_origins(expense) } else { expense.formers }
   earlier + [Former { ids: expense.ids(), category: expense.category }]
 }
 
-// Pairs that an earlier version saved have no list, but each copy knows where it came from.
-fn from_copies(expense: Expense) -> List<Former> {
+// This is only for older lists, which have no formers. Their second listings' origins stand in.
+fn from_origins(expense: Expense) -> List<Former> {
   var found = List<Former>(), rest = expense.ids()
   for item in expense.items.filter(it => it.brought().size > 0).sorted_by(it => it.brought().size) {
     brought = item.brought()
@@ -32,7 +33,7 @@ pub fn after_pair(source: Expense, target: Expense) -> List<Former> {
   with_present(target) + with_present(source)
 }
 
-// A link is for good, so of `source` it remembers only the costs that its copies can go back to.
+// A link is for good, so of `source` it remembers only the costs that second listings came from.
 pub fn after_link(source: Expense, target: Expense) -> List<Former> {
   brought = source.items.flat_map(item => item.brought())
   if brought.is_empty() { return target.formers }

@@ -9,10 +9,10 @@ import ./closings { Closed, have_same_words, stays_closed }
 import ./consent { Consent }
 import ./dates { Day, Quarter }
 import ./edits {
-  adds_no_consent, had_consent, has_copy_with_consent, keeps_own_consent,
-  agrees_just_the_unreviewed, are_on_same_terms, carries_over, has_same_ids, is_listed_in,
-  keeps_marks, listings, marks_just_one, swaps_just_the_sides, agrees_at_most, has_mark,
-  is_agreed_already, keeps_the_unagreed, follows_earliest_payments, moves_no_name, has_origin,
+  adds_no_consent, had_consent, remembers_consent, keeps_own_consent, agrees_just_the_unreviewed,
+  are_on_same_terms, carries_over, has_same_ids, is_listed_in, keeps_marks, listings,
+  marks_just_one, swaps_just_the_sides, agrees_at_most, has_mark, is_agreed_already,
+  keeps_the_unagreed, follows_earliest_payments, moves_no_name, has_origin,
 }
 import ./exact
 import ./expenses { Counting, Expense, Item, Kind, Mark, Origin, starts_with_its_cost }
@@ -60,8 +60,8 @@ pub type Ledger {
   claim every pub method except [add, save_item, remove] {
     every id: Int { listings(@expenses, id) == listings(old @expenses, id) }
   }
-  // Consent for one cost never becomes consent for two. A copy that's taken apart may get back what
-  // it had before it was paired, as the claims of `unlink` and `correct` say.
+  // Consent for one cost never becomes consent for two. A second listing that's taken apart may
+  // get back what it had before it was paired, as the claims of `unlink` and `correct` say.
   claim every pub method except [set_consent, save_item, unlink, correct] {
     @expenses.count(it => it.consent.is_noted) <= (old @expenses).count(it => it.consent.is_noted)
   }

@@ -54,23 +54,23 @@ test "a refund that loses its cost is reopened" {
   expect marks(ledger) == [:agreed, :agreed, :unreviewed]
 }
 
-test "a copy can't be agreed, and stands again once it's unlinked or its twin has gone" {
+test "a second listing can't be agreed, and counts again if it's unlinked or its counted one goes" {
   var ledger = ann_and_bo()
-  kept = enter(edit ledger, :left, "2026-10-01", "a", 1000)
-  twin = enter(edit ledger, :right, "2026-10-01", "b", 1000, mark: :agreed)
-  ledger.pair(twin, kept)
-  ledger.mark(twin, :agreed)
-  ledger.pair(kept, twin)
-  expect marks(ledger) == [:unreviewed, :second_listing_of(kept)]
+  counted = enter(edit ledger, :left, "2026-10-01", "a", 1000)
+  second = enter(edit ledger, :right, "2026-10-01", "b", 1000, mark: :agreed)
+  ledger.pair(second, counted)
+  ledger.mark(second, :agreed)
+  ledger.pair(counted, second)
+  expect marks(ledger) == [:unreviewed, :second_listing_of(counted)]
 
   var unlinked = copy ledger
-  unlinked.unlink(twin)
+  unlinked.unlink(second)
   expect outline(unlinked) == "a b" and marks(unlinked) == [:unreviewed, :unreviewed]
-  ledger.remove(kept)
+  ledger.remove(counted)
   expect outline(ledger) == "b" and marks(ledger) == [:unreviewed]
 }
 
-test "an original that's found to be a copy gives up its place" {
+test "an original that's found to be a second listing gives up its place" {
   var ledger = braces()
   ledger.pair(ledger.items()[0].id, ledger.items()[1].id)
   expect outline(ledger) == "second+refund+first"
@@ -88,7 +88,9 @@ test "a category stays while it's in use, or is the last one" {
 
 test "swapping twice changes nothing" (ledger: Ledger) {
   // This amount has no negative, and a file that has it is refused.
-  if ledger.closed.closings.any(it => it.postings.any(kept => kept.amount == Int.min_value())) {
+  if ledger.closed.closings.any(
+    it => it.postings.any(posting => posting.amount == Int.min_value())
+  ) {
     return
   }
 
@@ -138,21 +140,22 @@ test "consent stays with the cost when an installment leaves it" {
   expect ledger.expenses.map(it => it.consent.is_noted) == [true, false]
 }
 
-test "a questioned item that was taken for a copy is still questioned when it stands again" {
+test "a questioned item that was made a second listing is still questioned when it counts again" {
   var ledger = ann_and_bo()
-  kept = enter(edit ledger, :left, "2026-10-01", "a", 1000)
-  twin = enter(edit ledger, :right, "2026-10-01", "b", 1000)
-  ledger.mark(twin, :questioned, question: each("", "Why?"))
+  counted = enter(edit ledger, :left, "2026-10-01", "a", 1000)
+  second = enter(edit ledger, :right, "2026-10-01", "b", 1000)
+  ledger.mark(second, :questioned, question: each("", "Why?"))
   before = copy ledger.items()[1]
-  ledger.pair(twin, kept)
+  ledger.pair(second, counted)
   ledger.correct(before, health)
-  expect marks(ledger) == [:unreviewed, :second_listing_of(kept)]
+  expect marks(ledger) == [:unreviewed, :second_listing_of(counted)]
 
-  if each(true, false) { ledger.unlink(twin) } else { ledger.remove(kept) }
-  expect ledger.item(twin) == before
+  if each(true, false) { ledger.unlink(second) } else { ledger.remove(counted) }
+  expect ledger.item(second) == before
 }
 
-// One installment of the braces, listed as a, b and c. It's a that counts, and b is its copy.
+// One installment of the braces, listed as a, b and c. It's a that counts, and b is its second
+// listing.
 fn listed_three_times(is_chained: Bool) -> (Ledger, Int, Int) {
   var ledger = ann_and_bo()
   first = enter(edit ledger, :left, "2026-09-01", "first", 1000, mark: :agreed)
@@ -174,14 +177,14 @@ test "a bill that's listed three times still counts once if a listing is deleted
   expect marks(without_b) == [:agreed, :unreviewed, :second_listing_of(a)]
 }
 
-test "an installment that's unlinked takes the copies of its copies too" {
+test "an installment that's unlinked takes its second listings along, and theirs too" {
   (linked, a, _) = listed_three_times(each(true, false))
   var ledger = copy linked
   ledger.unlink(a)
   expect outline(ledger) == "first a+b+c" and marks(ledger) == marks(linked)
 }
 
-test "an item that another tab has made a copy isn't paired again" {
+test "an item that another tab has made a second listing isn't paired again" {
   (paired, _, b) = listed_three_times(false)
   var ledger = copy paired
   other = enter(edit ledger, :left, "2026-10-01", "other", 1000)
@@ -189,21 +192,21 @@ test "an item that another tab has made a copy isn't paired again" {
   expect outline(ledger) == "first+a+b+c other"
 }
 
-test "an item that another tab has withdrawn doesn't come back as a copy" {
+test "an item that another tab has withdrawn doesn't come back as a second listing" {
   var ledger = ann_and_bo()
-  kept = enter(edit ledger, :left, "2026-10-01", "a", 1000)
-  twin = enter(edit ledger, :right, "2026-10-01", "b", 1000, mark: :withdrawn)
-  ledger.pair(twin, kept)
+  counted = enter(edit ledger, :left, "2026-10-01", "a", 1000)
+  second = enter(edit ledger, :right, "2026-10-01", "b", 1000, mark: :withdrawn)
+  ledger.pair(second, counted)
   expect outline(ledger) == "a b" and marks(ledger) == [:unreviewed, :withdrawn]
 }
 
-test "a copy whose own category has been removed keeps its twin's" {
+test "a second listing whose own category has been removed keeps the pair's" {
   var ledger = ann_and_bo()
-  kept = enter(edit ledger, :left, "2026-10-01", "a", 1000)
-  twin = enter(edit ledger, :right, "2026-10-01", "b", 1000, category: school)
-  ledger.pair(twin, kept)
+  counted = enter(edit ledger, :left, "2026-10-01", "a", 1000)
+  second = enter(edit ledger, :right, "2026-10-01", "b", 1000, category: school)
+  ledger.pair(second, counted)
   ledger.remove_category(school)
-  ledger.unlink(twin)
+  ledger.unlink(second)
   expect outline(ledger) == "a b" and ledger.expenses.map(it => it.category) == [health, health]
 }
 
@@ -230,7 +233,7 @@ test "bills whose refunds were paired too each get their own refund back" {
   expect not ledger.is_answered(:same_bill, a_back, b_back)
 }
 
-test "a refund that's linked anew while its bill is paired stays with the kept bill" {
+test "a refund that's linked anew while its bill is paired stays with the counted listing" {
   (before, [a, b, _, b_back]) = two_refunded_bills()
   var ledger = copy before
   ledger.pair(b, a)
@@ -240,7 +243,7 @@ test "a refund that's linked anew while its bill is paired stays with the kept b
   expect outline(ledger) == "a+a's+b's b"
 }
 
-test "a kept installment that's unlinked takes along what its copy brought" {
+test "a counted installment that's unlinked takes along what its second listing brought" {
   (before, [a, b, _, _]) = two_refunded_bills()
   var ledger = copy before
   deposit = enter(edit ledger, :left, "2026-09-01", "deposit", 1000)
@@ -252,7 +255,7 @@ test "a kept installment that's unlinked takes along what its copy brought" {
   expect ledger.expenses.map(it => it.consent.is_noted) == [false, false, true]
 }
 
-test "a deleted copy leaves its consent for good, whatever is taken apart later" {
+test "a deleted second listing leaves its consent for good, whatever is taken apart later" {
   (before, [a, b, _, _]) = two_refunded_bills()
   var ledger = copy before
   c = enter(edit ledger, :right, "2026-10-01", "c", 1000)
@@ -295,24 +298,26 @@ test "a pair that was made within one cost comes apart within it, and leaves ear
 
 test "pairing by hand agrees an unreviewed listing just if an equal one was agreed" {
   live_marks = [Mark.unreviewed, Mark.agreed, Mark.questioned]
-  (aside_mark, kept_mark, cents) = (each(live_marks), each(live_marks), each(1000, 1001))
+  (second_mark, counted_mark, cents) = (each(live_marks), each(live_marks), each(1000, 1001))
   var ledger = ann_and_bo()
-  aside = enter(edit ledger, :left, "2026-10-20", "visit", 1000, mark: aside_mark)
-  kept = enter(edit ledger, :right, "2026-11-25", "bill", cents, mark: kept_mark, category: school)
-  ledger.pair_by_hand(aside, kept)
-  is_agreed = (aside_mark, kept_mark, cents) == (:agreed, :unreviewed, 1000)
-  expect marks(ledger) == [if is_agreed { :agreed } else { kept_mark }, :second_listing_of(kept)]
+  second = enter(edit ledger, :left, "2026-10-20", "visit", 1000, mark: second_mark)
+  counted =
+    enter(edit ledger, :right, "2026-11-25", "bill", cents, mark: counted_mark, category: school)
+  ledger.pair_by_hand(second, counted)
+  is_agreed = (second_mark, counted_mark, cents) == (:agreed, :unreviewed, 1000)
+  expect marks(ledger)
+    == [if is_agreed { :agreed } else { counted_mark }, :second_listing_of(counted)]
 }
 
 test "an agreed listing that a pairing by hand puts under other terms has to be agreed again" {
   var ledger = ann_and_bo()
   deposit = enter(edit ledger, :left, "2025-12-01", "deposit", 500, mark: :agreed)
-  aside = enter(edit ledger, :left, "2026-01-10", "rest", 1000)
-  link_and_agree(edit ledger, aside, deposit)
-  kept = enter(edit ledger, :right, "2026-02-20", "bill", 1000, mark: :agreed)
-  ledger.pair_by_hand(aside, kept)
+  second = enter(edit ledger, :left, "2026-01-10", "rest", 1000)
+  link_and_agree(edit ledger, second, deposit)
+  counted = enter(edit ledger, :right, "2026-02-20", "bill", 1000, mark: :agreed)
+  ledger.pair_by_hand(second, counted)
   expect outline(ledger) == "deposit+bill+rest"
-  expect marks(ledger) == [:agreed, :unreviewed, :second_listing_of(kept)]
+  expect marks(ledger) == [:agreed, :unreviewed, :second_listing_of(counted)]
 }
 
 test "a pairing by hand that the form wouldn't offer changes nothing" {
@@ -332,16 +337,16 @@ test "a pairing by hand that the form wouldn't offer changes nothing" {
 
 test "a pairing by hand replaces an earlier answer, so the page asks again if an edit parts it" {
   var ledger = ann_and_bo()
-  kept = enter(edit ledger, :left, "2026-10-20", "visit", 1000)
-  aside = enter(edit ledger, :right, "2026-10-21", "visit", 1000)
-  ledger.answer(each(Answer.all), kept, aside)
-  ledger.pair_by_hand(aside, kept)
-  expect marks(ledger) == [:unreviewed, :second_listing_of(kept)]
+  counted = enter(edit ledger, :left, "2026-10-20", "visit", 1000)
+  second = enter(edit ledger, :right, "2026-10-21", "visit", 1000)
+  ledger.answer(each(Answer.all), counted, second)
+  ledger.pair_by_hand(second, counted)
+  expect marks(ledger) == [:unreviewed, :second_listing_of(counted)]
   ledger.correct(Item { ..ledger.items()[1], day: day("2026-10-22") }, health)
   expect matching.suggestions(ledger).map(it => it.relation) == [:same_bill]
 }
 
-// A surgery in Health, whose refund is set aside for a check in School.
+// A surgery in Health, whose refund is a second listing of a check in School.
 fn surgery_and_check() -> (Ledger, [Int; 3]) {
   var ledger = ann_and_bo()
   surgery = enter(edit ledger, :left, "2026-10-05", "surgery", 2000, mark: :agreed)
@@ -365,7 +370,7 @@ test "a category that's chosen while a pair stands stays with the earliest payme
   expect categories_of(ledger, [surgery, refund, check]) == [travel, travel, school]
 }
 
-test "a listing that counts keeps its cost's category if its own has been removed" {
+test "a counted listing keeps its cost's category if its own has been removed" {
   (paired, [surgery, refund, check]) = surgery_and_check()
   var ledger = copy paired
   ledger.remove_category(school)
@@ -373,7 +378,7 @@ test "a listing that counts keeps its cost's category if its own has been remove
   expect categories_of(ledger, [surgery, check]) == [health, health]
 }
 
-test "a cost keeps its category if the listing that counts is unlinked, and that gets its own back" {
+test "a cost keeps its category if the counted listing is unlinked, and that gets its own back" {
   (paired, [surgery, refund, check]) = surgery_and_check()
   var ledger = copy paired
   ledger.unlink(check)
@@ -392,7 +397,7 @@ test "a cost keeps its category if one of three listings is deleted, and another
   expect categories_of(ledger, [surgery, third]) == [health, school]
 }
 
-test "a copy that has taken its deleted twin's place stays there when a third is taken apart" {
+test "a second listing that has replaced a deleted one stays there when a third is taken apart" {
   var ledger = ann_and_bo()
   a = enter(edit ledger, :left, "2026-10-01", "a", 1000)
   b = enter(edit ledger, :right, "2026-10-01", "b", 1000, category: school)

@@ -7,14 +7,14 @@ import ./wording { Wording }
 
 pub type Relation = same_bill | installment | refund
 
-// `item` seems to be the same bill as `earlier`, or an installment or a refund of it. If `item`
-// repeats a second listing, `earlier` is the one that counts for that, whatever its date.
-pub data Suggestion { relation: Relation, item: Item, earlier: Item }
+// `item` seems to be the same bill as `other`, or an installment or a refund of it. `other` is the
+// earlier of the two, unless it's the counted listing of an entry that `item` repeats.
+pub data Suggestion { relation: Relation, item: Item, other: Item }
 
 // The first quarter whose figures hang on the answer. Either listing of a bill may be the one that
 // stops counting, but a link leaves the earlier item's quarter as it was.
 pub fn Suggestion.first_quarter(self) -> Quarter {
-  if @relation == :same_bill { min(@earlier.quarter(), @item.quarter()) } else { @item.quarter() }
+  if @relation == :same_bill { min(@other.quarter(), @item.quarter()) } else { @item.quarter() }
 }
 
 // An item, with what's needed to compare it. `unrefunded` is of its whole expense.
@@ -30,28 +30,29 @@ data Clue {
 pub fn suggestions(ledger: Ledger) -> List<Suggestion> {
   clues = clues_by_day(ledger)
   var found = repeats.unanswered(ledger).map(it => {
-    Suggestion { relation: :same_bill, item: it.item, earlier: it.known }
+    Suggestion { relation: :same_bill, item: it.item, other: it.other }
   })
 
   repeating = Set.of(found.map(it => it.item.id))
-  asked = Set.of(found.map(it => (it.item.id, it.earlier.id)))
+  asked = Set.of(found.map(it => (it.item.id, it.other.id)))
   for at, clue in clues {
     if repeating.has(clue.item.id) { continue }
-    if twin_of(ledger, clue, clues[..at]) is some(earlier) {
-      if asked.has((earlier.id, clue.item.id)) { continue }
-      found.push(Suggestion { relation: :same_bill, item: clue.item, earlier })
-    } else if first_part_of(ledger, clue, clues[..at]) is some(earlier) {
-      found.push(Suggestion { relation: :installment, item: clue.item, earlier })
-    } else if cost_refunded_by(ledger, clue, clues[..at]) is some(earlier) {
-      found.push(Suggestion { relation: :refund, item: clue.item, earlier })
+    if same_bill_as(ledger, clue, clues[..at]) is some(other) {
+      if asked.has((other.id, clue.item.id)) { continue }
+      found.push(Suggestion { relation: :same_bill, item: clue.item, other })
+    } else if first_part_of(ledger, clue, clues[..at]) is some(other) {
+      found.push(Suggestion { relation: :installment, item: clue.item, other })
+    } else if cost_refunded_by(ledger, clue, clues[..at]) is some(other) {
+      found.push(Suggestion { relation: :refund, item: clue.item, other })
     }
   }
 
   found.sorted_by(it => it.item.sequence())
 }
 
-// The items that the parents may pair this one with by hand, with the likeliest first.
-pub fn possible_twins(ledger: Ledger, item: Item) -> List<Item> {
+// The items that the parents may pair this one with by hand, with the likeliest first. Either of
+// the two may then be the counted listing.
+pub fn pairing_candidates(ledger: Ledger, item: Item) -> List<Item> {
   claim every other in result {
     other.id != item.id
       and other.kind == item.kind
@@ -73,7 +74,7 @@ pub fn possible_twins(ledger: Ledger, item: Item) -> List<Item> {
 }
 
 // Every row's menu asks this, so it stops at the first that it finds.
-pub fn has_possible_twin(ledger: Ledger, item: Item) -> Bool {
+pub fn has_pairing_candidate(ledger: Ledger, item: Item) -> Bool {
   ledger.expenses.any(expense => expense.items.any(other => item.can_pair_with(other)))
 }
 
@@ -98,15 +99,15 @@ fn clues_by_day(ledger: Ledger) -> List<Clue> {
 }
 
 // One parent may write down the day of a visit, and the other that of its bill.
-const max_days_between_twins = 14
+const max_days_between_listings = 14
 
-fn twin_of(ledger: Ledger, clue: Clue, earlier: [Clue]) -> Item? {
-  recent = earlier[earlier.partition_point(it => it.day < clue.day - max_days_between_twins)..]
-  twin = try recent.last_where(other => {
+fn same_bill_as(ledger: Ledger, clue: Clue, earlier: [Clue]) -> Item? {
+  recent = earlier[earlier.partition_point(it => it.day < clue.day - max_days_between_listings)..]
+  found = try recent.last_where(other => {
     is_same_bill(clue, other) and not ledger.is_answered(:same_bill, clue.item.id, other.item.id)
   })
 
-  twin.item
+  found.item
 }
 
 // They may be in one expense, since both parents can list the same installment or refund.
@@ -141,7 +142,7 @@ table days_allowed(
   in_one_category: Bool,
 ) -> Int? {
   true  | :equal   | true  | _     => 1
-  false | :equal   | true  | _     => max_days_between_twins
+  false | :equal   | true  | _     => max_days_between_listings
   false | :equal   | false | true  => 3
   false | :equal   | false | false => 0
   false | :rounded | true  | _     => 3

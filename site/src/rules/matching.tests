@@ -3,7 +3,7 @@ import ./fixtures { ann_and_bo, enter, school }
 import ./sides { Side }
 
 fn spotted(ledger: Ledger) -> List<Text> {
-  suggestions(ledger).map(it => "{it.item.title}: {it.relation.name} of {it.earlier.title}")
+  suggestions(ledger).map(it => "{it.item.title}: {it.relation.name} of {it.other.title}")
 }
 
 // What's made of one more item, after Ann's $180 for "Mia's dentist" on October 10.
@@ -93,7 +93,7 @@ test "a payment isn't taken for an installment of a refund" {
   expect spotted(ledger).is_empty()
 }
 
-test "a copy that's taken apart from an installment isn't suggested again" {
+test "a second listing that's taken apart from an installment isn't suggested again" {
   var ledger = ann_and_bo()
   deposit = enter(edit ledger, :left, "2026-09-01", "Braces", 5000)
   first = enter(edit ledger, :left, "2026-10-10", "Dentist", 18_000)
@@ -125,10 +125,10 @@ test "bills that aren't the same are asked about just as if their amounts had ne
   var ledger = with_payments(payments, 0)
   while suggestions(ledger).first_where(it => it.relation == :same_bill) is some(asked) {
     if is_paired_first {
-      ledger.pair(asked.item.id, asked.earlier.id)
+      ledger.pair(asked.item.id, asked.other.id)
       ledger.unlink(asked.item.id)
     } else {
-      ledger.answer(:two_bills, asked.item.id, asked.earlier.id)
+      ledger.answer(:two_bills, asked.item.id, asked.other.id)
     }
   }
 
@@ -190,12 +190,12 @@ test "a title's figures name a part just when they count up and aren't its date"
 
 fn offered(ledger: Ledger, id: Int) -> List<Text> {
   item = ledger.item(id) else panic("the item has gone")
-  found = possible_twins(ledger, item)
-  expect has_possible_twin(ledger, item) == not found.is_empty()
+  found = pairing_candidates(ledger, item)
+  expect has_pairing_candidate(ledger, item) == not found.is_empty()
   found.map(it => it.title)
 }
 
-test "twins are offered by equal amount, then nearest date, then order of entry" {
+test "listings to pair with are offered by equal amount, then nearest date, then order of entry" {
   var ledger = ann_and_bo()
   first = enter(edit ledger, :left, "2026-10-23", "3 days on", 9900)
   enter(edit ledger, :right, "2026-10-17", "3 days back", 100, category: school)
@@ -232,7 +232,7 @@ fn bill_entered_again(visit_date: Str) -> (Ledger, Int) {
   (ledger, visit)
 }
 
-test "a repeat of a second listing is asked about once, with the one that counts, from its quarter" {
+test "a repeat of a second listing is asked about once, with the counted one, from its quarter" {
   (ledger, _) = bill_entered_again(each("2026-07-01", "2026-09-27", "2027-01-05"))
   expect spotted(ledger) == ["er bill: same_bill of ER visit"]
   expect suggestions(ledger)[0].first_quarter() == fixtures.summer

@@ -6,10 +6,10 @@ import ./ledger { Ledger }
 import ./random_edits { Draw, Edit, Id, apply, edited }
 
 // The rows of one expense have the same `group`, and the same `consents`. Those are the ids of the
-// copies that brought one, or 0 for a consent that's the expense's own.
+// second listings that brought one, or 0 for a consent that's the expense's own.
 data Row { item: Item, group: Int, category: Int, consents: List<Int> = [], before: Before? = none }
 
-// A copy's expense when it was paired. It has no ids if the twin was in it too.
+// A second listing's expense when it was paired. It has no ids if the counted one was in it too.
 data Before { ids: List<Int> = [], consents: List<Int> = [] }
 
 // The rows of an expense just before a pairing, and the category that they had.
@@ -28,14 +28,14 @@ fn earliest(rows: [Row]) -> Item? {
 
 fn Model.cost(self, group: Int) -> Item {
   earliest(@rows.filter(it => it.group == group and it.item.mark is not :second_listing_of(_)))
-    else panic("an expense has nothing but copies")
+    else panic("an expense has nothing but second listings")
 }
 
 // The costs that have the earliest of these rows, apart from rows that are in no remembered cost.
 fn Model.leading_costs(self, group: Int) -> List<Remembered> {
-  known = @rows.filter(row => row.group == group and @costs.any(it => it.ids.has(row.item.id)))
-  first = earliest(known.filter(it => it.item.mark is not :second_listing_of(_)))
-    else earliest(known)
+  remembered = @rows.filter(row => row.group == group and @costs.any(it => it.ids.has(row.item.id)))
+  first = earliest(remembered.filter(it => it.item.mark is not :second_listing_of(_)))
+    else earliest(remembered)
     else return []
   @costs.filter(it => it.ids.has(first.id))
 }
@@ -65,7 +65,7 @@ fn Model.change(edit self, change_row: fn(edit Row)) {
 fn Model.reopen_since(edit self, before: Model) {
   after = copy self
 
-  // A cost is forgotten once it's a whole expense again, or no copy is left to part it from one.
+  // A cost is forgotten once it's a whole expense again, or no pair is left to part it from one.
   @costs.retain(cost => {
     if after.costs.first_where(it => it.ids == cost.ids) != cost { return false }
     group = after.row(cost.ids.first() else return false)?.group else return false
@@ -74,7 +74,7 @@ fn Model.reopen_since(edit self, before: Model) {
   })
 
   for edit row in @rows {
-    // A consent that no copy could take back is the expense's own.
+    // A consent that no second listing could take back is the expense's own.
     row.consents = row.consents.map(id => {
       if after.rows.any(it => it.group == row.group and it.lent().has(id)) { id } else { 0 }
     })
@@ -120,13 +120,13 @@ fn Model.correct(edit self, id: Int, draw: Draw) {
   })
 }
 
-fn Model.link(edit self, id: Int, target: Int, as_copy: Bool = false) {
+fn Model.link(edit self, id: Int, target: Int, as_pair: Bool = false) {
   own = copy @row(id) else return
   other = copy @row(target) else return
   can_pair = id != target
     and own.item.mark is not :withdrawn | :second_listing_of(_)
     and other.item.mark is not :second_listing_of(_)
-  if as_copy and not can_pair { return }
+  if as_pair and not can_pair { return }
 
   before = if own.group == other.group {
     Before {}
@@ -136,13 +136,13 @@ fn Model.link(edit self, id: Int, target: Int, as_copy: Bool = false) {
 
   brought = @rows.filter(it => it.group == own.group).flat_map(it => it.brought())
   if own.group != other.group {
-    if as_copy or not brought.is_empty() {
+    if as_pair or not brought.is_empty() {
       for row in [other, own] {
         @costs.push(Remembered { ids: @ids_in(row.group), category: row.category })
       }
     }
 
-    linked = @ids_in(own.group).filter(it => not as_copy and not brought.has(it))
+    linked = @ids_in(own.group).filter(it => not as_pair and not brought.has(it))
     @costs.retain(cost => not cost.ids.any(it => linked.has(it)))
   }
 
@@ -151,20 +151,20 @@ fn Model.link(edit self, id: Int, target: Int, as_copy: Bool = false) {
     is_counted and it.item.kind == :payment and (it.group == own.group or it.group == other.group)
   })
 
-  category = if as_copy and payments.min_by(it => it.item.day) is some(first) {
+  category = if as_pair and payments.min_by(it => it.item.day) is some(first) {
     first.category
   } else {
     other.category
   }
 
-  lends = as_copy and own.group != other.group and own.consents.has(0)
+  lends = as_pair and own.group != other.group and own.consents.has(0)
   consents = Set.of(other.consents + if lends { [id] } else { own.consents }).keys()
   @change(row => {
     if row.group == own.group or row.group == other.group {
       (row.group, row.category, row.consents) = (other.group, category, consents)
     }
 
-    if as_copy and row.item.id == id {
+    if as_pair and row.item.id == id {
       was_questioned = row.item.mark == :questioned
       row.item.before_pairing = BeforePairing { was_questioned, fallback_category: own.category }
       row.item.mark = :second_listing_of(target)
@@ -173,15 +173,15 @@ fn Model.link(edit self, id: Int, target: Int, as_copy: Bool = false) {
   })
 }
 
-fn Model.pair_by_hand(edit self, id: Int, kept: Int) {
-  aside = copy @row(id)?.item else return
-  counted = copy @row(kept)?.item else return
-  is_offered = [aside, counted].all(it => it.mark is not :withdrawn | :second_listing_of(_))
-  if id == kept or aside.kind != counted.kind or not is_offered { return }
+fn Model.pair_by_hand(edit self, id: Int, counted_id: Int) {
+  second = copy @row(id)?.item else return
+  counted = copy @row(counted_id)?.item else return
+  is_offered = [second, counted].all(it => it.mark is not :withdrawn | :second_listing_of(_))
+  if id == counted_id or second.kind != counted.kind or not is_offered { return }
 
-  @link(id, kept, as_copy: true)
-  if aside.amount == counted.amount and (aside.mark, counted.mark) == (:agreed, :unreviewed) {
-    @mark(:agreed, it => it.id == kept)
+  @link(id, counted_id, as_pair: true)
+  if second.amount == counted.amount and (second.mark, counted.mark) == (:agreed, :unreviewed) {
+    @mark(:agreed, it => it.id == counted_id)
   }
 }
 
@@ -204,17 +204,18 @@ fn stand_again(edit row: Row) {
   (row.item.before_pairing, row.before) = (none, none)
 }
 
-// Whether following twins from the item `id` comes to the item `goal`.
+// Whether following counted listings from the item `id` comes to the item `goal`.
 fn Model.leads_to(self, id: Int, goal: Int) -> Bool {
-  id == goal or (@row(id)?.item.mark is some(:second_listing_of(twin)) and @leads_to(twin, goal))
+  id == goal
+    or (@row(id)?.item.mark is some(:second_listing_of(counted)) and @leads_to(counted, goal))
 }
 
 // These items, what any of them brought, and whatever was paired with those from another expense.
 fn Model.dependents(self, ids: List<Int>) -> List<Int> {
   next = @rows.first_where(row => {
     is_brought = @rows.any(it => ids.has(it.item.id) and it.brought().has(row.item.id))
-    is_paired_in = row.item.mark is :second_listing_of(twin)
-      and ids.has(twin)
+    is_paired_in = row.item.mark is :second_listing_of(counted)
+      and ids.has(counted)
       and row.before != Before {}
     not ids.has(row.item.id) and (is_brought or is_paired_in)
   })
@@ -223,10 +224,10 @@ fn Model.dependents(self, ids: List<Int>) -> List<Int> {
 }
 
 fn is_parted(row: Row, leaving: [Int]) -> Bool {
-  row.item.mark is :second_listing_of(twin) and leaving.has(twin) != leaving.has(row.item.id)
+  row.item.mark is :second_listing_of(counted) and leaving.has(counted) != leaving.has(row.item.id)
 }
 
-// Makes an expense of these items. If `first` is a copy, each expense has its former category.
+// Makes an expense of these items. If `first` is a second listing, each has its former category.
 fn Model.move(edit self, leaving: [Int], first: Row, consents: List<Int>) {
   lenders = @rows.filter(it => leaving.has(it.item.id)).flat_map(it => it.lent())
   unused_group = (@rows.map(it => it.group).max() else 0) + 1
@@ -293,13 +294,13 @@ fn Model.unlink(edit self, id: Int) {
   own = copy @row(id) else return
   if own.before is not none { return @take_apart(id) }
 
-  copies = @ids_in(own.group).filter(it => @leads_to(it, id))
-  var leaving = @dependents(copies)
+  own_ids = @ids_in(own.group).filter(it => @leads_to(it, id))
+  var leaving = @dependents(own_ids)
   cost = @cost(own.group).id
   if (cost != id and leaving.has(cost))
       or @rows.any(it => it.item.id != id and is_parted(it, leaving)) {
-    leaving = copies
-    @change(row => if copies.has(row.item.id) { row.before = none })
+    leaving = own_ids
+    @change(row => if own_ids.has(row.item.id) { row.before = none })
   }
 
   if leaving.size < @ids_in(own.group).size { @move(leaving, own, []) }
@@ -308,13 +309,13 @@ fn Model.unlink(edit self, id: Int) {
 fn Model.remove(edit self, id: Int) {
   before = copy self
   gone = before.row(id) else return
-  first_copy = earliest(before.rows.filter(it => it.item.mark == :second_listing_of(id)))
+  first_heir = earliest(before.rows.filter(it => it.item.mark == :second_listing_of(id)))
   @rows.retain(it => it.item.id != id)
   for edit row in @rows {
     if row.item.mark != :second_listing_of(id) { continue }
-    if gone.item.mark is :second_listing_of(twin) {
-      row.item.mark = :second_listing_of(twin)
-    } else if first_copy is some(heir) and heir.id != row.item.id {
+    if gone.item.mark is :second_listing_of(counted) {
+      row.item.mark = :second_listing_of(counted)
+    } else if first_heir is some(heir) and heir.id != row.item.id {
       row.item.mark = :second_listing_of(heir.id)
     } else {
       stand_again(edit row)
@@ -322,7 +323,7 @@ fn Model.remove(edit self, id: Int) {
   }
 
   for edit cost in @costs { cost.ids.retain(it => it != id) }
-  if first_copy is not none { @refile(gone.group, gone.category) }
+  if first_heir is not none { @refile(gone.group, gone.category) }
   @reopen_since(before)
 }
 
@@ -331,8 +332,8 @@ fn Model.apply(edit self, change: Edit) {
     :question(id) => @mark(:questioned, it => it.id == id)
     :withdraw(id) => @mark(:withdrawn, it => it.id == id)
     :link(id, target) => @link(id, target)
-    :pair(id, kept) => @link(id, kept, as_copy: true)
-    :pair_by_hand(id, kept) => @pair_by_hand(id, kept)
+    :pair(id, counted) => @link(id, counted, as_pair: true)
+    :pair_by_hand(id, counted) => @pair_by_hand(id, counted)
     :unlink(id) => @unlink(id)
     :remove(id) => @remove(id)
     :correct(id, draw) => @correct(id, draw)
@@ -405,7 +406,7 @@ test "every edit does just what the model does" (draws: [Draw; 6], edits: List<E
   compare(draws, edits)
 }
 
-// Random edits seldom build an expense that has several copies, so this starts with some.
+// Random edits seldom build an expense that has several pairs, so this starts with some.
 test "so does an edit of a tangled expense" (
   draws: [Draw; 6],
   pairs: [(Id, Id); 3],
@@ -413,21 +414,21 @@ test "so does an edit of a tangled expense" (
   id: Id,
   last: Edit,
 ) {
-  tangling: List<Edit> = pairs.map(((copied, kept)) => Edit.pair(copied, kept))
+  tangling: List<Edit> = pairs.map(((second, counted)) => Edit.pair(second, counted))
     + links.map(((part, cost)) => Edit.link(part, cost))
     + [Edit.consent(id, true), Edit.agree_all]
   for change in [Edit.remove(id), Edit.unlink(id), last] { compare(draws, tangling + [change]) }
 }
 
 // Random amounts are seldom equal, so these are 1 or 2. Correcting an item leaves it unreviewed.
-test "so does pairing by hand" (draws: [Draw; 6], links: [(Id, Id); 2], doubted: Id, kept: Id) {
+test "so does pairing by hand" (draws: [Draw; 6], links: [(Id, Id); 2], doubted: Id, counted: Id) {
   alike = draws.map(it => Draw { ..it, amount: it.amount % 2 + 1 })
-  own = alike[kept - 3]
+  own = alike[counted - 3]
   start: List<Edit> = links.map(((part, cost)) => Edit.link(part, cost))
-    + [Edit.agree_all, Edit.correct(kept, Draw { ..own, side: own.side.other() })]
+    + [Edit.agree_all, Edit.correct(counted, Draw { ..own, side: own.side.other() })]
     + [Edit.question(doubted)]
   for other in 3..=8 {
-    compare(alike, start + [Edit.pair_by_hand(other, kept), Edit.pair_by_hand(other, doubted)])
-    compare(alike, start + [Edit.pair_by_hand(kept, other), Edit.unlink(kept)])
+    compare(alike, start + [Edit.pair_by_hand(other, counted), Edit.pair_by_hand(other, doubted)])
+    compare(alike, start + [Edit.pair_by_hand(counted, other), Edit.unlink(counted)])
   }
 }

@@ -64,8 +64,8 @@ pub fn apply(edit ledger: Ledger, change: Edit) {
     :question(id) => ledger.mark(id, :questioned)
     :withdraw(id) => ledger.mark(id, :withdrawn)
     :link(id, target) => ledger.link(id, target)
-    :pair(id, kept) => ledger.pair(id, kept)
-    :pair_by_hand(id, kept) => ledger.pair_by_hand(id, kept)
+    :pair(id, counted) => ledger.pair(id, counted)
+    :pair_by_hand(id, counted) => ledger.pair_by_hand(id, counted)
     :unlink(id) => ledger.unlink(id)
     :remove(id) => ledger.remove(id)
     :correct(id, draw) => ledger.correct(draw.item(id), draw.category)
@@ -112,8 +112,8 @@ pub fn make(edit ledger: Ledger, move: Move) {
 }
 
 test "no edit loses or repeats an item" (draws: [Draw; 6], edits: List<Edit>) {
-  kept = [3, 4, 5, 6, 7, 8].filter(id => not edits.any(it => it is :remove(gone) and gone == id))
-  expect edited(draws, edits).items().map(item => item.id).sorted() == kept
+  left = [3, 4, 5, 6, 7, 8].filter(id => not edits.any(it => it is :remove(gone) and gone == id))
+  expect edited(draws, edits).items().map(item => item.id).sorted() == left
 }
 
 test "no edit leaves a ledger that can't be opened again" (draws: [Draw; 6], edits: List<Edit>) {
@@ -152,11 +152,11 @@ test "a suggestion is about two items that may count, and never links what's lin
 ) {
   ledger = edited(draws.map(draw => Draw { ..draw, amount: 1000 }), edits)
   for found in matching.suggestions(ledger) {
-    expect found.item.is_live() and found.earlier.is_live()
-    expect found.item.id != found.earlier.id
+    expect found.item.is_live() and found.other.is_live()
+    expect found.item.id != found.other.id
     expect found.relation == :same_bill
-      or ledger.expense_of(found.item.id) != ledger.expense_of(found.earlier.id)
-    expect (found.item.kind == found.earlier.kind) == (found.relation != :refund)
+      or ledger.expense_of(found.item.id) != ledger.expense_of(found.other.id)
+    expect (found.item.kind == found.other.kind) == (found.relation != :refund)
   }
 }
 
@@ -188,14 +188,14 @@ test "an entry that's made twice is asked about until it's answered, whatever it
 test "pairing two bills and taking them apart leaves every expense as it was" (
   draws: [Draw; 6],
   edits: List<Edit>,
-  kept: Id,
+  counted: Id,
   draw: Draw,
 ) {
   var before = edited(draws, edits)
   id = before.add(draw.item(0), draw.category)
 
   var after = copy before
-  after.pair(id, kept)
+  after.pair(id, counted)
   after.unlink(id)
   expect after.expenses == before.expenses
 }
@@ -207,7 +207,9 @@ fn costs(ledger: Ledger) -> List<(List<Int>, Int, Bool)> {
     .sorted()
 }
 
-fn is_copy(ledger: Ledger, id: Int) -> Bool { ledger.item(id)?.is_second_listing() else false }
+fn is_second_listing(ledger: Ledger, id: Int) -> Bool {
+  ledger.item(id)?.is_second_listing() else false
+}
 
 fn reloaded(ledger: Ledger) -> Ledger {
   saved.read(json.encode(ledger)) else panic("the lists didn't open")
@@ -241,11 +243,11 @@ test "a pair has its earliest payment's category, or else that of the listing th
   is_by_hand: Bool,
 ) {
   before = with_links(draws, links, [], edits + [Edit.agree_all])
-  for twin in matching.possible_twins(before, before.item(id) else return) {
+  for counted in matching.pairing_candidates(before, before.item(id) else return) {
     var after = copy before
-    if is_by_hand { after.pair_by_hand(id, twin.id) } else { after.pair(id, twin.id) }
+    if is_by_hand { after.pair_by_hand(id, counted.id) } else { after.pair(id, counted.id) }
     joined = after.expense_of(id) else panic("the item has gone")
-    leader = earliest_payment(joined.items) else twin
+    leader = earliest_payment(joined.items) else counted
     expect joined.category == category_of(before, leader.id)
 
     // A cost that still starts with the same payment is on the same terms.
@@ -264,10 +266,10 @@ test "however pairs are made, and in whatever order they're taken apart, each co
 ) {
   before = with_links(draws, links, consents, edits)
   var ledger = copy before
-  for (id, kept, _) in pairs { ledger.pair(id, kept) }
+  for (id, counted, _) in pairs { ledger.pair(id, counted) }
   for (id, _, _) in pairs.sorted_by(pair => pair.2) {
     ledger = reloaded(ledger)
-    if is_copy(ledger, id) and not is_copy(before, id) { ledger.unlink(id) }
+    if is_second_listing(ledger, id) and not is_second_listing(before, id) { ledger.unlink(id) }
   }
 
   expect costs(ledger) == costs(before)
@@ -282,9 +284,9 @@ test "costs whose refunds are paired follow their earliest payment, whichever pa
     + refunds.map(it => Draw { ..it, kind: :refund })
   before = edited(draws, [Edit.link(6, 3), Edit.link(7, 4), Edit.link(8, 5)])
   var ledger = copy before
-  for (id, kept, _) in pairs { ledger.pair(6 + id % 3, 6 + kept % 3) }
+  for (id, counted, _) in pairs { ledger.pair(6 + id % 3, 6 + counted % 3) }
   for (id, _, _) in pairs.sorted_by(pair => pair.2) {
-    if is_copy(ledger, 6 + id % 3) { ledger.unlink(6 + id % 3) }
+    if is_second_listing(ledger, 6 + id % 3) { ledger.unlink(6 + id % 3) }
     for expense in ledger.expenses {
       expect expense.category == category_of(before, expense.original().id)
     }
@@ -297,8 +299,10 @@ test "a second listing gets its category back, whichever others have been delete
   gone: [Id; 2],
   order: [Id; 6],
 ) {
-  var ledger =
-    edited(draws, pairs.map(((id, kept)) => Edit.pair(id, kept)) + gone.map(id => Edit.remove(id)))
+  var ledger = edited(
+    draws,
+    pairs.map(((id, counted)) => Edit.pair(id, counted)) + gone.map(id => Edit.remove(id)),
+  )
   for id in order {
     if ledger.item(id)?.before_pairing?.origin is not some(:own_cost(_, _)) { continue }
     ledger.unlink(id)
@@ -315,19 +319,19 @@ test "a pair that's made by hand counts once, and comes apart as any other does"
   typed: Draw,
 ) {
   before = with_links(draws.map(it => Draw { ..it, amount: 1000 }), links, consents, edits)
-  aside = before.item(id) else return
-  for twin in matching.possible_twins(before, aside) {
+  second = before.item(id) else return
+  for counted in matching.pairing_candidates(before, second) {
     var by_hand = copy before, asked = copy before
-    by_hand.pair_by_hand(id, twin.id)
+    by_hand.pair_by_hand(id, counted.id)
     expect by_hand.items().filter(it => it.is_live()).map(it => it.id).sorted()
       == before.items().filter(it => it.is_live() and it.id != id).map(it => it.id).sorted()
 
-    asked.pair(id, twin.id)
-    if aside.mark == :agreed and twin.mark == :unreviewed and aside.amount == twin.amount {
-      asked.mark(twin.id, :agreed)
+    asked.pair(id, counted.id)
+    if second.mark == :agreed and counted.mark == :unreviewed and second.amount == counted.amount {
+      asked.mark(counted.id, :agreed)
     }
 
-    for parting in [Edit.unlink(id), Edit.correct(id, typed), Edit.remove(twin.id)] {
+    for parting in [Edit.unlink(id), Edit.correct(id, typed), Edit.remove(counted.id)] {
       var one = reloaded(by_hand), other = copy asked
       apply(edit one, parting)
       apply(edit other, parting)
@@ -337,22 +341,22 @@ test "a pair that's made by hand counts once, and comes apart as any other does"
   }
 }
 
-test "what's linked or noted while two bills are paired stays with the one that was kept" (
+test "what's linked or noted while two bills are paired stays with the counted one" (
   draws: [Draw; 6],
   links: [(Id, Id); 2],
   consents: [Id; 2],
   id: Id,
-  kept: Id,
+  counted: Id,
   added: Draw,
   has_consent: Bool,
 ) {
   var apart = with_links(draws, links, consents, [])
-  if apart.expense_of(id) == apart.expense_of(kept) { return }
+  if apart.expense_of(id) == apart.expense_of(counted) { return }
   var paired = copy apart
-  paired.pair(id, kept)
+  paired.pair(id, counted)
 
-  add_to_cost(edit apart, kept, added, has_consent)
-  add_to_cost(edit paired, kept, added, has_consent)
+  add_to_cost(edit apart, counted, added, has_consent)
+  add_to_cost(edit paired, counted, added, has_consent)
   paired.unlink(id)
   expect costs(paired) == costs(apart)
 }
@@ -373,7 +377,7 @@ test "pairs never turn one consent into two, whatever is done before they're tak
 ) {
   before = with_links(draws, links, consents, [])
   var ledger = copy before
-  for (id, kept) in pairs { ledger.pair(id, kept) }
+  for (id, counted) in pairs { ledger.pair(id, counted) }
   for change in edits {
     if change is not :consent(_, true) | :save(_, _, _, true) { apply(edit ledger, change) }
   }
@@ -390,12 +394,12 @@ fn figures(item: Item) -> (Side, Kind, Text, Int) {
   (item.side, item.kind, "{item.day}", item.amount)
 }
 
-test "after any edit, each copy has the figures that it had" (
+test "after any edit, each second listing has the figures that it had" (
   draws: [Draw; 6],
   pairs: [(Id, Id); 3],
   edits: List<Edit>,
 ) {
-  var ledger = edited(draws, pairs.map(((id, kept)) => Edit.pair(id, kept)))
+  var ledger = edited(draws, pairs.map(((id, counted)) => Edit.pair(id, counted)))
   for change in edits {
     before = copy ledger
     apply(edit ledger, change)
@@ -405,14 +409,14 @@ test "after any edit, each copy has the figures that it had" (
   }
 }
 
-test "saving a copy with other figures is the same as taking it apart first" (
+test "saving a second listing with other figures is the same as taking it apart first" (
   draws: [Draw; 6],
   links: [(Id, Id); 2],
   consents: [Id; 2],
   pairs: [(Id, Id); 3],
   typed: Draw,
 ) {
-  paired = with_links(draws, links, consents, pairs.map(((id, kept)) => Edit.pair(id, kept)))
+  paired = with_links(draws, links, consents, pairs.map(((id, counted)) => Edit.pair(id, counted)))
   for item in paired.items().filter(it => it.is_second_listing()) {
     if figures(typed.item(0)) == figures(item) { continue }
     var at_once = copy paired, in_turn = copy paired

@@ -5,12 +5,12 @@ import ./answers { lower_first }
 import ./expenses { Item, Kind }
 import ./ledger { Ledger }
 
-// Two listings that count, and may be one bill. `known` is the earlier, or counts for a second
-// listing that `item` repeats.
-pub data Repeat { item: Item, known: Item }
+// Two listings that count, and may be one bill. `other` is the earlier, or else the counted
+// listing of an entry that `item` repeats.
+pub data Repeat { item: Item, other: Item }
 
-// An entry, and the listing that counts for it. That's itself, unless it's a second listing.
-data Listing { entry: Item, bill: Item }
+// An entry and its counted listing, which is itself unless it's a second listing.
+data Listing { entry: Item, counted: Item }
 
 fn identity(item: Item) -> (Kind, Text, Int, Int) {
   (item.kind, text_search.fold(item.title), item.day.day_number(), item.amount)
@@ -22,7 +22,7 @@ pub fn unanswered(ledger: Ledger) -> List<Repeat> {
   var found = Map<(Int, Int), Repeat>()
   for group in identical_listings(ledger) {
     for repeat in repeats_in(ledger, group) {
-      found[lower_first(repeat.item.id, repeat.known.id)] = repeat
+      found[lower_first(repeat.item.id, repeat.other.id)] = repeat
     }
   }
 
@@ -33,15 +33,15 @@ fn repeats_in(ledger: Ledger, group: [Listing]) -> List<Repeat> {
   var found = List<Repeat>()
   for at, one in group {
     earlier = group[..at].last_where(it => is_in_doubt(ledger, one, it)) else continue
-    found.push(Repeat { item: one.bill, known: earlier.bill })
+    found.push(Repeat { item: one.counted, other: earlier.counted })
   }
 
   // Each later listing may have been matched with a nearer one.
-  named = Set.of(found.flat_map(it => [it.item.id, it.known.id]))
+  named = Set.of(found.flat_map(it => [it.item.id, it.other.id]))
   for at, one in group {
-    if named.has(one.bill.id) { continue }
+    if named.has(one.counted.id) { continue }
     later = group[at + 1..].first_where(it => is_in_doubt(ledger, one, it)) else continue
-    found.push(Repeat { item: later.bill, known: one.bill })
+    found.push(Repeat { item: later.counted, other: one.counted })
   }
 
   found
@@ -51,23 +51,24 @@ fn repeats_in(ledger: Ledger, group: [Listing]) -> List<Repeat> {
 fn identical_listings(ledger: Ledger) -> List<List<Listing>> {
   var groups = Map<(Kind, Text, Int, Int), List<Listing>>()
   for expense in ledger.expenses {
-    for bill in expense.items.filter(it => it.is_live()) {
-      ids = expense.with_second_listings(bill.id)
+    for counted in expense.items {
+      if not counted.is_live() { continue }
+      ids = expense.with_second_listings(counted.id)
       for entry in expense.items {
         if ids.has(entry.id) {
-          groups.get_or_insert(identity(entry), []).push(Listing { entry, bill })
+          groups.get_or_insert(identity(entry), []).push(Listing { entry, counted })
         }
       }
     }
   }
 
   groups.values().filter(group => group.size > 1).map(group => {
-    group.sorted_by(it => (identity(it.bill) == identity(it.entry), it.bill.sequence()))
+    group.sorted_by(it => (identity(it.counted) == identity(it.entry), it.counted.sequence()))
   })
 }
 
 fn is_in_doubt(ledger: Ledger, a: Listing, b: Listing) -> Bool {
-  a.bill.can_pair_with(b.bill)
+  a.counted.can_pair_with(b.counted)
     and not ledger.is_answered(:repeated_entry, a.entry.id, b.entry.id)
-    and not ledger.is_answered(:repeated_entry, a.bill.id, b.bill.id)
+    and not ledger.is_answered(:repeated_entry, a.counted.id, b.counted.id)
 }

@@ -20,12 +20,12 @@ fn Session.take_step(edit self, step: Step) {
     :change(change) => {
       before = copy @ledger
       apply(edit @ledger, change)
-      if change is :unlink(id) and before.item(id)?.mark is some(:second_listing_of(twin)) {
-        @two_bills += [(id, twin), (twin, id)]
+      if change is :unlink(id) and before.item(id)?.mark is some(:second_listing_of(counted)) {
+        @two_bills += [(id, counted), (counted, id)]
       }
 
-      if change is :pair_by_hand(id, kept) and @ledger != before {
-        @two_bills.retain(it => it != (id, kept) and it != (kept, id))
+      if change is :pair_by_hand(id, counted) and @ledger != before {
+        @two_bills.retain(it => it != (id, counted) and it != (counted, id))
       }
     }
   }
@@ -37,8 +37,8 @@ fn Session.count_both(edit self, a: Int, b: Int) {
 }
 
 fn Session.counted_as(self, item: Item) -> Item {
-  :second_listing_of(twin) = item.mark else return item
-  @counted_as(@ledger.item(twin) else panic("a twin has gone"))
+  :second_listing_of(counted) = item.mark else return item
+  @counted_as(@ledger.item(counted) else panic("a counted listing has gone"))
 }
 
 // The listings that count, of each two identical entries that the parents haven't spoken of.
@@ -70,7 +70,7 @@ fn check(draws: [Draw], steps: [Step]) {
     flagged = review.entries(session.ledger, found).filter(it => it.concerns.has(:may_be_twice))
     for (id, _) in session.unanswered() { expect flagged.any(it => it.item.id == id) }
 
-    asked = found.filter(it => it.relation == :same_bill).map(it => (it.item.id, it.earlier.id))
+    asked = found.filter(it => it.relation == :same_bill).map(it => (it.item.id, it.other.id))
     for (a, b) in asked {
       expect not session.two_bills.has((a, b))
       expect asked.count(it => it == (a, b) or it == (b, a)) == 1
@@ -103,7 +103,7 @@ test "so they are after pairs and links have been made and taken apart" (
   last: Step,
   id: Id,
 ) {
-  edits = pairs.map(((aside, kept)) => Edit.pair_by_hand(aside, kept))
+  edits = pairs.map(((second, counted)) => Edit.pair_by_hand(second, counted))
     + [Edit.link(link.0, link.1), Edit.unlink(id)]
   check(repeated(bills, picks), edits.map(change => Step.change(change)) + [last])
 }

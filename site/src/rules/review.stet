@@ -146,7 +146,7 @@ fn entry_for(expense: Expense, terms: Category, item: Item, suggestions: [Sugges
 
 fn is_suspected(item: Item, relation: matching.Relation, suggestions: [Suggestion]) -> Bool {
   suggestions.any(
-    it => it.relation == relation and (it.item.id == item.id or it.earlier.id == item.id)
+    it => it.relation == relation and (it.item.id == item.id or it.other.id == item.id)
   )
 }
 

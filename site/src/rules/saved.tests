@@ -44,7 +44,7 @@ test "a damaged ledger is refused" {
   expect read(json.encode(starting.example()).replace("45000", "-45000")) is none
 }
 
-test "a file from before copies remembered their questions still opens" {
+test "a file from before second listings remembered their questions still opens" {
   older = json.encode(starting.example()).replace(`,"was_questioned":false`, "")
   expect not older.contains("was_questioned") and read(older) == starting.example()
 }
@@ -82,20 +82,22 @@ test "a file is refused if it has what no form would have let through" {
 
 type Place = Int where 0 <= it <= 3
 
-test "a file opens just when each second listing leads to one that can count" (twins: [Place?; 4]) {
+test "a file opens just when each second listing leads to one that can count" (
+  counted: [Place?; 4],
+) {
   var items = List.filled_by(4, i => expenses.Item {
     id: 100 + i,
     side: :left,
     day: day("2026-10-01"),
     title: "x",
     amount: 1000,
-    mark: if twins[i] is some(twin) { :second_listing_of(100 + twin) } else { :agreed },
+    mark: if counted[i] is some(place) { :second_listing_of(100 + place) } else { :agreed },
   })
 
   items.sort_by(item => item.is_second_listing())
   ends = List.filled_by(4, i => {
     var at: Int? = i
-    for _ in 0..4 { at = at.map(it => twins[it]) else none }
+    for _ in 0..4 { at = at.map(it => counted[it]) else none }
     at
   })
 

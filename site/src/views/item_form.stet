@@ -118,7 +118,7 @@ view Belonging(edit draft: ItemDraft) {
     .reversed()
 
   // What the item has by itself, which choosing a cost mustn't lose. One that's already linked
-  // leaves its cost's consent behind, and a copy gets its own back.
+  // leaves its cost's consent behind, and a second listing gets its own back.
   var own = books.current.draft_apart(@draft.item.id) else @draft
 
   fn belong_to(cost: Int?) {

@@ -207,7 +207,7 @@ test "a form that was left open doesn't replace an item that has been given its 
   expect row_text(second, "Camp", ".amount") == "$500.00"
 }
 
-test "a copy that's made a cost of its own in the form gets its consent back" {
+test "a second listing that's made a cost of its own in the form gets its consent back" {
   tab = open_example()
   choose(tab, "Dentist, Leo", "Edit")
   tab.type("Category", "School")
@@ -221,8 +221,8 @@ test "a copy that's made a cost of its own in the form gets its consent back" {
   expect row_text(tab, "Dentist, Leo", ".badge") == ""
 }
 
-// Ann's bill is agreed, and the form of Bo's copy of it is open.
-fn edit_a_copy() -> BrowserTab {
+// Ann's bill is agreed, and the form of Bo's second listing of it is open.
+fn edit_a_second_listing() -> BrowserTab {
   var ledger = ann_and_bo()
   enter(edit ledger, :left, "2026-10-06", "Dentist", 18_500, mark: :agreed, category: school)
   enter(edit ledger, :right, "2026-10-08", "Dentist, Leo", 18_500, category: school)
@@ -232,8 +232,8 @@ fn edit_a_copy() -> BrowserTab {
   tab
 }
 
-test "a copy whose figures are changed counts again, as its form says beforehand" {
-  tab = edit_a_copy()
+test "a second listing whose figures are changed counts again, as its form says beforehand" {
+  tab = edit_a_second_listing()
   is_warned = tab.has_text(css("dialog"), "it will be taken apart from the other listing")
   tab.type("Amount", "815")
   tab.type("Date", "2026-12-08")
@@ -244,15 +244,15 @@ test "a copy whose figures are changed counts again, as its form says beforehand
   expect is_warned
 }
 
-test "a copy that's changed only a little is asked about again" {
-  tab = edit_a_copy()
+test "a second listing that's changed only a little is asked about again" {
+  tab = edit_a_second_listing()
   tab.type("Amount", "185.40")
   tab.click("Save")
   expect text_of(tab, ".suggestion h2") == "Is this one bill, listed twice?"
 }
 
-test "a pair outlasts a new title for the copy, and new figures for the listing that was kept" {
-  tab = edit_a_copy()
+test "a pair outlasts a new title for its second listing, and new figures for its counted one" {
+  tab = edit_a_second_listing()
   tab.type("What it was for", "Checkup")
   tab.click("Save")
   choose(tab, "Dentist", "Edit")

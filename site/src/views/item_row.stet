@@ -111,7 +111,7 @@ view More(entry: Entry) {
         "Consent was given beforehand"
       </menus.MenuItem>
     }
-    if matching.has_possible_twin(books.current, item) {
+    if matching.has_pairing_candidate(books.current, item) {
       <menus.MenuItem on.click={dialogs.open(:pair(books.current.draft_of(id) else return))}>
         "It's the same bill as…"
       </menus.MenuItem>

@@ -5,20 +5,20 @@ import ../rules/matching
 import ./dialogs { FormDialog }
 import ./mention { Mention }
 
-data Pairing { aside: Item, kept: Item }
+data Pairing { second: Item, counted: Item }
 
 pub view PairForm(item: Item) {
   var picked: Item? = none
-  var kept_id: Int? = none
+  var counted_id: Int? = none
 
-  live offered = matching.possible_twins(books.current, item)
+  live offered = matching.pairing_candidates(books.current, item)
 
   // The pick lapses if another tab changes that listing.
   live other = @offered.first_where(it => it == @picked)
 
   live pairing: Pairing? = match @other {
-    some(twin) if @kept_id == item.id => Pairing { aside: twin, kept: item }
-    some(twin) if @kept_id == twin.id => Pairing { aside: item, kept: twin }
+    some(candidate) if @counted_id == item.id => Pairing { second: candidate, counted: item }
+    some(candidate) if @counted_id == candidate.id => Pairing { second: item, counted: candidate }
     else => none
   }
 
@@ -28,11 +28,11 @@ pub view PairForm(item: Item) {
     "The listing that was picked has been changed in another tab. Pick again."
   }
 
-  fn pick(twin: Item) { (@picked, @kept_id) = (twin, none) }
+  fn pick(candidate: Item) { (@picked, @counted_id) = (candidate, none) }
 
   fn save() {
     chosen = copy @pairing else return
-    books.change(ledger => ledger.pair_by_hand(chosen.aside.id, chosen.kept.id))
+    books.change(ledger => ledger.pair_by_hand(chosen.second.id, chosen.counted.id))
     dialogs.close()
   }
 
@@ -44,25 +44,25 @@ pub view PairForm(item: Item) {
     <fieldset>
       <legend>"Which is its other listing?"</legend>
       <div class="offered">
-        for twin in @offered {
+        for candidate in @offered {
           <Choice
             group="other"
-            item={twin}
-            is_chosen={@other?.id == twin.id}
-            on.choose={pick(twin)}
+            item={candidate}
+            is_chosen={@other?.id == candidate.id}
+            on.choose={pick(candidate)}
           />
         }
       </div>
     </fieldset>
-    if @other is some(twin) {
+    if @other is some(candidate) {
       <fieldset class="counting">
         <legend>"Which of the two counts?"</legend>
-        for listing in [item, twin] {
+        for listing in [item, candidate] {
           <Choice
-            group="kept"
+            group="counted"
             item={listing}
-            is_chosen={@kept_id == listing.id}
-            on.choose={@kept_id = listing.id}
+            is_chosen={@counted_id == listing.id}
+            on.choose={@counted_id = listing.id}
           />
         }
       </fieldset>
@@ -80,12 +80,12 @@ view Choice(group: HtmlName, item: Item, is_chosen: Bool, on.choose) {
   </label>
 }
 
-// What becomes of the listing that counts. It's read from a trial, so it's just what saving does.
+// What becomes of the counted listing. It's read from a trial, so it's just what saving does.
 fn outcome(pairing: Pairing) -> Text {
   var trial = copy books.current
-  kept = pairing.kept
-  trial.pair_by_hand(pairing.aside.id, kept.id)
-  fate = match (kept.mark, trial.item(kept.id)?.mark else return "") {
+  counted = pairing.counted
+  trial.pair_by_hand(pairing.second.id, counted.id)
+  fate = match (counted.mark, trial.item(counted.id)?.mark else return "") {
     (:agreed, :agreed) => "stays agreed"
     (_, :agreed) => "will be agreed, since the other listing was agreed for the same amount"
     (:agreed, _) => "will have to be agreed again, since the pair puts it under other terms"
@@ -93,5 +93,5 @@ fn outcome(pairing: Pairing) -> Text {
     else => "stays unreviewed, and out of the agreed amount"
   }
 
-  "“{kept.title}” {fate}."
+  "“{counted.title}” {fate}."
 }

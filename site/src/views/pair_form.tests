@@ -46,7 +46,7 @@ fn offers_pairing(tab: BrowserTab, title: Str) -> Bool {
 test "a bill that's paired by hand counts once, for the parent who's chosen, from either menu" {
   set_time_limit(120s)
   (own, other) = each((visit, bill), (bill, visit))
-  (kept, aside, debt) =
+  (counted, second, debt) =
     each((visit, bill, "Bo owes Ann $620.25"), (bill, visit, "Ann owes Bo $620.25"))
   tab = open_saved(er_bills())
   expect agreed(tab) == "Nothing is owed" and tab.count(css(".suggestion")) == 0
@@ -55,15 +55,15 @@ test "a bill that's paired by hand counts once, for the parent who's chosen, fro
   expect tab.is_disabled(save) and tab.count(css("dialog input:checked")) == 0
   pick(tab, other)
   expect tab.is_disabled(save) and tab.count(css("dialog input:checked")) == 1
-  count(tab, kept)
-  expect text_of(tab, ".outcome") == "“{kept}” stays agreed."
+  count(tab, counted)
+  expect text_of(tab, ".outcome") == "“{counted}” stays agreed."
   tab.click(save)
 
-  expect agreed(tab) == debt and row_text(tab, aside, ".about") == "Listed twice, and counted once"
-  expect not offers_pairing(tab, aside) and not offers_pairing(tab, kept)
+  expect agreed(tab) == debt and row_text(tab, second, ".about") == "Listed twice, and counted once"
+  expect not offers_pairing(tab, second) and not offers_pairing(tab, counted)
   tab.click("Swap sides")
   tab.reload()
-  expect agreed(tab) == debt and row_text(tab, aside, ".about") == "Listed twice, and counted once"
+  expect agreed(tab) == debt and row_text(tab, second, ".about") == "Listed twice, and counted once"
 }
 
 test "an agreed bill isn't agreed twice, and one undo takes back all that saving did" {
@@ -81,7 +81,7 @@ test "an agreed bill isn't agreed twice, and one undo takes back all that saving
   expect tab.stored(:unsent, "ledger") == before and tab.is_disabled("Undo")
 }
 
-test "the one that counts stays open if the amounts differ, neither was agreed, or it's questioned" {
+test "the counted listing stays open if amounts differ, neither was agreed, or it's questioned" {
   (ledger, state, most) = each(
     (er_bills(bos: :unreviewed, bos_cents: 120_000), "unreviewed", "$600.00"),
     (er_bills(anns: :unreviewed, bos: :unreviewed), "unreviewed", "$620.25"),
@@ -232,10 +232,10 @@ test "the form fits a phone, with many items and a long title" {
 const activities = 3
 const other_costs = 5
 
-fn pair_up(tab: BrowserTab, aside: Str, kept: Str) {
-  choose(tab, aside, same_bill)
-  pick(tab, kept)
-  count(tab, kept)
+fn pair_up(tab: BrowserTab, second: Str, counted: Str) {
+  choose(tab, second, same_bill)
+  pick(tab, counted)
+  count(tab, counted)
   tab.click(save)
 }
 
@@ -270,7 +270,7 @@ test "so it does when the refund is paired from the page's question" {
 test "of two costs that start on one date, a pair has the category of the one entered first" {
   set_time_limit(120s)
   is_camp_first = each(true, false)
-  (aside, kept) = each(("Camp bus", "Coach"), ("Coach", "Camp bus"))
+  (second, counted) = each(("Camp bus", "Coach"), ("Coach", "Camp bus"))
   var ledger = equal_shares()
   for is_camp in [is_camp_first, not is_camp_first] {
     if is_camp {
@@ -285,10 +285,10 @@ test "of two costs that start on one date, a pair has the category of the one en
   }
 
   tab = open_saved(ledger)
-  pair_up(tab, aside, kept)
+  pair_up(tab, second, counted)
   (first, category) = if is_camp_first { ("Camp", "Activities") } else { ("Field week", "School") }
   expect row_text(tab, first, ".about") == category
-  expect row_text(tab, kept, ".about") == "{category} · Installment of “{first}”"
+  expect row_text(tab, counted, ".about") == "{category} · Installment of “{first}”"
 }
 
 test "pairing the refunds of two costs makes the later cost an installment of the earlier" {
@@ -355,7 +355,7 @@ test "a cost keeps its consent flag when its refund is paired with one that has 
   expect agreed(tab) == "Bo owes Ann $250.00"
 }
 
-test "a listing that was set aside by hand is asked about when its list is pasted again" {
+test "a second listing that was paired by hand is asked about when its list is pasted again" {
   set_time_limit(120s)
   tab = open_saved(equal_shares())
   bos_list = "Nov 25, {bill}, 1240.50\nDec 1, Shoes, 60"

@@ -11,14 +11,14 @@ pub view Suggestions() {
   if books.suggestions.is_empty() { return }
 
   <section class="suggestions" aria-label="Items that may belong together" tabindex="-1">
-    for suggestion in books.suggestions key (suggestion.item.id, suggestion.earlier.id) {
+    for suggestion in books.suggestions key (suggestion.item.id, suggestion.other.id) {
       <Question suggestion={suggestion}/>
     }
   </section>
 }
 
 view Question(suggestion: Suggestion) {
-  (item, earlier) = (suggestion.item, suggestion.earlier)
+  (item, other) = (suggestion.item, suggestion.other)
 
   <article class="suggestion {suggestion.relation.name}">
     <h2>
@@ -32,20 +32,20 @@ view Question(suggestion: Suggestion) {
         }
       }
     </h2>
-    <Mention item={earlier}/>
+    <Mention item={other}/>
     <Mention item={item}/>
     <div class="answers">
       if suggestion.relation != :same_bill {
-        <button class="small" on.click={books.change(ledger => ledger.link(item.id, earlier.id))}>
+        <button class="small" on.click={books.change(ledger => ledger.link(item.id, other.id))}>
           "Yes, link the {suggestion.relation.name}"
         </button>
-      } else if item.side == earlier.side {
-        <button class="small" on.click={keep(earlier, item)}>"Yes, count it once"</button>
+      } else if item.side == other.side {
+        <button class="small" on.click={count_once(other, item)}>"Yes, count it once"</button>
       } else {
-        <button class="small" on.click={keep(earlier, item)}>
-          "Count {phrases.name(earlier.side)}'s"
+        <button class="small" on.click={count_once(other, item)}>
+          "Count {phrases.name(other.side)}'s"
         </button>
-        <button class="small" on.click={keep(item, earlier)}>
+        <button class="small" on.click={count_once(item, other)}>
           "Count {phrases.name(item.side)}'s"
         </button>
       }
@@ -56,9 +56,11 @@ view Question(suggestion: Suggestion) {
   </article>
 }
 
-fn keep(kept: Item, twin: Item) { books.change(ledger => ledger.pair(twin.id, kept.id)) }
+fn count_once(counted: Item, second: Item) {
+  books.change(ledger => ledger.pair(second.id, counted.id))
+}
 
 fn turn_down(suggestion: Suggestion) {
   answer: Answer = if suggestion.relation == :same_bill { :two_bills } else { :two_costs }
-  books.change(ledger => ledger.answer(answer, suggestion.item.id, suggestion.earlier.id))
+  books.change(ledger => ledger.answer(answer, suggestion.item.id, suggestion.other.id))
 }

@@ -132,7 +132,7 @@ test "a bill is said to be counted once just when it's in the agreed amount or t
   )
   tab.click("Add 3 items")
 
-  // The third becomes a copy of the second, and that becomes a copy of the first.
+  // Shoes c becomes a second listing of b, and b becomes one of a.
   tab.click(css(".suggestion:last-child button", text: "Yes, count it once"))
   tab.click("Yes, count it once")
   tab.click("Previous quarter")
@@ -274,7 +274,7 @@ test "taking a wrong link or a wrong pair apart leaves the question about an ide
   expect text_of(tab, ".same_bill small") == "Ann · Oct 12, 2026 | Bo · Oct 12, 2026"
 }
 
-test "unlinking ends a guess that two items are one bill, but not the question about identical ones" {
+test "unlinking ends a guess that two items are one bill, but not a question about identical ones" {
   (line, title, is_identical) = each(
     ("Oct 6, Piano lesson, 40", "Piano lesson", false),
     ("Oct 5, ZOE PIANO, 40", "ZOE PIANO", true),

@@ -21,8 +21,8 @@ pub fn Ledger.draft_apart(self, id: Int) -> ItemDraft? {
   apart.draft_of(id)
 }
 
-// Unlinks an item until it belongs to no cost, or to this one. Once a copy is taken apart, it may
-// be an installment of the cost that it came from.
+// Unlinks an item until it belongs to no cost, or to this one. Once a second listing is taken
+// apart, it may be an installment of the cost that it came from.
 fn Ledger.move_out(edit self, id: Int, cost: Int?) {
   claim only_parts(old self, self)
 
@@ -40,7 +40,7 @@ pub fn Ledger.save_item(edit self, draft: ItemDraft) {
   @move_out(id, draft.belongs_to)
   @correct(Item { ..draft.item, id }, draft.category)
 
-  // The form of a copy shows its twin's cost and consent, which it mustn't be given again.
+  // A second listing's form shows the pair's cost and consent, which it mustn't be given again.
   is_leaving_pair = was.item.is_parted_by(draft.item) and draft.belongs_to == was.belongs_to
   if not is_leaving_pair and draft.belongs_to is some(cost) { @link(id, cost) }
   if not is_leaving_pair or draft.has_consent != was.has_consent {

@@ -13,7 +13,7 @@ pub fn Ledger.add(edit self, item: Item, category: Int) -> ignorable Int {
   id
 }
 
-// Only `pair` makes a copy, and a copy can't be marked.
+// Only `pair` makes a second listing, and a second listing can't be marked.
 pub fn Ledger.mark(edit self, id: Int, mark: Mark, question: Str = "") {
   require mark is not :second_listing_of(_)
   claim marks_just_one(old @expenses, @expenses, id, mark)
@@ -53,13 +53,14 @@ pub fn Ledger.set_consent(edit self, id: Int, has_consent: Bool) {
   @expenses[at].consent = Consent { is_noted: has_consent }
 }
 
-// Corrects an item. What was agreed was the old figure, so a new one has to be agreed again. A copy
-// with new figures is taken apart first, and has its own category back unless another is chosen.
+// Corrects an item. What was agreed was the old figure, so a new one has to be agreed again. A
+// second listing with new figures is taken apart first, and has its own category back unless
+// another is chosen.
 // allow(slow-guard): a family has few categories.
 pub fn Ledger.correct(edit self, corrected: Item, category: Int) {
   require @has_category(category)
   claim keeps_own_consent(old @expenses, @expenses)
-  claim has_copy_with_consent(old @expenses) or adds_no_consent(old @expenses, @expenses)
+  claim remembers_consent(old @expenses) or adds_no_consent(old @expenses, @expenses)
 
   shown = copy @draft_of(corrected.id) else return
   if shown.item.is_parted_by(corrected) { @stand_apart(corrected.id) }
@@ -100,7 +101,7 @@ pub fn Ledger.remove(edit self, id: Int) {
     return
   }
 
-  // A copy that takes its twin's place has the category for good.
+  // A second listing that takes its counted one's place has the category for good.
   costs = if expense.items.any(it => it.mark == :second_listing_of(id)) {
     formers.refiled(expense.formers, in_order(staying), expense.category)
   } else {
@@ -110,8 +111,8 @@ pub fn Ledger.remove(edit self, id: Int) {
   @expenses[at] = @regrouped(Expense { ..expense, formers: costs, items: staying })
 }
 
-// The items that outlast one that's deleted. Its copies pass to its own twin, or else to the first
-// of them, so that a bill which was listed three times still counts once.
+// The items that outlast one that's deleted. Its second listings pass to its own counted listing,
+// or else to the first of them, so that a bill which was listed three times still counts once.
 fn without(items: [Item], gone: Item) -> List<Item> {
   claim carries_over(items, result)
   claim every id: Int {
@@ -119,8 +120,13 @@ fn without(items: [Item], gone: Item) -> List<Item> {
       == if id == gone.id { 0 } else { items.count(item => item.id == id) }
   }
 
-  first_copy = copy items.first_where(item => item.mark == :second_listing_of(gone.id))
-  heir = if gone.mark is :second_listing_of(twin) { twin } else { first_copy?.id else gone.id }
+  first_heir = copy items.first_where(item => item.mark == :second_listing_of(gone.id))
+  heir = if gone.mark is :second_listing_of(counted) {
+    counted
+  } else {
+    first_heir?.id else gone.id
+  }
+
   items.filter(item => item.id != gone.id).map(item => {
     is_passed_on = item.mark == :second_listing_of(gone.id) and item.id != heir
     if is_passed_on { Item { ..item, mark: :second_listing_of(heir) } } else { item }

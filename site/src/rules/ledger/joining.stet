@@ -27,87 +27,97 @@ fn Ledger.join(edit self, source_at: Size, source: Expense, target_at: Size, is_
     keeps_the_unagreed((old @expenses)[target_at].items + source.items, joined.items)
   }
 
-  kept = copy @expenses[target_at]
-  items = kept.items + source.items
+  target = copy @expenses[target_at]
+  items = target.items + source.items
   first = copy in_order(items)[0]
   is_source_first = is_pair and first.kind == :payment and source.has(first.id)
-  category = if is_source_first { source.category } else { kept.category }
-  consent = kept.consent.plus(source.consent)
-  costs = if is_pair { formers.after_pair(source, kept) } else { formers.after_link(source, kept) }
+  category = if is_source_first { source.category } else { target.category }
+  consent = target.consent.plus(source.consent)
+  costs = if is_pair {
+    formers.after_pair(source, target)
+  } else {
+    formers.after_link(source, target)
+  }
+
   @expenses[target_at] = @regrouped(Expense { category, consent, formers: costs, items })
   _ = @expenses.remove(source_at)
 }
 
-// Records that two items are the same bill, of which only `kept` is to count.
-pub fn Ledger.pair(edit self, id: Int, kept: Int) {
+// Records that two items are the same bill, of which only `counted` is to count.
+pub fn Ledger.pair(edit self, second: Int, counted: Int) {
   claim follows_earliest_payments(old @expenses, @expenses)
-  claim if (old self).item(id) is some(one)
-      and (old self).item(kept) is some(other)
-      and id != kept
+  claim if (old self).item(second) is some(one)
+      and (old self).item(counted) is some(other)
+      and second != counted
       and one.mark is not :withdrawn | :second_listing_of(_)
       and other.mark is not :second_listing_of(_) {
-    has_mark(@expenses, id, :second_listing_of(kept))
-      and (other.mark == :agreed or has_mark(@expenses, kept, other.mark))
+    has_mark(@expenses, second, :second_listing_of(counted))
+      and (other.mark == :agreed or has_mark(@expenses, counted, other.mark))
   }
 
-  (at, index) = @locate(id) else return
-  (kept_at, kept_index) = @locate(kept) else return
+  (at, index) = @locate(second) else return
+  (counted_at, counted_index) = @locate(counted) else return
   var expense = copy @expenses[at]
-  twin = copy @expenses[kept_at].items[kept_index]
-  if id == kept or not expense.items[index].is_live() or twin.is_second_listing() { return }
+  counted_item = copy @expenses[counted_at].items[counted_index]
+  if second == counted or not expense.items[index].is_live() or counted_item.is_second_listing() {
+    return
+  }
 
-  origin: Origin = if at == kept_at {
+  origin: Origin = if at == counted_at {
     :same_cost
   } else {
     :own_cost(expense.ids(), expense.consent)
   }
 
-  expense.items[index] = expense.items[index].as_second_listing_of(kept, origin, expense.category)
+  expense.items[index] =
+    expense.items[index].as_second_listing_of(counted, origin, expense.category)
   prove carries_over(@expenses[at].items, expense.items)
   prove has_same_ids(@expenses[at].items, expense.items)
-  if at == kept_at {
+  if at == counted_at {
     @expenses[at] = @regrouped(expense)
   } else {
-    lent = expense.consent.lent_by(id)
-    @join(at, Expense { ..expense, consent: lent }, kept_at, is_pair: true)
+    lent = expense.consent.lent_by(second)
+    @join(at, Expense { ..expense, consent: lent }, counted_at, is_pair: true)
   }
 }
 
 // Pairs two listings that the parents have picked, whatever they've answered about them before.
-// They needn't agree one bill twice, so `kept` is agreed if it's only waiting for review.
-pub fn Ledger.pair_by_hand(edit self, id: Int, kept: Int) {
+// They needn't agree one bill twice, so `counted` is agreed if it's only waiting for review.
+pub fn Ledger.pair_by_hand(edit self, second: Int, counted: Int) {
   // It keeps the marks as any edit does, unless the bill that's waiting has been agreed already.
-  claim is_agreed_already(old @expenses, id, kept)
+  claim is_agreed_already(old @expenses, second, counted)
     or keeps_marks(old @expenses, @expenses, old @next_id, old @categories)
 
   // Even then it agrees no other item, ends no question and puts nothing back.
-  claim agrees_at_most(old @expenses, @expenses, kept, old @categories)
+  claim agrees_at_most(old @expenses, @expenses, counted, old @categories)
 
   // It puts no cost's earliest payment in another category.
   claim follows_earliest_payments(old @expenses, @expenses)
 
   // Any two that the form offers are paired, and that bill doesn't have to be agreed again.
-  claim if (old self).item(id) is some(one)
-      and (old self).item(kept) is some(other)
-      and id != kept
+  claim if (old self).item(second) is some(one)
+      and (old self).item(counted) is some(other)
+      and second != counted
       and one.kind == other.kind
       and one.mark is not :withdrawn | :second_listing_of(_)
       and other.mark is not :withdrawn | :second_listing_of(_) {
-    has_mark(@expenses, id, :second_listing_of(kept))
+    has_mark(@expenses, second, :second_listing_of(counted))
       and if one.mark == :agreed and other.mark == :unreviewed and one.amount == other.amount {
-        has_mark(@expenses, kept, :agreed)
+        has_mark(@expenses, counted, :agreed)
       }
   }
 
-  aside = copy @item(id) else return
-  twin = copy @item(kept) else return
-  if not aside.can_pair_with(twin) { return }
+  second_item = copy @item(second) else return
+  counted_item = copy @item(counted) else return
+  if not second_item.can_pair_with(counted_item) { return }
 
-  @answers.value.forget(id, kept)
-  @pair(id, kept)
+  @answers.value.forget(second, counted)
+  @pair(second, counted)
 
   // One that the pairing has just reopened was agreed under other terms, so it has to wait.
-  if aside.mark == :agreed and twin.mark == :unreviewed and aside.amount == twin.amount {
-    @agree_unreviewed([kept])
+  if second_item.mark == :agreed
+      and counted_item.mark == :unreviewed
+      and second_item.amount == counted_item.amount {
+    @agree_unreviewed([counted])
   }
 }

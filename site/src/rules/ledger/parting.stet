@@ -1,23 +1,24 @@
 // Taking an item out of its cost, and taking a pair apart.
 part of ledger
 
-// The parents' word that a copy isn't the same bill as its twin, or that any other item isn't part
-// of its expense.
+// The parents' word that a second listing isn't the same bill as its counted one, or that any other
+// item isn't part of its expense.
 pub fn Ledger.unlink(edit self, id: Int) {
-  // The cost keeps its own consent. What leaves it has none, unless it's a copy that had some.
+  // The cost keeps its own consent. What leaves it has none, unless it's a second listing that had
+  // some.
   claim only_parts(old self, self)
-  claim if not has_origin((old self).item(id)) or not has_copy_with_consent(old @expenses) {
+  claim if not has_origin((old self).item(id)) or not remembers_consent(old @expenses) {
     adds_no_consent(old @expenses, @expenses)
   }
 
-  if copy @item(id)?.mark is some(:second_listing_of(twin)) { @answer(:two_bills, id, twin) }
+  if copy @item(id)?.mark is some(:second_listing_of(counted)) { @answer(:two_bills, id, counted) }
   @leave(id)
 }
 
 // Takes an item out of its pair or its expense, and ends the page's guesses that it belongs there.
 fn Ledger.leave(edit self, id: Int) {
   claim only_parts(old self, self)
-  claim if not has_origin((old self).item(id)) or not has_copy_with_consent(old @expenses) {
+  claim if not has_origin((old self).item(id)) or not remembers_consent(old @expenses) {
     adds_no_consent(old @expenses, @expenses)
   }
 
@@ -32,25 +33,25 @@ fn Ledger.leave(edit self, id: Int) {
   }
 }
 
-// Only a copy that knows where it came from can go back there.
+// Only a second listing that knows where it came from can go back there.
 fn Ledger.stand_apart(edit self, id: Int) {
   if @item(id) is some(item) and item.can_go_back() { @take_apart(id) } else { @detach(id) }
 }
 
-// Makes an item an expense of its own, with any copies of it and all that they brought.
+// Makes an item an expense of its own, with any second listings of it and all that they brought.
 fn Ledger.detach(edit self, id: Int) {
   claim only_parts(old self, self) and adds_no_consent(old @expenses, @expenses)
 
   (at, index) = @locate(id) else return
   expense = copy @expenses[at]
-  copies = expense.with_second_listings(id)
-  var ids = expense.with_all_brought(copies)
+  own_ids = expense.with_second_listings(id)
+  var ids = expense.with_all_brought(own_ids)
   cost = expense.original().id
 
   // If they brought the very cost that it's leaving, or half of another pair, that stays for good.
-  if ids.has(cost) != copies.has(cost)
+  if ids.has(cost) != own_ids.has(cost)
       or expense.second_listings_parted_by(ids).any(it => it.id != id) {
-    ids = copies
+    ids = own_ids
     @forget_origins(at, ids)
   }
 
@@ -68,14 +69,14 @@ fn Ledger.forget_origins(edit self, at: Size, ids: [Int]) {
   @expenses[at] = expense
 }
 
-// Puts a copy back in the cost that it came from.
+// Puts a second listing back in the cost that it came from.
 fn Ledger.take_apart(edit self, id: Int) {
   claim only_parts(old self, self)
-  claim has_copy_with_consent(old @expenses) or adds_no_consent(old @expenses, @expenses)
+  claim remembers_consent(old @expenses) or adds_no_consent(old @expenses, @expenses)
 
   while @locate(id) is some((at, index)) and @expenses[at].items[index].is_second_listing() {
     invariant only_parts(old self, self)
-    invariant has_copy_with_consent(old @expenses) or adds_no_consent(old @expenses, @expenses)
+    invariant remembers_consent(old @expenses) or adds_no_consent(old @expenses, @expenses)
 
     expense = copy @expenses[at]
     if expense.first_to_leave(expense.items[index]) is some(first)
@@ -97,8 +98,8 @@ fn Ledger.reinstate(edit self, at: Size, index: Size) {
   @expenses[at] = @regrouped(expense)
 }
 
-// Moves `item` to a new expense, with the others that have these ids. If it's a copy, both expenses
-// go back to their own categories.
+// Moves `item` to a new expense, with the others that have these ids. If it's a second listing,
+// both expenses go back to their own categories.
 fn Ledger.split(edit self, at: Size, ids: [Int], item: Item, consent: Consent) {
   proved require at < @expenses.size
   claim only_parts(old self, self)
@@ -117,11 +118,12 @@ fn Ledger.split(edit self, at: Size, ids: [Int], item: Item, consent: Consent) {
 
   if leaving.is_empty() or staying.is_empty() { return }
 
-  // An item with no origin leaves its former cost, and a copy that has one goes back to it.
+  // An item with no origin leaves its former cost, and a second listing that has one goes back to
+  // it.
   costs = whole.formers.filter(it => not item.can_go_back() or not it.is_divided_by(ids))
   restored = if item.can_go_back() { formers.category_for(costs, in_order(leaving)) } else { none }
   own = if restored is none { item.before_pairing?.fallback_category } else { restored }
-  twins = if item.is_second_listing() {
+  left = if item.is_second_listing() {
     formers.category_for(costs, in_order(staying))
   } else {
     none
@@ -135,7 +137,7 @@ fn Ledger.split(edit self, at: Size, ids: [Int], item: Item, consent: Consent) {
   })
 
   rest = @regrouped(Expense {
-    category: @category_or(twins, whole),
+    category: @category_or(left, whole),
     consent: whole.consent.without(lenders),
     formers: costs,
     items: staying,
@@ -165,5 +167,5 @@ spec fn only_parts(before: Ledger, after: Ledger) -> Bool {
       listings(after.expenses, id) == listings(before.expenses, id)
     }
     and keeps_own_consent(before.expenses, after.expenses)
-    and (has_copy_with_consent(before.expenses) or not has_copy_with_consent(after.expenses))
+    and (remembers_consent(before.expenses) or not remembers_consent(after.expenses))
 }

@@ -48,7 +48,7 @@ fn Ledger.basis_of(self, expense: Expense) -> (Int, Int, Int, Kind) {
   (expense.category, left_share, original.day.year, original.kind)
 }
 
-// Puts the earliest payment first. A copy whose twin isn't among the items stands by itself again.
+// Puts the earliest payment first. A second listing counts again if its counted one isn't here.
 pub fn in_order(items: [Item]) -> List<Item> {
   claim starts_with_its_cost(result)
   claim has_same_ids(items, result) and carries_over(items, result)
@@ -58,7 +58,8 @@ pub fn in_order(items: [Item]) -> List<Item> {
   }
 
   var ordered = items.map(item => {
-    is_orphan = item.mark is :second_listing_of(twin) and not items.any(other => other.id == twin)
+    is_orphan =
+      item.mark is :second_listing_of(counted) and not items.any(other => other.id == counted)
     if is_orphan { item.reinstated() } else { item }
   })
 
