@@ -5,42 +5,18 @@ part of ledger
 pub fn Ledger.link(edit self, id: Int, target: Int) {
   (source_at, _) = @locate(id) else return
   (target_at, _) = @locate(target) else return
-  if source_at != target_at {
-    @join(source_at, copy @expenses[source_at], target_at, is_pair: false)
-  }
+  if source_at == target_at { return }
+  @replace_both(source_at, target_at, joined_by_link(@expenses[source_at], @expenses[target_at]))
 }
 
-// Merges `source` into the expense at `target_at`, and removes the one that it was made from. They
-// have the target's category, unless they're a pair whose earliest payment is in `source`.
-fn Ledger.join(edit self, source_at: Size, source: Expense, target_at: Size, is_pair: Bool) {
-  proved require source_at != target_at and source_at < @expenses.size
-  proved require source.category == @expenses[source_at].category
-  proved require source.consent.is_noted == @expenses[source_at].consent.is_noted
-  proved require has_same_ids(@expenses[source_at].items, source.items)
-  proved require carries_over(@expenses[source_at].items, source.items)
-  claim keeps_marks(old @expenses, @expenses, old @next_id, old @categories)
-  claim every id: Int { listings(@expenses, id) == listings(old @expenses, id) }
-  claim @expenses.count(it => it.consent.is_noted)
-    <= (old @expenses).count(it => it.consent.is_noted)
-  claim if is_pair { follows_earliest_payments(old @expenses, @expenses) }
-  claim any joined in @expenses {
-    keeps_the_unagreed((old @expenses)[target_at].items + source.items, joined.items)
+// What's linked takes the target's category.
+fn joined_by_link(source: Expense, target: Expense) -> Expense {
+  Expense {
+    category: target.category,
+    consent: target.consent.plus(source.consent),
+    formers: formers.after_link(source, target),
+    items: target.items + source.items,
   }
-
-  target = copy @expenses[target_at]
-  items = target.items + source.items
-  first = copy in_order(items)[0]
-  is_source_first = is_pair and first.kind == :payment and source.has(first.id)
-  category = if is_source_first { source.category } else { target.category }
-  consent = target.consent.plus(source.consent)
-  costs = if is_pair {
-    formers.after_pair(source, target)
-  } else {
-    formers.after_link(source, target)
-  }
-
-  @expenses[target_at] = @regrouped(Expense { category, consent, formers: costs, items })
-  _ = @expenses.remove(source_at)
 }
 
 // Records that two items are the same bill, of which only `counted` is to count.
@@ -76,8 +52,22 @@ pub fn Ledger.pair(edit self, second: Int, counted: Int) {
   if at == counted_at {
     @expenses[at] = @regrouped(expense)
   } else {
-    lent = expense.consent.lent_by(second)
-    @join(at, Expense { ..expense, consent: lent }, counted_at, is_pair: true)
+    source = Expense { ..expense, consent: expense.consent.lent_by(second) }
+    @replace_both(at, counted_at, joined_by_pair(source, @expenses[counted_at]))
+  }
+}
+
+// A pair takes the category of its earliest payment, or failing that of the counted listing, which
+// is in `target`.
+fn joined_by_pair(source: Expense, target: Expense) -> Expense {
+  items = target.items + source.items
+  first = copy in_order(items)[0]
+  is_source_first = first.kind == :payment and source.has(first.id)
+  Expense {
+    category: if is_source_first { source.category } else { target.category },
+    consent: target.consent.plus(source.consent),
+    formers: formers.after_pair(source, target),
+    items,
   }
 }
 
@@ -120,4 +110,26 @@ pub fn Ledger.pair_by_hand(edit self, second: Int, counted: Int) {
       and second_item.amount == counted_item.amount {
     @agree_unreviewed([counted])
   }
+}
+
+// Stores `joined` in the target's place, and removes the source.
+fn Ledger.replace_both(edit self, source_at: Size, target_at: Size, joined: Expense) {
+  proved require source_at != target_at and max(source_at, target_at) < @expenses.size
+  proved require is_made_of(joined, @expenses[source_at], @expenses[target_at])
+  claim keeps_marks(old @expenses, @expenses, old @next_id, old @categories)
+  claim every id: Int { listings(@expenses, id) == listings(old @expenses, id) }
+  claim @expenses.count(it => it.consent.is_noted)
+    <= (old @expenses).count(it => it.consent.is_noted)
+  claim any stored in @expenses { keeps_the_unagreed(joined.items, stored.items) }
+
+  @expenses[target_at] = @regrouped(joined)
+  _ = @expenses.remove(source_at)
+}
+
+// It has the items of both with their marks, either one's category, and no consent that they lack.
+spec fn is_made_of(joined: Expense, source: Expense, target: Expense) -> Bool {
+  has_same_ids(target.items + source.items, joined.items)
+    and carries_over(target.items + source.items, joined.items)
+    and (joined.category == source.category or joined.category == target.category)
+    and joined.consent.is_noted == (source.consent.is_noted or target.consent.is_noted)
 }

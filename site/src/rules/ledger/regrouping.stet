@@ -1,6 +1,9 @@
 // What's done to an expense whenever its items change, before it's stored.
 part of ledger
 
+// What decides how an expense's items are shared. One that has only refunds has no cost.
+data Basis { category: Int, left_share: Int, cap_year: Int, has_cost: Bool }
+
 // Makes an expense that's about to be stored. An item that it puts under other terms than it has
 // now has to be agreed again.
 fn Ledger.regrouped(self, changed: Expense) -> Expense {
@@ -41,11 +44,14 @@ fn Ledger.regrouped(self, changed: Expense) -> Expense {
   }
 }
 
-// What decides how an expense's items are shared.
-fn Ledger.basis_of(self, expense: Expense) -> (Int, Int, Int, Kind) {
+fn Ledger.basis_of(self, expense: Expense) -> Basis {
   original = expense.original()
-  left_share = @terms_of(expense).left_share_on(original.day)
-  (expense.category, left_share, original.day.year, original.kind)
+  Basis {
+    category: expense.category,
+    left_share: @terms_of(expense).left_share_on(original.day),
+    cap_year: original.day.year,
+    has_cost: original.kind == :payment,
+  }
 }
 
 // Puts the earliest payment first. A second listing counts again if its counted one isn't here.
