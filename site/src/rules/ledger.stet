@@ -16,7 +16,7 @@ import ./edits {
 }
 import ./exact
 import ./expenses { Counting, Expense, Item, Kind, Mark, Origin, starts_with_its_cost }
-import ./formers
+import ./formers { Former }
 import ./review
 import ./sheet { Sheet }
 import ./sides { Pair, Side }

@@ -17,16 +17,18 @@ pub fn Ledger.draft_of(self, id: Int) -> ItemDraft? {
 // What an item's form has if the item belongs to no earlier cost.
 pub fn Ledger.draft_apart(self, id: Int) -> ItemDraft? {
   var apart = copy self
-  apart.move_out(id, none)
+  apart.leave_costs_except(id, none)
   apart.draft_of(id)
 }
 
-// Unlinks an item until it belongs to no cost, or to this one. Once a second listing is taken
+// Takes an item out until it belongs to no cost, or to this one. Once a second listing is taken
 // apart, it may be an installment of the cost that it came from.
-fn Ledger.move_out(edit self, id: Int, cost: Int?) {
+fn Ledger.leave_costs_except(edit self, id: Int, cost: Int?) {
   claim only_parts(old self, self)
 
-  while @draft_of(id)?.belongs_to is some(former) and former != cost { @leave(id) }
+  while @draft_of(id)?.belongs_to is some(former) and former != cost {
+    @take_out_and_stop_asking(id)
+  }
 }
 
 pub fn Ledger.save_item(edit self, draft: ItemDraft) {
@@ -37,7 +39,7 @@ pub fn Ledger.save_item(edit self, draft: ItemDraft) {
 
   id = if draft.item.id == unsaved { @add(draft.item, draft.category) } else { draft.item.id }
   was = copy @draft_of(id) else return
-  @move_out(id, draft.belongs_to)
+  @leave_costs_except(id, draft.belongs_to)
   @correct(Item { ..draft.item, id }, draft.category)
 
   // A second listing's form shows the pair's cost and consent, which it mustn't be given again.

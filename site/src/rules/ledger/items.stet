@@ -63,7 +63,7 @@ pub fn Ledger.correct(edit self, corrected: Item, category: Int) {
   claim remembers_consent(old @expenses) or adds_no_consent(old @expenses, @expenses)
 
   shown = copy @draft_of(corrected.id) else return
-  if shown.item.is_parted_by(corrected) { @stand_apart(corrected.id) }
+  if shown.item.is_parted_by(corrected) { @take_out(corrected.id) }
 
   (at, index) = @locate(corrected.id) else return
   var expense = copy @expenses[at]

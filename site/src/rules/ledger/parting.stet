@@ -1,22 +1,35 @@
-// Taking an item out of its cost, and taking a pair apart.
+// Taking an item out of its cost, and taking a pair apart. Each step here calls the next:
+// - `unlink` is the choice in an item's menu. For a pair, it notes that these are two bills.
+// - `take_out_and_stop_asking` ends the page's guesses that the item belongs where it was. The
+//   item's form starts here.
+// - `take_out` only moves the item, so the page may ask again. A correction starts here.
+// - `send_back` moves a second listing that knows its origin, and `make_own_cost` any other item.
+// - `divide` makes two expenses of one, as the `Division` from either of those says.
 part of ledger
+
+// How one expense becomes two. A half that's given no category keeps the expense's.
+data Division {
+  leaving_ids: List<Int>,
+  leaving_consent: Consent = Consent {},
+  leaving_category: Int? = none,
+  staying_category: Int? = none,
+  formers: List<Former>,
+}
 
 // The parents' word that a second listing isn't the same bill as its counted one, or that any other
 // item isn't part of its expense.
 pub fn Ledger.unlink(edit self, id: Int) {
-  // The cost keeps its own consent. What leaves it has none, unless it's a second listing that had
-  // some.
+  // The cost keeps its own consent. What leaves has none, unless a second listing had some before.
   claim only_parts(old self, self)
   claim if not has_origin((old self).item(id)) or not remembers_consent(old @expenses) {
     adds_no_consent(old @expenses, @expenses)
   }
 
   if copy @item(id)?.mark is some(:second_listing_of(counted)) { @answer(:two_bills, id, counted) }
-  @leave(id)
+  @take_out_and_stop_asking(id)
 }
 
-// Takes an item out of its pair or its expense, and ends the page's guesses that it belongs there.
-fn Ledger.leave(edit self, id: Int) {
+fn Ledger.take_out_and_stop_asking(edit self, id: Int) {
   claim only_parts(old self, self)
   claim if not has_origin((old self).item(id)) or not remembers_consent(old @expenses) {
     adds_no_consent(old @expenses, @expenses)
@@ -24,7 +37,7 @@ fn Ledger.leave(edit self, id: Int) {
 
   (at, index) = @locate(id) else return
   expense = copy @expenses[at]
-  @stand_apart(id)
+  @take_out(id)
   item = expense.items[index]
   own = expense.with_second_listings(id) + item.brought()
   answer: Answer = if item.can_go_back() { :taken_apart } else { :two_costs }
@@ -33,13 +46,12 @@ fn Ledger.leave(edit self, id: Int) {
   }
 }
 
-// Only a second listing that knows where it came from can go back there.
-fn Ledger.stand_apart(edit self, id: Int) {
-  if @item(id) is some(item) and item.can_go_back() { @take_apart(id) } else { @detach(id) }
+fn Ledger.take_out(edit self, id: Int) {
+  if @item(id) is some(item) and item.can_go_back() { @send_back(id) } else { @make_own_cost(id) }
 }
 
 // Makes an item an expense of its own, with any second listings of it and all that they brought.
-fn Ledger.detach(edit self, id: Int) {
+fn Ledger.make_own_cost(edit self, id: Int) {
   claim only_parts(old self, self) and adds_no_consent(old @expenses, @expenses)
 
   (at, index) = @locate(id) else return
@@ -55,7 +67,25 @@ fn Ledger.detach(edit self, id: Int) {
     @forget_origins(at, ids)
   }
 
-  @split(at, ids, expense.items[index], Consent {})
+  @divide(at, division_for_own_cost(expense, expense.items[index], ids))
+}
+
+// An installment or a refund leaves in the category that it's in. A second listing whose origin is
+// forgotten has only its fallback to go by, and what stays goes back to its own category.
+fn division_for_own_cost(expense: Expense, item: Item, ids: [Int]) -> Division {
+  if not item.is_second_listing() {
+    return Division { leaving_ids: ids, formers: expense.formers }
+  }
+
+  Division {
+    leaving_ids: ids,
+    leaving_category: item.before_pairing?.fallback_category,
+    staying_category: former_category(
+      expense.formers,
+      expense.items.filter(it => not ids.has(it.id)),
+    ),
+    formers: expense.formers,
+  }
 }
 
 fn Ledger.forget_origins(edit self, at: Size, ids: [Int]) {
@@ -69,8 +99,9 @@ fn Ledger.forget_origins(edit self, at: Size, ids: [Int]) {
   @expenses[at] = expense
 }
 
-// Puts a second listing back in the cost that it came from.
-fn Ledger.take_apart(edit self, id: Int) {
+// Puts a second listing back in the cost that it came from. Later pairs that are in its way come
+// apart first.
+fn Ledger.send_back(edit self, id: Int) {
   claim only_parts(old self, self)
   claim remembers_consent(old @expenses) or adds_no_consent(old @expenses, @expenses)
 
@@ -81,13 +112,36 @@ fn Ledger.take_apart(edit self, id: Int) {
     expense = copy @expenses[at]
     if expense.first_to_leave(expense.items[index]) is some(first)
         and first.before_pairing?.origin is some(:own_cost(_, consent)) {
-      @split(at, expense.with_all_brought([first.id]), first, consent)
+      @divide(at, division_for_return(expense, first, consent))
     } else {
       @reinstate(at, index)
     }
   }
 }
 
+// Each half goes back to its former category. A former cost that had items of both is undone.
+fn division_for_return(expense: Expense, second: Item, consent: Consent) -> Division {
+  ids = expense.with_all_brought([second.id])
+  undivided = expense.formers.filter(it => not it.is_divided_by(ids))
+  restored = former_category(undivided, expense.items.filter(it => ids.has(it.id)))
+  Division {
+    leaving_ids: ids,
+    leaving_consent: consent,
+    leaving_category: if restored is none {
+      second.before_pairing?.fallback_category
+    } else {
+      restored
+    },
+    staying_category: former_category(undivided, expense.items.filter(it => not ids.has(it.id))),
+    formers: undivided,
+  }
+}
+
+fn former_category(costs: [Former], half: [Item]) -> Int? {
+  formers.category_for(costs, in_order(half))
+}
+
+// Ends a pair, and leaves both listings in the expense.
 fn Ledger.reinstate(edit self, at: Size, index: Size) {
   proved require at < @expenses.size and index < @expenses[at].items.size
   proved require @expenses[at].items[index].is_second_listing()
@@ -98,14 +152,14 @@ fn Ledger.reinstate(edit self, at: Size, index: Size) {
   @expenses[at] = @regrouped(expense)
 }
 
-// Moves `item` to a new expense, with the others that have these ids. If it's a second listing,
-// both expenses go back to their own categories.
-fn Ledger.split(edit self, at: Size, ids: [Int], item: Item, consent: Consent) {
+// The items that stay keep the expense's place, and those that leave go last.
+fn Ledger.divide(edit self, at: Size, division: Division) {
   proved require at < @expenses.size
   claim only_parts(old self, self)
-  claim consent.is_noted or adds_no_consent(old @expenses, @expenses)
+  claim division.leaving_consent.is_noted or adds_no_consent(old @expenses, @expenses)
 
   whole = copy @expenses[at]
+  ids = division.leaving_ids
   leaving = whole.items.filter(it => ids.has(it.id))
   lenders = leaving.flat_map(it => it.lenders())
   others = whole.items.filter(it => not ids.has(it.id))
@@ -117,29 +171,17 @@ fn Ledger.split(edit self, at: Size, ids: [Int], item: Item, consent: Consent) {
   }
 
   if leaving.is_empty() or staying.is_empty() { return }
-
-  // An item with no origin leaves its former cost, and a second listing that has one goes back to
-  // it.
-  costs = whole.formers.filter(it => not item.can_go_back() or not it.is_divided_by(ids))
-  restored = if item.can_go_back() { formers.category_for(costs, in_order(leaving)) } else { none }
-  own = if restored is none { item.before_pairing?.fallback_category } else { restored }
-  left = if item.is_second_listing() {
-    formers.category_for(costs, in_order(staying))
-  } else {
-    none
-  }
-
   separate = @regrouped(Expense {
-    category: @category_or(own, whole),
-    consent,
-    formers: costs,
+    category: @category_or(division.leaving_category, whole),
+    consent: division.leaving_consent,
+    formers: division.formers,
     items: leaving,
   })
 
   rest = @regrouped(Expense {
-    category: @category_or(left, whole),
+    category: @category_or(division.staying_category, whole),
     consent: whole.consent.without(lenders),
-    formers: costs,
+    formers: division.formers,
     items: staying,
   })
 
