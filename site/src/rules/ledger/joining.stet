@@ -53,13 +53,22 @@ pub fn Ledger.pair(edit self, second: Int, counted: Int) {
     @expenses[at] = @regrouped(expense)
   } else {
     source = Expense { ..expense, consent: expense.consent.lent_by(second) }
-    @replace_both(at, counted_at, joined_by_pair(source, @expenses[counted_at]))
+    joined = joined_by_pair(source, @expenses[counted_at])
+    prove has_same_ids(@expenses[counted_at].items + @expenses[at].items, joined.items)
+    prove carries_over(@expenses[counted_at].items + @expenses[at].items, joined.items)
+    prove joined.items.has(source.items[index]) and joined.items.has(counted_item)
+    @replace_both(at, counted_at, joined)
+    prove has_mark(@expenses, second, :second_listing_of(counted))
+    prove counted_item.mark == :agreed or has_mark(@expenses, counted, counted_item.mark)
   }
 }
 
 // A pair takes the category of its earliest payment, or failing that of the counted listing, which
 // is in `target`.
 fn joined_by_pair(source: Expense, target: Expense) -> Expense {
+  claim result.items == target.items + source.items
+  claim follows_its_earliest_payment(result, source, target)
+
   items = target.items + source.items
   first = copy in_order(items)[0]
   is_source_first = first.kind == :payment and source.has(first.id)
@@ -121,6 +130,13 @@ fn Ledger.replace_both(edit self, source_at: Size, target_at: Size, joined: Expe
   claim @expenses.count(it => it.consent.is_noted)
     <= (old @expenses).count(it => it.consent.is_noted)
   claim any stored in @expenses { keeps_the_unagreed(joined.items, stored.items) }
+  claim if follows_its_earliest_payment(
+    joined,
+    (old @expenses)[source_at],
+    (old @expenses)[target_at],
+  ) {
+    follows_earliest_payments(old @expenses, @expenses)
+  }
 
   @expenses[target_at] = @regrouped(joined)
   _ = @expenses.remove(source_at)
@@ -132,4 +148,12 @@ spec fn is_made_of(joined: Expense, source: Expense, target: Expense) -> Bool {
     and carries_over(target.items + source.items, joined.items)
     and (joined.category == source.category or joined.category == target.category)
     and joined.consent.is_noted == (source.consent.is_noted or target.consent.is_noted)
+}
+
+// It has the category of whichever of the two has its earliest payment.
+spec fn follows_its_earliest_payment(joined: Expense, source: Expense, target: Expense) -> Bool {
+  spec first = in_order(joined.items)[0]
+  first.kind == :refund
+    or (joined.category == source.category and is_listed_in(source, first.id))
+    or (joined.category == target.category and is_listed_in(target, first.id))
 }

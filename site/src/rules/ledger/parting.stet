@@ -121,6 +121,8 @@ fn Ledger.send_back(edit self, id: Int) {
 
 // Each half goes back to its former category. A former cost that had items of both is undone.
 fn division_for_return(expense: Expense, second: Item, consent: Consent) -> Division {
+  claim result.leaving_consent == consent
+
   ids = expense.with_all_brought([second.id])
   undivided = expense.formers.filter(it => not it.is_divided_by(ids))
   restored = former_category(undivided, expense.items.filter(it => ids.has(it.id)))
