@@ -2,21 +2,14 @@
 // an amount and perhaps a category.
 import csv
 import text_search
-import time
 import unicode
-import ./dates { Day, Quarter }
+import ./dates { Day }
 import ./expenses { Kind }
 import ./money { Cents }
+import ./written_dates { DateHabits }
 
-// How the writer puts dates and amounts, and what their categories are called. A date with no year
-// is taken to be `near` this quarter, but never after both its end and `today`.
-pub data Habits {
-  is_month_first: Bool,
-  decimal_mark: Text,
-  near: Quarter,
-  today: Day,
-  categories: List<Text> = [],
-}
+// How the writer puts dates and amounts, and what their categories are called.
+pub data Habits { dates: DateHabits, decimal_mark: Text, categories: List<Text> = [] }
 
 pub data Row { day: Day, title: Text, kind: Kind, amount: Cents, category: Text }
 
@@ -76,9 +69,11 @@ fn read_row(cells: [Text], habits: Habits) -> Row fails Fault {
   // A date such as "Oct 3, 2026" has been cut in two at its comma.
   has_year_cell = cells.size > 3 and cells[1].to_int() is some(dates.first_year..=dates.last_year)
   date_size = min(cells.size, if has_year_cell { 2 } else { 1 })
-  date = cells[..date_size].join(" ").lower_ascii()
-  if is_range(date, habits) { fail Fault.day_range }
-  day = read_day(date, habits) else fail Fault.no_date
+  day = match written_dates.read(cells[..date_size].join(" "), habits.dates) {
+    :day(found) => found
+    :range => fail Fault.day_range
+    :unread => fail Fault.no_date
+  }
 
   rest = cells[date_size..]
   amounts = rest.filter_map(cell => money.read_signed(cell, habits.decimal_mark))
@@ -96,103 +91,4 @@ fn read_row(cells: [Text], habits: Habits) -> Row fails Fault {
 
   kind: Kind = if amounts[0] < 0 { :refund } else { :payment }
   Row { day, title, kind, amount: amounts[0].abs(), category }
-}
-
-const months: List<Text> = [
-  "january", "february", "march", "april", "may", "june", "july", "august", "september", "october",
-  "november", "december",
-]
-
-fn read_month_name(word: Str) -> Int? {
-  if word.size < 3 { return none }
-  try months.find_where(month => month.starts_with(word)) + 1
-}
-
-fn date_words(text: Str) -> List<Text> {
-  var spaced: Text = text
-  for mark in ["/", "-", ".", ","] { spaced = spaced.replace(mark, " ") }
-  spaced.words().list().map(word => Text(word))
-}
-
-// A bare hyphen is last, since the dates at either end may have their own.
-const range_marks: List<Text> = ["–", "—", " to ", " - ", "-"]
-
-// A range is two dates, or two days with a month beside them.
-fn is_range(text: Str, habits: Habits) -> Bool {
-  mark = range_marks.first_where(it => text.contains(it)) else return false
-  (from, some(to)) = text.cut_text(mark) else return false
-  if read_day(from, habits) is not none and read_day(to, habits) is not none { return true }
-
-  (before, after) = (date_words(from).reversed(), date_words(to))
-  if (before + after).any(it => read_figure(it) is none and read_month_name(it) is none) {
-    return false
-  }
-
-  first = read_figure(before.first() else "") else return false
-  last = read_figure(after.first() else "") else return false
-
-  // A range that runs into the next month ends early in it, so "Oct 28-26" has a year.
-  if first > 31 or last > 31 or 20 <= last <= first { return false }
-  beside: List<Text> = [before.get(1) else "", after.get(1) else ""]
-  if beside.any(word => read_month_name(word) is not none) { return true }
-
-  // "10-5-12" is one date, and so is "5/10-26" where the day comes first.
-  if to.contains(mark) { return false }
-  if beside[1].to_int() is some(1..=12) { return true }
-  beside[0].to_int() is some(1..=12) and (habits.is_month_first or read_day(text, habits) is none)
-}
-
-fn read_day(text: Str, habits: Habits) -> Day? {
-  var numbers = List<Int>(), named_month: Int? = none, has_ordinal = false
-  for word in date_words(text) {
-    if word.parse_digits(10) is some(number) {
-      numbers.push(number)
-    } else if numbers.is_empty() and read_ordinal(word) is some(day) {
-      numbers.push(day)
-      has_ordinal = true
-    } else if named_month is none {
-      named_month = try read_month_name(word)
-    } else {
-      return none
-    }
-  }
-
-  if named_month is some(month) {
-    return if numbers.size > 2 {
-      none
-    } else {
-      day_of(numbers.get(1), month, try numbers.first(), habits)
-    }
-  }
-
-  if has_ordinal or numbers.size is not 2..=3 { return none }
-  if numbers.size == 3 and numbers[0] > 31 {
-    return day_of(numbers[0], numbers[1], numbers[2], habits)
-  }
-
-  (month, day) = if habits.is_month_first {
-    (numbers[0], numbers[1])
-  } else {
-    (numbers[1], numbers[0])
-  }
-
-  day_of(numbers.get(2), month, day, habits)
-}
-
-fn read_figure(word: Str) -> Int? { word.parse_digits(10) else read_ordinal(word) }
-
-fn read_ordinal(word: Str) -> Int? {
-  suffix = try ["st", "nd", "rd", "th"].first_where(it => word.ends_with(it))
-  word[..word.size - suffix.size].parse_digits(10)
-}
-
-fn day_of(year: Int?, month: Int, day: Int, habits: Habits) -> Day? {
-  if year is some(given) {
-    return Day.of(try time.Date.of(if given < 100 { 2000 + given } else { given }, month, day))
-  }
-
-  middle = habits.near.first_day().day_number() + 45
-  nearby = [-1, 0, 1].filter_map(offset => time.Date.of(habits.near.year + offset, month, day))
-  due = nearby.filter(date => date <= habits.today or not habits.near.ends_before(date))
-  Day.of(try due.min_by(date => (date.day_number() - middle).abs()))
 }

@@ -8,6 +8,7 @@ import ../rules/expenses { Item }
 import ../rules/ledger
 import ../rules/pasted { Habits, Row }
 import ../rules/sides { Side }
+import ../rules/written_dates { DateHabits }
 import ./dialogs { FormDialog }
 
 pub view PasteForm(side: Side) {
@@ -18,10 +19,8 @@ pub view PasteForm(side: Side) {
   var today = books.today()
 
   live lines = pasted.read_list(@text, Habits {
-    is_month_first: @is_month_first,
+    dates: DateHabits { is_month_first: @is_month_first, near: books.quarter, today: @today },
     decimal_mark: locale.decimal_mark(),
-    near: books.quarter,
-    today: @today,
     categories: books.current.categories.map(it => it.name),
   })
 
