@@ -160,31 +160,6 @@ test "a suggestion is about two items that may count, and never links what's lin
   }
 }
 
-test "an entry that's made twice is asked about until it's answered, whatever it's linked to" (
-  draws: [Draw; 3],
-  sides: [Side; 3],
-  edits: List<Edit>,
-  title: Text,
-) {
-  repeats = List.filled_by(3, i => Draw { ..draws[i], side: sides[i] })
-  var ledger = edited(draws + repeats, edits)
-  for expense in copy ledger.expenses {
-    for item in expense.items { ledger.correct(Item { ..item, title }, expense.category) }
-  }
-
-  asked = matching.suggestions(ledger).filter(it => it.relation == :same_bill)
-  counted = ledger.items().filter(item => item.mark is not :withdrawn | :second_listing_of(_))
-  for first in counted {
-    for second in counted {
-      is_repeat = first.id < second.id
-        and (first.day, first.kind, first.amount) == (second.day, second.kind, second.amount)
-      if is_repeat and not ledger.is_answered(:same_bill, first.id, second.id) {
-        expect asked.any(it => it.item.id == second.id)
-      }
-    }
-  }
-}
-
 test "pairing two bills and taking them apart leaves every expense as it was" (
   draws: [Draw; 6],
   edits: List<Edit>,

@@ -41,12 +41,16 @@ fn Session.counted_as(self, item: Item) -> Item {
   @counted_as(@ledger.item(counted) else panic("a counted listing has gone"))
 }
 
+fn are_identical(a: Item, b: Item) -> Bool {
+  (a.kind, a.title, a.day, a.amount) == (b.kind, b.title, b.day, b.amount)
+}
+
 // The listings that count, of each two identical entries that the parents haven't spoken of.
 fn Session.unanswered(self) -> List<(Int, Int)> {
   var found = List<(Int, Int)>()
   for a in @ledger.items() {
     for b in @ledger.items() {
-      if (a.kind, a.title, a.day, a.amount) != (b.kind, b.title, b.day, b.amount) { continue }
+      if not are_identical(a, b) { continue }
       (one, other) = (@counted_as(a), @counted_as(b))
       is_answered = @two_bills.has((a.id, b.id)) or @two_bills.has((one.id, other.id))
       may_both_count = one.mark != :withdrawn and other.mark != :withdrawn
@@ -59,9 +63,27 @@ fn Session.unanswered(self) -> List<(Int, Int)> {
   found
 }
 
-fn check(draws: [Draw], steps: [Step]) {
+// The entries that may count, and repeat one that was entered before them and may count too.
+fn Session.repeating(self) -> List<Int> {
+  counting = @ledger.items().filter(it => it.mark is not :withdrawn | :second_listing_of(_))
+  counting
+    .filter(
+      b => counting.any(
+        a => a.id < b.id and are_identical(a, b) and not @two_bills.has((a.id, b.id))
+      )
+    )
+    .map(it => it.id)
+}
+
+fn expect_questions(draws: [Draw], steps: [Step], title: Str) {
   var session = Session { ledger: edited(draws, []) }
   for step in steps { session.take_step(step) }
+  for expense in copy session.ledger.expenses {
+    for item in expense.items {
+      session.ledger.correct(Item { ..item, title }, expense.category)
+    }
+  }
+
   session.ledger = saved.read(json.encode(session.ledger)) else panic("the lists didn't open")
 
   // The parents go on to answer each question with "Count both".
@@ -75,6 +97,8 @@ fn check(draws: [Draw], steps: [Step]) {
       expect not session.two_bills.has((a, b))
       expect asked.count(it => it == (a, b) or it == (b, a)) == 1
     }
+
+    for id in session.repeating() { expect asked.any(it => it.0 == id) }
 
     (a, b) = asked.first() else break
     session.count_both(a, b)
@@ -90,12 +114,13 @@ test "identical entries are flagged until the parents say that those two are two
   bills: [Draw; 3],
   picks: [Draw; 6],
   steps: List<Step>,
+  title: Text,
 ) {
-  check(repeated(bills, picks), steps)
+  expect_questions(repeated(bills, picks), steps, title)
 }
 
 // Random edits seldom take a pair apart, or leave several standing.
-test "so they are after pairs and links have been made and taken apart" (
+test "identical entries are still flagged after pairs and links have been made and taken apart" (
   bills: [Draw; 3],
   picks: [Draw; 6],
   pairs: [(Id, Id); 3],
@@ -105,5 +130,5 @@ test "so they are after pairs and links have been made and taken apart" (
 ) {
   edits = pairs.map(((second, counted)) => Edit.pair_by_hand(second, counted))
     + [Edit.link(link.0, link.1), Edit.unlink(id)]
-  check(repeated(bills, picks), edits.map(change => Step.change(change)) + [last])
+  expect_questions(repeated(bills, picks), edits.map(change => Step.change(change)) + [last], "x")
 }
