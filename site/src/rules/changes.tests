@@ -27,38 +27,7 @@ fn redate(edit ledger: Ledger, id: Int, date: Str) {
   ledger.mark(id, :agreed)
 }
 
-test "an item whose date moves into or out of the closed quarters was corrected" {
-  var ledger = ann_and_bo()
-  early = enter(edit ledger, :left, "2026-12-30", "Dentist", 10_000, mark: :agreed)
-  late = enter(edit ledger, :left, "2027-01-02", "Drops", 1000, mark: :agreed)
-  close(edit ledger, autumn)
-  redate(edit ledger, early, "2027-01-03")
-  redate(edit ledger, late, "2026-12-31")
-  expect listed(ledger) == ["Drops 2026-12-31 corrected 400", "Dentist 2027-01-03 corrected -4000"]
-}
-
-test "a refund's shares change when its cost is questioned" {
-  var ledger = ann_and_bo()
-  glasses = enter(edit ledger, :left, "2026-10-01", "Glasses", 20_000, mark: :agreed)
-  refund = enter(edit ledger, :left, "2026-10-09", "Insurer", -5000)
-  link_and_agree(edit ledger, refund, glasses)
-  close(edit ledger, autumn)
-  ledger.mark(glasses, :questioned)
-  expect listed(ledger)
-    == ["Glasses 2026-10-01 no longer agreed -8000", "Insurer 2026-10-09 shares changed 2000"]
-}
-
-test "changes that cancel each other are both listed, but one that's taken back isn't" {
-  var ledger = ann_and_bo()
-  amend(edit ledger, it => it.caps.right = Cap { limit: 0 })
-  close(edit ledger, autumn)
-  enter(edit ledger, :left, "2026-10-01", "Glasses", 20_000, mark: :agreed)
-  pay(edit ledger, :right, 500)
-  ledger.transfers.clear()
-  expect listed(ledger) == ["Glasses 2026-10-01 added 8000", "Bo's caps -8000"]
-}
-
-// The rest is a plain model, which keeps a whole copy of the lists from each closing.
+// From here to `expected` is a plain model, which compares whole copies of the lists.
 
 fn part_of(ledger: Ledger, id: Int, through: Quarter) -> Int {
   entry = review.entries(ledger, []).first_where(it => it.item.id == id) else return 0
@@ -102,6 +71,37 @@ fn expected(was: Ledger, now: Ledger, through: Quarter) -> List<Text> {
   }
 
   lines
+}
+
+test "an item whose date moves into or out of the closed quarters was corrected" {
+  var ledger = ann_and_bo()
+  early = enter(edit ledger, :left, "2026-12-30", "Dentist", 10_000, mark: :agreed)
+  late = enter(edit ledger, :left, "2027-01-02", "Drops", 1000, mark: :agreed)
+  close(edit ledger, autumn)
+  redate(edit ledger, early, "2027-01-03")
+  redate(edit ledger, late, "2026-12-31")
+  expect listed(ledger) == ["Drops 2026-12-31 corrected 400", "Dentist 2027-01-03 corrected -4000"]
+}
+
+test "a refund's shares change when its cost is questioned" {
+  var ledger = ann_and_bo()
+  glasses = enter(edit ledger, :left, "2026-10-01", "Glasses", 20_000, mark: :agreed)
+  refund = enter(edit ledger, :left, "2026-10-09", "Insurer", -5000)
+  link_and_agree(edit ledger, refund, glasses)
+  close(edit ledger, autumn)
+  ledger.mark(glasses, :questioned)
+  expect listed(ledger)
+    == ["Glasses 2026-10-01 no longer agreed -8000", "Insurer 2026-10-09 shares changed 2000"]
+}
+
+test "changes that cancel each other are both listed, but one that's taken back isn't" {
+  var ledger = ann_and_bo()
+  amend(edit ledger, it => it.caps.right = Cap { limit: 0 })
+  close(edit ledger, autumn)
+  enter(edit ledger, :left, "2026-10-01", "Glasses", 20_000, mark: :agreed)
+  pay(edit ledger, :right, 500)
+  ledger.transfers.clear()
+  expect listed(ledger) == ["Glasses 2026-10-01 added 8000", "Bo's caps -8000"]
 }
 
 test "the changes are just those since the latest closing, and add up to what's owed today" (

@@ -1,9 +1,11 @@
 // Small ledgers for the rules' tests.
+import json
 import ./agreement { Category }
 import ./dates { Quarter, day }
 import ./expenses { Item, Mark }
 import ./ledger { Ledger }
 import ./money { Cents }
+import ./saved
 import ./settlement
 import ./sheet { Figure, Line, Sheet, Summary }
 import ./sides { Pair, Side }
@@ -92,3 +94,18 @@ pub fn close(edit ledger: Ledger, quarter: Quarter) {
   before = copy ledger
   ledger.close(quarter, day("2027-01-08"), it => sheet_of(before, it))
 }
+
+pub fn reloaded(ledger: Ledger) -> Ledger {
+  saved.read(json.encode(ledger)) else panic("the lists didn't open")
+}
+
+// As in "first+second other", where the first two items are in one expense.
+pub fn titles_by_expense(ledger: Ledger) -> Text {
+  ledger.expenses.map(expense => expense.items.map(item => item.title).join("+")).join(" ")
+}
+
+pub fn categories_of(ledger: Ledger, ids: [Int]) -> List<Int> {
+  ids.filter_map(id => ledger.expense_of(id)?.category)
+}
+
+pub fn category_of(ledger: Ledger, id: Int) -> Int? { ledger.expense_of(id)?.category }

@@ -1,8 +1,14 @@
-import json
 import ./fixtures { ann_and_bo, enter, school }
+import ./random_edits { Draw, Edit, edited }
 import ./sides { Side }
 
-fn spotted(ledger: Ledger) -> List<Text> {
+const titles: List<Text> = ["Camp deposit", "Camp balance", "Camp", "Braces 1/2", "Braces 2/2"]
+
+pub data Payment { side: Side, title: Int where 0 <= it <= 4, day: Int where 1 <= it <= 3 }
+
+type Figure = Int where 1 <= it <= 12
+
+pub fn spotted(ledger: Ledger) -> List<Text> {
   suggestions(ledger).map(it => "{it.item.title}: {it.relation.name} of {it.other.title}")
 }
 
@@ -14,10 +20,46 @@ fn after_dentist(side: Side, date: Str, title: Str, cents: Int) -> Relation? {
   suggestions(ledger).first()?.relation
 }
 
+// Each payment is `step` cents more than the one before.
+pub fn with_payments(payments: [Payment], step: Int) -> Ledger {
+  var ledger = ann_and_bo()
+  for i, it in payments {
+    enter(edit ledger, it.side, "2026-10-0{it.day}", titles[it.title], 1000 + i * step)
+  }
+
+  ledger
+}
+
+// What's made of two payments of Ann's, each given as its date and its title.
+fn spotted_in(first: (Str, Str), second: (Str, Str)) -> List<Text> {
+  var ledger = ann_and_bo()
+  for (date, title) in [first, second] { enter(edit ledger, :left, date, title, 4000) }
+  spotted(ledger)
+}
+
+fn offered(ledger: Ledger, id: Int) -> List<Text> {
+  item = ledger.item(id) else panic("the item has gone")
+  found = pairing_candidates(ledger, item)
+  expect has_pairing_candidate(ledger, item) == not found.is_empty()
+  found.map(it => it.title)
+}
+
 test "a bill on both lists is spotted, though it's named, dated or rounded differently" {
   expect after_dentist(:right, "2026-10-24", "Dentist bill", 18_000) == :same_bill
   expect after_dentist(:right, "2026-10-07", "Dr. Okafor", 18_000) == :same_bill
   expect after_dentist(:right, "2026-10-11", "dentist", 17_950) == :same_bill
+}
+
+test "a large bill may be rounded by up to 2%" {
+  expect after_dentist(:right, "2026-10-11", "Dentist", 18_360) == :same_bill
+  expect after_dentist(:right, "2026-10-11", "Dentist", 18_361) is none
+}
+
+test "one amount on one day is spotted on both lists, under any name or category" {
+  var ledger = ann_and_bo()
+  enter(edit ledger, :left, "2026-10-10", "Eye test", 18_000)
+  enter(edit ledger, :right, "2026-10-10", "Nurse", 18_000, category: school)
+  expect spotted(ledger) == ["Nurse: same_bill of Eye test"]
 }
 
 test "bills that only look a little alike are left alone" {
@@ -41,112 +83,11 @@ test "installments are traced to the first payment, whoever made them" {
   expect spotted(ledger) == ["Braces 2/3: installment of Mia braces 1/3"]
 }
 
-test "a refund goes to the likeliest earlier cost that's large enough, and then to the next" {
-  var ledger = ann_and_bo()
-  enter(edit ledger, :left, "2026-08-01", "Rain boots", 6000, category: school)
-  boots = enter(edit ledger, :left, "2026-07-01", "Ski boots", 9000)
-  enter(edit ledger, :left, "2026-09-01", "Ski boots laces", 500)
-  enter(edit ledger, :left, "2026-12-01", "Ski boots again", 9000)
-  refund = enter(edit ledger, :right, "2026-10-01", "Ski boots returned", -4000)
-  expect spotted(ledger) == ["Ski boots returned: refund of Ski boots"]
-  ledger.answer(:two_costs, boots, refund)
-  expect spotted(ledger) == ["Ski boots returned: refund of Rain boots"]
-  ledger.link(refund, boots)
-  expect spotted(ledger).is_empty()
-}
-
-test "a pair that has been answered, or taken apart, isn't suggested again" {
-  var ledger = ann_and_bo()
-  first = enter(edit ledger, :left, "2026-10-10", "Dentist", 18_000)
-  second = enter(edit ledger, :right, "2026-10-10", "Dentist", 18_000)
-  ledger.pair(first, second)
-  expect spotted(ledger).is_empty()
-  ledger.unlink(first)
-  expect spotted(ledger).is_empty()
-}
-
-test "a large bill may be rounded by up to 2%" {
-  expect after_dentist(:right, "2026-10-11", "Dentist", 18_360) == :same_bill
-  expect after_dentist(:right, "2026-10-11", "Dentist", 18_361) is none
-}
-
-test "one amount on one day is spotted on both lists, under any name or category" {
-  var ledger = ann_and_bo()
-  enter(edit ledger, :left, "2026-10-10", "Eye test", 18_000)
-  enter(edit ledger, :right, "2026-10-10", "Nurse", 18_000, category: school)
-  expect spotted(ledger) == ["Nurse: same_bill of Eye test"]
-}
-
-test "a refund that names no cost is matched to what's left of one" {
-  var ledger = ann_and_bo()
-  dentist = enter(edit ledger, :left, "2026-10-10", "Dentist", 18_000)
-  first = enter(edit ledger, :left, "2026-10-20", "Discount", -3000)
-  ledger.link(first, dentist)
-  enter(edit ledger, :left, "2026-11-01", "Insurer", -15_000)
-  expect spotted(ledger) == ["Insurer: refund of Dentist"]
-}
-
 test "a payment isn't taken for an installment of a refund" {
   var ledger = ann_and_bo()
   enter(edit ledger, :left, "2026-10-01", "Camp deposit returned", -900)
   enter(edit ledger, :left, "2026-11-01", "Camp deposit", 900)
   expect spotted(ledger).is_empty()
-}
-
-test "a second listing that's taken apart from an installment isn't suggested again" {
-  var ledger = ann_and_bo()
-  deposit = enter(edit ledger, :left, "2026-09-01", "Braces", 5000)
-  first = enter(edit ledger, :left, "2026-10-10", "Dentist", 18_000)
-  second = enter(edit ledger, :right, "2026-10-10", "Dentist", 18_000)
-  ledger.link(first, deposit)
-  ledger.pair(second, first)
-  ledger.unlink(second)
-  expect spotted(ledger).is_empty()
-}
-
-const titles: List<Text> = ["Camp deposit", "Camp balance", "Camp", "Braces 1/2", "Braces 2/2"]
-
-data Payment { side: Side, title: Int where 0 <= it <= 4, day: Int where 1 <= it <= 3 }
-
-// Each payment is `step` cents more than the one before.
-fn with_payments(payments: [Payment], step: Int) -> Ledger {
-  var ledger = ann_and_bo()
-  for i, it in payments {
-    enter(edit ledger, it.side, "2026-10-0{it.day}", titles[it.title], 1000 + i * step)
-  }
-
-  ledger
-}
-
-test "bills that aren't the same are asked about just as if their amounts had never matched" (
-  payments: [Payment; 4],
-  is_paired_first: Bool,
-) {
-  var ledger = with_payments(payments, 0)
-  while suggestions(ledger).first_where(it => it.relation == :same_bill) is some(asked) {
-    if is_paired_first {
-      ledger.pair(asked.item.id, asked.other.id)
-      ledger.unlink(asked.item.id)
-    } else {
-      ledger.answer(:two_bills, asked.item.id, asked.other.id)
-    }
-  }
-
-  expect spotted(ledger) == spotted(with_payments(payments, 5000))
-}
-
-test "an answer that an earlier version saved still ends both questions" {
-  text = json.encode(with_payments([0, 1].map(title => Payment { side: :left, title, day: 1 }), 0))
-  older = text.replace(`"unrelated":[],"separate_bills":[]`, `"unrelated":[[3,4]]`)
-  expect spotted(json.decode<Ledger>(text)).size == 1
-  expect spotted(json.decode<Ledger>(older)).is_empty()
-}
-
-// What's made of two payments of Ann's, each given as its date and its title.
-fn spotted_in(first: (Str, Str), second: (Str, Str)) -> List<Text> {
-  var ledger = ann_and_bo()
-  for (date, title) in [first, second] { enter(edit ledger, :left, date, title, 4000) }
-  spotted(ledger)
 }
 
 test "weekly lessons with their dates in their titles aren't taken for installments" {
@@ -173,8 +114,6 @@ test "figures that aren't the item's own date are still an installment's number"
     == ["{second}: installment of {first}"]
 }
 
-type Figure = Int where 1 <= it <= 12
-
 test "a title's figures name a part just when they count up and aren't its date" (
   a: Figure,
   b: Figure,
@@ -188,11 +127,79 @@ test "a title's figures name a part just when they count up and aren't its date"
   }
 }
 
-fn offered(ledger: Ledger, id: Int) -> List<Text> {
-  item = ledger.item(id) else panic("the item has gone")
-  found = pairing_candidates(ledger, item)
-  expect has_pairing_candidate(ledger, item) == not found.is_empty()
-  found.map(it => it.title)
+test "a refund goes to the likeliest earlier cost that's large enough, and then to the next" {
+  var ledger = ann_and_bo()
+  enter(edit ledger, :left, "2026-08-01", "Rain boots", 6000, category: school)
+  boots = enter(edit ledger, :left, "2026-07-01", "Ski boots", 9000)
+  enter(edit ledger, :left, "2026-09-01", "Ski boots laces", 500)
+  enter(edit ledger, :left, "2026-12-01", "Ski boots again", 9000)
+  refund = enter(edit ledger, :right, "2026-10-01", "Ski boots returned", -4000)
+  expect spotted(ledger) == ["Ski boots returned: refund of Ski boots"]
+  ledger.answer(:two_costs, boots, refund)
+  expect spotted(ledger) == ["Ski boots returned: refund of Rain boots"]
+  ledger.link(refund, boots)
+  expect spotted(ledger).is_empty()
+}
+
+test "a refund that names no cost is matched to what's left of one" {
+  var ledger = ann_and_bo()
+  dentist = enter(edit ledger, :left, "2026-10-10", "Dentist", 18_000)
+  first = enter(edit ledger, :left, "2026-10-20", "Discount", -3000)
+  ledger.link(first, dentist)
+  enter(edit ledger, :left, "2026-11-01", "Insurer", -15_000)
+  expect spotted(ledger) == ["Insurer: refund of Dentist"]
+}
+
+test "a pair that has been answered, or taken apart, isn't suggested again" {
+  var ledger = ann_and_bo()
+  first = enter(edit ledger, :left, "2026-10-10", "Dentist", 18_000)
+  second = enter(edit ledger, :right, "2026-10-10", "Dentist", 18_000)
+  ledger.pair(first, second)
+  expect spotted(ledger).is_empty()
+  ledger.unlink(first)
+  expect spotted(ledger).is_empty()
+}
+
+test "a second listing that's taken apart from an installment isn't suggested again" {
+  var ledger = ann_and_bo()
+  deposit = enter(edit ledger, :left, "2026-09-01", "Braces", 5000)
+  first = enter(edit ledger, :left, "2026-10-10", "Dentist", 18_000)
+  second = enter(edit ledger, :right, "2026-10-10", "Dentist", 18_000)
+  ledger.link(first, deposit)
+  ledger.pair(second, first)
+  ledger.unlink(second)
+  expect spotted(ledger).is_empty()
+}
+
+test "bills that aren't the same are asked about just as if their amounts had never matched" (
+  payments: [Payment; 4],
+  is_paired_first: Bool,
+) {
+  var ledger = with_payments(payments, 0)
+  while suggestions(ledger).first_where(it => it.relation == :same_bill) is some(asked) {
+    if is_paired_first {
+      ledger.pair(asked.item.id, asked.other.id)
+      ledger.unlink(asked.item.id)
+    } else {
+      ledger.answer(:two_bills, asked.item.id, asked.other.id)
+    }
+  }
+
+  expect spotted(ledger) == spotted(with_payments(payments, 5000))
+}
+
+test "a suggestion is about two items that may count, and never links what's linked" (
+  draws: [Draw; 6],
+  edits: List<Edit>,
+) {
+  ledger = edited(draws.map(draw => Draw { ..draw, amount: 1000 }), edits)
+  for found in suggestions(ledger) {
+    expect found.item.is_live() and found.other.is_live()
+    expect found.item.id != found.other.id
+    expect found.relation == :same_bill
+      or ledger.expense_of(found.item.id) != ledger.expense_of(found.other.id)
+    expect (found.item.kind == found.other.kind) == (found.relation != :refund)
+  }
 }
 
 test "listings to pair with are offered by equal amount, then nearest date, then order of entry" {
@@ -220,39 +227,4 @@ test "a withdrawn item or a second listing is never offered, and is offered noth
 
   enter(edit ledger, :left, "2026-12-20", "other refund", -500)
   expect offered(ledger, refund) == ["other refund"]
-}
-
-// Ann's visit counts for Bo's bill, which is then entered again.
-fn bill_entered_again(visit_date: Str) -> (Ledger, Int) {
-  var ledger = ann_and_bo()
-  visit = enter(edit ledger, :left, visit_date, "ER visit", 9000)
-  bill = enter(edit ledger, :right, "2026-09-25", "ER bill", 9000)
-  ledger.pair_by_hand(bill, visit)
-  enter(edit ledger, :right, "2026-09-25", "er bill", 9000)
-  (ledger, visit)
-}
-
-test "a repeat of a second listing is asked about once, with the counted one, from its quarter" {
-  (ledger, _) = bill_entered_again(each("2026-07-01", "2026-09-27", "2027-01-05"))
-  expect spotted(ledger) == ["er bill: same_bill of ER visit"]
-  expect suggestions(ledger)[0].first_quarter() == fixtures.summer
-}
-
-test "but not if that one is withdrawn" {
-  (paired, visit) = bill_entered_again("2026-07-01")
-  var ledger = copy paired
-  ledger.mark(visit, :withdrawn)
-  expect spotted(ledger).is_empty()
-}
-
-test "many of one entry raise a question each, and not one for each two" {
-  expect spotted(with_payments(List.filled(30, Payment { side: :left, title: 2, day: 1 }), 0)).size
-    == 29
-}
-
-test "identical entries are asked about again if an earlier version saved some answer about them" {
-  text = json.encode(with_payments(List.filled(2, Payment { side: :left, title: 2, day: 1 }), 0))
-  answers = each(`"unrelated":[[3,4]]`, `"separate_bills":[[3,4]]`)
-  older = text.replace(`"unrelated":[],"separate_bills":[],"two_bills":[]`, answers)
-  expect older != text and spotted(json.decode<Ledger>(older)) == ["Camp: same_bill of Camp"]
 }

@@ -365,7 +365,7 @@ fn Model.apply(edit self, change: Edit) {
 }
 
 // Each item in order of id, with the id of its cost, its category and its consent.
-fn Model.outline(self) -> List<(Item, Int, Int, Bool)> {
+fn Model.placed_items(self) -> List<(Item, Int, Int, Bool)> {
   @rows.map(row => (row.item, @cost(row.group).id, row.category, not row.consents.is_empty()))
 }
 
@@ -375,7 +375,7 @@ fn without_origin(item: Item) -> Item {
   Item { ..item, before_pairing: BeforePairing { ..before, origin: :forgotten } }
 }
 
-fn outline(ledger: Ledger) -> List<(Item, Int, Int, Bool)> {
+fn placed_items_of(ledger: Ledger) -> List<(Item, Int, Int, Bool)> {
   ledger.expenses
     .flat_map(
       it => it.items.map(
@@ -398,7 +398,7 @@ fn compare(draws: [Draw], edits: [Edit]) {
   for change in edits {
     apply(edit ledger, change)
     model.apply(change)
-    expect outline(ledger) == model.outline()
+    expect placed_items_of(ledger) == model.placed_items()
   }
 }
 
@@ -407,7 +407,7 @@ test "every edit does just what the model does" (draws: [Draw; 6], edits: List<E
 }
 
 // Random edits seldom build an expense that has several pairs, so this starts with some.
-test "so does an edit of a tangled expense" (
+test "an edit of a tangled expense does just what the model does" (
   draws: [Draw; 6],
   pairs: [(Id, Id); 3],
   links: [(Id, Id); 2],
@@ -421,7 +421,12 @@ test "so does an edit of a tangled expense" (
 }
 
 // Random amounts are seldom equal, so these are 1 or 2. Correcting an item leaves it unreviewed.
-test "so does pairing by hand" (draws: [Draw; 6], links: [(Id, Id); 2], doubted: Id, counted: Id) {
+test "pairing by hand does just what the model does" (
+  draws: [Draw; 6],
+  links: [(Id, Id); 2],
+  doubted: Id,
+  counted: Id,
+) {
   alike = draws.map(it => Draw { ..it, amount: it.amount % 2 + 1 })
   own = alike[counted - 3]
   start: List<Edit> = links.map(((part, cost)) => Edit.link(part, cost))

@@ -1,3 +1,5 @@
+type UnderThousand = Int where 0 <= it <= 999
+
 test "amounts are read as people write them" {
   for text in [
     "1234.5",
@@ -50,8 +52,6 @@ test "no text makes it panic" (text: Text) { _ = read_signed(text, ".") }
 test "figures aren't run together across a sign, or taken for thousands after a zero" {
   for text in ["12€50", "12\u{a0}50", "0,500"] { expect read_signed(text, ".") is none }
 }
-
-type UnderThousand = Int where 0 <= it <= 999
 
 test "whatever parts two runs of figures, they're only joined as thousands" (
   whole: u8,

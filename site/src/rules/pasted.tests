@@ -65,10 +65,6 @@ test "a line that can't be read for sure says why" {
   expect summary("Oct 3,Boots,1,200.00") == "two_amounts"
 }
 
-test "no text makes it panic" (text: Text, a: u64, b: u64, c: u64) {
-  _ = summary("{text}\n{a}/{b}/{c}, {text}, {a}\n{a}/{b};{text}")
-}
-
 test "only the first line can be a heading, so no other is dropped unseen" {
   expect summary("Date, What\nOct 3, Boots, 5\nSocks, to follow")
     == "2026-10-03|Boots|payment 500|\nno_date"
@@ -93,4 +89,8 @@ test "a date is found if it's quoted or ordinal, or if the title has a semicolon
   ] {
     expect summary(line) == expected
   }
+}
+
+test "no text makes it panic" (text: Text, a: u64, b: u64, c: u64) {
+  _ = summary("{text}\n{a}/{b}/{c}, {text}, {a}\n{a}/{b};{text}")
 }

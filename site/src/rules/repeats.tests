@@ -1,12 +1,11 @@
-// Identical entries, on random lists. What the parents have said is noted here, and not asked of
+// Identical entries. On random lists, what the parents have said is noted here, and not asked of
 // the ledger.
-import json
 import ./expenses { Item }
+import ./fixtures { ann_and_bo, enter, reloaded, summer }
 import ./ledger { Ledger }
-import ./matching
+import ./matching { Payment, spotted, with_payments }
 import ./random_edits { Draw, Edit, Id, apply, edited }
 import ./review
-import ./saved
 
 type Step = change(Edit) | count_both(Id, Id) | say_no(Id, Id)
 
@@ -84,7 +83,7 @@ fn expect_questions(draws: [Draw], steps: [Step], title: Str) {
     }
   }
 
-  session.ledger = saved.read(json.encode(session.ledger)) else panic("the lists didn't open")
+  session.ledger = reloaded(session.ledger)
 
   // The parents go on to answer each question with "Count both".
   loop {
@@ -110,6 +109,16 @@ fn repeated(bills: [Draw], picks: [Draw]) -> List<Draw> {
   picks.map(it => Draw { ..bills[it.amount % bills.size], side: it.side })
 }
 
+// Ann's visit counts for Bo's bill, which is then entered again.
+fn bill_entered_again(visit_date: Str) -> (Ledger, Int) {
+  var ledger = ann_and_bo()
+  visit = enter(edit ledger, :left, visit_date, "ER visit", 9000)
+  bill = enter(edit ledger, :right, "2026-09-25", "ER bill", 9000)
+  ledger.pair_by_hand(bill, visit)
+  enter(edit ledger, :right, "2026-09-25", "er bill", 9000)
+  (ledger, visit)
+}
+
 test "identical entries are flagged until the parents say that those two are two bills" (
   bills: [Draw; 3],
   picks: [Draw; 6],
@@ -131,4 +140,22 @@ test "identical entries are still flagged after pairs and links have been made a
   edits = pairs.map(((second, counted)) => Edit.pair_by_hand(second, counted))
     + [Edit.link(link.0, link.1), Edit.unlink(id)]
   expect_questions(repeated(bills, picks), edits.map(change => Step.change(change)) + [last], "x")
+}
+
+test "a repeat of a second listing is asked about once, with the counted one, from its quarter" {
+  (ledger, _) = bill_entered_again(each("2026-07-01", "2026-09-27", "2027-01-05"))
+  expect spotted(ledger) == ["er bill: same_bill of ER visit"]
+  expect matching.suggestions(ledger)[0].first_quarter() == summer
+}
+
+test "a repeat of a second listing isn't asked about if the counted one is withdrawn" {
+  (paired, visit) = bill_entered_again("2026-07-01")
+  var ledger = copy paired
+  ledger.mark(visit, :withdrawn)
+  expect spotted(ledger).is_empty()
+}
+
+test "many of one entry raise a question each, and not one for each two" {
+  expect spotted(with_payments(List.filled(30, Payment { side: :left, title: 2, day: 1 }), 0)).size
+    == 29
 }

@@ -1,11 +1,19 @@
 import ./agreement { Cap }
+import ./dates { day }
 import ./expenses { Mark }
-import ./fixtures { amend, ann_and_bo, autumn, enter, link_and_agree }
+import ./fixtures { amend, ann_and_bo, autumn, enter, health, link_and_agree }
+import ./random_edits { Draw, Edit, Id, edited, with_links }
 
 fn entries_of(ledger: Ledger) -> List<Entry> { entries(ledger, matching.suggestions(ledger)) }
 
 fn concerns(ledger: Ledger) -> List<Text> {
   entries_of(ledger).map(entry => entry.concerns.map(it => it.name).join(" "))
+}
+
+test "each item has one row, in order of date" (draws: [Draw; 6], edits: List<Edit>) {
+  ledger = edited(draws, edits)
+  expect entries(ledger, []).map(it => it.item)
+    == ledger.items().sorted_by(it => ("{it.day}", it.kind == :refund, it.id))
 }
 
 test "installments that pass the threshold together need consent" {
@@ -123,4 +131,36 @@ test "a row says that its shares are before a cap if either parent has one that 
   })
 
   expect entries_of(ledger)[0].has_cap == limits.any(limit => limit is not none)
+}
+
+// Only health has caps, and a change of shares.
+test "an item's terms are in doubt just when a doubted payment gives it others than its date" (
+  draws: [Draw; 6],
+  links: [(Id, Id); 4],
+  edits: List<Edit>,
+  doubted: Id,
+  is_withdrawn: Bool,
+) {
+  last = if is_withdrawn { Edit.withdraw(doubted) } else { Edit.question(doubted) }
+  ledger = with_links(draws, links, [], edits + [last])
+  for entry in entries(ledger, []) {
+    expense = ledger.expense_of(entry.item.id) else panic("the item has gone")
+    (first, item) = (expense.items[0], entry.item)
+    are_dates_apart = first.day.year != item.day.year
+      or (first.day < day("2026-10-01")) != (item.day < day("2026-10-01"))
+    is_in_doubt = first.kind == :payment and first.mark is not :agreed | :unreviewed
+    may_count = item.mark is not :withdrawn | :second_listing_of(_)
+    expect entry.has_terms_in_doubt()
+      == (expense.category == health and are_dates_apart and is_in_doubt and may_count)
+  }
+}
+
+test "swapping sides changes no share or suggestion" (draws: [Draw; 6], edits: List<Edit>) {
+  ledger = edited(draws, edits)
+  swapped = ledger.swapped()
+  expect swapped.swapped() == ledger
+  before = entries(ledger, matching.suggestions(ledger))
+  after = entries(swapped, matching.suggestions(swapped))
+  expect before.map(it => (it.shares, it.effect, it.concerns))
+    == after.map(it => (it.shares.swapped(), -it.effect, it.concerns))
 }

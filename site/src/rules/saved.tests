@@ -1,6 +1,7 @@
 import ./dates { day }
 import ./expenses { BeforePairing }
-import ./fixtures { autumn, close }
+import ./fixtures { autumn, close, health }
+import ./random_edits { Draw, Edit, edited }
 import ./sides { Pair }
 import ./starting
 import ./transfers { Transfer }
@@ -23,10 +24,17 @@ fn reads_after(damage: fn(edit Contents)) -> Bool {
   read(json.encode(damaged)) is not none
 }
 
+type Place = Int where 0 <= it <= 3
+
 test "a ledger reads back as it was" {
   for each_ledger in [starting.example(), ledger.blank()] {
     expect read(json.encode(each_ledger)) == each_ledger
   }
+}
+
+test "no edit leaves a ledger that can't be opened again" (draws: [Draw; 6], edits: List<Edit>) {
+  ledger = edited(draws, edits)
+  expect is_sound(ledger) and read(json.encode(ledger)) == ledger
 }
 
 test "a damaged ledger is refused" {
@@ -44,17 +52,25 @@ test "a damaged ledger is refused" {
   expect read(json.encode(starting.example()).replace("45000", "-45000")) is none
 }
 
-test "a file from before second listings remembered their questions still opens" {
-  older = json.encode(starting.example()).replace(`,"was_questioned":false`, "")
-  expect not older.contains("was_questioned") and read(older) == starting.example()
-}
-
 test "a file is refused if an id is used twice, or could be given to something new" {
   expect not reads_after(it => it.expenses[0].items[1].id = it.expenses[0].items[0].id)
   expect not reads_after(it => it.expenses[1].items[0].id = it.expenses[0].items[0].id)
   expect not reads_after(it => it.transfers.push(copy it.transfers[0]))
   expect not reads_after(it => it.expenses[1].items[0].id = ledger.unsaved)
   expect not reads_after(it => it.transfers[0].id = it.next_id)
+}
+
+test "a file whose next id is the largest whole number is refused" {
+  expect not reads_after(it => it.next_id = Int.max_value())
+}
+
+test "a file opens just when its next id is above those in use, and at most a billion" (
+  drawn: Int,
+) {
+  for next_id in [drawn, 1_000_000_000, 1_000_000_001] {
+    expect reads_after(it => it.next_id = next_id)
+      == (starting.example().next_id <= next_id <= 1_000_000_000)
+  }
 }
 
 test "a file is refused if it has no terms, or its changes of shares are out of order" {
@@ -65,6 +81,31 @@ test "a file is refused if it has no terms, or its changes of shares are out of 
 
   earlier = agreement.ShareChange { since: day("2026-01-01"), left_share: 1000 }
   expect not reads_after(it => it.categories[3].changes.push(earlier))
+}
+
+test "a file opens just when its changes of shares are as their form would save them" (
+  months: List<Place>,
+) {
+  changes =
+    months.map(it => agreement.ShareChange { since: day("2026-0{it + 1}-01"), left_share: 1000 })
+  terms = Category { id: health, name: "Health", changes }
+  is_as_typed = (typed_terms.TypedTerms(terms, 2026).read([], ".") == terms) catch _ { false }
+  expect reads_after(it => it.categories[0] = terms) == is_as_typed
+}
+
+test "a file opens just when its caps' changes are in order, with one for a year" (
+  years: List<Place>,
+  is_left: Bool,
+) {
+  changes = years.map(it => agreement.CapChange { since: 2026 + it, limit: 100 })
+  cap = agreement.Cap { limit: none, changes }
+  opens = reads_after(it => if is_left {
+    it.categories[0].caps.left = cap
+  } else {
+    it.categories[0].caps.right = cap
+  })
+
+  expect opens == (years == Set.of(years).keys().sorted())
 }
 
 test "a file is refused if it has what no form would have let through" {
@@ -79,8 +120,6 @@ test "a file is refused if it has what no form would have let through" {
 
   expect text.contains(good) and read(text.replace(good, bad)) is none
 }
-
-type Place = Int where 0 <= it <= 3
 
 test "a file opens just when each second listing leads to one that can count" (
   counted: [Place?; 4],
@@ -102,61 +141,11 @@ test "a file opens just when each second listing leads to one that can count" (
   })
 
   opens = reads_after(it => {
-    it.expenses.push(Expense { category: 1, items })
+    it.expenses.push(Expense { category: health, items })
     it.next_id = 200
   })
 
   expect opens == ends.all(end => end is none)
-}
-
-test "a file opens just when its changes of shares are as their form would save them" (
-  months: List<Place>,
-) {
-  changes =
-    months.map(it => agreement.ShareChange { since: day("2026-0{it + 1}-01"), left_share: 1000 })
-  terms = Category { id: 1, name: "Health", changes }
-  is_as_typed = (typed_terms.TypedTerms(terms, 2026).read([], ".") == terms) catch _ { false }
-  expect reads_after(it => it.categories[0] = terms) == is_as_typed
-}
-
-test "a file whose next id is the largest whole number is refused" {
-  expect not reads_after(it => it.next_id = Int.max_value())
-}
-
-test "a file opens just when its next id is above those in use, and at most a billion" (
-  drawn: Int,
-) {
-  for next_id in [drawn, 1_000_000_000, 1_000_000_001] {
-    expect reads_after(it => it.next_id = next_id)
-      == (starting.example().next_id <= next_id <= 1_000_000_000)
-  }
-}
-
-test "a file opens just when its caps' changes are in order, with one for a year" (
-  years: List<Place>,
-  is_left: Bool,
-) {
-  changes = years.map(it => agreement.CapChange { since: 2026 + it, limit: 100 })
-  cap = agreement.Cap { limit: none, changes }
-  opens = reads_after(it => if is_left {
-    it.categories[0].caps.left = cap
-  } else {
-    it.categories[0].caps.right = cap
-  })
-
-  expect opens == (years == Set.of(years).keys().sorted())
-}
-
-test "a file from before a cap could change still opens" {
-  older = json.encode(starting.example()).replace(`,"changes":[]}`, "}")
-  expect older.contains(`{"limit":40000,"used":22000,"used_in":2026}`)
-  expect read(older) == starting.example()
-}
-
-test "a file from before quarters could be closed opens with nothing closed" {
-  older = json.encode(starting.example()).replace(`,"closed":{"closings":[]}`, "")
-  expect not older.contains("closings") and read(older) == starting.example()
-  expect starting.example().closed.through is none
 }
 
 test "a file is refused if what's kept of its closed quarters is damaged" {

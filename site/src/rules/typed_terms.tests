@@ -3,6 +3,21 @@ import ./starting
 
 fn camp() -> TypedTerms { TypedTerms(Category { id: 9, name: "Camp" }, 2026) }
 
+// Bo's cap, if its form has these years and figures after the first.
+fn cap_with(limit: Str, changes: [(Str, Str)], used: Str = "") -> Cap? {
+  var typed = camp()
+  typed.caps.right = TypedCap {
+    limit,
+    used,
+    used_in: 2026,
+    changes: changes.map(((since, figure)) => TypedCapChange { since, limit: figure }),
+  }
+
+  saved = typed.read([], ".")
+  expect TypedTerms(saved, 2026).read([], ".") == saved
+  saved.caps.right
+}
+
 test "a form that's saved untouched in a later year keeps its terms" {
   categories = starting.example().categories
   for category in categories {
@@ -44,21 +59,6 @@ test "a cap and a threshold are read with the reader's own decimal mark" {
 test "a share's figures aren't run together across its percent sign" {
   expect read_share("7%5") is none
   expect read_share("75 %") == 7500 and read_share("%75") == 7500
-}
-
-// Bo's cap, if its form has these years and figures after the first.
-fn cap_with(limit: Str, changes: [(Str, Str)], used: Str = "") -> Cap? {
-  var typed = camp()
-  typed.caps.right = TypedCap {
-    limit,
-    used,
-    used_in: 2026,
-    changes: changes.map(((since, figure)) => TypedCapChange { since, limit: figure }),
-  }
-
-  saved = typed.read([], ".")
-  expect TypedTerms(saved, 2026).read([], ".") == saved
-  saved.caps.right
 }
 
 test "a cap's changes are put in order, and each needs a year of its own" {
