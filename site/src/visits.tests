@@ -9,6 +9,10 @@ import ./rules/starting
 // Noon on January 8, 2027.
 pub const january_8 = 1_799_409_600_000
 
+// Two more of the categories that new lists start with, after `health` and `school`.
+pub const activities = 3
+pub const other_costs = 5
+
 pub fn equal_shares() -> Ledger { starting.fresh(Pair { left: "Ann", right: "Bo" }) }
 
 // Bo owes Ann $190.00 for Oct–Dec 2026, and $190.00 more if the ski weekend is agreed.
@@ -16,7 +20,15 @@ pub fn four_bills() -> Ledger {
   var ledger = equal_shares()
   enter(edit ledger, :left, "2026-10-06", "Dentist", 20_000, mark: :agreed)
   enter(edit ledger, :left, "2026-11-06", "Glasses", 30_000, mark: :agreed)
-  enter(edit ledger, :left, "2026-11-21", "Ski weekend", 38_000, mark: :questioned, category: 3)
+  enter(
+    edit ledger,
+    :left,
+    "2026-11-21",
+    "Ski weekend",
+    38_000,
+    mark: :questioned,
+    category: activities,
+  )
   enter(edit ledger, :right, "2026-11-14", "Trip", 12_000, mark: :agreed, category: school)
   ledger
 }
@@ -69,9 +81,20 @@ pub fn add_item(tab: BrowserTab, parent: Str, title: Str, amount: Str, date: Str
   tab.click("Save")
 }
 
-pub fn paste_list(tab: BrowserTab, parent: Str, lines: Str) {
+pub fn edit_field(tab: BrowserTab, title: Str, field: Str, text: Str) {
+  choose(tab, title, "Edit")
+  tab.type(field, text)
+  tab.click("Save")
+}
+
+// Pastes lines into a parent's form, and doesn't add them.
+pub fn preview_list(tab: BrowserTab, parent: Str, lines: Str) {
   tab.click("Paste {parent}'s list")
   tab.paste("One item to a line", lines)
+}
+
+pub fn paste_list(tab: BrowserTab, parent: Str, lines: Str) {
+  preview_list(tab, parent, lines)
   tab.click("Add {lines.lines().size.with_noun("item", "items")}")
 }
 

@@ -4,8 +4,8 @@ import test_tabs { BrowserTab, css }
 import ../rules/agreement { Cap }
 import ../rules/fixtures { amend, enter }
 import ../visits {
-  add_item, agreed, choose, close_quarter, copied_statement, equal_shares, four_bills, january_8,
-  open_saved, text_of,
+  add_item, agreed, choose, close_quarter, copied_statement, edit_field, equal_shares, four_bills,
+  january_8, open_saved, text_of,
 }
 
 with test_tabs
@@ -36,12 +36,6 @@ fn winter_working(tab: BrowserTab) -> List<Text> {
   lines
 }
 
-fn retype(tab: BrowserTab, title: Str, field: Str, text: Str) {
-  choose(tab, title, "Edit")
-  tab.type(field, text)
-  tab.click("Save")
-}
-
 test "the first open statement starts as closed, and a later one brings forward one figure" {
   tab = four_bills_closed()
   expect winter_working(tab) == [as_closed, "Bo owes Ann $190.00"]
@@ -62,7 +56,7 @@ test "a payment, a deletion, an agreed item and a late receipt each get a line" 
 
   choose(tab, "Glasses", "Delete")
   tab.click("Agree: Ski weekend")
-  retype(tab, "Trip", "What it was for", "Class trip")
+  edit_field(tab, "Trip", "What it was for", "Class trip")
   add_item(tab, "Bo", "Copay", "35", "2026-12-03")
   moved: List<Text> = [
     as_closed,
@@ -101,11 +95,11 @@ test "an item has one line however often it's edited, and none once it's back as
   tab.click("Mark as questioned")
   expect winter_working(tab)
     == [as_closed, "Dentist Oct 6, 2026 · no longer agreed −$100.00", "Bo owes Ann $90.00"]
-  retype(tab, "Dentist", "Amount", "250")
+  edit_field(tab, "Dentist", "Amount", "250")
   tab.click("Agree: Dentist")
   expect winter_working(tab)
     == [as_closed, "Dentist Oct 6, 2026 · corrected $25.00", "Bo owes Ann $215.00"]
-  retype(tab, "Dentist", "Amount", "200")
+  edit_field(tab, "Dentist", "Amount", "200")
   tab.click("Agree: Dentist")
   expect winter_working(tab) == [as_closed, "Bo owes Ann $190.00"]
 }
@@ -245,7 +239,7 @@ test "a debt that's brought forward says whose it was, though it has changed dir
   expect tab.texts(css(".working div")) == winter
 }
 
-test "so does one from a quarter that isn't closed, unless it's nothing" {
+test "a debt from a quarter that isn't closed says whose it was too, unless it's nothing" {
   var ledger = equal_shares()
   enter(edit ledger, :left, "2026-10-06", "Dentist", 20_000, mark: :agreed)
   enter(edit ledger, :right, "2027-01-05", "Trip", 50_000, mark: :agreed)
@@ -265,7 +259,7 @@ test "the changes fit a phone, and are printed" {
   set_time_limit(120s)
   tab = four_bills_closed()
   tab.click("Lists")
-  retype(tab, "Ski weekend", "What it was for", "Ski-weekend-".repeat(10))
+  edit_field(tab, "Ski weekend", "What it was for", "Ski-weekend-".repeat(10))
   tab.click("Agree: {"Ski-weekend-".repeat(10)}")
   tab.resize(360, 740)
   tab.click("Statement")

@@ -10,6 +10,11 @@ import ../visits {
 with test_tabs
 with Clock = FakeClock { ms: january_8 }
 
+fn read_statement(tab: BrowserTab) -> (Text, Text) {
+  tab.click("Statement")
+  (text_of(tab, ".statement"), copied_statement(tab))
+}
+
 test "closing asks first, and can be declined, undone and redone" {
   tab = open_saved(four_bills())
   tab.click("Statement")
@@ -45,11 +50,6 @@ test "what's waiting is named when closing, and carries forward" {
   tab.click("Next quarter")
   expect tab.count(css(".part-open b")) == 5 and tab.count(css(".part-left_out b")) == 1
   expect tab.is_visible("3 questions are unanswered, so these figures may change.")
-}
-
-fn read_statement(tab: BrowserTab) -> (Text, Text) {
-  tab.click("Statement")
-  (text_of(tab, ".statement"), copied_statement(tab))
 }
 
 test "a closed statement outlasts a swap, new names and currency, a reload and a file" {

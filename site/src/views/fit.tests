@@ -4,9 +4,12 @@ import ../rules/fixtures { enter, link_and_agree }
 import ../rules/ledger { Ledger }
 import ../rules/money { max_cents }
 import ../rules/sides { Pair }
-import ../visits { equal_shares, open_saved }
+import ../visits { equal_shares, open_saved, preview_list }
 
 with test_tabs
+
+// The tightest fits are just above the widths at which the layout changes.
+const widths = [320, 353, 385, 480, 640, 641, 736, 737, 768, 769, 820, 900, 929, 1200]
 
 // Each part is on one line, and inside one of the frames.
 fn expect_inside(tab: BrowserTab, parts: Str, frames: Str) {
@@ -21,19 +24,6 @@ fn expect_inside(tab: BrowserTab, parts: Str, frames: Str) {
         and box.x + box.width <= frame.x + frame.width + 0.5
     })
   }
-}
-
-test "an agreed row's amount, buttons and menu are inside its card at 320 px" {
-  set_time_limit(120s)
-  (currency, cents) = each(("USD", 124_050), ("NOK", 2_450_000))
-  var ledger = equal_shares()
-  ledger.currency = currency
-  enter(edit ledger, :left, "2026-10-09", "Braces", cents, mark: :agreed)
-  tab = open_saved(ledger)
-  tab.resize(320, 700)
-  expect tab.count(css(".slip button")) == 3
-  expect_inside(tab, ".slip .amount, .slip button", ".slip")
-  expect not tab.overflows_horizontally(css("html"))
 }
 
 // It has a row of each kind and on each side, a question, and each of the statement's tables.
@@ -56,8 +46,27 @@ fn full_lists(currency: Str, cents: Int, has_long_names: Bool) -> Ledger {
   ledger
 }
 
-// The tightest fits are just above the widths at which the layout changes.
-const widths = [320, 353, 385, 480, 640, 641, 736, 737, 768, 769, 820, 900, 929, 1200]
+fn expect_statement_fits(tab: BrowserTab) {
+  expect_inside(tab, ".working dd", ".working")
+  for frames in ["td.numeric", ".data-table", ".statement"] {
+    expect_inside(tab, "td .amount", frames)
+  }
+
+  expect not tab.overflows_horizontally(css("html"))
+}
+
+test "an agreed row's amount, buttons and menu are inside its card at 320 px" {
+  set_time_limit(120s)
+  (currency, cents) = each(("USD", 124_050), ("NOK", 2_450_000))
+  var ledger = equal_shares()
+  ledger.currency = currency
+  enter(edit ledger, :left, "2026-10-09", "Braces", cents, mark: :agreed)
+  tab = open_saved(ledger)
+  tab.resize(320, 700)
+  expect tab.count(css(".slip button")) == 3
+  expect_inside(tab, ".slip .amount, .slip button", ".slip")
+  expect not tab.overflows_horizontally(css("html"))
+}
 
 test "every amount is whole and inside its card or column, at any width from 320 px" {
   set_time_limit(120s)
@@ -92,20 +101,10 @@ test "every amount is whole and inside its card or column, at any width from 320
   }
 }
 
-fn expect_statement_fits(tab: BrowserTab) {
-  expect_inside(tab, ".working dd", ".working")
-  for frames in ["td.numeric", ".data-table", ".statement"] {
-    expect_inside(tab, "td .amount", frames)
-  }
-
-  expect not tab.overflows_horizontally(css("html"))
-}
-
-test "so is the largest amount in the preview of a paste" {
+test "the largest amount is whole and inside its line in the preview of a paste" {
   set_time_limit(120s)
   tab = open_saved(full_lists("NOK", 100, false))
   tab.resize(320, 700)
-  tab.click("Paste Ann's list")
-  tab.paste("One item to a line", "Oct 3, Boots returned, -9999999.99")
+  preview_list(tab, "Ann", "Oct 3, Boots returned, -9999999.99")
   expect_inside(tab, ".preview .amount", ".preview small")
 }

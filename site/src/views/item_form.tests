@@ -6,6 +6,17 @@ import ../visits {
 
 with test_tabs
 
+// Ann's bill is agreed, and the form of Bo's second listing of it is open.
+fn edit_a_second_listing() -> BrowserTab {
+  var ledger = ann_and_bo()
+  enter(edit ledger, :left, "2026-10-06", "Dentist", 18_500, mark: :agreed, category: school)
+  enter(edit ledger, :right, "2026-10-08", "Dentist, Leo", 18_500, category: school)
+  tab = open_saved(ledger)
+  tab.click("Count Ann's")
+  choose(tab, "Dentist, Leo", "Edit")
+  tab
+}
+
 test "a new item is open until it's agreed" {
   tab = open_fresh()
   add_item(tab, "Bo", "Shoes", "$1,000.01", "2026-11-02")
@@ -50,6 +61,18 @@ test "Save and add another, pressed twice, adds one item" {
   expect text_of(tab, ".headline") == "Shoes $20.00"
 }
 
+test "an agreed item stays agreed if it's renamed, but not if its amount changes" {
+  tab = open_example()
+  choose(tab, "Mia's braces 2/3", "Edit")
+  tab.type("What it was for", "Braces")
+  tab.click("Save")
+  expect agreed(tab) == "Sam owes Alex $217.01" and row_text(tab, "Braces", ".badge") == ""
+  choose(tab, "Braces", "Edit")
+  tab.type("Amount", "4500")
+  tab.click("Save")
+  expect agreed(tab) == "Sam owes Alex $37.01"
+}
+
 test "an insurer's refund to the parent who didn't pay goes back in the original shares" {
   tab = open_example()
   tab.click("Add to Sam's list")
@@ -65,32 +88,11 @@ test "an insurer's refund to the parent who didn't pay goes back in the original
   expect agreed(tab) == "Sam owes Alex $577.01"
 }
 
-test "an agreed item stays agreed if it's renamed, but not if its amount changes" {
-  tab = open_example()
-  choose(tab, "Mia's braces 2/3", "Edit")
-  tab.type("What it was for", "Braces")
-  tab.click("Save")
-  expect agreed(tab) == "Sam owes Alex $217.01" and row_text(tab, "Braces", ".badge") == ""
-  choose(tab, "Braces", "Edit")
-  tab.type("Amount", "4500")
-  tab.click("Save")
-  expect agreed(tab) == "Sam owes Alex $37.01"
-}
-
-test "consent can be noted in the form" {
-  tab = open_example()
-  choose(tab, "Ski weekend", "Edit")
-  tab.click("Both consented beforehand (needed over $250.00 in all)")
-  tab.click("Save")
-  expect tab.is_visible("Agree: Ski weekend") and tab.is_visible("Questioned: Ski weekend")
-}
-
-test "a form closes if another tab swaps the sides under it" {
-  first = open_fresh()
-  first.click("Add to Ann's list")
-  expect first.count(css("dialog")) == 1
-  open_tab("/").click("Swap sides")
-  expect first.count(css("dialog")) == 0
+test "a refund whose cost isn't listed is told how to add it" {
+  tab = open_fresh()
+  tab.click("Add to Bo's list")
+  tab.type("Kind", "A refund")
+  expect tab.has_text(css("dialog"), "A refund counts once it's linked to its cost.")
 }
 
 test "an installment that's moved to another cost leaves its first one behind" {
@@ -102,11 +104,12 @@ test "an installment that's moved to another cost leaves its first one behind" {
   expect agreed(tab) == "Sam owes Alex $37.01"
 }
 
-test "a refund whose cost isn't listed is told how to add it" {
-  tab = open_fresh()
-  tab.click("Add to Bo's list")
-  tab.type("Kind", "A refund")
-  expect tab.has_text(css("dialog"), "A refund counts once it's linked to its cost.")
+test "consent can be noted in the form" {
+  tab = open_example()
+  choose(tab, "Ski weekend", "Edit")
+  tab.click("Both consented beforehand (needed over $250.00 in all)")
+  tab.click("Save")
+  expect tab.is_visible("Agree: Ski weekend") and tab.is_visible("Questioned: Ski weekend")
 }
 
 test "an installment that's added in the form has its cost's consent, and the next item doesn't" {
@@ -136,16 +139,6 @@ test "an installment that's made a cost of its own leaves the consent behind" {
   }
 
   expect row_text(tab, "Mia's braces 2/3", ".badge") == "No prior consent noted"
-}
-
-test "a form closes if another tab removes its category" {
-  first = open_fresh()
-  first.click("Add to Ann's list")
-  second = open_tab("/")
-  second.click("Agreement")
-  expect first.count(css("dialog")) == 1
-  second.click("Remove Health")
-  expect first.count(css("dialog")) == 0
 }
 
 test "a cost keeps its consent when it's linked in the form to one that has none" {
@@ -184,29 +177,6 @@ test "a link has either item's consent, and a cost that's only tried leaves no t
     == if is_linked { "Activities" } else { "School" }
 }
 
-test "a form that was left open doesn't undo another tab's correction" {
-  first = open_example()
-  second = open_tab("/")
-  choose(first, "Piano lessons", "Edit")
-  choose(second, "Piano lessons", "Edit")
-  second.type("Amount", "140")
-  second.click("Save")
-  first.type("What it was for", "Piano")
-  first.click("Save")
-  expect text_of(second, "[data-title^=Piano] .amount") == "$140.00"
-}
-
-test "a form that was left open doesn't replace an item that has been given its id" {
-  first = open_example()
-  second = open_tab("/")
-  add_item(second, "Alex", "Shoes", "50", "2026-11-02")
-  choose(first, "Shoes", "Edit")
-  second.click("Undo")
-  add_item(second, "Sam", "Camp", "500", "2026-11-03")
-  first.click("Save")
-  expect row_text(second, "Camp", ".amount") == "$500.00"
-}
-
 test "a second listing that's made a cost of its own in the form gets its consent back" {
   tab = open_example()
   choose(tab, "Dentist, Leo", "Edit")
@@ -219,17 +189,6 @@ test "a second listing that's made a cost of its own in the form gets its consen
   tab.click("Save")
   expect row_text(tab, "Dentist, Leo", ".about") == "School"
   expect row_text(tab, "Dentist, Leo", ".badge") == ""
-}
-
-// Ann's bill is agreed, and the form of Bo's second listing of it is open.
-fn edit_a_second_listing() -> BrowserTab {
-  var ledger = ann_and_bo()
-  enter(edit ledger, :left, "2026-10-06", "Dentist", 18_500, mark: :agreed, category: school)
-  enter(edit ledger, :right, "2026-10-08", "Dentist, Leo", 18_500, category: school)
-  tab = open_saved(ledger)
-  tab.click("Count Ann's")
-  choose(tab, "Dentist, Leo", "Edit")
-  tab
 }
 
 test "a second listing whose figures are changed counts again, as its form says beforehand" {
@@ -260,4 +219,45 @@ test "a pair outlasts a new title for its second listing, and new figures for it
   tab.type("Amount", "815")
   tab.click("Save")
   expect row_text(tab, "Checkup", ".about") == "Listed twice, and counted once"
+}
+
+test "a form closes if another tab swaps the sides under it" {
+  first = open_fresh()
+  first.click("Add to Ann's list")
+  expect first.count(css("dialog")) == 1
+  open_tab("/").click("Swap sides")
+  expect first.count(css("dialog")) == 0
+}
+
+test "a form closes if another tab removes its category" {
+  first = open_fresh()
+  first.click("Add to Ann's list")
+  second = open_tab("/")
+  second.click("Agreement")
+  expect first.count(css("dialog")) == 1
+  second.click("Remove Health")
+  expect first.count(css("dialog")) == 0
+}
+
+test "a form that was left open doesn't undo another tab's correction" {
+  first = open_example()
+  second = open_tab("/")
+  choose(first, "Piano lessons", "Edit")
+  choose(second, "Piano lessons", "Edit")
+  second.type("Amount", "140")
+  second.click("Save")
+  first.type("What it was for", "Piano")
+  first.click("Save")
+  expect text_of(second, "[data-title^=Piano] .amount") == "$140.00"
+}
+
+test "a form that was left open doesn't replace an item that has been given its id" {
+  first = open_example()
+  second = open_tab("/")
+  add_item(second, "Alex", "Shoes", "50", "2026-11-02")
+  choose(first, "Shoes", "Edit")
+  second.click("Undo")
+  add_item(second, "Sam", "Camp", "500", "2026-11-03")
+  first.click("Save")
+  expect row_text(second, "Camp", ".amount") == "$500.00"
 }

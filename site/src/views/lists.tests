@@ -1,8 +1,8 @@
 import test_tabs { css, open_tab }
 import ../rules/fixtures { enter, link_and_agree }
 import ../visits {
-  add_item, agreed, choose, equal_shares, open_example, open_fresh, open_range, open_saved,
-  row_text, text_of,
+  add_item, agreed, choose, edit_field, equal_shares, open_example, open_fresh, open_range,
+  open_saved, row_text, text_of,
 }
 
 with test_tabs
@@ -73,9 +73,7 @@ test "a refund is flagged if it's more than was paid, or if its cost isn't agree
   expect row_text(tab, "Camp refund", ".badge") == "Refunds are more than was paid"
   expect agreed(tab) == "Nothing is owed"
 
-  choose(tab, "Camp refund", "Edit")
-  tab.type("Amount", "50")
-  tab.click("Save")
+  edit_field(tab, "Camp refund", "Amount", "50")
   tab.click("Agree: Camp refund")
   tab.click("Question: Camp")
   tab.click("Mark as questioned")

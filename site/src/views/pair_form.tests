@@ -5,8 +5,8 @@ import ../rules/expenses { Mark }
 import ../rules/fixtures { amend, enter, health, link_and_agree, school }
 import ../rules/ledger { Ledger }
 import ../visits {
-  agreed, choose, close_quarter, equal_shares, january_8, open_range, open_saved, paste_list,
-  row_text, text_of,
+  activities, agreed, choose, close_quarter, equal_shares, january_8, open_range, open_saved,
+  other_costs, paste_list, row_text, text_of,
 }
 
 with test_tabs
@@ -28,11 +28,16 @@ fn pick(tab: BrowserTab, title: Str) { tab.click(css(".offered label", showing: 
 
 fn count(tab: BrowserTab, title: Str) { tab.click(css(".counting label", showing: title)) }
 
-// Fills in the form from the visit's menu, and doesn't save it.
-fn fill_in(tab: BrowserTab, counting: Str) {
-  choose(tab, visit, same_bill)
-  pick(tab, bill)
-  count(tab, counting)
+// Fills in the form from the menu of `own`, and doesn't save it.
+fn fill_in(tab: BrowserTab, counted: Str, own: Str = visit, other: Str = bill) {
+  choose(tab, own, same_bill)
+  pick(tab, other)
+  count(tab, counted)
+}
+
+fn pair_up(tab: BrowserTab, second: Str, counted: Str) {
+  fill_in(tab, counted, own: second, other: counted)
+  tab.click(save)
 }
 
 fn offers_pairing(tab: BrowserTab, title: Str) -> Bool {
@@ -41,6 +46,26 @@ fn offers_pairing(tab: BrowserTab, title: Str) -> Bool {
   expect tab.is_visible("Delete")
   tab.press("escape")
   is_offered
+}
+
+fn with_others() -> Ledger {
+  var ledger = er_bills()
+  enter(edit ledger, :left, "2026-10-22", "Copay", 3500, mark: :agreed)
+  camp = enter(edit ledger, :right, "2026-08-03", "Camp", 40_000, mark: :agreed)
+  enter(edit ledger, :right, "2026-10-21", "Shoes", 6000, mark: :withdrawn)
+  refund = enter(edit ledger, :right, "2026-10-20", "Money back", -5000)
+  link_and_agree(edit ledger, refund, camp)
+  ledger
+}
+
+// Bo bears 80% of the $1,900 that it comes to, and passes on any refund that he was sent.
+fn open_surgery() -> BrowserTab {
+  var ledger = equal_shares()
+  amend(edit ledger, terms => terms.left_share = 2000)
+  surgery = enter(edit ledger, :left, "2026-10-05", "Noah surgery", 200_000, mark: :agreed)
+  refund = enter(edit ledger, :left, "2026-11-02", "Surgery refund", -10_000)
+  link_and_agree(edit ledger, refund, surgery)
+  open_saved(ledger)
 }
 
 test "a bill that's paired by hand counts once, for the parent who's chosen, from either menu" {
@@ -64,6 +89,32 @@ test "a bill that's paired by hand counts once, for the parent who's chosen, fro
   tab.click("Swap sides")
   tab.reload()
   expect agreed(tab) == debt and row_text(tab, second, ".about") == "Listed twice, and counted once"
+}
+
+test "the form offers the other items of the same kind that may count, likeliest first" {
+  tab = open_saved(with_others())
+  expect offers_pairing(tab, "Copay")
+  expect not offers_pairing(tab, "Shoes") and not offers_pairing(tab, "Money back")
+  choose(tab, visit, same_bill)
+  expect tab.texts(css(".offered label")) == [
+    "Noah ER bill Bo · Nov 25, 2026 $1,240.50",
+    "Copay Ann · Oct 22, 2026 $35.00",
+    "Camp Bo · Aug 3, 2026 $400.00",
+  ]
+}
+
+test "picking another listing clears the choice of which counts, and cancelling changes nothing" {
+  tab = open_saved(with_others())
+  before = tab.stored(:unsent, "ledger")
+  fill_in(tab, visit)
+  pick(tab, "Copay")
+  expect tab.is_disabled(save) and tab.count(css(".counting input:checked")) == 0
+  count(tab, "Copay")
+  if each(true, false) { tab.click("Cancel") } else { tab.press("escape") }
+  expect tab.stored(:unsent, "ledger") == before and tab.is_disabled("Undo")
+
+  choose(tab, visit, same_bill)
+  expect tab.is_disabled(save) and tab.count(css("dialog input:checked")) == 0
 }
 
 test "an agreed bill isn't agreed twice, and one undo takes back all that saving did" {
@@ -109,42 +160,6 @@ test "the form says if the pair will put an agreed listing under other terms" {
   expect agreed(tab) == "Bo owes Ann $50.00" and tab.is_visible("Agree: {bill}")
 }
 
-fn with_others() -> Ledger {
-  var ledger = er_bills()
-  enter(edit ledger, :left, "2026-10-22", "Copay", 3500, mark: :agreed)
-  camp = enter(edit ledger, :right, "2026-08-03", "Camp", 40_000, mark: :agreed)
-  enter(edit ledger, :right, "2026-10-21", "Shoes", 6000, mark: :withdrawn)
-  refund = enter(edit ledger, :right, "2026-10-20", "Money back", -5000)
-  link_and_agree(edit ledger, refund, camp)
-  ledger
-}
-
-test "the form offers the other items of the same kind that may count, likeliest first" {
-  tab = open_saved(with_others())
-  expect offers_pairing(tab, "Copay")
-  expect not offers_pairing(tab, "Shoes") and not offers_pairing(tab, "Money back")
-  choose(tab, visit, same_bill)
-  expect tab.texts(css(".offered label")) == [
-    "Noah ER bill Bo · Nov 25, 2026 $1,240.50",
-    "Copay Ann · Oct 22, 2026 $35.00",
-    "Camp Bo · Aug 3, 2026 $400.00",
-  ]
-}
-
-test "picking another listing clears the choice of which counts, and cancelling changes nothing" {
-  tab = open_saved(with_others())
-  before = tab.stored(:unsent, "ledger")
-  fill_in(tab, visit)
-  pick(tab, "Copay")
-  expect tab.is_disabled(save) and tab.count(css(".counting input:checked")) == 0
-  count(tab, "Copay")
-  if each(true, false) { tab.click("Cancel") } else { tab.press("escape") }
-  expect tab.stored(:unsent, "ledger") == before and tab.is_disabled("Undo")
-
-  choose(tab, visit, same_bill)
-  expect tab.is_disabled(save) and tab.count(css("dialog input:checked")) == 0
-}
-
 test "two bills that were both counted can still be paired by hand" {
   var ledger = equal_shares()
   enter(edit ledger, :left, "2026-10-20", visit, 124_050, mark: :agreed)
@@ -156,97 +171,23 @@ test "two bills that were both counted can still be paired by hand" {
   expect agreed(tab) == "Bo owes Ann $620.25"
 }
 
-test "a pair that was made by hand comes apart, and the refund goes back with its bill" {
-  var ledger = er_bills()
-  refund = enter(edit ledger, :right, "2026-12-10", "Insurer", -20_000)
-  link_and_agree(edit ledger, refund, ledger.items()[1].id)
-  tab = open_saved(ledger)
-  expect agreed(tab) == "Bo owes Ann $100.00"
-  fill_in(tab, visit)
-  tab.click(save)
-  expect agreed(tab) == "Bo owes Ann $720.25"
-
-  choose(tab, bill, "It isn't the same bill")
-  expect row_text(tab, "Insurer", ".about") == "Health · Refund of “{bill}”"
-  tab.click("Agree: {bill}")
-  expect agreed(tab) == "Bo owes Ann $100.00"
-}
-
-test "a pair in a closed quarter leaves its statement alone, and is a change on the next" {
-  tab = open_saved(er_bills())
-  close_quarter(tab)
-  kept = text_of(tab, ".statement")
-  tab.click("Lists")
-  fill_in(tab, visit)
-  tab.click(save)
-  tab.click("Statement")
-  expect agreed(tab) == "Nothing is owed" and text_of(tab, ".statement") == kept
-
-  tab.click("Next quarter")
-  expect tab.texts(css(".working div")) == [
-    "Brought forward, as closed $0.00",
-    "Noah ER bill Nov 25, 2026 · no longer agreed $620.25",
-    "Bo owes Ann $620.25",
-  ]
-}
-
-test "the form isn't saved if another tab has changed either listing, and says so" {
+test "a second listing that was paired by hand is asked about when its list is pasted again" {
   set_time_limit(120s)
-  (changed, choice) = (each(visit, bill, "Copay"), each("Withdraw", "Delete", "Agreed"))
-  first = open_saved(with_others())
-  second = open_tab("/")
-  fill_in(first, bill)
-  if choice == "Agreed" {
-    second.click("Agreed: {changed}")
-  } else {
-    choose(second, changed, choice)
-  }
+  tab = open_saved(equal_shares())
+  bos_list = "Nov 25, {bill}, 1240.50\nDec 1, Shoes, 60"
+  paste_list(tab, "Ann", "Oct 20, {visit}, 1240.50")
+  paste_list(tab, "Bo", bos_list)
+  pair_up(tab, bill, visit)
+  tab.click("Agree 2 unflagged items")
+  expect agreed(tab) == "Bo owes Ann $590.25"
 
-  before = text_of(second, ".lists")
-  if not first.is_disabled(save) { first.click(save) }
-
-  if changed == "Copay" {
-    expect row_text(second, visit, ".about") == "Listed twice, and counted once"
-  } else {
-    expect text_of(second, ".lists") == before
-      and first.has_text(css("dialog .alert"), "another tab")
-  }
-}
-
-test "the form fits a phone, with many items and a long title" {
-  set_time_limit(120s)
-  var ledger = er_bills(bos: :unreviewed)
-  for i in 1..=20 {
-    enter(edit ledger, :left, "2026-08-03", "Ski-weekend-".repeat(10), 100 * i)
-  }
-
-  tab = open_saved(ledger)
-  tab.resize(360, 740)
-  fill_in(tab, bill)
-  for part in ["html", "dialog", ".offered"] { expect not tab.overflows_horizontally(css(part)) }
-  expect tab.bounding_box(css(".counting label", showing: bill)).height >= 44
-  button = tab.bounding_box(save)
-  expect button.y + button.height <= 740
-}
-
-const activities = 3
-const other_costs = 5
-
-fn pair_up(tab: BrowserTab, second: Str, counted: Str) {
-  choose(tab, second, same_bill)
-  pick(tab, counted)
-  count(tab, counted)
-  tab.click(save)
-}
-
-// Bo bears 80% of the $1,900 that it comes to, and passes on any refund that he was sent.
-fn open_surgery() -> BrowserTab {
-  var ledger = equal_shares()
-  amend(edit ledger, terms => terms.left_share = 2000)
-  surgery = enter(edit ledger, :left, "2026-10-05", "Noah surgery", 200_000, mark: :agreed)
-  refund = enter(edit ledger, :left, "2026-11-02", "Surgery refund", -10_000)
-  link_and_agree(edit ledger, refund, surgery)
-  open_saved(ledger)
+  paste_list(tab, "Bo", bos_list)
+  expect tab.count(css(".suggestion")) == 2
+  expect tab.texts(css(".item-row:has(.badge) .headline"))
+    == ["{visit} $1,240.50", "{bill} $1,240.50", "Shoes $60.00", "Shoes $60.00"]
+  tab.click("Count Ann's")
+  tab.click("Yes, count it once")
+  expect agreed(tab) == "Bo owes Ann $590.25" and open_range(tab) == "Nothing to discuss"
 }
 
 test "a cost stays agreed and in its category when its refund is paired by hand" {
@@ -258,13 +199,32 @@ test "a cost stays agreed and in its category when its refund is paired by hand"
   expect agreed(tab) == "Bo owes Ann $1,620.00" and open_range(tab) == "Nothing to discuss"
 }
 
-test "so it does when the refund is paired from the page's question" {
+test "a cost stays agreed and in its category when its refund is paired from the page's question" {
   tab = open_surgery()
   paste_list(tab, "Bo", "Nov 3, Surgery refund check, -100")
   tab.click("Count Bo's")
   expect agreed(tab) == "Bo owes Ann $1,600.00"
   tab.click("Agree: Surgery refund check")
   expect agreed(tab) == "Bo owes Ann $1,620.00"
+}
+
+test "a cost keeps its consent flag when its refund is paired with one that has no cost" {
+  var ledger = equal_shares()
+  amend(edit ledger, terms => terms.left_share = 8000)
+  ledger.save_category(Category { id: activities, name: "Activities", consent_over: 25_000 })
+  camp =
+    enter(edit ledger, :left, "2026-10-01", "Camp", 40_000, mark: :agreed, category: activities)
+  refund = enter(edit ledger, :left, "2026-10-20", "Money back", -10_000)
+  link_and_agree(edit ledger, refund, camp)
+  enter(edit ledger, :right, "2026-12-20", "Cheque", -10_000, mark: :agreed, category: health)
+
+  tab = open_saved(ledger)
+  pair_up(tab, "Money back", "Cheque")
+  expect row_text(tab, "Camp", ".about") == "Activities" and tab.is_visible("Agreed: Camp")
+  expect row_text(tab, "Camp", ".badge") == "No prior consent noted"
+  expect agreed(tab) == "Bo owes Ann $200.00"
+  tab.click("Agree: Cheque")
+  expect agreed(tab) == "Bo owes Ann $250.00"
 }
 
 test "of two costs that start on one date, a pair has the category of the one entered first" {
@@ -309,6 +269,40 @@ test "pairing the refunds of two costs makes the later cost an installment of th
   expect tab.is_visible("Agree: Camp") and agreed(tab) == "Bo owes Ann $1,520.00"
 }
 
+test "a pair that was made by hand comes apart, and the refund goes back with its bill" {
+  var ledger = er_bills()
+  refund = enter(edit ledger, :right, "2026-12-10", "Insurer", -20_000)
+  link_and_agree(edit ledger, refund, ledger.items()[1].id)
+  tab = open_saved(ledger)
+  expect agreed(tab) == "Bo owes Ann $100.00"
+  fill_in(tab, visit)
+  tab.click(save)
+  expect agreed(tab) == "Bo owes Ann $720.25"
+
+  choose(tab, bill, "It isn't the same bill")
+  expect row_text(tab, "Insurer", ".about") == "Health · Refund of “{bill}”"
+  tab.click("Agree: {bill}")
+  expect agreed(tab) == "Bo owes Ann $100.00"
+}
+
+test "a pair in a closed quarter leaves its statement alone, and is a change on the next" {
+  tab = open_saved(er_bills())
+  close_quarter(tab)
+  kept = text_of(tab, ".statement")
+  tab.click("Lists")
+  fill_in(tab, visit)
+  tab.click(save)
+  tab.click("Statement")
+  expect agreed(tab) == "Nothing is owed" and text_of(tab, ".statement") == kept
+
+  tab.click("Next quarter")
+  expect tab.texts(css(".working div")) == [
+    "Brought forward, as closed $0.00",
+    "Noah ER bill Nov 25, 2026 · no longer agreed $620.25",
+    "Bo owes Ann $620.25",
+  ]
+}
+
 test "pairing an installment leaves a closed quarter alone, and each gets its category back" {
   set_time_limit(120s)
   var ledger = equal_shares()
@@ -336,40 +330,41 @@ test "pairing an installment leaves a closed quarter alone, and each gets its ca
   expect agreed(tab) == "Bo owes Ann $1,100.00"
 }
 
-test "a cost keeps its consent flag when its refund is paired with one that has no cost" {
-  var ledger = equal_shares()
-  amend(edit ledger, terms => terms.left_share = 8000)
-  ledger.save_category(Category { id: activities, name: "Activities", consent_over: 25_000 })
-  camp =
-    enter(edit ledger, :left, "2026-10-01", "Camp", 40_000, mark: :agreed, category: activities)
-  refund = enter(edit ledger, :left, "2026-10-20", "Money back", -10_000)
-  link_and_agree(edit ledger, refund, camp)
-  enter(edit ledger, :right, "2026-12-20", "Cheque", -10_000, mark: :agreed, category: health)
+test "the form isn't saved if another tab has changed either listing, and says so" {
+  set_time_limit(120s)
+  (changed, choice) = (each(visit, bill, "Copay"), each("Withdraw", "Delete", "Agreed"))
+  first = open_saved(with_others())
+  second = open_tab("/")
+  fill_in(first, bill)
+  if choice == "Agreed" {
+    second.click("Agreed: {changed}")
+  } else {
+    choose(second, changed, choice)
+  }
 
-  tab = open_saved(ledger)
-  pair_up(tab, "Money back", "Cheque")
-  expect row_text(tab, "Camp", ".about") == "Activities" and tab.is_visible("Agreed: Camp")
-  expect row_text(tab, "Camp", ".badge") == "No prior consent noted"
-  expect agreed(tab) == "Bo owes Ann $200.00"
-  tab.click("Agree: Cheque")
-  expect agreed(tab) == "Bo owes Ann $250.00"
+  before = text_of(second, ".lists")
+  if not first.is_disabled(save) { first.click(save) }
+
+  if changed == "Copay" {
+    expect row_text(second, visit, ".about") == "Listed twice, and counted once"
+  } else {
+    expect text_of(second, ".lists") == before
+      and first.has_text(css("dialog .alert"), "another tab")
+  }
 }
 
-test "a second listing that was paired by hand is asked about when its list is pasted again" {
+test "the form fits a phone, with many items and a long title" {
   set_time_limit(120s)
-  tab = open_saved(equal_shares())
-  bos_list = "Nov 25, {bill}, 1240.50\nDec 1, Shoes, 60"
-  paste_list(tab, "Ann", "Oct 20, {visit}, 1240.50")
-  paste_list(tab, "Bo", bos_list)
-  pair_up(tab, bill, visit)
-  tab.click("Agree 2 unflagged items")
-  expect agreed(tab) == "Bo owes Ann $590.25"
+  var ledger = er_bills(bos: :unreviewed)
+  for i in 1..=20 {
+    enter(edit ledger, :left, "2026-08-03", "Ski-weekend-".repeat(10), 100 * i)
+  }
 
-  paste_list(tab, "Bo", bos_list)
-  expect tab.count(css(".suggestion")) == 2
-  expect tab.texts(css(".item-row:has(.badge) .headline"))
-    == ["{visit} $1,240.50", "{bill} $1,240.50", "Shoes $60.00", "Shoes $60.00"]
-  tab.click("Count Ann's")
-  tab.click("Yes, count it once")
-  expect agreed(tab) == "Bo owes Ann $590.25" and open_range(tab) == "Nothing to discuss"
+  tab = open_saved(ledger)
+  tab.resize(360, 740)
+  fill_in(tab, bill)
+  for part in ["html", "dialog", ".offered"] { expect not tab.overflows_horizontally(css(part)) }
+  expect tab.bounding_box(css(".counting label", showing: bill)).height >= 44
+  button = tab.bounding_box(save)
+  expect button.y + button.height <= 740
 }

@@ -1,6 +1,6 @@
 import test_tabs { css }
 import ../rules/fixtures { amend, ann_and_bo }
-import ../visits { open_fresh, open_saved, row_text, text_of }
+import ../visits { open_fresh, open_saved, paste_list, preview_list, row_text, text_of }
 
 with test_tabs
 
@@ -27,9 +27,9 @@ test "a pasted list is previewed, and what can't be read is kept to be mended" {
 
 test "the preview says what's amiss with each line, and adding goes to the latest quarter" {
   tab = open_fresh()
-  tab.click("Paste Ann's list")
-  tab.paste(
-    "One item to a line",
+  preview_list(
+    tab,
+    "Ann",
     """
       2026-09-30, Books, 20
       2026-10-03, Boots refund, 40
@@ -55,18 +55,12 @@ test "the preview says what's amiss with each line, and adding goes to the lates
 // Bo's halves are 92.50 and 150. Ann's is 30, less 10 for the boots that went back.
 test "two pasted lists are paired and settled" {
   tab = open_fresh()
-  tab.click("Paste Ann's list")
-  tab.type(
-    "One item to a line",
+  paste_list(
+    tab,
+    "Ann",
     "2026-10-03, Dentist, 185\n2026-10-05, Camp deposit, 100\n2026-11-05, Camp balance, 200",
   )
-  tab.click("Add 3 items")
-  tab.click("Paste Bo's list")
-  tab.type(
-    "One item to a line",
-    "Oct 9, Dentist bill, 185\nNov 1, Boots, 60\nNov 8, Boots returned, -20",
-  )
-  tab.click("Add 3 items")
+  paste_list(tab, "Bo", "Oct 9, Dentist bill, 185\nNov 1, Boots, 60\nNov 8, Boots returned, -20")
 
   tab.click("Count Ann's")
   tab.click("Yes, link the installment")
@@ -81,8 +75,7 @@ test "figures after the amount are refused, unless they're in a category's name"
   var ledger = ann_and_bo()
   amend(edit ledger, category => category.name = "Year 4")
   tab = open_saved(ledger)
-  tab.click("Paste Bo's list")
-  tab.paste("One item to a line", "Oct 3, Lessons, 4, CHF 120\nOct 3, Books, 12, year 4")
+  preview_list(tab, "Bo", "Oct 3, Lessons, 4, CHF 120\nOct 3, Books, 12, year 4")
   expect text_of(tab, ".preview .danger") == "It has more than one amount."
   tab.click("Add 1 item")
   expect row_text(tab, "Books", ".about") == "Year 4"
@@ -90,8 +83,7 @@ test "figures after the amount are refused, unless they're in a category's name"
 
 test "the preview says that a category is unknown, until one is chosen" {
   tab = open_fresh()
-  tab.click("Paste Ann's list")
-  tab.paste("One item to a line", "Oct 5, Copay, 35, Medical\nOct 6, Bus, 9, Travel")
+  preview_list(tab, "Ann", "Oct 5, Copay, 35, Medical\nOct 6, Bus, 9, Travel")
   expect tab.value("Category of Copay") == tab.value("Category of Bus")
   expect text_of(tab, ".preview .warning")
     == "There's no category “Medical”. | There's no category “Travel”."
@@ -104,8 +96,7 @@ test "the preview says that a category is unknown, until one is chosen" {
 test "a pasted item is in the category that its line names, or else the preview says so" {
   named = each("", "Health", "SCHOOL", "other", "Medical", "Heal", "Health care")
   tab = if each(true, false) { open_fresh() } else { open_saved(ann_and_bo()) }
-  tab.click("Paste Ann's list")
-  tab.paste("One item to a line", "Oct 5\tCopay\t35\t{named}")
+  preview_list(tab, "Ann", "Oct 5\tCopay\t35\t{named}")
   is_warned = tab.has_text(css(".preview"), "no category")
   tab.click("Add 1 item")
   is_as_named = named == "" or text_of(tab, ".about").lower_ascii() == named.lower_ascii()
@@ -115,15 +106,13 @@ test "a pasted item is in the category that its line names, or else the preview 
 // The page's clock is at March 1, 2027.
 test "a date with no year is after today only if the quarter on show is" {
   tab = open_fresh()
-  tab.click("Paste Ann's list")
-  tab.paste("One item to a line", "Jul 10, Camp, 1\nMar 20, Bus, 2\nDec 30, Skates, 3")
+  preview_list(tab, "Ann", "Jul 10, Camp, 1\nMar 20, Bus, 2\nDec 30, Skates, 3")
   expect text_of(tab, ".preview small")
     == "$1.00 on Jul 10, 2026 | $2.00 on Mar 20, 2027 | $3.00 on Dec 30, 2026"
   tab.click("Cancel")
 
   for _ in 0..2 { tab.click("Previous quarter") }
-  tab.click("Paste Ann's list")
-  tab.paste("One item to a line", "Nov 3, Piano, 4")
+  preview_list(tab, "Ann", "Nov 3, Piano, 4")
   expect text_of(tab, "h1") == "Jul–Sep 2026"
   expect text_of(tab, ".preview small") == "$4.00 on Nov 3, 2026"
 }

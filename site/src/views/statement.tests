@@ -6,7 +6,8 @@ import ../rules/expenses { Mark }
 import ../rules/fixtures { amend, ann_and_bo, enter, link_and_agree }
 import ../rules/starting
 import ../visits {
-  add_item, agreed, choose, open_example, open_fresh, open_range, open_saved, row_text, text_of,
+  add_item, agreed, choose, open_example, open_fresh, open_range, open_saved, paste_list, row_text,
+  text_of,
 }
 
 with test_tabs
@@ -51,6 +52,19 @@ test "the statement is word for word the same after a swap" {
   tab.click("Swap sides")
   tab.click("Statement")
   expect before.contains("$217.01") and text_of(tab, ".statement") == before
+}
+
+test "the copied text is the same after a swap, even if nothing is owed" {
+  tab = open_example()
+  if each(true, false) { tab.click("Previous quarter") }
+  tab.click("Statement")
+  tab.click("Copy as text")
+  before = tab.copied()
+  tab.click("Lists")
+  tab.click("Swap sides")
+  tab.click("Statement")
+  tab.click("Copy as text")
+  expect tab.copied() == before
 }
 
 test "the next quarter brings forward the debt and the open items" {
@@ -106,12 +120,7 @@ test "the statement can be copied as text" {
 
 test "a long statement has every row" {
   tab = open_fresh()
-  tab.click("Paste Ann's list")
-  tab.paste(
-    "One item to a line",
-    List.filled_by(120, i => "2026-10-01, Lunch, {2 * (i + 1)}").join("\n"),
-  )
-  tab.click("Add 120 items")
+  paste_list(tab, "Ann", List.filled_by(120, i => "2026-10-01, Lunch, {2 * (i + 1)}").join("\n"))
   tab.click("Agree 120 unflagged items")
   tab.click("Statement")
   expect tab.count(css(".part-agreed b")) == 120
@@ -155,19 +164,6 @@ test "a withdrawn item is listed as not counted" {
   expect tab.texts(css(".part-left_out .remarks"))[0] == "Withdrawn"
 }
 
-test "the copied text is the same after a swap, even if nothing is owed" {
-  tab = open_example()
-  if each(true, false) { tab.click("Previous quarter") }
-  tab.click("Statement")
-  tab.click("Copy as text")
-  before = tab.copied()
-  tab.click("Lists")
-  tab.click("Swap sides")
-  tab.click("Statement")
-  tab.click("Copy as text")
-  expect tab.copied() == before
-}
-
 // The page doesn't offer to agree such a refund, but a file can have one.
 test "an agreed refund that has no cost is listed as not counted" {
   var ledger = starting.example()
@@ -196,9 +192,7 @@ test "there's nothing to discuss only once each question is answered and each re
   tab.click("Lists")
   tab.click("Yes, count it once")
   expect agreed(tab) == "Bo owes Ann $92.50" and open_range(tab) == "Nothing to discuss"
-  tab.click("Paste Ann's list")
-  tab.paste("One item to a line", "2026-12-06, Aetna, -80")
-  tab.click("Add 1 item")
+  paste_list(tab, "Ann", "2026-12-06, Aetna, -80")
   expect open_range(tab) == "1 refund isn't linked to a cost"
 }
 
@@ -232,7 +226,7 @@ test "an installment says so if its shares come from a questioned or withdrawn p
   expect (tab.copied() else "").lines().has(if remark == "" { line } else { "{line}. {remark}" })
 }
 
-test "so does one that it puts under another year's cap, which can still be agreed with the rest" {
+test "an installment says so if a withdrawn payment puts it under another year's cap" {
   var ledger = ann_and_bo()
   amend(edit ledger, health => health.caps.right = Cap { limit: 10_000 })
   deposit = enter(edit ledger, :left, "2026-12-20", "Braces deposit", 100, mark: :withdrawn)

@@ -2,11 +2,29 @@ import test_tabs { BrowserTab, css }
 import ../rules/agreement { Category }
 import ../rules/fixtures { amend, ann_and_bo, enter, link_and_agree, school }
 import ../visits {
-  add_item, agreed, choose, open_example, open_fresh, open_range, open_saved, paste_list, row_text,
-  text_of, equal_shares,
+  add_item, agreed, choose, edit_field, equal_shares, open_example, open_fresh, open_range,
+  open_saved, paste_list, row_text, text_of,
 }
 
 with test_tabs
+
+const twice = "May be listed twice"
+const one_bill = "Is this one bill, listed twice?"
+
+// Each is under the threshold for consent, and together they're over it.
+fn open_deposit_and_balance() -> BrowserTab {
+  var ledger = ann_and_bo()
+  activities = ledger.save_category(Category { id: 0, name: "Activities", consent_over: 25_000 })
+  enter(edit ledger, :left, "2026-10-06", "Camp deposit", 20_000, category: activities)
+  enter(edit ledger, :right, "2026-10-08", "Camp balance", 20_000, category: activities)
+  open_saved(ledger)
+}
+
+// Bo's listing of a title that both parents have.
+fn edit_bos(tab: BrowserTab, title: Str) {
+  tab.click(css(".right [aria-label=\"More: {title}\"]"))
+  tab.click("Edit")
+}
 
 test "a bill that's on both lists is counted once, for the parent who's chosen" {
   tab = open_example()
@@ -18,33 +36,6 @@ test "a bill that's on both lists is counted once, for the parent who's chosen" 
   expect open_range(tab) == "From Alex owing $21.43 to Sam owing $531.01"
 }
 
-test "two bills that only look alike both count, and aren't asked about again" {
-  tab = open_example()
-  tab.click("Count both")
-  tab.reload()
-  expect tab.count(css(".suggestion")) == 2 and tab.is_visible("Agree 3 unflagged items")
-}
-
-test "a linked installment has the consent that was given for its cost" {
-  tab = open_example()
-  tab.click("Yes, link the installment")
-  expect row_text(tab, "Mia's braces 3/3", ".about") == "Health · Installment of “Mia's braces 1/3”"
-  tab.click("Agree: Mia's braces 3/3")
-  expect agreed(tab) == "Sam owes Alex $397.01"
-}
-
-// Childcare has been 60/40 since October, but the club was paid for in September.
-test "a linked refund is split by the shares that its cost had" {
-  tab = open_example()
-  refund = "After-school club, week closed"
-  expect tab.is_disabled("Agree: {refund}")
-  tab.click("Yes, link the refund")
-  expect tab.is_visible("With 6 items still open") and tab.count(css(".caveat")) == 0
-  tab.click("Agree: {refund}")
-  expect row_text(tab, refund, ".shares p") == "Alex 50% −$40.00 | Sam 50% −$40.00"
-  expect agreed(tab) == "Sam owes Alex $257.01"
-}
-
 test "a bill that's typed twice on one list is counted once" {
   tab = open_fresh()
   tab.click("Swap sides")
@@ -52,20 +43,6 @@ test "a bill that's typed twice on one list is counted once" {
   expect open_range(tab) == "Bo owes Ann between $0.00 and $50.00"
   tab.click("Yes, count it once")
   expect open_range(tab) == "Bo owes Ann between $0.00 and $25.00"
-}
-
-test "a questioned bill isn't agreed with the rest after it's been paired and taken apart" {
-  tab = open_example()
-  tab.click("Question: Dentist, Leo")
-  tab.click("A receipt would help.")
-  tab.click("Mark as questioned")
-  tab.click("Count Alex's")
-  tab.reload()
-  choose(tab, "Dentist, Leo", "It isn't the same bill")
-  tab.click("Agree 2 unflagged items")
-  expect tab.is_visible("Questioned: Dentist, Leo")
-  expect row_text(tab, "Dentist, Leo", ".question") == "“A receipt would help.”"
-  expect agreed(tab) == "Sam owes Alex $163.57"
 }
 
 // The camp cost $400, of which $100 came back. Ann paid, so Bo owes half of $300.
@@ -89,30 +66,6 @@ test "a refund that both parents listed is still asked about once its cost is pa
   expect agreed(tab) == "Bo owes Ann $150.00"
 }
 
-test "every line of a list that's pasted twice is asked about, however short its title" {
-  tab = open_fresh()
-  for _ in 0..2 {
-    tab.click("Paste Ann's list")
-    tab.paste("One item to a line", "2026-10-03, Bus, 60\n2026-10-09, GP, 45\n2026-10-20, Fees, 90")
-    tab.click("Add 3 items")
-  }
-
-  expect tab.count(css(".same_bill")) == 3
-}
-
-test "a listing that isn't the same bill after all goes back to its own category" {
-  tab = open_example()
-  choose(tab, "Dentist, Leo", "Edit")
-  tab.type("Category", "School")
-  tab.click("Save")
-  tab.click("Count Alex's")
-  tab.reload()
-  choose(tab, "Dentist, Leo", "It isn't the same bill")
-  expect row_text(tab, "Dentist, Leo", ".about") == "School"
-  expect row_text(tab, "Dentist, Leo", ".shares p") == "Alex 50% $92.50 | Sam 50% $92.50"
-  expect row_text(tab, "Dentist, Leo", ".badge") == "No prior consent noted"
-}
-
 test "the statement doesn't say that a bill is counted once if its other listing is withdrawn" {
   tab = open_example()
   tab.click("Count Alex's")
@@ -125,12 +78,11 @@ test "the statement doesn't say that a bill is counted once if its other listing
 test "a bill is said to be counted once just when it's in the agreed amount or the range" {
   set_time_limit(120s)
   tab = open_fresh()
-  tab.click("Paste Ann's list")
-  tab.paste(
-    "One item to a line",
+  paste_list(
+    tab,
+    "Ann",
     "2026-09-29, Shoes a, 50\n2026-09-30, Shoes b, 50\n2026-10-01, Shoes c, 50",
   )
-  tab.click("Add 3 items")
 
   // Shoes c becomes a second listing of b, and b becomes one of a.
   tab.click(css(".suggestion:last-child button", text: "Yes, count it once"))
@@ -149,6 +101,64 @@ test "a bill is said to be counted once just when it's in the agreed amount or t
     expect tab.has_text(css("main"), "Listed twice")
     expect tab.has_text(css("main"), "counted once") == is_counted
   }
+}
+
+test "two bills that only look alike both count, and aren't asked about again" {
+  tab = open_example()
+  tab.click("Count both")
+  tab.reload()
+  expect tab.count(css(".suggestion")) == 2 and tab.is_visible("Agree 3 unflagged items")
+}
+
+test "two bills that both count are still asked about as parts of one cost" {
+  tab = open_deposit_and_balance()
+  if each(true, false) {
+    tab.click("Count both")
+  } else {
+    tab.click("Count Ann's")
+    choose(tab, "Camp balance", "It isn't the same bill")
+  }
+
+  tab.reload()
+  expect text_of(tab, ".suggestion h2") == "Are these parts of one cost?"
+  is_one_cost = each(true, false)
+  tab.click(if is_one_cost { "Yes, link the installment" } else { "No" })
+  expect tab.texts(css(".badge"))
+    == List.filled(if is_one_cost { 2 } else { 0 }, "No prior consent noted".text())
+  expect tab.count(css(".suggestion")) == 0
+}
+
+test "a linked installment has the consent that was given for its cost" {
+  tab = open_example()
+  tab.click("Yes, link the installment")
+  expect row_text(tab, "Mia's braces 3/3", ".about") == "Health · Installment of “Mia's braces 1/3”"
+  tab.click("Agree: Mia's braces 3/3")
+  expect agreed(tab) == "Sam owes Alex $397.01"
+}
+
+// Childcare has been 60/40 since October, but the club was paid for in September.
+test "a linked refund is split by the shares that its cost had" {
+  tab = open_example()
+  refund = "After-school club, week closed"
+  expect tab.is_disabled("Agree: {refund}")
+  tab.click("Yes, link the refund")
+  expect tab.is_visible("With 6 items still open") and tab.count(css(".caveat")) == 0
+  tab.click("Agree: {refund}")
+  expect row_text(tab, refund, ".shares p") == "Alex 50% −$40.00 | Sam 50% −$40.00"
+  expect agreed(tab) == "Sam owes Alex $257.01"
+}
+
+test "a listing that isn't the same bill after all goes back to its own category" {
+  tab = open_example()
+  choose(tab, "Dentist, Leo", "Edit")
+  tab.type("Category", "School")
+  tab.click("Save")
+  tab.click("Count Alex's")
+  tab.reload()
+  choose(tab, "Dentist, Leo", "It isn't the same bill")
+  expect row_text(tab, "Dentist, Leo", ".about") == "School"
+  expect row_text(tab, "Dentist, Leo", ".shares p") == "Alex 50% $92.50 | Sam 50% $92.50"
+  expect row_text(tab, "Dentist, Leo", ".badge") == "No prior consent noted"
 }
 
 test "each bill has its own consent again once a pair is taken apart" {
@@ -188,40 +198,27 @@ test "a refund goes back to its own bill when a pair is taken apart" {
   expect agreed(tab) == "Ann owes Bo $10.00"
 }
 
-// Each is under the threshold for consent, and together they're over it.
-fn open_deposit_and_balance() -> BrowserTab {
-  var ledger = ann_and_bo()
-  activities = ledger.save_category(Category { id: 0, name: "Activities", consent_over: 25_000 })
-  enter(edit ledger, :left, "2026-10-06", "Camp deposit", 20_000, category: activities)
-  enter(edit ledger, :right, "2026-10-08", "Camp balance", 20_000, category: activities)
-  open_saved(ledger)
+test "a questioned bill isn't agreed with the rest after it's been paired and taken apart" {
+  tab = open_example()
+  tab.click("Question: Dentist, Leo")
+  tab.click("A receipt would help.")
+  tab.click("Mark as questioned")
+  tab.click("Count Alex's")
+  tab.reload()
+  choose(tab, "Dentist, Leo", "It isn't the same bill")
+  tab.click("Agree 2 unflagged items")
+  expect tab.is_visible("Questioned: Dentist, Leo")
+  expect row_text(tab, "Dentist, Leo", ".question") == "“A receipt would help.”"
+  expect agreed(tab) == "Sam owes Alex $163.57"
 }
 
-test "two bills that both count are still asked about as parts of one cost" {
-  tab = open_deposit_and_balance()
-  if each(true, false) {
-    tab.click("Count both")
-  } else {
-    tab.click("Count Ann's")
-    choose(tab, "Camp balance", "It isn't the same bill")
+test "every line of a list that's pasted twice is asked about, however short its title" {
+  tab = open_fresh()
+  for _ in 0..2 {
+    paste_list(tab, "Ann", "2026-10-03, Bus, 60\n2026-10-09, GP, 45\n2026-10-20, Fees, 90")
   }
 
-  tab.reload()
-  expect text_of(tab, ".suggestion h2") == "Are these parts of one cost?"
-  is_one_cost = each(true, false)
-  tab.click(if is_one_cost { "Yes, link the installment" } else { "No" })
-  expect tab.texts(css(".badge"))
-    == List.filled(if is_one_cost { 2 } else { 0 }, "No prior consent noted".text())
-  expect tab.count(css(".suggestion")) == 0
-}
-
-const twice = "May be listed twice"
-const one_bill = "Is this one bill, listed twice?"
-
-// Bo's listing of a title that both parents have.
-fn edit_bos(tab: BrowserTab, title: Str) {
-  tab.click(css(".right [aria-label=\"More: {title}\"]"))
-  tab.click("Edit")
+  expect tab.count(css(".same_bill")) == 3
 }
 
 test "two entries that a correction makes identical are asked about, even after a No" {
@@ -284,9 +281,7 @@ test "unlinking ends a guess that two items are one bill, but not a question abo
   paste_list(tab, "Ann", "Oct 5, Zoë piano, 40")
   paste_list(tab, "Bo", line)
   expect text_of(tab, ".suggestion h2") == one_bill
-  choose(tab, title, "Edit")
-  tab.type("Installment of", "Zoë piano, $40.00, Oct 5, 2026")
-  tab.click("Save")
+  edit_field(tab, title, "Installment of", "Zoë piano, $40.00, Oct 5, 2026")
   choose(tab, title, "Unlink from its cost")
   tab.reload()
   expect text_of(tab, ".suggestion h2") == if is_identical { one_bill } else { "" }

@@ -3,6 +3,12 @@ import ../visits { add_item, agreed, close_quarter, open_example, open_fresh, ro
 
 with test_tabs
 
+fn rename(tab: BrowserTab, left: Str, right: Str) {
+  tab.type("One parent", left)
+  tab.type("The other parent", right)
+  tab.click("Save the names")
+}
+
 test "the cards show the terms, for the same parents after a swap" {
   tab = open_example()
   tab.click("Swap sides")
@@ -102,12 +108,6 @@ test "a cap takes another figure, or none, from a year on" {
   expect text_of(tab, ".cap .muted") == "$0.00 of $400.00 | $0.00 of $800.00"
   for _ in 0..12 { tab.click("Next quarter") }
   expect text_of(tab, ".cap") == "Activities, Alex $0.00 of $400.00"
-}
-
-fn rename(tab: BrowserTab, left: Str, right: Str) {
-  tab.type("One parent", left)
-  tab.type("The other parent", right)
-  tab.click("Save the names")
 }
 
 test "neither parent can be given the other's name, so a debt is never reversed" {
