@@ -2,7 +2,7 @@
 
 This is a web page on which separated parents settle their children's costs. Each parent has kept a list of what they spent. The page pairs the two lists under the parents' own agreement, and keeps the undisputed amount apart from what still needs discussion. There's no server, and everything stays in the browser.
 
-It's written in Stet, whose pages are experimental, and it has been tried only in Chromium.
+It's written in Stet, whose pages are experimental, and has been tried only in Chromium.
 
     stet run --watch    # serves the page, and prints its address
     stet test           # checks the code and runs the tests
@@ -43,8 +43,7 @@ An *item* is one payment or refund on a list. A *cost* is a payment with its ins
 
 ### Agreeing
 
-- An item is open while it's unreviewed or questioned. An agreed item is reopened if its figures are edited, or if a link or a pair puts it under other terms.
-- Editing the agreement reopens nothing, and applies to every quarter.
+- An item is open while it's unreviewed or questioned. An agreed item is reopened if its figures or its terms change, but not by an edit of the agreement, which applies to every quarter.
 - The page says "Nothing to discuss" only if no item is open, no question is unanswered and no refund is unlinked, in this quarter or an earlier one. The lists and every form of the statement say how many are waiting.
 - The page doesn't know who marked an item, so a statement is a worksheet and not a signed record.
 
@@ -52,7 +51,7 @@ An *item* is one payment or refund on a list. A *cost* is a payment with its ins
 
 - Shares can change on a date. A whole cost takes the category, the shares and the cap's year of its earliest payment, leaving out second listings.
 - That holds even if the payment is questioned or withdrawn. If it then gives an agreed or open item other shares than its own date would, or another year when either year has a cap, the row and the statement say so and give its date.
-- Shares are rounded on the cost's running total, and an exact half cent stays with whoever paid.
+- Shares are rounded on the cost's running total, and an exact half cent stays with whoever paid. An agreed row follows the earlier agreed items, and an open row the earlier open ones too.
 - A refund lowers its cost before the cap is applied, and counts only as far as that cost's payments do. One that isn't linked to a cost is in neither the agreed amount nor the range, and the page says so.
 
 ### Caps
@@ -92,7 +91,7 @@ To pair by hand, choose "It's the same bill as…" from either listing's menu.
 Every pair comes apart in the same ways.
 
 - Choose "It isn't the same bill", or change the second listing's amount, date, kind or payer, after which the page may ask again. Changing its title, or editing the counted listing, leaves the pair alone.
-- The second listing comes back questioned if it was questioned, and otherwise unreviewed.
+- The second listing comes back questioned if it was, and otherwise unreviewed. Until then its question isn't among those to discuss.
 - Each listing gets back the category, consent, installments and refunds that it had. What was linked or noted in the meantime stays with the counted listing, but a category that was chosen in the meantime stays with the earliest payment. A listing whose own category has been removed keeps the pair's. Costs that are still paired follow the earliest payment that's left.
 - If an installment or a refund that goes back has been paired since, and can't take that pair along, that pair comes apart too and the page asks again.
 - An item that's unlinked from a cost takes along its second listings, with the installments, refunds and consent that they'll get back. If those include the very cost that it's leaving, or half of another pair, they stay for good.
@@ -133,7 +132,7 @@ An item is listed as a change if its part in the agreed amount, before caps, is 
 - A list stays with the parent who's renamed, as do their shares, caps and payments. So a name is refused if it's the other parent's present name, ignoring case, and the message points to "Swap sides".
 - Recent changes can be undone with Ctrl+Z and redone with Ctrl+Shift+Z, until the page is reloaded or another tab changes the lists. A form can't be saved if another tab has changed its item.
 - "Save a file" makes a backup that the other parent can open, in place of whatever lists they have. A file is refused if it's damaged, or if its `next_id` is over a billion. The browser's lists may go to twice that, so that a file which opens can always be added to.
-- An amount is always whole and inside its card or column, on paper and from a width of 320 px up. Buttons and titles wrap to make room, and the statement's tables become cards on a phone or on small paper.
+- An amount is always whole and inside its card or column, on paper and from a width of 320 px up. The statement's tables become cards on a phone or on small paper.
 
 ### Lists that earlier versions saved
 
@@ -157,67 +156,54 @@ Lists and files from every earlier version still open, with these differences.
 
 ## What's proved
 
-These rules are proved for every input, apart from what each says is only tested. The proofs take two things for granted. No sum overflows, which takes trillions and is a panic, not a wrong answer. And no two items or categories share an id, which is checked whenever saved lists are read.
+These rules are proved for every input. The proofs take for granted that no sum overflows, which takes trillions and is a panic, and that no id is used twice, which is checked whenever saved lists are read.
 
-### The amounts
-
-- **Swapping sides never changes who owes what,** in the agreed amount or at either end of the range.
-- **The two shares of a cost add up to the cent,** and each is within a cent of its exact percentage. So long as refunds don't exceed payments, settling up before caps leaves each parent out of pocket by just their share. Nobody is repaid more on a cost than they've spent on it.
-- **A row's two shares add up to its amount,** unless the cost's refunds so far exceed its payments. An agreed or open row is flagged if they don't add up. "So far" counts the earlier agreed items, and for an open row the earlier open ones too. That each item gets one row is only tested.
-- **Refunds follow the original shares,** whoever is sent the money. Those are the category's shares on the date of the cost's earliest payment. That changes of shares are kept in order of date is only tested.
-- **A refund's two parts add up to it,** if there are payments to cover it, and each is within two cents of its exact percentage. A full refund returns just what each parent bore, and one with no cost counts for nothing.
-- **Questioned items never enter the agreed amount.** That amount is the same whatever they cost, whoever paid them, and if they're withdrawn. But a question is about one listing, so if that becomes a second listing, the bill can still be agreed through the other. And the date of a questioned first payment still sets its cost's terms.
-- **The range is exact.** However the open items are agreed or withdrawn, the balance lands inside it, and each end is reached if they all go one parent's way. Editing, linking or pairing items can move it.
-- **A parent's share of the other's payments is charged up to what's left of that year's cap, and never past it.** Refunds that they have to pass on come on top of that.
-- **A cap's figure from one year on never changes what's owed for an earlier year's costs.** That the form saves the figures as they're typed, in order of year, is only tested.
+- **Swapping sides never changes who owes what,** in the agreed amount or the range.
+- **A cost's two shares add up to the cent,** and each is within a cent of its percentage. Unless refunds exceed payments, settling up before caps leaves each parent out of pocket by just their share. Nobody is repaid more than they spent on it. A row's shares add up too, unless the cost's refunds so far exceed its payments, and an agreed or open row is flagged if they don't.
+- **Refunds follow the original shares,** whoever is sent the money. If payments cover a refund, its two parts add up to it, and each is within two cents of its percentage. A full refund returns just what each parent bore, and one with no cost counts for nothing.
+- **Questioned items never enter the agreed amount.** But a questioned payment's date can still set its cost's terms, and a bill whose second listing was questioned can still be agreed through the counted one.
+- **The range is exact.** However the open items are agreed or withdrawn, the balance lands inside it, and each end can be reached. Editing, linking or pairing can move it.
+- **A parent's share of the other's payments is charged up to what's left of that year's cap, and never past it.** A cap's figure from one year on never changes what's owed for an earlier year's costs.
 - **A payment is flagged for consent** just when it's agreed or open, its cost's agreed and open payments are over the threshold, and no consent is noted.
-- **The statement's working adds up to the agreed amount,** in every quarter. The words and signs that it's shown with are only tested.
-
-### Edits
-
-- **Only marking an item agrees it, ends its question or puts it back,** apart from pairing by hand. But a second listing's question isn't among those to discuss until the pair comes apart. Marking one item changes no other, and agreeing several at once changes only unreviewed ones. That a new item starts unreviewed is only tested.
-- **An item stays agreed through an edit only if it's still what was agreed:** the same amount, date, kind and payer, in the same category, shares and cap's year. Editing the agreement itself is the exception.
-- **No edit loses or repeats an item,** apart from the one that it adds or deletes. Every cost has a category. That the one chosen for an item still exists is checked each time that it's added or corrected.
-- **After a pairing, every cost is in the category that its earliest payment was in.** Which of two payments on one date is the earliest, and the category of a pair with no payment, are only tested.
-- **Pairing by hand agrees the counted listing just when it was unreviewed, and the other was agreed for the same amount.** It agrees nothing else, but it may reopen other items of either cost. The form offers just the other items of the same kind that are neither withdrawn nor second listings, and any of them can be paired. Their order, which menus have the choice, and what the form says beforehand are only tested.
-- **Unlinking or taking a pair apart never invents consent, or takes a cost's own away.** What leaves has none, unless a second listing had some before it was paired. Which consent is a cost's own, that it goes back to the right listing, and how links and the item form carry it, are only tested.
-- **No edit gives a parent the other's present name,** and any other renaming changes only the names. They can still be exchanged in several steps, by way of a third.
-
-### Closed quarters
-
-- **What's kept of a closed statement never changes until it's reopened.** Undo, opening a file and starting over are the exceptions, since they replace the lists whole. That what's kept is the statement as it stood, and that the page shows, prints and copies it, are only tested.
-- **Closing and reopening never change what's owed today,** in the agreed amount or the range.
-- **The amount as closed and the listed changes add up to what's owed today for the closed quarters.** The amount as closed starts as the agreed amount of the quarter that was just closed, and no change is listed at zero. Which changes are listed, what each says, and that a swap or a reopening leaves the right amount as closed, are only tested.
+- **Unlinking or taking a pair apart never invents consent, or takes a cost's own away.** What leaves has none, unless a second listing had some before.
+- **Only marking an item agrees it, ends its question or puts it back.** Marking one changes no other, and agreeing several at once changes only unreviewed ones. The one exception is that pairing by hand agrees the counted listing, just when it was unreviewed and the other was agreed for the same amount.
+- **An item stays agreed through an edit only with the same amount, date, kind, payer, category, shares and cap's year,** unless it's the agreement that's edited.
+- **No edit loses or repeats an item,** apart from the one that it adds or deletes, and every cost has a category. That a chosen category still exists is checked on every call.
+- **After a pairing, every cost is in the category that its earliest payment was in.** The form that pairs by hand offers just the other items of the same kind that may count, and any of them can be paired.
+- **No edit gives a parent the other's present name,** and any other renaming changes only the names. They can still be exchanged by way of a third name.
+- **The statement's working adds up to the agreed amount,** in every quarter.
+- **What's kept of a closed statement never changes until it's reopened,** unless undo, opening a file or starting over replaces the lists. Closing and reopening never change what's owed today.
+- **The amount as closed and the listed changes add up to what's owed today for the closed quarters.** It starts as the agreed amount of the quarter that was just closed, and no change is listed at zero.
 
 ## What's only tested
 
-The proofs about edits mostly say what an edit can't do. That it does what was asked, reopens no more than it has to, and leaves a bill with several listings counted once, is tested against a plain model on random edits. The changes to closed quarters are tested against another.
+The proofs about edits mostly say what an edit can't do. That it does what was asked, and reopens no more than it has to, is tested against a plain model on random edits. These rules must always hold too, and all but the last are tested on random lists:
 
-Five more rules must always hold. The first four are tested on random lists and edits.
-
-- **Two identical entries never both count without the parents being asked whether they're one bill.** Both are flagged until they answer, though they can still agree each one.
-- **Pairing two bills and taking them apart leaves every cost with the category, consent, installments and refunds that it had,** in whatever order several pairs come apart.
-- **A second listing whose figures change counts again,** until it's paired anew.
-- **A bill that's paired by hand counts once, and comes apart just as any other pair does.**
+- **Two identical entries never both count without the parents being asked,** though they can still agree each one.
+- **Pairs that are taken apart, in any order, leave every cost as it was,** with its category, consent, installments and refunds.
+- **A second listing whose figures change counts again.**
+- **A bill that's paired by hand counts once, and comes apart as any other pair does.**
 - **Cancelling the form that pairs by hand changes nothing, and one undo takes back all that saving it did.**
 
-Everything else is only tested too. That includes the page's guesses at matches, which can miss some, and which questions each answer ends. It also includes the other flags and remarks, the count of what's waiting, the buttons, the statement's wording after a swap, pasting, saving and opening, undo, two tabs at once, and all that's drawn.
+The proofs also stop short of these, which are only tested:
+
+- A new item starts unreviewed, each item has one row, and changes of shares and caps are saved as typed and in order.
+- A pair gets the right category on a tie or with no payment, and the form that pairs by hand has the right order and wording.
+- Consent is told apart as a cost's own or a listing's, and is carried by links and the item form.
+- What's kept at closing is the statement as it stood, the right changes are listed, and a swap or a reopening leaves the right amount as closed.
+
+So is everything else: the page's guesses at matches, which can miss some, the other flags, pasting, saving and opening, undo, two tabs at once, and all that's drawn, printed or copied.
 
 ## The code
 
-The page's state is in site/src/books.stet, and phrases.stet and report.stet put it in words. The screens and forms are in site/src/views. The rules are in site/src/rules, which has no vars or views:
+The page's state is in site/src/books.stet, and phrases.stet and report.stet put it in words. The screens and forms are in site/src/views. The rules are in site/src/rules, which has no vars or views.
 
-| Files | What they have |
-|-|-|
-| shares, settlement, promises | These work out who owes what, and state the main proved rules. Start here. |
-| expenses | It has items and costs, which the code calls expenses. expenses/pairs.stet defines the terms for pairs and says which record decides what, and expenses/layout.stet has the layout that's saved. |
-| ledger | It has all that the parents have entered. The edits are in its parts, in ledger/, and the claims on `Ledger` cover every one, including any that's added later. |
-| formers, consent | These remember the categories and the consent that a pair gives back. |
-| repeats, matching, answers | These find identical entries, guess at other matches, and say which questions each answer ends. |
-| pasted, written_dates | These read a pasted list and its dates. |
-| review, working | These make each item's row and the statement's steps. |
-| closings, sheet, journal, changes | These keep each closed statement, and compare it with today's. Each closing stores only what's new, so forty quarters of 50 items take about 1.5 MB of the browser's 5. |
-| saved | It checks lists that are read from the browser or a file. |
+- Start with shares.stet, settlement.stet and promises.stet, which work out who owes what.
+- expenses.stet has items and costs, which the code calls expenses. expenses/pairs.stet defines the terms for pairs and says which record decides what. expenses/layout.stet has the layout that's saved, and saved.stet checks it.
+- ledger.stet has all that the parents have entered. The edits are in its parts, in ledger/, and the claims on `Ledger` cover every one, including any that's added later.
+- repeats.stet finds identical entries, matching.stet guesses at other matches, and answers.stet says which questions each answer ends.
+- pasted.stet reads a pasted list, and written_dates.stet reads its dates.
+- closings.stet keeps each closed statement, and changes.stet compares it with today's. Forty closed quarters of 50 items take about 1.5 MB of the browser's 5.
 
 Each file's tests are beside it, and those of older lists are in older_lists.tests. They share fixtures.tests, random_edits.tests and site/src/visits.tests. exact.stet, edits.stet, model.tests and the tests' smaller models repeat the code on purpose, so keep them independent of it.
 
