@@ -15,7 +15,7 @@ import ./edits {
   keeps_the_unagreed, follows_earliest_payments, moves_no_name, has_origin,
 }
 import ./exact
-import ./expenses { Counting, Expense, Item, Kind, Mark, Origin, starts_with_its_cost }
+import ./expenses { Counting, Expense, Item, Mark, Origin, starts_with_its_cost }
 import ./formers { Former }
 import ./review
 import ./sheet { Sheet }

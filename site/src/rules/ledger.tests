@@ -1,4 +1,5 @@
 // The tests of ledger.stet, with the lists and readings that those of its parts share.
+import ./expenses { Kind }
 import ./fixtures { ann_and_bo, enter, health, link_and_agree, school }
 import ./random_edits { Draw, Edit, edited }
 
